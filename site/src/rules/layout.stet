@@ -1,0 +1,101 @@
+// What stands where, and what it means to be supported, to have daylight and to have a way home.
+import ./grid { Side, Spot, harbor }
+import ./pieces { Piece }
+import ./slope { Slope }
+
+pub data Layout { slope: Slope, pieces: Map<Spot, Piece> = Map() }
+
+pub fn Layout.is_air(self, spot: Spot) -> Bool {
+  not @slope.is_rock(spot) and not @pieces.has(spot)
+}
+
+// ## Support
+
+pub fn Layout.bears_weight(self, spot: Spot) -> Bool {
+  @slope.is_rock(spot) or (@pieces.get(spot) is some(piece) and piece.bears_weight())
+}
+
+// One half arch can't spring from another, or the two could hold each other up in mid-air.
+pub fn Layout.is_abutment(self, spot: Spot) -> Bool {
+  @slope.is_rock(spot) or @pieces.get(spot) is some(:room(_) | :arch | :stair)
+}
+
+pub fn Layout.supports(self, spot: Spot, piece: Piece) -> Bool {
+  match piece {
+    :half_arch(side) => @is_abutment(spot.beside(side))
+    else => @bears_weight(spot.below())
+  }
+}
+
+// ## Daylight
+
+// The squares that a window's wedge of sky passes through. For a window that faces right:
+//
+//       . # #
+//       . # #
+//       W # .
+pub fn wedge(room: Spot, side: Side) -> [Spot; 5] {
+  near = room.beside(side)
+  far = near.beside(side).above()
+  [near, near.above(), near.above().above(), far, far.above()]
+}
+
+pub fn Layout.has_daylight(self, room: Spot, side: Side) -> Bool {
+  wedge(room, side).all(spot => @is_air(spot))
+}
+
+// ## Walking
+
+pub fn Layout.can_stand(self, spot: Spot) -> Bool {
+  is_walled = @pieces.get(spot) is some(piece) and not piece.is_passable()
+  not @slope.is_rock(spot) and not is_walled and @bears_weight(spot.below())
+}
+
+// People walk on the level, and only go up or down by a stair.
+pub fn Layout.can_step(self, from: Spot, to: Spot) -> Bool {
+  if from.y == to.y { return are_adjacent(from.x, to.x) }
+  lower = if from.y < to.y { from } else { to }
+  from.x == to.x and are_adjacent(from.y, to.y) and @pieces.get(lower) is some(:stair)
+}
+
+fn are_adjacent(a: Int, b: Int) -> Bool { a != b and min(a, b) + 1 == max(a, b) }
+
+pub fn Layout.leads_to_harbor(self, route: [Spot]) -> Bool {
+  route.last() == harbor and route.all(spot => @can_stand(spot)) and @is_unbroken(route)
+}
+
+fn Layout.is_unbroken(self, route: [Spot]) -> Bool {
+  claim result == every k in 1..route.size { @can_step(route[k - 1], route[k]) }
+
+  for k in 1..route.size {
+    if not @can_step(route[k - 1], route[k]) { return false }
+  }
+
+  true
+}
+
+// The later layout is the earlier one, with one more piece where there was air.
+spec fn adds(earlier: Layout, later: Layout, added: Spot, piece: Piece) -> Bool {
+  earlier.is_air(added)
+    and identical(later.slope, earlier.slope)
+    and later.pieces.get(added) == piece
+    and every spot: Spot {
+      spot == added or later.pieces.get(spot) == earlier.pieces.get(spot)
+    }
+}
+
+// A route can still be walked after a piece is added, unless that's a room and stands in its way.
+pub proof fn route_survives(
+  earlier: Layout,
+  later: Layout,
+  added: Spot,
+  piece: Piece,
+  route: [Spot],
+) {
+  require adds(earlier, later, added, piece), earlier.leads_to_harbor(route)
+  require piece.is_passable() or not route.has(added)
+  claim later.leads_to_harbor(route)
+
+  prove every spot in route { later.can_stand(spot) }
+  prove every k in 1..route.size { later.can_step(route[k - 1], route[k]) }
+}

@@ -1,0 +1,37 @@
+// The things that can be built, each of which fills one square.
+import ./grid { Side }
+
+// Families are numbered in the order that they came. A room with no window or door is a storeroom.
+pub data Room { family: Int, window: Side? = none, door: Side? = none }
+
+// A half arch springs from the wall on one side of it, so two of them can bridge an alley.
+pub type Piece = room(Room) | arch | half_arch(Side) | stair | terrace
+
+// How many blocks of stone it takes.
+pub fn stone_in(piece: Piece) -> Int {
+  claim result > 0
+
+  match piece {
+    :room(_) => 6
+    :arch => 3
+    :half_arch(_) | :stair => 2
+    :terrace => 1
+  }
+}
+
+// Whether its top can be walked on and built on.
+pub fn Piece.bears_weight(self) -> Bool { self is not :terrace }
+
+pub fn Piece.is_passable(self) -> Bool { self is not :room(_) }
+
+pub fn Piece.window(self) -> Side? {
+  if self is :room(room) { room.window } else { none }
+}
+
+pub fn Piece.door(self) -> Side? {
+  if self is :room(room) { room.door } else { none }
+}
+
+pub fn Piece.family(self) -> Int? {
+  if self is :room(room) { room.family } else { none }
+}

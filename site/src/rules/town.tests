@@ -1,0 +1,92 @@
+import ./grid { Side }
+import ./pieces { Room }
+
+fn at(x: Int, y: Int) -> Spot { Spot { x, y } }
+
+fn room(window: Side? = none, door: Side? = none) -> Piece {
+  :room(Room { family: 0, window, door })
+}
+
+// The walk along level ground from this column to the harbor.
+fn walk_from(column: Size) -> List<Spot> { List.filled_by(column + 1, k => at(column - k, 1)) }
+
+// One room on level ground, with its door toward the harbor and its window facing inland.
+fn hamlet() -> Town {
+  var town = Town(Slope.level())
+  town.build(at(8, 1), room(window: :right, door: :left), route: walk_from(7))
+  town
+}
+
+test "nothing goes in a wedge of sky, which is five squares" {
+  town = hamlet()
+  (x, y) = (each(4..14), each(1..6))
+  is_claimed = (x == 9 and y <= 3) or (x == 10 and 2 <= y <= 3)
+  expect (town.objection(at(x, y), :arch, []) == some(:shades(at(8, 1)))) == is_claimed
+}
+
+test "a room can't stand on a route, but can cross it on an arch" {
+  var town = hamlet()
+  expect town.build(at(6, 1), room()) fails Objection.blocks(Spot { x: 8, y: 1 })
+  town.build(at(6, 1), :arch)
+  town.build(at(6, 2), room())
+  expect town.quarry == stone_supply - 15
+}
+
+test "a room can't rest on air or on a terrace" {
+  var town = hamlet()
+  expect town.build(at(8, 3), room()) fails Objection.unsupported
+  town.build(at(8, 2), :terrace)
+  expect town.build(at(8, 3), room()) fails Objection.unsupported
+}
+
+test "a half arch springs from a wall, and not from another half arch" {
+  var town = hamlet()
+  town.build(at(7, 1), :half_arch(:right))
+  town.build(at(7, 2), room())
+  expect town.build(at(6, 1), :half_arch(:right)) fails Objection.unsupported
+}
+
+test "a new window can't face a wall or the cliff" {
+  var slope = Slope.level()
+  slope.set_height(12, 3)
+  var town = Town(slope)
+  expect town.build(at(10, 1), room(window: :right)) fails Objection.dark
+  town.build(at(9, 1), :stair)
+  expect town.build(at(10, 1), room(window: :left)) fails Objection.dark
+}
+
+test "a route has to run unbroken from the doorstep to the harbor" {
+  var town = Town(Slope.level())
+  gapped = walk_from(7).filter(spot => spot.x != 3)
+  short = walk_from(7).filter(spot => spot.x != 0)
+  route = each(List<Spot>(), walk_from(6), gapped, short)
+  expect town.build(at(8, 1), room(door: :left), route: route) fails Objection.cut_off
+}
+
+test "a route can't pass through its own room" {
+  var town = Town(Slope.level())
+  expect town.build(at(8, 1), room(door: :right), route: walk_from(9)) fails Objection.cut_off
+}
+
+test "a route climbs by a stair, and not by an arch" {
+  var slope = Slope.level()
+  slope.set_height(8, 2)
+  var town = Town(slope)
+  piece = each(Piece.stair, Piece.arch)
+  town.build(at(7, 1), piece)
+  objection = town.objection(at(8, 2), room(door: :left), [at(7, 2)] + walk_from(7))
+  expect objection == if piece == :stair { none } else { some(:cut_off) }
+}
+
+test "building stops when the quarry is empty" {
+  var town = Town(Slope.level())
+  for k in 0..stone_supply / 6 { town.build(at(4 + k % 40, 1 + k / 40), room()) }
+  expect town.quarry == 0
+  expect town.build(at(46, 1), :stair) fails Objection.no_stone
+}
+
+test "the quay, the rock and a standing room can't be built on" {
+  var town = hamlet()
+  expect town.build(at(3, 1), :arch) fails Objection.out_of_town
+  expect town.build(each(at(20, 0), at(8, 1)), :arch) fails Objection.taken
+}

@@ -1,0 +1,93 @@
+// The cheapest way from the harbor to each spot, counting the stairs and arches that it would need.
+import ../rules/grid { Side, Spot, harbor }
+import ./survey { Survey, Work, index_of, square_count, stone_for }
+
+// People will walk this many steps to save one block of stone.
+pub const steps_per_block = 10
+
+// The last move of a way, with what has to be built for it. `cost` is that of the whole way, in
+// steps.
+data Move { from: Spot, to: Spot, works: List<Work> = [], cost: Int = 0 }
+
+pub type Ways { arrivals: List<Move?> }
+
+// This is Dijkstra's search. Unless it `may_build`, it keeps to what can be walked today.
+pub fn Ways.new(survey: Survey, may_build: Bool = true) -> Ways {
+  var arrivals: List<Move?> = List.filled(square_count, none)
+  var frontier = Heap<Move>()
+  frontier.push(Move { from: harbor, to: harbor }, is_cheaper)
+  while frontier.pop(is_cheaper) is some(arrival) {
+    here = index_of(arrival.to) else continue
+    if arrivals[here] is not none { continue }
+    for move in moves_from(survey, arrival.to) {
+      there = index_of(move.to) else continue
+      if arrivals[there] is none and (may_build or move.works.is_empty()) {
+        cost = arrival.cost + 1 + stone_for(move.works) * steps_per_block
+        frontier.push(Move { ..move, cost }, is_cheaper)
+      }
+    }
+
+    arrivals[here] = arrival
+  }
+
+  Ways { arrivals }
+}
+
+fn is_cheaper(a: Move, b: Move) -> Bool { a.cost < b.cost }
+
+fn moves_from(survey: Survey, from: Spot) -> List<Move> {
+  var moves = List<Move>()
+  for side in Side.all {
+    to = from.beside(side)
+    if not survey.at(to).is_passable() { continue }
+    if survey.footing(to) is some(works) { moves.push(Move { from, to, works }) }
+    if descent(survey, from, to) is some(move) { moves.push(move) }
+  }
+
+  if ascent(survey, from) is some(move) { moves.push(move) }
+  if survey.at(from.below()).piece is some(:stair) { moves.push(Move { from, to: from.below() }) }
+  moves
+}
+
+fn ascent(survey: Survey, from: Spot) -> Move? {
+  to = from.above()
+  if not survey.at(to).is_passable() { return none }
+  if survey.at(from).piece is some(:stair) { return Move { from, to } }
+  if not survey.is_free(from) { return none }
+  Move { from, to, works: [Work { spot: from, piece: :stair }] }
+}
+
+// Steps over an edge onto new stairs, and goes down them to whatever is below.
+fn descent(survey: Survey, from: Spot, edge: Spot) -> Move? {
+  var to = edge, works = List<Work>()
+  while not survey.at(to.below()).bears_weight() {
+    to = to.below()
+    if not survey.is_free(to) { return none }
+    works.push(Work { spot: to, piece: :stair })
+  }
+
+  if works.is_empty() { none } else { Move { from, to, works: works.reversed() } }
+}
+
+fn Ways.arrival(self, spot: Spot) -> Move? { @arrivals[try index_of(spot)] }
+
+// It's none if there's no way there.
+pub fn Ways.cost_to(self, spot: Spot) -> Int? { @arrivals[try index_of(spot)]?.cost }
+
+// How many spots there's a way to.
+pub fn Ways.reach(self) -> Int { @arrivals.count(arrival => arrival is not none) }
+
+// `spots` runs down to the harbor, and `works` are in the order to build them, which is up from it.
+pub data Way { spots: List<Spot>, works: List<Work> }
+
+pub fn Ways.way_from(self, start: Spot) -> Way? {
+  var way = Way { spots: [start], works: [] }, spot = start
+  while spot != harbor {
+    move = try @arrival(spot)
+    spot = move.from
+    way.spots.push(spot)
+    way.works = move.works + way.works
+  }
+
+  way
+}

@@ -1,0 +1,43 @@
+import ../rules/pieces { Room }
+import ../rules/slope { Slope }
+import ../rules/town { Town }
+
+fn at(x: Int, y: Int) -> Spot { Spot { x, y } }
+fn stair(x: Int, y: Int) -> Work { Work { spot: at(x, y), piece: :stair } }
+
+// Level ground, but for a wall of rock two squares high in column 10.
+fn walled() -> Town {
+  var slope = Slope.level()
+  slope.set_height(10, 3)
+  Town(slope)
+}
+
+test "level ground costs a step a square, and no stone" {
+  ways = Ways(Survey(walled()))
+  expect ways.cost_to(at(9, 1)) == 9
+  expect ways.way_from(at(2, 1)) == Way { spots: [at(2, 1), at(1, 1), harbor], works: [] }
+}
+
+test "a way crosses a ridge by stairs on both sides, each built from the bottom" {
+  ways = Ways(Survey(walled()))
+  way = ways.way_from(at(12, 1)) else panic("no way")
+  expect way.works == [stair(9, 1), stair(9, 2), stair(11, 1), stair(11, 2)]
+}
+
+test "without building, a way stops at the ridge until its stairs are there" {
+  var town = walled()
+  expect Ways(Survey(town), may_build: false).reach() == 10
+  for work in [stair(9, 1), stair(9, 2), stair(11, 1), stair(11, 2)] {
+    town.build(work.spot, work.piece)
+  }
+
+  way = Ways(Survey(town), may_build: false).way_from(at(12, 1)) else panic("no way")
+  expect town.layout.leads_to_harbor(way.spots)
+}
+
+test "no stair is planned in a wedge of sky" {
+  var town = walled()
+  town.build(at(10, 3), :room(Room { family: 0, window: :left }))
+  expect Ways(Survey(town)).cost_to(at(9, 3)) is not none
+  expect Ways(Survey(town)).cost_to(at(9, 4)) is none
+}

@@ -3,6 +3,7 @@
 import ../rules/grid { Side, Spot, columns, rows }
 import ../rules/layout { wedge }
 import ../rules/pieces { Piece, stone_in }
+import ../rules/slope { Slope }
 import ../rules/town { Town }
 
 // One piece to be built.
@@ -32,15 +33,18 @@ pub fn index_of(spot: Spot) -> Int? {
 
 pub fn spot_at(index: Int) -> Spot { Spot { x: index % columns, y: index / columns } }
 
-pub type Survey { squares: List<Square> }
+// Stone can't be hoisted higher above the ground than this, which keeps the town close to its hill.
+const max_storeys = 10
+
+pub type Survey { slope: Slope, squares: List<Square> }
 
 pub fn Survey.new(town: Town) -> Survey {
   var squares =
     List.filled_by(square_count, k => Square { is_rock: town.layout.slope.is_rock(spot_at(k)) })
   for spot, piece in town.layout.pieces {
     if index_of(spot) is some(k) { squares[k].piece = piece }
-    side = piece.window() else continue
-    for lit in wedge(spot, side) {
+    window = piece.window() else continue
+    for lit in wedge(spot, window) {
       if index_of(lit) is some(k) { squares[k].is_sky = true }
     }
   }
@@ -51,7 +55,7 @@ pub fn Survey.new(town: Town) -> Survey {
     }
   }
 
-  Survey { squares }
+  Survey { slope: town.layout.slope, squares }
 }
 
 // Whatever is off the map counts as air.
@@ -59,22 +63,41 @@ pub fn Survey.at(self, spot: Spot) -> Square {
   if index_of(spot) is some(k) { @squares[k] } else { Square {} }
 }
 
+// The ground floor is 0.
+pub fn Survey.storey(self, spot: Spot) -> Int { spot.y - @slope.height(spot.x) }
+
 // Whether a piece that people can pass through could go here.
 pub fn Survey.is_free(self, spot: Spot) -> Bool {
   square = @at(spot)
-  spot.is_in_town() and square.is_air() and not square.is_sky
+  spot.is_in_town() and square.is_air() and not square.is_sky and @storey(spot) < max_storeys
 }
 
-// What it takes to put a floor under a spot, from the bottom up, if that's at most `depth` pieces.
-pub fn Survey.footing(self, spot: Spot, depth: Int = 3) -> List<Work>? {
+// A pier is a stack of arches, and builders won't put up more than this many at a time.
+const max_pier = 4
+
+// What it takes to put a floor under a spot: nothing, a half arch or a pier.
+pub fn Survey.footing(self, spot: Spot) -> List<Work>? {
   under = spot.below()
   if @at(under).bears_weight() { return [] }
-  if depth == 0 or not @is_free(under) { return none }
-  for side in Side.all {
-    if @at(under.beside(side)).is_abutment() and not @at(under.below()).bears_weight() {
-      return [Work { spot: under, piece: :half_arch(side) }]
+  if @is_free(under) and not @at(under.below()).bears_weight() {
+    for side in Side.all {
+      if @at(under.beside(side)).is_abutment() {
+        return [Work { spot: under, piece: :half_arch(side) }]
+      }
     }
   }
 
-  (try @footing(under, depth - 1)) + [Work { spot: under, piece: :arch }]
+  @stack_under(spot, :arch)
+}
+
+// Fills the gap under a spot with at most `most` of one piece, from the bottom up.
+pub fn Survey.stack_under(self, spot: Spot, piece: Piece, most: Int = max_pier) -> List<Work>? {
+  var works = List<Work>(), under = spot.below()
+  while not @at(under).bears_weight() {
+    if works.size == most or not @is_free(under) { return none }
+    works.push(Work { spot: under, piece })
+    under = under.below()
+  }
+
+  works.reversed()
 }

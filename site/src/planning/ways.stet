@@ -1,5 +1,5 @@
 // The cheapest way from the harbor to each spot, counting the stairs and arches that it would need.
-import ../rules/grid { Side, Spot, harbor }
+import ../rules/grid { Side, Spot, harbor, rows }
 import ./survey { Survey, Work, index_of, square_count, stone_for }
 
 // People will walk this many steps to save one block of stone.
@@ -19,7 +19,7 @@ pub fn Ways.new(survey: Survey, may_build: Bool = true) -> Ways {
   while frontier.pop(is_cheaper) is some(arrival) {
     here = index_of(arrival.to) else continue
     if arrivals[here] is not none { continue }
-    for move in moves_from(survey, arrival.to) {
+    for move in moves_after(survey, arrival) {
       there = index_of(move.to) else continue
       if arrivals[there] is none and (may_build or move.works.is_empty()) {
         cost = arrival.cost + 1 + stone_for(move.works) * steps_per_block
@@ -35,18 +35,34 @@ pub fn Ways.new(survey: Survey, may_build: Bool = true) -> Ways {
 
 fn is_cheaper(a: Move, b: Move) -> Bool { a.cost < b.cost }
 
-fn moves_from(survey: Survey, from: Spot) -> List<Move> {
+fn moves_after(survey: Survey, arrival: Move) -> List<Move> {
+  from = arrival.to
   var moves = List<Move>()
   for side in Side.all {
     to = from.beside(side)
     if not survey.at(to).is_passable() { continue }
     if survey.footing(to) is some(works) { moves.push(Move { from, to, works }) }
-    if descent(survey, from, to) is some(move) { moves.push(move) }
+    if not survey.is_free(to.below()) { continue }
+    if arrival.ends_on_new_abutment() {
+      moves.push(Move {
+        from,
+        to,
+        works: [Work { spot: to.below(), piece: :half_arch(side.opposite()) }],
+      })
+    }
+
+    if crossing(survey, from, side) is some(move) { moves.push(move) }
+    if descent(survey, from, side) is some(move) { moves.push(move) }
   }
 
   if ascent(survey, from) is some(move) { moves.push(move) }
   if survey.at(from.below()).piece is some(:stair) { moves.push(Move { from, to: from.below() }) }
   moves
+}
+
+// The survey doesn't know of the pieces that the way itself would add.
+fn Move.ends_on_new_abutment(self) -> Bool {
+  @works.any(work => work.spot == @to.below() and work.piece is :arch | :stair)
 }
 
 fn ascent(survey: Survey, from: Spot) -> Move? {
@@ -57,16 +73,18 @@ fn ascent(survey: Survey, from: Spot) -> Move? {
   Move { from, to, works: [Work { spot: from, piece: :stair }] }
 }
 
-// Steps over an edge onto new stairs, and goes down them to whatever is below.
-fn descent(survey: Survey, from: Spot, edge: Spot) -> Move? {
-  var to = edge, works = List<Work>()
-  while not survey.at(to.below()).bears_weight() {
-    to = to.below()
-    if not survey.is_free(to) { return none }
-    works.push(Work { spot: to, piece: :stair })
-  }
+// Crosses a gap on a half arch, which springs from a new pier on the far side.
+fn crossing(survey: Survey, from: Spot, side: Side) -> Move? {
+  (gap, to) = (from.beside(side).below(), from.beside(side).beside(side))
+  pier = try survey.stack_under(to, :arch)
+  if pier.is_empty() or not survey.at(to).is_passable() { return none }
+  Move { from, to, works: pier + [Work { spot: gap, piece: :half_arch(side) }] }
+}
 
-  if works.is_empty() { none } else { Move { from, to, works: works.reversed() } }
+// Steps over an edge onto new stairs, and goes down them to whatever is below.
+fn descent(survey: Survey, from: Spot, side: Side) -> Move? {
+  works = try survey.stack_under(from.beside(side), :stair, most: rows)
+  Move { from, to: (try works.first()).spot, works }
 }
 
 fn Ways.arrival(self, spot: Spot) -> Move? { @arrivals[try index_of(spot)] }
@@ -90,4 +108,12 @@ pub fn Ways.way_from(self, start: Spot) -> Way? {
   }
 
   way
+}
+
+// The way to the spot that's farthest inland, which is where the main street will run.
+pub fn Ways.onward(self) -> Way {
+  farthest =
+    @arrivals.filter_map(arrival => arrival.map(move => (-move.to.x, move.cost, move.to.y))).min()
+  (x, _, y) = farthest else panic("the harbor is always reached")
+  @way_from(Spot { x: -x, y }) else panic("that spot was reached")
 }

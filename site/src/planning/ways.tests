@@ -1,4 +1,4 @@
-import ../rules/pieces { Room }
+import ../rules/pieces { Outlook, Room }
 import ../rules/slope { Slope }
 import ../rules/town { Town }
 
@@ -35,9 +35,14 @@ test "without building, a way stops at the ridge until its stairs are there" {
   expect town.layout.leads_to_harbor(way.spots)
 }
 
-test "no stair is planned in a wedge of sky" {
-  var town = walled()
-  town.build(at(10, 3), :room(Room { family: 0, window: :left }))
-  expect Ways(Survey(town)).cost_to(at(9, 3)) is not none
-  expect Ways(Survey(town)).cost_to(at(9, 4)) is none
+test "a way bridges a wedge of sky, and builds nothing in it" {
+  var town = Town(Slope.level())
+  town.build(
+    at(10, 1),
+    :room(Room { family: 0, window: Outlook { side: :left, is_wide: each(false, true) } }),
+  )
+  way = Ways(Survey(town)).way_from(at(14, 1)) else panic("no way")
+  for work in way.works { town.build(work.spot, work.piece) }
+  expect town.layout.pieces.get(at(9, 4)) is some(:half_arch(_))
+  expect Ways(Survey(town), may_build: false).cost_to(at(14, 1)) is not none
 }

@@ -1,6 +1,6 @@
 // What stands where, and what it means to be supported, to have daylight and to have a way home.
 import ./grid { Side, Spot, harbor }
-import ./pieces { Piece }
+import ./pieces { Outlook, Piece }
 import ./slope { Slope }
 
 pub data Layout { slope: Slope, pieces: Map<Spot, Piece> = Map() }
@@ -29,19 +29,20 @@ pub fn Layout.supports(self, spot: Spot, piece: Piece) -> Bool {
 
 // ## Daylight
 
-// The squares that a window's wedge of sky passes through. For a window that faces right:
+// The squares that a window's wedge of sky passes through. For one that faces right:
 //
-//       . # #
-//       . # #
-//       W # .
-pub fn wedge(room: Spot, side: Side) -> [Spot; 5] {
-  near = room.beside(side)
-  far = near.beside(side).above()
+//     narrow:  . #        wide:  . # #
+//              . #               . # #
+//              W #               W # .
+pub fn wedge(room: Spot, window: Outlook) -> List<Spot> {
+  near = room.beside(window.side)
+  if not window.is_wide { return [near, near.above(), near.above().above()] }
+  far = near.beside(window.side).above()
   [near, near.above(), near.above().above(), far, far.above()]
 }
 
-pub fn Layout.has_daylight(self, room: Spot, side: Side) -> Bool {
-  wedge(room, side).all(spot => @is_air(spot))
+pub fn Layout.has_daylight(self, room: Spot, window: Outlook) -> Bool {
+  wedge(room, window).all(spot => @is_air(spot))
 }
 
 // ## Walking

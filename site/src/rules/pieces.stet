@@ -1,8 +1,11 @@
 // The things that can be built, each of which fills one square.
 import ./grid { Side }
 
+// The way that a window faces. One with a balcony is wide, and claims more of the sky.
+pub data Outlook { side: Side, is_wide: Bool = false }
+
 // Families are numbered in the order that they came. A room with no window or door is a storeroom.
-pub data Room { family: Int, window: Side? = none, door: Side? = none }
+pub data Room { family: Int, window: Outlook? = none, door: Side? = none }
 
 // A half arch springs from the wall on one side of it, so two of them can bridge an alley.
 pub type Piece = room(Room) | arch | half_arch(Side) | stair | terrace
@@ -24,7 +27,7 @@ pub fn Piece.bears_weight(self) -> Bool { self is not :terrace }
 
 pub fn Piece.is_passable(self) -> Bool { self is not :room(_) }
 
-pub fn Piece.window(self) -> Side? {
+pub fn Piece.window(self) -> Outlook? {
   if self is :room(room) { room.window } else { none }
 }
 

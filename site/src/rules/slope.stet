@@ -2,7 +2,7 @@
 import ./grid { Spot, columns, quay_columns }
 
 // This leaves room for a few storeys on the highest summit.
-pub const max_height = 25
+pub const max_height = 29
 
 pub type Height = Int where 1 <= it <= max_height
 

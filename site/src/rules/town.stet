@@ -5,7 +5,7 @@ import ./layout { Layout, route_survives, wedge }
 import ./pieces { Piece, stone_in }
 import ./slope { Slope }
 
-pub const stone_supply = 2400
+pub const stone_supply = 1800
 
 // `routes` has the path that each door has claimed, under the spot of the door's room.
 pub type Town {
@@ -21,7 +21,7 @@ pub type Town {
   claim every spot, piece in @layout.pieces { @layout.supports(spot, piece) }
   // Every window has its wedge of sky.
   claim every spot, piece in @layout.pieces {
-    if piece.window() is some(side) { @layout.has_daylight(spot, side) }
+    if piece.window() is some(window) { @layout.has_daylight(spot, window) }
   }
   // Every door has a route from its doorstep, and every route can be walked to the harbor.
   claim every spot, piece in @layout.pieces {
@@ -47,11 +47,11 @@ pub fn Town.new(slope: Slope) -> Town { Town { layout: Layout { slope } } }
 // A room whose wedge of sky covers this spot.
 pub fn Town.window_claiming(self, spot: Spot) -> Spot? {
   claim (result is none) == every room, piece in @layout.pieces {
-    if piece.window() is some(side) { not wedge(room, side).has(spot) }
+    if piece.window() is some(window) { not wedge(room, window).has(spot) }
   }
 
   for room, piece in @layout.pieces {
-    if piece.window() is some(side) and wedge(room, side).has(spot) { return room }
+    if piece.window() is some(window) and wedge(room, window).has(spot) { return room }
   }
 
   none
@@ -75,7 +75,7 @@ pub fn Town.objection(self, spot: Spot, piece: Piece, route: [Spot]) -> Objectio
   if not piece.is_passable() and @door_claiming(spot) is some(room) { return :blocks(room) }
   if stone_in(piece) > @quarry { return :no_stone }
   if not @layout.supports(spot, piece) { return :unsupported }
-  if piece.window() is some(side) and not @layout.has_daylight(spot, side) { return :dark }
+  if piece.window() is some(window) and not @layout.has_daylight(spot, window) { return :dark }
   if piece.door() is some(side) {
     if route.first() != spot.beside(side) or route.has(spot) { return :cut_off }
     if not @layout.leads_to_harbor(route) { return :cut_off }

@@ -1,10 +1,10 @@
 import ./grid { Side }
-import ./pieces { Room }
+import ./pieces { Outlook, Room }
 
 fn at(x: Int, y: Int) -> Spot { Spot { x, y } }
 
 fn room(window: Side? = none, door: Side? = none) -> Piece {
-  :room(Room { family: 0, window, door })
+  :room(Room { family: 0, window: window.map(side => Outlook { side, is_wide: true }), door })
 }
 
 // The walk along level ground from this column to the harbor.
@@ -17,7 +17,14 @@ fn hamlet() -> Town {
   town
 }
 
-test "nothing goes in a wedge of sky, which is five squares" {
+test "nothing goes in a narrow wedge of sky, which is three squares" {
+  var town = Town(Slope.level())
+  town.build(at(8, 1), :room(Room { family: 0, window: Outlook { side: :left } }))
+  (x, y) = (each(4..14), each(1..6))
+  expect (town.objection(at(x, y), :arch, []) == some(:shades(at(8, 1)))) == (x == 7 and y <= 3)
+}
+
+test "nothing goes in a wide wedge of sky, which is five squares" {
   town = hamlet()
   (x, y) = (each(4..14), each(1..6))
   is_claimed = (x == 9 and y <= 3) or (x == 10 and 2 <= y <= 3)

@@ -1,0 +1,59 @@
+import ../rules/layout { wedge }
+import ../rules/pieces { Outlook, Room }
+import ../rules/slope { Slope }
+
+fn at(x: Int, y: Int) -> Spot { Spot { x, y } }
+
+// The ground rises by one square in every two, from column 10.
+fn hillside() -> Town {
+  var slope = Slope.level()
+  for x in 10..56 { slope.set_height(x, 2 + (x - 10) / 2) }
+  Town(slope)
+}
+
+fn build_all(edit town: Town, plan: List<Work>?) -> Work {
+  works = plan else panic("there's no plan")
+  for work in works { carry_out(edit town, work) }
+  works.last() else panic("the plan is empty")
+}
+
+test "a family settles where it's asked to, with a stair for each step of the hill" {
+  var town = hillside()
+  plan = Planner(town).home_near(0, at(15, 4), within: 0)
+  expect build_all(edit town, plan).spot == at(15, 4)
+  expect town.layout.pieces.keys() == [at(9, 1), at(11, 2), at(13, 3), at(15, 4)]
+  expect town.routes.get(at(15, 4))?.size == 18
+}
+
+test "a newcomer settles near the heart of the town, and low down" (seed: u8) {
+  var town = Town(Slope.level()), rng = random.new(seed)
+  heart = at(each(10, 40), 1)
+  plan = Planner(town).home(0, heart, edit rng)
+  home = build_all(edit town, plan)
+  expect distance(home.spot, heart) <= 6 and home.spot.y <= 2
+}
+
+test "a window is cheaper where its sky is claimed already" {
+  var town = Town(Slope.level())
+  town.build(at(10, 1), :room(Room { family: 0, window: Outlook { side: :right } }))
+  town.build(at(13, 1), :room(Room { family: 1 }))
+  best = sites.for_extension(Survey(town), 1).min_by(site => site.cost) else panic("no site")
+  expect best.spot == at(12, 1) and best.room.window == Outlook { side: :left }
+}
+
+test "nobody may wall off the hill, though the law would allow it" {
+  town = Town(Slope.level())
+  expect town.objection(at(4, 1), :room(Room { family: 0 }), []) is none
+  expect Planner(town).home_near(0, at(4, 1), within: 0) is none
+}
+
+test "a family's rooms and terrace join the rooms that it has" (seed: u8) {
+  var town = hillside(), rng = random.new(seed)
+  home_plan = Planner(town).home_near(0, at(15, 6), within: 0)
+  home = build_all(edit town, home_plan)
+  room_plan = Planner(town).extension(0, edit rng)
+  expect distance(build_all(edit town, room_plan).spot, home.spot) == 1
+  terrace_plan = Planner(town).terrace(0)
+  terrace = build_all(edit town, terrace_plan)
+  expect town.layout.pieces.get(terrace.spot.below())?.family() == 0
+}

@@ -1,0 +1,108 @@
+// The places where a room might go, and what each would cost.
+import ../rules/grid { Side, Spot }
+import ../rules/layout { wedge }
+import ../rules/pieces { Outlook, Room }
+import ./survey { Survey, Work, spot_at, square_count, stone_for }
+import ./ways { Way, Ways, steps_per_block }
+
+// Sky that's claimed already is free, so windows gather around the same light wells.
+const sky_price = 14
+
+// A family would rather have a window, unless it would take this much.
+const storeroom_price = 50
+
+// A balcony is worth a little more sky than a plain window is.
+const balcony_worth = 10
+
+const outlooks = [
+  Outlook { side: :left },
+  Outlook { side: :right },
+  Outlook { side: :left, is_wide: true },
+  Outlook { side: :right, is_wide: true },
+]
+
+// `cost` is in steps, as a way's is.
+pub data Site { spot: Spot, room: Room, cost: Int }
+
+// The sites for a newcomer's first room, which has a door and a window.
+pub fn for_home(survey: Survey, ways: Ways, family: Int) -> List<Site> {
+  var sites = List<Site>()
+  for spot in open_spots(survey) {
+    footing = footing_cost(survey, spot) else continue
+    for door in Side.all {
+      access = ways.cost_to(spot.beside(door)) else continue
+      for window in outlooks {
+        sky = sky_cost(survey, spot, window) else continue
+        cost = access + sky + footing
+        sites.push(Site { spot, room: Room { family, window, door }, cost })
+      }
+    }
+  }
+
+  sites
+}
+
+// The sites for one more room, above or beside one that the family has.
+pub fn for_extension(survey: Survey, family: Int) -> List<Site> {
+  var sites = List<Site>()
+  for spot in open_spots(survey) {
+    neighbors = [spot.below(), spot.beside(:left), spot.beside(:right)]
+    if not neighbors.any(next => survey.at(next).piece?.family() == family) { continue }
+    footing = footing_cost(survey, spot) else continue
+    sites.push(Site { spot, room: Room { family }, cost: footing + storeroom_price })
+    for window in outlooks {
+      sky = sky_cost(survey, spot, window) else continue
+      sites.push(Site { spot, room: Room { family, window }, cost: footing + sky })
+    }
+  }
+
+  sites
+}
+
+fn open_spots(survey: Survey) -> List<Spot> {
+  List.filled_by(square_count, spot_at)
+    .filter(spot => survey.is_free(spot) and not survey.at(spot).is_path)
+}
+
+// The stone for a floor, and the work of hoisting, which is harder at each storey than the last.
+fn footing_cost(survey: Survey, spot: Spot) -> Int? {
+  stone_for(try survey.footing(spot)) * steps_per_block + survey.storey(spot).pow(2)
+}
+
+// It's none if something already stands in the wedge.
+fn sky_cost(survey: Survey, room: Spot, window: Outlook) -> Int? {
+  squares = wedge(room, window).map(spot => survey.at(spot))
+  if not squares.all(square => square.is_air()) { return none }
+  squares.count(square => not square.is_sky) * sky_price
+    - (if window.is_wide { balcony_worth } else { 0 })
+}
+
+// Whether the room would stand on the way, or its window forbid a piece that the way needs.
+pub fn Site.hinders(self, way: Way) -> Bool {
+  if way.spots.has(@spot) { return true }
+  sky = @room.window.map(window => wedge(@spot, window)) else []
+  way.works.any(work => work.spot == @spot or sky.has(work.spot))
+}
+
+// All that has to be built for the site, ending with its room. It's none if the room would hinder
+// its own way home.
+pub fn Site.works(self, survey: Survey, ways: Ways, street: Way) -> List<Work>? {
+  way = if @room.door is some(side) {
+    try ways.way_from(@spot.beside(side))
+  } else {
+    Way { spots: [], works: [] }
+  }
+
+  if @hinders(way) { return none }
+
+  var works = List<Work>()
+  for work in way.works + (try survey.footing(@spot)) {
+    if works.any(earlier => earlier.spot == work.spot) { continue }
+
+    // A stair carries a room as well as an arch does, so the street gets one where it needs one.
+    stair = Work { ..work, piece: :stair }
+    works.push(if work.piece == :arch and street.works.has(stair) { stair } else { work })
+  }
+
+  works + [Work { spot: @spot, piece: :room(@room) }]
+}

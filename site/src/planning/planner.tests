@@ -1,4 +1,3 @@
-import ../rules/layout { wedge }
 import ../rules/pieces { Outlook, Room }
 import ../rules/slope { Slope }
 

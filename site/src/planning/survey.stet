@@ -34,7 +34,7 @@ pub fn index_of(spot: Spot) -> Int? {
 pub fn spot_at(index: Int) -> Spot { Spot { x: index % columns, y: index / columns } }
 
 // Stone can't be hoisted higher above the ground than this, which keeps the town close to its hill.
-const max_storeys = 10
+const max_storeys = 11
 
 pub type Survey { slope: Slope, squares: List<Square> }
 
@@ -63,8 +63,11 @@ pub fn Survey.at(self, spot: Spot) -> Square {
   if index_of(spot) is some(k) { @squares[k] } else { Square {} }
 }
 
-// The ground floor is 0.
-pub fn Survey.storey(self, spot: Spot) -> Int { spot.y - @slope.height(spot.x) }
+// The ground floor is 0. So is any spot against a cliff, since stone can be lowered from its top.
+pub fn Survey.storey(self, spot: Spot) -> Int {
+  ground = max(@slope.height(spot.x), max(@slope.height(spot.x - 1), @slope.height(spot.x + 1)))
+  max(spot.y - ground, 0)
+}
 
 // Whether a piece that people can pass through could go here.
 pub fn Survey.is_free(self, spot: Spot) -> Bool {

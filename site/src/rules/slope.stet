@@ -4,6 +4,9 @@ import ./grid { Spot, columns, quay_columns }
 // This leaves room for a few storeys on the highest summit.
 pub const max_height = 29
 
+// The ground stays level a little past the quay, so that there's always room for the first stairs.
+pub const shore_columns = quay_columns + 3
+
 pub type Height = Int where 1 <= it <= max_height
 
 pub type Slope { pub readonly heights: List<Height> } where heights.size == columns
@@ -15,7 +18,7 @@ pub fn Slope.height(self, column: Int) -> Height { @heights[column.clamp(0, colu
 
 pub fn Slope.is_rock(self, spot: Spot) -> Bool { spot.y < @height(spot.x) }
 
-// Comes as near to that height as the limits allow. The quay can't be changed.
+// Comes as near to that height as the limits allow. The shore can't be changed.
 pub fn Slope.set_height(edit self, column: Int, height: Int) {
-  if quay_columns <= column < columns { @heights[column] = height.clamp(1, max_height) }
+  if shore_columns <= column < columns { @heights[column] = height.clamp(1, max_height) }
 }

@@ -1,0 +1,54 @@
+import test_tabs { BrowserTab, css, open_blank_tab, open_tab, wait }
+
+with test_tabs
+
+// At this size a square is 12 pixels, and the harbor's end of the waterline is at (108, 468).
+fn open_world() -> BrowserTab {
+  tab = open_blank_tab()
+  tab.add_gpu()
+  tab.resize(804, 540)
+  tab.set_frame_rate(5)
+  tab.set_gpu_drawing(false)
+  tab.visit("/")
+  wait(1s)
+  tab
+}
+
+fn point_at(tab: BrowserTab, x: F64, y: F64) {
+  tab.point_at(css("canvas"), 108 + x * 12, 468 - y * 12)
+}
+
+// Drawing in software is slow, so it's only done just before a test looks.
+fn look(tab: BrowserTab) {
+  tab.set_gpu_drawing(true)
+  wait(400ms)
+  tab.set_gpu_drawing(false)
+}
+
+data Color { r: Int, g: Int, b: Int }
+
+fn color_at(tab: BrowserTab, x: F64, y: F64) -> Color {
+  seen = tab.color_at(css("canvas"), 108 + x * 12, 468 - y * 12)
+  Color { r: Int(seen.r), g: Int(seen.g), b: Int(seen.b) }
+}
+
+fn Color.is_blue(self) -> Bool { @b > @r + 40 }
+
+test "a stroke raises the hill into the sky, above the sea" {
+  tab = open_world()
+  look(tab)
+  expect color_at(tab, 22.5, 24.5).is_blue() and color_at(tab, -5, -4).is_blue()
+  expect not color_at(tab, 40, 8).is_blue()
+
+  point_at(tab, 20, 27)
+  tab.pointer_down()
+  point_at(tab, 25, 27)
+  tab.pointer_up()
+  look(tab)
+  expect not color_at(tab, 22.5, 24.5).is_blue()
+}
+
+test "a browser with no GPU is told so" {
+  tab = open_tab("/")
+  expect tab.is_visible("This page needs a browser with WebGPU.")
+}

@@ -1,0 +1,40 @@
+// Draws the world from far to near.
+import browser
+import graphics { Frame, RenderPass }
+import shading { black, transparent }
+import ../world { World }
+import ./hill
+import ./light { Light }
+import ./sea
+import ./sky
+
+pub fn draw(world: World, canvas: HTMLCanvasElement) {
+  var frame = Frame.new(canvas)
+  view = world.camera.view()
+  light = Light(world.clock(), pixel: view.size.x / F32(frame.width))
+  scene = frame.render_to_texture(frame.width, frame.height, transparent, (edit pass) => {
+    pass.camera = view
+    draw_land(edit pass, world, light)
+  })
+
+  frame.render_to_screen(black, (edit pass) => {
+    pass.camera = view
+    pass.fill(pixel => {
+      at = pixel.position_2d()
+      if at.y > sea.level {
+        scene.sample(pixel.uv).rgb()
+      } else {
+        sea.color_at(at, scene, view, light)
+      }
+    })
+  })
+}
+
+fn draw_land(edit pass: RenderPass, world: World, light: Light) {
+  profile = hill.profile_of(world.growth.town.layout.slope)
+  pass.fill(pixel => {
+    at = pixel.position_2d()
+    woods = hill.with_woods(sky.color_at(at, light), at, profile.items(), light)
+    hill.with_rock(woods, at, profile.items(), light)
+  })
+}

@@ -1,0 +1,108 @@
+// The town's story: families come one after another, and build a piece at a time.
+import random { Rng }
+import ../rules/grid { Spot, harbor }
+import ../rules/pieces { Room }
+import ../rules/slope { Slope }
+import ../rules/town { Objection, Town }
+import ./planner { Planner, carry_out }
+import ./survey { Work }
+
+// How far from a tap an invited family will settle.
+const invitation_reach = 2
+
+// `works` is what's left of the project in hand, and `past` has the town as it was before each
+// project. Newcomers like to be near `heart`. `rooms_wanted` is for the newest family.
+pub type Growth {
+  pub readonly town: Town,
+  pub readonly works: List<Work> = [],
+  pub readonly is_finished: Bool = false,
+  past: List<Town> = [],
+  heart: Spot = harbor,
+  rooms_wanted: Int = 0,
+  rng: Rng,
+}
+
+pub fn Growth.new(slope: Slope, seed: Int) -> Growth {
+  Growth { town: Town(slope), rng: random.new(seed) }
+}
+
+pub fn Growth.is_founded(self) -> Bool { not @past.is_empty() }
+
+// Each family has one door.
+pub fn Growth.families(self) -> Int { @town.routes.size }
+
+// Has a family settle at or near this spot, and draws later ones toward it. Any project in hand is
+// dropped where it stands.
+pub fn Growth.invite(edit self, wish: Spot) -> Objection? {
+  objection = @town.objection(wish, :room(Room { family: @families() }), [])
+
+  // The family can build its own support.
+  if objection is not none and objection is not some(:unsupported) { return objection }
+  works = Planner(@town).home_near(@families(), wish, within: invitation_reach) else return :cut_off
+  @heart = wish
+  @begin(works)
+  none
+}
+
+// Builds the next piece, and returns it.
+pub fn Growth.advance(edit self) -> Work? {
+  if not @is_founded() or @is_finished { return none }
+  if @works.is_empty() {
+    works = @next_project() else {
+      @is_finished = true
+      return none
+    }
+
+    @begin(works)
+  }
+
+  work = @works.remove(0)
+  carry_out(edit @town, work) catch _ { panic("the plan was tried on this very town") }
+  if work.piece.door() is not none { @rooms_wanted = @rng.between(2, 6) }
+  work
+}
+
+// Takes back the latest project, and its stone goes back to the quarry.
+pub fn Growth.rewind(edit self) {
+  @town = @past.pop() else return
+  @works = []
+  @rooms_wanted = 0
+  @is_finished = false
+}
+
+fn Growth.begin(edit self, take works: List<Work>) {
+  @past.push(@town)
+  @works = works
+  @is_finished = false
+}
+
+// The newest family finishes its house first. After that it's mostly a newcomer's turn.
+fn Growth.next_project(edit self) -> List<Work>? {
+  (planner, families) = (Planner(@town), @families())
+  if @rooms_wanted > 0 {
+    @rooms_wanted -= 1
+    if planner.extension(families - 1, edit @rng) is some(works) { return works }
+  }
+
+  if @rng.chance(0.5) and improvement(planner, families, edit @rng) is some(works) { return works }
+  if planner.home(families, @heart, edit @rng) is some(works) { return works }
+  improvement(planner, families, edit @rng)
+}
+
+// Another room or a terrace, for any family that can have one.
+fn improvement(planner: Planner, families: Int, edit rng: Rng) -> List<Work>? {
+  var turns = List.filled_by(families, family => family)
+  rng.shuffle(edit turns)
+  if rng.chance(0.7) {
+    for family in turns {
+      if planner.extension(family, edit rng) is some(works) { return works }
+    }
+  }
+
+  for family in turns {
+    if planner.terrace(family) is some(works) { return works }
+    if planner.extension(family, edit rng) is some(works) { return works }
+  }
+
+  none
+}

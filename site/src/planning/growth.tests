@@ -1,0 +1,101 @@
+import ../hills { Hill }
+import ../rules/grid { columns, rows }
+import ../rules/pieces { Piece }
+import ../rules/town { stone_supply }
+
+fn at(x: Int, y: Int) -> Spot { Spot { x, y } }
+
+fn founded(slope: Slope, seed: Int = 1) -> Growth {
+  var growth = Growth(slope, seed)
+  expect growth.invite(at(20, slope.height(20))) is none
+  growth
+}
+
+fn grow(edit growth: Growth, pieces: Int) {
+  for _ in 0..pieces { _ = growth.advance() }
+}
+
+// Floods the town from the harbor. It shares no code with the law, and ignores the claimed routes.
+fn walkable(town: Town) -> Set<Spot> {
+  (heights, pieces) = (town.layout.slope.heights, town.layout.pieces)
+  var seen = Set<Spot>(), waiting: List<Spot> = [harbor]
+  while waiting.pop() is some(spot) {
+    (x, y) = (spot.x, spot.y)
+    if seen.has(spot) or x < 0 or x >= columns or y < heights[x] { continue }
+    (here, floor) = (pieces.get(spot), pieces.get(at(x, y - 1)))
+    if here is some(:room(_)) or (y > heights[x] and floor is none | some(:terrace)) { continue }
+    seen.add(spot)
+    waiting += [at(x - 1, y), at(x + 1, y)]
+    if here is some(:stair) { waiting.push(at(x, y + 1)) }
+    if floor is some(:stair) { waiting.push(at(x, y - 1)) }
+  }
+
+  seen
+}
+
+fn expect_nobody_shut_in(town: Town) {
+  reached = walkable(town)
+  for spot, piece in town.layout.pieces {
+    if piece.door() is some(side) { expect reached.has(spot.beside(side)) }
+  }
+}
+
+test "nothing is built until a family is invited" {
+  var growth = Growth(Hill.headland.slope(), 1)
+  expect growth.advance() is none and not growth.is_finished
+}
+
+test "each hill grows a dense town with every kind of piece, and then rests" {
+  set_time_limit(120s)
+  var growth = founded(each(Hill.headland, Hill.cliffs, Hill.saddle).slope())
+  grow(edit growth, 1000)
+  pieces = growth.town.layout.pieces.values()
+  expect growth.is_finished and growth.families() >= 25
+
+  // Rooms take at least three fifths of the supply, at six blocks each.
+  expect pieces.count(piece => piece is :room(_)) * 6 >= stone_supply * 3 / 5
+  for kind in [Piece.arch, :stair, :terrace, :half_arch(:left)] { expect pieces.has(kind) }
+  expect_nobody_shut_in(growth.town)
+}
+
+test "on jagged ground, with taps anywhere, nobody is shut in" {
+  set_time_limit(120s)
+  var rng = random.new(each(0..12)), slope = Slope.level()
+  for x in 0..columns {
+    slope.set_height(x, slope.height(x - 1) + rng.between(-5, 6))
+  }
+
+  var growth = Growth(slope, 1)
+  for _ in 0..20 {
+    _ = growth.invite(at(rng.between(-2, columns + 2), rng.between(-2, rows + 2)))
+    grow(edit growth, rng.below(20))
+    if rng.chance(0.2) { growth.rewind() }
+    expect_nobody_shut_in(growth.town)
+  }
+}
+
+test "an invitation into a wedge or onto a route is refused, and names who'd be harmed" {
+  var growth = founded(Hill.headland.slope())
+  grow(edit growth, growth.works.size)
+  home = growth.town.routes.keys()[0]
+  window = growth.town.layout.pieces.get(home)?.window() else panic("a home has a window")
+  expect growth.invite(home.beside(window.side).above()) == some(:shades(home))
+  expect growth.invite(at(5, 1)) == some(:blocks(home))
+  expect growth.works.is_empty()
+}
+
+test "rewinding all the way puts every stone back in the quarry" {
+  var growth = founded(Hill.headland.slope())
+  grow(edit growth, 60)
+  expect growth.town.quarry < stone_supply - 120
+  while growth.is_founded() { growth.rewind() }
+  expect growth.town.quarry == stone_supply and growth.advance() is none
+}
+
+test "a family can settle on top of the tallest sheer cliff" {
+  var slope = Slope.level()
+  for x in each(4, 12)..columns { slope.set_height(x, 99) }
+  var growth = founded(slope)
+  grow(edit growth, 100)
+  expect growth.families() > 1
+}

@@ -1,0 +1,65 @@
+// The canvas: it keeps the world, passes it the pointer, and steps and draws it on each frame.
+import browser
+import gpu
+import graphics
+import shading { Vec2, vec2 }
+import extra/gestures
+import ./draw/scene
+import ./hills { Hill }
+import ./world { World }
+
+pub var world = World(Hill.headland.slope(), Random.below(1_000_000))
+pub var has_gpu: Bool? = none
+var screen: HTMLCanvasElement? = none
+var pointers = gestures.Pointers.new()
+
+// A browser may take its GPU away, as after a long sleep, and then have none for a while.
+task find_gpu {
+  loop {
+    @has_gpu = await gpu.start()
+    if @has_gpu == true {
+      await gpu.lost()
+      @has_gpu = none
+    }
+
+    await sleep(2s)
+  }
+}
+
+task play {
+  run while @has_gpu == true and @screen is some(canvas)
+
+  var last_frame = await Window.next_frame()
+  loop {
+    now = await Window.next_frame()
+
+    // A hidden tab gets no frames, so the gap is limited.
+    seconds = F32(min(now - last_frame, 250) / 1000)
+    last_frame = now
+    graphics.resize_to_display(canvas)
+    @world.camera.resize(vec2(F32(max(canvas.client_width, 1)), F32(max(canvas.client_height, 1))))
+    @world.step(seconds)
+    scene.draw(@world, canvas)
+  }
+}
+
+fn place_under(x: F64, y: F64) -> Vec2 { @world.camera.place_under(vec2(F32(x), F32(y))) }
+
+fn move_pointer(event: PointerEvent) {
+  motion = @pointers.move(event) else return
+  from = place_under(motion.x - motion.dx, motion.y - motion.dy)
+  to = place_under(motion.x, motion.y)
+  @world.sculpt(from, to)
+}
+
+pub view Stage() {
+  <canvas
+    role="img"
+    aria-label="A hill above a harbor, seen from the side, where a town grows one room at a time."
+    on.mount={@screen = element}
+    on.pointerdown={if event.button == 0 { @pointers.press(event) }}
+    on.pointermove={move_pointer(event)}
+    on.pointerup={@pointers.lift(event)}
+    on.pointercancel={@pointers.cancel(event)}
+  ></canvas>
+}

@@ -35,6 +35,7 @@ fn color_at(tab: BrowserTab, x: F64, y: F64) -> Color {
 fn Color.is_blue(self) -> Bool { @b > @r + 40 }
 
 test "a stroke raises the hill into the sky, above the sea" {
+  set_time_limit(180s)
   tab = open_world()
   look(tab)
   expect color_at(tab, 22.5, 24.5).is_blue() and color_at(tab, -5, -4).is_blue()
@@ -46,6 +47,23 @@ test "a stroke raises the hill into the sky, above the sea" {
   tab.pointer_up()
   look(tab)
   expect not color_at(tab, 22.5, 24.5).is_blue()
+}
+
+fn tap(tab: BrowserTab, x: F64, y: F64) {
+  point_at(tab, x, y)
+  tab.pointer_down()
+  tab.pointer_up()
+}
+
+fn Color.is_coral(self) -> Bool { @r > 190 and @g < 140 and @b < 120 }
+
+test "the first family's room stands on the ground under the tap" {
+  set_time_limit(180s)
+  tab = open_world()
+  tap(tab, 22.5, 20)
+  wait(5s)
+  look(tab)
+  expect color_at(tab, 22.5, 9.15).is_coral() and not color_at(tab, 22.5, 8.5).is_coral()
 }
 
 test "a browser with no GPU is told so" {

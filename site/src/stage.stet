@@ -52,6 +52,8 @@ fn move_pointer(event: PointerEvent) {
   @world.sculpt(from, to)
 }
 
+fn tap(place: Vec2) { _ = @world.invite(place) }
+
 pub view Stage() {
   <canvas
     role="img"
@@ -59,7 +61,7 @@ pub view Stage() {
     on.mount={@screen = element}
     on.pointerdown={if event.button == 0 { @pointers.press(event) }}
     on.pointermove={move_pointer(event)}
-    on.pointerup={@pointers.lift(event)}
+    on.pointerup={if @pointers.lift(event) { tap(place_under(event.x, event.y)) }}
     on.pointercancel={@pointers.cancel(event)}
   ></canvas>
 }

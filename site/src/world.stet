@@ -2,13 +2,21 @@
 // one.
 import shading { Vec2, floor, mix, round }
 import ./camera { Camera }
+import ./draw/tiles { Tile }
 import ./planning/growth { Growth }
-import ./rules/grid { Spot }
-import ./rules/slope { Slope }
+import ./rules/grid { Spot, columns }
+import ./rules/slope { Slope, shore_columns }
+import ./rules/town { Objection }
 
+const seconds_per_piece: F32 = 0.7
+
+// `tiles` is the town's picture, and `effort` is how near the masons are to their next piece.
 pub type World {
   pub readonly growth: Growth,
   pub camera: Camera = Camera(),
+  pub readonly tiles: List<Tile> = [],
+  built_at: Map<Spot, F32> = Map(),
+  effort: F32 = 0,
   seed: Int,
   time: F64 = 0,
 }
@@ -34,4 +42,26 @@ pub fn World.sculpt(edit self, from: Vec2, to: Vec2) {
   @growth = Growth(slope, @seed)
 }
 
-pub fn World.step(edit self, seconds: F32) { @time += seconds }
+// Asks a family to settle here. The first goes to the ground above or below the place.
+pub fn World.invite(edit self, place: Vec2) -> Objection? {
+  if @growth.is_founded() { return @growth.invite(spot_at(place)) }
+  x = spot_at(place).x.clamp(shore_columns, columns - 1)
+  @growth.invite(Spot { x, y: @growth.town.layout.slope.height(x) })
+}
+
+pub fn World.step(edit self, seconds: F32) {
+  @time += seconds
+
+  // A long flight of stairs goes up quickly, so that nobody waits long for the room at its top.
+  @effort += seconds / seconds_per_piece * F32(@growth.works.size.clamp(1, 6))
+  while @effort >= 1 {
+    @effort -= 1
+    @build_piece()
+  }
+}
+
+fn World.build_piece(edit self) {
+  work = @growth.advance() else return
+  @built_at[work.spot] = @clock()
+  @tiles = tiles.of(@growth.town, @built_at)
+}

@@ -1,10 +1,12 @@
 // Draws the world from far to near.
 import browser
+import gpu
 import graphics { Frame, RenderPass }
 import shading { black, transparent }
 import ../world { World }
 import ./hill
 import ./light { Light }
+import ./masonry
 import ./sea
 import ./sky
 
@@ -15,6 +17,7 @@ pub fn draw(world: World, canvas: HTMLCanvasElement) {
   scene = frame.render_to_texture(frame.width, frame.height, transparent, (edit pass) => {
     pass.camera = view
     draw_land(edit pass, world, light)
+    draw_town(edit pass, world, light)
   })
 
   frame.render_to_screen(black, (edit pass) => {
@@ -37,4 +40,13 @@ fn draw_land(edit pass: RenderPass, world: World, light: Light) {
     woods = hill.with_woods(sky.color_at(at, light), at, profile.items(), light)
     hill.with_rock(woods, at, profile.items(), light)
   })
+}
+
+fn draw_town(edit pass: RenderPass, world: World, light: Light) {
+  pass.draw_quads(
+    gpu.Buffer.of(world.tiles),
+    :premultiplied,
+    tile => masonry.quad(tile),
+    (pixel, tile) => masonry.color_at(tile, pixel.position_2d(), light),
+  )
 }

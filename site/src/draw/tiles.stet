@@ -1,0 +1,98 @@
+// Turns the town into tiles, each of which is one square's picture.
+import shading { Rgb, Vec2, random, vec2 }
+import ../rules/grid { Side, Spot, columns }
+import ../rules/layout { Layout }
+import ../rules/pieces { Piece, Room }
+import ../rules/town { Town }
+import ../stairs
+import ./colors
+
+pub type Look = room | arch | half_arch | open_stair | vaulted_stair | terrace | roof | railing
+
+pub type Glazing = blind | shuttered | balcony
+
+// Each look is painted facing right, and mirrored if `facing` is -1. A room faces its window, and
+// `door` is 1 if that's on the same side, -1 if it's on the other, and 0 if there's none. `luck` is
+// a random number for the details.
+pub data Tile {
+  look: Look,
+  corner: Vec2,
+  built_at: F32,
+  luck: F32,
+  plaster: Rgb,
+  woodwork: Rgb,
+  facing: F32 = 1,
+  glazing: Glazing = :blind,
+  door: F32 = 0,
+}
+
+pub fn of(town: Town, built_at: Map<Spot, F32>) -> List<Tile> {
+  walked = Set.of(town.routes.values().flat_map(route => route))
+  var tiles = List<Tile>()
+  for spot, piece in town.layout.pieces {
+    plain = plain_tile(town.layout, spot, built_at.get(spot) else 0)
+    tiles.push(dress(plain, town.layout, spot, piece))
+
+    // A top that's left bare is tiled, unless people walk on it.
+    if not town.layout.is_air(spot.above()) { continue }
+    top = Tile { ..plain, corner: plain.corner + vec2(0, 1) }
+    if walked.has(spot.above()) {
+      if piece != :stair or is_vaulted(town.layout, spot) {
+        tiles.push(Tile { ..top, look: :railing })
+      }
+    } else if piece is :room(_) {
+      tiles.push(Tile { ..top, look: :roof })
+    }
+  }
+
+  tiles
+}
+
+fn plain_tile(layout: Layout, spot: Spot, built_at: F32) -> Tile {
+  owner = owner_of(layout, spot)
+  Tile {
+    look: :room,
+    corner: vec2(F32(spot.x), F32(spot.y)),
+    built_at,
+    luck: random(spot.y * columns + spot.x),
+    plaster: owner.map(colors.plaster_of) else colors.stone,
+    woodwork: colors.woodwork_of(owner else spot.x),
+  }
+}
+
+// A family plasters its rooms, and whatever is just under one.
+fn owner_of(layout: Layout, spot: Spot) -> Int? {
+  if layout.pieces.get(spot)?.family() is some(family) { return family }
+  layout.pieces.get(spot.above())?.family()
+}
+
+fn dress(plain: Tile, layout: Layout, spot: Spot, piece: Piece) -> Tile {
+  match piece {
+    :room(room) => dress_room(plain, room)
+    :arch => Tile { ..plain, look: :arch }
+    :half_arch(side) => Tile { ..plain, look: :half_arch, facing: F32(side.step) }
+    :stair => Tile {
+      ..plain,
+      look: if is_vaulted(layout, spot) { :vaulted_stair } else { :open_stair },
+      facing: F32(stairs.rises_toward(layout, spot).step),
+    }
+    :terrace => Tile { ..plain, look: :terrace }
+  }
+}
+
+fn dress_room(plain: Tile, room: Room) -> Tile {
+  facing = F32((room.window?.side else Side.right).step)
+  glazing: Glazing = match room.window {
+    some(window) if window.is_wide => :balcony
+    some(_) => :shuttered
+    none => :blind
+  }
+
+  Tile { ..plain, facing, glazing, door: F32(room.door?.step else 0) * facing }
+}
+
+// A stair needs a vault if it carries something, or if a floor joins it above its foot.
+fn is_vaulted(layout: Layout, stair: Spot) -> Bool {
+  foot = stairs.rises_toward(layout, stair).opposite()
+  not layout.is_air(stair.above()) or layout.bears_weight(stair.beside(foot))
+}

@@ -2,11 +2,11 @@ import test_tabs { BrowserTab, css, open_blank_tab, open_tab, wait }
 
 with test_tabs
 
-// At this size a square is 12 pixels, and the harbor's end of the waterline is at (108, 468).
+// At this size a square is 10 pixels, and the harbor's end of the waterline is at (70, 320).
 fn open_world() -> BrowserTab {
   tab = open_blank_tab()
   tab.add_gpu()
-  tab.resize(804, 540)
+  tab.resize(560, 370)
   tab.set_frame_rate(5)
   tab.set_gpu_drawing(false)
   tab.visit("/")
@@ -15,7 +15,7 @@ fn open_world() -> BrowserTab {
 }
 
 fn point_at(tab: BrowserTab, x: F64, y: F64) {
-  tab.point_at(css("canvas"), 108 + x * 12, 468 - y * 12)
+  tab.point_at(css("canvas"), 70 + x * 10, 320 - y * 10)
 }
 
 // Drawing in software is slow, so it's only done just before a test looks.
@@ -28,7 +28,7 @@ fn look(tab: BrowserTab) {
 data Color { r: Int, g: Int, b: Int }
 
 fn color_at(tab: BrowserTab, x: F64, y: F64) -> Color {
-  seen = tab.color_at(css("canvas"), 108 + x * 12, 468 - y * 12)
+  seen = tab.color_at(css("canvas"), 70 + x * 10, 320 - y * 10)
   Color { r: Int(seen.r), g: Int(seen.g), b: Int(seen.b) }
 }
 
@@ -38,15 +38,15 @@ test "a stroke raises the hill into the sky, above the sea" {
   set_time_limit(180s)
   tab = open_world()
   look(tab)
-  expect color_at(tab, 22.5, 24.5).is_blue() and color_at(tab, -5, -4).is_blue()
+  expect color_at(tab, 22.5, 22.5).is_blue() and color_at(tab, -5, -4).is_blue()
   expect not color_at(tab, 40, 8).is_blue()
 
-  point_at(tab, 20, 27)
+  point_at(tab, 20, 24)
   tab.pointer_down()
-  point_at(tab, 25, 27)
+  point_at(tab, 25, 24)
   tab.pointer_up()
   look(tab)
-  expect not color_at(tab, 22.5, 24.5).is_blue()
+  expect not color_at(tab, 22.5, 22.5).is_blue()
 }
 
 fn tap(tab: BrowserTab, x: F64, y: F64) {
@@ -55,7 +55,7 @@ fn tap(tab: BrowserTab, x: F64, y: F64) {
   tab.pointer_up()
 }
 
-fn Color.is_coral(self) -> Bool { @r > 190 and @g < 140 and @b < 120 }
+fn Color.is_yellow(self) -> Bool { @r > 220 and @g > 170 and @b < 110 }
 
 test "the first family's room stands on the ground under the tap" {
   set_time_limit(180s)
@@ -63,7 +63,7 @@ test "the first family's room stands on the ground under the tap" {
   tap(tab, 22.5, 20)
   wait(5s)
   look(tab)
-  expect color_at(tab, 22.5, 9.15).is_coral() and not color_at(tab, 22.5, 8.5).is_coral()
+  expect color_at(tab, 22.5, 9.15).is_yellow() and not color_at(tab, 22.5, 8.5).is_yellow()
 }
 
 test "a browser with no GPU is told so" {

@@ -5,7 +5,7 @@ import ./rules/grid { columns, rows }
 // A part of the world, by its lower left and upper right corners.
 pub data Region { low: Vec2, high: Vec2 }
 
-pub const whole_hill = Region { low: vec2(-9, -6), high: vec2(F32(columns) + 2, F32(rows) + 1) }
+pub const whole_hill = Region { low: vec2(-7, -5), high: vec2(F32(columns) + 1, F32(rows)) }
 
 // `window` is in the page's pixels, and `scale` is how many of them one square takes.
 pub type Camera { window: Vec2 = vec2(1, 1), center: Vec2 = Vec2.zero(), scale: F32 = 1 }

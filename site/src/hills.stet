@@ -22,8 +22,8 @@ pub fn Hill.slope(self) -> Slope {
 
 fn Hill.rise(self, x: F32) -> F32 {
   match self {
-    :headland => smoothstep(4, 34, x) * 12 + smoothstep(26, 58, x) * 12
-    :cliffs => smoothstep(11, 17, x) * 8 + smoothstep(25, 31, x) * 9 + smoothstep(40, 46, x) * 9
-    :saddle => smoothstep(5, 23, x) * 15 - smoothstep(23, 35, x) * 8 + smoothstep(35, 54, x) * 16
+    :headland => smoothstep(4, 28, x) * 9 + smoothstep(20, 50, x) * 12
+    :cliffs => smoothstep(10, 15, x) * 7 + smoothstep(22, 27, x) * 7 + smoothstep(35, 40, x) * 8
+    :saddle => smoothstep(5, 20, x) * 11 - smoothstep(20, 30, x) * 6 + smoothstep(31, 47, x) * 15
   }
 }

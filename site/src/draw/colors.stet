@@ -1,7 +1,7 @@
 // The town's palette.
 import shading { Rgb, srgb }
 
-pub const stone = srgb(0xe2d2b4)
+pub const stone = srgb(0xd9c09a)
 pub const whitewash = srgb(0xf8f0e0)
 pub const terracotta = srgb(0xc0583a)
 pub const timber = srgb(0x6b4429)

@@ -29,10 +29,10 @@ fn smooth_height(profile: [Column], x: F32) -> F32 {
 
 // Each facet is the crown of a tree.
 pub fn with_woods(behind: Rgb, at: Vec2, profile: [Column], light: Light) -> Rgb {
-  if at.y > smooth_height(profile, at.x) + 9 { return behind }
+  if at.y > smooth_height(profile, at.x) + 11 { return behind }
   crown = facet_at(at * 1.1)
   offset = at * 1.1 - crown.center
-  depth = smoothstep(2, 16, at.x) * (5 + noise(vec2(at.x * 0.16, 2)) * 3.5) - 1.2
+  depth = smoothstep(0, 22, at.x) * (8 + noise(vec2(at.x * 0.16, 2)) * 3.5) - 1.2
   above = at.y - smooth_height(profile, at.x) - depth + offset.length_squared() * 0.9
   leaves = rgb(0.06, 0.16, 0.07).mix(rgb(0.17, 0.27, 0.08), crown.tone)
   lit = light.on(leaves, saturate(0.55 + offset.y * 1.1))

@@ -1,8 +1,9 @@
 // Paints any tile: the arches, stairs and rooftops here, and the rooms in their own module.
-import shading { Quad, Rgba, Vec2, floor, noise, saturate, smoothstep, vec2 }
+import shading { Quad, Rgba, Vec2, floor, noise, rgb, saturate, sin, smoothstep, step, vec2 }
 import ./brush { Brush, stripes }
 import ./colors { iron, leaves, stone, terracotta, timber, whitewash }
 import ./light { Light, lamplight }
+import ./patterns { hash }
 import ./rooms { paint_flowers, paint_wall }
 import ./tiles { Tile }
 
@@ -24,10 +25,15 @@ pub fn color_at(tile: Tile, place: Vec2, light: Light) -> Rgba? {
     :room => rooms.paint(edit brush, tile)
     :arch => paint_arch(edit brush, tile)
     :half_arch => paint_half_arch(edit brush, tile)
-    :open_stair => paint_flight(edit brush)
+    :open_stair => paint_flight(edit brush, tile)
     :vaulted_stair => {
       paint_arch(edit brush, tile)
-      paint_flight(edit brush)
+      paint_flight(edit brush, tile)
+    }
+    :alley => paint_alley(edit brush, tile)
+    :washing => {
+      paint_alley(edit brush, tile)
+      paint_washing(edit brush, tile)
     }
     :terrace => paint_terrace(edit brush, tile)
     :roof => if progress > 1 { paint_roof(edit brush, tile) }
@@ -37,11 +43,35 @@ pub fn color_at(tile: Tile, place: Vec2, light: Light) -> Rgba? {
   brush.color
 }
 
+fn paint_alley(edit brush: Brush, tile: Tile) {
+  place = tile.corner + brush.at
+  course = floor(place.y * 6)
+  block = hash(vec2(floor(place.x * 3 + course * 0.5), course))
+  wall = rgb(0.36, 0.24, 0.27) * (0.85 + block * 0.2 + noise(place * 0.6) * 0.3)
+  brush.paint(brush.box(0, 0, 1, 1) - brush.light.pixel, wall, exposure: 0)
+}
+
+fn paint_washing(edit brush: Brush, tile: Tile) {
+  at = brush.at
+  drop = 0.88 + (at.x - 0.5).powi(2) * 0.35 - at.y
+  along = at.x + sin(brush.light.time * 2.5 + at.x * 5 + tile.luck * 90) * drop * 0.14
+  garment = hash(tile.corner + floor(along * 4))
+  dye = whitewash.mix(tile.plaster, step(0.55, garment))
+  brush.paint(max(drop.abs() - 0.005, brush.box(0, 0, 1, 1)), stone)
+  brush.paint(
+    max(
+      max(stripes(along - 0.125, 0.25, 0.17), brush.box(0.06, 0, 0.94, 1)),
+      max(-drop, drop - 0.14 - garment * 0.14),
+    ),
+    dye,
+  )
+}
+
 // The passage is in shadow by day, and has a lantern by night.
 fn paint_arch(edit brush: Brush, tile: Tile) {
   paint_wall(edit brush, tile, brush.box(0, 0, 1, 1))
   opening = brush.archway(0.5, 0, 0.86, 0.37)
-  brush.paint(brush.archway(0.5, 0, 0.91, 0.42), stone)
+  brush.paint(brush.archway(0.5, 0, 0.9, 0.41), tile.plaster.mix(whitewash, 0.4))
   gloom = 0.2 + smoothstep(0.8, -0.2, brush.at.y) * 0.25
   brush.paint(opening, tile.plaster.mix(terracotta, 0.3) * gloom, exposure: 0)
   lantern = lamplight * saturate(brush.light.night + brush.light.dusk * 0.4)
@@ -55,11 +85,11 @@ fn paint_half_arch(edit brush: Brush, tile: Tile) {
   brush.paint(max(body, curve - 0.09), stone, exposure: 0.6)
 }
 
-fn paint_flight(edit brush: Brush) {
+fn paint_flight(edit brush: Brush, tile: Tile) {
   at = brush.at
   tread = at.y - floor(at.x * 5 + 1) / 5
-  steps = max(max(brush.box(0, 0, 1.01, 1), tread), -brush.archway(0.7, -1, 0.36, 0.17))
-  brush.paint(steps, stone * 0.8)
+  steps = max(brush.box(0, 0, 1.01, 1), tread)
+  brush.paint(steps, tile.plaster * 0.8)
   brush.paint(max(steps, -tread - 0.06), whitewash)
   rail = min(stripes(at.x - 0.1, 0.4, 0.015), at.x + 0.38 - at.y)
   brush.paint(max(max(rail, -tread), brush.box(0.08, 0, 0.92, at.x + 0.4)), iron)

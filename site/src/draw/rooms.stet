@@ -10,12 +10,17 @@ pub fn paint(edit brush: Brush, tile: Tile) {
   if tile.door > 0 {
     paint_fanlight(edit brush, tile)
   } else if tile.glazing == :blind {
-    paint_creeper(edit brush, tile)
+    if tile.luck < 0.45 {
+      paint_creeper(edit brush, tile)
+    } else if tile.luck < 0.7 {
+      paint_niche(edit brush, tile)
+    }
   } else {
     paint_window(edit brush, tile)
     if tile.glazing == :balcony { paint_balcony(edit brush) } else { paint_sill(edit brush, tile) }
   }
 
+  if tile.has_eaves { paint_eaves(edit brush) }
   if tile.door != 0 { paint_door(edit brush, tile) }
 }
 
@@ -23,13 +28,17 @@ pub fn paint(edit brush: Brush, tile: Tile) {
 pub fn paint_wall(edit brush: Brush, tile: Tile, shape: F32) {
   at = brush.at
   weathering = noise((tile.corner + at) * 2.3) * 0.16 + noise((tile.corner + at) * 13) * 0.06
-  exposure = 1 - smoothstep(0.72, 1, at.y) * 0.3 - smoothstep(0.4, 0.5, (at.x - 0.5).abs()) * 0.22
+  exposure = 1 - smoothstep(0.6, 1, at.y) * (if tile.has_eaves { 0.7 } else { 0.1 })
   brush.paint(
-    shape - brush.light.pixel * 0.5,
+    shape - brush.light.pixel * 0.6,
     tile.plaster * (0.84 + weathering),
     exposure: exposure,
   )
-  brush.paint(max(shape, 0.955 - at.y), tile.plaster.mix(whitewash, 0.45))
+}
+
+fn paint_eaves(edit brush: Brush) {
+  ribs = brush.light.cover(stripes(brush.at.x, 0.125, 0.03))
+  brush.paint(brush.box(-0.06, 0.89, 1.06, 1), terracotta * (0.85 - ribs * 0.25))
 }
 
 // Households light their lamps at different times.
@@ -87,14 +96,20 @@ fn paint_balcony(edit brush: Brush) {
   )
 }
 
-// A storeroom's blank wall is left to the bougainvillea.
+// A storeroom's blank wall may have a bougainvillea, or a niche with a jar in it.
 fn paint_creeper(edit brush: Brush, tile: Tile) {
   sprawl = noise((tile.corner + brush.at) * 4.5) * 0.3
   brush.paint(brush.box(0.33 + sprawl * 0.5, 0, 0.36 + sprawl * 0.5, 0.6), iron)
-  paint_flowers(edit brush, brush.disc(0.35 + tile.luck * 0.3, 0.66, 0.1 + sprawl))
+  paint_flowers(edit brush, brush.disc(0.35 + tile.luck * 0.6, 0.6, 0.06 + sprawl * 1.3))
+}
+
+fn paint_niche(edit brush: Brush, tile: Tile) {
+  brush.paint(brush.archway(0.5, 0.25, 0.78, 0.18), tile.plaster * 0.7, exposure: 0.2)
+  brush.paint(min(brush.disc(0.5, 0.36, 0.1), brush.box(0.455, 0.4, 0.545, 0.54)), tile.woodwork)
+  brush.paint(brush.box(0.27, 0.21, 0.73, 0.26), whitewash)
 }
 
 pub fn paint_flowers(edit brush: Brush, shape: F32) {
   petals = noise(brush.at * 17)
-  brush.paint(shape - petals * 0.05, (leaves * 0.7).mix(blossom, smoothstep(0.45, 0.6, petals)))
+  brush.paint(shape - petals * 0.05, (leaves * 0.7).mix(blossom, smoothstep(0.32, 0.42, petals)))
 }

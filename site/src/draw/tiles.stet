@@ -7,7 +7,17 @@ import ../rules/town { Town }
 import ../stairs
 import ./colors
 
-pub type Look = room | arch | half_arch | open_stair | vaulted_stair | terrace | roof | railing
+pub type Look =
+  | room
+  | arch
+  | half_arch
+  | open_stair
+  | vaulted_stair
+  | terrace
+  | roof
+  | railing
+  | alley
+  | washing
 
 pub type Glazing = blind | shuttered | balcony
 
@@ -21,6 +31,7 @@ pub data Tile {
   luck: F32,
   plaster: Rgb,
   woodwork: Rgb,
+  has_eaves: Bool,
   facing: F32 = 1,
   glazing: Glazing = :blind,
   door: F32 = 0,
@@ -28,7 +39,7 @@ pub data Tile {
 
 pub fn of(town: Town, built_at: Map<Spot, F32>) -> List<Tile> {
   walked = Set.of(town.routes.values().flat_map(route => route))
-  var tiles = List<Tile>()
+  var tiles = alleys(town.layout, built_at)
   for spot, piece in town.layout.pieces {
     plain = plain_tile(town.layout, spot, built_at.get(spot) else 0)
     tiles.push(dress(plain, town.layout, spot, piece))
@@ -48,6 +59,25 @@ pub fn of(town: Town, built_at: Map<Spot, F32>) -> List<Tile> {
   tiles
 }
 
+// Between two near walls, one sees the shaded back of the alley.
+fn alleys(layout: Layout, built_at: Map<Spot, F32>) -> List<Tile> {
+  var tiles = List<Tile>()
+  for wall, _ in layout.pieces {
+    if not layout.is_abutment(wall) { continue }
+    beyond = List.filled_by(3, k => Spot { x: wall.x + 1 + k, y: wall.y })
+    width = beyond.find_where(spot => layout.is_abutment(spot)) else continue
+    closed_at = max(built_at.get(wall) else 0, built_at.get(beyond[width]) else 0)
+    for gap in beyond[..width] {
+      tile = plain_tile(layout, gap, closed_at)
+      has_washing =
+        width == 1 and layout.is_air(gap) and not layout.can_stand(gap) and tile.luck < 0.3
+      tiles.push(Tile { ..tile, look: if has_washing { :washing } else { :alley } })
+    }
+  }
+
+  tiles
+}
+
 fn plain_tile(layout: Layout, spot: Spot, built_at: F32) -> Tile {
   owner = owner_of(layout, spot)
   Tile {
@@ -55,15 +85,20 @@ fn plain_tile(layout: Layout, spot: Spot, built_at: F32) -> Tile {
     corner: vec2(F32(spot.x), F32(spot.y)),
     built_at,
     luck: random(spot.y * columns + spot.x),
-    plaster: owner.map(colors.plaster_of) else colors.stone,
+    plaster: owner.map(family => colors.plaster_of(family + coat_of(family, spot.y) * 4))
+      else colors.stone,
+    has_eaves: owner is some(family) and coat_of(family, spot.y) != coat_of(family, spot.y + 1),
     woodwork: colors.woodwork_of(owner else spot.x),
   }
 }
 
-// A family plasters its rooms, and whatever is just under one.
+// A tall house changes color every few storeys.
+fn coat_of(family: Int, y: Int) -> Int { (y + family) / 3 }
+
+// A family plasters its rooms, and whatever touches them.
 fn owner_of(layout: Layout, spot: Spot) -> Int? {
-  if layout.pieces.get(spot)?.family() is some(family) { return family }
-  layout.pieces.get(spot.above())?.family()
+  near = [spot, spot.above(), spot.beside(:right), spot.beside(:left)]
+  near.filter_map(other => layout.pieces.get(other)?.family()).first()
 }
 
 fn dress(plain: Tile, layout: Layout, spot: Spot, piece: Piece) -> Tile {

@@ -84,7 +84,7 @@ fn Growth.next_project(edit self) -> List<Work>? {
     if planner.extension(families - 1, edit @rng) is some(works) { return works }
   }
 
-  if @rng.chance(0.5) and improvement(planner, families, edit @rng) is some(works) { return works }
+  if @rng.chance(0.7) and improvement(planner, families, edit @rng) is some(works) { return works }
   if planner.home(families, @heart, edit @rng) is some(works) { return works }
   improvement(planner, families, edit @rng)
 }
@@ -93,7 +93,7 @@ fn Growth.next_project(edit self) -> List<Work>? {
 fn improvement(planner: Planner, families: Int, edit rng: Rng) -> List<Work>? {
   var turns = List.filled_by(families, family => family)
   rng.shuffle(edit turns)
-  if rng.chance(0.7) {
+  if rng.chance(0.85) {
     for family in turns {
       if planner.extension(family, edit rng) is some(works) { return works }
     }

@@ -10,10 +10,13 @@ import ./ways { Way, Ways }
 const distance_price = 7
 
 // What a newcomer pays to make the main street go another way.
-const street_toll = 55
+const street_toll = 120
 
 // Families' tastes differ, by up to this many steps.
 const whim = 30
+
+// Nothing can be built on a terrace, so a low one would leave a hole in the town.
+const min_terrace_storey = 4
 
 // A search gives up after this many of its favorite sites have failed their trials.
 const max_trials = 24
@@ -55,6 +58,7 @@ pub fn Planner.extension(self, family: Int, edit rng: Rng) -> List<Work>? {
 pub fn Planner.terrace(self, family: Int) -> List<Work>? {
   for spot, piece in @town.layout.pieces {
     if piece.family() != family or not @survey.is_free(spot.above()) { continue }
+    if @survey.storey(spot) < min_terrace_storey { continue }
     works: List<Work> = [Work { spot: spot.above(), piece: :terrace }]
     if @is_courteous(works) { return works }
   }

@@ -6,7 +6,7 @@ fn at(x: Int, y: Int) -> Spot { Spot { x, y } }
 // The ground rises by one square in every two, from column 10.
 fn hillside() -> Town {
   var slope = Slope.level()
-  for x in 10..56 { slope.set_height(x, 2 + (x - 10) / 2) }
+  for x in 10..48 { slope.set_height(x, 2 + (x - 10) / 2) }
   Town(slope)
 }
 
@@ -46,13 +46,29 @@ test "nobody may wall off the hill, though the law would allow it" {
   expect Planner(town).home_near(0, at(4, 1), within: 0) is none
 }
 
-test "a family's rooms and terrace join the rooms that it has" (seed: u8) {
+test "a family's next room joins its first" (seed: u8) {
   var town = hillside(), rng = random.new(seed)
   home_plan = Planner(town).home_near(0, at(15, 6), within: 0)
   home = build_all(edit town, home_plan)
   room_plan = Planner(town).extension(0, edit rng)
   expect distance(build_all(edit town, room_plan).spot, home.spot) == 1
-  terrace_plan = Planner(town).terrace(0)
-  terrace = build_all(edit town, terrace_plan)
-  expect town.layout.pieces.get(terrace.spot.below())?.family() == 0
+}
+
+test "a terrace goes on a family's own roof, once that's five storeys up" {
+  var town = Town(Slope.level())
+  for y in 1..=5 {
+    expect Planner(town).terrace(0) is none
+    town.build(at(20, y), :room(Room { family: 0 }))
+  }
+
+  expect Planner(town).terrace(0) == some([Work { spot: at(20, 6), piece: :terrace }])
+  expect Planner(town).terrace(1) is none
+}
+
+test "a lone house rises no more than three storeys" {
+  var town = Town(Slope.level())
+  for y in 1..=3 {
+    town.build(at(20, y), :room(Room { family: 0 }))
+    expect sites.for_extension(Survey(town), 0).any(site => site.spot == at(20, y + 1)) == (y < 3)
+  }
 }

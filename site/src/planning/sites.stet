@@ -9,10 +9,12 @@ import ./ways { Way, Ways, steps_per_block }
 const sky_price = 14
 
 // A family would rather have a window, unless it would take this much.
-const storeroom_price = 50
+const storeroom_price = 36
 
 // A balcony is worth a little more sky than a plain window is.
 const balcony_worth = 10
+
+const party_wall_worth = 14
 
 const outlooks = [
   Outlook { side: :left },
@@ -28,12 +30,12 @@ pub data Site { spot: Spot, room: Room, cost: Int }
 pub fn for_home(survey: Survey, ways: Ways, family: Int) -> List<Site> {
   var sites = List<Site>()
   for spot in open_spots(survey) {
-    footing = footing_cost(survey, spot) else continue
+    masonry = masonry_cost(survey, spot) else continue
     for door in Side.all {
       access = ways.cost_to(spot.beside(door)) else continue
       for window in outlooks {
         sky = sky_cost(survey, spot, window) else continue
-        cost = access + sky + footing
+        cost = access + sky + masonry
         sites.push(Site { spot, room: Room { family, window, door }, cost })
       }
     }
@@ -48,11 +50,11 @@ pub fn for_extension(survey: Survey, family: Int) -> List<Site> {
   for spot in open_spots(survey) {
     neighbors = [spot.below(), spot.beside(:left), spot.beside(:right)]
     if not neighbors.any(next => survey.at(next).piece?.family() == family) { continue }
-    footing = footing_cost(survey, spot) else continue
-    sites.push(Site { spot, room: Room { family }, cost: footing + storeroom_price })
+    masonry = masonry_cost(survey, spot) else continue
+    sites.push(Site { spot, room: Room { family }, cost: masonry + storeroom_price })
     for window in outlooks {
       sky = sky_cost(survey, spot, window) else continue
-      sites.push(Site { spot, room: Room { family, window }, cost: footing + sky })
+      sites.push(Site { spot, room: Room { family, window }, cost: masonry + sky })
     }
   }
 
@@ -64,9 +66,17 @@ fn open_spots(survey: Survey) -> List<Spot> {
     .filter(spot => survey.is_free(spot) and not survey.at(spot).is_path)
 }
 
-// The stone for a floor, and the work of hoisting, which is harder at each storey than the last.
-fn footing_cost(survey: Survey, spot: Spot) -> Int? {
-  stone_for(try survey.footing(spot)) * steps_per_block + survey.storey(spot).pow(2)
+// The stone for a floor and the work of hoisting, less what party walls save. It's none if the room
+// would top a thin tower.
+fn masonry_cost(survey: Survey, spot: Spot) -> Int? {
+  walls = Side.all.count(side => survey.at(spot.beside(side)).bears_weight())
+  storey = survey.storey(spot)
+  if storey > 2 and stands_alone(survey, spot.below().below()) { return none }
+  stone_for(try survey.footing(spot)) * steps_per_block + storey * storey - walls * party_wall_worth
+}
+
+fn stands_alone(survey: Survey, spot: Spot) -> Bool {
+  [-2, -1, 1, 2].all(offset => survey.at(Spot { ..spot, x: spot.x + offset }).is_air())
 }
 
 // It's none if something already stands in the wedge.

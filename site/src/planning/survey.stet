@@ -33,8 +33,8 @@ pub fn index_of(spot: Spot) -> Int? {
 
 pub fn spot_at(index: Int) -> Spot { Spot { x: index % columns, y: index / columns } }
 
-// Stone can't be hoisted higher above the ground than this, which keeps the town close to its hill.
-const max_storeys = 11
+// By custom the town keeps close to its hill, and lower still by the harbor.
+fn max_storeys(column: Int) -> Int { min(2 + column / 2, 10) }
 
 pub type Survey { slope: Slope, squares: List<Square> }
 
@@ -72,7 +72,10 @@ pub fn Survey.storey(self, spot: Spot) -> Int {
 // Whether a piece that people can pass through could go here.
 pub fn Survey.is_free(self, spot: Spot) -> Bool {
   square = @at(spot)
-  spot.is_in_town() and square.is_air() and not square.is_sky and @storey(spot) < max_storeys
+  spot.is_in_town()
+    and square.is_air()
+    and not square.is_sky
+    and @storey(spot) < max_storeys(spot.x)
 }
 
 // A pier is a stack of arches, and builders won't put up more than this many at a time.

@@ -43,6 +43,6 @@ test "a way bridges a wedge of sky, and builds nothing in it" {
   )
   way = Ways(Survey(town)).way_from(at(14, 1)) else panic("no way")
   for work in way.works { town.build(work.spot, work.piece) }
-  expect town.layout.pieces.get(at(9, 4)) is some(:half_arch(_))
+  expect way.works.first_where(work => work.spot.x == 9)?.piece is some(:half_arch(_))
   expect Ways(Survey(town), may_build: false).cost_to(at(14, 1)) is not none
 }

@@ -1,8 +1,8 @@
 // The town is laid out in squares the size of one room. x runs inland from the harbor, and y runs
 // up from the sea.
 
-pub const columns = 56
-pub const rows = 38
+pub const columns = 48
+pub const rows = 32
 
 pub data Spot { x: Int, y: Int }
 

@@ -2,7 +2,7 @@
 import ./grid { Spot, columns, quay_columns }
 
 // This leaves room for a few storeys on the highest summit.
-pub const max_height = 29
+pub const max_height = 25
 
 // The ground stays level a little past the quay, so that there's always room for the first stairs.
 pub const shore_columns = quay_columns + 3

@@ -5,7 +5,7 @@ import ./layout { Layout, route_survives, wedge }
 import ./pieces { Piece, stone_in }
 import ./slope { Slope }
 
-pub const stone_supply = 1500
+pub const stone_supply = 1260
 
 // `routes` has the path that each door has claimed, under the spot of the door's room.
 pub type Town {

@@ -66,6 +66,39 @@ test "the first family's room stands on the ground under the tap" {
   expect color_at(tab, 22.5, 9.15).is_yellow() and not color_at(tab, 22.5, 8.5).is_yellow()
 }
 
+// Looks at each pixel of a short run to the right of a place.
+fn any_along(tab: BrowserTab, x: F64, y: F64, pixels: Int, matches: fn(Color) -> Bool) -> Bool {
+  for k in 0..pixels {
+    if matches(color_at(tab, x + F64(k) / 10, y)) { return true }
+  }
+
+  false
+}
+
+fn Color.is_golden(self) -> Bool { @r > 160 and @r > @g > @b + 30 }
+fn Color.is_cyan(self) -> Bool { @g > 215 and @g > @r + 50 }
+fn Color.is_red(self) -> Bool { @r > 150 and @r > @g + 60 and @r > @b + 60 }
+
+test "a new room shows its claims, and a tap on either turns it red and is refused" {
+  set_time_limit(180s)
+  tab = open_world()
+  tap(tab, 22.5, 20)
+  wait(3400ms)
+  look(tab)
+  expect color_at(tab, 21.7, 11.2).is_golden() and not color_at(tab, 20.5, 11.2).is_golden()
+  expect any_along(tab, 5, 1.24, 5, color => color.is_cyan())
+
+  tap(tab, 21.5, 11.5)
+  look(tab)
+  expect tab.is_visible("That would take the Rossi family's daylight.")
+  expect color_at(tab, 21.7, 11.2).is_red()
+
+  tap(tab, 5.5, 1.5)
+  look(tab)
+  expect tab.is_visible("That would block the Rossi family's way to the harbor.")
+  expect any_along(tab, 5, 1.24, 5, color => color.is_red())
+}
+
 test "a browser with no GPU is told so" {
   tab = open_tab("/")
   expect tab.is_visible("This page needs a browser with WebGPU.")

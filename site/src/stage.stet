@@ -4,6 +4,8 @@ import gpu
 import graphics
 import shading { Vec2, vec2 }
 import extra/gestures
+import widgets/toasts
+import ./claims
 import ./draw/scene
 import ./hills { Hill }
 import ./world { World }
@@ -46,13 +48,18 @@ task play {
 fn place_under(x: F64, y: F64) -> Vec2 { @world.camera.place_under(vec2(F32(x), F32(y))) }
 
 fn move_pointer(event: PointerEvent) {
+  @world.pointer = vec2(F32(event.x), F32(event.y))
   motion = @pointers.move(event) else return
   from = place_under(motion.x - motion.dx, motion.y - motion.dy)
   to = place_under(motion.x, motion.y)
   @world.sculpt(from, to)
 }
 
-fn tap(place: Vec2) { _ = @world.invite(place) }
+fn tap(place: Vec2) {
+  if @world.invite(place) is some(objection) {
+    toasts.show(claims.explain(objection, @world.growth.town))
+  }
+}
 
 pub view Stage() {
   <canvas
@@ -62,6 +69,7 @@ pub view Stage() {
     on.pointerdown={if event.button == 0 { @pointers.press(event) }}
     on.pointermove={move_pointer(event)}
     on.pointerup={if @pointers.lift(event) { tap(place_under(event.x, event.y)) }}
+    on.pointerleave={@world.pointer = none}
     on.pointercancel={@pointers.cancel(event)}
   ></canvas>
 }

@@ -2,19 +2,28 @@
 // one.
 import shading { Vec2, floor, mix, round }
 import ./camera { Camera }
+import ./claims { Claim }
 import ./draw/tiles { Tile }
 import ./planning/growth { Growth }
 import ./rules/grid { Spot, columns }
 import ./rules/slope { Slope, shore_columns }
 import ./rules/town { Objection }
 
-const seconds_per_piece: F32 = 0.7
+const seconds_per_piece: F32 = 0.9
+const protest_seconds: F32 = 4
+
+// A claim that the viewer's tap ran into.
+data Refusal { cause: Claim, at: F32 }
 
 // `tiles` is the town's picture, and `effort` is how near the masons are to their next piece.
+// `pointer` is a point of the window.
 pub type World {
   pub readonly growth: Growth,
   pub camera: Camera = Camera(),
   pub readonly tiles: List<Tile> = [],
+  pub pointer: Vec2? = none,
+  pub shows_claims: Bool = false,
+  refusal: Refusal? = none,
   built_at: Map<Spot, F32> = Map(),
   effort: F32 = 0,
   seed: Int,
@@ -44,10 +53,23 @@ pub fn World.sculpt(edit self, from: Vec2, to: Vec2) {
 
 // Asks a family to settle here. The first goes to the ground above or below the place.
 pub fn World.invite(edit self, place: Vec2) -> Objection? {
-  if @growth.is_founded() { return @growth.invite(spot_at(place)) }
   x = spot_at(place).x.clamp(shore_columns, columns - 1)
-  @growth.invite(Spot { x, y: @growth.town.layout.slope.height(x) })
+  on_ground = Spot { x, y: @growth.town.layout.slope.height(x) }
+  objection = try @growth.invite(if @growth.is_founded() { spot_at(place) } else { on_ground })
+  @refusal = claims.behind(objection).map(cause => Refusal { cause, at: @clock() })
+  objection
 }
+
+pub fn World.protest(self) -> Claim? {
+  refusal = try @refusal
+  if @clock() < refusal.at + protest_seconds { refusal.cause } else { none }
+}
+
+pub fn World.pointed_claim(self) -> Claim? {
+  claims.on(@growth.town, spot_at(@camera.place_under(try @pointer)))
+}
+
+pub fn World.age_of(self, spot: Spot) -> F32 { @clock() - (@built_at.get(spot) else 0) }
 
 pub fn World.step(edit self, seconds: F32) {
   @time += seconds

@@ -6,6 +6,7 @@ import shading { black, transparent }
 import ../world { World }
 import ./hill
 import ./light { Light }
+import ./marks
 import ./masonry
 import ./sea
 import ./sky
@@ -18,6 +19,7 @@ pub fn draw(world: World, canvas: HTMLCanvasElement) {
     pass.camera = view
     draw_land(edit pass, world, light)
     draw_town(edit pass, world, light)
+    draw_claims(edit pass, world, light)
   })
 
   frame.render_to_screen(black, (edit pass) => {
@@ -48,5 +50,14 @@ fn draw_town(edit pass: RenderPass, world: World, light: Light) {
     :premultiplied,
     tile => masonry.quad(tile),
     (pixel, tile) => masonry.color_at(tile, pixel.position_2d(), light),
+  )
+}
+
+fn draw_claims(edit pass: RenderPass, world: World, light: Light) {
+  pass.draw_quads(
+    gpu.Buffer.of(marks.of(world)),
+    :premultiplied,
+    mark => mark.quad(),
+    (pixel, mark) => mark.color_at(pixel.position_2d(), light),
   )
 }

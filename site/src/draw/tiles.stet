@@ -4,7 +4,7 @@ import ../rules/grid { Side, Spot, columns }
 import ../rules/layout { Layout }
 import ../rules/pieces { Piece, Room }
 import ../rules/town { Town }
-import ../stairs
+import ../walks
 import ./colors
 
 pub type Look =
@@ -66,6 +66,7 @@ fn alleys(layout: Layout, built_at: Map<Spot, F32>) -> List<Tile> {
     if not layout.is_abutment(wall) { continue }
     beyond = List.filled_by(3, k => Spot { x: wall.x + 1 + k, y: wall.y })
     width = beyond.find_where(spot => layout.is_abutment(spot)) else continue
+    if width > 1 and layout.slope.is_rock(beyond[width]) { continue }
     closed_at = max(built_at.get(wall) else 0, built_at.get(beyond[width]) else 0)
     for gap in beyond[..width] {
       tile = plain_tile(layout, gap, closed_at)
@@ -109,7 +110,7 @@ fn dress(plain: Tile, layout: Layout, spot: Spot, piece: Piece) -> Tile {
     :stair => Tile {
       ..plain,
       look: if is_vaulted(layout, spot) { :vaulted_stair } else { :open_stair },
-      facing: F32(stairs.rises_toward(layout, spot).step),
+      facing: F32(walks.rises_toward(layout, spot).step),
     }
     :terrace => Tile { ..plain, look: :terrace }
   }
@@ -128,6 +129,6 @@ fn dress_room(plain: Tile, room: Room) -> Tile {
 
 // A stair needs a vault if it carries something, or if a floor joins it above its foot.
 fn is_vaulted(layout: Layout, stair: Spot) -> Bool {
-  foot = stairs.rises_toward(layout, stair).opposite()
+  foot = walks.rises_toward(layout, stair).opposite()
   not layout.is_air(stair.above()) or layout.bears_weight(stair.beside(foot))
 }

@@ -1,0 +1,56 @@
+// Who has a claim on a square, and how to tell the viewer.
+import ./rules/grid { Spot }
+import ./rules/town { Objection, Town }
+
+// Each case names the room that holds the claim.
+pub type Claim = house(Spot) | sky(Spot) | path(Spot)
+
+pub fn on(town: Town, spot: Spot) -> Claim? {
+  if town.layout.pieces.get(spot) is some(:room(_)) { return :house(spot) }
+  if town.window_claiming(spot) is some(room) { return :sky(room) }
+  :path(try town.door_claiming(spot))
+}
+
+pub fn behind(objection: Objection) -> Claim? {
+  match objection {
+    :shades(room) => :sky(room)
+    :blocks(room) => :path(room)
+    else => none
+  }
+}
+
+const surnames: List<Text> = [
+  "Rossi", "Amato", "Basso", "Costa", "Doria", "Ferro", "Gallo", "Haddad", "Ilić", "Kallis",
+  "Leone", "Marín", "Neri", "Oliva", "Pappas", "Riva", "Serra", "Toma", "Vella", "Zammit",
+  "Aydın", "Bruno", "Conti", "Duarte", "Fabre", "Greco", "Jurić", "Khoury", "Longo", "Moretti",
+  "Nardi", "Orsini", "Parodi", "Quiles", "Russo", "Sanna", "Testa", "Usai", "Viale", "Zito",
+]
+
+pub fn name_of(family: Int) -> Text { "the {surnames[family.floor_mod(surnames.size)]} family" }
+
+fn family_in(town: Town, room: Spot) -> Int {
+  town.layout.pieces.get(room)?.family() else panic("only a room holds a claim")
+}
+
+pub fn Claim.describe(self, town: Town) -> Text {
+  match self {
+    :house(room) => {
+      family = family_in(town, room)
+      rooms = town.layout.pieces.count((_, piece) => piece.family() == family)
+      "Home of {name_of(family)}, with {rooms.with_noun("room", "rooms")}."
+    }
+    :sky(room) => "This sky belongs to {name_of(family_in(town, room))}'s window."
+    :path(room) => "This is {name_of(family_in(town, room))}'s way to the harbor."
+  }
+}
+
+pub fn explain(objection: Objection, town: Town) -> Text {
+  match objection {
+    :shades(room) => "That would take {name_of(family_in(town, room))}'s daylight."
+    :blocks(room) => "That would block {name_of(family_in(town, room))}'s way to the harbor."
+    :out_of_town => "That's outside the town."
+    :taken => "There's stone there already."
+    :no_stone => "The quarry hasn't enough stone left."
+    :unsupported | :dark | :cut_off => "Nobody can find a good site there."
+  }
+}

@@ -1,0 +1,113 @@
+// Shows the claims: a window's as a fan of light, and a door's as a dotted line.
+import shading { Quad, Rgb, Rgba, Vec2, fract, rgb, saturate, smoothstep, vec2 }
+import ../claims { Claim }
+import ../rules/grid { Spot }
+import ../rules/pieces { Outlook }
+import ../rules/town { Town }
+import ../walks
+import ../world { World }
+import ./brush { Brush }
+import ./light { Light }
+
+const sunbeam = rgb(1, 0.72, 0.25)
+const footpath = rgb(0.35, 1, 0.95)
+const protest = rgb(1, 0.06, 0.04)
+const dot_spacing: F32 = 0.4
+
+pub type Shape = narrow_wedge | wide_wedge | dot
+
+// At an `emphasis` of 0 a wedge is only a glimmer, and at 1 it's solid and outlined.
+pub data Mark { shape: Shape, at: Vec2, color: Rgb, emphasis: F32, facing: F32 = 1 }
+
+pub fn of(world: World) -> List<Mark> {
+  town = world.growth.town
+  (pointed, objection) = (world.pointed_claim(), world.protest())
+  var marks = List<Mark>(), protests = List<Mark>()
+  for room, piece in town.layout.pieces {
+    if piece.is_passable() { continue }
+    is_chosen =
+      pointed is some(:house(other)) and town.layout.pieces.get(other)?.family() == piece.family()
+
+    // A claim stands out for a few seconds when it's made.
+    shared = if world.shows_claims or is_chosen {
+      1
+    } else {
+      smoothstep(4, 1.5, world.age_of(room))
+    }
+
+    if piece.window() is some(window) {
+      marks.push(
+        wedge_mark(room, window, sunbeam, if pointed == Claim.sky(room) { 1 } else { shared })
+      )
+      if objection == Claim.sky(room) { protests.push(wedge_mark(room, window, protest, 1)) }
+    }
+
+    marks += dots(
+      town,
+      room,
+      footpath,
+      if pointed == Claim.path(room) { 1 } else { shared },
+      world.clock(),
+    )
+    if objection == Claim.path(room) { protests += dots(town, room, protest, 1, world.clock()) }
+  }
+
+  marks + protests
+}
+
+fn wedge_mark(room: Spot, window: Outlook, color: Rgb, emphasis: F32) -> Mark {
+  facing = F32(window.side.step)
+  at = vec2(F32(room.x) + 0.5 + facing * 0.5, F32(room.y) + 0.5)
+  Mark {
+    shape: if window.is_wide { :wide_wedge } else { :narrow_wedge },
+    at,
+    color,
+    emphasis,
+    facing,
+  }
+}
+
+// The dots are measured from the harbor, so that they coincide where routes share a street.
+fn dots(town: Town, room: Spot, color: Rgb, emphasis: F32, time: F32) -> List<Mark> {
+  if emphasis == 0 { return [] }
+  line = (walks.from_door(town, room) else return []).reversed()
+  var marks = List<Mark>()
+  while walks.point_along(line, (F32(marks.size) + fract(-time * 2)) * dot_spacing) is some(at) {
+    marks.push(Mark { shape: :dot, at: at + vec2(0, 0.24), color, emphasis })
+  }
+
+  marks
+}
+
+pub fn Mark.quad(self) -> Quad {
+  if @shape == :dot {
+    Quad.square(@at, 0.25)
+  } else {
+    Quad.rectangle(@at + vec2(@facing, 1.25), vec2(2, 2.6), 0)
+  }
+}
+
+// The distance to a wedge's edge, from a point that's measured outward and up from its window.
+fn wedge_distance(shape: Shape, at: Vec2) -> F32 {
+  if shape == :wide_wedge {
+    return max(max(-at.x, (at.x - at.y * 2) * 0.447), at.length() - 2.2)
+  }
+
+  max(max(-at.x, (at.x - at.y * 0.4) * 0.928), at.length() - 2.48)
+}
+
+pub fn Mark.color_at(self, place: Vec2, light: Light) -> Rgba {
+  var brush = Brush { at: (place - @at) * vec2(@facing, 1), light }
+  if @shape == :dot {
+    brush.shine(brush.disc(0, 0, 0.15), @color * 0.06, opacity: @emphasis * 0.7)
+    brush.shine(brush.disc(0, 0, 0.11), @color, opacity: @emphasis)
+    return brush.color
+  }
+
+  edge = wedge_distance(@shape, brush.at)
+  fading = saturate(1 - brush.at.length() / 2.6)
+  brush.shine(edge, @color, opacity: @emphasis * (0.3 + fading * 0.5))
+  brush.shine((edge + 0.015).abs() - 0.012, @color * 1.5, opacity: @emphasis)
+  glimmer = light.cover(edge) * fading * (0.42 - light.night * 0.32) * (1 - @emphasis)
+  brush.color + (@color * glimmer).with_alpha(glimmer * 0.5)
+}

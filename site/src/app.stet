@@ -1,11 +1,54 @@
 // The page: the canvas, with its words and controls laid over it.
+import widgets/dialog
 import widgets/toasts
+import widgets/tooltips
+import ./controls { Controls }
+import ./rules/pieces { stone_in }
+import ./rules/town { Town }
 import ./stage { Stage }
+import ./world { World }
+
+fn caption(world: World) -> Text {
+  growth = world.growth
+  if not growth.is_founded() {
+    return "Drag to draw a slope. Then tap where the first family settles."
+  }
+
+  if world.pointed_claim() is some(pointed) { return pointed.describe(growth.town) }
+  if world.pace == :rewind { return "The stone is going back to the quarry." }
+  if growth.is_finished {
+    return "The town is finished. Rewind it, and it will grow another way."
+  }
+
+  "Point at a house to see its claims. Tap to invite a family."
+}
 
 view Page() {
-  <main>
+  <main class="light" on.keydown={controls.press(event)}>
     <Stage/>
-    if stage.has_gpu == false { <p role="alert">"This page needs a browser with WebGPU."</p> }
+    <header>
+      <h1>"Hill Town Courtesy"</h1>
+      if stage.has_gpu == false {
+        <p role="alert">"This page needs a browser with WebGPU."</p>
+      } else {
+        <p class="caption">{caption(stage.world)}</p>
+        <Ledger town={stage.world.growth.town}/>
+      }
+    </header>
+    if stage.has_gpu != false { <Controls/> }
     <toasts.ToastList/>
+    <tooltips.Tooltips/>
+    <dialog.ConfirmDialog/>
   </main>
+}
+
+view Ledger(town: Town) {
+  pieces = town.layout.pieces.values()
+
+  <dl class="ledger">
+    <div><dt>"Families"</dt><dd>"{town.routes.size}"</dd></div>
+    <div><dt>"Rooms"</dt><dd>"{pieces.count(piece => piece is :room(_))}"</dd></div>
+    <div><dt>"Stone in town"</dt><dd>{pieces.sum(stone_in).with_commas()}</dd></div>
+    <div><dt>"In the quarry"</dt><dd>{Int(town.quarry).with_commas()}</dd></div>
+  </dl>
 }

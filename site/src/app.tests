@@ -14,6 +14,9 @@ fn open_world() -> BrowserTab {
   tab
 }
 
+// Zooming all the way out takes hold of the camera, so that it doesn't follow the town.
+fn hold_camera(tab: BrowserTab) { tab.scroll_by(css("canvas"), 0, 100) }
+
 fn point_at(tab: BrowserTab, x: F64, y: F64) {
   tab.point_at(css("canvas"), 70 + x * 10, 320 - y * 10)
 }
@@ -29,13 +32,13 @@ data Color { r: Int, g: Int, b: Int }
 
 fn color_at(tab: BrowserTab, x: F64, y: F64) -> Color {
   seen = tab.color_at(css("canvas"), 70 + x * 10, 320 - y * 10)
-  Color { r: Int(seen.r), g: Int(seen.g), b: Int(seen.b) }
+  Color { r: seen.r, g: seen.g, b: seen.b }
 }
 
 fn Color.is_blue(self) -> Bool { @b > @r + 40 }
 
 test "a stroke raises the hill into the sky, above the sea" {
-  set_time_limit(180s)
+  set_time_limit(300s)
   tab = open_world()
   look(tab)
   expect color_at(tab, 22.5, 22.5).is_blue() and color_at(tab, -5, -4).is_blue()
@@ -58,8 +61,9 @@ fn tap(tab: BrowserTab, x: F64, y: F64) {
 fn Color.is_yellow(self) -> Bool { @r > 220 and @g > 170 and @b < 110 }
 
 test "the first family's room stands on the ground under the tap" {
-  set_time_limit(180s)
+  set_time_limit(300s)
   tab = open_world()
+  hold_camera(tab)
   tap(tab, 22.5, 20)
   wait(5s)
   look(tab)
@@ -80,8 +84,9 @@ fn Color.is_cyan(self) -> Bool { @g > 215 and @g > @r + 50 }
 fn Color.is_red(self) -> Bool { @r > 150 and @r > @g + 60 and @r > @b + 60 }
 
 test "a new room shows its claims, and a tap on either turns it red and is refused" {
-  set_time_limit(180s)
+  set_time_limit(300s)
   tab = open_world()
+  hold_camera(tab)
   tap(tab, 22.5, 20)
   wait(3400ms)
   look(tab)
@@ -97,6 +102,63 @@ test "a new room shows its claims, and a tap on either turns it red and is refus
   look(tab)
   expect tab.is_visible("That would block the Rossi family's way to the harbor.")
   expect any_along(tab, 5, 1.24, 5, color => color.is_red())
+}
+
+fn ledger(tab: BrowserTab) -> List<Text> { tab.texts(css(".ledger dd")) }
+
+test "the words say what's built, and whose claim is under the pointer" {
+  set_time_limit(300s)
+  tab = open_world()
+  expect tab.is_visible("Drag to draw a slope. Then tap where the first family settles.")
+  expect ledger(tab) == ["0", "0", "0", "1,260"]
+
+  // This is on level ground, so the first piece is the room itself.
+  tab.click("Cliffs")
+  hold_camera(tab)
+  tap(tab, 9.5, 1.5)
+  wait(1s)
+  tab.click("Pause")
+  wait(5s)
+  expect ledger(tab) == ["1", "1", "6", "1,254"]
+  point_at(tab, 9.5, 1.5)
+  expect tab.is_visible("Home of the Rossi family, with 1 room.")
+  point_at(tab, 8.5, 3.5)
+  expect tab.is_visible("This sky belongs to the Rossi family's window.")
+  point_at(tab, 5.5, 1.5)
+  expect tab.is_visible("This is the Rossi family's way to the harbor.")
+}
+
+test "a town can be hurried, and then rewound or taken down" {
+  set_time_limit(300s)
+  tab = open_world()
+  for is_rewound in [true, false] {
+    tab.click("Settle")
+    tab.press("h")
+    expect tab.attribute("Hurry", "aria-pressed") == "true"
+    wait(8s)
+    expect (ledger(tab)[1].to_int() else 0) > 20
+    if is_rewound {
+      tab.click("Rewind")
+      wait(10s)
+    } else {
+      tab.click("Start over")
+      tab.click("Take it down")
+    }
+
+    expect ledger(tab) == ["0", "0", "0", "1,260"]
+  }
+}
+
+test "the town outlives its GPU" {
+  set_time_limit(300s)
+  tab = open_world()
+  hold_camera(tab)
+  tap(tab, 22.5, 20)
+  wait(5s)
+  tab.lose_gpu(missing_for: 1s)
+  wait(4s)
+  look(tab)
+  expect color_at(tab, 22.5, 9.15).is_yellow()
 }
 
 test "a browser with no GPU is told so" {

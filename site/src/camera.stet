@@ -1,14 +1,34 @@
 // Which part of the world the window shows. The world is measured in squares, with y running up.
-import shading { Camera2d, Vec2, vec2 }
-import ./rules/grid { columns, rows }
+import shading { Camera2d, Vec2, exp, mix, vec2 }
+import ./rules/grid { Spot, columns, rows }
 
 // A part of the world, by its lower left and upper right corners.
 pub data Region { low: Vec2, high: Vec2 }
 
 pub const whole_hill = Region { low: vec2(-7, -5), high: vec2(F32(columns) + 1, F32(rows)) }
 
-// `window` is in the page's pixels, and `scale` is how many of them one square takes.
-pub type Camera { window: Vec2 = vec2(1, 1), center: Vec2 = Vec2.zero(), scale: F32 = 1 }
+// As much of the hill as it takes to show the harbor and these spots, with room to spare.
+pub fn around(spots: [Spot]) -> Region {
+  var share: F32 = 0.5
+  for spot in spots {
+    needed = vec2(F32(spot.x + 6), F32(spot.y + 4)) / whole_hill.high
+    share = min(max(share, max(needed.x, needed.y)), 1)
+  }
+
+  Region { low: whole_hill.low * share, high: whole_hill.high * share }
+}
+
+// Zoomed right in, this many squares fit across the window's shorter side.
+const fewest_squares: F32 = 6
+
+// `window` is in the page's pixels, and `scale` is how many of them one square takes. The camera
+// follows the town until it `is_held` by the viewer.
+pub type Camera {
+  window: Vec2 = vec2(1, 1),
+  center: Vec2 = Vec2.zero(),
+  scale: F32 = 1,
+  is_held: Bool = false,
+}
 
 pub fn Camera.new() -> Camera { Camera {} }
 
@@ -35,3 +55,21 @@ pub fn Camera.view(self) -> Camera2d {
 pub fn Camera.place_under(self, point: Vec2) -> Vec2 {
   @view().top_left + point / @window * @view().size
 }
+
+pub fn Camera.glide_toward(edit self, region: Region, seconds: F32) {
+  if @is_held { return }
+  (center, scale) = @framing(region)
+  progress = 1 - exp(-seconds * 0.7)
+  (@center, @scale) = (@center.mix(center, progress), 1 / mix(1 / @scale, 1 / scale, progress))
+}
+
+// Moves what was under `from` to `to`, and enlarges it. The hill can't be lost from sight.
+pub fn Camera.drag(edit self, from: Vec2, to: Vec2, zoom: F32) {
+  grabbed = @place_under(from)
+  (_, smallest) = @framing(whole_hill)
+  @scale = max(min(@scale * zoom, min(@window.x, @window.y) / fewest_squares), smallest)
+  @center = (@center + grabbed - @place_under(to)).max(Vec2.zero()).min(whole_hill.high)
+  @is_held = true
+}
+
+pub fn Camera.release(edit self) { @is_held = false }

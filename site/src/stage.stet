@@ -8,9 +8,11 @@ import widgets/toasts
 import ./claims
 import ./draw/scene
 import ./hills { Hill }
-import ./world { World }
+import ./rules/grid { columns }
+import ./rules/slope { Slope }
+import ./world { Pace, World }
 
-pub var world = World(Hill.headland.slope(), Random.below(1_000_000))
+pub var world = World(Hill.headland.slope(), new_seed())
 pub var has_gpu: Bool? = none
 var screen: HTMLCanvasElement? = none
 var pointers = gestures.Pointers.new()
@@ -45,14 +47,28 @@ task play {
   }
 }
 
+fn new_seed() -> Int { Random.below(1_000_000_000) }
+
+pub fn start_on(slope: Slope) { @world.start_on(slope, new_seed()) }
+pub fn settle_midway() { tap(vec2(F32(columns) / 2, 0)) }
+pub fn set_pace(pace: Pace) { @world.pace = pace }
+pub fn follow_town() { @world.camera.release() }
+pub fn toggle_claims() { @world.shows_claims = not @world.shows_claims }
+
 fn place_under(x: F64, y: F64) -> Vec2 { @world.camera.place_under(vec2(F32(x), F32(y))) }
 
 fn move_pointer(event: PointerEvent) {
   @world.pointer = vec2(F32(event.x), F32(event.y))
   motion = @pointers.move(event) else return
+  if @world.growth.is_founded() or motion.pointer_count > 1 { return move_camera(motion) }
   from = place_under(motion.x - motion.dx, motion.y - motion.dy)
   to = place_under(motion.x, motion.y)
   @world.sculpt(from, to)
+}
+
+fn move_camera(motion: gestures.Motion) {
+  to = vec2(F32(motion.x), F32(motion.y))
+  @world.camera.drag(to - vec2(F32(motion.dx), F32(motion.dy)), to, F32(motion.scale))
 }
 
 fn tap(place: Vec2) {
@@ -70,6 +86,7 @@ pub view Stage() {
     on.pointermove={move_pointer(event)}
     on.pointerup={if @pointers.lift(event) { tap(place_under(event.x, event.y)) }}
     on.pointerleave={@world.pointer = none}
+    on.wheel.prevent={move_camera(gestures.wheel(event, always_zooms: true))}
     on.pointercancel={@pointers.cancel(event)}
   ></canvas>
 }

@@ -12,6 +12,13 @@ import ./rules/town { Objection }
 const seconds_per_piece: F32 = 0.9
 const protest_seconds: F32 = 4
 
+pub table Pace | speed: F32 {
+  rewind       | 7
+  pause        | 0
+  build        | 1
+  hurry        | 6
+}
+
 // A claim that the viewer's tap ran into.
 data Refusal { cause: Claim, at: F32 }
 
@@ -22,6 +29,7 @@ pub type World {
   pub camera: Camera = Camera(),
   pub readonly tiles: List<Tile> = [],
   pub pointer: Vec2? = none,
+  pub pace: Pace = :build,
   pub shows_claims: Bool = false,
   refusal: Refusal? = none,
   built_at: Map<Spot, F32> = Map(),
@@ -31,6 +39,12 @@ pub type World {
 }
 
 pub fn World.new(slope: Slope, seed: Int) -> World { World { growth: Growth(slope, seed), seed } }
+
+// Begins again with no town. The time of day carries on.
+pub fn World.start_on(edit self, slope: Slope, seed: Int) {
+  self = World { growth: Growth(slope, seed), seed, camera: @camera, time: @time }
+  @camera.release()
+}
 
 pub fn World.clock(self) -> F32 { F32(@time) }
 
@@ -55,7 +69,11 @@ pub fn World.sculpt(edit self, from: Vec2, to: Vec2) {
 pub fn World.invite(edit self, place: Vec2) -> Objection? {
   x = spot_at(place).x.clamp(shore_columns, columns - 1)
   on_ground = Spot { x, y: @growth.town.layout.slope.height(x) }
-  objection = try @growth.invite(if @growth.is_founded() { spot_at(place) } else { on_ground })
+  objection = @growth.invite(if @growth.is_founded() { spot_at(place) } else { on_ground }) else {
+    if @pace != :hurry { @pace = :build }
+    return none
+  }
+
   @refusal = claims.behind(objection).map(cause => Refusal { cause, at: @clock() })
   objection
 }
@@ -73,12 +91,17 @@ pub fn World.age_of(self, spot: Spot) -> F32 { @clock() - (@built_at.get(spot) e
 
 pub fn World.step(edit self, seconds: F32) {
   @time += seconds
+  spots = @growth.town.layout.pieces.keys() + @growth.works.map(work => work.spot)
+  @camera.glide_toward(
+    if @growth.is_founded() { camera.around(spots) } else { camera.whole_hill },
+    seconds,
+  )
 
   // A long flight of stairs goes up quickly, so that nobody waits long for the room at its top.
-  @effort += seconds / seconds_per_piece * F32(@growth.works.size.clamp(1, 6))
+  @effort += seconds * @pace.speed / seconds_per_piece * F32(@growth.works.size.clamp(1, 6))
   while @effort >= 1 {
     @effort -= 1
-    @build_piece()
+    if @pace == :rewind { @take_back_project() } else { @build_piece() }
   }
 }
 
@@ -86,4 +109,10 @@ fn World.build_piece(edit self) {
   work = @growth.advance() else return
   @built_at[work.spot] = @clock()
   @tiles = tiles.of(@growth.town, @built_at)
+}
+
+fn World.take_back_project(edit self) {
+  @growth.rewind()
+  @tiles = tiles.of(@growth.town, @built_at)
+  if not @growth.is_founded() { @pace = :build }
 }

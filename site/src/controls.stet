@@ -1,0 +1,88 @@
+// The toolbar, and the keys that do the same things.
+import icons { Icon }
+import widgets/dialog
+import widgets/shortcuts
+import ./hills { Hill }
+import ./stage
+import ./world { Pace }
+
+table Tool   | label: Str            | keys: Str | icon: icons.Drawing {
+  rewind     | "Rewind"              | "r"       | icons.rewind
+  pause      | "Pause"               | "p"       | icons.pause
+  build      | "Build"               | "b"       | icons.play
+  hurry      | "Hurry"               | "h"       | icons.fast_forward
+  claims     | "Show all claims"     | "c"       | icons.sun
+  follow     | "Show the whole town" | "0"       | icons.scan
+  start_over | "Start over"          | "n"       | icons.rotate_ccw
+}
+
+table pace_of(tool: Tool) -> Pace? {
+  :rewind => Pace.rewind
+  :pause  => Pace.pause
+  :build  => Pace.build
+  :hurry  => Pace.hurry
+  else    => none
+}
+
+var listener = shortcuts.Listener()
+
+pub fn press(event: KeyEvent) {
+  if not stage.world.growth.is_founded() { return }
+  commands =
+    Tool.all.map(tool => shortcuts.Command { id: tool, label: tool.label, keys: tool.keys })
+  if @listener.press(event, commands) is some(tool) { apply(tool) }
+}
+
+fn apply(tool: Tool) {
+  match tool {
+    :claims => stage.toggle_claims()
+    :follow => stage.follow_town()
+    :start_over => start_over()
+    else => if pace_of(tool) is some(pace) { stage.set_pace(pace) }
+  }
+}
+
+action start_over() {
+  skip if running
+
+  detail = "Every stone goes back to the quarry, and you can redraw the slope."
+  if await dialog.confirm("Take the town down?", detail: detail, accept: "Take it down") {
+    stage.start_on(copy stage.world.growth.town.layout.slope)
+  }
+}
+
+// It's none for a tool that doesn't stay on.
+fn is_on(tool: Tool) -> Bool? {
+  if tool == :claims { return stage.world.shows_claims }
+  (try pace_of(tool)) == stage.world.pace
+}
+
+pub view Controls() {
+  <footer class="row">
+    if stage.world.growth.is_founded() {
+      for tool in Tool.all {
+        <button
+          class="ghost icon"
+          aria-label={tool.label}
+          aria-pressed={is_on(tool)}
+          data-tip={tool.label}
+          data-tip-keys={tool.keys}
+          on.click={apply(tool)}
+        >
+          <Icon name={tool.icon}/>
+        </button>
+      }
+    } else {
+      for hill in Hill.all {
+        <button class="ghost" on.click={stage.start_on(hill.slope())}>{hill.label}</button>
+      }
+      <button
+        class="primary"
+        data-tip="Put the first family halfway up"
+        on.click={stage.settle_midway()}
+      >
+        "Settle"
+      </button>
+    }
+  </footer>
+}

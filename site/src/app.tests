@@ -65,7 +65,7 @@ test "the first family's room stands on the ground under the tap" {
   tab = open_world()
   hold_camera(tab)
   tap(tab, 22.5, 20)
-  wait(5s)
+  wait(6s)
   look(tab)
   expect color_at(tab, 22.5, 9.15).is_yellow() and not color_at(tab, 22.5, 8.5).is_yellow()
 }
@@ -88,7 +88,7 @@ test "a new room shows its claims, and a tap on either turns it red and is refus
   tab = open_world()
   hold_camera(tab)
   tap(tab, 22.5, 20)
-  wait(3400ms)
+  wait(4800ms)
   look(tab)
   expect color_at(tab, 21.7, 11.2).is_golden() and not color_at(tab, 20.5, 11.2).is_golden()
   expect any_along(tab, 5, 1.24, 5, color => color.is_cyan())
@@ -147,6 +147,22 @@ test "a town can be hurried, and then rewound or taken down" {
 
     expect ledger(tab) == ["0", "0", "0", "1,260"]
   }
+}
+
+fn Color.is_pale(self) -> Bool { @r > 190 and @g > 175 and @b > 150 }
+
+test "the quarry's stack shrinks as the town grows" {
+  set_time_limit(300s)
+  tab = open_world()
+  hold_camera(tab)
+  look(tab)
+  expect any_along(tab, 40, 4.15, 3, color => color.is_pale())
+  tab.click("Settle")
+  tab.click("Hurry")
+  wait(15s)
+  look(tab)
+  expect not any_along(tab, 40, 4.15, 3, color => color.is_pale())
+  expect any_along(tab, 40, 1.15, 3, color => color.is_pale())
 }
 
 test "the town outlives its GPU" {

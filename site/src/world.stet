@@ -10,6 +10,7 @@ import ./rules/slope { Slope, shore_columns }
 import ./rules/town { Objection }
 
 const seconds_per_piece: F32 = 0.9
+pub const delivery_seconds: F32 = 1.4
 const protest_seconds: F32 = 4
 
 pub table Pace | speed: F32 {
@@ -87,6 +88,7 @@ pub fn World.pointed_claim(self) -> Claim? {
   claims.on(@growth.town, spot_at(@camera.place_under(try @pointer)))
 }
 
+// It's negative while the piece's stone is still on its way.
 pub fn World.age_of(self, spot: Spot) -> F32 { @clock() - (@built_at.get(spot) else 0) }
 
 pub fn World.step(edit self, seconds: F32) {
@@ -107,7 +109,7 @@ pub fn World.step(edit self, seconds: F32) {
 
 fn World.build_piece(edit self) {
   work = @growth.advance() else return
-  @built_at[work.spot] = @clock()
+  @built_at[work.spot] = @clock() + delivery_seconds
   @tiles = tiles.of(@growth.town, @built_at)
 }
 

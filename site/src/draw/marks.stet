@@ -24,7 +24,7 @@ pub fn of(world: World) -> List<Mark> {
   (pointed, objection) = (world.pointed_claim(), world.protest())
   var marks = List<Mark>(), protests = List<Mark>()
   for room, piece in town.layout.pieces {
-    if piece.is_passable() { continue }
+    if piece.is_passable() or world.age_of(room) < 0 { continue }
     is_chosen =
       pointed is some(:house(other)) and town.layout.pieces.get(other)?.family() == piece.family()
 

@@ -8,6 +8,7 @@ import ./hill
 import ./light { Light }
 import ./marks
 import ./masonry
+import ./quarry
 import ./sea
 import ./sky
 
@@ -18,7 +19,9 @@ pub fn draw(world: World, canvas: HTMLCanvasElement) {
   scene = frame.render_to_texture(frame.width, frame.height, transparent, (edit pass) => {
     pass.camera = view
     draw_land(edit pass, world, light)
+    draw_quarry(edit pass, world, light)
     draw_town(edit pass, world, light)
+    draw_deliveries(edit pass, world, light)
     draw_claims(edit pass, world, light)
   })
 
@@ -42,6 +45,20 @@ fn draw_land(edit pass: RenderPass, world: World, light: Light) {
     woods = hill.with_woods(sky.color_at(at, light), at, profile.items(), light)
     hill.with_rock(woods, at, profile.items(), light)
   })
+}
+
+fn draw_quarry(edit pass: RenderPass, world: World, light: Light) {
+  pass.draw_quads(
+    gpu.Buffer.of([F32(world.growth.town.quarry)]),
+    :premultiplied,
+    _ => quarry.quad(),
+    (pixel, stone_left) => quarry.color_at(pixel.position_2d(), stone_left, light),
+  )
+}
+
+fn draw_deliveries(edit pass: RenderPass, world: World, light: Light) {
+  blocks = gpu.Buffer.of(quarry.blocks_in_flight(world))
+  pass.draw_quads(blocks, :alpha, block => block, (pixel, _) => quarry.block_color(pixel.uv, light))
 }
 
 fn draw_town(edit pass: RenderPass, world: World, light: Light) {

@@ -1,0 +1,91 @@
+// The quarry at the foot of the hill, and the stone on its way from there to the masons.
+import math { pi }
+import shading { Quad, Rgba, Vec2, floor, fract, noise, rgb, sign, sin, smoothstep, vec2 }
+import ../rules/pieces { stone_in }
+import ../world { World, delivery_seconds }
+import ./brush { Brush, stripes }
+import ./colors { iron, stone, timber, whitewash }
+import ./light { Light, lamplight }
+import ./patterns { hash }
+
+// The middle of the quarry's floor.
+const middle = vec2(40, 1)
+
+// The stack's lowest course has this many slabs, and each course has one fewer than the one below.
+const widest_course: F32 = 20
+const stone_per_slab: F32 = 7.5
+const slab_size = vec2(0.46, 0.3)
+
+pub fn quad() -> Quad { Quad.rectangle(middle + vec2(0, 2.6), vec2(15, 7.2), 0) }
+
+pub fn color_at(place: Vec2, stone_left: F32, light: Light) -> Rgba {
+  var brush = Brush { at: place - middle, light }
+  paint_cutting(edit brush)
+  paint_stack(edit brush, stone_left / stone_per_slab)
+  paint_crane(edit brush)
+  brush.paint(
+    brush.box(-7.2, -1, 7, 0),
+    stone * (0.4 + noise(place * vec2(2, 6)) * 0.2),
+    exposure: 1 + brush.at.y,
+  )
+  brush.glow(-5.3, 1.6, 2.1, lamplight * (light.night * 0.3))
+  brush.color
+}
+
+// The rock has been cut back in benches.
+fn paint_cutting(edit brush: Brush) {
+  at = brush.at
+  bench = floor(at.y / 1.1)
+  half_width = 6.3 - bench * bench * 0.17 + hash(vec2(bench, sign(at.x))) * 0.6
+  cut = brush.box(-half_width, 0, half_width, 5.49)
+  tone = hash(vec2(floor(at.x / 1.7 + bench * 0.4), bench)) * 0.16 + noise(at * vec2(7, 0.7)) * 0.12
+  brush.paint(
+    cut,
+    rgb(0.46, 0.33, 0.2) * (0.7 + tone),
+    exposure: smoothstep(0, -0.8, cut) * (0.4 + fract(at.y / 1.1) * 0.5),
+  )
+}
+
+fn paint_stack(edit brush: Brush, slabs: F32) {
+  course = floor(brush.at.y / slab_size.y)
+  in_course = widest_course - course
+  along = brush.at.x / slab_size.x + in_course / 2
+  below = course * (widest_course + in_course + 1) / 2
+  if course < 0 or along < 0 or along >= in_course or below + floor(along) >= slabs { return }
+
+  joints = min(stripes(along, 1, 0.06) * slab_size.x, stripes(brush.at.y, slab_size.y, 0.03))
+  brush.paint(-1, stone.mix(whitewash, 0.3 + hash(vec2(floor(along), course)) * 0.7))
+  brush.shade(brush.light.cover(joints) * 0.55)
+}
+
+fn paint_crane(edit brush: Brush) {
+  (foot, top) = (vec2(-5.8, 0), vec2(-5.8, 3.6))
+  tip = vec2(-3.2 + sin(brush.light.time * 0.4) * 0.5, 4.5)
+  brush.paint(min(brush.line(top, tip, 0.012), brush.line(tip, tip - vec2(0, 1.1), 0.012)), iron)
+  brush.paint(brush.disc(tip.x, tip.y - 1.1, 0.09), iron)
+  brush.paint(min(brush.line(foot, top, 0.09), brush.line(foot + vec2(0, 0.8), tip, 0.06)), timber)
+}
+
+// Each newly built piece's blocks fly to it in a string, one for each unit of stone.
+pub fn blocks_in_flight(world: World) -> List<Quad> {
+  var blocks = List<Quad>()
+  for spot, piece in world.growth.town.layout.pieces {
+    age = world.age_of(spot)
+    if age > 1 { continue }
+    goal = vec2(F32(spot.x), F32(spot.y)) + 0.5
+    for k in 0..stone_in(piece) {
+      progress = 1 + (age - F32(k) * 0.07) / delivery_seconds
+      if not (0 < progress < 1) { continue }
+      eased = smoothstep(0, 1, progress)
+      at = (middle + vec2(0, 1)).mix(goal, eased) + vec2(0, sin(eased * pi) * 6)
+      blocks.push(Quad.rectangle(at, vec2(0.36, 0.26), (1 - eased) * 7))
+    }
+  }
+
+  blocks
+}
+
+pub fn block_color(uv: Vec2, light: Light) -> Rgba {
+  rim = max((uv.x - 0.5).abs(), (uv.y - 0.5).abs())
+  (light.on(whitewash, uv.y + 0.3) + stone * 0.15).with_alpha(smoothstep(0.5, 0.42, rim))
+}

@@ -65,7 +65,7 @@ test "the first family's room stands on the ground under the tap" {
   tab = open_world()
   hold_camera(tab)
   tap(tab, 22.5, 20)
-  wait(6s)
+  wait(7s)
   look(tab)
   expect color_at(tab, 22.5, 9.15).is_yellow() and not color_at(tab, 22.5, 8.5).is_yellow()
 }
@@ -88,7 +88,7 @@ test "a new room shows its claims, and a tap on either turns it red and is refus
   tab = open_world()
   hold_camera(tab)
   tap(tab, 22.5, 20)
-  wait(4800ms)
+  wait(5800ms)
   look(tab)
   expect color_at(tab, 21.7, 11.2).is_golden() and not color_at(tab, 20.5, 11.2).is_golden()
   expect any_along(tab, 5, 1.24, 5, color => color.is_cyan())
@@ -116,7 +116,7 @@ test "the words say what's built, and whose claim is under the pointer" {
   tab.click("Cliffs")
   hold_camera(tab)
   tap(tab, 9.5, 1.5)
-  wait(1s)
+  wait(1400ms)
   tab.click("Pause")
   wait(5s)
   expect ledger(tab) == ["1", "1", "6", "1,254"]
@@ -163,6 +163,33 @@ test "the quarry's stack shrinks as the town grows" {
   look(tab)
   expect not any_along(tab, 40, 4.15, 3, color => color.is_pale())
   expect any_along(tab, 40, 1.15, 3, color => color.is_pale())
+}
+
+test "stone flies in from the quarry, and then someone in red walks down to the quay" {
+  set_time_limit(300s)
+  tab = open_world()
+  tab.click("Cliffs")
+  hold_camera(tab)
+  tap(tab, 9.5, 1.5)
+  wait(1400ms)
+  tab.click("Pause")
+  wait(200ms)
+  look(tab)
+  expect any_along_arc(tab, color => color.is_pale())
+  wait(7s)
+  look(tab)
+  expect any_along(tab, 1, 1.28, 60, color => color.is_red())
+}
+
+// The stone's path from the quarry to that room, where it passes in front of the hill.
+fn any_along_arc(tab: BrowserTab, matches: fn(Color) -> Bool) -> Bool {
+  for k in 40..110 {
+    progress = F64(k) / 150
+    height = 2 - progress * 0.5 + (progress * 3.1416).sin() * 6
+    if matches(color_at(tab, 40 - progress * 30.5, height)) { return true }
+  }
+
+  false
 }
 
 test "the town outlives its GPU" {

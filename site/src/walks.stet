@@ -36,6 +36,12 @@ fn on_floor(spot: Spot, off_center: F32) -> Vec2 {
   vec2(F32(spot.x) + 0.5 + off_center, F32(spot.y))
 }
 
+pub fn length_of(line: [Vec2]) -> F32 {
+  var length: F32 = 0
+  for k in 1..line.size { length += (line[k] - line[k - 1]).length() }
+  length
+}
+
 // The point that's this far along a line, or none if the line is shorter than that.
 pub fn point_along(line: [Vec2], distance: F32) -> Vec2? {
   var left = distance

@@ -8,8 +8,9 @@ import ./planning/growth { Growth }
 import ./rules/grid { Spot, columns }
 import ./rules/slope { Slope, shore_columns }
 import ./rules/town { Objection }
+import ./villagers { Villager }
 
-const seconds_per_piece: F32 = 0.9
+const seconds_per_piece: F32 = 1.2
 pub const delivery_seconds: F32 = 1.4
 const protest_seconds: F32 = 4
 
@@ -29,6 +30,8 @@ pub type World {
   pub readonly growth: Growth,
   pub camera: Camera = Camera(),
   pub readonly tiles: List<Tile> = [],
+  pub readonly villagers: List<Villager> = [],
+  pieces_shown: Int = 0,
   pub pointer: Vec2? = none,
   pub pace: Pace = :build,
   pub shows_claims: Bool = false,
@@ -93,12 +96,20 @@ pub fn World.age_of(self, spot: Spot) -> F32 { @clock() - (@built_at.get(spot) e
 
 pub fn World.step(edit self, seconds: F32) {
   @time += seconds
+  @work(seconds)
+  @show_deliveries()
+  @follow_town(seconds)
+}
+
+fn World.follow_town(edit self, seconds: F32) {
   spots = @growth.town.layout.pieces.keys() + @growth.works.map(work => work.spot)
   @camera.glide_toward(
     if @growth.is_founded() { camera.around(spots) } else { camera.whole_hill },
     seconds,
   )
+}
 
+fn World.work(edit self, seconds: F32) {
   // A long flight of stairs goes up quickly, so that nobody waits long for the room at its top.
   @effort += seconds * @pace.speed / seconds_per_piece * F32(@growth.works.size.clamp(1, 6))
   while @effort >= 1 {
@@ -110,11 +121,18 @@ pub fn World.step(edit self, seconds: F32) {
 fn World.build_piece(edit self) {
   work = @growth.advance() else return
   @built_at[work.spot] = @clock() + delivery_seconds
-  @tiles = tiles.of(@growth.town, @built_at)
 }
 
 fn World.take_back_project(edit self) {
   @growth.rewind()
-  @tiles = tiles.of(@growth.town, @built_at)
   if not @growth.is_founded() { @pace = :build }
+}
+
+// The picture only has to be worked out again when a piece has landed or gone.
+fn World.show_deliveries(edit self) {
+  landed = @growth.town.layout.pieces.count((spot, _) => @age_of(spot) >= 0)
+  if landed == @pieces_shown { return }
+  @pieces_shown = landed
+  @tiles = tiles.of(@growth.town, @built_at, @clock())
+  @villagers = villagers.of(@growth.town, @built_at)
 }

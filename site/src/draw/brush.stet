@@ -6,6 +6,11 @@ import ./light { Light }
 // `at` is the pixel's place on the thing that's being painted. `color` is premultiplied.
 pub data Brush { at: Vec2, light: Light, color: Rgba = transparent }
 
+// A brush for which one unit is `size` squares.
+pub fn Brush.scaled(offset: Vec2, size: F32, light: Light) -> Brush {
+  Brush { at: offset / size, light: Light { ..light, pixel: light.pixel / size } }
+}
+
 pub fn Brush.paint(edit self, shape: F32, color: Rgb, exposure: F32 = 1) {
   @shine(shape, @light.on(color, exposure))
 }

@@ -4,6 +4,7 @@ import gpu
 import graphics { Frame, RenderPass }
 import shading { black, transparent }
 import ../world { World }
+import ./figures
 import ./hill
 import ./light { Light }
 import ./marks
@@ -23,6 +24,7 @@ pub fn draw(world: World, canvas: HTMLCanvasElement) {
     draw_town(edit pass, world, light)
     draw_deliveries(edit pass, world, light)
     draw_claims(edit pass, world, light)
+    draw_villagers(edit pass, world, light)
   })
 
   frame.render_to_screen(black, (edit pass) => {
@@ -76,5 +78,14 @@ fn draw_claims(edit pass: RenderPass, world: World, light: Light) {
     :premultiplied,
     mark => mark.quad(),
     (pixel, mark) => mark.color_at(pixel.position_2d(), light),
+  )
+}
+
+fn draw_villagers(edit pass: RenderPass, world: World, light: Light) {
+  pass.draw_quads(
+    gpu.Buffer.of(figures.of(world.villagers, light.time)),
+    :premultiplied,
+    figure => figure.quad(),
+    (pixel, figure) => figure.color_at(pixel.position_2d(), light),
   )
 }

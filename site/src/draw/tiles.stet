@@ -37,20 +37,21 @@ pub data Tile {
   door: F32 = 0,
 }
 
-pub fn of(town: Town, built_at: Map<Spot, F32>) -> List<Tile> {
+// Pieces whose stone is still on its way are left out.
+pub fn of(town: Town, built_at: Map<Spot, F32>, now: F32) -> List<Tile> {
+  var layout: Layout = copy town.layout
+  layout.pieces.retain((spot, _) => (built_at.get(spot) else 0) <= now)
   walked = Set.of(town.routes.values().flat_map(route => route))
-  var tiles = alleys(town.layout, built_at)
-  for spot, piece in town.layout.pieces {
-    plain = plain_tile(town.layout, spot, built_at.get(spot) else 0)
-    tiles.push(dress(plain, town.layout, spot, piece))
+  var tiles = alleys(layout, built_at)
+  for spot, piece in layout.pieces {
+    plain = plain_tile(layout, spot, built_at.get(spot) else 0)
+    tiles.push(dress(plain, layout, spot, piece))
 
     // A top that's left bare is tiled, unless people walk on it.
-    if not town.layout.is_air(spot.above()) { continue }
+    if not layout.is_air(spot.above()) { continue }
     top = Tile { ..plain, corner: plain.corner + vec2(0, 1) }
     if walked.has(spot.above()) {
-      if piece != :stair or is_vaulted(town.layout, spot) {
-        tiles.push(Tile { ..top, look: :railing })
-      }
+      if piece != :stair or is_vaulted(layout, spot) { tiles.push(Tile { ..top, look: :railing }) }
     } else if piece is :room(_) {
       tiles.push(Tile { ..top, look: :roof })
     }

@@ -192,6 +192,35 @@ fn any_along_arc(tab: BrowserTab, matches: fn(Color) -> Bool) -> Bool {
   false
 }
 
+test "the harbor has a lighthouse, a rowboat, a sailboat and gulls" {
+  set_time_limit(300s)
+  tab = open_world()
+  look(tab)
+  expect color_at(tab, 0.1, 2.85).is_red() and color_at(tab, -1.9, 0.28).is_red()
+  expect not color_at(tab, -4.4, 1.3).is_blue() and color_at(tab, -4.4, 1.3).is_pale()
+
+  // One gull is over clear sky about here.
+  expect [10.6, 10.7, 10.8].any(y => any_along(tab, 0, y, 15, color => color.r > 185))
+}
+
+test "lamps are lit when night falls" {
+  set_time_limit(300s)
+  tab = open_world()
+  hold_camera(tab)
+  tap(tab, 22.5, 20)
+  wait(7s)
+  tab.click("Pause")
+  look(tab)
+  expect not color_at(tab, 22.23, 9.8).is_lamplit() and not color_at(tab, 0.2, 3.6).is_lamplit()
+
+  wait(118s)
+  look(tab)
+  expect color_at(tab, -5, 15).b < 150 and color_at(tab, 22.85, 9.1).r < 170
+  expect color_at(tab, 22.23, 9.8).is_lamplit() and color_at(tab, 0.2, 3.6).is_lamplit()
+}
+
+fn Color.is_lamplit(self) -> Bool { @r > 230 and @g > 170 }
+
 test "the town outlives its GPU" {
   set_time_limit(300s)
   tab = open_world()

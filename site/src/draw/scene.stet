@@ -5,6 +5,7 @@ import graphics { Frame, RenderPass }
 import shading { black, transparent }
 import ../world { World }
 import ./figures
+import ./harbor
 import ./hill
 import ./light { Light }
 import ./marks
@@ -22,6 +23,7 @@ pub fn draw(world: World, canvas: HTMLCanvasElement) {
     draw_land(edit pass, world, light)
     draw_quarry(edit pass, world, light)
     draw_town(edit pass, world, light)
+    draw_harbor(edit pass, world, light)
     draw_deliveries(edit pass, world, light)
     draw_claims(edit pass, world, light)
     draw_villagers(edit pass, world, light)
@@ -70,6 +72,10 @@ fn draw_town(edit pass: RenderPass, world: World, light: Light) {
     tile => masonry.quad(tile),
     (pixel, tile) => masonry.color_at(tile, pixel.position_2d(), light),
   )
+}
+
+fn draw_harbor(edit pass: RenderPass, world: World, light: Light) {
+  pass.draw_quads(gpu.Buffer.of(harbor.props(world.growth.families(), light)), :premultiplied, prop => prop.quad(), (pixel, prop) => prop.color_at(pixel.position_2d(), light))
 }
 
 fn draw_claims(edit pass: RenderPass, world: World, light: Light) {

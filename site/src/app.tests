@@ -83,6 +83,40 @@ fn Color.is_golden(self) -> Bool { @r > 160 and @r > @g > @b + 30 }
 fn Color.is_cyan(self) -> Bool { @g > 215 and @g > @r + 50 }
 fn Color.is_red(self) -> Bool { @r > 150 and @r > @g + 60 and @r > @b + 60 }
 
+test "the plot is marked out before its room is built" {
+  set_time_limit(300s)
+  tab = open_world()
+  hold_camera(tab)
+  look(tab)
+  woods = color_at(tab, 22.5, 9.5)
+  tap(tab, 22.5, 20)
+  look(tab)
+  expect color_at(tab, 22.5, 9.5).b > woods.b + 25
+}
+
+test "old claims show while their house is pointed at, or when all are asked for" {
+  set_time_limit(300s)
+  tab = open_world()
+  hold_camera(tab)
+  tap(tab, 22.5, 20)
+  wait(5s)
+  tab.click("Pause")
+  wait(7s)
+  look(tab)
+  expect not shows_first_claims(tab)
+  tap(tab, 22.5, 9.5)
+  look(tab)
+  expect shows_first_claims(tab) and tab.count(css(".toast")) == 0
+  point_at(tab, 5, 12)
+  tab.click("Show all claims")
+  look(tab)
+  expect shows_first_claims(tab)
+}
+
+fn shows_first_claims(tab: BrowserTab) -> Bool {
+  color_at(tab, 21.7, 11.2).is_golden() and any_along(tab, 5, 1.24, 5, color => color.is_cyan())
+}
+
 test "a new room shows its claims, and a tap on either turns it red and is refused" {
   set_time_limit(300s)
   tab = open_world()

@@ -32,6 +32,15 @@ fn family_in(town: Town, room: Spot) -> Int {
   town.layout.pieces.get(room)?.family() else panic("only a room holds a claim")
 }
 
+// A house includes the claims of all of its family's rooms.
+pub fn Claim.includes(self, other: Claim, town: Town) -> Bool {
+  :house(room) = self else return self == other
+  match other {
+    :house(holder) | :sky(holder) | :path(holder) =>
+      family_in(town, holder) == family_in(town, room)
+  }
+}
+
 pub fn Claim.describe(self, town: Town) -> Text {
   match self {
     :house(room) => {

@@ -50,7 +50,7 @@ task play {
 fn new_seed() -> Int { Random.below(1_000_000_000) }
 
 pub fn start_on(slope: Slope) { @world.start_on(slope, new_seed()) }
-pub fn settle_midway() { tap(vec2(F32(columns) / 2, 0)) }
+pub fn settle_midway() { invite(vec2(F32(columns) / 2, 0)) }
 pub fn set_pace(pace: Pace) { @world.pace = pace }
 pub fn follow_town() { @world.camera.release() }
 pub fn toggle_claims() { @world.shows_claims = not @world.shows_claims }
@@ -71,7 +71,13 @@ fn move_camera(motion: gestures.Motion) {
   @world.camera.drag(to - vec2(F32(motion.dx), F32(motion.dy)), to, F32(motion.scale))
 }
 
-fn tap(place: Vec2) {
+// A finger can't hover, so a tap on a house points at it.
+fn tap(event: PointerEvent) {
+  @world.pointer = vec2(F32(event.x), F32(event.y))
+  if @world.pointed_claim() is not some(:house(_)) { invite(place_under(event.x, event.y)) }
+}
+
+fn invite(place: Vec2) {
   if @world.invite(place) is some(objection) {
     toasts.show(claims.explain(objection, @world.growth.town))
   }
@@ -84,8 +90,8 @@ pub view Stage() {
     on.mount={@screen = element}
     on.pointerdown={if event.button == 0 { @pointers.press(event) }}
     on.pointermove={move_pointer(event)}
-    on.pointerup={if @pointers.lift(event) { tap(place_under(event.x, event.y)) }}
-    on.pointerleave={@world.pointer = none}
+    on.pointerup={if @pointers.lift(event) { tap(event) }}
+    on.pointerleave={if not event.touch { @world.pointer = none }}
     on.wheel.prevent={move_camera(gestures.wheel(event, always_zooms: true))}
     on.pointercancel={@pointers.cancel(event)}
   ></canvas>

@@ -69,11 +69,15 @@ pub fn World.sculpt(edit self, from: Vec2, to: Vec2) {
   @growth = Growth(slope, @seed)
 }
 
-// Asks a family to settle here. The first goes to the ground above or below the place.
-pub fn World.invite(edit self, place: Vec2) -> Objection? {
+// Where a tap asks a family to settle. The first goes to the ground above or below the place.
+fn World.wish_at(self, place: Vec2) -> Spot {
+  if @growth.is_founded() { return spot_at(place) }
   x = spot_at(place).x.clamp(shore_columns, columns - 1)
-  on_ground = Spot { x, y: @growth.town.layout.slope.height(x) }
-  objection = @growth.invite(if @growth.is_founded() { spot_at(place) } else { on_ground }) else {
+  Spot { x, y: @growth.town.layout.slope.height(x) }
+}
+
+pub fn World.invite(edit self, place: Vec2) -> Objection? {
+  objection = @growth.invite(@wish_at(place)) else {
     if @pace != :hurry { @pace = :build }
     return none
   }
@@ -89,6 +93,17 @@ pub fn World.protest(self) -> Claim? {
 
 pub fn World.pointed_claim(self) -> Claim? {
   claims.on(@growth.town, spot_at(@camera.place_under(try @pointer)))
+}
+
+// The squares that are spoken for and still empty. Before there's a town, it's the one that a tap
+// would ask for.
+pub fn World.plots(self) -> List<Spot> {
+  if not @growth.is_founded() and @pointer is some(point) {
+    return [@wish_at(@camera.place_under(point))]
+  }
+
+  awaiting_stone = @growth.town.layout.pieces.keys().filter(spot => @age_of(spot) < 0)
+  awaiting_stone + @growth.works.map(work => work.spot)
 }
 
 // It's negative while the piece's stone is still on its way.

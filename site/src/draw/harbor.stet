@@ -15,15 +15,29 @@ const moorings: [F32; _] = [-1.9, 8.5, -4, 12, 15.5, -6.2, 19, 24, 27]
 
 pub fn props(families: Int, light: Light) -> List<Prop> {
   time = light.time
-  var all: List<Prop> = [Prop { kind: :lighthouse, at: vec2(0.1, 3.6), size: 2.8, color: terracotta, phase: time }]
+  var all: List<Prop> = [
+    Prop { kind: :lighthouse, at: vec2(0.1, 3.6), size: 2.8, color: terracotta, phase: time },
+  ]
   for k, x in moorings {
     if k * 3 > families { break }
-    all.push(Prop { kind: :rowboat, at: vec2(x, sea.level), size: 0.85, color: plaster_of(k * 3), phase: time * 1.3 + x })
+    all.push(Prop {
+      kind: :rowboat,
+      at: vec2(x, sea.level),
+      size: 0.85,
+      color: plaster_of(k * 3),
+      phase: time * 1.3 + x,
+    })
   }
 
   for k in 0..2 {
     x = modulo(time * (0.45 + F32(k) * 0.2) + 25 + F32(k) * 32, 110) - 30
-    all.push(Prop { kind: :sailboat, at: vec2(x, sea.level), size: 2.4 - F32(k) * 0.4, color: woodwork_of(k + 1), phase: time + F32(k) })
+    all.push(Prop {
+      kind: :sailboat,
+      at: vec2(x, sea.level),
+      size: 2.4 - F32(k) * 0.4,
+      color: woodwork_of(k + 1),
+      phase: time + F32(k),
+    })
   }
 
   all + List.filled_by(9, k => gull(k, light))
@@ -33,7 +47,8 @@ pub fn props(families: Int, light: Light) -> List<Prop> {
 fn gull(number: Int, light: Light) -> Prop {
   luck = random(number)
   turn = light.time * (0.1 + luck * 0.1) + F32(number) * 2.1
-  at = vec2(4 + luck * 18 - light.night * 60, 8 + luck * 13) + vec2(sin(turn) * 9, sin(turn * 1.7) * 2.2)
+  at = vec2(4 + luck * 18 - light.night * 60, 8 + luck * 13)
+    + vec2(sin(turn) * 9, sin(turn * 1.7) * 2.2)
   Prop { kind: :gull, at, size: 0.45, color: whitewash, phase: light.time * 5 + sin(turn * 5) * 5 }
 }
 
@@ -57,10 +72,17 @@ fn paint_lighthouse(edit brush: Brush, color: Rgb, phase: F32) {
   (at, light) = (brush.at, brush.light)
   radius = 0.085 - at.y * 0.07
   band = light.cover(stripes(at.y + 0.27, 0.32, 0.15))
-  brush.paint(brush.box(-radius, -0.93, radius, -0.08), whitewash.mix(color, band), exposure: 0.8 + at.x * light.sun.x * 4)
+  brush.paint(
+    brush.box(-radius, -0.93, radius, -0.08),
+    whitewash.mix(color, band),
+    exposure: 0.8 + at.x * light.sun.x * 4,
+  )
   brush.paint(brush.box(-0.13, -0.1, 0.13, -0.07), iron)
   brush.paint(brush.archway(0, -0.07, 0.17, 0.085), iron)
-  brush.shine(max(brush.box(-0.07, -0.05, 0.07, 0.06), 0.005 - at.x.abs()), light.horizon.mix(lamplight * 2, light.night))
+  brush.shine(
+    max(brush.box(-0.07, -0.05, 0.07, 0.06), 0.005 - at.x.abs()),
+    light.horizon.mix(lamplight * 2, light.night),
+  )
   brush.glow(0, 0, 1, lamplight * (light.night * (0.25 + sin(phase).powi(8))))
 }
 
@@ -77,7 +99,10 @@ fn paint_sailboat(edit brush: Brush, color: Rgb) {
   yard = (at.y - 0.72 + at.x * 1.1) * 0.67
   sail = max(max(yard, 0.23 - at.y), -brush.disc(-1.75, 0.95, 1.5))
   brush.paint(max(sail, brush.box(-0.5, 0, 1, 1)), whitewash, exposure: 1.1 + yard * 1.2)
-  brush.paint(min(brush.box(-0.01, 0, 0.01, 0.74), brush.line(vec2(0.47, 0.2), vec2(-0.25, 1), 0.008)), timber)
+  brush.paint(
+    min(brush.box(-0.01, 0, 0.01, 0.74), brush.line(vec2(0.47, 0.2), vec2(-0.25, 1), 0.008)),
+    timber,
+  )
   paint_hull(edit brush, color, 0.48)
 }
 

@@ -1,5 +1,6 @@
-// Shows the claims: a window's as a fan of light, and a door's as a dotted line.
-import shading { Quad, Rgb, Rgba, Vec2, fract, rgb, saturate, smoothstep, vec2 }
+// Shows the claims: a window's as a fan of light, and a door's as a dotted line. Plots that are
+// about to be built on are outlined.
+import shading { Quad, Rgb, Rgba, Vec2, fract, rgb, saturate, smoothstep, vec2, white }
 import ../claims { Claim }
 import ../rules/grid { Spot }
 import ../rules/pieces { Outlook }
@@ -9,50 +10,53 @@ import ../world { World }
 import ./brush { Brush }
 import ./light { Light }
 
-const sunbeam = rgb(1, 0.72, 0.25)
+const sunbeam = rgb(1, 0.64, 0.18)
 const footpath = rgb(0.35, 1, 0.95)
 const protest = rgb(1, 0.06, 0.04)
 const dot_spacing: F32 = 0.4
 
-pub type Shape = narrow_wedge | wide_wedge | dot
+pub type Shape = narrow_wedge | wide_wedge | dot | plot
 
 // At an `emphasis` of 0 a wedge is only a glimmer, and at 1 it's solid and outlined.
 pub data Mark { shape: Shape, at: Vec2, color: Rgb, emphasis: F32, facing: F32 = 1 }
 
 pub fn of(world: World) -> List<Mark> {
-  town = world.growth.town
-  (pointed, objection) = (world.pointed_claim(), world.protest())
-  var marks = List<Mark>(), protests = List<Mark>()
+  (town, pointed) = (world.growth.town, world.pointed_claim())
+  var marks = world.plots().map(plot_mark)
   for room, piece in town.layout.pieces {
     if piece.is_passable() or world.age_of(room) < 0 { continue }
-    is_chosen =
-      pointed is some(:house(other)) and town.layout.pieces.get(other)?.family() == piece.family()
+    for held in [Claim.sky(room), Claim.path(room)] {
+      color = if held is :sky(_) { sunbeam } else { footpath }
+      is_chosen = world.shows_claims or (pointed is some(chosen) and chosen.includes(held, town))
 
-    // A claim stands out for a few seconds when it's made.
-    shared = if world.shows_claims or is_chosen {
-      1
-    } else {
-      smoothstep(4, 1.5, world.age_of(room))
-    }
-
-    if piece.window() is some(window) {
-      marks.push(
-        wedge_mark(room, window, sunbeam, if pointed == Claim.sky(room) { 1 } else { shared })
+      // A claim also stands out for a few seconds when it's made.
+      marks += marks_for(
+        held,
+        world,
+        color,
+        if is_chosen { 1 } else { smoothstep(4, 1.5, world.age_of(room)) },
       )
-      if objection == Claim.sky(room) { protests.push(wedge_mark(room, window, protest, 1)) }
     }
-
-    marks += dots(
-      town,
-      room,
-      footpath,
-      if pointed == Claim.path(room) { 1 } else { shared },
-      world.clock(),
-    )
-    if objection == Claim.path(room) { protests += dots(town, room, protest, 1, world.clock()) }
   }
 
-  marks + protests
+  if world.protest() is some(held) { marks += marks_for(held, world, protest, 1) }
+  marks
+}
+
+fn marks_for(held: Claim, world: World, color: Rgb, emphasis: F32) -> List<Mark> {
+  town = world.growth.town
+  match held {
+    :sky(room) => {
+      window = town.layout.pieces.get(room)?.window() else return []
+      [wedge_mark(room, window, color, emphasis)]
+    }
+    :path(room) => dots(town, room, color, emphasis, world.clock())
+    :house(_) => []
+  }
+}
+
+fn plot_mark(spot: Spot) -> Mark {
+  Mark { shape: :plot, at: vec2(F32(spot.x), F32(spot.y)) + 0.5, color: white, emphasis: 1 }
 }
 
 fn wedge_mark(room: Spot, window: Outlook, color: Rgb, emphasis: F32) -> Mark {
@@ -80,10 +84,10 @@ fn dots(town: Town, room: Spot, color: Rgb, emphasis: F32, time: F32) -> List<Ma
 }
 
 pub fn Mark.quad(self) -> Quad {
-  if @shape == :dot {
-    Quad.square(@at, 0.25)
-  } else {
-    Quad.rectangle(@at + vec2(@facing, 1.25), vec2(2, 2.6), 0)
+  match @shape {
+    :dot => Quad.square(@at, 0.25)
+    :plot => Quad.square(@at, 0.6)
+    else => Quad.rectangle(@at + vec2(@facing, 1.25), vec2(2, 2.6), 0)
   }
 }
 
@@ -98,16 +102,27 @@ fn wedge_distance(shape: Shape, at: Vec2) -> F32 {
 
 pub fn Mark.color_at(self, place: Vec2, light: Light) -> Rgba {
   var brush = Brush { at: (place - @at) * vec2(@facing, 1), light }
-  if @shape == :dot {
-    brush.shine(brush.disc(0, 0, 0.15), @color * 0.06, opacity: @emphasis * 0.7)
-    brush.shine(brush.disc(0, 0, 0.11), @color, opacity: @emphasis)
-    return brush.color
+  match @shape {
+    :dot => {
+      brush.shine(brush.disc(0, 0, 0.15), @color * 0.06, opacity: @emphasis * 0.7)
+      brush.shine(brush.disc(0, 0, 0.11), @color, opacity: @emphasis)
+    }
+    :plot => {
+      square = brush.box(-0.46, -0.46, 0.46, 0.46)
+      brush.shine(square, @color, opacity: 0.22)
+      brush.shine(square.abs() - 0.02, @color, opacity: 0.85)
+    }
+    else => @paint_wedge(edit brush)
   }
 
+  brush.color
+}
+
+fn Mark.paint_wedge(self, edit brush: Brush) {
   edge = wedge_distance(@shape, brush.at)
   fading = saturate(1 - brush.at.length() / 2.6)
   brush.shine(edge, @color, opacity: @emphasis * (0.3 + fading * 0.5))
   brush.shine((edge + 0.015).abs() - 0.012, @color * 1.5, opacity: @emphasis)
-  glimmer = light.cover(edge) * fading * (0.42 - light.night * 0.32) * (1 - @emphasis)
-  brush.color + (@color * glimmer).with_alpha(glimmer * 0.5)
+  glimmer = brush.light.cover(edge) * fading * (0.36 - brush.light.night * 0.325) * (1 - @emphasis)
+  brush.color += (@color * glimmer).with_alpha(glimmer * 0.5)
 }

@@ -75,7 +75,12 @@ fn draw_town(edit pass: RenderPass, world: World, light: Light) {
 }
 
 fn draw_harbor(edit pass: RenderPass, world: World, light: Light) {
-  pass.draw_quads(gpu.Buffer.of(harbor.props(world.growth.families(), light)), :premultiplied, prop => prop.quad(), (pixel, prop) => prop.color_at(pixel.position_2d(), light))
+  pass.draw_quads(
+    gpu.Buffer.of(harbor.props(world.growth.families(), light)),
+    :premultiplied,
+    prop => prop.quad(),
+    (pixel, prop) => prop.color_at(pixel.position_2d(), light),
+  )
 }
 
 fn draw_claims(edit pass: RenderPass, world: World, light: Light) {

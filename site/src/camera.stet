@@ -43,7 +43,7 @@ fn Camera.framing(self, region: Region) -> (Vec2, F32) {
   size = region.high - region.low
   scale = min(@window.x / size.x, @window.y / size.y)
   spare = @window / scale - size
-  (region.low.mix(region.high, 0.5) + spare * vec2(-0.3, 0.1), scale)
+  (region.low.mix(region.high, 0.5) + spare * vec2(-0.3, 0.22), scale)
 }
 
 pub fn Camera.view(self) -> Camera2d {

@@ -1,12 +1,12 @@
 // The rock that the viewer drew, and the wooded hillside behind it.
 import gpu
-import shading { Rgb, Vec2, floor, fract, mix, noise, rgb, saturate, smoothstep, vec2 }
+import shading { Rgb, Vec2, floor, fract, mix, noise, rgb, saturate, sin, smoothstep, vec2 }
 import ../rules/grid { columns, quay_columns }
 import ../rules/slope { Slope }
 import ./light { Light }
 import ./patterns { billows, facet_at, hash }
 
-const limestone = rgb(0.42, 0.32, 0.22)
+const limestone = rgb(0.48, 0.37, 0.25)
 const grass = rgb(0.22, 0.33, 0.06)
 
 // `smoothed` is the average height of the columns around this one.
@@ -27,17 +27,35 @@ fn smooth_height(profile: [Column], x: F32) -> F32 {
   mix(column_at(profile, x - 0.5).smoothed, column_at(profile, x + 0.5).smoothed, fract(x - 0.5))
 }
 
-// Each facet is the crown of a tree.
+fn treeline(profile: [Column], x: F32) -> F32 {
+  smooth_height(profile, x) + smoothstep(0, 22, x) * (9.5 + sin(x * 0.3) * 1.2) - 2.2
+}
+
+// There's a tree in each square, which can reach into its neighbors. Lower ones are in front.
 pub fn with_woods(behind: Rgb, at: Vec2, profile: [Column], light: Light) -> Rgb {
-  if at.y > smooth_height(profile, at.x) + 11 { return behind }
-  crown = facet_at(at * 1.1)
-  offset = at * 1.1 - crown.center
-  depth = smoothstep(0, 22, at.x) * (8 + noise(vec2(at.x * 0.16, 2)) * 3.5) - 1.2
-  above = at.y - smooth_height(profile, at.x) - depth + offset.length_squared() * 0.9
-  leaves = rgb(0.06, 0.16, 0.07).mix(rgb(0.17, 0.27, 0.08), crown.tone)
-  lit = light.on(leaves, saturate(0.55 + offset.y * 1.1))
-    .mix(light.horizon.mix(light.zenith, 0.3), 0.09)
-  behind.mix(lit, light.cover(above))
+  above = at.y - treeline(profile, at.x)
+  if above > 6 { return behind }
+  haze = light.horizon.mix(light.zenith, 0.4)
+  rustle = noise(at * 7) * 0.1
+  var color =
+    behind.mix(light.on(rgb(0.04, 0.1, 0.05), 0).mix(haze, 0.08), light.cover(above + 1.2))
+  for k in 0..9 {
+    square = at.map(floor) + vec2(F32(k % 3) - 1, 1 - F32(k / 3))
+    luck = hash(square)
+    center = square + vec2(fract(luck * 31), fract(luck * 77))
+    if center.y > treeline(profile, center.x) { continue }
+    is_cypress = luck < 0.13
+    offset = (at - center)
+      / (if is_cypress { vec2(0.27 - (at.y - center.y) * 0.1, 0.95) } else { vec2(0.78, 0.62) })
+    leaves = rgb(0.03, 0.1, 0.05).mix(rgb(0.17, 0.27, 0.07), luck)
+    lit = light.on(
+      leaves,
+      saturate(0.3 + offset.y * 0.7 + offset.x * light.sun.x * 0.3 + rustle * 3),
+    )
+    color = color.mix(lit.mix(haze, 0.08), light.cover((offset.length() - 0.92 - rustle) * 0.5))
+  }
+
+  color
 }
 
 pub fn with_rock(behind: Rgb, at: Vec2, profile: [Column], light: Light) -> Rgb {
@@ -46,7 +64,7 @@ pub fn with_rock(behind: Rgb, at: Vec2, profile: [Column], light: Light) -> Rgb 
   face = if at.x < F32(quay_columns) + 1 {
     light.on(quay(at, light))
   } else {
-    crags(at, smooth_height(profile, at.x), light)
+    with_scrub(crags(at, smooth_height(profile, at.x), light), at, light)
   }
 
   fringe = 0.1 + noise(vec2(at.x * 5, floor(at.y))) * 0.25
@@ -77,19 +95,21 @@ fn crags(at: Vec2, skyline: F32, light: Light) -> Rgb {
     + smoothstep(-0.02, 0.02, offset.x + offset.y * 0.2) * light.sun.x * 0.25
   rock = light.on(stone, saturate(relief)) * (0.72 + 0.28 * smoothstep(0, 0.06, slab.edge))
 
-  scrub = billows(at * 0.55) + noise(at * 6) * 0.07 - slab.edge * 0.16
-  leaves = light.on(
-    rgb(0.09, 0.17, 0.05),
-    saturate(noise(at * 4) + (billows(at * 0.55) - billows(at * 0.55 + vec2(0, 0.2))) * 6),
-  )
-  if scrub > 0.62 { return rock.mix(leaves, smoothstep(0.62, 0.635, scrub)) }
-
   // Whole slabs are given over to vines, so a vineyard ends at a crack. The town keeps its bare
   // rock.
   middle = slab.center.y / 0.4
   fertility = noise(slab.center * vec2(0.16, 0.45) + 3) * smoothstep(2, 4, middle)
     * smoothstep(3, 5, skyline - middle)
   if fertility < 0.36 { rock } else { vineyard(at, light) * 0.8 }
+}
+
+fn with_scrub(behind: Rgb, at: Vec2, light: Light) -> Rgb {
+  thickness = billows(at * 0.55)
+  topside = saturate(noise(at * 4) + (thickness - billows(at * 0.55 + vec2(0, 0.2))) * 6)
+  behind.mix(
+    light.on(rgb(0.09, 0.17, 0.05), topside),
+    smoothstep(0.675, 0.69, thickness + noise(at * 6) * 0.07),
+  )
 }
 
 fn vineyard(at: Vec2, light: Light) -> Rgb {

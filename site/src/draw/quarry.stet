@@ -28,22 +28,22 @@ pub fn color_at(place: Vec2, stone_left: F32, light: Light) -> Rgba {
     stone * (0.4 + noise(place * vec2(2, 6)) * 0.2),
     exposure: 1 + brush.at.y,
   )
-  brush.glow(-5.3, 1.6, 2.1, lamplight * (light.night * 0.3))
+  brush.shine(brush.disc(-5.8, 3.75, 0.14), lamplight, opacity: light.night)
+  brush.glow(-5.8, 3.75, 1.7, lamplight * (light.night * 0.3))
   brush.color
 }
 
-// The rock has been cut back in benches.
+// The rock has been sawn back in great blocks, each to its own depth.
 fn paint_cutting(edit brush: Brush) {
-  at = brush.at
-  bench = floor(at.y / 1.1)
-  half_width = 6.3 - bench * bench * 0.17 + hash(vec2(bench, sign(at.x))) * 0.6
-  cut = brush.box(-half_width, 0, half_width, 5.49)
-  tone = hash(vec2(floor(at.x / 1.7 + bench * 0.4), bench)) * 0.16 + noise(at * vec2(7, 0.7)) * 0.12
-  brush.paint(
-    cut,
-    rgb(0.46, 0.33, 0.2) * (0.7 + tone),
-    exposure: smoothstep(0, -0.8, cut) * (0.4 + fract(at.y / 1.1) * 0.5),
-  )
+  bench = floor(brush.at.y / 0.8)
+  on_grid = vec2(brush.at.x / 1.3 + hash(vec2(bench, 3)), brush.at.y / 0.8)
+  (block, within) = (on_grid.map(floor), on_grid.map(fract))
+  depth = hash(block + 40)
+  if bench < 0 or (block / vec2(4.1, 5.6)).length() > 1 + depth * 0.15 { return }
+
+  sawn = rgb(0.47, 0.41, 0.33) * (1 - depth * 0.3 + noise(brush.at * vec2(1, 9)) * 0.12)
+  brush.paint(-1, sawn, exposure: smoothstep(1.02, 0.95, within.y + depth * 0.4))
+  brush.shade(brush.light.cover(within.x * 1.3 - 0.03) * 0.3)
 }
 
 fn paint_stack(edit brush: Brush, slabs: F32) {

@@ -16,7 +16,7 @@ fn sun(at: Vec2, light: Light) -> Rgb {
 }
 
 fn moon(at: Vec2, light: Light) -> Rgb {
-  offset = at - vec2(6 - light.sun.x * 8, 24)
+  offset = at - vec2(5 - light.sun.x * 8, 19)
   crescent = light.cover(max(offset.length() - 1.3, 1.15 - (offset - vec2(0.6, 0.3)).length()))
   rgb(0.9, 0.92, 1) * (crescent + exp(-offset.length() * 0.35) * 0.06)
 }
@@ -32,10 +32,10 @@ fn stars(at: Vec2, light: Light) -> Rgb {
 
 fn with_clouds(behind: Rgb, at: Vec2, light: Light) -> Rgb {
   drifted = vec2(at.x * 0.075 - light.time * 0.012, at.y * 0.24)
-  thickness = billows(drifted)
+  thickness = billows(drifted) + (billows(drifted * vec2(9, 5)) - 0.5) * 0.07
   topside = saturate(0.6 + (thickness - billows(drifted + vec2(0, 0.16))) * 4)
   cloud = light.on(white, topside).mix(light.horizon, 0.3)
-  behind.mix(cloud, smoothstep(0.6, 0.72, thickness) * smoothstep(5, 15, at.y) * 0.9)
+  behind.mix(cloud, smoothstep(0.61, 0.69, thickness) * smoothstep(5, 15, at.y) * 0.9)
 }
 
 // Three ridges, each nearer and less hazy than the last.

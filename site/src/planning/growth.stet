@@ -1,13 +1,13 @@
 // The town's story: families come one after another, and build a piece at a time.
 import random { Rng }
-import ../rules/grid { Spot, harbor }
+import ../rules/grid { Spot, columns, harbor }
 import ../rules/pieces { Room }
 import ../rules/slope { Slope }
 import ../rules/town { Objection, Town }
 import ./planner { Planner, carry_out }
 import ./survey { Work }
 
-// How far from a tap an invited family will settle.
+// How far from a tap an invited family will settle. The first goes as far as it has to.
 const invitation_reach = 2
 
 // `works` is what's left of the project in hand, and `past` has the town as it was before each
@@ -38,7 +38,9 @@ pub fn Growth.invite(edit self, wish: Spot) -> Objection? {
 
   // The family can build its own support.
   if objection is not none and objection is not some(:unsupported) { return objection }
-  works = Planner(@town).home_near(@families(), wish, within: invitation_reach) else return :cut_off
+
+  reach = if @is_founded() { invitation_reach } else { columns }
+  works = Planner(@town).home_near(@families(), wish, within: reach) else return :cut_off
   @heart = wish
   @begin(works)
   none

@@ -99,3 +99,14 @@ test "a family can settle on top of the tallest sheer cliff" {
   grow(edit growth, 100)
   expect growth.families() > 1
 }
+
+test "a first family that's sent down a chasm settles on its rim" {
+  var slope = Slope.level()
+  for x in 7..columns {
+    slope.set_height(x, if x == 20 { 1 } else { 12 })
+  }
+
+  var growth = founded(slope)
+  grow(edit growth, growth.works.size)
+  expect growth.town.routes.keys().map(home => home.y) == [12]
+}

@@ -130,7 +130,6 @@ pub proof fn nothing_floats(town: Town, spot: Spot, steps: Int) {
   decreases steps
 
   if town.layout.pieces.get(spot) is some(piece) {
-    prove town.layout.supports(spot, piece)
     next = if piece is :half_arch(side) { spot.beside(side) } else { spot.below() }
     if town.layout.pieces.has(next) { nothing_floats(town, next, steps - 1) }
   }

@@ -1,4 +1,8 @@
 import test_tabs { BrowserTab, css, open_blank_tab, open_tab, wait }
+import ./hills { Hill }
+import ./planning/growth { Growth }
+import ./rules/grid { Spot }
+import ./rules/pieces { Piece }
 
 with test_tabs
 
@@ -9,7 +13,7 @@ fn open_world() -> BrowserTab {
   tab.resize(560, 370)
   tab.set_frame_rate(5)
   tab.set_gpu_drawing(false)
-  tab.visit("/")
+  tab.visit("/?seed=7")
   wait(1s)
   tab
 }
@@ -30,12 +34,19 @@ fn look(tab: BrowserTab) {
 
 data Color { r: Int, g: Int, b: Int }
 
-fn color_at(tab: BrowserTab, x: F64, y: F64) -> Color {
-  seen = tab.color_at(css("canvas"), 70 + x * 10, 320 - y * 10)
+fn Color.is_blue(self) -> Bool { @b > @r + 40 }
+fn Color.is_yellow(self) -> Bool { @r > 220 and @g > 170 and @b < 110 }
+fn Color.is_golden(self) -> Bool { @r > 160 and @r > @g > @b + 30 }
+fn Color.is_cyan(self) -> Bool { @g > 215 and @g > @r + 50 }
+fn Color.is_red(self) -> Bool { @r > 150 and @r > @g + 60 and @r > @b + 60 }
+fn Color.is_pale(self) -> Bool { @r > 190 and @g > 175 and @b > 150 }
+fn Color.is_lamplit(self) -> Bool { @r > 230 and @g > 170 }
+fn Color.brightness(self) -> Int { @r + @g + @b }
+
+fn color_at(tab: BrowserTab, x: F64, y: F64, scale: F64 = 10) -> Color {
+  seen = tab.color_at(css("canvas"), (7 + x) * scale, (32 - y) * scale)
   Color { r: seen.r, g: seen.g, b: seen.b }
 }
-
-fn Color.is_blue(self) -> Bool { @b > @r + 40 }
 
 test "a stroke raises the hill into the sky, above the sea" {
   set_time_limit(300s)
@@ -58,8 +69,6 @@ fn tap(tab: BrowserTab, x: F64, y: F64) {
   tab.pointer_up()
 }
 
-fn Color.is_yellow(self) -> Bool { @r > 220 and @g > 170 and @b < 110 }
-
 test "the first family's room stands on the ground under the tap" {
   set_time_limit(300s)
   tab = open_world()
@@ -78,10 +87,6 @@ fn any_along(tab: BrowserTab, x: F64, y: F64, pixels: Int, matches: fn(Color) ->
 
   false
 }
-
-fn Color.is_golden(self) -> Bool { @r > 160 and @r > @g > @b + 30 }
-fn Color.is_cyan(self) -> Bool { @g > 215 and @g > @r + 50 }
-fn Color.is_red(self) -> Bool { @r > 150 and @r > @g + 60 and @r > @b + 60 }
 
 test "the plot is marked out before its room is built" {
   set_time_limit(300s)
@@ -183,8 +188,6 @@ test "a town can be hurried, and then rewound or taken down" {
   }
 }
 
-fn Color.is_pale(self) -> Bool { @r > 190 and @g > 175 and @b > 150 }
-
 test "the quarry's stack shrinks as the town grows" {
   set_time_limit(300s)
   tab = open_world()
@@ -253,8 +256,6 @@ test "lamps are lit when night falls" {
   expect color_at(tab, 22.23, 9.8).is_lamplit() and color_at(tab, 0.2, 3.6).is_lamplit()
 }
 
-fn Color.is_lamplit(self) -> Bool { @r > 230 and @g > 170 }
-
 test "the town outlives its GPU" {
   set_time_limit(300s)
   tab = open_world()
@@ -265,6 +266,53 @@ test "the town outlives its GPU" {
   wait(4s)
   look(tab)
   expect color_at(tab, 22.5, 9.15).is_yellow()
+}
+
+// The color at a place within a square, in a window of twice the usual size.
+fn detail(tab: BrowserTab, spot: Spot, x: F64, y: F64) -> Color {
+  color_at(tab, F64(spot.x) + x, F64(spot.y) + y, scale: 20)
+}
+
+// Names the feature that gives a piece away, and says whether the picture has it.
+fn feature(tab: BrowserTab, spot: Spot, piece: Piece) -> (Text, Bool) {
+  match piece {
+    :room(room) if room.door is some(side) =>
+      ("door", detail(tab, spot, 0.5 + F64(side.step) * 0.27, 0.45).brightness() < 300)
+    :room(room) if room.window is some(window) =>
+      ("shutter", detail(tab, spot, 0.5 + F64(window.side.step) * 0.32, 0.5).brightness() < 370)
+    :room(_) => ("plaster", detail(tab, spot, 0.12, 0.12).brightness() > 330)
+    :arch => ("passage", detail(tab, spot, 0.5, 0.72).brightness() < 300)
+    :half_arch(side) =>
+      ("haunch", detail(tab, spot, 0.5 + F64(side.step) * 0.38, 0.75).brightness() > 330)
+    :stair => ("tread", detail(tab, spot, 0.5, 0.57).is_pale())
+    :terrace => ("balustrade", detail(tab, spot, 0.5, 0.22).is_pale())
+  }
+}
+
+test "a finished town is drawn with each kind of piece where the law has it" {
+  set_time_limit(600s)
+  var twin = Growth(Hill.headland.slope(), 7)
+  _ = twin.invite(Spot { x: 22, y: 9 })
+  while not twin.is_finished { _ = twin.advance() }
+
+  tab = open_world()
+  tap(tab, 22.5, 20)
+  tab.click("Hurry")
+  wait(55s)
+  tab.resize(1120, 740)
+  look(tab)
+  expect tab.is_visible("The town is finished. Rewind it, and it will grow another way.")
+  expect ledger(tab)[0] == "{twin.families()}" and ledger(tab)[3] == "{twin.town.quarry}"
+
+  var sightings = Map<Text, List<Bool>>()
+  for spot, piece in twin.town.layout.pieces {
+    (name, is_seen) = feature(tab, spot, piece)
+    sightings.get_or_insert(name, []).push(is_seen)
+  }
+
+  // Villagers stand in front of some, most of all on the stairs.
+  hidden = sightings.filter((_, seen) => seen.count(it => it) * 3 < seen.size * 2)
+  expect sightings.size == 7 and hidden.keys() == []
 }
 
 test "a browser with no GPU is told so" {

@@ -2,6 +2,7 @@
 import browser
 import gpu
 import graphics
+import router
 import shading { Vec2, vec2 }
 import extra/gestures
 import widgets/toasts
@@ -47,7 +48,10 @@ task play {
   }
 }
 
-fn new_seed() -> Int { Random.below(1_000_000_000) }
+// With an address such as ?seed=7, the same taps always grow the same town.
+fn new_seed() -> Int {
+  router.query("seed")?.to_int() else Random.below(1_000_000_000)
+}
 
 pub fn start_on(slope: Slope) { @world.start_on(slope, new_seed()) }
 pub fn settle_midway() { invite(vec2(F32(columns) / 2, 0)) }

@@ -1,4 +1,7 @@
 import shading { vec2 }
+import ./hills { Hill }
+import ./rules/layout { wedge }
+import ./rules/pieces { stone_in }
 
 fn heights(world: World, from: Int, to: Int) -> List<Int> {
   List.filled_by(to - from + 1, k => Int(world.growth.town.layout.slope.height(from + k)))
@@ -22,4 +25,34 @@ test "the hill can't be redrawn under a town, but can once that's been rewound" 
   expect world.tiles.is_empty() and world.villagers.is_empty() and world.pace == :build
   world.sculpt(vec2(20, 9), vec2(20, 9))
   expect heights(world, 20, 20) == [9]
+}
+
+// A digest of every piece, in order, with its route and the step at which it left the quarry.
+fn story_of(edit world: World) -> Int {
+  var numbers = List<Int>(), told = 0, step = 0
+  while not world.growth.is_finished {
+    world.step(0.25)
+    step += 1
+    town = world.growth.town
+    for spot in town.layout.pieces.keys()[told..] {
+      piece = town.layout.pieces.get(spot) else panic("it's a key")
+      numbers += [step, spot.x, spot.y, stone_in(piece), piece.family() else 0]
+      if piece.window() is some(window) { numbers += wedge(spot, window).map(lit => lit.x) }
+      numbers += (town.routes.get(spot) else []).flat_map(on => [on.x, on.y])
+      told += 1
+    }
+  }
+
+  var digest = 0
+  for number in numbers { digest = (digest * 31 + number) % 1_000_000_007 }
+  digest
+}
+
+test "one tap always grows the same town at the same pace, for the same slope and seed" {
+  set_time_limit(120s)
+  (hill, seed, digest) =
+    each((Hill.headland, 7, 30867795), (Hill.cliffs, 8, 73357830), (Hill.saddle, 9, 87684671))
+  var world = World(hill.slope(), seed)
+  _ = world.invite(vec2(30, 13))
+  expect story_of(edit world) == digest
 }

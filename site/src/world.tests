@@ -56,3 +56,35 @@ test "one tap always grows the same town at the same pace, for the same slope an
   _ = world.invite(vec2(30, 13))
   expect story_of(edit world) == digest
 }
+
+fn at(x: Int, y: Int) -> Spot { Spot { x, y } }
+fn middle_of(spot: Spot) -> Vec2 { vec2(F32(spot.x), F32(spot.y)) + 0.5 }
+
+fn run(edit world: World, seconds: Int) {
+  for _ in 0..seconds * 10 { world.step(0.1) }
+}
+
+const three_taps = [Spot { x: 30, y: 13 }, Spot { x: 40, y: 19 }, Spot { x: 14, y: 5 }]
+
+fn tapped(taps: [Spot], seconds_apart: Int = 0) -> World {
+  var world = World(Hill.headland.slope(), 7)
+  for tap in taps {
+    run(edit world, seconds_apart)
+    expect world.invite(middle_of(tap)) is none
+  }
+
+  world
+}
+
+// Each room's place and family, in the order that they were built.
+fn rooms_of(world: World) -> List<(Spot, Int)> {
+  pieces = world.growth.town.layout.pieces
+  pieces.keys().filter_map(spot => (spot, try pieces.get(spot)?.family()))
+}
+
+test "three quick taps bring three families, in order, before anyone adds a room" {
+  var world = tapped(three_taps, seconds_apart: each(1, 0))
+  while rooms_of(world).size < 3 { world.step(0.1) }
+  expect rooms_of(world) == [(at(30, 13), 0), (at(40, 19), 1), (at(14, 5), 2)]
+  expect world.growth.town.quarry == 1187
+}

@@ -34,6 +34,10 @@ pub fn Growth.families(self) -> Int { @town.routes.size }
 // Has a family settle at or near this spot, and draws later ones toward it. Any project in hand is
 // dropped where it stands.
 pub fn Growth.invite(edit self, wish: Spot) -> Objection? {
+  // A refused tap changes nothing, and an accepted one takes nothing from those ahead of it.
+  claim if result is not none { identical(self, old self) }
+  claim @works.size >= old @works.size and @works[..old @works.size] == old @works
+
   objection = @town.objection(wish, :room(Room { family: @families() }), [])
 
   // The family can build its own support.

@@ -58,14 +58,19 @@ test "each hill grows a dense town with every kind of piece, and then rests" {
   expect_nobody_shut_in(growth.town)
 }
 
-test "on jagged ground, with taps anywhere, nobody is shut in" {
-  set_time_limit(120s)
-  var rng = random.new(each(0..12)), slope = Slope.level()
+fn jagged(edit rng: Rng) -> Slope {
+  var slope = Slope.level()
   for x in 0..columns {
     slope.set_height(x, slope.height(x - 1) + rng.between(-5, 6))
   }
 
-  var growth = Growth(slope, 1)
+  slope
+}
+
+test "on jagged ground, with taps anywhere, nobody is shut in" {
+  set_time_limit(120s)
+  var rng = random.new(each(0..12))
+  var growth = Growth(jagged(edit rng), 1)
   for _ in 0..20 {
     _ = growth.invite(at(rng.between(-2, columns + 2), rng.between(-2, rows + 2)))
     grow(edit growth, rng.below(20))
@@ -109,4 +114,68 @@ test "a first family that's sent down a chasm settles on its rim" {
   var growth = founded(slope)
   grow(edit growth, growth.works.size)
   expect growth.town.routes.keys().map(home => home.y) == [12]
+}
+
+// Someone who taps and watches, and keeps their own account of what they're owed. `taps` are those
+// whose families haven't come, and the town `is_busy` in the middle of a project of its own.
+type Viewer { growth: Growth, taps: List<Spot> = [], is_busy: Bool = false }
+
+fn Viewer.is_owed(self) -> Bool { @is_busy or not @taps.is_empty() }
+
+fn Viewer.tap(edit self, spot: Spot) -> Objection? {
+  objection = @growth.invite(spot)
+  if objection is none { @taps.push(spot) }
+  objection
+}
+
+fn Viewer.watch_a_piece(edit self) {
+  work = @growth.advance() else {
+    expect not @is_owed()
+    return
+  }
+
+  ends_project = work.piece is :room(_) | :terrace
+  if @is_busy or @taps.is_empty() {
+    @is_busy = not ends_project
+  } else if ends_project {
+    (tap, family) = (@taps.remove(0), @growth.families() - 1)
+    expect work.piece.door() is not none and work.piece.family() == family
+    expect family == 0 or (work.spot.x - tap.x).abs() + (work.spot.y - tap.y).abs() <= 2
+  }
+}
+
+fn Viewer.wait_for_all(edit self) {
+  while @is_owed() { @watch_a_piece() }
+}
+
+test "quick taps get the same answers and the same homes as taps that wait their turn" (seed: u16) {
+  set_time_limit(120s)
+  var rng = random.new(seed)
+  slope = if rng.chance(0.5) { jagged(edit rng) } else { Hill.all[rng.below(3)].slope() }
+  var hasty = Viewer { growth: Growth(slope, seed) }
+  var patient: Viewer = copy hasty
+  for _ in 0..24 {
+    x = rng.between(4, columns - 1)
+    spot = at(x, slope.height(x) + rng.below(5))
+    (answer, patient_answer) = (hasty.tap(spot), patient.tap(spot))
+    if patient_answer == some(:taken) {
+      expect answer is not none
+    } else {
+      expect answer == patient_answer
+    }
+
+    patient.wait_for_all()
+    for _ in 0..[0, 0, 1, 3, 30][rng.below(5)] {
+      if not hasty.is_owed() {
+        expect hasty.growth.town == patient.growth.town
+        patient.watch_a_piece()
+        patient.wait_for_all()
+      }
+
+      hasty.watch_a_piece()
+    }
+  }
+
+  hasty.wait_for_all()
+  expect hasty.growth.town == patient.growth.town
 }

@@ -59,6 +59,7 @@ pub fn explain(objection: Objection, town: Town) -> Text {
     :blocks(room) => "That would block {name_of(family_in(town, room))}'s way to the harbor."
     :out_of_town => "That's outside the town."
     :taken => "There's stone there already."
+    :spoken_for => "That plot is spoken for."
     :no_stone => "The quarry hasn't enough stone left."
     :unsupported | :dark | :cut_off => "Nobody can find a good site there."
   }

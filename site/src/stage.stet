@@ -83,7 +83,7 @@ fn tap(event: PointerEvent) {
 
 fn invite(place: Vec2) {
   if @world.invite(place) is some(objection) {
-    toasts.show(claims.explain(objection, @world.growth.town))
+    toasts.show(claims.explain(objection, @world.growth.promised))
   }
 }
 

@@ -103,7 +103,7 @@ pub fn World.plots(self) -> List<Spot> {
   }
 
   awaiting_stone = @growth.town.layout.pieces.keys().filter(spot => @age_of(spot) < 0)
-  awaiting_stone + @growth.works.map(work => work.spot)
+  awaiting_stone + @growth.queue().map(work => work.spot)
 }
 
 // It's negative while the piece's stone is still on its way.
@@ -117,7 +117,7 @@ pub fn World.step(edit self, seconds: F32) {
 }
 
 fn World.follow_town(edit self, seconds: F32) {
-  spots = @growth.town.layout.pieces.keys() + @growth.works.map(work => work.spot)
+  spots = @growth.promised.layout.pieces.keys()
   @camera.glide_toward(
     if @growth.is_founded() { camera.around(spots) } else { camera.whole_hill },
     seconds,

@@ -88,3 +88,25 @@ test "three quick taps bring three families, in order, before anyone adds a room
   expect rooms_of(world) == [(at(30, 13), 0), (at(40, 19), 1), (at(14, 5), 2)]
   expect world.growth.town.quarry == 1187
 }
+
+test "a waiting family's plots and claims are kept for it" {
+  var world = tapped([at(30, 13)])
+  expect world.invite(vec2(12.5, 3.5)) == some(:blocks(at(30, 13)))
+  expect world.protest() == some(:path(at(30, 13)))
+  expect world.invite(vec2(29.5, 15.5)) == some(:shades(at(30, 13)))
+  expect world.protest() == some(:sky(at(30, 13)))
+  for plot in world.plots() { expect world.invite(middle_of(plot)) == some(:spoken_for) }
+  while rooms_of(world).is_empty() { world.step(0.1) }
+  expect rooms_of(world) == [(at(30, 13), 0)]
+}
+
+test "all that's waiting is outlined, and a pause withdraws none of it" {
+  var world = tapped(three_taps)
+  plots = world.plots()
+  world.pace = :pause
+  run(edit world, 60)
+  expect world.plots() == plots
+  world.pace = :build
+  while rooms_of(world).size < 3 { world.step(0.1) }
+  expect world.growth.town.layout.pieces.keys() == plots and plots.last() == at(14, 5)
+}

@@ -43,8 +43,9 @@ pub fn of(world: World) -> List<Mark> {
   marks
 }
 
+// The claim may be that of a family whose home doesn't stand yet.
 fn marks_for(held: Claim, world: World, color: Rgb, emphasis: F32) -> List<Mark> {
-  town = world.growth.town
+  town = world.growth.promised
   match held {
     :sky(room) => {
       window = town.layout.pieces.get(room)?.window() else return []

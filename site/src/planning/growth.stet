@@ -10,12 +10,16 @@ import ./survey { Work }
 // How far from a tap an invited family will settle. The first goes as far as it has to.
 const invitation_reach = 2
 
-// `works` is what's left of the project in hand, and `past` has the town as it was before each
-// project. Newcomers like to be near `heart`. `rooms_wanted` is for the newest family.
+// `works` is what's left of the project in hand, and `waiting` has the invited families' projects
+// that come after it. `promised` is the town as it will be once all of those are built. `past` has
+// the town as it was before each project. Newcomers like to be near `heart`. `rooms_wanted` is for
+// the newest family.
 pub type Growth {
   pub readonly town: Town,
+  pub readonly promised: Town,
   pub readonly works: List<Work> = [],
   pub readonly is_finished: Bool = false,
+  waiting: List<List<Work>> = [],
   past: List<Town> = [],
   heart: Spot = harbor,
   rooms_wanted: Int = 0,
@@ -23,7 +27,7 @@ pub type Growth {
 }
 
 pub fn Growth.new(slope: Slope, seed: Int) -> Growth {
-  Growth { town: Town(slope), rng: random.new(seed) }
+  Growth { town: Town(slope), promised: Town(slope), rng: random.new(seed) }
 }
 
 pub fn Growth.is_founded(self) -> Bool { not @past.is_empty() }
@@ -31,22 +35,27 @@ pub fn Growth.is_founded(self) -> Bool { not @past.is_empty() }
 // Each family has one door.
 pub fn Growth.families(self) -> Int { @town.routes.size }
 
-// Has a family settle at or near this spot, and draws later ones toward it. Any project in hand is
-// dropped where it stands.
+// Every piece that's promised and not yet built, in the order that they will be.
+pub fn Growth.queue(self) -> List<Work> { @works + @waiting.flat_map(works => works) }
+
+// Promises a family a home at or near this spot, and draws later ones toward it. It's judged as
+// though all that's promised already stood, and is built after that.
 pub fn Growth.invite(edit self, wish: Spot) -> Objection? {
   // A refused tap changes nothing, and an accepted one takes nothing from those ahead of it.
   claim if result is not none { identical(self, old self) }
-  claim @works.size >= old @works.size and @works[..old @works.size] == old @works
+  claim @queue().size >= old @queue().size and @queue()[..old @queue().size] == old @queue()
 
-  objection = @town.objection(wish, :room(Room { family: @families() }), [])
+  if @queue().any(work => work.spot == wish) { return :spoken_for }
+  family = @promised.routes.size
+  objection = @promised.objection(wish, :room(Room { family }), [])
 
   // The family can build its own support.
   if objection is not none and objection is not some(:unsupported) { return objection }
 
   reach = if @is_founded() { invitation_reach } else { columns }
-  works = Planner(@town).home_near(@families(), wish, within: reach) else return :cut_off
+  works = Planner(@promised).home_near(family, wish, within: reach) else return :cut_off
   @heart = wish
-  @begin(works)
+  @promise(works)
   none
 }
 
@@ -59,21 +68,38 @@ pub fn Growth.advance(edit self) -> Work? {
       return none
     }
 
-    @begin(works)
+    @promise(works)
   }
 
   work = @works.remove(0)
-  carry_out(edit @town, work) catch _ { panic("the plan was tried on this very town") }
+  route = @promised.routes.get(work.spot) else []
+  @town.build(work.spot, work.piece, route: route) catch _ {
+    panic("the promised town was built in this very order")
+  }
+
   if work.piece.door() is not none { @rooms_wanted = @rng.between(2, 6) }
+  if @works.is_empty() and not @waiting.is_empty() { @begin(@waiting.remove(0)) }
   work
 }
 
-// Takes back the latest project, and its stone goes back to the quarry.
+// Takes back the latest project, and its stone goes back to the quarry. Whatever was waiting behind
+// it is withdrawn.
 pub fn Growth.rewind(edit self) {
   @town = @past.pop() else return
+  @promised = @town
   @works = []
+  @waiting = []
   @rooms_wanted = 0
   @is_finished = false
+}
+
+// Puts a project at the back of the queue.
+fn Growth.promise(edit self, take works: List<Work>) {
+  for work in works {
+    carry_out(edit @promised, work) catch _ { panic("the plan was tried on this very town") }
+  }
+
+  if @works.is_empty() { @begin(works) } else { @waiting.push(works) }
 }
 
 fn Growth.begin(edit self, take works: List<Work>) {

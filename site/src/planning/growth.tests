@@ -158,8 +158,8 @@ test "quick taps get the same answers and the same homes as taps that wait their
     x = rng.between(4, columns - 1)
     spot = at(x, slope.height(x) + rng.below(5))
     (answer, patient_answer) = (hasty.tap(spot), patient.tap(spot))
-    if patient_answer == some(:taken) {
-      expect answer is not none
+    if patient_answer == some(:taken) and hasty.growth.town.layout.is_air(spot) {
+      expect answer == some(:spoken_for)
     } else {
       expect answer == patient_answer
     }

@@ -35,6 +35,7 @@ pub type Town {
 pub type Objection =
   | out_of_town
   | taken
+  | spoken_for
   | shades(Spot)
   | blocks(Spot)
   | unsupported

@@ -55,7 +55,7 @@ fn new_seed() -> Int {
 
 pub fn start_on(slope: Slope) { @world.start_on(slope, new_seed()) }
 pub fn settle_midway() { invite(vec2(F32(columns) / 2, 0)) }
-pub fn set_pace(pace: Pace) { @world.pace = pace }
+pub fn set_pace(pace: Pace) { @world.set_pace(pace) }
 pub fn follow_town() { @world.camera.release() }
 pub fn toggle_claims() { @world.shows_claims = not @world.shows_claims }
 

@@ -33,7 +33,7 @@ pub type World {
   pub readonly villagers: List<Villager> = [],
   pieces_shown: Int = 0,
   pub pointer: Vec2? = none,
-  pub pace: Pace = :build,
+  pub readonly pace: Pace = :build,
   pub shows_claims: Bool = false,
   refusal: Refusal? = none,
   built_at: Map<Spot, F32> = Map(),
@@ -84,6 +84,12 @@ pub fn World.invite(edit self, place: Vec2) -> Objection? {
 
   @refusal = claims.behind(objection).map(cause => Refusal { cause, at: @clock() })
   objection
+}
+
+// Rewinding withdraws the invitations at once, however soon it's stopped.
+pub fn World.set_pace(edit self, pace: Pace) {
+  @pace = pace
+  if pace == :rewind and @growth.awaits_guests { @take_back_project() }
 }
 
 pub fn World.protest(self) -> Claim? {

@@ -20,7 +20,7 @@ test "the hill can't be redrawn under a town, but can once that's been rewound" 
   world.sculpt(vec2(20, 9), vec2(20, 9))
   expect heights(world, 20, 20) == [1] and not world.tiles.is_empty()
 
-  world.pace = :rewind
+  world.set_pace(:rewind)
   for _ in 0..20 { world.step(1) }
   expect world.tiles.is_empty() and world.villagers.is_empty() and world.pace == :build
   world.sculpt(vec2(20, 9), vec2(20, 9))
@@ -103,10 +103,39 @@ test "a waiting family's plots and claims are kept for it" {
 test "all that's waiting is outlined, and a pause withdraws none of it" {
   var world = tapped(three_taps)
   plots = world.plots()
-  world.pace = :pause
+  world.set_pace(:pause)
   run(edit world, 60)
   expect world.plots() == plots
-  world.pace = :build
+  world.set_pace(:build)
   while rooms_of(world).size < 3 { world.step(0.1) }
   expect world.growth.town.layout.pieces.keys() == plots and plots.last() == at(14, 5)
+}
+
+test "the briefest rewind withdraws each invitation whose room isn't built, with its stairs" {
+  var world = tapped(three_taps)
+  built = each(0, 1, 2, 3)
+  while rooms_of(world).size < built { world.step(0.1) }
+  standing = copy world.growth.town
+  if built < 3 { world.step(0.3) }
+  world.set_pace(:rewind)
+  world.set_pace(:pause)
+  run(edit world, 2)
+  expect world.growth.town == standing and world.plots() == []
+  expect world.growth.is_founded() == (built > 0)
+}
+
+test "a withdrawn family leaves no claim behind, even if it waited behind the town's own work" {
+  var world = tapped([at(14, 5)])
+  while rooms_of(world).is_empty() or world.growth.works.is_empty() { world.step(0.1) }
+  expect world.invite(vec2(40.5, 19.5)) is none
+  expect world.invite(vec2(40.5, 19.5)) == some(:spoken_for)
+  world.set_pace(:rewind)
+  expect world.growth.queue() == [] and world.invite(vec2(40.5, 19.5)) is none
+}
+
+test "starting over withdraws every invitation" {
+  var world = tapped(three_taps)
+  world.start_on(Hill.headland.slope(), 7)
+  run(edit world, 20)
+  expect world.plots() == [] and world.growth.town.quarry == 1260
 }

@@ -11,14 +11,15 @@ import ./survey { Work }
 const invitation_reach = 2
 
 // `works` is what's left of the project in hand, and `waiting` has the invited families' projects
-// that come after it. `promised` is the town as it will be once all of those are built. `past` has
-// the town as it was before each project. Newcomers like to be near `heart`. `rooms_wanted` is for
-// the newest family.
+// that come after it. `promised` is the town as it will be once all of those are built, and it
+// `awaits_guests` until each invited family has its room. `past` has the town as it was before each
+// project. Newcomers like to be near `heart`. `rooms_wanted` is for the newest family.
 pub type Growth {
   pub readonly town: Town,
   pub readonly promised: Town,
   pub readonly works: List<Work> = [],
   pub readonly is_finished: Bool = false,
+  pub readonly awaits_guests: Bool = false,
   waiting: List<List<Work>> = [],
   past: List<Town> = [],
   heart: Spot = harbor,
@@ -55,6 +56,7 @@ pub fn Growth.invite(edit self, wish: Spot) -> Objection? {
   reach = if @is_founded() { invitation_reach } else { columns }
   works = Planner(@promised).home_near(family, wish, within: reach) else return :cut_off
   @heart = wish
+  @awaits_guests = true
   @promise(works)
   none
 }
@@ -78,7 +80,10 @@ pub fn Growth.advance(edit self) -> Work? {
   }
 
   if work.piece.door() is not none { @rooms_wanted = @rng.between(2, 6) }
-  if @works.is_empty() and not @waiting.is_empty() { @begin(@waiting.remove(0)) }
+  if @works.is_empty() {
+    if @waiting.is_empty() { @awaits_guests = false } else { @begin(@waiting.remove(0)) }
+  }
+
   work
 }
 
@@ -89,6 +94,7 @@ pub fn Growth.rewind(edit self) {
   @promised = @town
   @works = []
   @waiting = []
+  @awaits_guests = false
   @rooms_wanted = 0
   @is_finished = false
 }

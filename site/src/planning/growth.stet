@@ -54,7 +54,11 @@ pub fn Growth.invite(edit self, wish: Spot) -> Objection? {
   if objection is not none and objection is not some(:unsupported) { return objection }
 
   reach = if @is_founded() { invitation_reach } else { columns }
-  works = Planner(@promised).home_near(family, wish, within: reach) else return :cut_off
+  planner = Planner(@promised)
+  works = planner.home_near(family, wish, within: reach) else {
+    return if planner.lacks_stone_near(family, wish, within: reach) { :no_stone } else { :cut_off }
+  }
+
   @heart = wish
   @awaits_guests = true
   @promise(works)

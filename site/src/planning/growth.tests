@@ -179,3 +179,51 @@ test "quick taps get the same answers and the same homes as taps that wait their
   hasty.wait_for_all()
   expect hasty.growth.town == patient.growth.town
 }
+
+// Taps each square that's low enough to build on, from inland down to the harbor, until one is
+// refused for want of stone. It's false if the sites run out first.
+fn Viewer.tap_until_stone_runs_out(edit self) -> Bool {
+  slope = copy @growth.town.layout.slope
+  for x in reverse 4..columns {
+    for storey in 0..12 {
+      if @tap(at(x, slope.height(x) + storey)) == some(:no_stone) { return true }
+    }
+  }
+
+  false
+}
+
+// Spends all but this much of the stone on a block of storerooms, at the inland end.
+fn with_stone_left(slope: Slope, stone: Int) -> Growth {
+  var town = Town(slope)
+  for x in reverse 4..columns {
+    for y in Int(slope.height(x))..rows {
+      if town.quarry > stone { town.build(at(x, y), :room(Room { family: -1 })) }
+    }
+  }
+
+  Growth { town, promised: town, rng: random.new(1) }
+}
+
+test "however many taps come at once, each that's accepted has its stone and gets its family" {
+  set_time_limit(120s)
+  var rng = random.new(1), highest = Slope.level()
+  for x in 0..columns { highest.set_height(x, 99) }
+  slopes = [Slope.level(), highest, jagged(edit rng)] + Hill.all.map(hill => hill.slope())
+  stone = each(240, stone_supply)
+  var viewer = Viewer { growth: with_stone_left(slopes[each(0..6)], stone) }
+
+  // With a full quarry, the hill has no more sites before it has no more stone.
+  expect viewer.tap_until_stone_runs_out() == (stone == 240)
+  (accepted, unpromised) = (viewer.taps.size, viewer.growth.promised.quarry)
+  expect accepted >= 10 and viewer.growth.town.quarry == stone
+  viewer.wait_for_all()
+  expect viewer.growth.families() == accepted and viewer.growth.town.quarry == unpromised
+}
+
+test "a tap is refused for want of stone if there's enough for its room but not for its stairs" {
+  var growth = with_stone_left(Hill.headland.slope(), 24)
+  expect growth.invite(at(14, 5)) is none and growth.promised.quarry >= 6
+  expect growth.invite(at(30, 13)) == some(:no_stone)
+  expect growth.invite(at(8, 20)) == some(:cut_off)
+}

@@ -3,7 +3,7 @@ import random { Rng }
 import ../rules/grid { Spot }
 import ../rules/town { Town }
 import ./sites { Site }
-import ./survey { Survey, Work }
+import ./survey { Survey, Work, stone_for }
 import ./ways { Way, Ways }
 
 // What a family would pay, in steps, to live one square nearer to the heart of the town.
@@ -43,9 +43,18 @@ pub fn Planner.home(self, family: Int, heart: Spot, edit rng: Rng) -> List<Work>
 
 // A first room as near to `wish` as it can be, whatever that costs.
 pub fn Planner.home_near(self, family: Int, wish: Spot, within: Int) -> List<Work>? {
-  all = sites.for_home(@survey, @ways, family)
-  near = all.filter(site => distance(site.spot, wish) <= within)
+  near = @sites_near(family, wish, within)
   @first_courteous(near.sorted_by(site => (distance(site.spot, wish), site.cost)))
+}
+
+// Whether there are sites for a first room there, but each takes more stone than is left.
+pub fn Planner.lacks_stone_near(self, family: Int, wish: Spot, within: Int) -> Bool {
+  plans = @sites_near(family, wish, within).filter_map(site => site.works(@survey, @ways, @street))
+  not plans.is_empty() and plans.all(works => stone_for(works) > @town.quarry)
+}
+
+fn Planner.sites_near(self, family: Int, wish: Spot, within: Int) -> List<Site> {
+  sites.for_home(@survey, @ways, family).filter(site => distance(site.spot, wish) <= within)
 }
 
 pub fn Planner.extension(self, family: Int, edit rng: Rng) -> List<Work>? {

@@ -109,7 +109,7 @@ pub fn World.plots(self) -> List<Spot> {
   }
 
   awaiting_stone = @growth.town.layout.pieces.keys().filter(spot => @age_of(spot) < 0)
-  awaiting_stone + @growth.queue().map(work => work.spot)
+  awaiting_stone + @growth.works.map(work => work.spot)
 }
 
 // It's negative while the piece's stone is still on its way.

@@ -130,7 +130,7 @@ test "a withdrawn family leaves no claim behind, even if it waited behind the to
   expect world.invite(vec2(40.5, 19.5)) is none
   expect world.invite(vec2(40.5, 19.5)) == some(:spoken_for)
   world.set_pace(:rewind)
-  expect world.growth.queue() == [] and world.invite(vec2(40.5, 19.5)) is none
+  expect world.growth.works == [] and world.invite(vec2(40.5, 19.5)) is none
 }
 
 test "starting over withdraws every invitation" {

@@ -10,17 +10,16 @@ import ./survey { Work }
 // How far from a tap an invited family will settle. The first goes as far as it has to.
 const invitation_reach = 2
 
-// `works` is what's left of the project in hand, and `waiting` has the invited families' projects
-// that come after it. `promised` is the town as it will be once all of those are built, and it
-// `awaits_guests` until each invited family has its room. `past` has the town as it was before each
-// project. Newcomers like to be near `heart`. `rooms_wanted` is for the newest family.
+// `works` is the masons' queue: what's left of the project in hand, and then the invited families'
+// projects. `promised` is the town as it will be once they're built, and it `awaits_guests` until
+// each invited family has its room. `past` has the town as it was before each project that's been
+// begun. Newcomers like to be near `heart`. `rooms_wanted` is for the newest family.
 pub type Growth {
   pub readonly town: Town,
   pub readonly promised: Town,
   pub readonly works: List<Work> = [],
   pub readonly is_finished: Bool = false,
   pub readonly awaits_guests: Bool = false,
-  waiting: List<List<Work>> = [],
   past: List<Town> = [],
   heart: Spot = harbor,
   rooms_wanted: Int = 0,
@@ -36,17 +35,14 @@ pub fn Growth.is_founded(self) -> Bool { not @past.is_empty() }
 // Each family has one door.
 pub fn Growth.families(self) -> Int { @town.routes.size }
 
-// Every piece that's promised and not yet built, in the order that they will be.
-pub fn Growth.queue(self) -> List<Work> { @works + @waiting.flat_map(works => works) }
-
 // Promises a family a home at or near this spot, and draws later ones toward it. It's judged as
 // though all that's promised already stood, and is built after that.
 pub fn Growth.invite(edit self, wish: Spot) -> Objection? {
   // A refused tap changes nothing, and an accepted one takes nothing from those ahead of it.
   claim if result is not none { identical(self, old self) }
-  claim @queue().size >= old @queue().size and @queue()[..old @queue().size] == old @queue()
+  claim @works.size >= old @works.size and @works[..old @works.size] == old @works
 
-  if @queue().any(work => work.spot == wish) { return :spoken_for }
+  if @works.any(work => work.spot == wish) { return :spoken_for }
   family = @promised.routes.size
   objection = @promised.objection(wish, :room(Room { family }), [])
 
@@ -85,7 +81,10 @@ pub fn Growth.advance(edit self) -> Work? {
 
   if work.piece.door() is not none { @rooms_wanted = @rng.between(2, 6) }
   if @works.is_empty() {
-    if @waiting.is_empty() { @awaits_guests = false } else { @begin(@waiting.remove(0)) }
+    @awaits_guests = false
+  } else if work.piece is :room(_) {
+    // A room ends its project, so the next one is now in hand.
+    @past.push(@town)
   }
 
   work
@@ -97,7 +96,6 @@ pub fn Growth.rewind(edit self) {
   @town = @past.pop() else return
   @promised = @town
   @works = []
-  @waiting = []
   @awaits_guests = false
   @rooms_wanted = 0
   @is_finished = false
@@ -109,12 +107,8 @@ fn Growth.promise(edit self, take works: List<Work>) {
     carry_out(edit @promised, work) catch _ { panic("the plan was tried on this very town") }
   }
 
-  if @works.is_empty() { @begin(works) } else { @waiting.push(works) }
-}
-
-fn Growth.begin(edit self, take works: List<Work>) {
-  @past.push(@town)
-  @works = works
+  if @works.is_empty() { @past.push(@town) }
+  @works += works
   @is_finished = false
 }
 

@@ -25,6 +25,34 @@ pub type Growth {
   rooms_wanted: Int = 0,
   rng: Rng,
 }
+  // The town is always a part of the promised one, and the queue is the rest of it.
+  claim @town.layout.slope == @promised.layout.slope
+  claim every spot, piece in @town.layout.pieces { @promised.layout.pieces.get(spot) == piece }
+  claim every work in @works { @promised.layout.pieces.get(work.spot) == work.piece }
+  claim every spot, piece in @promised.layout.pieces {
+    @town.layout.pieces.has(spot) or @works.has(Work { spot, piece })
+  }
+  // The masons don't rest while anyone waits.
+  claim @works.is_empty() or (not @past.is_empty() and not @is_finished)
+
+// Nothing that stands takes the daylight or the way home of a family that's been promised them.
+pub proof fn promised_claims_are_clear(growth: Growth) {
+  spec standing = growth.town.layout
+  claim every spot, piece in growth.promised.layout.pieces {
+    if piece.window() is some(window) { standing.has_daylight(spot, window) }
+  }
+
+  claim every _, route in growth.promised.routes {
+    every spot in route { standing.pieces.get(spot) is not some(:room(_)) }
+  }
+}
+
+// Each piece of the earlier town is in the later one, and each door has the same route.
+spec fn keeps(later: Town, earlier: Town) -> Bool {
+  every spot, piece in earlier.layout.pieces {
+    later.layout.pieces.get(spot) == piece and later.routes.get(spot) == earlier.routes.get(spot)
+  }
+}
 
 pub fn Growth.new(slope: Slope, seed: Int) -> Growth {
   Growth { town: Town(slope), promised: Town(slope), rng: random.new(seed) }
@@ -41,6 +69,7 @@ pub fn Growth.invite(edit self, wish: Spot) -> Objection? {
   // A refused tap changes nothing, and an accepted one takes nothing from those ahead of it.
   claim if result is not none { identical(self, old self) }
   claim @works.size >= old @works.size and @works[..old @works.size] == old @works
+  claim keeps(@promised, old @promised)
 
   if @works.any(work => work.spot == wish) { return :spoken_for }
   family = @promised.routes.size
@@ -63,6 +92,11 @@ pub fn Growth.invite(edit self, wish: Spot) -> Objection? {
 
 // Builds the next piece, and returns it.
 pub fn Growth.advance(edit self) -> Work? {
+  // The queue is built in order, and the town begins nothing of its own until it's empty.
+  claim if old @works.first() is some(next) { result == next and @works == (old @works)[1..] }
+  claim if result is some(work) { @town.layout.pieces.get(work.spot) == work.piece }
+  claim keeps(@promised, old @promised)
+
   if not @is_founded() or @is_finished { return none }
   if @works.is_empty() {
     works = @next_project() else {
@@ -103,7 +137,16 @@ pub fn Growth.rewind(edit self) {
 
 // Puts a project at the back of the queue.
 fn Growth.promise(edit self, take works: List<Work>) {
-  for work in works {
+  claim @works == old @works + works and keeps(@promised, old @promised)
+
+  for k, work in works {
+    invariant keeps(@promised, old @promised)
+      and @promised.layout.slope == old @promised.layout.slope
+    invariant every done in works[..k] { @promised.layout.pieces.get(done.spot) == done.piece }
+    invariant every spot, piece in @promised.layout.pieces {
+      (old @promised).layout.pieces.has(spot) or works[..k].has(Work { spot, piece })
+    }
+
     carry_out(edit @promised, work) catch _ { panic("the plan was tried on this very town") }
   }
 

@@ -1,4 +1,4 @@
-import test_tabs { BrowserTab, css, open_blank_tab, open_tab, wait }
+import test_tabs { BrowserTab, becomes_true, css, open_blank_tab, open_tab, wait }
 import ./hills { Hill }
 import ./planning/growth { Growth }
 import ./rules/grid { Spot }
@@ -165,6 +165,78 @@ test "the words say what's built, and whose claim is under the pointer" {
   expect tab.is_visible("This sky belongs to the Rossi family's window.")
   point_at(tab, 5.5, 1.5)
   expect tab.is_visible("This is the Rossi family's way to the harbor.")
+}
+
+fn tap_three_plots(tab: BrowserTab, pause: Duration) {
+  hold_camera(tab)
+  tap(tab, 30.5, 13.5)
+  wait(pause)
+  tap(tab, 40.5, 19.5)
+  wait(pause)
+  tap(tab, 14.5, 5.5)
+  expect tab.count(css(".toast")) == 0
+}
+
+test "three quick taps bring the Rossis, the Amatos and the Bassos" {
+  set_time_limit(300s)
+  tab = open_world()
+  tap_three_plots(tab, each(1s, 0s))
+  expect becomes_true(30s, () => ledger(tab)[0] == "3")
+  expect ledger(tab) == ["3", "3", "73", "1,187"]
+  for (x, y, name) in [(30.5, 13.5, "Rossi"), (40.5, 19.5, "Amato"), (14.5, 5.5, "Basso")] {
+    point_at(tab, x, y)
+    expect tab.is_visible("Home of the {name} family, with 1 room.")
+  }
+}
+
+test "a family that's still waiting objects by name, and its claim turns red" {
+  set_time_limit(300s)
+  tab = open_world()
+  hold_camera(tab)
+  tap(tab, 30.5, 13.5)
+  tab.click("Pause")
+  look(tab)
+  expect not color_at(tab, 29.7, 15.2).is_red()
+  expect not any_along(tab, 5, 1.24, 5, color => color.is_red())
+
+  tap(tab, 12.5, 3.5)
+  look(tab)
+  expect tab.is_visible("That would block the Rossi family's way to the harbor.")
+  expect any_along(tab, 5, 1.24, 5, color => color.is_red())
+
+  tap(tab, 29.5, 15.5)
+  look(tab)
+  expect tab.is_visible("That would take the Rossi family's daylight.")
+  expect color_at(tab, 29.7, 15.2).is_red()
+
+  // In so small a window, the two notices cover the plot until they fade.
+  wait(6s)
+  tap(tab, 30.5, 13.5)
+  expect tab.is_visible("That plot is spoken for.") and ledger(tab) == ["0", "0", "0", "1,260"]
+  tab.click("Build")
+  expect becomes_true(30s, () => ledger(tab)[0] == "1")
+  point_at(tab, 30.5, 13.5)
+  expect tab.is_visible("Home of the Rossi family, with 1 room.")
+}
+
+// How blue the middle of each of the three plots is. An outlined one is paler than the woods.
+fn plot_tints(tab: BrowserTab) -> List<Int> {
+  look(tab)
+  [color_at(tab, 30.5, 13.5).b, color_at(tab, 40.5, 19.5).b, color_at(tab, 14.5, 5.5).b]
+}
+
+test "the waiting plots are outlined until a rewind withdraws them, and then nobody comes" {
+  set_time_limit(300s)
+  tab = open_world()
+  bare = plot_tints(tab)
+  tap_three_plots(tab, 0s)
+  for k, tint in plot_tints(tab) { expect tint > bare[k] + 25 }
+
+  tab.click("Rewind")
+  wait(10s)
+  for k, tint in plot_tints(tab) { expect tint < bare[k] + 10 }
+  expect ledger(tab) == ["0", "0", "0", "1,260"]
+  expect tab.is_visible("Drag to draw a slope. Then tap where the first family settles.")
 }
 
 test "a town can be hurried, and then rewound or taken down" {

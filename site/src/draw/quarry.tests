@@ -1,13 +1,18 @@
-import ../rules/grid { columns }
+import ../camera { Camera }
+import ../rules/grid { Spot, columns, rows }
 import ../rules/slope { Slope }
+import ../rules/town { stone_supply }
+import ../world { spot_at }
+import ./harbor
 import ./masonry
+import ./sea
 
 // The places, a quarter of a square apart, where the picture has stone that an empty quarry hasn't.
 fn stack_places(stone_left: F32) -> List<Vec2> {
   light = Light(0, pixel: 0.001)
-  List
-    .filled_by(240 * 160, k => vec2(F32(k % 240) / 4 - 9.9, F32(k / 240) / 4 - 5.9))
-    .filter(place => color_at(place, stone_left, light) != color_at(place, 0, light))
+  corner = quad().center - vec2(9.9, 5.9)
+  around = List.filled_by(80 * 48, k => corner + vec2(F32(k % 80), F32(k / 80)) / 4)
+  around.filter(place => color_at(place, stone_left, light) != color_at(place, 0, light))
 }
 
 test "a town on low ground behind a single peak leaves the stack in view" {
@@ -25,4 +30,53 @@ test "a town on low ground behind a single peak leaves the stack in view" {
   })
 
   expect hidden == 0
+}
+
+fn covers(quad: Quad, place: Vec2) -> Bool {
+  [quad.across, quad.down].all(axis => (place - quad.center).dot(axis).abs() <= axis.dot(axis))
+}
+
+const full_stack = stack_places(F32(stone_supply))
+
+test "the stack is clear of the sea, and of each square that rock or a building could ever fill" {
+  expect full_stack.size > 100
+  var highest = Slope.level()
+  for x in 0..columns { highest.set_height(x, 99) }
+  for place in full_stack {
+    expect covers(quad(), place) and place.y > sea.level
+    expect place.x < -0.5 or not highest.is_rock(spot_at(place))
+
+    // A piece's picture can spill into the squares around it, and its roof is in the one above.
+    for k in 0..12 {
+      expect not spot_at(place + vec2(F32(k % 3) - 1, F32(k / 3) - 2)).is_in_town()
+    }
+  }
+}
+
+test "no boat or lighthouse stands in front of the stack" (second: u16) {
+  light = Light(F32(second), pixel: 0.001)
+  for prop in harbor.props(100, light) {
+    if prop.kind == :gull { continue }
+    near = full_stack.filter(place => covers(prop.quad(), place))
+    expect near.all(place => prop.color_at(place, light).a == 0)
+  }
+}
+
+type Pixels = Int where 300 <= it <= 4000
+
+test "the camera keeps the whole stack in any window, as it follows any town" (
+  width: Pixels,
+  height: Pixels,
+  plots: List<(u8, u8)>,
+) {
+  window = vec2(F32(width), F32(height))
+  spots = plots.map(((x, y)) => Spot { x: Int(x) % columns, y: Int(y) % rows })
+  var lens = Camera()
+  lens.resize(window)
+  for seconds in [0, 1, 60] {
+    lens.glide_toward(camera.around(spots), F32(seconds))
+    (top_left, bottom_right) = (lens.place_under(Vec2.zero()), lens.place_under(window))
+    expect full_stack.all(place => top_left.x < place.x < bottom_right.x)
+    expect full_stack.all(place => bottom_right.y < place.y < top_left.y)
+  }
 }

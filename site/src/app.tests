@@ -260,18 +260,41 @@ test "a town can be hurried, and then rewound or taken down" {
   }
 }
 
-test "the quarry's stack shrinks as the town grows" {
-  set_time_limit(300s)
-  tab = open_world()
-  hold_camera(tab)
+// How many slabs can be seen in each of the stack's nine courses, from the bottom.
+fn slabs_seen(tab: BrowserTab) -> List<Int> {
   look(tab)
-  expect any_along(tab, 40, 4.15, 3, color => color.is_pale())
+  List.filled_by(9, course => {
+    in_course = 14 - course
+    middles = List.filled_by(in_course, k => -4.3 + (F64(k) + 0.5 - F64(in_course) / 2) * 0.33)
+    middles.count(x => color_at(tab, x, 2.95 + F64(course) * 0.3).is_pale())
+  })
+}
+
+test "on any ground the whole stack can be seen, and it shrinks as the town grows" {
+  set_time_limit(600s)
+  tab = open_world()
+  ground = each("lowest", "highest", "Headland", "Cliffs", "Saddle")
+  if ground is "lowest" | "highest" {
+    height = if ground == "lowest" { 0.0 } else { 30.0 }
+    point_at(tab, 48, height)
+    tab.pointer_down()
+    point_at(tab, 5, height)
+    tab.pointer_up()
+  } else {
+    tab.click(ground)
+  }
+
+  hold_camera(tab)
+  expect slabs_seen(tab) == [14, 13, 12, 11, 10, 9, 8, 7, 6]
   tab.click("Settle")
   tab.click("Hurry")
-  wait(15s)
-  look(tab)
-  expect not any_along(tab, 40, 4.15, 3, color => color.is_pale())
-  expect any_along(tab, 40, 1.15, 3, color => color.is_pale())
+  expect becomes_true(60s, () => ledger(tab)[3].to_int() is some(left) and left <= 600)
+  tab.click("Pause")
+  wait(2s)
+
+  // A slab stands for 14 blocks, and the lowest three courses have 39.
+  left = ledger(tab)[3].to_int() else panic("it was a number")
+  expect slabs_seen(tab) == [14, 13, 12, left.ceil_div(14) - 39, 0, 0, 0, 0, 0]
 }
 
 test "stone flies in from the quarry, and then someone in red walks down to the quay" {
@@ -287,15 +310,16 @@ test "stone flies in from the quarry, and then someone in red walks down to the 
   expect any_along_arc(tab, color => color.is_pale())
   wait(7s)
   look(tab)
+  expect not any_along_arc(tab, color => color.is_pale())
   expect any_along(tab, 1, 1.28, 60, color => color.is_red())
 }
 
-// The stone's path from the quarry to that room, where it passes in front of the hill.
+// The stone's path from the quarry to that room, where it's high above the harbor.
 fn any_along_arc(tab: BrowserTab, matches: fn(Color) -> Bool) -> Bool {
   for k in 40..110 {
     progress = F64(k) / 150
-    height = 2 - progress * 0.5 + (progress * 3.1416).sin() * 6
-    if matches(color_at(tab, 40 - progress * 30.5, height)) { return true }
+    height = 3.8 - progress * 2.3 + (progress * 3.1416).sin() * 6
+    if matches(color_at(tab, progress * 13.8 - 4.3, height)) { return true }
   }
 
   false

@@ -7,7 +7,7 @@ import ./light { Light }
 import ./patterns { billows, facet_at, hash }
 
 const limestone = rgb(0.48, 0.37, 0.25)
-const grass = rgb(0.22, 0.33, 0.06)
+pub const grass = rgb(0.22, 0.33, 0.06)
 
 // `smoothed` is the average height of the columns around this one.
 pub data Column { height: F32, smoothed: F32 }
@@ -73,6 +73,9 @@ pub fn with_rock(behind: Rgb, at: Vec2, profile: [Column], light: Light) -> Rgb 
   color = face.mix(light.on(grass * (1.3 - depth * 2)), turf) * (1 - wetness * 0.6)
   behind.mix(color, light.cover(-depth))
 }
+
+// The same rock with no vines on it.
+pub fn bare_rock(at: Vec2, light: Light) -> Rgb { with_scrub(crags(at, 0, light), at, light) }
 
 fn quay(at: Vec2, light: Light) -> Rgb {
   course = at.y * 4

@@ -7,7 +7,8 @@ pub data Region { low: Vec2, high: Vec2 }
 
 pub const whole_hill = Region { low: vec2(-7, -5), high: vec2(F32(columns) + 1, F32(rows)) }
 
-// As much of the hill as it takes to show the quarry, the harbor and these spots, with room to spare.
+// As much of the hill as it takes to show the quarry, the harbor and these spots, with room to
+// spare.
 pub fn around(spots: [Spot]) -> Region {
   var share: F32 = 0.5
   for spot in spots {

@@ -124,7 +124,11 @@ fn Viewer.is_owed(self) -> Bool { @is_busy or not @taps.is_empty() }
 
 fn Viewer.tap(edit self, spot: Spot) -> Objection? {
   objection = @growth.invite(spot)
-  if objection is none { @taps.push(spot) }
+  if objection is none {
+    @taps.push(spot)
+    expect @growth.heart == spot
+  }
+
   objection
 }
 

@@ -85,6 +85,60 @@ test "a route climbs by a stair, and not by an arch" {
   expect objection == if piece == :stair { none } else { some(:cut_off) }
 }
 
+test "a route can't cross thin air" {
+  var town = Town(Slope.level())
+  town.build(at(6, 1), :stair)
+  town.build(at(9, 1), :arch)
+  route = [at(8, 2), at(7, 2), at(6, 2)] + walk_from(6)
+  town.build(at(8, 1), :arch)
+  expect town.objection(at(9, 2), room(door: :left), route) == some(:cut_off)
+  town.build(at(7, 1), :arch)
+  expect town.objection(at(9, 2), room(door: :left), route) is none
+}
+
+test "a stair leads only to the square above it" {
+  var town = Town(Slope.level())
+  for x in [7, 8] { town.build(at(x, 1), :arch) }
+  town.build(at(6, 1), :stair)
+  expect town.objection(at(8, 2), room(door: :left), [at(7, 2)] + walk_from(6)) == some(:cut_off)
+  expect town.objection(at(8, 2), room(door: :left), [at(7, 2), at(6, 2)] + walk_from(6)) is none
+}
+
+test "a route can't tunnel through rock, or through a neighbor's room" {
+  var slope = Slope.level()
+  is_rock = each(true, false)
+  if is_rock { slope.set_height(8, 2) }
+  var town = Town(slope)
+  if not is_rock { town.build(at(8, 1), room()) }
+  expect town.build(at(12, 1), room(door: :left), route: walk_from(11)) fails Objection.cut_off
+}
+
+test "the door that objects is the oldest whose route is there" {
+  var town = Town(Slope.level())
+  for x in [12, 16] { town.build(at(x, 1), :arch) }
+  town.build(at(11, 1), :stair)
+  town.build(at(12, 2), room(door: :left), route: [at(11, 2)] + walk_from(11))
+  town.build(at(20, 1), room(door: :left), route: walk_from(19))
+  town.build(at(15, 1), :stair)
+  town.build(at(16, 2), room(door: :left), route: [at(15, 2)] + walk_from(15))
+  (spot, holder) = each(
+    (at(5, 1), at(12, 2)),
+    (at(14, 1), at(20, 1)),
+    (at(18, 1), at(20, 1)),
+    (at(15, 2), at(16, 2)),
+  )
+
+  expect town.objection(spot, room(), []) == some(:blocks(holder))
+}
+
+test "the window that objects is the oldest whose wedge is there" {
+  var town = hamlet()
+  town.build(at(11, 1), room(window: :left))
+  town.build(at(20, 1), room(window: :right))
+  (spot, holder) = each((at(10, 2), at(8, 1)), (at(10, 1), at(11, 1)), (at(21, 1), at(20, 1)))
+  expect town.objection(spot, :arch, []) == some(:shades(holder))
+}
+
 test "building stops when the quarry is empty" {
   var town = Town(Slope.level())
   for k in 0..stone_supply / 6 { town.build(at(4 + k % 40, 1 + k / 40), room()) }
@@ -96,4 +150,11 @@ test "the quay, the rock and a standing room can't be built on" {
   var town = hamlet()
   expect town.build(at(3, 1), :arch) fails Objection.out_of_town
   expect town.build(each(at(20, 0), at(8, 1)), :arch) fails Objection.taken
+}
+
+test "a plot or a route at the very ends of the numbers is refused" {
+  ends = [Int.min_value(), 1, Int.max_value()]
+  (town, far) = (hamlet(), at(ends[each(0..3)], ends[each(0..3)]))
+  expect town.objection(far, room(window: :left), []) == some(:out_of_town)
+  expect town.objection(at(20, 1), room(door: :left), [at(19, 1), far, at(0, 1)]) == some(:cut_off)
 }

@@ -1,6 +1,7 @@
 // The town's story: families come one after another, and build a piece at a time.
 import random { Rng }
 import ../rules/grid { Spot, columns, harbor }
+import ../rules/meaning
 import ../rules/pieces { Room }
 import ../rules/slope { Slope }
 import ../rules/town { Objection, Town }
@@ -39,7 +40,9 @@ pub type Growth {
 pub proof fn promised_claims_are_clear(growth: Growth) {
   spec standing = growth.town.layout
   claim every spot, piece in growth.promised.layout.pieces {
-    if piece.window() is some(window) { standing.has_daylight(spot, window) }
+    if piece is :room(Room { window: some(window), .. }) {
+      meaning.has_daylight(standing, spot, window)
+    }
   }
 
   claim every _, route in growth.promised.routes {

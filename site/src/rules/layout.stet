@@ -1,11 +1,15 @@
-// What stands where, and what it means to be supported, to have daylight and to have a way home.
+// What stands where, and the law's checks for support, daylight and a way home. Each is proved to
+// say what meaning.stet does.
 import ./grid { Side, Spot, harbor }
+import ./meaning
 import ./pieces { Outlook, Piece }
 import ./slope { Slope }
 
 pub data Layout { slope: Slope, pieces: Map<Spot, Piece> = Map() }
 
 pub fn Layout.is_air(self, spot: Spot) -> Bool {
+  claim result == meaning.is_air(self, spot)
+
   not @slope.is_rock(spot) and not @pieces.has(spot)
 }
 
@@ -21,6 +25,8 @@ pub fn Layout.is_abutment(self, spot: Spot) -> Bool {
 }
 
 pub fn Layout.supports(self, spot: Spot, piece: Piece) -> Bool {
+  claim result == meaning.is_supported(self, spot, piece)
+
   match piece {
     :half_arch(side) => @is_abutment(spot.beside(side))
     else => @bears_weight(spot.below())
@@ -35,6 +41,8 @@ pub fn Layout.supports(self, spot: Spot, piece: Piece) -> Bool {
 //              . #               . # #
 //              W #               W # .
 pub fn wedge(room: Spot, window: Outlook) -> List<Spot> {
+  claim every spot: Spot { result.has(spot) == meaning.is_in_wedge(spot, room, window) }
+
   near = room.beside(window.side)
   if not window.is_wide { return [near, near.above(), near.above().above()] }
   far = near.beside(window.side).above()
@@ -42,18 +50,26 @@ pub fn wedge(room: Spot, window: Outlook) -> List<Spot> {
 }
 
 pub fn Layout.has_daylight(self, room: Spot, window: Outlook) -> Bool {
+  claim result == meaning.has_daylight(self, room, window)
+
   wedge(room, window).all(spot => @is_air(spot))
 }
 
 // ## Walking
 
 pub fn Layout.can_stand(self, spot: Spot) -> Bool {
+  claim result == meaning.can_stand(self, spot)
+  claim never panics
+
   is_walled = @pieces.get(spot) is some(piece) and not piece.is_passable()
   not @slope.is_rock(spot) and not is_walled and @bears_weight(spot.below())
 }
 
 // People walk on the level, and only go up or down by a stair.
 pub fn Layout.can_step(self, from: Spot, to: Spot) -> Bool {
+  claim result == meaning.can_step(self, from, to)
+  claim never panics
+
   if from.y == to.y { return are_adjacent(from.x, to.x) }
   lower = if from.y < to.y { from } else { to }
   from.x == to.x and are_adjacent(from.y, to.y) and @pieces.get(lower) is some(:stair)
@@ -62,11 +78,14 @@ pub fn Layout.can_step(self, from: Spot, to: Spot) -> Bool {
 fn are_adjacent(a: Int, b: Int) -> Bool { a != b and min(a, b) + 1 == max(a, b) }
 
 pub fn Layout.leads_to_harbor(self, route: [Spot]) -> Bool {
+  claim result == meaning.leads_to_harbor(self, route)
+  claim never panics
+
   route.last() == harbor and route.all(spot => @can_stand(spot)) and @is_unbroken(route)
 }
 
 fn Layout.is_unbroken(self, route: [Spot]) -> Bool {
-  claim result == every k in 1..route.size { @can_step(route[k - 1], route[k]) }
+  claim result == every k in 1..route.size { meaning.can_step(self, route[k - 1], route[k]) }
 
   for k in 1..route.size {
     if not @can_step(route[k - 1], route[k]) { return false }
@@ -77,7 +96,7 @@ fn Layout.is_unbroken(self, route: [Spot]) -> Bool {
 
 // The later layout is the earlier one, with one more piece where there was air.
 spec fn adds(earlier: Layout, later: Layout, added: Spot, piece: Piece) -> Bool {
-  earlier.is_air(added)
+  meaning.is_air(earlier, added)
     and identical(later.slope, earlier.slope)
     and later.pieces.get(added) == piece
     and every spot: Spot {
@@ -93,10 +112,10 @@ pub proof fn route_survives(
   piece: Piece,
   route: [Spot],
 ) {
-  require adds(earlier, later, added, piece), earlier.leads_to_harbor(route)
-  require piece.is_passable() or not route.has(added)
-  claim later.leads_to_harbor(route)
+  require adds(earlier, later, added, piece), meaning.leads_to_harbor(earlier, route)
+  require piece is not :room(_) or not route.has(added)
+  claim meaning.leads_to_harbor(later, route)
 
-  prove every spot in route { later.can_stand(spot) }
-  prove every k in 1..route.size { later.can_step(route[k - 1], route[k]) }
+  prove every spot in route { meaning.can_stand(later, spot) }
+  prove every k in 1..route.size { meaning.can_step(later, route[k - 1], route[k]) }
 }

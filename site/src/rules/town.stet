@@ -2,7 +2,8 @@
 // whatever they propose.
 import ./grid { Spot }
 import ./layout { Layout, route_survives, wedge }
-import ./pieces { Piece, stone_in }
+import ./meaning
+import ./pieces { Piece, Room, stone_in }
 import ./slope { Slope }
 
 pub const stone_supply = 1260
@@ -14,22 +15,26 @@ pub type Town {
   pub readonly quarry: Size = stone_supply,
 }
   // Stone in the town plus stone in the quarry never changes.
-  claim @layout.pieces.values().sum(stone_in) + @quarry == stone_supply
+  claim @layout.pieces.values().sum(stone_in) + @quarry == 1260
   // Nothing is built on the quay, or inside the rock.
-  claim every spot, _ in @layout.pieces { spot.is_in_town() and not @layout.slope.is_rock(spot) }
+  claim every spot, _ in @layout.pieces {
+    meaning.is_in_town(spot) and not meaning.is_rock(@layout, spot.x, spot.y)
+  }
   // Everything rests on rock or on masonry, of which the same is true.
-  claim every spot, piece in @layout.pieces { @layout.supports(spot, piece) }
+  claim every spot, piece in @layout.pieces { meaning.is_supported(@layout, spot, piece) }
   // Every window has its wedge of sky.
   claim every spot, piece in @layout.pieces {
-    if piece.window() is some(window) { @layout.has_daylight(spot, window) }
+    if piece is :room(Room { window: some(window), .. }) {
+      meaning.has_daylight(@layout, spot, window)
+    }
   }
   // Every door has a route from its doorstep, and every route can be walked to the harbor.
   claim every spot, piece in @layout.pieces {
-    if piece.door() is some(side) {
-      @routes.get(spot) is some(route) and route.first() == spot.beside(side)
+    if piece is :room(Room { door: some(side), .. }) {
+      @routes.get(spot) is some(route) and meaning.starts_at_doorstep(route, spot, side)
     }
   }
-  claim every _, route in @routes { @layout.leads_to_harbor(route) }
+  claim every _, route in @routes { meaning.leads_to_harbor(@layout, route) }
 
 // Why something can't be built. `shades` and `blocks` name the room that would be harmed.
 pub type Objection =
@@ -47,9 +52,8 @@ pub fn Town.new(slope: Slope) -> Town { Town { layout: Layout { slope } } }
 
 // A room whose wedge of sky covers this spot.
 pub fn Town.window_claiming(self, spot: Spot) -> Spot? {
-  claim (result is none) == every room, piece in @layout.pieces {
-    if piece.window() is some(window) { not wedge(room, window).has(spot) }
-  }
+  claim (result is none)
+    == every room, piece in @layout.pieces { not meaning.claims_sky(room, piece, spot) }
 
   for room, piece in @layout.pieces {
     if piece.window() is some(window) and wedge(room, window).has(spot) { return room }
@@ -102,7 +106,7 @@ pub fn Town.build(edit self, spot: Spot, piece: Piece, route: [Spot] = []) {
   spec earlier = @layout
   @layout.pieces[spot] = piece
   @quarry -= stone_in(piece)
-  prove every _, claimed in @routes { @layout.leads_to_harbor(claimed) } by {
+  prove every _, claimed in @routes { meaning.leads_to_harbor(@layout, claimed) } by {
     route_survives(earlier, @layout, spot, piece, claimed)
   }
 
@@ -113,25 +117,33 @@ pub fn Town.build(edit self, spot: Spot, piece: Piece, route: [Spot] = []) {
 }
 
 // Follows a load down through the masonry, and says whether it gets to the rock in so many steps.
-spec fn reaches_rock(layout: Layout, spot: Spot, steps: Int) -> Bool {
-  if layout.slope.is_rock(spot) { return true }
-  if steps <= 0 or not spot.is_in_town() { return false }
-  match layout.pieces.get(spot) {
+spec fn reaches_rock(layout: Layout, x: Int, y: Int, steps: Int) -> Bool {
+  if meaning.is_rock(layout, x, y) { return true }
+  if steps <= 0 { return false }
+  match meaning.piece_at(layout, x, y) {
     none => false
-    some(:half_arch(side)) => reaches_rock(layout, spot.beside(side), steps - 1)
-    else => reaches_rock(layout, spot.below(), steps - 1)
+    some(:half_arch(side)) => reaches_rock(layout, meaning.next_column(x, side), y, steps - 1)
+    else => reaches_rock(layout, x, y - 1, steps - 1)
   }
 }
 
 // Nothing floats, not even a group of pieces that lean on each other.
-pub proof fn nothing_floats(town: Town, spot: Spot, steps: Int) {
-  require town.layout.pieces.has(spot)
-  require steps >= 2 * spot.y + (if town.layout.is_abutment(spot) { 0 } else { 1 })
-  claim reaches_rock(town.layout, spot, steps)
+pub proof fn nothing_floats(town: Town, x: Int, y: Int, steps: Int) {
+  require meaning.piece_at(town.layout, x, y) is not none
+  require steps
+    >= 2 * y + (if meaning.piece_at(town.layout, x, y) is some(:half_arch(_)) { 1 } else { 0 })
+  claim reaches_rock(town.layout, x, y, steps)
   decreases steps
 
-  if town.layout.pieces.get(spot) is some(piece) {
-    next = if piece is :half_arch(side) { spot.beside(side) } else { spot.below() }
-    if town.layout.pieces.has(next) { nothing_floats(town, next, steps - 1) }
+  if meaning.piece_at(town.layout, x, y) is some(piece) {
+    (next_x, next_y) = if piece is :half_arch(side) {
+      (meaning.next_column(x, side), y)
+    } else {
+      (x, y - 1)
+    }
+
+    if meaning.piece_at(town.layout, next_x, next_y) is not none {
+      nothing_floats(town, next_x, next_y, steps - 1)
+    }
   }
 }

@@ -4,7 +4,7 @@ import ../rules/grid { Spot, columns, harbor }
 import ../rules/meaning
 import ../rules/pieces { Room }
 import ../rules/slope { Slope }
-import ../rules/town { Objection, Town }
+import ../rules/town { Objection, Town, keeps }
 import ./planner { Planner, carry_out }
 import ./survey { Work }
 
@@ -47,13 +47,6 @@ pub proof fn promised_claims_are_clear(growth: Growth) {
 
   claim every _, route in growth.promised.routes {
     every spot in route { standing.pieces.get(spot) is not some(:room(_)) }
-  }
-}
-
-// Each piece of the earlier town is in the later one, and each door has the same route.
-spec fn keeps(later: Town, earlier: Town) -> Bool {
-  every spot, piece in earlier.layout.pieces {
-    later.layout.pieces.get(spot) == piece and later.routes.get(spot) == earlier.routes.get(spot)
   }
 }
 

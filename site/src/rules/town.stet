@@ -35,6 +35,20 @@ pub type Town {
     }
   }
   claim every _, route in @routes { meaning.leads_to_harbor(@layout, route) }
+  // Only a door has a route.
+  claim every spot, _ in @routes {
+    @layout.pieces.get(spot) is some(:room(Room { door: some(_), .. }))
+  }
+  // Claims are permanent: no window is bricked up, and no door is sent another way.
+  claim every method { keeps(self, old self) }
+
+// The later town has the earlier one's slope, each of its pieces, and the same route for each door.
+pub spec fn keeps(later: Town, earlier: Town) -> Bool {
+  identical(later.layout.slope, earlier.layout.slope)
+    and every spot, piece in earlier.layout.pieces {
+      later.layout.pieces.get(spot) == piece and later.routes.get(spot) == earlier.routes.get(spot)
+    }
+}
 
 // Why something can't be built. `shades` and `blocks` name the room that would be harmed.
 pub type Objection =
@@ -48,12 +62,66 @@ pub type Objection =
   | cut_off
   | no_stone
 
-pub fn Town.new(slope: Slope) -> Town { Town { layout: Layout { slope } } }
+// All that the law asks of a new piece.
+pub spec fn is_lawful(town: Town, spot: Spot, piece: Piece, route: [Spot]) -> Bool {
+  layout = town.layout
+  meaning.is_in_town(spot)
+    and meaning.is_air(layout, spot)
+    and (every room, holder in layout.pieces { not meaning.claims_sky(room, holder, spot) })
+    and (piece is not :room(_) or every _, claimed in town.routes { not claimed.has(spot) })
+    and stone_in(piece) <= town.quarry
+    and meaning.is_supported(layout, spot, piece)
+    and not would_be_dark(layout, spot, piece)
+    and not would_be_cut_off(layout, spot, piece, route)
+}
 
-// A room whose wedge of sky covers this spot.
+spec fn would_be_dark(layout: Layout, spot: Spot, piece: Piece) -> Bool {
+  piece is :room(Room { window: some(window), .. })
+    and not meaning.has_daylight(layout, spot, window)
+}
+
+spec fn would_be_cut_off(layout: Layout, spot: Spot, piece: Piece, route: [Spot]) -> Bool {
+  :room(Room { door: some(side), .. }) = piece else return false
+  not meaning.starts_at_doorstep(route, spot, side)
+    or route.has(spot)
+    or not meaning.leads_to_harbor(layout, route)
+}
+
+// Whether the objection is true, and any room that it names really would be harmed.
+pub spec fn is_fair(
+  objection: Objection,
+  town: Town,
+  spot: Spot,
+  piece: Piece,
+  route: [Spot],
+) -> Bool {
+  layout = town.layout
+  match objection {
+    :out_of_town => not meaning.is_in_town(spot)
+    :taken => not meaning.is_air(layout, spot)
+    :spoken_for => false
+    :shades(room) =>
+      layout.pieces.get(room) is some(holder) and meaning.claims_sky(room, holder, spot)
+    :blocks(room) =>
+      piece is :room(_) and town.routes.get(room) is some(claimed) and claimed.has(spot)
+    :unsupported => not meaning.is_supported(layout, spot, piece)
+    :dark => would_be_dark(layout, spot, piece)
+    :cut_off => would_be_cut_off(layout, spot, piece, route)
+    :no_stone => stone_in(piece) > town.quarry
+  }
+}
+
+pub fn Town.new(slope: Slope) -> Town {
+  claim identical(result.layout.slope, slope) and result.layout.pieces.is_empty()
+
+  Town { layout: Layout { slope } }
+}
+
+// The oldest room whose wedge of sky covers this spot.
 pub fn Town.window_claiming(self, spot: Spot) -> Spot? {
-  claim (result is none)
-    == every room, piece in @layout.pieces { not meaning.claims_sky(room, piece, spot) }
+  spec pieces = @layout.pieces.entry_list()
+  claim result == pieces.first_where(entry => meaning.claims_sky(entry.key, entry.value, spot))?.key
+  claim never panics
 
   for room, piece in @layout.pieces {
     if piece.window() is some(window) and wedge(room, window).has(spot) { return room }
@@ -62,9 +130,9 @@ pub fn Town.window_claiming(self, spot: Spot) -> Spot? {
   none
 }
 
-// A room whose route passes through this spot.
+// The oldest room whose route passes through this spot.
 pub fn Town.door_claiming(self, spot: Spot) -> Spot? {
-  claim (result is none) == every _, route in @routes { not route.has(spot) }
+  claim result == @routes.entry_list().first_where(entry => entry.value.has(spot))?.key
 
   for room, route in @routes {
     if route.has(spot) { return room }
@@ -74,6 +142,10 @@ pub fn Town.door_claiming(self, spot: Spot) -> Spot? {
 }
 
 pub fn Town.objection(self, spot: Spot, piece: Piece, route: [Spot]) -> Objection? {
+  claim (result is none) == is_lawful(self, spot, piece, route)
+  claim if result is some(objection) { is_fair(objection, self, spot, piece, route) }
+  claim never panics
+
   if not spot.is_in_town() { return :out_of_town }
   if not @layout.is_air(spot) { return :taken }
   if @window_claiming(spot) is some(room) { return :shades(room) }
@@ -92,15 +164,12 @@ pub fn Town.objection(self, spot: Spot, piece: Piece, route: [Spot]) -> Objectio
 // Builds one piece, or fails with the objection to it. A room with a door needs a `route` from its
 // doorstep to the harbor.
 pub fn Town.build(edit self, spot: Spot, piece: Piece, route: [Spot] = []) {
-  claim succeeds == ((old self).objection(spot, piece, route) is none)
+  claim succeeds == is_lawful(old self, spot, piece, route)
   claim if fails { identical(self, old self) } else { @layout.pieces.get(spot) == piece }
-
-  // Claims are permanent: no window is bricked up, and no door is sent another way.
-  claim every other, standing in old @layout.pieces {
-    @layout.pieces.get(other) == standing and @routes.get(other) == (old @routes).get(other)
-  }
-
-  claim @layout.slope == old @layout.slope
+  claim if succeeds { @quarry == old @quarry - stone_in(piece) }
+  claim if succeeds and piece is :room(Room { door: some(_), .. }) { @routes.get(spot) == route }
+  claim every other, _ in @layout.pieces { other == spot or (old @layout).pieces.has(other) }
+  claim never panics
 
   if @objection(spot, piece, route) is some(objection) { fail objection }
   spec earlier = @layout

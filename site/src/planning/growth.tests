@@ -1,6 +1,7 @@
 import ../hills { Hill }
 import ../rules/grid { columns, rows }
 import ../rules/pieces { Piece }
+import ../rules/slope { shore_columns }
 import ../rules/town { stone_supply }
 
 fn at(x: Int, y: Int) -> Spot { Spot { x, y } }
@@ -114,6 +115,33 @@ test "a first family that's sent down a chasm settles on its rim" {
   var growth = founded(slope)
   grow(edit growth, growth.works.size)
   expect growth.town.routes.keys().map(home => home.y) == [12]
+}
+
+test "a first family looks as far as it must, though dozens of nearer sites would wall off the hill" {
+  heights = [
+    1, 1, 1, 1, 1, 1, 1, 4, 9, 14, 8, 3, 1, 5, 7, 9, 7, 8, 6, 3, 1, 5, 2, 6, 1, 1, 1, 1, 4, 9, 16,
+    10, 6, 12, 19, 18, 22, 25, 25, 25, 24, 25, 25, 22, 23, 17, 12, 9,
+  ]
+  var slope = Slope.level()
+  for x, height in heights { slope.set_height(x, height) }
+  var growth = Growth(slope, 1)
+  expect growth.invite(at(8, 9)) is none
+  grow(edit growth, growth.works.size)
+  expect growth.families() == 1
+}
+
+test "the first tap is accepted at any column of any slope" (seed: u16) {
+  set_time_limit(120s)
+  var rng = random.new(seed), slope = Slope.level()
+  steepest = [2, 6, 25][rng.below(3)]
+  for x in 0..columns {
+    slope.set_height(x, slope.height(x - 1) + rng.between(-steepest, steepest + 1))
+  }
+
+  for x in shore_columns..columns {
+    var growth = Growth(slope, 1)
+    expect growth.invite(at(x, slope.height(x))) is none
+  }
 }
 
 // Someone who taps and watches, and keeps their own account of what they're owed. `taps` are those

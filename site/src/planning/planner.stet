@@ -18,9 +18,6 @@ const whim = 30
 // Nothing can be built on a terrace, so a low one would leave a hole in the town.
 const min_terrace_storey = 4
 
-// A search gives up after this many of its favorite sites have failed their trials.
-const max_trials = 24
-
 // What's known of the town as it stands. `street` is the way by which the town will go on inland.
 pub type Planner { town: read Town, survey: Survey, ways: Ways, street: Way }
 
@@ -78,12 +75,9 @@ pub fn Planner.terrace(self, family: Int) -> List<Work>? {
 fn distance(a: Spot, b: Spot) -> Int { (a.x - b.x).abs() + (a.y - b.y).abs() }
 
 fn Planner.first_courteous(self, choices: [Site]) -> List<Work>? {
-  var trials = 0
   for site in choices {
     works = site.works(@survey, @ways, @street) else continue
     if @is_courteous(works) { return works }
-    trials += 1
-    if trials == max_trials { break }
   }
 
   none
@@ -92,6 +86,7 @@ fn Planner.first_courteous(self, choices: [Site]) -> List<Work>? {
 // Tries the works on a copy of the town. The law only protects those who are here already, so this
 // also refuses to wall off the rest of the hill from those who are still to come.
 fn Planner.is_courteous(self, works: [Work]) -> Bool {
+  if stone_for(works) > @town.quarry { return false }
   var trial: Town = copy @town
   for work in works {
     carry_out(edit trial, work) catch _ { return false }

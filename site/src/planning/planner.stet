@@ -27,21 +27,75 @@ pub fn Planner.new(town: Town) -> Planner {
   Planner { town, street: ways.onward(), survey, ways }
 }
 
-// A newcomer's first room, at the cheapest site that harms nobody.
-pub fn Planner.home(self, family: Int, heart: Spot, edit rng: Rng) -> List<Work>? {
-  var choices = sites.for_home(@survey, @ways, family)
-  for edit site in choices {
-    site.cost += distance(site.spot, heart) * distance_price + rng.below(whim)
-    if site.hinders(@street) { site.cost += street_toll }
+// A site that a family is weighing up. The nearer bid wins, and after that the cheaper.
+data Bid { site: Site, price: Int, distance: Int = 0 }
+
+fn with_whims(take bids: List<Bid>, edit rng: Rng) -> List<Bid> {
+  claim result.size == old bids.size
+  claim every k, bid in old bids {
+    identical(result[k].site, bid.site)
+      and result[k].distance == bid.distance
+      and 0 <= result[k].price - bid.price < whim
   }
 
-  @first_courteous(choices.sorted_by(site => site.cost))
+  for edit bid in bids { bid.price += rng.below(whim) }
+  bids
+}
+
+pub spec fn squares_apart(a: Spot, b: Spot) -> Int {
+  max(a.x - b.x, b.x - a.x) + max(a.y - b.y, b.y - a.y)
+}
+
+// What a newcomer would pay for a site, before any whim.
+spec fn Planner.price_of(self, site: Site, heart: Spot) -> Int {
+  site.cost + 7 * squares_apart(site.spot, heart) + (if site.hinders(@street) { 120 } else { 0 })
+}
+
+// A newcomer's first room, at the cheapest site that harms nobody.
+pub fn Planner.home(self, family: Int, heart: Spot, edit rng: Rng) -> List<Work>? {
+  spec offered = sites.for_home(@survey, @ways, family)
+  claim (result is none) == every site in offered { @plan_for(site) is none }
+
+  // No other courteous site is cheaper by 30 steps or more, which is beyond any whim.
+  claim if result is some(works) {
+    any site in offered {
+      @plan_for(site) == works and every other in offered {
+        @plan_for(other) is none or @price_of(site, heart) < @price_of(other, heart) + 30
+      }
+    }
+  }
+
+  bids = sites.for_home(@survey, @ways, family).map(site => {
+    toll = if site.hinders(@street) { street_toll } else { 0 }
+    Bid { site, price: site.cost + distance(site.spot, heart) * distance_price + toll }
+  })
+
+  @best_courteous(with_whims(bids, edit rng))
 }
 
 // A first room as near to `wish` as it can be, whatever that costs.
 pub fn Planner.home_near(self, family: Int, wish: Spot, within: Int) -> List<Work>? {
-  near = @sites_near(family, wish, within)
-  @first_courteous(near.sorted_by(site => (distance(site.spot, wish), site.cost)))
+  spec near =
+    sites.for_home(@survey, @ways, family).filter(site => squares_apart(site.spot, wish) <= within)
+  claim (result is none) == every site in near { @plan_for(site) is none }
+
+  // No other courteous site is nearer, or as near and cheaper.
+  claim if result is some(works) {
+    any site in near {
+      @plan_for(site) == works and every other in near {
+        @plan_for(other) is none
+          or (squares_apart(site.spot, wish), site.cost)
+            <= (squares_apart(other.spot, wish), other.cost)
+      }
+    }
+  }
+
+  choices = @sites_near(family, wish, within)
+  @best_courteous(choices.map(site => Bid {
+    site,
+    price: site.cost,
+    distance: distance(site.spot, wish),
+  }))
 }
 
 // Whether there are sites for a first room there, but each takes more stone than is left.
@@ -54,10 +108,19 @@ fn Planner.sites_near(self, family: Int, wish: Spot, within: Int) -> List<Site> 
   sites.for_home(@survey, @ways, family).filter(site => distance(site.spot, wish) <= within)
 }
 
+// One more room for a family, at the cheapest site that harms nobody and is off the main street.
 pub fn Planner.extension(self, family: Int, edit rng: Rng) -> List<Work>? {
-  var choices = sites.for_extension(@survey, family).filter(site => not site.hinders(@street))
-  for edit site in choices { site.cost += rng.below(whim) }
-  @first_courteous(choices.sorted_by(site => site.cost))
+  spec offered = sites.for_extension(@survey, family).filter(site => not site.hinders(@street))
+  claim (result is none) == every site in offered { @plan_for(site) is none }
+  claim if result is some(works) {
+    any site in offered {
+      @plan_for(site) == works
+        and every other in offered { @plan_for(other) is none or site.cost < other.cost + 30 }
+    }
+  }
+
+  choices = sites.for_extension(@survey, family).filter(site => not site.hinders(@street))
+  @best_courteous(with_whims(choices.map(site => Bid { site, price: site.cost }), edit rng))
 }
 
 // A terrace on one of the family's roofs.
@@ -74,13 +137,27 @@ pub fn Planner.terrace(self, family: Int) -> List<Work>? {
 
 fn distance(a: Spot, b: Spot) -> Int { (a.x - b.x).abs() + (a.y - b.y).abs() }
 
-fn Planner.first_courteous(self, choices: [Site]) -> List<Work>? {
-  for site in choices {
-    works = site.works(@survey, @ways, @street) else continue
-    if @is_courteous(works) { return works }
+fn Planner.best_courteous(self, bids: [Bid]) -> List<Work>? {
+  claim (result is none) == every bid in bids { @plan_for(bid.site) is none }
+  claim if result is some(works) {
+    any bid in bids {
+      @plan_for(bid.site) == works and every other in bids {
+        @plan_for(other.site) is none or (bid.distance, bid.price) <= (other.distance, other.price)
+      }
+    }
+  }
+
+  for bid in bids.sorted_by(bid => (bid.distance, bid.price)) {
+    if @plan_for(bid.site) is some(works) { return works }
   }
 
   none
+}
+
+// All that has to be built for a site, if that's courteous.
+pub fn Planner.plan_for(self, site: Site) -> List<Work>? {
+  works = try site.works(@survey, @ways, @street)
+  if @is_courteous(works) { works } else { none }
 }
 
 // Tries the works on a copy of the town. The law only protects those who are here already, so this

@@ -28,6 +28,10 @@ pub data Site { spot: Spot, room: Room, cost: Int }
 
 // The sites for a newcomer's first room, which has a door and a window.
 pub fn for_home(survey: Survey, ways: Ways, family: Int) -> List<Site> {
+  claim every site in result {
+    site.room.family == family and site.room.door is not none and site.room.window is not none
+  }
+
   var sites = List<Site>()
   for spot in open_spots(survey) {
     masonry = masonry_cost(survey, spot) else continue
@@ -46,6 +50,8 @@ pub fn for_home(survey: Survey, ways: Ways, family: Int) -> List<Site> {
 
 // The sites for one more room, above or beside one that the family has.
 pub fn for_extension(survey: Survey, family: Int) -> List<Site> {
+  claim every site in result { site.room.family == family and site.room.door is none }
+
   var sites = List<Site>()
   for spot in open_spots(survey) {
     neighbors = [spot.below(), spot.beside(:left), spot.beside(:right)]

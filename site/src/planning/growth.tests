@@ -3,6 +3,7 @@ import ../rules/grid { columns, rows }
 import ../rules/pieces { Piece }
 import ../rules/slope { shore_columns }
 import ../rules/town { stone_supply }
+import ./samples { jagged, steps_from_harbor }
 
 fn at(x: Int, y: Int) -> Spot { Spot { x, y } }
 
@@ -16,26 +17,8 @@ fn grow(edit growth: Growth, pieces: Int) {
   for _ in 0..pieces { _ = growth.advance() }
 }
 
-// Floods the town from the harbor. It shares no code with the law, and ignores the claimed routes.
-fn walkable(town: Town) -> Set<Spot> {
-  (heights, pieces) = (town.layout.slope.heights, town.layout.pieces)
-  var seen = Set<Spot>(), waiting: List<Spot> = [harbor]
-  while waiting.pop() is some(spot) {
-    (x, y) = (spot.x, spot.y)
-    if seen.has(spot) or x < 0 or x >= columns or y < heights[x] { continue }
-    (here, floor) = (pieces.get(spot), pieces.get(at(x, y - 1)))
-    if here is some(:room(_)) or (y > heights[x] and floor is none | some(:terrace)) { continue }
-    seen.add(spot)
-    waiting += [at(x - 1, y), at(x + 1, y)]
-    if here is some(:stair) { waiting.push(at(x, y + 1)) }
-    if floor is some(:stair) { waiting.push(at(x, y - 1)) }
-  }
-
-  seen
-}
-
 fn expect_nobody_shut_in(town: Town) {
-  reached = walkable(town)
+  reached = steps_from_harbor(town)
   for spot, piece in town.layout.pieces {
     if piece.door() is some(side) { expect reached.has(spot.beside(side)) }
   }
@@ -57,15 +40,6 @@ test "each hill grows a dense town with every kind of piece, and then rests" {
   expect pieces.count(piece => piece is :room(_)) * 6 >= stone_supply * 3 / 5
   for kind in [Piece.arch, :stair, :terrace, :half_arch(:left)] { expect pieces.has(kind) }
   expect_nobody_shut_in(growth.town)
-}
-
-fn jagged(edit rng: Rng) -> Slope {
-  var slope = Slope.level()
-  for x in 0..columns {
-    slope.set_height(x, slope.height(x - 1) + rng.between(-5, 6))
-  }
-
-  slope
 }
 
 test "on jagged ground, with taps anywhere, nobody is shut in" {

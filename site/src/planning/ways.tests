@@ -1,6 +1,8 @@
 import ../rules/pieces { Outlook, Room }
 import ../rules/slope { Slope }
 import ../rules/town { Town }
+import ./samples { steps_from_harbor, young_town }
+import ./survey { spot_at }
 
 fn at(x: Int, y: Int) -> Spot { Spot { x, y } }
 fn stair(x: Int, y: Int) -> Work { Work { spot: at(x, y), piece: :stair } }
@@ -45,4 +47,41 @@ test "a way bridges a wedge of sky, and builds nothing in it" {
   for work in way.works { town.build(work.spot, work.piece) }
   expect way.works.first_where(work => work.spot.x == 9)?.piece is some(:half_arch(_))
   expect Ways(Survey(town), may_build: false).cost_to(at(14, 1)) is not none
+}
+
+test "a climb costs a step for each square along or up, and a stair for each level" (
+  rises: List<u8>,
+) {
+  var slope = Slope.level()
+  for x in 7..48 {
+    slope.set_height(x, slope.height(x - 1) + (rises.get(x - 7) else 0) % 4)
+  }
+
+  ways = Ways(Survey(Town(slope)))
+  for x, height in slope.heights {
+    expect ways.cost_to(at(x, height)) == x + (Int(height) - 1) * (1 + 2 * 10)
+  }
+}
+
+test "without building, the search finds every spot that a flood does, by as few steps" (
+  seed: u16,
+) {
+  set_time_limit(120s)
+  town = young_town(seed)
+  (ways, steps) = (Ways(Survey(town), may_build: false), steps_from_harbor(town))
+  for spot in List.filled_by(square_count, spot_at) { expect ways.cost_to(spot) == steps.get(spot) }
+}
+
+test "each way costs what it takes, and no other last move would make it cheaper" (seed: u16) {
+  set_time_limit(120s)
+  survey = Survey(young_town(seed))
+  ways = Ways(survey)
+  for arrival in ways.arrivals.filter_map(it => it) {
+    way = ways.way_from(arrival.to) else panic("it was reached")
+    expect arrival.cost == way.spots.size - 1 + stone_for(way.works) * 10
+    for move in moves_after(survey, arrival).filter(move => index_of(move.to) is not none) {
+      expect ways.cost_to(move.to) is some(cost)
+        and cost <= arrival.cost + 1 + stone_for(move.works) * 10
+    }
+  }
 }

@@ -1,0 +1,47 @@
+// Towns to try the search on, and a plain way to walk them.
+import random { Rng }
+import ../hills { Hill }
+import ../rules/grid { Spot, columns, harbor }
+import ../rules/slope { Slope }
+import ../rules/town { Town }
+import ./growth { Growth }
+
+pub fn jagged(edit rng: Rng) -> Slope {
+  var slope = Slope.level()
+  for x in 0..columns {
+    slope.set_height(x, slope.height(x - 1) + rng.between(-5, 6))
+  }
+
+  slope
+}
+
+// A town that's partway grown, on one of the hills or on jagged ground.
+pub fn young_town(seed: Int) -> Town {
+  var rng = random.new(seed)
+  slope = if rng.chance(0.5) { jagged(edit rng) } else { Hill.all[rng.below(3)].slope() }
+  var growth = Growth(slope, seed)
+  x = rng.between(7, columns - 1)
+  expect growth.invite(Spot { x, y: slope.height(x) }) is none
+  for _ in 0..rng.below(150) { _ = growth.advance() }
+  growth.town
+}
+
+// The fewest steps from the harbor to each spot that can be walked to. It shares no code with the
+// law or the search, and ignores the claimed routes.
+pub fn steps_from_harbor(town: Town) -> Map<Spot, Int> {
+  (heights, pieces) = (town.layout.slope.heights, town.layout.pieces)
+  var steps = Map<Spot, Int>(), waiting = Deque<(Spot, Int)>()
+  waiting.push_back((harbor, 0))
+  while waiting.pop_front() is some((spot, count)) {
+    (x, y) = (spot.x, spot.y)
+    if steps.has(spot) or x < 0 or x >= columns or y < heights[x] { continue }
+    (here, floor) = (pieces.get(spot), pieces.get(Spot { x, y: y - 1 }))
+    if here is some(:room(_)) or (y > heights[x] and floor is none | some(:terrace)) { continue }
+    steps[spot] = count
+    for next in [x - 1, x + 1] { waiting.push_back((Spot { x: next, y }, count + 1)) }
+    if here is some(:stair) { waiting.push_back((Spot { x, y: y + 1 }, count + 1)) }
+    if floor is some(:stair) { waiting.push_back((Spot { x, y: y - 1 }, count + 1)) }
+  }
+
+  steps
+}

@@ -1,0 +1,15 @@
+import ./samples { young_town }
+
+test "a survey says of each square what the law does" (seed: u16) {
+  set_time_limit(120s)
+  town = young_town(seed)
+  (survey, layout) = (Survey(town), town.layout)
+  for spot in List.filled_by(square_count, spot_at) {
+    square = survey.at(spot)
+    expect square.is_air() == layout.is_air(spot)
+    expect square.bears_weight() == layout.bears_weight(spot)
+    expect square.is_abutment() == layout.is_abutment(spot)
+    expect square.is_sky == (town.window_claiming(spot) is not none)
+    expect square.is_path == (town.door_claiming(spot) is not none)
+  }
+}

@@ -5,7 +5,8 @@ import ../rules/meaning
 import ../rules/pieces { Room }
 import ../rules/slope { Slope }
 import ../rules/town { Objection, Town, keeps }
-import ./planner { Planner, carry_out }
+import ./planner { Planner, with_works }
+import ./queue { front_is_lawful, is_queue, queues_join }
 import ./survey { Work }
 
 // How far from a tap an invited family will settle. The first goes as far as it has to.
@@ -27,12 +28,7 @@ pub type Growth {
   rng: Rng,
 }
   // The town is always a part of the promised one, and the queue is the rest of it.
-  claim @town.layout.slope == @promised.layout.slope
-  claim every spot, piece in @town.layout.pieces { @promised.layout.pieces.get(spot) == piece }
-  claim every work in @works { @promised.layout.pieces.get(work.spot) == work.piece }
-  claim every spot, piece in @promised.layout.pieces {
-    @town.layout.pieces.has(spot) or @works.has(Work { spot, piece })
-  }
+  claim is_queue(@town, @works, @promised)
   // The masons don't rest while anyone waits.
   claim @works.is_empty() or (not @past.is_empty() and not @is_finished)
 
@@ -103,18 +99,31 @@ pub fn Growth.advance(edit self) -> Work? {
     @promise(works)
   }
 
-  work = @works.remove(0)
-  route = @promised.routes.get(work.spot) else []
-  @town.build(work.spot, work.piece, route: route) catch _ {
-    panic("the promised town was built in this very order")
-  }
-
+  work = build_front(edit @town, edit @works, @promised)
   if work.piece.door() is not none { @rooms_wanted = @rng.between(2, 6) }
   if @works.is_empty() {
     @awaits_guests = false
   } else if work.piece is :room(_) {
     // A room ends its project, so the next one is now in hand.
     @past.push(@town)
+  }
+
+  work
+}
+
+fn build_front(edit town: Town, edit works: List<Work>, promised: Town) -> Work {
+  proved require is_queue(town, works, promised) and not works.is_empty()
+  claim result == (old works)[0] and works == (old works)[1..]
+  claim is_queue(old town, [result], town) and is_queue(town, works, promised)
+
+  // The law accepts each waiting piece in its turn.
+  claim never panics
+
+  proof front_is_lawful(town, works, promised)
+  work = works.remove(0)
+  route = promised.routes.get(work.spot) else []
+  town.build(work.spot, work.piece, route: route) catch _ {
+    panic("the promised town was built in this very order")
   }
 
   work
@@ -133,19 +142,11 @@ pub fn Growth.rewind(edit self) {
 
 // Puts a project at the back of the queue.
 fn Growth.promise(edit self, take works: List<Work>) {
-  claim @works == old @works + works and keeps(@promised, old @promised)
+  claim @works == old @works + works and is_queue(old @promised, works, @promised)
 
-  for k, work in works {
-    invariant keeps(@promised, old @promised)
-      and @promised.layout.slope == old @promised.layout.slope
-    invariant every done in works[..k] { @promised.layout.pieces.get(done.spot) == done.piece }
-    invariant every spot, piece in @promised.layout.pieces {
-      (old @promised).layout.pieces.has(spot) or works[..k].has(Work { spot, piece })
-    }
-
-    carry_out(edit @promised, work) catch _ { panic("the plan was tried on this very town") }
-  }
-
+  after = with_works(@promised, works) else panic("the plan was tried on this very town")
+  proof queues_join(@town, @works, @promised, works, after)
+  @promised = after
   if @works.is_empty() { @past.push(@town) }
   @works += works
   @is_finished = false

@@ -2,6 +2,7 @@
 import random { Rng }
 import ../rules/grid { Spot }
 import ../rules/town { Town }
+import ./queue { is_queue, queues_join }
 import ./sites { Site }
 import ./survey { Survey, Work, stone_for }
 import ./ways { Way, Ways }
@@ -164,16 +165,30 @@ pub fn Planner.plan_for(self, site: Site) -> List<Work>? {
 // also refuses to wall off the rest of the hill from those who are still to come.
 fn Planner.is_courteous(self, works: [Work]) -> Bool {
   if stone_for(works) > @town.quarry { return false }
-  var trial: Town = copy @town
-  for work in works {
-    carry_out(edit trial, work) catch _ { return false }
-  }
-
+  trial = with_works(@town, works) else return false
   Ways(Survey(trial)).reach() * 10 >= @ways.reach() * 8
 }
 
+// The town as it would be with the works built, or none if the law objects to one.
+pub fn with_works(town: Town, works: [Work]) -> Town? {
+  claim if result is some(after) { is_queue(town, works, after) }
+
+  var trial: Town = copy town
+  for k, work in works {
+    invariant is_queue(town, works[..k], trial)
+
+    spec before = trial
+    carry_out(edit trial, work) catch _ { return none }
+    proof queues_join(town, works[..k], before, [work], trial)
+  }
+
+  trial
+}
+
 // Builds one piece. A door claims the shortest route that can be walked today.
-pub fn carry_out(edit town: Town, work: Work) {
+fn carry_out(edit town: Town, work: Work) {
+  claim if succeeds { is_queue(old town, [work], town) }
+
   side = work.piece.door() else return town.build(work.spot, work.piece)
   way = Ways(Survey(town), may_build: false).way_from(work.spot.beside(side))
   town.build(work.spot, work.piece, route: way?.spots else [])

@@ -168,6 +168,9 @@ pub fn Town.build(edit self, spot: Spot, piece: Piece, route: [Spot] = []) {
   claim if fails { identical(self, old self) } else { @layout.pieces.get(spot) == piece }
   claim if succeeds { @quarry == old @quarry - stone_in(piece) }
   claim if succeeds and piece is :room(Room { door: some(_), .. }) { @routes.get(spot) == route }
+  claim @routes.size
+    == old @routes.size
+      + (if succeeds and piece is :room(Room { door: some(_), .. }) { 1 } else { 0 })
   claim every other, _ in @layout.pieces { other == spot or (old @layout).pieces.has(other) }
   claim never panics
 

@@ -5,7 +5,7 @@ import ../rules/meaning
 import ../rules/pieces { Room }
 import ../rules/slope { Slope }
 import ../rules/town { Objection, Town, keeps }
-import ./planner { Planner, with_works }
+import ./planner { Planner, home_has_one_door, is_home_near, is_possible, with_works }
 import ./queue { front_is_lawful, is_queue, queues_join }
 import ./survey { Work }
 
@@ -61,7 +61,35 @@ pub fn Growth.invite(edit self, wish: Spot) -> Objection? {
   // A refused tap changes nothing, and an accepted one takes nothing from those ahead of it.
   claim if result is not none { identical(self, old self) }
   claim @works.size >= old @works.size and @works[..old @works.size] == old @works
-  claim keeps(@promised, old @promised)
+  claim keeps(@promised, old @promised) and identical(@town, old @town)
+
+  // An accepted tap queues the nearest home for one new family. Unless that's the first, it's
+  // within two squares.
+  spec newcomer = old @promised.routes.size
+  spec within = if old @past.is_empty() { 48 } else { 2 }
+  spec nearest = Planner(old @promised).home_near(newcomer, wish, within: within)
+  claim if result is none {
+    nearest is some(home)
+      and @works == old @works + home
+      and is_home_near(home, newcomer, wish, within)
+  }
+
+  claim if result is none {
+    @promised.routes.size == newcomer + 1 and @awaits_guests and @heart == wish
+  }
+
+  // A tap is refused if its own square is taken or claimed, and otherwise only for want of a home.
+  spec is_queued = any work in old @works { work.spot == wish }
+  spec to_a_room = (old @promised).objection(wish, :room(Room { family: newcomer }), [])
+  claim if is_queued {
+    result == some(:spoken_for)
+  } else if to_a_room is not none | some(:unsupported) {
+    result == to_a_room
+  } else if nearest is none {
+    result is some(:no_stone | :cut_off)
+  } else {
+    result is none
+  }
 
   if @works.any(work => work.spot == wish) { return :spoken_for }
   family = @promised.routes.size
@@ -76,6 +104,7 @@ pub fn Growth.invite(edit self, wish: Spot) -> Objection? {
     return if planner.lacks_stone_near(family, wish, within: reach) { :no_stone } else { :cut_off }
   }
 
+  proof home_has_one_door(works, family, wish, reach)
   @heart = wish
   @awaits_guests = true
   @promise(works)
@@ -142,6 +171,7 @@ pub fn Growth.rewind(edit self) {
 
 // Puts a project at the back of the queue.
 fn Growth.promise(edit self, take works: List<Work>) {
+  proved require is_possible(@promised, works)
   claim @works == old @works + works and is_queue(old @promised, works, @promised)
 
   after = with_works(@promised, works) else panic("the plan was tried on this very town")
@@ -152,9 +182,12 @@ fn Growth.promise(edit self, take works: List<Work>) {
   @is_finished = false
 }
 
-// The newest family finishes its house first. After that it's mostly a newcomer's turn.
+// The newest family finishes its house first. After that it's mostly a newcomer's turn. The queue
+// is empty by now, so all that's promised stands.
 fn Growth.next_project(edit self) -> List<Work>? {
-  (planner, families) = (Planner(@town), @families())
+  claim if result is some(works) { is_possible(@promised, works) }
+
+  (planner, families) = (Planner(@promised), @families())
   if @rooms_wanted > 0 {
     @rooms_wanted -= 1
     if planner.extension(families - 1, edit @rng) is some(works) { return works }
@@ -167,6 +200,8 @@ fn Growth.next_project(edit self) -> List<Work>? {
 
 // Another room or a terrace, for any family that can have one.
 fn improvement(planner: Planner, families: Int, edit rng: Rng) -> List<Work>? {
+  claim if result is some(works) { is_possible(planner.town, works) }
+
   var turns = List.filled_by(families, family => family)
   rng.shuffle(edit turns)
   if rng.chance(0.85) {

@@ -2,9 +2,9 @@
 import random { Rng }
 import ../rules/grid { Spot }
 import ../rules/town { Town }
-import ./queue { is_queue, queues_join }
+import ./queue { has_door, is_queue, queues_join }
 import ./sites { Site }
-import ./survey { Survey, Work, stone_for }
+import ./survey { Survey, Work, has_no_room, stone_for }
 import ./ways { Way, Ways }
 
 // What a family would pay, in steps, to live one square nearer to the heart of the town.
@@ -20,9 +20,11 @@ const whim = 30
 const min_terrace_storey = 4
 
 // What's known of the town as it stands. `street` is the way by which the town will go on inland.
-pub type Planner { town: read Town, survey: Survey, ways: Ways, street: Way }
+pub type Planner { pub readonly town: read Town, survey: Survey, ways: Ways, street: Way }
 
 pub fn Planner.new(town: Town) -> Planner {
+  claim identical(result.town, town)
+
   survey = Survey(town)
   ways = Ways(survey)
   Planner { town, street: ways.onward(), survey, ways }
@@ -74,11 +76,30 @@ pub fn Planner.home(self, family: Int, heart: Spot, edit rng: Rng) -> List<Work>
   @best_courteous(with_whims(bids, edit rng))
 }
 
+// The works end with the family's first room, which has a door and a window, and have no other.
+pub spec fn is_home_near(works: [Work], family: Int, wish: Spot, within: Int) -> Bool {
+  works.last() is some(Work { spot, piece: :room(room) })
+    and room.family == family
+    and room.door is not none
+    and room.window is not none
+    and squares_apart(spot, wish) <= within
+    and has_no_room(works[..works.size - 1])
+}
+
+pub proof fn home_has_one_door(works: [Work], family: Int, wish: Spot, within: Int) {
+  require is_home_near(works, family, wish, within)
+  claim works.count(has_door) == 1
+
+  prove works[..works.size - 1].count(has_door) == 0
+}
+
 // A first room as near to `wish` as it can be, whatever that costs.
 pub fn Planner.home_near(self, family: Int, wish: Spot, within: Int) -> List<Work>? {
   spec near =
     sites.for_home(@survey, @ways, family).filter(site => squares_apart(site.spot, wish) <= within)
   claim (result is none) == every site in near { @plan_for(site) is none }
+
+  claim if result is some(works) { is_home_near(works, family, wish, within) }
 
   // No other courteous site is nearer, or as near and cheaper.
   claim if result is some(works) {
@@ -126,6 +147,8 @@ pub fn Planner.extension(self, family: Int, edit rng: Rng) -> List<Work>? {
 
 // A terrace on one of the family's roofs.
 pub fn Planner.terrace(self, family: Int) -> List<Work>? {
+  claim if result is some(works) { is_possible(@town, works) }
+
   for spot, piece in @town.layout.pieces {
     if piece.family() != family or not @survey.is_free(spot.above()) { continue }
     if @survey.storey(spot) < min_terrace_storey { continue }
@@ -157,6 +180,8 @@ fn Planner.best_courteous(self, bids: [Bid]) -> List<Work>? {
 
 // All that has to be built for a site, if that's courteous.
 pub fn Planner.plan_for(self, site: Site) -> List<Work>? {
+  claim if result is some(works) { site.is_built_by(works) and is_possible(@town, works) }
+
   works = try site.works(@survey, @ways, @street)
   if @is_courteous(works) { works } else { none }
 }
@@ -164,9 +189,16 @@ pub fn Planner.plan_for(self, site: Site) -> List<Work>? {
 // Tries the works on a copy of the town. The law only protects those who are here already, so this
 // also refuses to wall off the rest of the hill from those who are still to come.
 fn Planner.is_courteous(self, works: [Work]) -> Bool {
+  claim if result { with_works(@town, works) is not none }
+
   if stone_for(works) > @town.quarry { return false }
   trial = with_works(@town, works) else return false
   Ways(Survey(trial)).reach() * 10 >= @ways.reach() * 8
+}
+
+// There's something to build, and the law has accepted it on a copy of this town.
+pub spec fn is_possible(town: Town, works: [Work]) -> Bool {
+  not works.is_empty() and with_works(town, works) is not none
 }
 
 // The town as it would be with the works built, or none if the law objects to one.

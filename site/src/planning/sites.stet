@@ -2,7 +2,7 @@
 import ../rules/grid { Side, Spot }
 import ../rules/layout { wedge }
 import ../rules/pieces { Outlook, Room }
-import ./survey { Survey, Work, spot_at, square_count, stone_for }
+import ./survey { Survey, Work, has_no_room, spot_at, square_count, stone_for }
 import ./ways { Way, Ways, steps_per_block }
 
 // Sky that's claimed already is free, so windows gather around the same light wells.
@@ -100,9 +100,16 @@ pub fn Site.hinders(self, way: Way) -> Bool {
   way.works.any(work => work.spot == @spot or sky.has(work.spot))
 }
 
+// The works end with the site's room, and have no other.
+pub spec fn Site.is_built_by(self, works: [Work]) -> Bool {
+  works.last() == Work { spot: @spot, piece: :room(@room) } and has_no_room(works[..works.size - 1])
+}
+
 // All that has to be built for the site, ending with its room. It's none if the room would hinder
 // its own way home.
 pub fn Site.works(self, survey: Survey, ways: Ways, street: Way) -> List<Work>? {
+  claim if result is some(works) { @is_built_by(works) }
+
   way = if @room.door is some(side) {
     try ways.way_from(@spot.beside(side))
   } else {

@@ -9,6 +9,10 @@ import ../rules/town { Town }
 // One piece to be built.
 pub data Work { spot: Spot, piece: Piece }
 
+pub spec fn has_no_room(works: [Work]) -> Bool {
+  every work in works { work.piece is not :room(_) }
+}
+
 pub fn stone_for(works: [Work]) -> Int { works.sum(work => stone_in(work.piece)) }
 
 // `is_sky` and `is_path` say whether a window or a door has claimed the square.
@@ -83,6 +87,8 @@ const max_pier = 4
 
 // What it takes to put a floor under a spot: nothing, a half arch or a pier.
 pub fn Survey.footing(self, spot: Spot) -> List<Work>? {
+  claim if result is some(works) { has_no_room(works) }
+
   under = spot.below()
   if @at(under).bears_weight() { return [] }
   if @is_free(under) and not @at(under.below()).bears_weight() {
@@ -98,6 +104,10 @@ pub fn Survey.footing(self, spot: Spot) -> List<Work>? {
 
 // Fills the gap under a spot with at most `most` of one piece, from the bottom up.
 pub fn Survey.stack_under(self, spot: Spot, piece: Piece, most: Int = max_pier) -> List<Work>? {
+  claim if result is some(works) {
+    every work in works { work.piece == piece }
+  }
+
   var works = List<Work>(), under = spot.below()
   while not @at(under).bears_weight() {
     if works.size == most or not @is_free(under) { return none }

@@ -1,13 +1,14 @@
 // The cheapest way from the harbor to each spot, counting the stairs and arches that it would need.
 import ../rules/grid { Side, Spot, harbor, rows }
-import ./survey { Survey, Work, index_of, square_count, stone_for }
+import ./survey { Survey, Work, has_no_room, index_of, square_count, stone_for }
 
 // People will walk this many steps to save one block of stone.
 pub const steps_per_block = 10
 
 // The last move of a way, with what has to be built for it. `cost` is that of the whole way, in
 // steps.
-data Move { from: Spot, to: Spot, works: List<Work> = [], cost: Int = 0 }
+type Move { from: Spot, to: Spot, works: List<Work> = [], cost: Int = 0 }
+  claim has_no_room(@works)
 
 pub type Ways { arrivals: List<Move?> }
 
@@ -99,6 +100,8 @@ pub fn Ways.reach(self) -> Int { @arrivals.count(arrival => arrival is not none)
 pub data Way { spots: List<Spot>, works: List<Work> }
 
 pub fn Ways.way_from(self, start: Spot) -> Way? {
+  claim if result is some(way) { has_no_room(way.works) }
+
   var way = Way { spots: [start], works: [] }, spot = start
   while spot != harbor {
     move = try @arrival(spot)

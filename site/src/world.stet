@@ -4,7 +4,7 @@ import shading { Vec2, floor, mix, round }
 import ./camera { Camera }
 import ./claims { Claim }
 import ./draw/tiles { Tile }
-import ./planning/growth { Growth }
+import ./planning/growth { Growth, has_every_room, only_grows }
 import ./rules/grid { Spot, columns }
 import ./rules/slope { Slope, shore_columns }
 import ./rules/town { Objection }
@@ -41,11 +41,17 @@ pub type World {
   seed: Int,
   time: F64 = 0,
 }
+  // Nothing that's built or promised goes, unless the viewer rewinds or starts over.
+  claim every pub method except [start_on, sculpt, set_pace] {
+    old @pace == :rewind or only_grows(@growth, old @growth)
+  }
 
 pub fn World.new(slope: Slope, seed: Int) -> World { World { growth: Growth(slope, seed), seed } }
 
 // Begins again with no town. The time of day carries on.
 pub fn World.start_on(edit self, slope: Slope, seed: Int) {
+  claim @growth.works.is_empty() and @growth.promised.layout.pieces.is_empty()
+
   self = World { growth: Growth(slope, seed), seed, camera: @camera, time: @time }
   @camera.release()
 }
@@ -58,6 +64,8 @@ pub fn spot_at(place: Vec2) -> Spot {
 
 // Makes the ground follow a stroke. The hill can't be changed once people live on it.
 pub fn World.sculpt(edit self, from: Vec2, to: Vec2) {
+  claim if old @growth.is_founded() { identical(@growth, old @growth) }
+
   if @growth.is_founded() { return }
   var slope = @growth.town.layout.slope
   (start, end) = (spot_at(from).x, spot_at(to).x)
@@ -77,6 +85,13 @@ fn World.wish_at(self, place: Vec2) -> Spot {
 }
 
 pub fn World.invite(edit self, place: Vec2) -> Objection? {
+  claim if result is none {
+    @growth.promised.routes.size == old @growth.promised.routes.size + 1
+      and @pace is :build | :hurry
+  } else {
+    identical(@growth, old @growth) and @pace == old @pace
+  }
+
   objection = @growth.invite(@wish_at(place)) else {
     if @pace != :hurry { @pace = :build }
     return none
@@ -88,6 +103,12 @@ pub fn World.invite(edit self, place: Vec2) -> Objection? {
 
 // Rewinding withdraws the invitations at once, however soon it's stopped.
 pub fn World.set_pace(edit self, pace: Pace) {
+  claim if pace == :rewind {
+    not @growth.awaits_guests and has_every_room(@growth.town, old @growth.town)
+  } else {
+    identical(@growth, old @growth)
+  }
+
   @pace = pace
   if pace == :rewind and @growth.awaits_guests { @take_back_project() }
 }
@@ -131,9 +152,13 @@ fn World.follow_town(edit self, seconds: F32) {
 }
 
 fn World.work(edit self, seconds: F32) {
+  claim old @pace == :rewind or only_grows(@growth, old @growth)
+
   // A long flight of stairs goes up quickly, so that nobody waits long for the room at its top.
   @effort += seconds * @pace.speed / seconds_per_piece * F32(@growth.works.size.clamp(1, 6))
   while @effort >= 1 {
+    invariant old @pace == :rewind or (@pace != :rewind and only_grows(@growth, old @growth))
+
     @effort -= 1
     if @pace == :rewind { @take_back_project() } else { @build_piece() }
   }

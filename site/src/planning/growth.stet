@@ -22,7 +22,7 @@ pub type Growth {
   pub readonly works: List<Work> = [],
   pub readonly is_finished: Bool = false,
   pub readonly awaits_guests: Bool = false,
-  past: List<Town> = [],
+  pub readonly past: List<Town> = [],
   heart: Spot = harbor,
   rooms_wanted: Int = 0,
   rng: Rng,
@@ -31,6 +31,26 @@ pub type Growth {
   claim is_queue(@town, @works, @promised)
   // The masons don't rest while anyone waits.
   claim @works.is_empty() or (not @past.is_empty() and not @is_finished)
+  claim not @awaits_guests or not @works.is_empty()
+  // The past is this town's own, so going back only takes pieces away.
+  claim every earlier in @past { keeps(@town, earlier) }
+  claim every j in 0..@past.size {
+    every i in 0..j { keeps(@past[j], @past[i]) }
+  }
+  // The project in hand has no room yet, so taking it back costs nobody their home.
+  claim if not @works.is_empty() and @past.last() is some(start) { has_every_room(start, @town) }
+  // Only a rewind takes back what's built or promised.
+  claim every method except [rewind] { only_grows(self, old self) }
+
+pub spec fn only_grows(later: Growth, earlier: Growth) -> Bool {
+  keeps(later.town, earlier.town) and keeps(later.promised, earlier.promised)
+}
+
+pub spec fn has_every_room(town: Town, other: Town) -> Bool {
+  every spot, piece in other.layout.pieces {
+    if piece is :room(_) { town.layout.pieces.get(spot) == piece }
+  }
+}
 
 // Nothing that stands takes the daylight or the way home of a family that's been promised them.
 pub proof fn promised_claims_are_clear(growth: Growth) {
@@ -47,6 +67,8 @@ pub proof fn promised_claims_are_clear(growth: Growth) {
 }
 
 pub fn Growth.new(slope: Slope, seed: Int) -> Growth {
+  claim result.past.is_empty() and result.promised.layout.pieces.is_empty()
+
   Growth { town: Town(slope), promised: Town(slope), rng: random.new(seed) }
 }
 
@@ -61,7 +83,7 @@ pub fn Growth.invite(edit self, wish: Spot) -> Objection? {
   // A refused tap changes nothing, and an accepted one takes nothing from those ahead of it.
   claim if result is not none { identical(self, old self) }
   claim @works.size >= old @works.size and @works[..old @works.size] == old @works
-  claim keeps(@promised, old @promised) and identical(@town, old @town)
+  claim identical(@town, old @town)
 
   // An accepted tap queues the nearest home for one new family. Unless that's the first, it's
   // within two squares.
@@ -105,9 +127,9 @@ pub fn Growth.invite(edit self, wish: Spot) -> Objection? {
   }
 
   proof home_has_one_door(works, family, wish, reach)
+  @promise(works)
   @heart = wish
   @awaits_guests = true
-  @promise(works)
   none
 }
 
@@ -116,7 +138,12 @@ pub fn Growth.advance(edit self) -> Work? {
   // The queue is built in order, and the town begins nothing of its own until it's empty.
   claim if old @works.first() is some(next) { result == next and @works == (old @works)[1..] }
   claim if result is some(work) { @town.layout.pieces.get(work.spot) == work.piece }
-  claim keeps(@promised, old @promised)
+  claim @awaits_guests == (old @awaits_guests and not @works.is_empty())
+  claim if result is some(work) {
+    is_queue(old @town, [work], @town)
+  } else {
+    identical(@town, old @town)
+  }
 
   if not @is_founded() or @is_finished { return none }
   if @works.is_empty() {
@@ -161,6 +188,22 @@ fn build_front(edit town: Town, edit works: List<Work>, promised: Town) -> Work 
 // Takes back the latest project, and its stone goes back to the quarry. Whatever was waiting behind
 // it is withdrawn.
 pub fn Growth.rewind(edit self) {
+  claim if old @past.last() is some(earlier) {
+    identical(@town, earlier)
+      and identical(@promised, earlier)
+      and @past.size == old @past.size - 1
+      and not @is_finished
+  } else {
+    identical(self, old self)
+  }
+
+  // Every invitation is withdrawn, and whatever still stands has the claims that it had.
+  claim @works.is_empty() and not @awaits_guests and keeps(old @town, @town)
+
+  // Withdrawing them takes down no room.
+  claim if not (old @works).is_empty() { has_every_room(@town, old @town) }
+  claim never panics
+
   @town = @past.pop() else return
   @promised = @town
   @works = []

@@ -25,13 +25,13 @@ pub table Pace | speed: F32 {
 data Refusal { cause: Claim, at: F32 }
 
 // `tiles` is the town's picture, and `effort` is how near the masons are to their next piece.
-// `pointer` is a point of the window.
+// `pieces_shown` is none if the picture is out of date. `pointer` is a point of the window.
 pub type World {
   pub readonly growth: Growth,
   pub camera: Camera = Camera(),
   pub readonly tiles: List<Tile> = [],
   pub readonly villagers: List<Villager> = [],
-  pieces_shown: Int = 0,
+  pieces_shown: Int? = 0,
   pub pointer: Vec2? = none,
   pub readonly pace: Pace = :build,
   pub shows_claims: Bool = false,
@@ -171,6 +171,9 @@ fn World.build_piece(edit self) {
 
 fn World.take_back_project(edit self) {
   @growth.rewind()
+
+  // Even a room that hadn't landed may have its villagers and its route's railings in the picture.
+  @pieces_shown = none
   if not @growth.is_founded() { @pace = :build }
 }
 

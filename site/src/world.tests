@@ -1,7 +1,10 @@
+import random
 import shading { vec2 }
+import ./draw/marks
 import ./hills { Hill }
 import ./rules/layout { wedge }
 import ./rules/pieces { stone_in }
+import ./walks
 
 fn heights(world: World, from: Int, to: Int) -> List<Int> {
   List.filled_by(to - from + 1, k => Int(world.growth.town.layout.slope.height(from + k)))
@@ -138,4 +141,68 @@ test "starting over withdraws every invitation" {
   world.start_on(Hill.headland.slope(), 7)
   run(edit world, 20)
   expect world.plots() == [] and world.growth.town.quarry == 1260
+}
+
+// Nobody lives in a room that's gone, and the picture has just the rooms whose stone has landed.
+fn expect_picture_is_current(world: World) {
+  town = world.growth.town
+  walks_home = town.routes.keys().filter_map(room => walks.from_door(town, room))
+  for person in world.villagers { expect walks_home.has(person.line) }
+  landed =
+    rooms_of(world).filter_map(((spot, _)) => if world.age_of(spot) >= 0 { spot } else { none })
+  expect world.tiles.filter(tile => tile.look == :room).map(tile => spot_at(tile.corner)) == landed
+}
+
+test "a room that's taken back while its stone is in the air leaves no villagers behind" {
+  var world = World(Slope.level(), 1)
+  for family, x in [20, 30] {
+    world.set_pace(:hurry)
+    expect world.invite(middle_of(at(x, 1))) is none
+    while world.growth.families() == family { world.step(0.01) }
+    world.set_pace(:pause)
+    world.step(0.6)
+  }
+
+  // The first room has landed, and none of the second family's stone has.
+  expect rooms_of(world).size == 2
+  expect world.growth.town.layout.pieces.count((spot, _) => world.age_of(spot) >= 0) == 1
+  world.set_pace(:rewind)
+  while world.growth.families() == 2 { world.step(0.01) }
+  world.set_pace(:pause)
+  run(edit world, 5)
+  expect world.villagers.size == 3
+  expect_picture_is_current(world)
+}
+
+test "whatever the viewer does, the picture and the words are about the town that's there" (
+  seed: u16,
+) {
+  set_time_limit(120s)
+  var rng = random.new(seed)
+  slope = Hill.all[rng.below(3)].slope()
+  var world = World(slope, seed)
+  for _ in 0..80 {
+    x = rng.between(4, 24)
+    spot = at(x, slope.height(x) + rng.below(4))
+    if rng.chance(0.3) {
+      if world.invite(middle_of(spot)) is some(objection) {
+        expect claims.explain(objection, world.growth.promised) != ""
+      }
+    } else if rng.chance(0.4) {
+      world.set_pace(Pace.all[rng.below(4)])
+    }
+
+    world.step(F32(rng.between(1, 25)) / 100)
+    expect_picture_is_current(world)
+
+    // A rewind leaves no stairs or arches that lead to nobody.
+    town = world.growth.town
+    if world.growth.works.is_empty() {
+      expect town.layout.pieces.values().last() is none | some(:room(_) | :terrace)
+    }
+
+    if claims.on(town, spot) is some(held) { expect held.describe(town) != "" }
+    outlined = marks.of(world).filter(mark => mark.shape == :plot).map(mark => spot_at(mark.at))
+    expect world.growth.works.all(work => outlined.has(work.spot))
+  }
 }

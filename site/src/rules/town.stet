@@ -1,6 +1,6 @@
 // The town and its law. Other modules can only change a Town by `build`, so these rules hold
 // whatever they propose.
-import ./grid { Spot }
+import ./grid { Side, Spot }
 import ./layout { Layout, route_survives, wedge }
 import ./meaning
 import ./pieces { Piece, Room, stone_in }
@@ -218,4 +218,29 @@ pub proof fn nothing_floats(town: Town, x: Int, y: Int, steps: Int) {
       nothing_floats(town, next_x, next_y, steps - 1)
     }
   }
+}
+
+// Nobody is walled in: just outside each window there's open air, and just outside each door
+// there's a floor, with neither rock nor a room on it.
+pub proof fn nobody_is_walled_in(town: Town, home: Spot, room: Room, outside: Spot) {
+  require town.layout.pieces.get(home) == Piece.room(room), outside.y == home.y
+
+  spec side = if outside.x < home.x { Side.left } else { Side.right }
+  spec is_next = outside.x == home.x - 1 or outside.x == home.x + 1
+  spec is_open = outside.y >= town.layout.slope.height(outside.x)
+  claim if is_next and room.window?.side == side { is_open and not town.layout.pieces.has(outside) }
+  claim if is_next and room.door == side {
+    is_open
+      and town.layout.pieces.get(outside) is not some(:room(_))
+      and meaning.has_floor(town.layout, outside)
+  }
+}
+
+// Nobody has to jump: a route has a stair on each level from the harbor's up to its doorstep's.
+pub proof fn nobody_jumps(layout: Layout, route: [Spot], level: Int) {
+  require meaning.leads_to_harbor(layout, route), 1 <= level < route[0].y
+  claim any spot in route { spot.y == level and layout.pieces.get(spot) is some(:stair) }
+  decreases route.size
+
+  if route[1].y > level { nobody_jumps(layout, route[1..], level) }
 }

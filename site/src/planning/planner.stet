@@ -89,8 +89,6 @@ pub spec fn is_home_near(works: [Work], family: Int, wish: Spot, within: Int) ->
 pub proof fn home_has_one_door(works: [Work], family: Int, wish: Spot, within: Int) {
   require is_home_near(works, family, wish, within)
   claim works.count(has_door) == 1
-
-  prove works[..works.size - 1].count(has_door) == 0
 }
 
 // A first room as near to `wish` as it can be, whatever that costs.
@@ -207,6 +205,7 @@ pub fn with_works(town: Town, works: [Work]) -> Town? {
 
   var trial: Town = copy town
   for k, work in works {
+    // The works so far are a queue that leads from the town to the trial.
     invariant is_queue(town, works[..k], trial)
 
     spec before = trial

@@ -73,16 +73,16 @@ proof fn front_route_is_ready(town: Town, works: [Work], promised: Town, route: 
   require promised.routes.get(works[0].spot) == route
   claim meaning.leads_to_harbor(town.layout, route) and not route.has(works[0].spot)
 
+  // Each floor of the route is there already, and so is each stair, since that's a floor too.
   prove every step in route {
     meaning.piece_at(town.layout, step.x, step.y - 1)
       == meaning.piece_at(promised.layout, step.x, step.y - 1)
   } by {
+    // The route relies on this square.
     front_is_ready(town, works, promised, step.x, step.y - 1)
   }
 
   prove meaning.leads_to_harbor(promised.layout, route)
-  prove every step in route { meaning.can_stand(town.layout, step) }
-  prove every k in 1..route.size { meaning.can_step(town.layout, route[k - 1], route[k]) }
 }
 
 // A part of a town can take any other piece of it, once its support and its route are there.
@@ -98,12 +98,8 @@ proof fn part_can_grow(town: Town, promised: Town, spot: Spot, piece: Piece, rou
 
   claim is_lawful(town, spot, piece, route)
 
-  prove every room, holder in town.layout.pieces { not meaning.claims_sky(room, holder, spot) }
   prove every room, claimed in town.routes { promised.routes.get(room) == claimed }
   prove piece is not :room(_) or every _, claimed in town.routes { not claimed.has(spot) }
-  prove if piece is :room(Room { window: some(window), .. }) {
-    meaning.has_daylight(town.layout, spot, window)
-  }
 }
 
 // The law has no objection to the piece at the front.
@@ -116,6 +112,7 @@ pub proof fn front_is_lawful(town: Town, works: [Work], promised: Town) {
     if piece is :half_arch(side) {
       front_is_ready(town, works, promised, meaning.next_column(spot.x, side), spot.y)
     } else {
+      // Any other piece relies on the square below it.
       front_is_ready(town, works, promised, spot.x, spot.y - 1)
     }
   }

@@ -115,7 +115,4 @@ pub proof fn route_survives(
   require adds(earlier, later, added, piece), meaning.leads_to_harbor(earlier, route)
   require piece is not :room(_) or not route.has(added)
   claim meaning.leads_to_harbor(later, route)
-
-  prove every spot in route { meaning.can_stand(later, spot) }
-  prove every k in 1..route.size { meaning.can_step(later, route[k - 1], route[k]) }
 }

@@ -28,31 +28,46 @@ Rewinding goes back to an earlier town, so a claim only goes when its room does.
 - Pressing Rewind, however briefly, or starting over withdraws every invitation whose first room isn't built, and takes back any stairs that were begun for it. Pausing withdraws none.
 
 ## What's proved
-These hold for any slope and any order of building. They're claims in site/src/rules/town.stet, and no other module can write a Town's fields.
+**The law.** These hold for any slope and any order of building. They're claims in site/src/rules, and no other module can write a Town's fields.
 
 - Every window's wedge is free of rock and masonry.
-- Every door has a route that starts at its doorstep and can be walked to the harbor.
+- Every door has a route that starts at its doorstep and can be walked to the harbor. It has a floor all the way, goes through no rock or room, and has a stair on each level that it climbs.
 - Every piece is supported, and following its supports leads to rock, so no group of pieces floats.
 - Stone in the town plus stone in the quarry is always 1,260, and the quarry never owes any.
 - Building never changes the slope, an older piece or an older door's route. A refused piece changes nothing.
+- The law refuses a piece just when it would break one of those rules, or its square is filled or out of town. The reason that it gives is true, and the family that objects has the oldest window or door that claims the square.
+- The law never panics, and none of its sums overflows, whatever square or route it's given.
 
-The promised town, which has all the waiting plots built, is a Town too, so the same holds of it. These are claims in site/src/planning/growth.stet:
+The words "wedge", "walk" and "support" are defined in meaning.stet, which calls none of the law's code, and the law is proved to agree with it.
+
+**The queue.** The promised town, which has all the waiting plots built, is a Town too, so the same holds of it. These are claims in site/src/planning and world.stet:
 
 - Nothing that stands, or is promised, takes the daylight or the way home of a family in the promised town.
-- Neither a tap nor building changes a promised piece or route. A tap only adds to the back of the queue, and a refused one leaves the town and the queue as they were.
-- Every promised piece either stands or is in the queue. The queue is built in order, and the town begins nothing of its own until it's empty. That the law accepts each piece when its turn comes is checked on every call.
+- An accepted tap adds one new family's home, with a door and a window, to the back of the queue. Unless it's the first, that's within two squares of the square asked for.
+- A tap is refused only if its square is spoken for, the law objects to a room there for more than want of support, or the search finds no home near it. A refused tap leaves the town and the queue as they were.
+- Every promised piece either stands or is in the queue, with its stone in the quarry. The queue is built in order, the law accepts each piece when its turn comes, and the town begins nothing of its own until it's empty.
+- Only rewinding or starting over takes back a piece or a route, whether it's built or promised.
+- A rewind goes back to the town that was last saved, and whatever still stands keeps its route. Pressing Rewind withdraws every waiting invitation, and takes down no room to do so.
 
-The proofs take the meanings of "wedge", "walk" and "support" from layout.stet, and assume that its sums on coordinates don't overflow.
+**The search.** It lists sites, and puts a cost on each. A site is *courteous* if a trial shows that the law accepts all its pieces, and that they leave a way to four fifths as many squares as before.
+
+- Of the courteous sites on the list, an invited family takes the nearest, and of those the cheapest.
+- A newcomer takes the cheapest, to within a whim of less than 30 steps, counting the distance from the latest invitation and a toll for diverting the main street. A family's next room is the cheapest that's off the main street, to within the same whim.
+- Each of those searches only comes back with nothing if no site that it's choosing among is courteous.
+
+**Where the proofs stop.** The claims on the queue and the search are about calls that return. The search's own sums and indexes are checked as it runs, so a slip there would panic, and build nothing unlawful. The search's claims take the list of sites, their costs and the trial as the code gives them. Nothing is proved about what's drawn, or about the page's handlers.
 
 ## What's only tested
-- That those meanings are the ones given above, and that the law accepts what it should.
-- That the search grows a dense town on each hill, and copes with jagged ones. A separate flood fill checks that nobody is shut in. "Cheapest" weighs stone, walking, height, newly claimed sky, distance from the latest invitation, a toll for diverting the main street, and some whim. Nothing checks that the choice is the very cheapest.
-- That an accepted tap puts a home within two squares of it in the queue, and that a refused one gets the right reason. Random quick taps are compared with the same taps made one home at a time.
+- That meaning.stet says what the rules above do. The law is tried on each kind of square, and on routes over air, through rock and up a stair to the wrong column. What each piece costs in stone is only tested too.
+- The list of sites and their costs, which weigh stone, walking, height, party walls and newly claimed sky. In random towns, each low home that the law would take today is on the list at a plainly worked cost, and the walks match a separate flood fill. The way to a site is the cheapest that the search's own moves give, and other stairs and arches might be cheaper still.
+- That the search finds sites at all: the first tap is accepted on random slopes, a dense town grows on each hill, and nobody is shut in on jagged ones. Whose turn it is to build, and that newcomers are given the latest invitation to gather by, are tested too.
+- Which square a tap asks for, the words of a refusal, and whether one that finds no home blames the quarry. Random quick taps are compared with the same taps made one home at a time.
+- That a rewind takes back whole projects, stairs and all, and that the picture keeps up with random taps, pauses and rewinds.
 - That nothing hides the quarry's stack. It's checked against every square that can be filled, the boats, and the camera's view of random towns in random windows.
-- Rewinding and what it withdraws, the camera, and where villagers walk.
+- The masons' pace, the camera, and where villagers walk.
 - What's shown. Tests with a GPU look for each kind of piece, the claims, the quarry, flying stone, a villager, boats, a gull and the lamps, and read the page's words. Another checks that a wedge is drawn in just the squares that it claims. Most decoration was only looked at, and all of it on a software GPU.
 
 ## The code
-It's all in site/src. `rules/` is the law. `planning/` proposes pieces and queues them, and the law checks each one. `world.stet` gives them their timing, and `draw/` paints them, starting from `scene.stet`. There are no images, since shaders cut out every shape. `stage.stet`, `controls.stet` and `app.stet` are the page. An address such as `/?seed=7` fixes the families' whims.
+It's all in site/src. `rules/` is the law, and its meaning.stet must never be merged with the checks in layout.stet. `planning/` proposes pieces and queues them, and the law checks each one. `world.stet` gives them their timing, and `draw/` paints them, starting from `scene.stet`. There are no images, since shaders cut out every shape. `stage.stet`, `controls.stet` and `app.stet` are the page. An address such as `/?seed=7` fixes the families' whims.
 
 The page uses Stet's look, icons, dialog, toasts, tooltips, shortcuts and gestures. It leaves extra/zoomable, which enlarges markup, because here the shaders have to redraw at each scale, and a drag sometimes draws.

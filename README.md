@@ -47,7 +47,7 @@ The words "wedge", "walk" and "support" are defined in meaning.stet, which calls
 - A tap is refused only if its square is spoken for, the law objects to a room there for more than want of support, or the search finds no home near it. A refused tap leaves the town and the queue as they were.
 - Every promised piece either stands or is in the queue, with its stone in the quarry. The queue is built in order, the law accepts each piece when its turn comes, and the town begins nothing of its own until it's empty.
 - Only rewinding or starting over takes back a piece or a route, whether it's built or promised.
-- A rewind goes back to the town that was last saved, and whatever still stands keeps its route. Pressing Rewind withdraws every waiting invitation, and takes down no room to do so.
+- A rewind goes back to an earlier town, and whatever still stands keeps its route. Pressing Rewind withdraws every waiting invitation, and takes down no room to do so.
 
 **The search.** It lists sites, and puts a cost on each. A site is *courteous* if a trial shows that the law accepts all its pieces, and that they leave a way to four fifths as many squares as before.
 

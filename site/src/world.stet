@@ -64,7 +64,11 @@ pub fn spot_at(place: Vec2) -> Spot {
 
 // Makes the ground follow a stroke. The hill can't be changed once people live on it.
 pub fn World.sculpt(edit self, from: Vec2, to: Vec2) {
-  claim if old @growth.is_founded() { identical(@growth, old @growth) }
+  claim if old @growth.is_founded() {
+    identical(@growth, old @growth)
+  } else {
+    (old @growth).town.layout.pieces.is_empty() and (old @growth).works.is_empty()
+  }
 
   if @growth.is_founded() { return }
   var slope = @growth.town.layout.slope
@@ -104,7 +108,9 @@ pub fn World.invite(edit self, place: Vec2) -> Objection? {
 // Rewinding withdraws the invitations at once, however soon it's stopped.
 pub fn World.set_pace(edit self, pace: Pace) {
   claim if pace == :rewind {
-    not @growth.awaits_guests and has_every_room(@growth.town, old @growth.town)
+    not @growth.awaits_guests
+      and (@growth.works.is_empty() or not old @growth.awaits_guests)
+      and has_every_room(@growth.town, old @growth.town)
   } else {
     identical(@growth, old @growth)
   }

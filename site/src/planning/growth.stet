@@ -32,7 +32,8 @@ pub type Growth {
   // The masons don't rest while anyone waits.
   claim @works.is_empty() or (not @past.is_empty() and not @is_finished)
   claim not @awaits_guests or not @works.is_empty()
-  // The past is this town's own, so going back only takes pieces away.
+  // The past is this town's own, so going back only takes pieces away, down to the bare hill.
+  claim (@past.first() else @town).layout.pieces.is_empty()
   claim every earlier in @past { keeps(@town, earlier) }
   claim every j in 0..@past.size {
     every i in 0..j { keeps(@past[j], @past[i]) }

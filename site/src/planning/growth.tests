@@ -208,7 +208,8 @@ fn with_stone_left(slope: Slope, stone: Int) -> Growth {
     }
   }
 
-  Growth { town, promised: town, rng: random.new(1) }
+  past: List<Town> = if stone < stone_supply { [Town(slope)] } else { [] }
+  Growth { town, promised: town, past, rng: random.new(1) }
 }
 
 test "however many taps come at once, each that's accepted has its stone and gets its family" {

@@ -11,7 +11,7 @@ pub type Height = Int where 1 <= it <= max_height
 
 pub type Slope { pub readonly heights: List<Height> } where heights.size == columns
   // The quay and the shore are always level, so the harbor is never buried.
-  claim every column in 0..shore_columns { @heights[column] == 1 }
+  claim every column, height in @heights { column >= shore_columns or height == 1 }
 
 pub fn Slope.level() -> Slope { Slope { heights: List.filled(columns, 1) } }
 

@@ -144,6 +144,8 @@ pub fn Town.door_claiming(self, spot: Spot) -> Spot? {
 pub fn Town.objection(self, spot: Spot, piece: Piece, route: [Spot]) -> Objection? {
   claim (result is none) == is_lawful(self, spot, piece, route)
   claim if result is some(objection) { is_fair(objection, self, spot, piece, route) }
+  claim if result is some(:shades(room)) { @window_claiming(spot) == room }
+  claim if result is some(:blocks(room)) { @door_claiming(spot) == room }
   claim never panics
 
   if not spot.is_in_town() { return :out_of_town }
@@ -173,6 +175,13 @@ pub fn Town.build(edit self, spot: Spot, piece: Piece, route: [Spot] = []) {
       + (if succeeds and piece is :room(Room { door: some(_), .. }) { 1 } else { 0 })
   claim every other, _ in @layout.pieces { other == spot or (old @layout).pieces.has(other) }
   claim never panics
+
+  // Pieces and routes are kept in order of age.
+  claim if succeeds {
+    @layout.pieces.keys() == (old @layout).pieces.keys() + [spot]
+  }
+
+  claim @routes.keys() == (old @routes).keys() or @routes.keys() == (old @routes).keys() + [spot]
 
   if @objection(spot, piece, route) is some(objection) { fail objection }
   spec earlier = @layout

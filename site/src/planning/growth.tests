@@ -72,6 +72,16 @@ test "rewinding all the way puts every stone back in the quarry" {
   expect growth.town.quarry == stone_supply and growth.advance() is none
 }
 
+test "newcomers don't gather by a tap that a rewind has withdrawn" {
+  var growth = Growth(Slope.level(), 1)
+  expect growth.invite(at(10, 1)) is none
+  grow(edit growth, growth.works.size)
+  expect growth.invite(at(45, 1)) is none
+  growth.rewind()
+  while growth.families() < 3 { _ = growth.advance() }
+  expect growth.town.routes.keys().filter(home => home.x > 20) == []
+}
+
 test "a family can settle on top of the tallest sheer cliff" {
   var slope = Slope.level()
   for x in each(4, 12)..columns { slope.set_height(x, 99) }

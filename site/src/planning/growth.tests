@@ -196,6 +196,27 @@ test "quick taps get the same answers and the same homes as taps that wait their
   expect hasty.growth.town == patient.growth.town
 }
 
+test "after any taps and rewinds, newcomers gather by the latest tap whose family hasn't gone" (
+  seed: u16,
+) {
+  set_time_limit(120s)
+  var rng = random.new(seed)
+  slope = Hill.all[rng.below(3)].slope()
+  var growth = Growth(slope, seed), taps = List<(Spot, Spot)>()
+  for _ in 0..30 {
+    x = rng.between(4, columns - 1)
+    tap = at(x, slope.height(x) + rng.below(3))
+    if rng.chance(0.5) and growth.invite(tap) is none {
+      taps.push((tap, growth.works.last()?.spot else panic("its home is queued")))
+    }
+
+    grow(edit growth, rng.below(10))
+    for _ in 0..[0, 0, 1, 3][rng.below(4)] { growth.rewind() }
+    taps.retain(((_, home)) => growth.promised.routes.has(home))
+    if taps.last() is some((latest, _)) { expect growth.heart == latest }
+  }
+}
+
 // Taps each square that's low enough to build on, from inland down to the harbor, until one is
 // refused for want of stone. It's false if the sites run out first.
 fn Viewer.tap_until_stone_runs_out(edit self) -> Bool {

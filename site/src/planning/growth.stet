@@ -12,10 +12,13 @@ import ./survey { Work }
 // How far from a tap an invited family will settle. The first goes as far as it has to.
 const invitation_reach = 2
 
+// An accepted tap, and the family that it brought.
+data Invitation { wish: Spot, family: Int }
+
 // `works` is the masons' queue: what's left of the project in hand, and then the invited families'
 // projects. `promised` is the town as it will be once they're built, and it `awaits_guests` until
 // each invited family has its room. `past` has the town as it was before each project that's been
-// begun. Newcomers like to be near `heart`. `rooms_wanted` is for the newest family.
+// begun. `rooms_wanted` is for the newest family.
 pub type Growth {
   pub readonly town: Town,
   pub readonly promised: Town,
@@ -23,7 +26,7 @@ pub type Growth {
   pub readonly is_finished: Bool = false,
   pub readonly awaits_guests: Bool = false,
   pub readonly past: List<Town> = [],
-  heart: Spot = harbor,
+  invitations: List<Invitation> = [],
   rooms_wanted: Int = 0,
   rng: Rng,
 }
@@ -40,6 +43,9 @@ pub type Growth {
   }
   // The project in hand has no room yet, so taking it back costs nobody their home.
   claim if not @works.is_empty() and @past.last() is some(start) { has_every_room(start, @town) }
+  // An invitation lasts just as long as its family is here or on its way.
+  claim every invitation in @invitations { invitation.family < @promised.routes.size }
+  claim every method except [invite, rewind] { @invitations == old @invitations }
   // Only a rewind takes back what's built or promised.
   claim every method except [rewind] { only_grows(self, old self) }
 
@@ -78,6 +84,9 @@ pub fn Growth.is_founded(self) -> Bool { not @past.is_empty() }
 // Each family has one door.
 pub fn Growth.families(self) -> Int { @town.routes.size }
 
+// Newcomers like to be near this.
+fn Growth.heart(self) -> Spot { @invitations.last()?.wish else harbor }
+
 // Promises a family a home at or near this spot, and draws later ones toward it. It's judged as
 // though all that's promised already stood, and is built after that.
 pub fn Growth.invite(edit self, wish: Spot) -> Objection? {
@@ -98,7 +107,10 @@ pub fn Growth.invite(edit self, wish: Spot) -> Objection? {
   }
 
   claim if result is none {
-    @promised.routes.size == newcomer + 1 and @awaits_guests and @heart == wish
+    @promised.routes.size == newcomer + 1
+      and @awaits_guests
+      and @heart() == wish
+      and @invitations == old @invitations + [Invitation { wish, family: newcomer }]
   }
 
   // A tap is refused if its own square is taken or claimed, and otherwise only for want of a home.
@@ -129,7 +141,7 @@ pub fn Growth.invite(edit self, wish: Spot) -> Objection? {
 
   proof home_has_one_door(works, family, wish, reach)
   @promise(works)
-  @heart = wish
+  @invitations.push(Invitation { wish, family })
   @awaits_guests = true
   none
 }
@@ -201,11 +213,16 @@ pub fn Growth.rewind(edit self) {
   // Every invitation is withdrawn, and whatever still stands has the claims that it had.
   claim @works.is_empty() and not @awaits_guests and keeps(old @town, @town)
 
+  // Newcomers go back to gathering by the latest invited family that's left.
+  claim @invitations == (old @invitations).filter(it => it.family < @town.routes.size)
+
   // Withdrawing them takes down no room.
   claim if not (old @works).is_empty() { has_every_room(@town, old @town) }
   claim never panics
 
   @town = @past.pop() else return
+  families = @town.routes.size
+  @invitations.retain(invitation => invitation.family < families)
   @promised = @town
   @works = []
   @awaits_guests = false
@@ -229,7 +246,13 @@ fn Growth.promise(edit self, take works: List<Work>) {
 // The newest family finishes its house first. After that it's mostly a newcomer's turn. The queue
 // is empty by now, so all that's promised stands.
 fn Growth.next_project(edit self) -> List<Work>? {
+  proved require @works.is_empty()
   claim if result is some(works) { is_possible(@promised, works) }
+
+  // A newcomer is a new family, and gathers by the latest invitation.
+  claim before Planner.home(family: newcomer, heart: near) {
+    newcomer == old @promised.routes.size and near == old @heart()
+  }
 
   (planner, families) = (Planner(@promised), @families())
   if @rooms_wanted > 0 {
@@ -238,7 +261,7 @@ fn Growth.next_project(edit self) -> List<Work>? {
   }
 
   if @rng.chance(0.7) and improvement(planner, families, edit @rng) is some(works) { return works }
-  if planner.home(families, @heart, edit @rng) is some(works) { return works }
+  if planner.home(families, @heart(), edit @rng) is some(works) { return works }
   improvement(planner, families, edit @rng)
 }
 

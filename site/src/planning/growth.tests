@@ -138,7 +138,7 @@ fn Viewer.tap(edit self, spot: Spot) -> Objection? {
   objection = @growth.invite(spot)
   if objection is none {
     @taps.push(spot)
-    expect @growth.heart == spot
+    expect @growth.heart() == spot
   }
 
   objection
@@ -213,7 +213,7 @@ test "after any taps and rewinds, newcomers gather by the latest tap whose famil
     grow(edit growth, rng.below(10))
     for _ in 0..[0, 0, 1, 3][rng.below(4)] { growth.rewind() }
     taps.retain(((_, home)) => growth.promised.routes.has(home))
-    if taps.last() is some((latest, _)) { expect growth.heart == latest }
+    if taps.last() is some((latest, _)) { expect growth.heart() == latest }
   }
 }
 

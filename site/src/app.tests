@@ -69,6 +69,40 @@ fn tap(tab: BrowserTab, x: F64, y: F64) {
   tab.pointer_up()
 }
 
+test "the last finger of a pinch doesn't draw on the slope" {
+  set_time_limit(300s)
+  (tab, canvas) = (open_world(), css("canvas"))
+  tab.finger_down(canvas, 333, 80)
+  tab.finger_down(canvas, 430, 80, finger: 2)
+  tab.finger_move(canvas, 410, 80, finger: 2)
+  tab.finger_up(finger: 2)
+  tab.finger_move(canvas, 336, 80)
+  tab.finger_up()
+
+  // Resizing the window puts the camera back.
+  tab.resize(1120, 740)
+  look(tab)
+  expect [26.5, 27.5, 28.5].all(x => color_at(tab, x, 23.5, scale: 20).is_blue())
+}
+
+test "a drag that's moving the camera doesn't begin to draw when a rewind bares the hill" {
+  set_time_limit(300s)
+  tab = open_world()
+  hold_camera(tab)
+  tap(tab, 9.5, 1.5)
+  wait(5s)
+  point_at(tab, 20, 24)
+  tab.pointer_down()
+  point_at(tab, 21, 24)
+  tab.press("r")
+  wait(3s)
+  point_at(tab, 26, 24)
+  tab.pointer_up()
+  tab.resize(1120, 740)
+  look(tab)
+  expect ledger(tab)[0] == "0" and color_at(tab, 22.5, 22.5, scale: 20).is_blue()
+}
+
 test "the first family's room stands on the ground under the tap" {
   set_time_limit(300s)
   tab = open_world()

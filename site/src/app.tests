@@ -1,3 +1,4 @@
+import random { Rng }
 import test_tabs { BrowserTab, becomes_true, css, open_blank_tab, open_tab, wait }
 import ./hills { Hill }
 import ./planning/growth { Growth }
@@ -101,6 +102,65 @@ test "a drag that's moving the camera doesn't begin to draw when a rewind bares 
   tab.resize(1120, 740)
   look(tab)
   expect ledger(tab)[0] == "0" and color_at(tab, 22.5, 22.5, scale: 20).is_blue()
+}
+
+// Fingers come, move and go at random in the upper sky, until the last has gone.
+fn fidget(tab: BrowserTab, edit rng: Rng, take fingers: List<Int>) {
+  while not fingers.is_empty() {
+    finger = rng.between(1, 3)
+    (x, y) = (F64(rng.between(150, 500)), F64(rng.between(10, 60)))
+    if not fingers.has(finger) {
+      if rng.chance(0.3) {
+        tab.finger_down(css("canvas"), x, y, finger: finger)
+        fingers.push(finger)
+      }
+    } else {
+      tab.finger_move(css("canvas"), x, y, finger: finger)
+      if rng.chance(0.6) {
+        tab.finger_up(finger: finger)
+        fingers.retain(other => other != finger)
+      }
+    }
+  }
+}
+
+// What it takes to build a home at the inland end, with stairs up and down each slope on the way.
+fn stone_to_cross_the_hill(tab: BrowserTab) -> Text {
+  tab.click("Settle")
+  tab.click("Start over")
+  tab.click("Take it down")
+  wait(15s)
+  tap(tab, 47.5, 28)
+  expect becomes_true(60s, () => ledger(tab)[0] == "1")
+  stone = copy ledger(tab)[2]
+  tab.click("Start over")
+  tab.click("Take it down")
+  stone
+}
+
+test "only a gesture that's one finger on a bare hill, from start to end, changes the slope" {
+  set_time_limit(300s)
+  tab = open_world()
+  var rng = random.new(each(0..2))
+  untouched = stone_to_cross_the_hill(tab)
+  for _ in 0..8 {
+    if rng.chance(0.5) {
+      tab.finger_down(css("canvas"), 300, 40)
+      tab.finger_down(css("canvas"), 400, 40, finger: 2)
+      fidget(tab, edit rng, [1, 2])
+    } else {
+      tab.click("Settle")
+      tab.finger_down(css("canvas"), 300, 40)
+      tab.press("r")
+      fidget(tab, edit rng, [1])
+    }
+  }
+
+  expect stone_to_cross_the_hill(tab) == untouched
+  tab.finger_down(css("canvas"), 300, 40)
+  tab.finger_move(css("canvas"), 330, 40)
+  tab.finger_up()
+  expect stone_to_cross_the_hill(tab) != untouched
 }
 
 test "the first family's room stands on the ground under the tap" {

@@ -18,6 +18,9 @@ pub var has_gpu: Bool? = none
 var screen: HTMLCanvasElement? = none
 var pointers = gestures.Pointers.new()
 
+// A gesture that has been moving the camera never turns into a stroke.
+var is_drawing = false
+
 // A browser may take its GPU away, as after a long sleep, and then have none for a while.
 task find_gpu {
   loop {
@@ -61,10 +64,16 @@ pub fn toggle_claims() { @world.shows_claims = not @world.shows_claims }
 
 fn place_under(x: F64, y: F64) -> Vec2 { @world.camera.place_under(vec2(F32(x), F32(y))) }
 
+fn press_pointer(event: PointerEvent) {
+  if event.button != 0 { return }
+  @pointers.press(event)
+  @is_drawing = @pointers.count() == 1 and not @world.growth.is_founded()
+}
+
 fn move_pointer(event: PointerEvent) {
   @world.pointer = vec2(F32(event.x), F32(event.y))
   motion = @pointers.move(event) else return
-  if @world.growth.is_founded() or motion.pointer_count > 1 { return move_camera(motion) }
+  if not @is_drawing { return move_camera(motion) }
   from = place_under(motion.x - motion.dx, motion.y - motion.dy)
   to = place_under(motion.x, motion.y)
   @world.sculpt(from, to)
@@ -92,7 +101,7 @@ pub view Stage() {
     role="img"
     aria-label="A hill above a harbor, seen from the side, where a town grows one room at a time."
     on.mount={@screen = element}
-    on.pointerdown={if event.button == 0 { @pointers.press(event) }}
+    on.pointerdown={press_pointer(event)}
     on.pointermove={move_pointer(event)}
     on.pointerup={if @pointers.lift(event) { tap(event) }}
     on.pointerleave={if not event.touch { @world.pointer = none }}

@@ -458,6 +458,22 @@ test "the town outlives its GPU" {
   expect color_at(tab, 22.5, 9.15).is_yellow()
 }
 
+// Opens the page at the usual size, with a GPU that only comes after four seconds.
+fn open_before_gpu() -> BrowserTab {
+  tab = open_world()
+  tab.lose_gpu(missing_for: 4s)
+  tab.reload()
+  tab
+}
+
+test "a click on the blank page, before there's a hill to see, founds no town" {
+  set_time_limit(300s)
+  tab = open_before_gpu()
+  tap(tab, 22.5, 20)
+  wait(10s)
+  expect tab.is_visible("Drag to draw a slope. Then tap where the first family settles.")
+}
+
 // The color at a place within a square, in a window of twice the usual size.
 fn detail(tab: BrowserTab, spot: Spot, x: F64, y: F64) -> Color {
   color_at(tab, F64(spot.x) + x, F64(spot.y) + y, scale: 20)

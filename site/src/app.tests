@@ -458,20 +458,35 @@ test "the town outlives its GPU" {
   expect color_at(tab, 22.5, 9.15).is_yellow()
 }
 
-// Opens the page at the usual size, with a GPU that only comes after four seconds.
-fn open_before_gpu() -> BrowserTab {
+test "a click on the blank page, before there's a hill to see, founds no town" {
+  set_time_limit(300s)
   tab = open_world()
   tab.lose_gpu(missing_for: 4s)
   tab.reload()
-  tab
-}
-
-test "a click on the blank page, before there's a hill to see, founds no town" {
-  set_time_limit(300s)
-  tab = open_before_gpu()
   tap(tab, 22.5, 20)
   wait(10s)
   expect tab.is_visible("Drag to draw a slope. Then tap where the first family settles.")
+}
+
+test "no tap, stroke or scroll counts while there's no picture to aim it at" {
+  set_time_limit(300s)
+  tab = open_world()
+  tab.lose_gpu(missing_for: 4s)
+  if each("starting", "lost") == "starting" { tab.reload() }
+  wait(1s)
+  point_at(tab, 10, 24)
+  tab.pointer_down()
+  point_at(tab, 20, 24)
+  tab.pointer_up()
+  tab.scroll_by(css("canvas"), 0, -300)
+  tap(tab, 22.5, 20)
+  wait(8s)
+
+  // The hill is still bare and as it was, and the camera hasn't moved.
+  expect ledger(tab) == ["0", "0", "0", "1,260"]
+  tap_three_plots(tab, 0s)
+  expect becomes_true(30s, () => ledger(tab)[0] == "3")
+  expect ledger(tab) == ["3", "3", "73", "1,187"]
 }
 
 // The color at a place within a square, in a window of twice the usual size.

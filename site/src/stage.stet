@@ -18,6 +18,9 @@ pub var has_gpu: Bool? = none
 var screen: HTMLCanvasElement? = none
 var pointers = gestures.Pointers.new()
 
+// A blank canvas takes no input, since there's nothing to aim at.
+var has_picture = false
+
 // A gesture that has been moving the camera never turns into a stroke.
 var is_drawing = false
 
@@ -28,6 +31,7 @@ task find_gpu {
     if @has_gpu == true {
       await gpu.lost()
       @has_gpu = none
+      @has_picture = false
     }
 
     await sleep(2s)
@@ -48,6 +52,7 @@ task play {
     @world.camera.resize(vec2(F32(max(canvas.client_width, 1)), F32(max(canvas.client_height, 1))))
     @world.step(seconds)
     scene.draw(@world, canvas)
+    @has_picture = true
   }
 }
 
@@ -65,7 +70,7 @@ pub fn toggle_claims() { @world.shows_claims = not @world.shows_claims }
 fn place_under(x: F64, y: F64) -> Vec2 { @world.camera.place_under(vec2(F32(x), F32(y))) }
 
 fn press_pointer(event: PointerEvent) {
-  if event.button != 0 { return }
+  if event.button != 0 or not @has_picture { return }
   @pointers.press(event)
   @is_drawing = @pointers.count() == 1 and not @world.growth.is_founded()
 }
@@ -105,7 +110,7 @@ pub view Stage() {
     on.pointermove={move_pointer(event)}
     on.pointerup={if @pointers.lift(event) { tap(event) }}
     on.pointerleave={if not event.touch { @world.pointer = none }}
-    on.wheel.prevent={move_camera(gestures.wheel(event, always_zooms: true))}
+    on.wheel.prevent={if @has_picture { move_camera(gestures.wheel(event, always_zooms: true)) }}
     on.pointercancel={@pointers.cancel(event)}
   ></canvas>
 }

@@ -313,6 +313,22 @@ test "a family that's still waiting objects by name, and its claim turns red" {
   expect tab.is_visible("Home of the Rossi family, with 1 room.")
 }
 
+test "a waiting family's claims can be pointed at, and are among all that are shown" {
+  set_time_limit(300s)
+  tab = open_world()
+  hold_camera(tab)
+  tap(tab, 30.5, 13.5)
+  tab.click("Pause")
+  point_at(tab, 29.5, 15.5)
+  expect tab.is_visible("This sky belongs to the Rossi family's window.")
+  point_at(tab, 5.5, 1.5)
+  expect tab.is_visible("This is the Rossi family's way to the harbor.")
+  tab.click("Show all claims")
+  look(tab)
+  expect color_at(tab, 29.7, 15.2).is_golden()
+  expect any_along(tab, 5, 1.24, 5, color => color.is_cyan())
+}
+
 // How blue the middle of each of the three plots is. An outlined one is paler than the woods.
 fn plot_tints(tab: BrowserTab) -> List<Int> {
   look(tab)

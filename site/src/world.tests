@@ -206,3 +206,38 @@ test "whatever the viewer does, the picture and the words are about the town tha
     expect world.growth.works.all(work => outlined.has(work.spot))
   }
 }
+
+// The camera's window is one pixel across, since nothing has resized it.
+fn point_at(edit world: World, spot: Spot) {
+  view = world.camera.view()
+  world.pointer = (middle_of(spot) - view.top_left) / view.size
+}
+
+fn bright_marks(world: World) -> List<(marks.Shape, Vec2)> {
+  marks.of(world).filter(mark => mark.emphasis == 1).map(mark => (mark.shape, mark.at))
+}
+
+test "any claim that would refuse a tap is named and drawn beforehand, to a viewer who looks" (
+  seed: u16,
+) {
+  set_time_limit(120s)
+  var rng = random.new(seed)
+  slope = Hill.all[rng.below(3)].slope()
+  var world = World(slope, seed)
+  for _ in 0..20 {
+    world.step(F32(rng.between(1, 100)) / 100)
+    x = rng.between(4, 20)
+    spot = at(x, slope.height(x) + rng.below(3))
+    var pointing: World = copy world, asking: World = copy world
+    held = claims.behind(world.invite(middle_of(spot)) else continue) else continue
+    point_at(edit pointing, spot)
+    asking.shows_claims = true
+    expect pointing.pointed_claim() == held
+
+    // The refusal has turned the claim red, so those are its marks.
+    red = marks.of(world).filter(mark => mark.color.g < 0.1).map(mark => (mark.shape, mark.at))
+    for seen in [pointing, asking].map(viewer => bright_marks(viewer)) {
+      expect not red.is_empty() and red.all(mark => seen.has(mark))
+    }
+  }
+}

@@ -14,7 +14,7 @@ fn caption(world: World) -> Text {
     return "Drag to draw a slope. Then tap where the first family settles."
   }
 
-  if world.pointed_claim() is some(pointed) { return pointed.describe(growth.town) }
+  if world.pointed_claim() is some(pointed) { return pointed.describe(growth) }
   if world.pace == :rewind { return "The stone is going back to the quarry." }
   if growth.is_finished {
     return "The town is finished. Rewind it, and it will grow another way."

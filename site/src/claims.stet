@@ -1,14 +1,16 @@
 // Who has a claim on a square, and how to tell the viewer.
+import ./planning/growth { Growth }
 import ./rules/grid { Spot }
 import ./rules/town { Objection, Town }
 
 // Each case names the room that holds the claim.
 pub type Claim = house(Spot) | sky(Spot) | path(Spot)
 
-pub fn on(town: Town, spot: Spot) -> Claim? {
-  if town.layout.pieces.get(spot) is some(:room(_)) { return :house(spot) }
-  if town.window_claiming(spot) is some(room) { return :sky(room) }
-  :path(try town.door_claiming(spot))
+// A family has its sky and its path from when it's promised them, but no house until that's built.
+pub fn on(growth: Growth, spot: Spot) -> Claim? {
+  if growth.town.layout.pieces.get(spot) is some(:room(_)) { return :house(spot) }
+  if growth.promised.window_claiming(spot) is some(room) { return :sky(room) }
+  :path(try growth.promised.door_claiming(spot))
 }
 
 pub fn behind(objection: Objection) -> Claim? {
@@ -41,11 +43,12 @@ pub fn Claim.includes(self, other: Claim, town: Town) -> Bool {
   }
 }
 
-pub fn Claim.describe(self, town: Town) -> Text {
+pub fn Claim.describe(self, growth: Growth) -> Text {
+  town = growth.promised
   match self {
     :house(room) => {
       family = family_in(town, room)
-      rooms = town.layout.pieces.count((_, piece) => piece.family() == family)
+      rooms = growth.town.layout.pieces.count((_, piece) => piece.family() == family)
       "Home of {name_of(family)}, with {rooms.with_noun("room", "rooms")}."
     }
     :sky(room) => "This sky belongs to {name_of(family_in(town, room))}'s window."

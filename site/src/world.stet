@@ -125,7 +125,7 @@ pub fn World.protest(self) -> Claim? {
 }
 
 pub fn World.pointed_claim(self) -> Claim? {
-  claims.on(@growth.town, spot_at(@camera.place_under(try @pointer)))
+  claims.on(@growth, spot_at(@camera.place_under(try @pointer)))
 }
 
 // The squares that are spoken for and still empty. Before there's a town, it's the one that a tap

@@ -201,7 +201,7 @@ test "whatever the viewer does, the picture and the words are about the town tha
       expect town.layout.pieces.values().last() is none | some(:room(_) | :terrace)
     }
 
-    if claims.on(town, spot) is some(held) { expect held.describe(town) != "" }
+    if claims.on(world.growth, spot) is some(held) { expect held.describe(world.growth) != "" }
     outlined = marks.of(world).filter(mark => mark.shape == :plot).map(mark => spot_at(mark.at))
     expect world.growth.works.all(work => outlined.has(work.spot))
   }

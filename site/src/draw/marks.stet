@@ -21,21 +21,20 @@ pub type Shape = narrow_wedge | wide_wedge | dot | plot
 pub data Mark { shape: Shape, at: Vec2, color: Rgb, emphasis: F32, facing: F32 = 1 }
 
 pub fn of(world: World) -> List<Mark> {
-  (town, pointed) = (world.growth.town, world.pointed_claim())
+  (town, pointed) = (world.growth.promised, world.pointed_claim())
   var marks = world.plots().map(plot_mark)
   for room, piece in town.layout.pieces {
-    if piece.is_passable() or world.age_of(room) < 0 { continue }
+    if piece.is_passable() { continue }
+    has_landed = world.growth.town.layout.pieces.has(room) and world.age_of(room) >= 0
     for held in [Claim.sky(room), Claim.path(room)] {
       color = if held is :sky(_) { sunbeam } else { footpath }
       is_chosen = world.shows_claims or (pointed is some(chosen) and chosen.includes(held, town))
-
-      // A claim also stands out for a few seconds when it's made.
-      marks += marks_for(
-        held,
-        world,
-        color,
-        if is_chosen { 1 } else { smoothstep(4, 1.5, world.age_of(room)) },
-      )
+      if is_chosen {
+        marks += marks_for(held, world, color, 1)
+      } else if has_landed {
+        // A claim also stands out for a few seconds when its room is new.
+        marks += marks_for(held, world, color, smoothstep(4, 1.5, world.age_of(room)))
+      }
     }
   }
 

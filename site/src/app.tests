@@ -261,6 +261,33 @@ test "the words say what's built, and whose claim is under the pointer" {
   expect tab.is_visible("This is the Rossi family's way to the harbor.")
 }
 
+// One room stands at (9, 1), and the town is paused.
+fn open_hamlet() -> BrowserTab {
+  tab = open_world()
+  tab.click("Cliffs")
+  hold_camera(tab)
+  tap(tab, 9.5, 1.5)
+  wait(1400ms)
+  tab.click("Pause")
+  wait(5s)
+  tab
+}
+
+fn touch(tab: BrowserTab, x: F64, y: F64) {
+  tab.finger_down(css("canvas"), 70 + x * 10, 320 - y * 10)
+  tab.finger_up()
+}
+
+test "a house that a finger has tapped is still the one pointed at when the camera glides" {
+  set_time_limit(300s)
+  tab = open_hamlet()
+  touch(tab, 9.5, 1.5)
+  expect tab.is_visible("Home of the Rossi family, with 1 room.")
+  tab.tap("Show the whole town")
+  wait(5s)
+  expect tab.is_visible("Home of the Rossi family, with 1 room.")
+}
+
 fn tap_three_plots(tab: BrowserTab, pause: Duration) {
   hold_camera(tab)
   tap(tab, 30.5, 13.5)

@@ -288,6 +288,33 @@ test "a house that a finger has tapped is still the one pointed at when the came
   expect tab.is_visible("Home of the Rossi family, with 1 room.")
 }
 
+test "however the view is moved, a finger points at what it last tapped" {
+  set_time_limit(300s)
+  (tab, canvas) = (open_hamlet(), css("canvas"))
+  (x, y, words) = each(
+    (9.5, 1.5, "Home of the Rossi family, with 1 room."),
+    (8.5, 3.5, "This sky belongs to the Rossi family's window."),
+  )
+
+  touch(tab, x, y)
+  for move in ["pinch", "drag", "follow", "resize"] {
+    match move {
+      "follow" => tab.tap("Show the whole town")
+      "resize" => tab.resize(370, 560)
+      else => {
+        tab.finger_down(canvas, 300, 150)
+        if move == "pinch" { tab.finger_down(canvas, 360, 150, finger: 2) }
+        tab.finger_move(canvas, 240, 170)
+        if move == "pinch" { tab.finger_up(finger: 2) }
+        tab.finger_up()
+      }
+    }
+
+    wait(2s)
+    expect tab.texts(css(".caption")) == [words]
+  }
+}
+
 fn tap_three_plots(tab: BrowserTab, pause: Duration) {
   hold_camera(tab)
   tap(tab, 30.5, 13.5)

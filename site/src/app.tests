@@ -315,6 +315,15 @@ test "however the view is moved, a finger points at what it last tapped" {
   }
 }
 
+test "a finger that has invited a family isn't left pointing at its house" {
+  set_time_limit(300s)
+  tab = open_hamlet()
+  touch(tab, 9.5, 1.5)
+  touch(tab, 18.5, 8.5)
+  expect becomes_true(30s, () => ledger(tab)[0] == "2")
+  expect tab.is_visible("Point at a house to see its claims. Tap to invite a family.")
+}
+
 fn tap_three_plots(tab: BrowserTab, pause: Duration) {
   hold_camera(tab)
   tap(tab, 30.5, 13.5)

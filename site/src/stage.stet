@@ -11,7 +11,7 @@ import ./draw/scene
 import ./hills { Hill }
 import ./rules/grid { columns }
 import ./rules/slope { Slope }
-import ./world { Pace, World }
+import ./world { Pace, World, spot_at }
 
 pub var world = World(Hill.headland.slope(), new_seed())
 pub var has_gpu: Bool? = none
@@ -76,7 +76,7 @@ fn press_pointer(event: PointerEvent) {
 }
 
 fn move_pointer(event: PointerEvent) {
-  @world.pointer = vec2(F32(event.x), F32(event.y))
+  if not event.touch { @world.pointer = :hovering(vec2(F32(event.x), F32(event.y))) }
   motion = @pointers.move(event) else return
   if not @is_drawing { return move_camera(motion) }
   from = place_under(motion.x - motion.dx, motion.y - motion.dy)
@@ -89,10 +89,17 @@ fn move_camera(motion: gestures.Motion) {
   @world.camera.drag(to - vec2(F32(motion.dx), F32(motion.dy)), to, F32(motion.scale))
 }
 
-// A finger can't hover, so a tap on a house points at it.
+// A finger can't hover, so its tap on someone's house or claim points at that.
 fn tap(event: PointerEvent) {
-  @world.pointer = vec2(F32(event.x), F32(event.y))
-  if @world.pointed_claim() is not some(:house(_)) { invite(place_under(event.x, event.y)) }
+  place = place_under(event.x, event.y)
+  held = claims.on(@world.growth, spot_at(place))
+  @world.pointer = if event.touch {
+    if held is none { none } else { some(:picking(spot_at(place))) }
+  } else {
+    some(:hovering(vec2(F32(event.x), F32(event.y))))
+  }
+
+  if held is not some(:house(_)) { invite(place) }
 }
 
 fn invite(place: Vec2) {

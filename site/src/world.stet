@@ -1,6 +1,6 @@
 // Everything that changes with time or at a touch. It holds nothing of the GPU's, so it outlives
 // one.
-import shading { Vec2, floor, mix, round }
+import shading { Vec2, floor, mix, round, vec2 }
 import ./camera { Camera }
 import ./claims { Claim }
 import ./draw/tiles { Tile }
@@ -24,15 +24,19 @@ pub table Pace | speed: F32 {
 // A claim that the viewer's tap ran into.
 data Refusal { cause: Claim, at: F32 }
 
+// A mouse hovers over a point of the window. A finger picks a square, which stays picked however
+// the camera moves.
+pub type Pointer = hovering(Vec2) | picking(Spot)
+
 // `tiles` is the town's picture, and `effort` is how near the masons are to their next piece.
-// `pieces_shown` is none if the picture is out of date. `pointer` is a point of the window.
+// `pieces_shown` is none if the picture is out of date.
 pub type World {
   pub readonly growth: Growth,
   pub camera: Camera = Camera(),
   pub readonly tiles: List<Tile> = [],
   pub readonly villagers: List<Villager> = [],
   pieces_shown: Int? = 0,
-  pub pointer: Vec2? = none,
+  pub pointer: Pointer? = none,
   pub readonly pace: Pace = :build,
   pub shows_claims: Bool = false,
   refusal: Refusal? = none,
@@ -61,6 +65,8 @@ pub fn World.clock(self) -> F32 { F32(@time) }
 pub fn spot_at(place: Vec2) -> Spot {
   Spot { x: floor(place.x).to_int_clamped(-999, 999), y: floor(place.y).to_int_clamped(-999, 999) }
 }
+
+pub fn middle_of(spot: Spot) -> Vec2 { vec2(F32(spot.x), F32(spot.y)) + 0.5 }
 
 // Makes the ground follow a stroke. The hill can't be changed once people live on it.
 pub fn World.sculpt(edit self, from: Vec2, to: Vec2) {
@@ -124,16 +130,19 @@ pub fn World.protest(self) -> Claim? {
   if @clock() < refusal.at + protest_seconds { refusal.cause } else { none }
 }
 
-pub fn World.pointed_claim(self) -> Claim? {
-  claims.on(@growth, spot_at(@camera.place_under(try @pointer)))
+pub fn World.pointed_place(self) -> Vec2? {
+  match try @pointer {
+    :hovering(point) => @camera.place_under(point)
+    :picking(spot) => middle_of(spot)
+  }
 }
+
+pub fn World.pointed_claim(self) -> Claim? { claims.on(@growth, spot_at(try @pointed_place())) }
 
 // The squares that are spoken for and still empty. Before there's a town, it's the one that a tap
 // would ask for.
 pub fn World.plots(self) -> List<Spot> {
-  if not @growth.is_founded() and @pointer is some(point) {
-    return [@wish_at(@camera.place_under(point))]
-  }
+  if not @growth.is_founded() and @pointed_place() is some(place) { return [@wish_at(place)] }
 
   awaiting_stone = @growth.town.layout.pieces.keys().filter(spot => @age_of(spot) < 0)
   awaiting_stone + @growth.works.map(work => work.spot)

@@ -1,5 +1,4 @@
 import random
-import shading { vec2 }
 import ./draw/marks
 import ./hills { Hill }
 import ./rules/layout { wedge }
@@ -61,7 +60,6 @@ test "one tap always grows the same town at the same pace, for the same slope an
 }
 
 fn at(x: Int, y: Int) -> Spot { Spot { x, y } }
-fn middle_of(spot: Spot) -> Vec2 { vec2(F32(spot.x), F32(spot.y)) + 0.5 }
 
 fn run(edit world: World, seconds: Int) {
   for _ in 0..seconds * 10 { world.step(0.1) }
@@ -207,12 +205,6 @@ test "whatever the viewer does, the picture and the words are about the town tha
   }
 }
 
-// The camera's window is one pixel across, since nothing has resized it.
-fn point_at(edit world: World, spot: Spot) {
-  view = world.camera.view()
-  world.pointer = (middle_of(spot) - view.top_left) / view.size
-}
-
 fn bright_marks(world: World) -> List<(marks.Shape, Vec2)> {
   marks.of(world).filter(mark => mark.emphasis == 1).map(mark => (mark.shape, mark.at))
 }
@@ -230,7 +222,7 @@ test "any claim that would refuse a tap is named and drawn beforehand, to a view
     spot = at(x, slope.height(x) + rng.below(3))
     var pointing: World = copy world, asking: World = copy world
     held = claims.behind(world.invite(middle_of(spot)) else continue) else continue
-    point_at(edit pointing, spot)
+    pointing.pointer = :picking(spot)
     asking.shows_claims = true
     expect pointing.pointed_claim() == held
 

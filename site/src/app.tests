@@ -615,6 +615,27 @@ test "a finished town is drawn with each kind of piece where the law has it" {
   expect sightings.size == 7 and hidden.keys() == []
 }
 
+fn press_times(tab: BrowserTab, key: Str, times: Int) {
+  for _ in 0..times { tab.press(key) }
+}
+
+test "with only a keyboard, a family can be settled at a chosen place, and pointed at" {
+  set_time_limit(300s)
+  tab = open_world()
+
+  // The cursor begins on the ground halfway up, at (24, 9).
+  tab.press("tab")
+  press_times(tab, "left", 2)
+  tab.press("enter")
+  expect becomes_true(10s, () => ledger(tab)[0] == "1")
+  tab.press("p")
+
+  expect tab.is_visible("Home of the Rossi family, with 1 room.")
+  tab.press("left")
+  tab.press("enter")
+  expect tab.is_visible("That would take the Rossi family's daylight.")
+}
+
 test "a browser with no GPU is told so" {
   tab = open_tab("/")
   expect tab.is_visible("This page needs a browser with WebGPU.")

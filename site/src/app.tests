@@ -636,6 +636,68 @@ test "with only a keyboard, a family can be settled at a chosen place, and point
   expect tab.is_visible("That would take the Rossi family's daylight.")
 }
 
+// A viewer with a mouse, or else with a keyboard whose `cursor` is on this square.
+type Hand { cursor: Spot? }
+
+fn Hand.go_to(edit self, tab: BrowserTab, spot: Spot, held: Str = "") {
+  from = @cursor else return point_at(tab, F64(spot.x) + 0.5, F64(spot.y) + 0.2)
+  press_times(tab, held + (if spot.y < from.y { "down" } else { "up" }), (spot.y - from.y).abs())
+  press_times(tab, held + (if spot.x < from.x { "left" } else { "right" }), (spot.x - from.x).abs())
+  @cursor = spot
+}
+
+fn Hand.draw_to(edit self, tab: BrowserTab, spot: Spot) {
+  if @cursor is not none { return @go_to(tab, spot, held: "shift+") }
+  tab.pointer_down()
+  @go_to(tab, spot)
+  tab.pointer_up()
+}
+
+fn Hand.tap(self, tab: BrowserTab) {
+  if @cursor is not none { return tab.press("space") }
+  tab.pointer_down()
+  tab.pointer_up()
+}
+
+// Draws a ledge, invites two families, points here and there, and tells all that the page said.
+fn visit_by(take hand: Hand, seed: Int) -> List<Text> {
+  tab = open_world()
+  var rng = random.new(seed), said = List<Text>()
+  hold_camera(tab)
+  if hand.cursor is not none { tab.press("tab") }
+  ledge = rng.between(4, 8)
+  hand.go_to(tab, Spot { x: 12, y: ledge })
+  hand.draw_to(tab, Spot { x: 20, y: ledge })
+  homes = [Spot { x: rng.between(13, 15), y: ledge }, Spot { x: 20, y: ledge + 1 }]
+  for home in homes {
+    hand.go_to(tab, home)
+    hand.tap(tab)
+  }
+
+  expect becomes_true(30s, () => ledger(tab)[0] == "2")
+  tab.press("p")
+  for k in 0..16 {
+    home = homes[k / 8]
+    hand.go_to(tab, Spot { x: home.x + rng.between(-1, 1), y: home.y + rng.below(2) })
+
+    // Over a square that's nobody's, the caption is a hint, and each hand has its own.
+    words = copy tab.texts(css(".caption"))[0]
+    said.push(if words.starts_with("Home") or words.starts_with("This") { words } else { "" })
+  }
+
+  said += ledger(tab)
+  tab.close()
+  said
+}
+
+test "a keyboard draws, invites and finds out just what a mouse does" {
+  set_time_limit(300s)
+  seed = each(0..3)
+  by_mouse = visit_by(Hand { cursor: none }, seed)
+  expect by_mouse.count(words => words.contains("family")) >= 6
+  expect visit_by(Hand { cursor: Spot { x: 24, y: 9 } }, seed) == by_mouse
+}
+
 test "a browser with no GPU is told so" {
   tab = open_tab("/")
   expect tab.is_visible("This page needs a browser with WebGPU.")

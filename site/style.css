@@ -5,6 +5,9 @@
 html, body { margin: 0; height: 100%; overflow: hidden; background: #79aee6; }
 canvas { position: fixed; inset: 0; width: 100%; height: 100%; touch-action: none; cursor: crosshair; }
 
+/* The cursor that's drawn on the canvas shows its focus. */
+canvas:focus-visible { outline: none; }
+
 main > header, main > footer {
   position: fixed;
   color: #3b2a22;

@@ -10,7 +10,12 @@ import ./world { World }
 
 fn caption(world: World) -> Text {
   growth = world.growth
+  uses_keys = world.pointer is some(:steering(_))
   if not growth.is_founded() {
+    if uses_keys {
+      return "Arrows move, Shift and arrows draw, and Enter settles the first family."
+    }
+
     return "Drag to draw a slope. Then tap where the first family settles."
   }
 
@@ -18,6 +23,10 @@ fn caption(world: World) -> Text {
   if world.pace == :rewind { return "The stone is going back to the quarry." }
   if growth.is_finished {
     return "The town is finished. Rewind it, and it will grow another way."
+  }
+
+  if uses_keys {
+    return "Arrows point, + and − zoom, and Enter invites a family."
   }
 
   "Point at a house to see its claims. Tap to invite a family."

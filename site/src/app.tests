@@ -636,6 +636,24 @@ test "with only a keyboard, a family can be settled at a chosen place, and point
   expect tab.is_visible("That would take the Rossi family's daylight.")
 }
 
+test "the keyboard's cursor is drawn and explained while the canvas has the focus, and + zooms in" {
+  set_time_limit(300s)
+  tab = open_world()
+  hint = "Arrows move, Shift and arrows draw, and Enter settles the first family."
+  tab.press("tab")
+  press_times(tab, "up", 3)
+  look(tab)
+  expect tab.is_visible(hint) and color_at(tab, 23.9, 12.5).is_pale()
+
+  // Twice as near, its frame is twice as far from its middle.
+  press_times(tab, "+", 2)
+  look(tab)
+  expect color_at(tab, 23.3, 12.5).is_pale() and not color_at(tab, 23.9, 12.5).is_pale()
+  tab.press("tab")
+  look(tab)
+  expect not tab.is_visible(hint) and not color_at(tab, 23.3, 12.5).is_pale()
+}
+
 // A viewer with a mouse, or else with a keyboard whose `cursor` is on this square.
 type Hand { cursor: Spot? }
 

@@ -57,6 +57,10 @@ pub fn Camera.place_under(self, point: Vec2) -> Vec2 {
   @view().top_left + point / @window * @view().size
 }
 
+fn Camera.point_over(self, place: Vec2) -> Vec2 {
+  (place - @view().top_left) / @view().size * @window
+}
+
 pub fn Camera.glide_toward(edit self, region: Region, seconds: F32) {
   if @is_held { return }
   (center, scale) = @framing(region)
@@ -71,6 +75,17 @@ pub fn Camera.drag(edit self, from: Vec2, to: Vec2, zoom: F32) {
   @scale = max(min(@scale * zoom, min(@window.x, @window.y) / fewest_squares), smallest)
   @center = (@center + grabbed - @place_under(to)).max(Vec2.zero()).min(whole_hill.high)
   @is_held = true
+}
+
+pub fn Camera.zoom_at(edit self, place: Vec2, zoom: F32) {
+  point = @point_over(place)
+  @drag(point, point, zoom)
+}
+
+// Centers the view on a place, unless that's in the window already.
+pub fn Camera.bring_into_view(edit self, place: Vec2) {
+  point = @point_over(place)
+  if not (0 < point.x < @window.x and 0 < point.y < @window.y) { @drag(point, @window / 2, 1) }
 }
 
 pub fn Camera.release(edit self) { @is_held = false }

@@ -1,4 +1,4 @@
-// The canvas: it keeps the world, passes it the pointer, and steps and draws it on each frame.
+// The canvas: it keeps the world, passes it the pointer and keys, and steps and draws it on each frame.
 import browser
 import gpu
 import graphics
@@ -9,9 +9,9 @@ import widgets/toasts
 import ./claims
 import ./draw/scene
 import ./hills { Hill }
-import ./rules/grid { columns }
+import ./rules/grid { Spot, columns, rows }
 import ./rules/slope { Slope }
-import ./world { Pace, World, spot_at }
+import ./world { Pace, World, middle_of, spot_at }
 
 pub var world = World(Hill.headland.slope(), new_seed())
 pub var has_gpu: Bool? = none
@@ -23,6 +23,9 @@ var has_picture = false
 
 // A gesture that has been moving the camera never turns into a stroke.
 var is_drawing = false
+
+// Where the arrow keys have got to. It's kept while the focus is on the toolbar.
+var cursor: Spot? = none
 
 // A browser may take its GPU away, as after a long sleep, and then have none for a while.
 task find_gpu {
@@ -92,14 +95,59 @@ fn move_camera(motion: gestures.Motion) {
 // A finger can't hover, so its tap on someone's house or claim points at that.
 fn tap(event: PointerEvent) {
   place = place_under(event.x, event.y)
-  held = claims.on(@world.growth, spot_at(place))
-  @world.pointer = if event.touch {
-    if held is none { none } else { some(:picking(spot_at(place))) }
-  } else {
+  @world.pointer = if not event.touch {
     some(:hovering(vec2(F32(event.x), F32(event.y))))
+  } else {
+    claims.on(@world.growth, spot_at(place)).map(_ => :picking(spot_at(place)))
   }
 
-  if held is not some(:house(_)) { invite(place) }
+  invite_unless_house(place)
+}
+
+fn press_key(event: KeyEvent) {
+  if not @has_picture or event.ctrl or event.alt or event.meta { return }
+  match event.key {
+    "ArrowLeft" => steer(-1, 0, draws: event.shift)
+    "ArrowRight" => steer(1, 0, draws: event.shift)
+    "ArrowUp" => steer(0, 1, draws: event.shift)
+    "ArrowDown" => steer(0, -1, draws: event.shift)
+    "+" | "=" => zoom_at_cursor(1.4)
+    "-" => zoom_at_cursor(1 / 1.4)
+    "Enter" | " " => if not event.repeat { tap_at_cursor() }
+    else => return
+  }
+
+  event.prevent_default()
+}
+
+// It begins on the ground, halfway up.
+fn cursor_spot() -> Spot {
+  @cursor else Spot { x: columns / 2, y: @world.growth.town.layout.slope.height(columns / 2) }
+}
+
+// Moves the cursor and shows it. If it `draws`, the ground follows just under it.
+fn steer(across: Int, up: Int, draws: Bool = false) {
+  from = cursor_spot()
+  to = Spot { x: (from.x + across).clamp(0, columns - 1), y: (from.y + up).clamp(0, rows - 1) }
+  if draws { @world.sculpt(middle_of(from) - vec2(0, 0.5), middle_of(to) - vec2(0, 0.5)) }
+  @cursor = to
+  @world.pointer = :steering(to)
+  @world.camera.bring_into_view(middle_of(to))
+}
+
+fn zoom_at_cursor(zoom: F32) {
+  @world.camera.zoom_at(middle_of(cursor_spot()), zoom)
+  steer(0, 0)
+}
+
+// A cursor that's hidden is only shown, so that nobody is invited to a place that wasn't seen.
+fn tap_at_cursor() {
+  if @world.pointer is some(:steering(spot)) { invite_unless_house(middle_of(spot)) }
+  steer(0, 0)
+}
+
+fn invite_unless_house(place: Vec2) {
+  if claims.on(@world.growth, spot_at(place)) is not some(:house(_)) { invite(place) }
 }
 
 fn invite(place: Vec2) {
@@ -110,7 +158,8 @@ fn invite(place: Vec2) {
 
 pub view Stage() {
   <canvas
-    role="img"
+    role="application"
+    tabindex="0"
     aria-label="A hill above a harbor, seen from the side, where a town grows one room at a time."
     on.mount={@screen = element}
     on.pointerdown={press_pointer(event)}
@@ -119,5 +168,8 @@ pub view Stage() {
     on.pointerleave={if not event.touch { @world.pointer = none }}
     on.wheel.prevent={if @has_picture { move_camera(gestures.wheel(event, always_zooms: true)) }}
     on.pointercancel={@pointers.cancel(event)}
+    on.keydown={press_key(event)}
+    on.keyup={if event.key == "Tab" and @has_picture { steer(0, 0) }}
+    on.blur={if @world.pointer is some(:steering(_)) { @world.pointer = none }}
   ></canvas>
 }

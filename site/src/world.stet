@@ -24,9 +24,9 @@ pub table Pace | speed: F32 {
 // A claim that the viewer's tap ran into.
 data Refusal { cause: Claim, at: F32 }
 
-// A mouse hovers over a point of the window. A finger picks a square, which stays picked however
-// the camera moves.
-pub type Pointer = hovering(Vec2) | picking(Spot)
+// A mouse hovers over a point of the window. A finger picks a square, and the arrow keys steer to
+// one, which stays the same however the camera moves.
+pub type Pointer = hovering(Vec2) | picking(Spot) | steering(Spot)
 
 // `tiles` is the town's picture, and `effort` is how near the masons are to their next piece.
 // `pieces_shown` is none if the picture is out of date.
@@ -133,7 +133,7 @@ pub fn World.protest(self) -> Claim? {
 pub fn World.pointed_place(self) -> Vec2? {
   match try @pointer {
     :hovering(point) => @camera.place_under(point)
-    :picking(spot) => middle_of(spot)
+    :picking(spot) | :steering(spot) => middle_of(spot)
   }
 }
 

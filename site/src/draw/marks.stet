@@ -1,12 +1,12 @@
 // Shows the claims: a window's as a fan of light, and a door's as a dotted line. Plots that are
-// about to be built on are outlined.
-import shading { Quad, Rgb, Rgba, Vec2, fract, rgb, saturate, smoothstep, vec2, white }
+// about to be built on are outlined, and so is the keyboard's cursor.
+import shading { Quad, Rgb, Rgba, Vec2, black, fract, rgb, saturate, smoothstep, vec2, white }
 import ../claims { Claim }
 import ../rules/grid { Spot }
 import ../rules/pieces { Outlook }
 import ../rules/town { Town }
 import ../walks
-import ../world { World }
+import ../world { World, middle_of }
 import ./brush { Brush }
 import ./light { Light }
 
@@ -15,14 +15,14 @@ const footpath = rgb(0.35, 1, 0.95)
 const protest = rgb(1, 0.06, 0.04)
 const dot_spacing: F32 = 0.4
 
-pub type Shape = narrow_wedge | wide_wedge | dot | plot
+pub type Shape = narrow_wedge | wide_wedge | dot | plot | cursor
 
 // At an `emphasis` of 0 a wedge is only a glimmer, and at 1 it's solid and outlined.
 pub data Mark { shape: Shape, at: Vec2, color: Rgb, emphasis: F32, facing: F32 = 1 }
 
 pub fn of(world: World) -> List<Mark> {
   (town, pointed) = (world.growth.promised, world.pointed_claim())
-  var marks = world.plots().map(plot_mark)
+  var marks = world.plots().map(spot => square_mark(:plot, spot))
   for room, piece in town.layout.pieces {
     if piece.is_passable() { continue }
     has_landed = world.growth.town.layout.pieces.has(room) and world.age_of(room) >= 0
@@ -39,6 +39,7 @@ pub fn of(world: World) -> List<Mark> {
   }
 
   if world.protest() is some(held) { marks += marks_for(held, world, protest, 1) }
+  if world.pointer is some(:steering(spot)) { marks.push(square_mark(:cursor, spot)) }
   marks
 }
 
@@ -55,8 +56,8 @@ fn marks_for(held: Claim, world: World, color: Rgb, emphasis: F32) -> List<Mark>
   }
 }
 
-fn plot_mark(spot: Spot) -> Mark {
-  Mark { shape: :plot, at: vec2(F32(spot.x), F32(spot.y)) + 0.5, color: white, emphasis: 1 }
+fn square_mark(shape: Shape, spot: Spot) -> Mark {
+  Mark { shape, at: middle_of(spot), color: white, emphasis: 1 }
 }
 
 fn wedge_mark(room: Spot, window: Outlook, color: Rgb, emphasis: F32) -> Mark {
@@ -87,6 +88,7 @@ pub fn Mark.quad(self) -> Quad {
   match @shape {
     :dot => Quad.square(@at, 0.25)
     :plot => Quad.square(@at, 0.6)
+    :cursor => Quad.square(@at, 0.9)
     else => Quad.rectangle(@at + vec2(@facing, 1.25), vec2(2, 2.6), 0)
   }
 }
@@ -111,6 +113,11 @@ pub fn Mark.color_at(self, place: Vec2, light: Light) -> Rgba {
       square = brush.box(-0.46, -0.46, 0.46, 0.46)
       brush.shine(square, @color, opacity: 0.22)
       brush.shine(square.abs() - 0.02, @color, opacity: 0.85)
+    }
+    :cursor => {
+      frame = brush.box(-0.6, -0.6, 0.6, 0.6).abs()
+      brush.shine(frame - 0.18, black)
+      brush.shine(frame - 0.09, @color)
     }
     else => @paint_wedge(edit brush)
   }

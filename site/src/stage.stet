@@ -1,4 +1,4 @@
-// The canvas: it keeps the world, passes it the pointer and keys, and steps and draws it on each frame.
+// The canvas: it keeps the world, passes it the viewer's input, and steps and draws it each frame.
 import browser
 import gpu
 import graphics
@@ -129,7 +129,10 @@ fn cursor_spot() -> Spot {
 fn steer(across: Int, up: Int, draws: Bool = false) {
   from = cursor_spot()
   to = Spot { x: (from.x + across).clamp(0, columns - 1), y: (from.y + up).clamp(0, rows - 1) }
-  if draws { @world.sculpt(middle_of(from) - vec2(0, 0.5), middle_of(to) - vec2(0, 0.5)) }
+  if draws {
+    @world.sculpt(middle_of(from) - vec2(0, 0.5), middle_of(to) - vec2(0, 0.5))
+  }
+
   @cursor = to
   @world.pointer = :steering(to)
   @world.camera.bring_into_view(middle_of(to))

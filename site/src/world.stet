@@ -49,6 +49,8 @@ pub type World {
   claim every pub method except [start_on, sculpt, set_pace] {
     old @pace == :rewind or only_grows(@growth, old @growth)
   }
+  // A rewind never begins by itself.
+  claim every pub method except [set_pace] { old @pace == :rewind or @pace != :rewind }
 
 pub fn World.new(slope: Slope, seed: Int) -> World { World { growth: Growth(slope, seed), seed } }
 
@@ -118,7 +120,7 @@ pub fn World.set_pace(edit self, pace: Pace) {
       and (@growth.works.is_empty() or not old @growth.awaits_guests)
       and has_every_room(@growth.town, old @growth.town)
   } else {
-    identical(@growth, old @growth)
+    identical(@growth, old @growth) and @pace == pace
   }
 
   @pace = pace

@@ -43,8 +43,9 @@ pub type Growth {
   }
   // The project in hand has no room yet, so taking it back costs nobody their home.
   claim if not @works.is_empty() and @past.last() is some(start) { has_every_room(start, @town) }
-  // An invitation lasts just as long as its family is here or on its way.
+  // An invitation lasts just as long as its family is here, or on its way and awaited.
   claim every invitation in @invitations { invitation.family < @promised.routes.size }
+  claim @awaits_guests or every invitation in @invitations { invitation.family < @town.routes.size }
   claim every method except [invite, rewind] { @invitations == old @invitations }
   // Only a rewind takes back what's built or promised.
   claim every method except [rewind] { only_grows(self, old self) }

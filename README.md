@@ -10,12 +10,19 @@ Houses pile up a cliff one room at a time, and each has to leave its older neigh
 - **Point** at a house to see its wedges of sky and its route, or at a gap to learn whose it is.
 - **Tap** again to invite a family, as often and as fast as you like, and later ones will gather by the latest. If that would harm someone, their claim turns red and you're told who objects.
 - **Drag, pinch or scroll** to look closer. The toolbar pauses, hurries, shows every claim, or **rewinds** the town so that it can grow another way.
+- **With a keyboard,** Tab to the picture. The arrows move a cursor that points, and draw the slope while Shift is held. Enter or Space taps, and + and − zoom.
+
+## Questions for the owner
+1. **Should a window have to see the open sky?** Today it keeps only its wedge, so neighbors may put a lid on its light well three storeys up. In 70 finished towns, one window in fifteen had no way to the sky through open air, and 67 towns had such a window. For nearly all, the only way was through an arch or a stair. On the Cliffs with `?seed=7`, Settle gives 12 of 126. The alternative is to keep the whole column above a wedge clear. With today's search, that cut the three hills' towns from 23–30 families to 9–16 and left over half the stone unused, since streets can no longer bridge alleys.
+2. **Should the search try a second way to a site?** It takes the cheapest way to the door, and drops the site if the room or its wedge would be in that way. About one tap in 120 near the ground is refused with "Nobody can find a good site there" when another way would do. Trying again is slower, and would change the towns that one tap grows if newcomers did it too.
+3. **Should a drawn slope and its town be kept?** A reload loses both, and picking a hill replaces a drawn slope without asking. The alternative is to save them in the browser, and to ask first.
+4. **May two families share a name?** There are 40 surnames, and a town with many taps can have 70 families, so the forty-first is a second Rossi family. The alternative is double names.
 
 ## The rules
 The town is a grid of squares. Each can hold a room, an arch, a half arch, a stair or a roof terrace.
 
-- **Daylight.** A window claims a wedge that opens upward beside it: three squares, or five if it has a balcony. Nothing is ever built there. The wedge ends two storeys above the room, so a street may bridge an alley higher up. A storeroom has no window, and claims nothing.
-- **A way home.** A door claims one route to the harbor, which runs over floors and only changes level by stairs. Arches, stairs and terraces can be walked through, so they may be built on a route. A room may not.
+- **Daylight.** A window claims a wedge that opens upward beside it: three squares, or five if it's wide. A wide one has a balcony, unless it's over a door. Nothing is ever built there. The wedge ends two storeys above the room, so a street or a room may bridge an alley higher up. A storeroom has no window, and claims nothing.
+- **A way home.** A door claims one route to the harbor, which runs over floors and only changes level by stairs. Arches, half arches, stairs and terraces can be walked through, so they may be built on a route. A room may not.
 - **Support.** A piece stands on rock or on another piece, but never on a terrace. A half arch springs from the rock, room, arch or stair beside it.
 - **Stone.** There are 1,260 blocks, in the town or in the quarry. A block counts as the town's from when it leaves the quarry. The quarry is on an islet seaward of the quay, so no slope or town hides its stack, and the camera keeps it in view unless you move that yourself.
 
@@ -24,13 +31,14 @@ Rewinding goes back to an earlier town, so a claim only goes when its room does.
 ## Invitations
 - A tap is either refused at once, with its reason, or brings one family. Its first room is at most two squares from the tap, counting across plus up or down, though the first family looks as far as it must. A refused tap changes nothing. A tap on a room whose stone has left the quarry only points at it.
 - Invited families come in the order of their taps, once the project in hand is finished, and before the town begins anything else. Their plots are outlined, and the masons work faster while there's a queue.
-- A tap is judged as though everything promised or begun already stood. So a waiting family has its daylight, its way home, its plots and its stone, though the ledger counts that stone in the quarry until it leaves.
-- Pressing Rewind, however briefly, or starting over withdraws every invitation whose first room isn't built, and takes back any stairs that were begun for it. Pausing withdraws none.
+- A tap is judged as though everything promised or begun already stood. So a waiting family has its daylight, its way home, its plots and its stone, though the ledger counts that stone in the quarry until it leaves. Its claims can be pointed at and shown, like anyone's.
+- Pressing Rewind, however briefly, or starting over withdraws every invitation whose first room isn't built, and takes back any stairs that were begun for it. Pausing withdraws none, and a tap that's accepted ends a pause or a rewind.
+- Newcomers gather by the latest tap whose family hasn't been withdrawn or rewound.
 
 ## What's proved
 **The law.** These hold for any slope and any order of building. They're claims in site/src/rules, and no other module can write a Town's fields.
 
-- Every window's wedge is free of rock and masonry.
+- Every window's wedge is free of rock and masonry. That says nothing of what's above the wedge (question 1).
 - Every door has a route that starts at its doorstep and can be walked to the harbor. It has a floor all the way, goes through no rock or room, and has a stair on each level that it climbs.
 - Every piece is supported, and following its supports leads to rock, so no group of pieces floats.
 - Stone in the town plus stone in the quarry is always 1,260, and the quarry never owes any.
@@ -46,8 +54,9 @@ The words "wedge", "walk" and "support" are defined in meaning.stet, which calls
 - An accepted tap adds one new family's home, with a door and a window, to the back of the queue. Unless it's the first, that's within two squares of the square asked for.
 - A tap is refused only if its square is spoken for, the law objects to a room there for more than want of support, or the search finds no home near it. A refused tap leaves the town and the queue as they were.
 - Every promised piece either stands or is in the queue, with its stone in the quarry. The queue is built in order, the law accepts each piece when its turn comes, and the town begins nothing of its own until it's empty.
-- Only rewinding or starting over takes back a piece or a route, whether it's built or promised.
+- Only rewinding or starting over takes back a piece or a route, whether it's built or promised, and a rewind never begins by itself.
 - A rewind goes back to an earlier town, and whatever still stands keeps its route. Pressing Rewind withdraws every waiting invitation, and takes down no room to do so.
+- The search for a newcomer is given a new family's number, and the place of the latest invitation whose family is still built or promised.
 
 **The search.** It lists sites, and puts a cost on each. A site is *courteous* if a trial shows that the law accepts all its pieces, and that they leave a way to four fifths as many squares as before.
 
@@ -59,11 +68,12 @@ The words "wedge", "walk" and "support" are defined in meaning.stet, which calls
 
 ## What's only tested
 - That meaning.stet says what the rules above do. The law is tried on each kind of square, and on routes over air, through rock and up a stair to the wrong column. What each piece costs in stone is only tested too.
-- The list of sites and their costs, which weigh stone, walking, height, party walls and newly claimed sky. In random towns, each low home that the law would take today is on the list at a plainly worked cost, and the walks match a separate flood fill. The way to a site is the cheapest that the search's own moves give, and other stairs and arches might be cheaper still.
-- That the search finds sites at all: the first tap is accepted on random slopes, a dense town grows on each hill, and nobody is shut in on jagged ones. Whose turn it is to build, and that newcomers are given the latest invitation to gather by, are tested too.
+- The list of sites and their costs, which weigh stone, walking, height, party walls and newly claimed sky. In random towns, each low home that the law would take today is on the list at a plainly worked cost, and the walks match a separate flood fill. The way to a site is the cheapest that the search's own moves give, and other stairs and arches might be cheaper still, or reach a site that it drops (question 2).
+- That the search finds sites at all: the first tap is accepted on random slopes, a dense town grows on each hill, and nobody is shut in on jagged ones. Whose turn it is to build is tested too.
 - Which square a tap asks for, the words of a refusal, and whether one that finds no home blames the quarry. Random quick taps are compared with the same taps made one home at a time.
 - That a rewind takes back whole projects, stairs and all, and that the picture keeps up with random taps, pauses and rewinds.
 - That nothing hides the quarry's stack. It's checked against every square that can be filled, the boats, and the camera's view of random towns in random windows.
+- The viewer's input: that a pinch or a drag of the camera never draws, that a blank canvas takes none, that a finger goes on pointing at what it tapped, and that a keyboard does what a mouse does. Any claim that would refuse a tap can be seen beforehand.
 - The masons' pace, the camera, and where villagers walk.
 - What's shown. Tests with a GPU look for each kind of piece, the claims, the quarry, flying stone, a villager, boats, a gull and the lamps, and read the page's words. Another checks that a wedge is drawn in just the squares that it claims. Most decoration was only looked at, and all of it on a software GPU.
 

@@ -59,6 +59,29 @@ test "one tap always grows the same town at the same pace, for the same slope an
   expect story_of(edit world) == digest
 }
 
+// The town as it ends up, once Settle has been pressed.
+fn settled(hill: Hill, seed: Int) -> World {
+  var world = World(hill.slope(), seed)
+  expect world.invite(vec2(24, 0)) is none
+  while not world.growth.is_finished { world.step(10) }
+  world
+}
+
+test "on the Cliffs, there are only arches and stairs between any window's wedge and the sky" {
+  set_time_limit(120s)
+  pieces = settled(:cliffs, 7).growth.town.layout.pieces
+  var lids = List<Spot>()
+  for room, piece in pieces {
+    window = piece.window() else continue
+    for y in room.y + 3..32 {
+      spot = at(room.x + window.side.step, y)
+      if pieces.get(spot) is not none | some(:arch | :half_arch(_) | :stair) { lids.push(spot) }
+    }
+  }
+
+  expect lids == [] and pieces.count((_, piece) => piece.window() is not none) > 80
+}
+
 fn at(x: Int, y: Int) -> Spot { Spot { x, y } }
 
 fn run(edit world: World, seconds: Int) {

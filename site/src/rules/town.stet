@@ -245,6 +245,16 @@ pub proof fn nobody_is_walled_in(town: Town, home: Spot, room: Room, outside: Sp
   }
 }
 
+// Nobody is roofed over: however high one goes from just outside a window, there's only air, and
+// the arches and stairs that light gets through.
+pub proof fn nobody_is_roofed_over(town: Town, home: Spot, room: Room, overhead: Spot) {
+  require town.layout.pieces.get(home) == Piece.room(room), overhead.y >= home.y
+  require room.window?.side == (if overhead.x < home.x { Side.left } else { Side.right })
+  require overhead.x == home.x - 1 or overhead.x == home.x + 1
+  claim overhead.y >= town.layout.slope.height(overhead.x)
+  claim town.layout.pieces.get(overhead) is none | some(:arch | :half_arch(_) | :stair)
+}
+
 // Nobody has to jump: a route has a stair on each level from the harbor's up to its doorstep's.
 pub proof fn nobody_jumps(layout: Layout, route: [Spot], level: Int) {
   require meaning.leads_to_harbor(layout, route), 1 <= level < route[0].y

@@ -12,16 +12,11 @@ Houses pile up a cliff one room at a time, and each has to leave its older neigh
 - **Drag, pinch or scroll** to look closer. The toolbar pauses, hurries, shows every claim, or **rewinds** the town so that it can grow another way.
 - **With a keyboard,** Tab to the picture. The arrows move a cursor that points, and draw the slope while Shift is held. Enter or Space taps, and + and − zoom.
 
-## Questions for the owner
-1. **Should a window have to see the open sky?** Today it keeps only its wedge, so neighbors may put a lid on its light well three storeys up. In 70 finished towns, one window in fifteen had no way to the sky through open air, and 67 towns had such a window. For nearly all, the only way was through an arch or a stair. On the Cliffs with `?seed=7`, Settle gives 12 of 126. The alternative is to keep the whole column above a wedge clear. With today's search, that cut the three hills' towns from 23–30 families to 9–16 and left over half the stone unused, since streets can no longer bridge alleys.
-2. **Should the search try a second way to a site?** It takes the cheapest way to the door, and drops the site if the room or its wedge would be in that way. About one tap in 120 near the ground is refused with "Nobody can find a good site there" when another way would do. Trying again is slower, and would change the towns that one tap grows if newcomers did it too.
-3. **Should a drawn slope and its town be kept?** A reload loses both, and picking a hill replaces a drawn slope without asking. The alternative is to save them in the browser, and to ask first.
-4. **May two families share a name?** There are 40 surnames, and a town with many taps can have 70 families, so the forty-first is a second Rossi family. The alternative is double names.
-
 ## The rules
 The town is a grid of squares. Each can hold a room, an arch, a half arch, a stair or a roof terrace.
 
-- **Daylight.** A window claims a wedge that opens upward beside it: three squares, or five if it's wide. A wide one has a balcony, unless it's over a door. Nothing is ever built there. The wedge ends two storeys above the room, so a street or a room may bridge an alley higher up. A storeroom has no window, and claims nothing.
+- **Daylight.** A window claims a wedge that opens upward beside it: three squares, or five if it's wide. A wide one has a balcony, unless it's over a door. Nothing is ever built there. The wedge ends two storeys above the room. A storeroom has no window, and claims nothing.
+- **Light wells.** A window also claims its well, which is the column next to it from above the wedge to the top of the town, whether it's wide or not. No room or terrace is ever built there, and no window is made whose well holds one. Arches, half arches and stairs may be, and light reaches a window through any street that bridges its well.
 - **A way home.** A door claims one route to the harbor, which runs over floors and only changes level by stairs. Arches, half arches, stairs and terraces can be walked through, so they may be built on a route. A room may not.
 - **Support.** A piece stands on rock or on another piece, but never on a terrace. A half arch springs from the rock, room, arch or stair beside it.
 - **Stone.** There are 1,260 blocks, in the town or in the quarry. A block counts as the town's from when it leaves the quarry. The quarry is on an islet seaward of the quay, so no slope or town hides its stack, and the camera keeps it in view unless you move that yourself.
@@ -35,18 +30,22 @@ Rewinding goes back to an earlier town, so a claim only goes when its room does.
 - Pressing Rewind, however briefly, or starting over withdraws every invitation whose first room isn't built, and takes back any stairs that were begun for it. Pausing withdraws none, and a tap that's accepted ends a pause or a rewind.
 - Newcomers gather by the latest tap whose family hasn't been withdrawn or rewound.
 
+## Limits
+- The search tries one way to each site, the cheapest, and drops the site if the room or its wedge would be in that way. So now and then a tap is refused with "Nobody can find a good site there" when another way would do.
+- A reload loses the town, and a drawn slope.
+
 ## What's proved
 **The law.** These hold for any slope and any order of building. They're claims in site/src/rules, and no other module can write a Town's fields.
 
-- Every window's wedge is free of rock and masonry. That says nothing of what's above the wedge (question 1).
+- Every window's wedge is free of rock and masonry, and its well holds no room or terrace. So straight up from just outside it, there's only air, arches, half arches and stairs.
 - Every door has a route that starts at its doorstep and can be walked to the harbor. It has a floor all the way, goes through no rock or room, and has a stair on each level that it climbs.
 - Every piece is supported, and following its supports leads to rock, so no group of pieces floats.
 - Stone in the town plus stone in the quarry is always 1,260, and the quarry never owes any.
 - Building never changes the slope, an older piece or an older door's route. A refused piece changes nothing.
-- The law refuses a piece just when it would break one of those rules, or its square is filled or out of town. The reason that it gives is true, and the family that objects has the oldest window or door that claims the square.
+- The law refuses a piece just when it would break one of those rules, or its square is filled or out of town. The reason that it gives is true, and the family that objects has the oldest window or door that the piece would harm.
 - The law never panics, and none of its sums overflows, whatever square or route it's given.
 
-The words "wedge", "walk" and "support" are defined in meaning.stet, which calls none of the law's code, and the law is proved to agree with it.
+The words "wedge", "well", "walk" and "support" are defined in meaning.stet, which calls none of the law's code, and the law is proved to agree with it.
 
 **The queue.** The promised town, which has all the waiting plots built, is a Town too, so the same holds of it. These are claims in site/src/planning and world.stet:
 
@@ -68,8 +67,8 @@ The words "wedge", "walk" and "support" are defined in meaning.stet, which calls
 
 ## What's only tested
 - That meaning.stet says what the rules above do. The law is tried on each kind of square, and on routes over air, through rock and up a stair to the wrong column. What each piece costs in stone is only tested too.
-- The list of sites and their costs, which weigh stone, walking, height, party walls and newly claimed sky. In random towns, each low home that the law would take today is on the list at a plainly worked cost, and the walks match a separate flood fill. The way to a site is the cheapest that the search's own moves give, and other stairs and arches might be cheaper still, or reach a site that it drops (question 2).
-- That the search finds sites at all: the first tap is accepted on random slopes, a dense town grows on each hill, and nobody is shut in on jagged ones. Whose turn it is to build is tested too.
+- The list of sites and their costs, which weigh stone, walking, height, party walls and newly claimed sky. In random towns, each low home that the law would take today is on the list at a plainly worked cost, and the walks match a separate flood fill. The way to a site is the cheapest that the search's own moves give, and other stairs and arches might be cheaper still, or reach a site that it drops.
+- That the search finds sites at all: the first tap is accepted on random slopes, nobody is shut in on jagged ones, and over seeds 1 to 20 Settle gives each hill a median of at least 24 families and 150 rooms. Whose turn it is to build is tested too.
 - Which square a tap asks for, the words of a refusal, and whether one that finds no home blames the quarry. Random quick taps are compared with the same taps made one home at a time.
 - That a rewind takes back whole projects, stairs and all, and that the picture keeps up with random taps, pauses and rewinds.
 - That nothing hides the quarry's stack. It's checked against every square that can be filled, the boats, and the camera's view of random towns in random windows.

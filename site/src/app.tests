@@ -392,6 +392,26 @@ test "a waiting family's claims can be pointed at, and are among all that are sh
   expect any_along(tab, 5, 1.24, 5, color => color.is_cyan())
 }
 
+test "the whole of a well is its family's sky, whether their room is waiting or built" {
+  set_time_limit(300s)
+  tab = open_world()
+  hold_camera(tab)
+  tab.click("Settle")
+  if each("waiting", "built") == "built" { expect becomes_true(30s, () => ledger(tab)[0] == "1") }
+  tab.click("Pause")
+  before = ledger(tab)
+
+  // The room is at (24, 9), and its window faces the sea.
+  for y in [12.5, 20.5] {
+    point_at(tab, 23.5, y)
+    expect tab.is_visible("This sky belongs to the Rossi family's window.")
+    tap(tab, 23.5, y)
+    expect tab.is_visible("That would take the Rossi family's daylight.")
+    wait(10s)
+    expect ledger(tab) == before and tab.count(css(".toast")) == 0
+  }
+}
+
 // How blue the middle of each of the three plots is. An outlined one is paler than the woods.
 fn plot_tints(tab: BrowserTab) -> List<Int> {
   look(tab)

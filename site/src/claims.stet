@@ -1,15 +1,23 @@
 // Who has a claim on a square, and how to tell the viewer.
 import ./planning/growth { Growth }
 import ./rules/grid { Spot }
+import ./rules/pieces { Piece, Room }
 import ./rules/town { Objection, Town }
 
 // Each case names the room that holds the claim.
 pub type Claim = house(Spot) | sky(Spot) | path(Spot)
 
+const any_room = Piece.room(Room { family: 0 })
+
 // A family has its sky and its path from when it's promised them, but no house until that's built.
 pub fn on(growth: Growth, spot: Spot) -> Claim? {
   if growth.town.layout.pieces.get(spot) is some(:room(_)) { return :house(spot) }
-  if growth.promised.window_claiming(spot) is some(room) { return :sky(room) }
+
+  // Where a street bridges a well, it's the street that's pointed at.
+  if growth.promised.layout.is_air(spot) {
+    if growth.promised.window_claiming(spot, any_room) is some(room) { return :sky(room) }
+  }
+
   :path(try growth.promised.door_claiming(spot))
 }
 

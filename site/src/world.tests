@@ -53,7 +53,7 @@ fn story_of(edit world: World) -> Int {
 test "one tap always grows the same town at the same pace, for the same slope and seed" {
   set_time_limit(120s)
   (hill, seed, digest) =
-    each((Hill.headland, 7, 30867795), (Hill.cliffs, 8, 73357830), (Hill.saddle, 9, 87684671))
+    each((Hill.headland, 7, 483909836), (Hill.cliffs, 8, 321626887), (Hill.saddle, 9, 338124980))
   var world = World(hill.slope(), seed)
   _ = world.invite(vec2(30, 13))
   expect story_of(edit world) == digest
@@ -80,6 +80,20 @@ test "on the Cliffs, there are only arches and stairs between any window's wedge
   }
 
   expect lids == [] and pieces.count((_, piece) => piece.window() is not none) > 80
+}
+
+// The mean of the middle two.
+fn median(counts: [Int]) -> F64 {
+  in_order = counts.sorted()
+  F64(in_order[(counts.size - 1) / 2] + in_order[counts.size / 2]) / 2
+}
+
+test "over seeds 1 to 20, Settle gives each hill a median of 24 families and 150 rooms, or more" {
+  set_time_limit(300s)
+  hill = Hill.all[each(0..3)]
+  towns = List.filled_by(20, k => settled(hill, k + 1).growth.town)
+  expect median(towns.map(town => town.routes.size)) >= 24
+  expect median(towns.map(town => town.layout.pieces.count((_, it) => it is :room(_)))) >= 150
 }
 
 fn at(x: Int, y: Int) -> Spot { Spot { x, y } }
@@ -119,9 +133,25 @@ test "a waiting family's plots and claims are kept for it" {
   expect world.protest() == some(:path(at(30, 13)))
   expect world.invite(vec2(29.5, 15.5)) == some(:shades(at(30, 13)))
   expect world.protest() == some(:sky(at(30, 13)))
+  expect world.invite(vec2(29.5, 31.5)) == some(:shades(at(30, 13)))
   for plot in world.plots() { expect world.invite(middle_of(plot)) == some(:spoken_for) }
   while rooms_of(world).is_empty() { world.step(0.1) }
   expect rooms_of(world) == [(at(30, 13), 0)]
+}
+
+test "a street that bridges a well is pointed at and tapped as any other street is" {
+  var world = tapped([at(14, 5), at(30, 13)])
+  promised = copy world.growth.promised
+  bridges = world.plots().filter(plot => promised.window_claiming(plot, :terrace) is not none)
+  expect not bridges.is_empty()
+  for answer in [Objection.spoken_for, :taken] {
+    for bridge in bridges {
+      expect world.invite(middle_of(bridge)) == answer
+      expect claims.on(world.growth, bridge) is none | some(:path(_))
+    }
+
+    while rooms_of(world).size < 2 { world.step(0.1) }
+  }
 }
 
 test "all that's waiting is outlined, and a pause withdraws none of it" {

@@ -1,6 +1,6 @@
 // The places where a room might go, and what each would cost.
 import ../rules/grid { Side, Spot }
-import ../rules/layout { wedge }
+import ../rules/layout { wedge, well }
 import ../rules/pieces { Outlook, Room }
 import ./survey { Survey, Work, has_no_room, spot_at, square_count, stone_for }
 import ./ways { Way, Ways, steps_per_block }
@@ -68,8 +68,9 @@ pub fn for_extension(survey: Survey, family: Int) -> List<Site> {
 }
 
 fn open_spots(survey: Survey) -> List<Spot> {
-  List.filled_by(square_count, spot_at)
-    .filter(spot => survey.is_free(spot) and not survey.at(spot).is_path)
+  List.filled_by(square_count, spot_at).filter(
+    spot => survey.is_free(spot) and not survey.at(spot).is_path and not survey.at(spot).is_well
+  )
 }
 
 // The stone for a floor and the work of hoisting, less what party walls save. It's none if the room
@@ -85,10 +86,11 @@ fn stands_alone(survey: Survey, spot: Spot) -> Bool {
   [-2, -1, 1, 2].all(offset => survey.at(Spot { ..spot, x: spot.x + offset }).is_air())
 }
 
-// It's none if something already stands in the wedge.
+// It's none if something already stands in the wedge, or the well has a lid.
 fn sky_cost(survey: Survey, room: Spot, window: Outlook) -> Int? {
   squares = wedge(room, window).map(spot => survey.at(spot))
   if not squares.all(square => square.is_air()) { return none }
+  if well(room, window).any(spot => survey.at(spot).piece?.is_lid() == true) { return none }
   squares.count(square => not square.is_sky) * sky_price
     - (if window.is_wide { balcony_worth } else { 0 })
 }

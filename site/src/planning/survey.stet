@@ -1,7 +1,7 @@
 // A flat copy of the town, with its claims marked, which is quick to search. Nothing has to trust
 // it, since the town checks each piece for itself.
 import ../rules/grid { Side, Spot, columns, rows }
-import ../rules/layout { wedge }
+import ../rules/layout { wedge, well }
 import ../rules/pieces { Piece, stone_in }
 import ../rules/slope { Slope }
 import ../rules/town { Town }
@@ -15,11 +15,12 @@ pub spec fn has_no_room(works: [Work]) -> Bool {
 
 pub fn stone_for(works: [Work]) -> Int { works.sum(work => stone_in(work.piece)) }
 
-// `is_sky` and `is_path` say whether a window or a door has claimed the square.
+// `is_sky`, `is_well` and `is_path` say whether the square is in a wedge, in a well or on a route.
 pub data Square {
   piece: Piece? = none,
   is_rock: Bool = false,
   is_sky: Bool = false,
+  is_well: Bool = false,
   is_path: Bool = false,
 }
 
@@ -51,6 +52,10 @@ pub fn Survey.new(town: Town) -> Survey {
     for lit in wedge(spot, window) {
       if index_of(lit) is some(k) { squares[k].is_sky = true }
     }
+
+    for lit in well(spot, window) {
+      if index_of(lit) is some(k) { squares[k].is_well = true }
+    }
   }
 
   for _, route in town.routes {
@@ -73,7 +78,7 @@ pub fn Survey.storey(self, spot: Spot) -> Int {
   max(spot.y - ground, 0)
 }
 
-// Whether a piece that people can pass through could go here.
+// Whether an arch, a half arch or a stair could go here.
 pub fn Survey.is_free(self, spot: Spot) -> Bool {
   square = @at(spot)
   spot.is_in_town()

@@ -1,6 +1,6 @@
 // What stands where, and the law's checks for support, daylight and a way home. Each is proved to
 // say what meaning.stet does.
-import ./grid { Side, Spot, harbor }
+import ./grid { Side, Spot, harbor, rows }
 import ./meaning
 import ./pieces { Outlook, Piece }
 import ./slope { Slope }
@@ -49,10 +49,28 @@ pub fn wedge(room: Spot, window: Outlook) -> List<Spot> {
   [near, near.above(), near.above().above(), far, far.above()]
 }
 
+// The squares that a window's light comes down through, from the top of its wedge upward.
+pub fn well(room: Spot, window: Outlook) -> List<Spot> {
+  claim every spot: Spot { result.has(spot) == meaning.is_in_well(spot, room, window) }
+
+  x = room.beside(window.side).x
+  var squares = List<Spot>()
+  for y in room.y + 3..rows {
+    invariant every spot: Spot {
+      squares.has(spot) == (spot.x == x and room.y + 2 < spot.y < y)
+    }
+
+    squares.push(Spot { x, y })
+  }
+
+  squares
+}
+
 pub fn Layout.has_daylight(self, room: Spot, window: Outlook) -> Bool {
   claim result == meaning.has_daylight(self, room, window)
 
   wedge(room, window).all(spot => @is_air(spot))
+    and well(room, window).all(spot => @pieces.get(spot)?.is_lid() != true)
 }
 
 // ## Walking

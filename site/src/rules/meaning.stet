@@ -52,15 +52,26 @@ pub spec fn is_in_wedge(spot: Spot, room: Spot, window: Outlook) -> Bool {
   (out == 1 and 0 <= up <= 2) or (window.is_wide and out == 2 and 1 <= up <= 2)
 }
 
-pub spec fn has_daylight(layout: Layout, room: Spot, window: Outlook) -> Bool {
-  every spot: Spot {
-    if is_in_wedge(spot, room, window) { is_air(layout, spot) }
-  }
+// A well is the column next to the window, from above the wedge to the top of the town.
+pub spec fn is_in_well(spot: Spot, room: Spot, window: Outlook) -> Bool {
+  spot.x == next_column(room.x, window.side) and room.y + 2 < spot.y < 32
 }
 
-// The piece that's at `room` has a window, whose wedge covers the spot.
-pub spec fn claims_sky(room: Spot, piece: Piece, spot: Spot) -> Bool {
-  piece is :room(Room { window: some(window), .. }) and is_in_wedge(spot, room, window)
+// The wedge is empty, and the well holds no room or terrace.
+pub spec fn has_daylight(layout: Layout, room: Spot, window: Outlook) -> Bool {
+  (every spot: Spot {
+    if is_in_wedge(spot, room, window) { is_air(layout, spot) }
+  })
+    and every spot: Spot {
+      if is_in_well(spot, room, window) { layout.pieces.get(spot) is not some(:room(_) | :terrace) }
+    }
+}
+
+// The `holder` that's at `room` has a window, whose daylight the piece would take at that spot.
+pub spec fn would_shade(room: Spot, holder: Piece, spot: Spot, piece: Piece) -> Bool {
+  :room(Room { window: some(window), .. }) = holder else return false
+  is_in_wedge(spot, room, window)
+    or (is_in_well(spot, room, window) and piece is :room(_) | :terrace)
 }
 
 // ## Walking

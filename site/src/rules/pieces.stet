@@ -27,6 +27,9 @@ pub fn Piece.bears_weight(self) -> Bool { self is not :terrace }
 
 pub fn Piece.is_passable(self) -> Bool { self is not :room(_) }
 
+// Whether it would keep the light from going down a well. Light gets through a street.
+pub fn Piece.is_lid(self) -> Bool { self is :room(_) | :terrace }
+
 pub fn Piece.window(self) -> Outlook? {
   if self is :room(room) { room.window } else { none }
 }

@@ -1,7 +1,7 @@
 // The town and its law. Other modules can only change a Town by `build`, so these rules hold
 // whatever they propose.
 import ./grid { Side, Spot }
-import ./layout { Layout, route_survives, wedge }
+import ./layout { Layout, route_survives, wedge, well }
 import ./meaning
 import ./pieces { Piece, Room, stone_in }
 import ./slope { Slope }
@@ -22,7 +22,7 @@ pub type Town {
   }
   // Everything rests on rock or on masonry, of which the same is true.
   claim every spot, piece in @layout.pieces { meaning.is_supported(@layout, spot, piece) }
-  // Every window has its wedge of sky.
+  // Every window has its wedge of sky, and no room or terrace in its well.
   claim every spot, piece in @layout.pieces {
     if piece is :room(Room { window: some(window), .. }) {
       meaning.has_daylight(@layout, spot, window)
@@ -67,7 +67,7 @@ pub spec fn is_lawful(town: Town, spot: Spot, piece: Piece, route: [Spot]) -> Bo
   layout = town.layout
   meaning.is_in_town(spot)
     and meaning.is_air(layout, spot)
-    and (every room, holder in layout.pieces { not meaning.claims_sky(room, holder, spot) })
+    and (every room, holder in layout.pieces { not meaning.would_shade(room, holder, spot, piece) })
     and (piece is not :room(_) or every _, claimed in town.routes { not claimed.has(spot) })
     and stone_in(piece) <= town.quarry
     and meaning.is_supported(layout, spot, piece)
@@ -101,7 +101,7 @@ pub spec fn is_fair(
     :taken => not meaning.is_air(layout, spot)
     :spoken_for => false
     :shades(room) =>
-      layout.pieces.get(room) is some(holder) and meaning.claims_sky(room, holder, spot)
+      layout.pieces.get(room) is some(holder) and meaning.would_shade(room, holder, spot, piece)
     :blocks(room) =>
       piece is :room(_) and town.routes.get(room) is some(claimed) and claimed.has(spot)
     :unsupported => not meaning.is_supported(layout, spot, piece)
@@ -117,14 +117,17 @@ pub fn Town.new(slope: Slope) -> Town {
   Town { layout: Layout { slope } }
 }
 
-// The oldest room whose wedge of sky covers this spot.
-pub fn Town.window_claiming(self, spot: Spot) -> Spot? {
+// The oldest room whose window forbids such a piece at this spot, by its wedge or by its well.
+pub fn Town.window_claiming(self, spot: Spot, against: Piece) -> Spot? {
   spec pieces = @layout.pieces.entry_list()
-  claim result == pieces.first_where(entry => meaning.claims_sky(entry.key, entry.value, spot))?.key
+  claim result
+    == pieces.first_where(entry => meaning.would_shade(entry.key, entry.value, spot, against))?.key
   claim never panics
 
   for room, piece in @layout.pieces {
-    if piece.window() is some(window) and wedge(room, window).has(spot) { return room }
+    window = piece.window() else continue
+    if wedge(room, window).has(spot) { return room }
+    if against.is_lid() and well(room, window).has(spot) { return room }
   }
 
   none
@@ -144,13 +147,13 @@ pub fn Town.door_claiming(self, spot: Spot) -> Spot? {
 pub fn Town.objection(self, spot: Spot, piece: Piece, route: [Spot]) -> Objection? {
   claim (result is none) == is_lawful(self, spot, piece, route)
   claim if result is some(objection) { is_fair(objection, self, spot, piece, route) }
-  claim if result is some(:shades(room)) { @window_claiming(spot) == room }
+  claim if result is some(:shades(room)) { @window_claiming(spot, piece) == room }
   claim if result is some(:blocks(room)) { @door_claiming(spot) == room }
   claim never panics
 
   if not spot.is_in_town() { return :out_of_town }
   if not @layout.is_air(spot) { return :taken }
-  if @window_claiming(spot) is some(room) { return :shades(room) }
+  if @window_claiming(spot, piece) is some(room) { return :shades(room) }
   if not piece.is_passable() and @door_claiming(spot) is some(room) { return :blocks(room) }
   if stone_in(piece) > @quarry { return :no_stone }
   if not @layout.supports(spot, piece) { return :unsupported }
@@ -253,6 +256,9 @@ pub proof fn nobody_is_roofed_over(town: Town, home: Spot, room: Room, overhead:
   require overhead.x == home.x - 1 or overhead.x == home.x + 1
   claim overhead.y >= town.layout.slope.height(overhead.x)
   claim town.layout.pieces.get(overhead) is none | some(:arch | :half_arch(_) | :stair)
+
+  // Rock never overhangs, so it's enough that there's none just outside.
+  nobody_is_walled_in(town, home, room, Spot { x: overhead.x, y: home.y })
 }
 
 // Nobody has to jump: a route has a stair on each level from the harbor's up to its doorstep's.

@@ -31,6 +31,45 @@ test "nothing goes in a wide wedge of sky, which is five squares" {
   expect (town.objection(at(x, y), :arch, []) == some(:shades(at(8, 1)))) == is_claimed
 }
 
+fn narrow_room(side: Side) -> Piece { :room(Room { family: 0, window: Outlook { side } }) }
+
+test "a well is one column from above the wedge to the top, and only a room or a terrace is kept out" {
+  (side, is_wide) = (each(Side.left, Side.right), each(false, true))
+  var town = Town(Slope.level())
+  town.build(at(10, 1), :room(Room { family: 0, window: Outlook { side, is_wide } }))
+  for piece in [room(), :terrace, :arch, :half_arch(:left), :stair] {
+    for k in 0..7 * 28 {
+      spot = at(7 + k % 7, 4 + k / 7)
+      is_kept_out = spot.x == 10 + side.step and piece is :room(_) | :terrace
+      expect (town.objection(spot, piece, []) == some(:shades(at(10, 1)))) == is_kept_out
+    }
+  }
+}
+
+test "a half arch may bridge a well, but no room or terrace may stand on it" {
+  var town = Town(Slope.level())
+  town.build(at(10, 1), narrow_room(:right))
+  for y in 1..=4 { town.build(at(12, y), room()) }
+  town.build(at(11, 4), :half_arch(:right))
+  expect town.build(at(11, 5), each(room(), Piece.terrace)) fails Objection.shades(Spot {
+    x: 10,
+    y: 1,
+  })
+
+  town.build(at(11, 5), :stair)
+}
+
+test "a new window can't face a well that has a lid, but can face one that's bridged" {
+  var town = Town(Slope.level())
+  for y in 1..=4 { town.build(at(12, y), room()) }
+  town.build(at(11, 4), :half_arch(:right))
+  expect town.objection(at(10, 1), narrow_room(:right), []) is none
+
+  town.build(at(11, 5), each(room(), Piece.terrace))
+  expect town.objection(at(10, 1), narrow_room(:right), []) == some(:dark)
+  town.build(at(10, 1), each(room(), narrow_room(:left)))
+}
+
 test "a room can't stand on a route, but can cross it on an arch" {
   var town = hamlet()
   expect town.build(at(6, 1), room()) fails Objection.blocks(Spot { x: 8, y: 1 })
@@ -137,6 +176,19 @@ test "the window that objects is the oldest whose wedge is there" {
   town.build(at(20, 1), room(window: :right))
   (spot, holder) = each((at(10, 2), at(8, 1)), (at(10, 1), at(11, 1)), (at(21, 1), at(20, 1)))
   expect town.objection(spot, :arch, []) == some(:shades(holder))
+}
+
+test "the window that objects is the oldest that's harmed, whether by its wedge or by its well" {
+  var town = Town(Slope.level())
+  for y in 1..=4 { town.build(at(12, y), room()) }
+  low = (at(10, 1), Side.right)
+  high = (at(12, 5), Side.left)
+  windows = each([low, high], [high, low])
+  for (spot, side) in windows { town.build(spot, narrow_room(side)) }
+
+  // This square is in the low window's well, and in the high one's wedge.
+  expect town.objection(at(11, 6), room(), []) == some(:shades(windows[0].0))
+  expect town.objection(at(11, 6), :arch, []) == some(:shades(high.0))
 }
 
 test "building stops when the quarry is empty" {

@@ -7,7 +7,7 @@ Houses pile up a cliff one room at a time, and each has to leave its older neigh
     stet test    # runs the tests, some of them in Chromium
 
 - **Drag** to draw a slope, or pick a hill. Then **tap** where the first family settles. A town takes about five minutes to grow, and a day lasts three.
-- **Point** at a house to see its wedges of sky and its route, or at a gap to learn whose it is.
+- **Point** at a house to see its wedges of sky, its wells and its route, or at a gap to learn whose it is.
 - **Tap** again to invite a family, as often and as fast as you like, and later ones will gather by the latest. If that would harm someone, their claim turns red and you're told who objects.
 - **Drag, pinch or scroll** to look closer. The toolbar pauses, hurries, shows every claim, or **rewinds** the town so that it can grow another way.
 - **With a keyboard,** Tab to the picture. The arrows move a cursor that points, and draw the slope while Shift is held. Enter or Space taps, and + and − zoom.
@@ -16,7 +16,7 @@ Houses pile up a cliff one room at a time, and each has to leave its older neigh
 The town is a grid of squares. Each can hold a room, an arch, a half arch, a stair or a roof terrace.
 
 - **Daylight.** A window claims a wedge that opens upward beside it: three squares, or five if it's wide. A wide one has a balcony, unless it's over a door. Nothing is ever built there. The wedge ends two storeys above the room. A storeroom has no window, and claims nothing.
-- **Light wells.** A window also claims its well, which is the column next to it from above the wedge to the top of the town, whether it's wide or not. No room or terrace is ever built there, and no window is made whose well holds one. Arches, half arches and stairs may be, and light reaches a window through any street that bridges its well.
+- **Light wells.** A window also claims its well, which is the column next to it from above the wedge to the top of the town, whether it's wide or not. No room or terrace is ever built there, and no window is made whose well holds one. Arches, half arches and stairs may be, and light reaches a window through any street that bridges its well. Pointing at such a street points at the street.
 - **A way home.** A door claims one route to the harbor, which runs over floors and only changes level by stairs. Arches, half arches, stairs and terraces can be walked through, so they may be built on a route. A room may not.
 - **Support.** A piece stands on rock or on another piece, but never on a terrace. A half arch springs from the rock, room, arch or stair beside it.
 - **Stone.** There are 1,260 blocks, in the town or in the quarry. A block counts as the town's from when it leaves the quarry. The quarry is on an islet seaward of the quay, so no slope or town hides its stack, and the camera keeps it in view unless you move that yourself.
@@ -74,7 +74,7 @@ The words "wedge", "well", "walk" and "support" are defined in meaning.stet, whi
 - That nothing hides the quarry's stack. It's checked against every square that can be filled, the boats, and the camera's view of random towns in random windows.
 - The viewer's input: that a pinch or a drag of the camera never draws, that a blank canvas takes none, that a finger goes on pointing at what it tapped, and that a keyboard does what a mouse does. Any claim that would refuse a tap can be seen beforehand.
 - The masons' pace, the camera, and where villagers walk.
-- What's shown. Tests with a GPU look for each kind of piece, the claims, the quarry, flying stone, a villager, boats, a gull and the lamps, and read the page's words. Another checks that a wedge is drawn in just the squares that it claims. Most decoration was only looked at, and all of it on a software GPU.
+- What's shown. Tests with a GPU look for each kind of piece, the claims, the quarry, flying stone, a villager, boats, a gull and the lamps, and read the page's words. Others check that a wedge or a well is drawn in just the squares that it claims, and that a well is the fainter, and no brighter where several overlap. Most decoration was only looked at, and all of it on a software GPU.
 
 ## The code
 It's all in site/src. `rules/` is the law, and its meaning.stet must never be merged with the checks in layout.stet. `planning/` proposes pieces and queues them, and the law checks each one. `world.stet` gives them their timing, and `draw/` paints them, starting from `scene.stet`. There are no images, since shaders cut out every shape. `stage.stet`, `controls.stet` and `app.stet` are the page. An address such as `/?seed=7` fixes the families' whims.

@@ -412,6 +412,34 @@ test "the whole of a well is its family's sky, whether their room is waiting or 
   }
 }
 
+test "a well is drawn when it or its house is pointed at, when all are, and in red when it objects" {
+  set_time_limit(300s)
+  tab = open_world()
+  hold_camera(tab)
+  tab.click("Settle")
+  expect becomes_true(30s, () => ledger(tab)[0] == "1")
+  tab.click("Pause")
+  point_at(tab, 30, 25)
+  expect well_tint(tab).abs() < 8
+  for (x, y) in [(23.5, 14.5), (24.5, 9.5)] {
+    point_at(tab, x, y)
+    expect well_tint(tab) > 25
+  }
+
+  point_at(tab, 30, 25)
+  tab.press("c")
+  expect well_tint(tab) > 25
+  gold = color_at(tab, 23.5, 22.5)
+  tap(tab, 23.5, 14.5)
+  expect well_tint(tab) > 25 and color_at(tab, 23.5, 22.5).g < gold.g - 10
+}
+
+// How much redder the sky is in the well than just beside it.
+fn well_tint(tab: BrowserTab) -> Int {
+  look(tab)
+  color_at(tab, 23.5, 22.5).r - color_at(tab, 22.5, 22.5).r
+}
+
 // How blue the middle of each of the three plots is. An outlined one is paler than the woods.
 fn plot_tints(tab: BrowserTab) -> List<Int> {
   look(tab)

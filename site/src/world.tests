@@ -269,10 +269,10 @@ test "any claim that would refuse a tap is named and drawn beforehand, to a view
   var rng = random.new(seed)
   slope = Hill.all[rng.below(3)].slope()
   var world = World(slope, seed)
-  for _ in 0..20 {
+  for _ in 0..30 {
     world.step(F32(rng.between(1, 100)) / 100)
     x = rng.between(4, 20)
-    spot = at(x, slope.height(x) + rng.below(3))
+    spot = at(x, slope.height(x) + rng.below([3, 3, 30][rng.below(3)]))
     var pointing: World = copy world, asking: World = copy world
     held = claims.behind(world.invite(middle_of(spot)) else continue) else continue
     pointing.pointer = :picking(spot)
@@ -281,6 +281,7 @@ test "any claim that would refuse a tap is named and drawn beforehand, to a view
 
     // The refusal has turned the claim red, so those are its marks.
     red = marks.of(world).filter(mark => mark.color.g < 0.1).map(mark => (mark.shape, mark.at))
+    if held is :sky(room) and spot.y > room.y + 2 { expect red.has((:well, middle_of(spot))) }
     for seen in [pointing, asking].map(viewer => bright_marks(viewer)) {
       expect not red.is_empty() and red.all(mark => seen.has(mark))
     }

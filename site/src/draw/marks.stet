@@ -1,8 +1,9 @@
-// Shows the claims: a window's as a fan of light, and a door's as a dotted line. Plots that are
-// about to be built on are outlined, and so is the keyboard's cursor.
+// Shows the claims: a window's as a fan of light with a faint shaft above it, and a door's as a
+// dotted line. Plots that are about to be built on are outlined, and so is the keyboard's cursor.
 import shading { Quad, Rgb, Rgba, Vec2, black, fract, rgb, saturate, smoothstep, vec2, white }
 import ../claims { Claim }
 import ../rules/grid { Spot }
+import ../rules/layout { well }
 import ../rules/pieces { Outlook }
 import ../rules/town { Town }
 import ../walks
@@ -15,7 +16,7 @@ const footpath = rgb(0.35, 1, 0.95)
 const protest = rgb(1, 0.06, 0.04)
 const dot_spacing: F32 = 0.4
 
-pub type Shape = narrow_wedge | wide_wedge | dot | plot | cursor
+pub type Shape = narrow_wedge | wide_wedge | well | dot | plot | cursor
 
 // At an `emphasis` of 0 a wedge is only a glimmer, and at 1 it's solid and outlined.
 pub data Mark { shape: Shape, at: Vec2, color: Rgb, emphasis: F32, facing: F32 = 1 }
@@ -23,6 +24,9 @@ pub data Mark { shape: Shape, at: Vec2, color: Rgb, emphasis: F32, facing: F32 =
 pub fn of(world: World) -> List<Mark> {
   (town, pointed) = (world.growth.promised, world.pointed_claim())
   var marks = world.plots().map(spot => square_mark(:plot, spot))
+
+  // A square is lit once, however many wells it's in, or they'd add up to a glare.
+  var wells = Map<Spot, Rgb>()
   for room, piece in town.layout.pieces {
     if piece.is_passable() { continue }
     has_landed = world.growth.town.layout.pieces.has(room) and world.age_of(room) >= 0
@@ -31,6 +35,7 @@ pub fn of(world: World) -> List<Mark> {
       is_chosen = world.shows_claims or (pointed is some(chosen) and chosen.includes(held, town))
       if is_chosen {
         marks += marks_for(held, world, color, 1)
+        for spot in well_of(held, town) { wells[spot] = color }
       } else if has_landed {
         // A claim also stands out for a few seconds when its room is new.
         marks += marks_for(held, world, color, smoothstep(4, 1.5, world.age_of(room)))
@@ -38,9 +43,18 @@ pub fn of(world: World) -> List<Mark> {
     }
   }
 
-  if world.protest() is some(held) { marks += marks_for(held, world, protest, 1) }
+  if world.protest() is some(held) {
+    marks += marks_for(held, world, protest, 1)
+    for spot in well_of(held, town) { wells[spot] = protest }
+  }
+
   if world.pointer is some(:steering(spot)) { marks.push(square_mark(:cursor, spot)) }
-  marks
+  wells.map((spot, color) => Mark { ..square_mark(:well, spot), color }) + marks
+}
+
+fn well_of(held: Claim, town: Town) -> List<Spot> {
+  :sky(room) = held else return []
+  well(room, town.layout.pieces.get(room)?.window() else return [])
 }
 
 // The claim may be that of a family whose home doesn't stand yet.
@@ -87,6 +101,7 @@ fn dots(town: Town, room: Spot, color: Rgb, emphasis: F32, time: F32) -> List<Ma
 pub fn Mark.quad(self) -> Quad {
   match @shape {
     :dot => Quad.square(@at, 0.25)
+    :well => Quad.square(@at, 0.5)
     :plot => Quad.square(@at, 0.6)
     :cursor => Quad.square(@at, 0.9)
     else => Quad.rectangle(@at + vec2(@facing, 1.25), vec2(2, 2.6), 0)
@@ -108,6 +123,11 @@ pub fn Mark.color_at(self, place: Vec2, light: Light) -> Rgba {
     :dot => {
       brush.shine(brush.disc(0, 0, 0.15), @color * 0.06, opacity: @emphasis * 0.7)
       brush.shine(brush.disc(0, 0, 0.11), @color, opacity: @emphasis)
+    }
+    :well => {
+      sides = brush.at.x.abs() - 0.46
+      brush.shine(sides, @color, opacity: 0.2 - light.night * 0.14)
+      brush.shine(sides.abs() - 0.012, @color, opacity: 0.4 - light.night * 0.2)
     }
     :plot => {
       square = brush.box(-0.46, -0.46, 0.46, 0.46)

@@ -1,3 +1,4 @@
+import ../hills { Hill }
 import ../rules/grid { Side }
 import ../rules/layout { wedge }
 import ../world { spot_at }
@@ -13,4 +14,46 @@ test "a wedge is drawn in just the squares that the law keeps clear" {
   }
 
   expect lit == Set.of(wedge(room, window))
+}
+
+test "a well is fainter than any part of a wedge, by day and by night" (second: u8) {
+  light = Light(F32(second), pixel: 0.01)
+  shaft = Mark { ..square_mark(:well, Spot { x: 11, y: 8 }), color: sunbeam }
+  fan = wedge_mark(Spot { x: 10, y: 5 }, Outlook { side: :right }, sunbeam, 1)
+  expect 0.05 < shaft.color_at(shaft.at, light).a < fan.color_at(vec2(11.3, 7.85), light).a
+}
+
+fn wells_drawn(world: World) -> List<(Int, Int)> {
+  spots = of(world).filter(mark => mark.shape == :well).map(mark => spot_at(mark.at))
+  spots.map(spot => (spot.x, spot.y)).sorted()
+}
+
+// Each square, once, that's in the column beside such a room's window and above its wedge.
+fn wells_of(town: Town, is_wanted: fn(Int) -> Bool) -> List<(Int, Int)> {
+  var squares = List<(Int, Int)>()
+  for spot, piece in town.layout.pieces {
+    :room(room) = piece else continue
+    x = spot.x + (room.window else continue).side.step
+    for y in spot.y + 3..32 {
+      if is_wanted(room.family) and not squares.has((x, y)) { squares.push((x, y)) }
+    }
+  }
+
+  squares.sorted()
+}
+
+test "wells are drawn only when they're asked for, and no square twice however many share it" {
+  set_time_limit(120s)
+  var world = World(Hill.all[each(0..3)].slope(), 7)
+  expect world.invite(vec2(24, 0)) is none
+  world.step(150)
+  town = copy world.growth.promised
+  expect wells_drawn(world) == [] and town.routes.size >= 10
+  for family, home in town.routes.keys()[..10] {
+    world.pointer = :picking(home)
+    expect wells_drawn(world) == wells_of(town, other => other == family)
+  }
+
+  world.shows_claims = true
+  expect wells_drawn(world) == wells_of(town, _ => true)
 }

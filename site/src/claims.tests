@@ -1,0 +1,21 @@
+import ./hills { Hill }
+
+test "a town of 45 families has 45 names, and the last five are double" {
+  set_time_limit(120s)
+  slope = Hill.headland.slope()
+  var growth = Growth(slope, 7)
+  for k in 0..41 * 12 {
+    x = 47 - k / 12
+    if growth.promised.routes.size < 45 {
+      _ = growth.invite(Spot { x, y: slope.height(x) + k % 12 })
+    }
+  }
+
+  while growth.awaits_guests { _ = growth.advance() }
+  said = growth.town.routes.keys().map(home => explain(:shades(home), growth.town))
+  expect said.size == 45 and Set.of(said).size == 45
+  expect said[0] == "That would take the Rossi family's daylight."
+  expect said[39] == "That would take the Zito family's daylight."
+  expect said[40] == "That would take the Rossi-Amato family's daylight."
+  for family, words in said { expect words.contains("-") == (family >= 40) }
+}

@@ -29,6 +29,7 @@ Rewinding goes back to an earlier town, so a claim only goes when its room does.
 - A tap is judged as though everything promised or begun already stood. So a waiting family has its daylight, its way home, its plots and its stone, though the ledger counts that stone in the quarry until it leaves. Its claims can be pointed at and shown, like anyone's.
 - Pressing Rewind, however briefly, or starting over withdraws every invitation whose first room isn't built, and takes back any stairs that were begun for it. Pausing withdraws none, and a tap that's accepted ends a pause or a rewind.
 - Newcomers gather by the latest tap whose family hasn't been withdrawn or rewound.
+- No two families share a name, and no name changes. The first 40 have one surname each, and later ones have two, as the Rossi-Amato family does.
 
 ## Limits
 - The search tries one way to each site, the cheapest, and drops the site if the room or its wedge would be in that way. So now and then a tap is refused with "Nobody can find a good site there" when another way would do.
@@ -70,6 +71,7 @@ The words "wedge", "well", "walk" and "support" are defined in meaning.stet, whi
 - The list of sites and their costs, which weigh stone, walking, height, party walls and newly claimed sky. In random towns, each low home that the law would take today is on the list at a plainly worked cost, and the walks match a separate flood fill. The way to a site is the cheapest that the search's own moves give, and other stairs and arches might be cheaper still, or reach a site that it drops.
 - That the search finds sites at all: the first tap is accepted on random slopes, nobody is shut in on jagged ones, and over seeds 1 to 20 Settle gives each hill a median of at least 24 families and 150 rooms. Whose turn it is to build is tested too.
 - Which square a tap asks for, the words of a refusal, and whether one that finds no home blames the quarry. Random quick taps are compared with the same taps made one home at a time.
+- That names differ. All are compared, for as many families as there are blocks of stone.
 - That a rewind takes back whole projects, stairs and all, and that the picture keeps up with random taps, pauses and rewinds.
 - That nothing hides the quarry's stack. It's checked against every square that can be filled, the boats, and the camera's view of random towns in random windows.
 - The viewer's input: that a pinch or a drag of the camera never draws, that a blank canvas takes none, that a finger goes on pointing at what it tapped, and that a keyboard does what a mouse does. Any claim that would refuse a tap can be seen beforehand.

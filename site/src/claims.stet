@@ -36,7 +36,13 @@ const surnames: List<Text> = [
   "Nardi", "Orsini", "Parodi", "Quiles", "Russo", "Sanna", "Testa", "Usai", "Viale", "Zito",
 ]
 
-pub fn name_of(family: Int) -> Text { "the {surnames[family.floor_mod(surnames.size)]} family" }
+// Once the surnames run out, each is joined to the next, and then to the next but one, and so on.
+// That makes more names than there are blocks of stone.
+pub fn name_of(family: Int) -> Text {
+  (round, first) = (family / surnames.size, surnames[family % surnames.size])
+  if round == 0 { return "the {first} family" }
+  "the {first}-{surnames[(family + round) % surnames.size]} family"
+}
 
 fn family_in(town: Town, room: Spot) -> Int {
   town.layout.pieces.get(room)?.family() else panic("only a room holds a claim")

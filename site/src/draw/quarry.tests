@@ -1,4 +1,5 @@
 import ../camera { Camera }
+import ../hills { Hill }
 import ../rules/grid { Spot, columns, rows }
 import ../rules/slope { Slope }
 import ../rules/town { stone_supply }
@@ -79,4 +80,21 @@ test "the camera keeps the whole stack in any window, as it follows any town" (
     expect full_stack.all(place => top_left.x < place.x < bottom_right.x)
     expect full_stack.all(place => bottom_right.y < place.y < top_left.y)
   }
+}
+
+test "there's room above a roof in the top row, with the stack in view too" {
+  set_time_limit(120s)
+  window = each(vec2(1400, 900), vec2(1120, 740), vec2(1600, 600))
+  var world = World(Hill.cliffs.slope(), 7)
+  world.camera.resize(window)
+  _ = world.invite(vec2(24, 0))
+  while not world.growth.is_finished { world.step(1) }
+  world.step(20)
+
+  // The peak of a roof is less than a third of a square above its room.
+  (top_left, bottom_right) =
+    (world.camera.place_under(Vec2.zero()), world.camera.place_under(window))
+  expect world.tiles.any(tile => tile.look == :roof and tile.corner.y == 32)
+  expect top_left.y > 32.8
+  expect full_stack.all(place => top_left.x < place.x and bottom_right.y < place.y)
 }

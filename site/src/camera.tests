@@ -1,3 +1,11 @@
+import random { Rng }
+import ./draw/light { Light }
+import ./draw/masonry
+import ./draw/tiles { Tile }
+import ./hills { Hill }
+import ./planning/samples { jagged }
+import ./world { World }
+
 fn sized(window: Vec2) -> Camera {
   var camera = Camera()
   camera.resize(window)
@@ -38,5 +46,101 @@ test "any square that's brought into view is in the window, at any zoom" (
     camera.bring_into_view(place)
     (top_left, bottom_right) = (camera.place_under(Vec2.zero()), camera.place_under(window))
     expect top_left.x <= place.x <= bottom_right.x and bottom_right.y <= place.y <= top_left.y
+  }
+}
+
+fn Camera.sees(self, place: Vec2) -> Bool {
+  (top_left, bottom_right) = (@place_under(Vec2.zero()), @place_under(@window))
+  top_left.x < place.x < bottom_right.x and bottom_right.y < place.y < top_left.y
+}
+
+// The corners of the box around all that's painted of a roof or a terrace, from its square's
+// corner.
+fn painted_corners(look: tiles.Look) -> List<Vec2> {
+  var low = vec2(9, 9), high = vec2(-9, -9)
+  gray = shading.rgb(0.5, 0.5, 0.5)
+  for k in 0..3 * 2500 {
+    luck = 0.1 + F32(k / 2500) * 0.3
+    tile = Tile {
+      look,
+      corner: Vec2.zero(),
+      built_at: 0,
+      luck,
+      plaster: gray,
+      woodwork: gray,
+      has_eaves: false,
+    }
+
+    place = vec2(F32(k % 50), F32(k / 50 % 50)) / 25 - 0.5
+    if masonry.color_at(tile, place, Light(9, pixel: 0.001)) is some(color) and color.a > 0 {
+      (low, high) = (low.min(place - 0.04), high.max(place + 0.04))
+    }
+  }
+
+  [low, high]
+}
+
+const roof_corners = painted_corners(:roof)
+const terrace_corners = painted_corners(:terrace)
+
+fn Camera.sees_roof(self, corner: Vec2) -> Bool { roof_corners.all(at => @sees(corner + at)) }
+fn Camera.sees_terrace(self, corner: Vec2) -> Bool { terrace_corners.all(at => @sees(corner + at)) }
+
+fn any_window(edit rng: Rng) -> Vec2 {
+  vec2(F32(rng.between(300, 3000)), F32(rng.between(300, 2000)))
+}
+
+fn any_point(window: Vec2, edit rng: Rng) -> Vec2 {
+  window * vec2(F32(rng.float()), F32(rng.float()))
+}
+
+// Half of them are at the very edge of the town.
+fn any_plot(edit rng: Rng) -> Spot {
+  Spot { x: rng.between(-10, 62).clamp(4, columns - 1), y: rng.between(-6, 50).clamp(1, rows - 1) }
+}
+
+fn Camera.drag_at_random(edit self, zoom: F32, edit rng: Rng) {
+  from = any_point(@window, edit rng)
+  to = any_point(@window, edit rng)
+  @drag(from, to, zoom)
+}
+
+test "wherever the view has been, following or zooming right out shows any roof or terrace whole" (
+  seed: u16,
+) {
+  var rng = random.new(seed)
+  var camera = sized(any_window(edit rng))
+  for _ in 0..20 {
+    plots = List.filled_by(rng.between(1, 3), _ => any_plot(edit rng))
+    for _ in 0..rng.below(3) { camera.drag_at_random(0.3 + F32(rng.float()) * 3, edit rng) }
+    if rng.chance(0.5) {
+      camera.release()
+      camera.glide_toward(around(plots), 20)
+    } else {
+      camera.drag_at_random(0.001, edit rng)
+      if rng.chance(0.5) { camera.drag_at_random(1, edit rng) }
+    }
+
+    for plot in plots {
+      corner = vec2(F32(plot.x), F32(plot.y))
+      expect camera.sees_terrace(corner) and camera.sees_roof(corner + vec2(0, 1))
+    }
+  }
+}
+
+test "a camera that follows keeps ahead of a hurried town's roofs and terraces" {
+  set_time_limit(120s)
+  seed = each(0..12)
+  var rng = random.new(seed)
+  var world = World(if seed < 6 { Hill.all[seed % 3].slope() } else { jagged(edit rng) }, seed)
+  world.camera.resize(any_window(edit rng))
+  expect world.invite(vec2(F32(rng.between(7, 24)), 0)) is none
+  world.set_pace(:hurry)
+  for _ in 0..600 {
+    world.step(0.1)
+    for tile in world.tiles {
+      if tile.look == :roof { expect world.camera.sees_roof(tile.corner) }
+      if tile.look == :terrace { expect world.camera.sees_terrace(tile.corner) }
+    }
   }
 }

@@ -7,11 +7,11 @@ import ./rules/pieces { Piece }
 
 with test_tabs
 
-// At this size a square is 10 pixels, and the harbor's end of the waterline is at (70, 320).
+// At this size a square is 10 pixels, and the harbor's end of the waterline is at (70, 330).
 fn open_world() -> BrowserTab {
   tab = open_blank_tab()
   tab.add_gpu()
-  tab.resize(560, 370)
+  tab.resize(560, 380)
   tab.set_frame_rate(5)
   tab.set_gpu_drawing(false)
   tab.visit("/?seed=7")
@@ -23,7 +23,7 @@ fn open_world() -> BrowserTab {
 fn hold_camera(tab: BrowserTab) { tab.scroll_by(css("canvas"), 0, 100) }
 
 fn point_at(tab: BrowserTab, x: F64, y: F64) {
-  tab.point_at(css("canvas"), 70 + x * 10, 320 - y * 10)
+  tab.point_at(css("canvas"), 70 + x * 10, 330 - y * 10)
 }
 
 // Drawing in software is slow, so it's only done just before a test looks.
@@ -45,7 +45,7 @@ fn Color.is_lamplit(self) -> Bool { @r > 230 and @g > 170 }
 fn Color.brightness(self) -> Int { @r + @g + @b }
 
 fn color_at(tab: BrowserTab, x: F64, y: F64, scale: F64 = 10) -> Color {
-  seen = tab.color_at(css("canvas"), (7 + x) * scale, (32 - y) * scale)
+  seen = tab.color_at(css("canvas"), (7 + x) * scale, (33 - y) * scale)
   Color { r: seen.r, g: seen.g, b: seen.b }
 }
 
@@ -73,15 +73,15 @@ fn tap(tab: BrowserTab, x: F64, y: F64) {
 test "the last finger of a pinch doesn't draw on the slope" {
   set_time_limit(300s)
   (tab, canvas) = (open_world(), css("canvas"))
-  tab.finger_down(canvas, 333, 80)
-  tab.finger_down(canvas, 430, 80, finger: 2)
-  tab.finger_move(canvas, 410, 80, finger: 2)
+  tab.finger_down(canvas, 333, 90)
+  tab.finger_down(canvas, 430, 90, finger: 2)
+  tab.finger_move(canvas, 410, 90, finger: 2)
   tab.finger_up(finger: 2)
-  tab.finger_move(canvas, 336, 80)
+  tab.finger_move(canvas, 336, 90)
   tab.finger_up()
 
   // Resizing the window puts the camera back.
-  tab.resize(1120, 740)
+  tab.resize(1120, 760)
   look(tab)
   expect [26.5, 27.5, 28.5].all(x => color_at(tab, x, 23.5, scale: 20).is_blue())
 }
@@ -99,7 +99,7 @@ test "a drag that's moving the camera doesn't begin to draw when a rewind bares 
   wait(3s)
   point_at(tab, 26, 24)
   tab.pointer_up()
-  tab.resize(1120, 740)
+  tab.resize(1120, 760)
   look(tab)
   expect ledger(tab)[0] == "0" and color_at(tab, 22.5, 22.5, scale: 20).is_blue()
 }
@@ -274,7 +274,7 @@ fn open_hamlet() -> BrowserTab {
 }
 
 fn touch(tab: BrowserTab, x: F64, y: F64) {
-  tab.finger_down(css("canvas"), 70 + x * 10, 320 - y * 10)
+  tab.finger_down(css("canvas"), 70 + x * 10, 330 - y * 10)
   tab.finger_up()
 }
 
@@ -300,7 +300,7 @@ test "however the view is moved, a finger points at what it last tapped" {
   for move in ["pinch", "drag", "follow", "resize"] {
     match move {
       "follow" => tab.tap("Show the whole town")
-      "resize" => tab.resize(370, 560)
+      "resize" => tab.resize(380, 560)
       else => {
         tab.finger_down(canvas, 300, 150)
         if move == "pinch" { tab.finger_down(canvas, 360, 150, finger: 2) }
@@ -647,7 +647,7 @@ test "a finished town is drawn with each kind of piece where the law has it" {
   tap(tab, 22.5, 20)
   tab.click("Hurry")
   wait(55s)
-  tab.resize(1120, 740)
+  tab.resize(1120, 760)
   look(tab)
   expect tab.is_visible("The town is finished. Rewind it, and it will grow another way.")
   expect ledger(tab)[0] == "{twin.families()}" and ledger(tab)[3] == "{twin.town.quarry}"

@@ -5,7 +5,8 @@ import ./rules/grid { Spot, columns, rows }
 // A part of the world, by its lower left and upper right corners.
 pub data Region { low: Vec2, high: Vec2 }
 
-pub const whole_hill = Region { low: vec2(-7, -5), high: vec2(F32(columns) + 1, F32(rows)) }
+// There's a square to spare at the top, since a roof is drawn above its room.
+pub const whole_hill = Region { low: vec2(-7, -5), high: vec2(F32(columns) + 1, F32(rows) + 1) }
 
 // As much of the hill as it takes to show the quarry, the harbor and these spots, with room to
 // spare.
@@ -73,8 +74,19 @@ pub fn Camera.drag(edit self, from: Vec2, to: Vec2, zoom: F32) {
   grabbed = @place_under(from)
   (_, smallest) = @framing(whole_hill)
   @scale = max(min(@scale * zoom, min(@window.x, @window.y) / fewest_squares), smallest)
-  @center = (@center + grabbed - @place_under(to)).max(Vec2.zero()).min(whole_hill.high)
+  @center += grabbed - @place_under(to)
+  @keep_to_hill()
   @is_held = true
+}
+
+// Zoomed right out, the view has all of the hill. It may leave out more as it's zoomed in, so that
+// zooming out slides it back without a jump. Its middle is always over the hill.
+fn Camera.keep_to_hill(edit self) {
+  (_, smallest) = @framing(whole_hill)
+  may_leave_out = (whole_hill.high - whole_hill.low) * (@scale / smallest - 1)
+  reach = @window / @scale / 2 + may_leave_out
+  @center = @center.max(whole_hill.high - reach).min(whole_hill.low + reach)
+  @center = @center.max(Vec2.zero()).min(whole_hill.high)
 }
 
 pub fn Camera.zoom_at(edit self, place: Vec2, zoom: F32) {

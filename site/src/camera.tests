@@ -16,18 +16,18 @@ test "a window of any shape shows the whole hill at first" {
   window = each(vec2(1440, 900), vec2(390, 800), vec2(3000, 500))
   (top_left, bottom_right) =
     (sized(window).place_under(Vec2.zero()), sized(window).place_under(window))
-  expect top_left.x < 0 and top_left.y > 31.9 and bottom_right.x > 48 and bottom_right.y < 0
+  expect top_left.x < 0 and top_left.y > 32.9 and bottom_right.x > 48 and bottom_right.y < 0
 }
 
 test "what's grabbed stays under the pointer, and the camera stays put until it's released" {
-  var camera = sized(vec2(560, 370))
-  camera.drag(vec2(270, 220), vec2(300, 200), 2)
+  var camera = sized(vec2(560, 380))
+  camera.drag(vec2(270, 230), vec2(300, 200), 2)
   camera.glide_toward(whole_hill, 60)
   expect (camera.place_under(vec2(320, 200)) - vec2(21, 10)).length() < 0.01
 
   camera.release()
   camera.glide_toward(whole_hill, 60)
-  expect (camera.place_under(vec2(270, 220)) - vec2(20, 10)).length() < 0.01
+  expect (camera.place_under(vec2(270, 230)) - vec2(20, 10)).length() < 0.01
 }
 
 test "a small town is seen from close by, and a large one from afar" {

@@ -702,6 +702,42 @@ test "the keyboard's cursor is drawn and explained while the canvas has the focu
   expect not tab.is_visible(hint) and not color_at(tab, 23.3, 12.5).is_pale()
 }
 
+// What's pointed at, here and there around the middle of a window that's 740 pixels high.
+fn words_around_middle(tab: BrowserTab, width: F64) -> List<Text> {
+  wait(1s)
+  var words = List<Text>()
+  for k in 0..60 {
+    tab.point_at(css("canvas"), width / 2 + F64(k) * 5 + 100, 370 + F64(k % 6) * 50 - 250)
+    words += tab.texts(css(".caption"))
+  }
+
+  words
+}
+
+test "narrowing the window keeps a close view, until the whole town is asked for" {
+  set_time_limit(300s)
+  tab = open_world()
+  tab.resize(1100, 740)
+  tab.press("tab")
+  tab.press("enter")
+  expect becomes_true(30s, () => ledger(tab)[0] == "1")
+  tab.press("p")
+  wait(20s)
+  following = words_around_middle(tab, 1100)
+
+  tab.resize(1120, 740)
+  wait(20s)
+  press_times(tab, "+", 3)
+  close = words_around_middle(tab, 1120)
+  expect close.has("Home of the Rossi family, with 1 room.") and close != following
+  tab.resize(1100, 740)
+  expect words_around_middle(tab, 1100) == close
+
+  tab.click("Show the whole town")
+  wait(20s)
+  expect words_around_middle(tab, 1100) == following
+}
+
 // A viewer with a mouse, or else with a keyboard whose `cursor` is on this square.
 type Hand { cursor: Spot? }
 

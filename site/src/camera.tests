@@ -144,3 +144,63 @@ test "a camera that follows keeps ahead of a hurried town's roofs and terraces" 
     }
   }
 }
+
+fn is_near(a: F32, b: F32) -> Bool { (a - b).abs() < 0.001 * max(b, 1) }
+
+// A window's edge is nudged as often as it's given a whole new shape.
+fn next_window(window: Vec2, edit rng: Rng) -> Vec2 {
+  if rng.chance(0.5) { return any_window(edit rng) }
+  window + vec2(F32(rng.between(-20, 20)), F32(rng.between(-20, 20)))
+}
+
+test "in any new window, a view that's been moved keeps its middle, and its scale if it may" (
+  seed: u16,
+) {
+  var rng = random.new(seed)
+  var camera = sized(any_window(edit rng))
+  for _ in 0..12 {
+    camera.drag_at_random(0.3 + F32(rng.float()) * 3, edit rng)
+    (middle, scale) = (camera.place_under(camera.window / 2), copy camera.scale)
+    window = next_window(camera.window, edit rng)
+    camera.resize(window)
+    camera.glide_toward(whole_hill, 1)
+
+    (smallest, largest) = (sized(window).scale, min(window.x, window.y) / 6)
+    expect is_near(camera.scale, min(max(scale, smallest), largest))
+
+    // One that's now zoomed right out may have to move, to show the roofs.
+    corners = [vec2(4, 2), vec2(47, 32)]
+    if scale > smallest {
+      expect (camera.place_under(window / 2) - middle).length() < 0.001
+    } else {
+      expect corners.all(corner => camera.sees_roof(corner))
+    }
+  }
+}
+
+test "a view that's following is just what it would be if the window had always been that size" (
+  seed: u16,
+) {
+  var rng = random.new(seed)
+  last = any_window(edit rng)
+  var resized = sized(any_window(edit rng)), steady = sized(last)
+  for _ in 0..rng.between(1, 8) {
+    (town, seconds) = (around([any_plot(edit rng)]), F32(rng.float()) * 4)
+    resized.resize(any_window(edit rng))
+    resized.glide_toward(town, seconds)
+    steady.glide_toward(town, seconds)
+  }
+
+  resized.resize(last)
+  expect is_near(resized.scale, steady.scale) and (resized.center - steady.center).length() < 0.001
+}
+
+test "going back to following begins from the view that's there" (seed: u16) {
+  var rng = random.new(seed)
+  var camera = sized(any_window(edit rng))
+  camera.drag_at_random(1 + F32(rng.float()) * 5, edit rng)
+  held: Camera = copy camera
+  camera.release()
+  camera.glide_toward(whole_hill, 0)
+  expect is_near(camera.scale, held.scale) and (camera.center - held.center).length() < 0.001
+}

@@ -80,7 +80,7 @@ test "the last finger of a pinch doesn't draw on the slope" {
   tab.finger_move(canvas, 336, 90)
   tab.finger_up()
 
-  // Resizing the window puts the camera back.
+  // The view is now zoomed right out, so a larger window shows the same part of the world.
   tab.resize(1120, 760)
   look(tab)
   expect [26.5, 27.5, 28.5].all(x => color_at(tab, x, 23.5, scale: 20).is_blue())

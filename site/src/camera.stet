@@ -1,5 +1,5 @@
 // Which part of the world the window shows. The world is measured in squares, with y running up.
-import shading { Camera2d, Vec2, exp, mix, vec2 }
+import shading { Camera2d, Vec2, exp, vec2 }
 import ./rules/grid { Spot, columns, rows }
 
 // A part of the world, by its lower left and upper right corners.
@@ -24,11 +24,13 @@ pub fn around(spots: [Spot]) -> Region {
 const fewest_squares: F32 = 6
 
 // `window` is in the page's pixels, and `scale` is how many of them one square takes. The camera
-// follows the town until it `is_held` by the viewer.
+// follows the town until it `is_held` by the viewer. Till then it shows the `framed` region, which
+// glides after the town whatever the window's size.
 pub type Camera {
   window: Vec2 = vec2(1, 1),
   center: Vec2 = Vec2.zero(),
   scale: F32 = 1,
+  framed: Region = whole_hill,
   is_held: Bool = false,
 }
 
@@ -37,7 +39,20 @@ pub fn Camera.new() -> Camera { Camera {} }
 pub fn Camera.resize(edit self, window: Vec2) {
   if window == @window { return }
   @window = window
-  (@center, @scale) = @framing(whole_hill)
+  if not @is_held {
+    (@center, @scale) = @framing(@framed)
+    return
+  }
+
+  @zoom_to(@scale)
+  if @scale == @smallest_scale() { @keep_to_hill() }
+}
+
+fn Camera.smallest_scale(self) -> F32 { @framing(whole_hill).1 }
+
+// Comes as near to that scale as the limits allow.
+fn Camera.zoom_to(edit self, scale: F32) {
+  @scale = max(min(scale, min(@window.x, @window.y) / fewest_squares), @smallest_scale())
 }
 
 // A window that's taller than the region shows more sky than sea.
@@ -64,16 +79,19 @@ fn Camera.point_over(self, place: Vec2) -> Vec2 {
 
 pub fn Camera.glide_toward(edit self, region: Region, seconds: F32) {
   if @is_held { return }
-  (center, scale) = @framing(region)
   progress = 1 - exp(-seconds * 0.7)
-  (@center, @scale) = (@center.mix(center, progress), 1 / mix(1 / @scale, 1 / scale, progress))
+  @framed = Region {
+    low: @framed.low.mix(region.low, progress),
+    high: @framed.high.mix(region.high, progress),
+  }
+
+  (@center, @scale) = @framing(@framed)
 }
 
 // Moves what was under `from` to `to`, and enlarges it. The hill can't be lost from sight.
 pub fn Camera.drag(edit self, from: Vec2, to: Vec2, zoom: F32) {
   grabbed = @place_under(from)
-  (_, smallest) = @framing(whole_hill)
-  @scale = max(min(@scale * zoom, min(@window.x, @window.y) / fewest_squares), smallest)
+  @zoom_to(@scale * zoom)
   @center += grabbed - @place_under(to)
   @keep_to_hill()
   @is_held = true
@@ -82,8 +100,7 @@ pub fn Camera.drag(edit self, from: Vec2, to: Vec2, zoom: F32) {
 // Zoomed right out, the view has all of the hill. It may leave out more as it's zoomed in, so that
 // zooming out slides it back without a jump. Its middle is always over the hill.
 fn Camera.keep_to_hill(edit self) {
-  (_, smallest) = @framing(whole_hill)
-  may_leave_out = (whole_hill.high - whole_hill.low) * (@scale / smallest - 1)
+  may_leave_out = (whole_hill.high - whole_hill.low) * (@scale / @smallest_scale() - 1)
   reach = @window / @scale / 2 + may_leave_out
   @center = @center.max(whole_hill.high - reach).min(whole_hill.low + reach)
   @center = @center.max(Vec2.zero()).min(whole_hill.high)
@@ -100,4 +117,10 @@ pub fn Camera.bring_into_view(edit self, place: Vec2) {
   if not (0 < point.x < @window.x and 0 < point.y < @window.y) { @drag(point, @window / 2, 1) }
 }
 
-pub fn Camera.release(edit self) { @is_held = false }
+// The glide back to the town begins from what's in the window.
+pub fn Camera.release(edit self) {
+  if not @is_held { return }
+  half = @window / @scale / 2
+  @framed = Region { low: @center - half, high: @center + half }
+  @is_held = false
+}

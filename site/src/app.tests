@@ -70,6 +70,32 @@ fn tap(tab: BrowserTab, x: F64, y: F64) {
   tab.pointer_up()
 }
 
+const hill_question = "Replace the slope that you drew?"
+
+test "a hill's button asks before it replaces a drawn slope, and otherwise doesn't" {
+  set_time_limit(300s)
+  tab = open_world()
+  point_at(tab, 20, 24)
+  tab.pointer_down()
+  point_at(tab, 25, 24)
+  tab.pointer_up()
+  tab.click("Saddle")
+  expect tab.is_visible(hill_question)
+  tab.click("Cancel")
+  look(tab)
+  expect not tab.is_visible(hill_question) and not color_at(tab, 22.5, 22.5).is_blue()
+
+  tab.click("Saddle")
+  tab.click("Replace it")
+  look(tab)
+  expect color_at(tab, 22.5, 22.5).is_blue() and color_at(tab, 30.5, 14.5).is_blue()
+  expect not color_at(tab, 19.5, 12.5).is_blue()
+
+  tab.click("Cliffs")
+  look(tab)
+  expect not tab.is_visible(hill_question) and not color_at(tab, 30.5, 14.5).is_blue()
+}
+
 test "the last finger of a pinch doesn't draw on the slope" {
   set_time_limit(300s)
   (tab, canvas) = (open_world(), css("canvas"))

@@ -96,6 +96,51 @@ test "a hill's button asks before it replaces a drawn slope, and otherwise doesn
   expect not tab.is_visible(hill_question) and not color_at(tab, 30.5, 14.5).is_blue()
 }
 
+// Changes the slope, by a mouse, a finger or the keys.
+fn draw_somehow(tab: BrowserTab, edit rng: Rng) {
+  (canvas, x) = (css("canvas"), F64(rng.between(300, 400)))
+  match rng.below(3) {
+    0 => {
+      tab.point_at(canvas, x, 40)
+      tab.pointer_down()
+      tab.point_at(canvas, x + 30, 40)
+      tab.pointer_up()
+    }
+    1 => {
+      tab.finger_down(canvas, x, 40)
+      tab.finger_move(canvas, x + 30, 40)
+      tab.finger_up()
+    }
+    else => for _ in 0..2 { tab.press_in(canvas, "shift+up") }
+  }
+}
+
+test "whatever came before, a hill's button asks just when there's a drawing to lose" {
+  set_time_limit(300s)
+  tab = open_world()
+  var rng = random.new(each(0..3)), has_drawing = false
+  for _ in 0..12 {
+    if not has_drawing and rng.chance(0.6) {
+      draw_somehow(tab, edit rng)
+      has_drawing = true
+    }
+
+    // A drawing outlasts a town that's built on it.
+    match rng.below(3) {
+      0 => for label in ["Settle", "Start over", "Take it down"] { tab.click(label) }
+      1 => for label in ["Settle", "Rewind"] { tab.click(label) }
+      else => {}
+    }
+
+    tab.click(Hill.all[rng.below(3)].label)
+    expect tab.is_visible(hill_question) == has_drawing
+    if not has_drawing { continue }
+    answer = ["Replace it", "Replace it", "Cancel", "escape"][rng.below(4)]
+    if answer == "escape" { tab.press(answer) } else { tab.click(answer) }
+    has_drawing = answer != "Replace it"
+  }
+}
+
 test "the last finger of a pinch doesn't draw on the slope" {
   set_time_limit(300s)
   (tab, canvas) = (open_world(), css("canvas"))

@@ -6,7 +6,7 @@ Houses pile up a cliff one room at a time, and each has to leave its older neigh
     stet prove   # proves the rules
     stet test    # runs the tests, some of them in Chromium
 
-- **Drag** to draw a slope, or pick a hill. Then **tap** where the first family settles. A town takes about five minutes to grow, and a day lasts three.
+- **Drag** to draw a slope, or pick a hill, which asks first if that would replace your drawing. Then **tap** where the first family settles. A town takes about five minutes to grow, and a day lasts three.
 - **Point** at a house to see its wedges of sky, its wells and its route, or at a gap to learn whose it is.
 - **Tap** again to invite a family, as often and as fast as you like, and later ones will gather by the latest. If that would harm someone, their claim turns red and you're told who objects.
 - **Drag, pinch or scroll** to look closer. The toolbar pauses, hurries, shows every claim, or **rewinds** the town so that it can grow another way.
@@ -75,7 +75,7 @@ The words "wedge", "well", "walk" and "support" are defined in meaning.stet, whi
 - That names differ. All are compared, for as many families as there are blocks of stone.
 - That a rewind takes back whole projects, stairs and all, and that the picture keeps up with random taps, pauses and rewinds.
 - That nothing hides the quarry's stack. It's checked against every square that can be filled, the boats, and the camera's view of random towns in random windows.
-- The viewer's input: that a pinch or a drag of the camera never draws, that a blank canvas takes none, that a finger goes on pointing at what it tapped, and that a keyboard does what a mouse does. Any claim that would refuse a tap can be seen beforehand.
+- The viewer's input: that a pinch or a drag of the camera never draws, that a blank canvas takes none, that a finger goes on pointing at what it tapped, that a keyboard does what a mouse does, and that a hill's button asks just when there's a drawing to lose. Any claim that would refuse a tap can be seen beforehand.
 - The camera. Roofs and terraces are looked for in random windows after random moves, and in each frame of some hurried towns. Random views are resized.
 - The masons' pace, and where villagers walk.
 - What's shown. Tests with a GPU look for each kind of piece, the claims, the quarry, flying stone, a villager, boats, a gull and the lamps, and read the page's words. Others check that a wedge or a well is drawn in just the squares that it claims, and that a well is the fainter, and no brighter where several overlap. Most decoration was only looked at, and all of it on a software GPU.

@@ -51,6 +51,25 @@ action start_over() {
   }
 }
 
+action choose_hill(hill: Hill) {
+  skip if running
+
+  if hills.is_drawn(stage.world.growth.town.layout.slope) {
+    question = "Replace the slope that you drew?"
+    detail = "The {hill.label} will take its place, and your drawing can't be brought back."
+    if not await dialog.confirm(
+      question,
+      detail: detail,
+      accept: "Replace it",
+      is_destructive: true,
+    ) {
+      return
+    }
+  }
+
+  stage.start_on(hill.slope())
+}
+
 // It's none for a tool that doesn't stay on.
 fn is_on(tool: Tool) -> Bool? {
   if tool == :claims { return stage.world.shows_claims }
@@ -74,7 +93,7 @@ pub view Controls() {
       }
     } else {
       for hill in Hill.all {
-        <button class="ghost" on.click={stage.start_on(hill.slope())}>{hill.label}</button>
+        <button class="ghost" on.click={choose_hill(hill)}>{hill.label}</button>
       }
       <button
         class="primary"

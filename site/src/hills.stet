@@ -20,6 +20,9 @@ pub fn Hill.slope(self) -> Slope {
   slope
 }
 
+// Any slope that isn't one of these is the viewer's own work.
+pub fn is_drawn(slope: Slope) -> Bool { Hill.all.all(hill => hill.slope() != slope) }
+
 fn Hill.rise(self, x: F32) -> F32 {
   match self {
     :headland => smoothstep(4, 28, x) * 9 + smoothstep(20, 50, x) * 12

@@ -10,14 +10,15 @@ Houses pile up a cliff one room at a time, and each has to leave its older neigh
 - **Point** at a house to see its wedges of sky, its wells and its route, or at a gap to learn whose it is.
 - **Tap** again to invite a family, as often and as fast as you like, and later ones will gather by the latest. If that would harm someone, their claim turns red and you're told who objects.
 - **Drag, pinch or scroll** to look closer. The toolbar pauses, hurries, shows every claim, or **rewinds** the town so that it can grow another way.
-- **The camera** follows the town until you move it. While it follows, or is zoomed right out, the whole of every roof and terrace is in view. So the further out you zoom, the less you can drag the hill aside. When the window is resized, a view that you've moved keeps its middle and its scale, within the limits on zooming. If that leaves it zoomed right out, it shifts as far as it must to show the whole hill.
+- **The camera** follows the town until you move it. "Show the whole town" glides it back. While it follows, or is zoomed right out, the whole of every roof and terrace is in view, so the further out you zoom, the less you can drag the hill aside.
+- **Resizing the window** keeps the town framed. A view that you've moved keeps its middle and its scale, within the limits on zooming. If that leaves it zoomed right out, it shifts as far as it must to show the whole hill.
 - **With a keyboard,** Tab to the picture. The arrows move a cursor that points, and draw the slope while Shift is held. Enter or Space taps, and + and − zoom.
 
 ## The rules
 The town is a grid of squares. Each can hold a room, an arch, a half arch, a stair or a roof terrace.
 
 - **Daylight.** A window claims a wedge that opens upward beside it: three squares, or five if it's wide. A wide one has a balcony, unless it's over a door. Nothing is ever built there. The wedge ends two storeys above the room. A storeroom has no window, and claims nothing.
-- **Light wells.** A window also claims its well, which is the column next to it from above the wedge to the top of the town, whether it's wide or not. No room or terrace is ever built there, and no window is made whose well holds one. Arches, half arches and stairs may be, and light reaches a window through any street that bridges its well. Pointing at such a street points at the street.
+- **Light wells.** A window also claims its well, which is the column next to it from above the wedge to the top of the town, whether it's wide or not. No room or terrace is ever built there, and no window is made whose well holds one. Arches, half arches and stairs may be, and light reaches a window through any street that bridges its well. Only a well's empty squares can be pointed at as sky.
 - **A way home.** A door claims one route to the harbor, which runs over floors and only changes level by stairs. Arches, half arches, stairs and terraces can be walked through, so they may be built on a route. A room may not.
 - **Support.** A piece stands on rock or on another piece, but never on a terrace. A half arch springs from the rock, room, arch or stair beside it.
 - **Stone.** There are 1,260 blocks, in the town or in the quarry. A block counts as the town's from when it leaves the quarry. The quarry is on an islet seaward of the quay, so no slope or town hides its stack, and the camera keeps it in view unless you move that yourself.
@@ -65,7 +66,9 @@ The words "wedge", "well", "walk" and "support" are defined in meaning.stet, whi
 - A newcomer takes the cheapest, to within a whim of less than 30 steps, counting the distance from the latest invitation and a toll for diverting the main street. A family's next room is the cheapest that's off the main street, to within the same whim.
 - Each of those searches only comes back with nothing if no site that it's choosing among is courteous.
 
-**Where the proofs stop.** The claims on the queue and the search are about calls that return. The search's own sums and indexes are checked as it runs, so a slip there would panic, and build nothing unlawful. The search's claims take the list of sites, their costs and the trial as the code gives them. Nothing is proved about what's drawn, or about the page's handlers.
+**The page.** No control begins again on a bare hill unless the viewer has said yes, or the slope was found to be one of the three hills. Telling them from a drawing is only tested.
+
+**Where the proofs stop.** The claims on the queue and the search are about calls that return. The search's own sums and indexes are checked as it runs, so a slip there would panic, and build nothing unlawful. The search's claims take the list of sites, their costs and the trial as the code gives them. Nothing is proved about what's drawn, and nothing else about the page's handlers.
 
 ## What's only tested
 - That meaning.stet says what the rules above do. The law is tried on each kind of square, and on routes over air, through rock and up a stair to the wrong column. What each piece costs in stone is only tested too.

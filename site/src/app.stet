@@ -3,10 +3,16 @@ import widgets/dialog
 import widgets/toasts
 import widgets/tooltips
 import ./controls { Controls }
+import ./hills
 import ./rules/pieces { stone_in }
 import ./rules/town { Town }
 import ./stage { Stage }
 import ./world { World }
+
+// No control throws away a drawn slope without a yes.
+claim before stage.start_on(_) {
+  dialog.confirm returned true or hills.is_drawn returned false
+}
 
 fn caption(world: World) -> Text {
   growth = world.growth

@@ -9,21 +9,22 @@ Houses pile up a cliff one room at a time, and each has to leave its older neigh
 - **Drag** to draw a slope, or pick a hill, which asks first if that would replace your drawing. Then **tap** where the first family settles. A town takes about five minutes to grow, and a day lasts three.
 - **Point** at a house to see its wedges of sky, its wells and its route, or at a gap to learn whose it is.
 - **Tap** again to invite a family, as often and as fast as you like, and later ones will gather by the latest. If that would harm someone, their claim turns red and you're told who objects.
+- **Order** a piazza or a bell tower by choosing it on the toolbar, or with the keys 2 and 3, and then tapping. Before you tap, pointing outlines what would be built, and the caption gives its stone.
 - **Drag, pinch or scroll** to look closer. The toolbar pauses, hurries, shows every claim, or **rewinds** the town so that it can grow another way.
-- **The camera** follows the town until you move it. "Show the whole town" glides it back. While it follows, or is zoomed right out, the whole of every roof and terrace is in view, so the further out you zoom, the less you can drag the hill aside.
+- **The camera** follows the town until you move it. "Show the whole town" glides it back. While it follows, or is zoomed right out, the whole of every roof, terrace and spire is in view, so the further out you zoom, the less you can drag the hill aside.
 - **Resizing the window** keeps the town framed. A view that you've moved keeps its middle and its scale, within the limits on zooming. If that leaves it zoomed right out, it shifts as far as it must to show the whole hill.
 - **With a keyboard,** Tab to the picture. The arrows move a cursor that points, and draw the slope while Shift is held. Enter or Space taps, and + and − zoom.
 
 ## The rules
-The town is a grid of squares. Each can hold a room, an arch, a half arch, a stair or a roof terrace.
+The town is a grid of squares. Each can hold a room, an arch, a half arch, a stair, a roof terrace or a storey of a bell tower.
 
 - **Daylight.** A window claims a wedge that opens upward beside it: three squares, or five if it's wide. A wide one has a balcony, unless it's over a door. Nothing is ever built there. The wedge ends two storeys above the room. A storeroom has no window, and claims nothing.
-- **Light wells.** A window also claims its well, which is the column next to it from above the wedge to the top of the town, whether it's wide or not. No room or terrace is ever built there, and no window is made whose well holds one. Arches, half arches and stairs may be, and light reaches a window through any street that bridges its well. Only a well's empty squares can be pointed at as sky.
-- **A way home.** A door claims one route to the harbor, which runs over floors and only changes level by stairs. Arches, half arches, stairs and terraces can be walked through, so they may be built on a route. A room may not.
-- **Support.** A piece stands on rock or on another piece, but never on a terrace. A half arch springs from the rock, room, arch or stair beside it.
-- **Stone.** There are 1,260 blocks, in the town or in the quarry. A block counts as the town's from when it leaves the quarry. The quarry is on an islet seaward of the quay, so no slope or town hides its stack, and the camera keeps it in view unless you move that yourself.
+- **Light wells.** A window also claims its well, which is the column next to it from above the wedge to the top of the town, whether it's wide or not. No room, terrace or storey of a tower is ever built there, and no window is made whose well holds one. Arches, half arches and stairs may be, and light reaches a window through any street that bridges its well. Only a well's empty squares can be pointed at as sky.
+- **A way home.** A door claims one route to the harbor, which runs over floors and only changes level by stairs. Arches, half arches, stairs, terraces and a tower's gateway can be walked through, so they may be built on a route. A room may not.
+- **Support.** A piece stands on rock or on another piece, but never on a terrace, and only a tower's own next storey stands on it. A half arch springs from the rock, room, arch or stair beside it.
+- **Stone.** There are 1,260 blocks, in the town or in the quarry, counting paving and towers. A block counts as the town's from when it leaves the quarry. The quarry is on an islet seaward of the quay, so no slope or town hides its stack, and the camera keeps it in view unless you move that yourself.
 
-Rewinding goes back to an earlier town, so a claim only goes when its room does. Roof tiles, railings, window boxes, balconies, washing, the backs of alleys and the harbor are decoration, which takes no stone and blocks nothing.
+Rewinding goes back to an earlier town, so a claim only goes when its room or its work does. Roof tiles, spires, fountains, railings, window boxes, balconies, washing, the backs of alleys and the harbor are decoration, which takes no stone and blocks nothing.
 
 ## Invitations
 - A tap is either refused at once, with its reason, or brings one family. Its first room is at most two squares from the tap, counting across plus up or down, though the first family looks as far as it must. A refused tap changes nothing. A tap on a room whose stone has left the quarry only points at it.
@@ -32,6 +33,19 @@ Rewinding goes back to an earlier town, so a claim only goes when its room does.
 - Pressing Rewind, however briefly, or starting over withdraws every invitation whose first room isn't built, and takes back any stairs that were begun for it. Pausing withdraws none, and a tap that's accepted ends a pause or a rewind.
 - Newcomers gather by the latest tap whose family hasn't been withdrawn or rewound.
 - No two families share a name, and no name changes. The first 40 have one surname each, and later ones have two, as the Rossi-Amato family does.
+
+## Public works
+- **A piazza** is three level squares in a row, each with a floor, paved at one go for 12 blocks. Paving fills no square, so routes may cross it, and it may lie in a wedge, a well or a tower's sky. Piazzas share no square. Its sky is its squares and all those above them. Villagers stroll there and linger.
+- **A bell tower** is one column on a floor, at 4 blocks a storey, from a gateway up to a belfry. No storey is ever in a wedge or a well, and nothing rests on a tower or springs from it. Its sky is the belfry's row out to the sea, and the column above the belfry. It has the fewest storeys, from 5 to 12, that leave its sky clear, even of its own stairs, with the belfry inside the town. Its bell swings at noon, and is lit at night.
+- **A work's sky** is clear of rock and masonry when it's ordered, and nothing is ever built there, not even a stair. Skies may overlap each other, wedges and wells. A work also claims a route to the harbor, from the piazza's middle or the tower's gateway.
+- **A claim refuses only what would harm it.** A route refuses only a family, and only a piazza's sky refuses a piazza. Where claims overlap, works' skies object first, then windows, then routes, and the oldest of each.
+- **An order** shares the invitations' queue and its rules, so it's refused on stone, on a waiting plot or outside the town. It takes the nearest site within two squares of the tap, and of those the one that takes the fewest blocks, with its stairs and arches. No site may wall off the rest of the hill. It brings no family, and doesn't change where newcomers gather.
+- **Rewind** withdraws an unfinished work, and takes a finished one down whole, with its claims.
+- **The choice** goes back to Family after an accepted order, or when the hill is bare again.
+- **Pointing at a work,** built or waiting, shows its sky and its route. A tap on a storey whose stone has left the quarry only points at it. A tap on a piazza is a tap in its sky.
+
+## Before a tap
+In a founded town, wherever a tap would be accepted, a mouse or the keyboard's cursor outlines all that it would build, and the caption gives the total in place of any other words. The home, piazza or tower is bolder than its stairs and arches, then and while it waits. Pointing changes nothing, and a tap promises just what pointing showed, unless the town has changed since. A finger gets no outline before it taps.
 
 ## Limits
 - The search tries one way to each site, the cheapest, and drops the site if the room or its wedge would be in that way. So now and then a tap is refused with "Nobody can find a good site there" when another way would do.

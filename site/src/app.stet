@@ -61,7 +61,7 @@ view Ledger(town: Town) {
   pieces = town.layout.pieces.values()
 
   <dl class="ledger">
-    <div><dt>"Families"</dt><dd>"{town.routes.size}"</dd></div>
+    <div><dt>"Families"</dt><dd>"{town.families}"</dd></div>
     <div><dt>"Rooms"</dt><dd>"{pieces.count(piece => piece is :room(_))}"</dd></div>
     <div><dt>"Stone in town"</dt><dd>{pieces.sum(stone_in).with_commas()}</dd></div>
     <div><dt>"In the quarry"</dt><dd>{Int(town.quarry).with_commas()}</dd></div>

@@ -44,8 +44,8 @@ pub type Growth {
   // The project in hand has no room yet, so taking it back costs nobody their home.
   claim if not @works.is_empty() and @past.last() is some(start) { has_every_room(start, @town) }
   // An invitation lasts just as long as its family is here, or on its way and awaited.
-  claim every invitation in @invitations { invitation.family < @promised.routes.size }
-  claim @awaits_guests or every invitation in @invitations { invitation.family < @town.routes.size }
+  claim every invitation in @invitations { invitation.family < @promised.families }
+  claim @awaits_guests or every invitation in @invitations { invitation.family < @town.families }
   claim every method except [invite, rewind] { @invitations == old @invitations }
   // Only a rewind takes back what's built or promised.
   claim every method except [rewind] { only_grows(self, old self) }
@@ -82,8 +82,7 @@ pub fn Growth.new(slope: Slope, seed: Int) -> Growth {
 
 pub fn Growth.is_founded(self) -> Bool { not @past.is_empty() }
 
-// Each family has one door.
-pub fn Growth.families(self) -> Int { @town.routes.size }
+pub fn Growth.families(self) -> Int { @town.families }
 
 // Newcomers like to be near this.
 fn Growth.heart(self) -> Spot { @invitations.last()?.wish else harbor }
@@ -98,7 +97,7 @@ pub fn Growth.invite(edit self, wish: Spot) -> Objection? {
 
   // An accepted tap queues the nearest home for one new family. Unless that's the first, it's
   // within two squares.
-  spec newcomer = old @promised.routes.size
+  spec newcomer = old @promised.families
   spec within = if old @past.is_empty() { 48 } else { 2 }
   spec nearest = Planner(old @promised).home_near(newcomer, wish, within: within)
   claim if result is none {
@@ -108,7 +107,7 @@ pub fn Growth.invite(edit self, wish: Spot) -> Objection? {
   }
 
   claim if result is none {
-    @promised.routes.size == newcomer + 1
+    @promised.families == newcomer + 1
       and @awaits_guests
       and @heart() == wish
       and @invitations == old @invitations + [Invitation { wish, family: newcomer }]
@@ -128,7 +127,7 @@ pub fn Growth.invite(edit self, wish: Spot) -> Objection? {
   }
 
   if @works.any(work => work.spot == wish) { return :spoken_for }
-  family = @promised.routes.size
+  family = @promised.families
   objection = @promised.objection(wish, :room(Room { family }), [])
 
   // The family can build its own support.
@@ -215,14 +214,14 @@ pub fn Growth.rewind(edit self) {
   claim @works.is_empty() and not @awaits_guests and keeps(old @town, @town)
 
   // Newcomers go back to gathering by the latest invited family that's left.
-  claim @invitations == (old @invitations).filter(it => it.family < @town.routes.size)
+  claim @invitations == (old @invitations).filter(it => it.family < @town.families)
 
   // Withdrawing them takes down no room.
   claim if not (old @works).is_empty() { has_every_room(@town, old @town) }
   claim never panics
 
   @town = @past.pop() else return
-  families = @town.routes.size
+  families = @town.families
   @invitations.retain(invitation => invitation.family < families)
   @promised = @town
   @works = []
@@ -252,7 +251,7 @@ fn Growth.next_project(edit self) -> List<Work>? {
 
   // A newcomer is a new family, and gathers by the latest invitation.
   claim before Planner.home(family: newcomer, heart: near) {
-    newcomer == old @promised.routes.size and near == old @heart()
+    newcomer == old @promised.families and near == old @heart()
   }
 
   (planner, families) = (Planner(@promised), @families())

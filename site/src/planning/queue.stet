@@ -16,7 +16,7 @@ pub spec fn is_queue(town: Town, works: [Work], promised: Town) -> Bool {
       town.layout.pieces.has(spot) or works.has(Work { spot, piece })
     })
     and town.quarry == promised.quarry + works.sum(work => stone_in(work.piece))
-    and promised.routes.size == town.routes.size + works.count(has_door)
+    and promised.families == town.families + works.count(has_door)
     and (every j in 0..works.size {
       every i in 0..j { works[i].spot != works[j].spot }
     })

@@ -13,7 +13,11 @@ pub type Town {
   pub readonly layout: Layout,
   pub readonly routes: Map<Spot, List<Spot>> = Map(),
   pub readonly quarry: Size = stone_supply,
+  pub readonly families: Int = 0,
 }
+  // Each family has one door.
+  claim @families
+    == @layout.pieces.values().count(piece => piece is :room(Room { door: some(_), .. }))
   // Stone in the town plus stone in the quarry never changes.
   claim @layout.pieces.values().sum(stone_in) + @quarry == 1260
   // Nothing is built on the quay, or inside the rock.
@@ -173,9 +177,8 @@ pub fn Town.build(edit self, spot: Spot, piece: Piece, route: [Spot] = []) {
   claim if fails { identical(self, old self) } else { @layout.pieces.get(spot) == piece }
   claim if succeeds { @quarry == old @quarry - stone_in(piece) }
   claim if succeeds and piece is :room(Room { door: some(_), .. }) { @routes.get(spot) == route }
-  claim @routes.size
-    == old @routes.size
-      + (if succeeds and piece is :room(Room { door: some(_), .. }) { 1 } else { 0 })
+  claim @families
+    == old @families + (if succeeds and piece is :room(Room { door: some(_), .. }) { 1 } else { 0 })
   claim every other, _ in @layout.pieces { other == spot or (old @layout).pieces.has(other) }
   claim never panics
 
@@ -197,6 +200,7 @@ pub fn Town.build(edit self, spot: Spot, piece: Piece, route: [Spot] = []) {
   if piece.door() is not none {
     proof route_survives(earlier, @layout, spot, piece, route)
     @routes[spot] = route
+    @families += 1
   }
 }
 

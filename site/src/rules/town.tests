@@ -75,7 +75,7 @@ test "a room can't stand on a route, but can cross it on an arch" {
   expect town.build(at(6, 1), room()) fails Objection.blocks(Spot { x: 8, y: 1 })
   town.build(at(6, 1), :arch)
   town.build(at(6, 2), room())
-  expect town.quarry == stone_supply - 15
+  expect town.quarry == stone_supply - 15 and town.families == 1
 }
 
 test "a room can't rest on air or on a terrace" {

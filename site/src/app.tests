@@ -705,6 +705,7 @@ fn feature(tab: BrowserTab, spot: Spot, piece: Piece) -> (Text, Bool) {
       ("haunch", detail(tab, spot, 0.5 + F64(side.step) * 0.38, 0.75).brightness() > 330)
     :stair => ("tread", detail(tab, spot, 0.5, 0.57).is_pale())
     :terrace => ("balustrade", detail(tab, spot, 0.5, 0.22).is_pale())
+    else => panic("no work was ordered")
   }
 }
 

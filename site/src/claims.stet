@@ -18,7 +18,7 @@ pub fn on(growth: Growth, spot: Spot) -> Claim? {
     if growth.promised.window_claiming(spot, any_room) is some(room) { return :sky(room) }
   }
 
-  :path(try growth.promised.door_claiming(spot))
+  :path(try growth.promised.route_claiming(spot))
 }
 
 pub fn behind(objection: Objection) -> Claim? {
@@ -74,10 +74,11 @@ pub fn explain(objection: Objection, town: Town) -> Text {
   match objection {
     :shades(room) => "That would take {name_of(family_in(town, room))}'s daylight."
     :blocks(room) => "That would block {name_of(family_in(town, room))}'s way to the harbor."
+    :covers(_) => "That would cover the piazza."
     :out_of_town => "That's outside the town."
     :taken => "There's stone there already."
     :spoken_for => "That plot is spoken for."
     :no_stone => "The quarry hasn't enough stone left."
-    :unsupported | :dark | :cut_off => "Nobody can find a good site there."
+    :unsupported | :dark | :cramped | :cut_off => "Nobody can find a good site there."
   }
 }

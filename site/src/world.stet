@@ -98,8 +98,7 @@ fn World.wish_at(self, place: Vec2) -> Spot {
 
 pub fn World.invite(edit self, place: Vec2) -> Objection? {
   claim if result is none {
-    @growth.promised.families == old @growth.promised.families + 1
-      and @pace is :build | :hurry
+    @growth.promised.families == old @growth.promised.families + 1 and @pace is :build | :hurry
   } else {
     identical(@growth, old @growth) and @pace == old @pace
   }

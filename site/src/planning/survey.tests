@@ -11,6 +11,6 @@ test "a survey says of each square what the law does" (seed: u16) {
     expect square.is_abutment() == layout.is_abutment(spot)
     expect square.is_sky == (town.window_claiming(spot, :arch) is not none)
     expect (square.is_sky or square.is_well) == (town.window_claiming(spot, :terrace) is not none)
-    expect square.is_path == (town.door_claiming(spot) is not none)
+    expect square.is_path == (town.route_claiming(spot) is not none)
   }
 }

@@ -1,6 +1,6 @@
-// What stands where, and the law's checks for support, daylight and a way home. Each is proved to
-// say what meaning.stet does.
-import ./grid { Side, Spot, harbor, rows }
+// What stands where, and the law's checks for support, daylight, skies and a way home. Each is
+// proved to say what meaning.stet does.
+import ./grid { Side, Spot, columns, harbor, quay_columns, rows }
 import ./meaning
 import ./pieces { Outlook, Piece }
 import ./slope { Slope }
@@ -10,7 +10,12 @@ pub data Layout { slope: Slope, pieces: Map<Spot, Piece> = Map() }
 pub fn Layout.is_air(self, spot: Spot) -> Bool {
   claim result == meaning.is_air(self, spot)
 
-  not @slope.is_rock(spot) and not @pieces.has(spot)
+  not @slope.is_rock(spot) and @pieces.get(spot)?.fills_square() != true
+}
+
+// The squares that a piece is seen in.
+pub fn squares_of(spot: Spot, piece: Piece) -> List<Spot> {
+  if piece == :piazza { [spot.beside(:left), spot, spot.beside(:right)] } else { [spot] }
 }
 
 // ## Support
@@ -29,6 +34,7 @@ pub fn Layout.supports(self, spot: Spot, piece: Piece) -> Bool {
 
   match piece {
     :half_arch(side) => @is_abutment(spot.beside(side))
+    :piazza => squares_of(spot, piece).all(square => @bears_weight(square.below()))
     else => @bears_weight(spot.below())
   }
 }
@@ -53,12 +59,16 @@ pub fn wedge(room: Spot, window: Outlook) -> List<Spot> {
 pub fn well(room: Spot, window: Outlook) -> List<Spot> {
   claim every spot: Spot { result.has(spot) == meaning.is_in_well(spot, room, window) }
 
-  x = room.beside(window.side).x
+  column(room.beside(window.side).x, from: room.y + 3)
+}
+
+// The squares from that row up to the top of the town.
+fn column(x: Int, from: Int) -> List<Spot> {
+  claim every spot: Spot { result.has(spot) == (spot.x == x and from <= spot.y < rows) }
+
   var squares = List<Spot>()
-  for y in room.y + 3..rows {
-    invariant every spot: Spot {
-      squares.has(spot) == (spot.x == x and room.y + 2 < spot.y < y)
-    }
+  for y in from..rows {
+    invariant every spot: Spot { squares.has(spot) == (spot.x == x and from <= spot.y < y) }
 
     squares.push(Spot { x, y })
   }
@@ -73,7 +83,48 @@ pub fn Layout.has_daylight(self, room: Spot, window: Outlook) -> Bool {
     and well(room, window).all(spot => @pieces.get(spot)?.is_lid() != true)
 }
 
+// ## Public works
+
+// The squares that a work keeps clear. Any other piece has none.
+pub fn sky(work: Spot, holder: Piece) -> List<Spot> {
+  claim every spot: Spot { result.has(spot) == meaning.is_in_sky(spot, work, holder) }
+
+  match holder {
+    :piazza => column(work.x - 1, from: work.y)
+      + column(work.x, from: work.y)
+      + column(work.x + 1, from: work.y)
+    else => []
+  }
+}
+
+pub fn Layout.has_clear_sky(self, work: Spot, holder: Piece) -> Bool {
+  claim result == meaning.has_clear_sky(self, work, holder)
+
+  sky(work, holder).all(spot => @is_air(spot))
+}
+
+// The middle of the piazza that this square is part of.
+pub fn Layout.piazza_at(self, spot: Spot) -> Spot? {
+  [spot.beside(:left), spot, spot.beside(:right)].first_where(
+    near => @pieces.get(near) is some(:piazza)
+  )
+}
+
+pub fn Layout.has_space_for_piazza(self, middle: Spot) -> Bool {
+  claim result == meaning.has_space_for_piazza(self, middle)
+
+  quay_columns < middle.x < columns - 1
+    and [-2, -1, 1, 2].all(
+      k => @pieces.get(Spot { ..middle, x: middle.x + k }) is not some(:piazza)
+    )
+}
+
 // ## Walking
+
+// Where the piece's route starts, if it needs one.
+pub fn doorstep(spot: Spot, piece: Piece) -> Spot? {
+  if piece == :piazza { spot } else { spot.beside(try piece.door()) }
+}
 
 pub fn Layout.can_stand(self, spot: Spot) -> Bool {
   claim result == meaning.can_stand(self, spot)

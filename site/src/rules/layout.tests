@@ -13,6 +13,7 @@ table Filling | piece: Piece?           | can_be_entered: Bool | is_floor: Bool 
   half_arch   | Piece.half_arch(:right) | true                 | true           | false
   stair       | Piece.stair             | true                 | true           | true
   terrace     | Piece.terrace           | true                 | false          | false
+  paving      | Piece.piazza            | true                 | false          | false
 }
 
 // Level ground with these squares filled, whether or not the law would allow that.
@@ -36,7 +37,7 @@ test "standing takes a floor, and a square that's neither rock nor a room" {
 }
 
 test "a step goes to the next square on the level, or straight up or down by a stair" {
-  filling = Filling.all[each(0..7)]
+  filling = Filling.all[each(0..8)]
   (foot, head) = (at(10, 4), at(10, 5))
   layout = filled([(foot, filling)])
   around = List.filled_by(25, k => at(8 + k % 5, 2 + k / 5))
@@ -81,11 +82,12 @@ test "each kind of wedge covers the squares in its picture" {
   }
 }
 
-test "anything at all in a wedge takes its daylight" {
+test "anything but paving in a wedge takes its daylight" {
   window = Outlook { side: each(Side.left, Side.right), is_wide: each(false, true) }
   for spot in wedge(at(10, 5), window) {
     for filling in Filling.all {
-      expect filled([(spot, filling)]).has_daylight(at(10, 5), window) == (filling == :air)
+      expect filled([(spot, filling)]).has_daylight(at(10, 5), window)
+        == (filling is :air | :paving)
     }
   }
 }

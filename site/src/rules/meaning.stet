@@ -23,23 +23,30 @@ pub spec fn piece_at(layout: Layout, x: Int, y: Int) -> Piece? {
   if is_a_spot { layout.pieces.get(Spot { x, y }) } else { none }
 }
 
+// Paving fills no square.
 pub spec fn is_air(layout: Layout, spot: Spot) -> Bool {
-  not is_rock(layout, spot.x, spot.y) and not layout.pieces.has(spot)
+  not is_rock(layout, spot.x, spot.y) and layout.pieces.get(spot) is none | some(:piazza)
 }
 
 // ## Support
 
-// Under the spot there's rock, or a piece that isn't a terrace.
-pub spec fn has_floor(layout: Layout, spot: Spot) -> Bool {
-  is_rock(layout, spot.x, spot.y - 1)
-    or piece_at(layout, spot.x, spot.y - 1) is some(:room(_) | :arch | :half_arch(_) | :stair)
+// Under the square there's rock, a room, an arch, a half arch or a stair.
+pub spec fn has_floor(layout: Layout, x: Int, y: Int) -> Bool {
+  is_rock(layout, x, y - 1)
+    or piece_at(layout, x, y - 1) is some(:room(_) | :arch | :half_arch(_) | :stair)
 }
 
-// A half arch springs from the rock, room, arch or stair beside it. Anything else needs a floor.
+// A half arch springs from the rock, room, arch or stair beside it. Anything else needs a floor,
+// and a piazza needs three.
 pub spec fn is_supported(layout: Layout, spot: Spot, piece: Piece) -> Bool {
-  :half_arch(side) = piece else return has_floor(layout, spot)
-  x = next_column(spot.x, side)
-  is_rock(layout, x, spot.y) or piece_at(layout, x, spot.y) is some(:room(_) | :arch | :stair)
+  (x, y) = (spot.x, spot.y)
+  match piece {
+    :half_arch(side) => is_rock(layout, next_column(x, side), y)
+      or piece_at(layout, next_column(x, side), y) is some(:room(_) | :arch | :stair)
+    :piazza =>
+      has_floor(layout, x - 1, y) and has_floor(layout, x, y) and has_floor(layout, x + 1, y)
+    else => has_floor(layout, x, y)
+  }
 }
 
 // ## Daylight
@@ -70,8 +77,37 @@ pub spec fn has_daylight(layout: Layout, room: Spot, window: Outlook) -> Bool {
 // The `holder` that's at `room` has a window, whose daylight the piece would take at that spot.
 pub spec fn would_shade(room: Spot, holder: Piece, spot: Spot, piece: Piece) -> Bool {
   :room(Room { window: some(window), .. }) = holder else return false
-  is_in_wedge(spot, room, window)
+  (is_in_wedge(spot, room, window) and piece != :piazza)
     or (is_in_well(spot, room, window) and piece is :room(_) | :terrace)
+}
+
+// ## Public works
+
+// A piazza's sky is its three squares and all those above them.
+pub spec fn is_in_sky(spot: Spot, work: Spot, holder: Piece) -> Bool {
+  holder == :piazza and work.x - 1 <= spot.x <= work.x + 1 and work.y <= spot.y < 32
+}
+
+pub spec fn has_clear_sky(layout: Layout, work: Spot, holder: Piece) -> Bool {
+  every spot: Spot {
+    if is_in_sky(spot, work, holder) { is_air(layout, spot) }
+  }
+}
+
+// The `holder` that's at `work` has a sky, which the piece would harm at that spot.
+pub spec fn would_cover(work: Spot, holder: Piece, spot: Spot, piece: Piece) -> Bool {
+  is_in_sky(spot, work, holder) and (piece != :piazza or holder == :piazza)
+}
+
+// A piazza with this middle has all its squares in town, and shares none with another.
+pub spec fn has_space_for_piazza(layout: Layout, middle: Spot) -> Bool {
+  5 <= middle.x <= 46 and every other, piece in layout.pieces {
+    piece != :piazza
+      or other == middle
+      or other.y != middle.y
+      or other.x < middle.x - 2
+      or other.x > middle.x + 2
+  }
 }
 
 // ## Walking
@@ -80,7 +116,7 @@ pub spec fn would_shade(room: Spot, holder: Piece, spot: Spot, piece: Piece) -> 
 pub spec fn can_stand(layout: Layout, spot: Spot) -> Bool {
   not is_rock(layout, spot.x, spot.y)
     and layout.pieces.get(spot) is not some(:room(_))
-    and has_floor(layout, spot)
+    and has_floor(layout, spot.x, spot.y)
 }
 
 // A step is one square along, or one square up from a stair, or one square down onto a stair.
@@ -97,6 +133,12 @@ pub spec fn leads_to_harbor(layout: Layout, route: [Spot]) -> Bool {
     and every k in 1..route.size { can_step(layout, route[k - 1], route[k]) }
 }
 
-pub spec fn starts_at_doorstep(route: [Spot], room: Spot, door: Side) -> Bool {
-  route.first() is some(first) and first.x == next_column(room.x, door) and first.y == room.y
+pub spec fn needs_route(piece: Piece) -> Bool {
+  piece is :room(Room { door: some(_), .. }) | :piazza
+}
+
+// A door's route starts just outside it, and a work's at the work itself.
+pub spec fn starts_at_doorstep(route: [Spot], spot: Spot, piece: Piece) -> Bool {
+  x = if piece is :room(Room { door: some(side), .. }) { next_column(spot.x, side) } else { spot.x }
+  route.first() is some(first) and first.x == x and first.y == spot.y
 }

@@ -1,4 +1,4 @@
-// The things that can be built, each of which fills one square.
+// The things that can be built. Each fills one square, apart from a piazza, which fills none.
 import ./grid { Side }
 
 // The way that a window faces. One with a balcony is wide, and claims more of the sky.
@@ -7,14 +7,16 @@ pub data Outlook { side: Side, is_wide: Bool = false }
 // Families are numbered in the order that they came. A room with no window or door is a storeroom.
 pub data Room { family: Int, window: Outlook? = none, door: Side? = none }
 
-// A half arch springs from the wall on one side of it, so two of them can bridge an alley.
-pub type Piece = room(Room) | arch | half_arch(Side) | stair | terrace
+// A half arch springs from the wall on one side of it, so two of them can bridge an alley. A
+// piazza's spot is the middle of its three squares.
+pub type Piece = room(Room) | arch | half_arch(Side) | stair | terrace | piazza
 
 // How many blocks of stone it takes.
 pub fn stone_in(piece: Piece) -> Int {
   claim result > 0
 
   match piece {
+    :piazza => 12
     :room(_) => 6
     :arch => 3
     :half_arch(_) | :stair => 2
@@ -23,7 +25,9 @@ pub fn stone_in(piece: Piece) -> Int {
 }
 
 // Whether its top can be walked on and built on.
-pub fn Piece.bears_weight(self) -> Bool { self is not :terrace }
+pub fn Piece.bears_weight(self) -> Bool { self is :room(_) | :arch | :half_arch(_) | :stair }
+
+pub fn Piece.fills_square(self) -> Bool { self != :piazza }
 
 pub fn Piece.is_passable(self) -> Bool { self is not :room(_) }
 

@@ -1,14 +1,14 @@
 // The town and its law. Other modules can only change a Town by `build`, so these rules hold
 // whatever they propose.
 import ./grid { Side, Spot }
-import ./layout { Layout, route_survives, wedge, well }
+import ./layout { Layout, doorstep, route_survives, sky, wedge, well }
 import ./meaning
 import ./pieces { Piece, Room, stone_in }
 import ./slope { Slope }
 
 pub const stone_supply = 1260
 
-// `routes` has the path that each door has claimed, under the spot of the door's room.
+// `routes` has the path that each door or work has claimed, under the spot of its piece.
 pub type Town {
   pub readonly layout: Layout,
   pub readonly routes: Map<Spot, List<Spot>> = Map(),
@@ -32,21 +32,27 @@ pub type Town {
       meaning.has_daylight(@layout, spot, window)
     }
   }
-  // Every door has a route from its doorstep, and every route can be walked to the harbor.
+  // Every work's sky is clear of rock and masonry.
+  claim every spot, piece in @layout.pieces { meaning.has_clear_sky(@layout, spot, piece) }
+  // Every piazza is wholly in town, and shares no square with another.
   claim every spot, piece in @layout.pieces {
-    if piece is :room(Room { door: some(side), .. }) {
-      @routes.get(spot) is some(route) and meaning.starts_at_doorstep(route, spot, side)
+    piece != :piazza or meaning.has_space_for_piazza(@layout, spot)
+  }
+  // Every door and work has a route from its doorstep, and every route can be walked to the harbor.
+  claim every spot, piece in @layout.pieces {
+    if meaning.needs_route(piece) {
+      @routes.get(spot) is some(route) and meaning.starts_at_doorstep(route, spot, piece)
     }
   }
   claim every _, route in @routes { meaning.leads_to_harbor(@layout, route) }
-  // Only a door has a route.
+  // Only a door or a work has a route.
   claim every spot, _ in @routes {
-    @layout.pieces.get(spot) is some(:room(Room { door: some(_), .. }))
+    @layout.pieces.get(spot) is some(piece) and meaning.needs_route(piece)
   }
   // Claims are permanent: no window is bricked up, and no door is sent another way.
   claim every method { keeps(self, old self) }
 
-// The later town has the earlier one's slope, each of its pieces, and the same route for each door.
+// The later town has the earlier one's slope, each of its pieces, and the same route for each.
 pub spec fn keeps(later: Town, earlier: Town) -> Bool {
   identical(later.layout.slope, earlier.layout.slope)
     and every spot, piece in earlier.layout.pieces {
@@ -54,15 +60,18 @@ pub spec fn keeps(later: Town, earlier: Town) -> Bool {
     }
 }
 
-// Why something can't be built. `shades` and `blocks` name the room that would be harmed.
+// Why something can't be built. `covers`, `shades` and `blocks` name the piece that would be
+// harmed.
 pub type Objection =
   | out_of_town
   | taken
   | spoken_for
+  | covers(Spot)
   | shades(Spot)
   | blocks(Spot)
   | unsupported
   | dark
+  | cramped
   | cut_off
   | no_stone
 
@@ -71,27 +80,30 @@ pub spec fn is_lawful(town: Town, spot: Spot, piece: Piece, route: [Spot]) -> Bo
   layout = town.layout
   meaning.is_in_town(spot)
     and meaning.is_air(layout, spot)
+    and (every work, holder in layout.pieces { not meaning.would_cover(work, holder, spot, piece) })
     and (every room, holder in layout.pieces { not meaning.would_shade(room, holder, spot, piece) })
     and (piece is not :room(_) or every _, claimed in town.routes { not claimed.has(spot) })
     and stone_in(piece) <= town.quarry
     and meaning.is_supported(layout, spot, piece)
     and not would_be_dark(layout, spot, piece)
+    and (piece != :piazza or meaning.has_space_for_piazza(layout, spot))
     and not would_be_cut_off(layout, spot, piece, route)
 }
 
 spec fn would_be_dark(layout: Layout, spot: Spot, piece: Piece) -> Bool {
-  piece is :room(Room { window: some(window), .. })
-    and not meaning.has_daylight(layout, spot, window)
+  not meaning.has_clear_sky(layout, spot, piece)
+    or (piece is :room(Room { window: some(window), .. })
+      and not meaning.has_daylight(layout, spot, window))
 }
 
 spec fn would_be_cut_off(layout: Layout, spot: Spot, piece: Piece, route: [Spot]) -> Bool {
-  :room(Room { door: some(side), .. }) = piece else return false
-  not meaning.starts_at_doorstep(route, spot, side)
-    or route.has(spot)
+  if not meaning.needs_route(piece) { return false }
+  not meaning.starts_at_doorstep(route, spot, piece)
+    or (piece is :room(_) and route.has(spot))
     or not meaning.leads_to_harbor(layout, route)
 }
 
-// Whether the objection is true, and any room that it names really would be harmed.
+// Whether the objection is true, and any room or work that it names really would be harmed.
 pub spec fn is_fair(
   objection: Objection,
   town: Town,
@@ -104,12 +116,15 @@ pub spec fn is_fair(
     :out_of_town => not meaning.is_in_town(spot)
     :taken => not meaning.is_air(layout, spot)
     :spoken_for => false
+    :covers(work) =>
+      layout.pieces.get(work) is some(holder) and meaning.would_cover(work, holder, spot, piece)
     :shades(room) =>
       layout.pieces.get(room) is some(holder) and meaning.would_shade(room, holder, spot, piece)
-    :blocks(room) =>
-      piece is :room(_) and town.routes.get(room) is some(claimed) and claimed.has(spot)
+    :blocks(holder) =>
+      piece is :room(_) and town.routes.get(holder) is some(claimed) and claimed.has(spot)
     :unsupported => not meaning.is_supported(layout, spot, piece)
     :dark => would_be_dark(layout, spot, piece)
+    :cramped => piece == :piazza and not meaning.has_space_for_piazza(layout, spot)
     :cut_off => would_be_cut_off(layout, spot, piece, route)
     :no_stone => stone_in(piece) > town.quarry
   }
@@ -121,6 +136,20 @@ pub fn Town.new(slope: Slope) -> Town {
   Town { layout: Layout { slope } }
 }
 
+// The oldest work whose sky forbids such a piece at this spot.
+pub fn Town.sky_claiming(self, spot: Spot, against: Piece) -> Spot? {
+  spec pieces = @layout.pieces.entry_list()
+  claim result
+    == pieces.first_where(entry => meaning.would_cover(entry.key, entry.value, spot, against))?.key
+  claim never panics
+
+  for work, piece in @layout.pieces {
+    if (against.fills_square() or piece == :piazza) and sky(work, piece).has(spot) { return work }
+  }
+
+  none
+}
+
 // The oldest room whose window forbids such a piece at this spot, by its wedge or by its well.
 pub fn Town.window_claiming(self, spot: Spot, against: Piece) -> Spot? {
   spec pieces = @layout.pieces.entry_list()
@@ -130,19 +159,19 @@ pub fn Town.window_claiming(self, spot: Spot, against: Piece) -> Spot? {
 
   for room, piece in @layout.pieces {
     window = piece.window() else continue
-    if wedge(room, window).has(spot) { return room }
+    if against.fills_square() and wedge(room, window).has(spot) { return room }
     if against.is_lid() and well(room, window).has(spot) { return room }
   }
 
   none
 }
 
-// The oldest room whose route passes through this spot.
-pub fn Town.door_claiming(self, spot: Spot) -> Spot? {
+// The oldest room or work whose route passes through this spot.
+pub fn Town.route_claiming(self, spot: Spot) -> Spot? {
   claim result == @routes.entry_list().first_where(entry => entry.value.has(spot))?.key
 
-  for room, route in @routes {
-    if route.has(spot) { return room }
+  for holder, route in @routes {
+    if route.has(spot) { return holder }
   }
 
   none
@@ -151,32 +180,42 @@ pub fn Town.door_claiming(self, spot: Spot) -> Spot? {
 pub fn Town.objection(self, spot: Spot, piece: Piece, route: [Spot]) -> Objection? {
   claim (result is none) == is_lawful(self, spot, piece, route)
   claim if result is some(objection) { is_fair(objection, self, spot, piece, route) }
-  claim if result is some(:shades(room)) { @window_claiming(spot, piece) == room }
-  claim if result is some(:blocks(room)) { @door_claiming(spot) == room }
   claim never panics
+
+  // Works' skies object first, then windows and then routes, and the oldest of each.
+  spec work = @sky_claiming(spot, piece)
+  spec room = @window_claiming(spot, piece)
+  claim if result is some(:covers(holder)) { work == holder }
+  claim if result is some(:shades(holder)) { work is none and room == holder }
+  claim if result is some(:blocks(holder)) {
+    work is none and room is none and @route_claiming(spot) == holder
+  }
 
   if not spot.is_in_town() { return :out_of_town }
   if not @layout.is_air(spot) { return :taken }
-  if @window_claiming(spot, piece) is some(room) { return :shades(room) }
-  if not piece.is_passable() and @door_claiming(spot) is some(room) { return :blocks(room) }
+  if @sky_claiming(spot, piece) is some(holder) { return :covers(holder) }
+  if @window_claiming(spot, piece) is some(holder) { return :shades(holder) }
+  if not piece.is_passable() and @route_claiming(spot) is some(holder) { return :blocks(holder) }
   if stone_in(piece) > @quarry { return :no_stone }
   if not @layout.supports(spot, piece) { return :unsupported }
   if piece.window() is some(window) and not @layout.has_daylight(spot, window) { return :dark }
-  if piece.door() is some(side) {
-    if route.first() != spot.beside(side) or route.has(spot) { return :cut_off }
+  if not @layout.has_clear_sky(spot, piece) { return :dark }
+  if piece == :piazza and not @layout.has_space_for_piazza(spot) { return :cramped }
+  if doorstep(spot, piece) is some(start) {
+    if route.first() != start or (not piece.is_passable() and route.has(spot)) { return :cut_off }
     if not @layout.leads_to_harbor(route) { return :cut_off }
   }
 
   none
 }
 
-// Builds one piece, or fails with the objection to it. A room with a door needs a `route` from its
-// doorstep to the harbor.
+// Builds one piece, or fails with the objection to it. A work, or a room with a door, needs a
+// `route` from its doorstep to the harbor.
 pub fn Town.build(edit self, spot: Spot, piece: Piece, route: [Spot] = []) {
   claim succeeds == is_lawful(old self, spot, piece, route)
   claim if fails { identical(self, old self) } else { @layout.pieces.get(spot) == piece }
   claim if succeeds { @quarry == old @quarry - stone_in(piece) }
-  claim if succeeds and piece is :room(Room { door: some(_), .. }) { @routes.get(spot) == route }
+  claim if succeeds and meaning.needs_route(piece) { @routes.get(spot) == route }
   claim @families
     == old @families + (if succeeds and piece is :room(Room { door: some(_), .. }) { 1 } else { 0 })
   claim every other, _ in @layout.pieces { other == spot or (old @layout).pieces.has(other) }
@@ -197,10 +236,10 @@ pub fn Town.build(edit self, spot: Spot, piece: Piece, route: [Spot] = []) {
     route_survives(earlier, @layout, spot, piece, claimed)
   }
 
-  if piece.door() is not none {
+  if piece.door() is not none { @families += 1 }
+  if doorstep(spot, piece) is not none {
     proof route_survives(earlier, @layout, spot, piece, route)
     @routes[spot] = route
-    @families += 1
   }
 }
 
@@ -244,22 +283,25 @@ pub proof fn nobody_is_walled_in(town: Town, home: Spot, room: Room, outside: Sp
   spec side = if outside.x < home.x { Side.left } else { Side.right }
   spec is_next = outside.x == home.x - 1 or outside.x == home.x + 1
   spec is_open = outside.y >= town.layout.slope.height(outside.x)
-  claim if is_next and room.window?.side == side { is_open and not town.layout.pieces.has(outside) }
+  claim if is_next and room.window?.side == side {
+    is_open and town.layout.pieces.get(outside) is none | some(:piazza)
+  }
+
   claim if is_next and room.door == side {
     is_open
       and town.layout.pieces.get(outside) is not some(:room(_))
-      and meaning.has_floor(town.layout, outside)
+      and meaning.has_floor(town.layout, outside.x, outside.y)
   }
 }
 
-// Nobody is roofed over: however high one goes from just outside a window, there's only air, and
-// the arches and stairs that light gets through.
+// Nobody is roofed over: however high one goes from just outside a window, there's only air or
+// paving, and the arches and stairs that light gets through.
 pub proof fn nobody_is_roofed_over(town: Town, home: Spot, room: Room, overhead: Spot) {
   require town.layout.pieces.get(home) == Piece.room(room), overhead.y >= home.y
   require room.window?.side == (if overhead.x < home.x { Side.left } else { Side.right })
   require overhead.x == home.x - 1 or overhead.x == home.x + 1
   claim overhead.y >= town.layout.slope.height(overhead.x)
-  claim town.layout.pieces.get(overhead) is none | some(:arch | :half_arch(_) | :stair)
+  claim town.layout.pieces.get(overhead) is none | some(:piazza | :arch | :half_arch(_) | :stair)
 
   // Rock never overhangs, so it's enough that there's none just outside.
   nobody_is_walled_in(town, home, room, Spot { x: overhead.x, y: home.y })

@@ -210,3 +210,62 @@ test "a plot or a route at the very ends of the numbers is refused" {
   expect town.objection(far, room(window: :left), []) == some(:out_of_town)
   expect town.objection(at(20, 1), room(door: :left), [at(19, 1), far, at(0, 1)]) == some(:cut_off)
 }
+
+// A piazza on level ground, from column 19 to column 21.
+fn with_piazza(take town: Town) -> Town {
+  town.build(at(20, 1), :piazza, route: walk_from(20))
+  town
+}
+
+test "a piazza takes 12 blocks, brings no family, and keeps every piece out of its three columns" {
+  town = with_piazza(Town(Slope.level()))
+  expect town.quarry == stone_supply - 12 and town.families == 0
+  for piece in [room(), :terrace, :arch, :half_arch(:left), :stair, :piazza] {
+    for k in 0..7 * 31 {
+      spot = at(17 + k % 7, 1 + k / 7)
+      expect (town.objection(spot, piece, []) == some(:covers(at(20, 1)))) == (19 <= spot.x <= 21)
+    }
+  }
+}
+
+test "a piazza needs three floors, with nothing on them or anywhere above them" {
+  x = each(19, 20, 21)
+  var raised = Town(Slope.level())
+  for floor in [19, 20, 21].filter(other => other != x) { raised.build(at(floor, 1), :stair) }
+  expect raised.objection(at(20, 2), :piazza, []) == some(:unsupported)
+  raised.build(at(x, 1), :stair)
+  raised.build(at(20, 2), :piazza, route: [at(20, 2)] + walk_from(20))
+
+  var bridged = Town(Slope.level())
+  for y in 1..=9 { bridged.build(at(22, y), :arch) }
+  bridged.build(at(21, 9), :half_arch(:right))
+  expect bridged.objection(at(20, 1), :piazza, walk_from(20)) == some(:dark)
+  bridged.build(at(19, 1), :piazza, route: walk_from(19))
+}
+
+test "piazzas may touch, but share no square, and none reaches the quay or the town's end" {
+  town = with_piazza(Town(Slope.level()))
+  for x in 4..48 {
+    is_free = 5 <= x <= 17 or 23 <= x <= 46
+    expect (town.objection(at(x, 1), :piazza, walk_from(x)) is none) == is_free
+  }
+}
+
+test "a window may face a piazza, with its wedge over the paving, whichever came first" {
+  var window_first = Town(Slope.level()), piazza_first = with_piazza(Town(Slope.level()))
+  window_first.build(at(22, 1), room(window: :left))
+  piazza_first.build(at(22, 1), room(window: :left))
+  expect with_piazza(window_first) == piazza_first
+  expect window_first.window_claiming(at(21, 1), :piazza) is none
+}
+
+test "a piazza claims a route from its middle, and other routes may cross it" {
+  var town = Town(Slope.level())
+  expect town.objection(at(20, 1), :piazza, each([], walk_from(19))) == some(:cut_off)
+  town = with_piazza(town)
+  town.build(at(30, 1), room(door: :left), route: walk_from(29))
+  town.build(at(25, 1), :piazza, route: walk_from(25))
+  expect town.objection(at(18, 1), room(), []) == some(:blocks(at(20, 1)))
+  expect town.objection(at(22, 1), room(), []) == some(:blocks(at(30, 1)))
+  expect town.objection(at(20, 1), room(), []) == some(:covers(at(20, 1)))
+}

@@ -113,7 +113,7 @@ fn dress(plain: Tile, layout: Layout, spot: Spot, piece: Piece) -> Tile {
       look: if is_vaulted(layout, spot) { :vaulted_stair } else { :open_stair },
       facing: F32(walks.rises_toward(layout, spot).step),
     }
-    :terrace | :piazza => Tile { ..plain, look: :terrace }
+    else => Tile { ..plain, look: :terrace }
   }
 }
 

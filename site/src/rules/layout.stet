@@ -35,6 +35,7 @@ pub fn Layout.supports(self, spot: Spot, piece: Piece) -> Bool {
   match piece {
     :half_arch(side) => @is_abutment(spot.beside(side))
     :piazza => squares_of(spot, piece).all(square => @bears_weight(square.below()))
+    :shaft | :belfry => @pieces.get(spot.below()) is some(:gateway | :shaft)
     else => @bears_weight(spot.below())
   }
 }
@@ -93,8 +94,24 @@ pub fn sky(work: Spot, holder: Piece) -> List<Spot> {
     :piazza => column(work.x - 1, from: work.y)
       + column(work.x, from: work.y)
       + column(work.x + 1, from: work.y)
+    :belfry => seaward_of(work) + column(work.x, from: work.y + 1)
     else => []
   }
+}
+
+fn seaward_of(from: Spot) -> List<Spot> {
+  claim every spot: Spot {
+    result.has(spot) == (0 <= spot.x < from.x and spot.y == from.y)
+  }
+
+  var squares = List<Spot>()
+  for x in 0..from.x {
+    invariant every spot: Spot { squares.has(spot) == (0 <= spot.x < x and spot.y == from.y) }
+
+    squares.push(Spot { ..from, x })
+  }
+
+  squares
 }
 
 pub fn Layout.has_clear_sky(self, work: Spot, holder: Piece) -> Bool {
@@ -123,7 +140,7 @@ pub fn Layout.has_space_for_piazza(self, middle: Spot) -> Bool {
 
 // Where the piece's route starts, if it needs one.
 pub fn doorstep(spot: Spot, piece: Piece) -> Spot? {
-  if piece == :piazza { spot } else { spot.beside(try piece.door()) }
+  if piece is :piazza | :gateway { spot } else { spot.beside(try piece.door()) }
 }
 
 pub fn Layout.can_stand(self, spot: Spot) -> Bool {

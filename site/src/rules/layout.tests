@@ -13,6 +13,7 @@ table Filling | piece: Piece?           | can_be_entered: Bool | is_floor: Bool 
   half_arch   | Piece.half_arch(:right) | true                 | true           | false
   stair       | Piece.stair             | true                 | true           | true
   terrace     | Piece.terrace           | true                 | false          | false
+  gateway     | Piece.gateway           | true                 | false          | false
   paving      | Piece.piazza            | true                 | false          | false
 }
 
@@ -37,7 +38,7 @@ test "standing takes a floor, and a square that's neither rock nor a room" {
 }
 
 test "a step goes to the next square on the level, or straight up or down by a stair" {
-  filling = Filling.all[each(0..8)]
+  filling = Filling.all[each(0..9)]
   (foot, head) = (at(10, 4), at(10, 5))
   layout = filled([(foot, filling)])
   around = List.filled_by(25, k => at(8 + k % 5, 2 + k / 5))
@@ -50,13 +51,17 @@ test "a step goes to the next square on the level, or straight up or down by a s
   }
 }
 
-test "a half arch needs a wall on its own side, and any other piece needs a floor" {
+test "a half arch needs a wall on its own side, an upper storey needs the one below, and the rest need a floor" {
   for filling in Filling.all {
     (under, left) = (filled([(at(10, 4), filling)]), filled([(at(9, 5), filling)]))
     right = filled([(at(11, 5), filling)])
-    for piece in [storeroom, :arch, :stair, :terrace] {
+    for piece in [storeroom, :arch, :stair, :terrace, :gateway] {
       expect under.supports(at(10, 5), piece) == filling.is_floor
       expect not left.supports(at(10, 5), piece) and not right.supports(at(10, 5), piece)
+    }
+
+    for piece in [Piece.shaft, :belfry] {
+      expect under.supports(at(10, 5), piece) == (filling == :gateway)
     }
 
     for side in Side.all {

@@ -37,7 +37,7 @@ pub spec fn has_floor(layout: Layout, x: Int, y: Int) -> Bool {
 }
 
 // A half arch springs from the rock, room, arch or stair beside it. Anything else needs a floor,
-// and a piazza needs three.
+// and a piazza needs three, but a tower's upper storeys stand on the storey below.
 pub spec fn is_supported(layout: Layout, spot: Spot, piece: Piece) -> Bool {
   (x, y) = (spot.x, spot.y)
   match piece {
@@ -45,6 +45,7 @@ pub spec fn is_supported(layout: Layout, spot: Spot, piece: Piece) -> Bool {
       or piece_at(layout, next_column(x, side), y) is some(:room(_) | :arch | :stair)
     :piazza =>
       has_floor(layout, x - 1, y) and has_floor(layout, x, y) and has_floor(layout, x + 1, y)
+    :shaft | :belfry => piece_at(layout, x, y - 1) is some(:gateway | :shaft)
     else => has_floor(layout, x, y)
   }
 }
@@ -64,13 +65,17 @@ pub spec fn is_in_well(spot: Spot, room: Spot, window: Outlook) -> Bool {
   spot.x == next_column(room.x, window.side) and room.y + 2 < spot.y < 32
 }
 
-// The wedge is empty, and the well holds no room or terrace.
+spec fn is_lid(piece: Piece?) -> Bool {
+  piece is some(:room(_) | :terrace | :gateway | :shaft | :belfry)
+}
+
+// The wedge is empty, and the well holds no room, terrace or storey of a tower.
 pub spec fn has_daylight(layout: Layout, room: Spot, window: Outlook) -> Bool {
   (every spot: Spot {
     if is_in_wedge(spot, room, window) { is_air(layout, spot) }
   })
     and every spot: Spot {
-      if is_in_well(spot, room, window) { layout.pieces.get(spot) is not some(:room(_) | :terrace) }
+      if is_in_well(spot, room, window) { not is_lid(layout.pieces.get(spot)) }
     }
 }
 
@@ -78,14 +83,20 @@ pub spec fn has_daylight(layout: Layout, room: Spot, window: Outlook) -> Bool {
 pub spec fn would_shade(room: Spot, holder: Piece, spot: Spot, piece: Piece) -> Bool {
   :room(Room { window: some(window), .. }) = holder else return false
   (is_in_wedge(spot, room, window) and piece != :piazza)
-    or (is_in_well(spot, room, window) and piece is :room(_) | :terrace)
+    or (is_in_well(spot, room, window) and is_lid(piece))
 }
 
 // ## Public works
 
-// A piazza's sky is its three squares and all those above them.
+// A piazza's sky is its three squares and all those above them. A belfry's is its row out to the
+// sea, and the column above it.
 pub spec fn is_in_sky(spot: Spot, work: Spot, holder: Piece) -> Bool {
-  holder == :piazza and work.x - 1 <= spot.x <= work.x + 1 and work.y <= spot.y < 32
+  match holder {
+    :piazza => work.x - 1 <= spot.x <= work.x + 1 and work.y <= spot.y < 32
+    :belfry =>
+      (0 <= spot.x < work.x and spot.y == work.y) or (spot.x == work.x and work.y < spot.y < 32)
+    else => false
+  }
 }
 
 pub spec fn has_clear_sky(layout: Layout, work: Spot, holder: Piece) -> Bool {
@@ -134,7 +145,7 @@ pub spec fn leads_to_harbor(layout: Layout, route: [Spot]) -> Bool {
 }
 
 pub spec fn needs_route(piece: Piece) -> Bool {
-  piece is :room(Room { door: some(_), .. }) | :piazza
+  piece is :room(Room { door: some(_), .. }) | :piazza | :gateway
 }
 
 // A door's route starts just outside it, and a work's at the work itself.

@@ -8,8 +8,18 @@ pub data Outlook { side: Side, is_wide: Bool = false }
 pub data Room { family: Int, window: Outlook? = none, door: Side? = none }
 
 // A half arch springs from the wall on one side of it, so two of them can bridge an alley. A
-// piazza's spot is the middle of its three squares.
-pub type Piece = room(Room) | arch | half_arch(Side) | stair | terrace | piazza
+// piazza's spot is the middle of its three squares. A bell tower is a gateway, some storeys of
+// shaft and a belfry.
+pub type Piece =
+  | room(Room)
+  | arch
+  | half_arch(Side)
+  | stair
+  | terrace
+  | piazza
+  | gateway
+  | shaft
+  | belfry
 
 // How many blocks of stone it takes.
 pub fn stone_in(piece: Piece) -> Int {
@@ -18,6 +28,7 @@ pub fn stone_in(piece: Piece) -> Int {
   match piece {
     :piazza => 12
     :room(_) => 6
+    :gateway | :shaft | :belfry => 4
     :arch => 3
     :half_arch(_) | :stair => 2
     :terrace => 1
@@ -29,10 +40,13 @@ pub fn Piece.bears_weight(self) -> Bool { self is :room(_) | :arch | :half_arch(
 
 pub fn Piece.fills_square(self) -> Bool { self != :piazza }
 
+pub fn Piece.is_storey(self) -> Bool { self is :gateway | :shaft | :belfry }
+
+// A tower's upper storeys have no floor, so nobody gets into those either.
 pub fn Piece.is_passable(self) -> Bool { self is not :room(_) }
 
 // Whether it would keep the light from going down a well. Light gets through a street.
-pub fn Piece.is_lid(self) -> Bool { self is :room(_) | :terrace }
+pub fn Piece.is_lid(self) -> Bool { self is :room(_) | :terrace or @is_storey() }
 
 pub fn Piece.window(self) -> Outlook? {
   if self is :room(room) { room.window } else { none }

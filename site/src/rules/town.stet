@@ -26,7 +26,7 @@ pub type Town {
   }
   // Everything rests on rock or on masonry, of which the same is true.
   claim every spot, piece in @layout.pieces { meaning.is_supported(@layout, spot, piece) }
-  // Every window has its wedge of sky, and no room or terrace in its well.
+  // Every window has its wedge of sky, and no room, terrace or tower in its well.
   claim every spot, piece in @layout.pieces {
     if piece is :room(Room { window: some(window), .. }) {
       meaning.has_daylight(@layout, spot, window)
@@ -305,6 +305,31 @@ pub proof fn nobody_is_roofed_over(town: Town, home: Spot, room: Room, overhead:
 
   // Rock never overhangs, so it's enough that there's none just outside.
   nobody_is_walled_in(town, home, room, Spot { x: overhead.x, y: home.y })
+}
+
+// No work is hidden: only air and paving lie over a piazza, over a belfry, or between that and the
+// sea.
+pub proof fn no_work_is_hidden(town: Town, work: Spot, spot: Spot) {
+  spec holder = town.layout.pieces.get(work)
+  spec is_over_piazza = holder == some(:piazza) and -1 <= spot.x - work.x <= 1 and spot.y >= work.y
+  spec is_over_belfry = holder == some(:belfry) and spot.x == work.x and spot.y > work.y
+  spec is_seaward = holder == some(:belfry) and spot.x < work.x and spot.y == work.y
+  claim if is_over_piazza or is_over_belfry or is_seaward {
+    town.layout.pieces.get(spot) is none | some(:piazza)
+  }
+}
+
+// A tower carries nothing but its own next storey, and no half arch springs from it.
+pub proof fn nothing_leans_on_a_tower(town: Town, storey: Spot, spot: Spot, piece: Piece) {
+  require town.layout.pieces.get(storey) is some(:gateway | :shaft | :belfry)
+  require town.layout.pieces.get(spot) == piece
+  claim if spot.x == storey.x and spot.y == storey.y + 1 {
+    piece is :shaft | :belfry | :half_arch(_)
+  }
+
+  claim if piece is :half_arch(side) {
+    (meaning.next_column(spot.x, side), spot.y) != (storey.x, storey.y)
+  }
 }
 
 // Nobody has to jump: a route has a stair on each level from the harbor's up to its doorstep's.

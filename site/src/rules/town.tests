@@ -269,3 +269,81 @@ test "a piazza claims a route from its middle, and other routes may cross it" {
   expect town.objection(at(22, 1), room(), []) == some(:blocks(at(30, 1)))
   expect town.objection(at(20, 1), room(), []) == some(:covers(at(20, 1)))
 }
+
+// A tower on level ground, whose belfry is in the row that has the number of its storeys.
+fn with_tower(take town: Town, x: Size, storeys: Int = 5) -> Town {
+  town.build(at(x, 1), :gateway, route: walk_from(x))
+  for y in 2..storeys { town.build(at(x, y), :shaft) }
+  town.build(at(x, storeys), :belfry)
+  town
+}
+
+test "a tower takes 4 blocks a storey, and keeps all but paving out of its row and its column" {
+  town = with_tower(Town(Slope.level()), 10)
+  expect town.quarry == stone_supply - 20 and town.families == 0
+  for piece in [room(), :terrace, :arch, :stair, :gateway, :shaft, :belfry, :piazza] {
+    for k in 0..9 * 31 {
+      spot = at(4 + k % 9, 1 + k / 9)
+      is_sky = (spot.x < 10 and spot.y == 5) or (spot.x == 10 and spot.y > 5)
+      is_refused = town.objection(spot, piece, []) == some(:covers(at(10, 5)))
+      expect is_refused == (is_sky and piece != :piazza)
+    }
+  }
+}
+
+test "a belfry can't be behind rock or masonry, or under it" {
+  var slope = Slope.level()
+  slope.set_height(8, 6)
+  var layout = Layout { slope }
+  expect not layout.has_clear_sky(at(10, 5), :belfry) and layout.has_clear_sky(at(10, 6), :belfry)
+  layout.pieces[each(at(4, 6), at(9, 6), at(10, 7), at(10, 31))] = :stair
+  expect not layout.has_clear_sky(at(10, 6), :belfry)
+  expect with_tower(with_tower(Town(Slope.level()), 10), 11) fails Objection.dark
+}
+
+test "a gateway may stand on a route, and claims its own, but nothing springs from a tower" {
+  var town = with_tower(hamlet(), 6)
+  expect town.objection(at(7, 1), room(), []) == some(:blocks(at(8, 1)))
+  for y in 1..=5 {
+    expect town.objection(at(7, y), :half_arch(:left), []) == some(:unsupported)
+  }
+
+  town = with_tower(Town(Slope.level()), 10)
+  town.build(at(20, 1), room(door: :left), route: walk_from(19))
+  expect town.objection(at(9, 1), room(), []) == some(:blocks(at(10, 1)))
+  expect town.objection(at(15, 1), :gateway, walk_from(14)) == some(:cut_off)
+}
+
+test "a window can't face a tower, or have one in its well, whichever came first" {
+  var window_first = Town(Slope.level())
+  window_first.build(at(10, 1), narrow_room(:right))
+  for y in 1..32 {
+    for piece in [Piece.gateway, :shaft, :belfry] {
+      expect window_first.objection(at(11, y), piece, []) == some(:shades(at(10, 1)))
+      var layout = Layout { slope: Slope.level() }
+      layout.pieces[at(11, y)] = piece
+      expect not layout.has_daylight(at(10, 1), Outlook { side: :right })
+    }
+  }
+
+  tower_first = with_tower(Town(Slope.level()), 11)
+  expect tower_first.objection(at(12, 1), narrow_room(:left), []) == some(:dark)
+}
+
+test "works' skies object first, then windows and then routes, and the oldest of each" {
+  var town = Town(Slope.level())
+  town.build(at(22, 1), :arch)
+  town.build(at(22, 2), room(window: :left))
+  is_tower_older = each(true, false)
+  town = if is_tower_older {
+    with_piazza(with_tower(town, 30))
+  } else {
+    with_tower(with_piazza(town), 30)
+  }
+
+  // This square is in a well, which is the oldest claim, and in both skies.
+  (tower, piazza) = (Objection.covers(at(30, 5)), Objection.covers(at(20, 1)))
+  expect town.objection(at(21, 5), room(), []) == (if is_tower_older { tower } else { piazza })
+  expect town.objection(at(21, 5), :piazza, []) == piazza
+  expect town.objection(at(21, 1), room(), []) == piazza
+}

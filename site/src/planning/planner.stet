@@ -1,10 +1,12 @@
 // Decides what's built next. It only proposes, and the town's law has the last word.
 import random { Rng }
 import ../rules/grid { Spot }
+import ../rules/layout { doorstep, sky }
 import ../rules/town { Town }
+import ./orders { PublicWork, is_work_at }
 import ./queue { has_door, is_queue, queues_join }
 import ./sites { Site }
-import ./survey { Survey, Work, has_no_room, stone_for }
+import ./survey { Survey, Work, is_street, stone_for }
 import ./ways { Way, Ways }
 
 // What a family would pay, in steps, to live one square nearer to the heart of the town.
@@ -32,6 +34,9 @@ pub fn Planner.new(town: Town) -> Planner {
 
 // A site that a family is weighing up. The nearer bid wins, and after that the cheaper.
 data Bid { site: Site, price: Int, distance: Int = 0 }
+
+// A site for a public work, with all that it would take.
+data Offer { site: Spot, works: List<Work> }
 
 fn with_whims(take bids: List<Bid>, edit rng: Rng) -> List<Bid> {
   claim result.size == old bids.size
@@ -70,20 +75,20 @@ pub fn Planner.home(self, family: Int, heart: Spot, edit rng: Rng) -> List<Work>
 
   bids = sites.for_home(@survey, @ways, family).map(site => {
     toll = if site.hinders(@street) { street_toll } else { 0 }
-    Bid { site, price: site.cost + distance(site.spot, heart) * distance_price + toll }
+    Bid { site, price: site.cost + site.spot.distance_to(heart) * distance_price + toll }
   })
 
   @best_courteous(with_whims(bids, edit rng))
 }
 
-// The works end with the family's first room, which has a door and a window, and have no other.
+// The works end with the family's first room, which has a door and a window, after some street.
 pub spec fn is_home_near(works: [Work], family: Int, wish: Spot, within: Int) -> Bool {
   works.last() is some(Work { spot, piece: :room(room) })
     and room.family == family
     and room.door is not none
     and room.window is not none
     and squares_apart(spot, wish) <= within
-    and has_no_room(works[..works.size - 1])
+    and is_street(works[..works.size - 1])
 }
 
 pub proof fn home_has_one_door(works: [Work], family: Int, wish: Spot, within: Int) {
@@ -114,7 +119,7 @@ pub fn Planner.home_near(self, family: Int, wish: Spot, within: Int) -> List<Wor
   @best_courteous(choices.map(site => Bid {
     site,
     price: site.cost,
-    distance: distance(site.spot, wish),
+    distance: site.spot.distance_to(wish),
   }))
 }
 
@@ -125,7 +130,64 @@ pub fn Planner.lacks_stone_near(self, family: Int, wish: Spot, within: Int) -> B
 }
 
 fn Planner.sites_near(self, family: Int, wish: Spot, within: Int) -> List<Site> {
-  sites.for_home(@survey, @ways, family).filter(site => distance(site.spot, wish) <= within)
+  sites.for_home(@survey, @ways, family).filter(site => site.spot.distance_to(wish) <= within)
+}
+
+// A public work as near to `wish` as it can be, and then for as little stone.
+pub fn Planner.work_near(self, kind: PublicWork, wish: Spot, within: Int) -> List<Work>? {
+  spec offered = @offers(kind, wish, within)
+  claim (result is none) == every offer in offered { not @is_courteous(offer.works) }
+  claim if result is some(works) {
+    is_possible(@town, works) and is_work_near(works, kind, wish, within)
+  }
+
+  // No other courteous site is nearer, or as near and cheaper.
+  claim if result is some(works) {
+    any offer in offered {
+      offer.works == works and @is_courteous(works) and every other in offered {
+        not @is_courteous(other.works)
+          or (squares_apart(offer.site, wish), stone_for(works))
+            <= (squares_apart(other.site, wish), stone_for(other.works))
+      }
+    }
+  }
+
+  choices = @offers(kind, wish, within)
+  for offer in choices.sorted_by(offer => (offer.site.distance_to(wish), stone_for(offer.works))) {
+    if @is_courteous(offer.works) { return offer.works }
+  }
+
+  none
+}
+
+pub spec fn is_work_near(works: [Work], kind: PublicWork, wish: Spot, within: Int) -> Bool {
+  any site: Spot {
+    squares_apart(site, wish) <= within and is_work_at(works, kind, site)
+  }
+}
+
+// Whether there are sites for the work there, but each takes more stone than is left.
+pub fn Planner.lacks_stone_for(self, kind: PublicWork, wish: Spot, within: Int) -> Bool {
+  choices = @offers(kind, wish, within)
+  not choices.is_empty() and choices.all(offer => stone_for(offer.works) > @town.quarry)
+}
+
+fn Planner.offers(self, kind: PublicWork, wish: Spot, within: Int) -> List<Offer> {
+  claim every offer in result {
+    squares_apart(offer.site, wish) <= within and is_work_at(offer.works, kind, offer.site)
+  }
+
+  var found = List<Offer>()
+  for y in wish.y - within..=wish.y + within {
+    for x in wish.x - within..=wish.x + within {
+      site = Spot { x, y }
+      if site.distance_to(wish) > within { continue }
+      works = orders.works_at(kind, site, @town.layout, @survey, @ways, @street) else continue
+      found.push(Offer { site, works })
+    }
+  }
+
+  found
 }
 
 // One more room for a family, at the cheapest site that harms nobody and is off the main street.
@@ -156,8 +218,6 @@ pub fn Planner.terrace(self, family: Int) -> List<Work>? {
 
   none
 }
-
-fn distance(a: Spot, b: Spot) -> Int { (a.x - b.x).abs() + (a.y - b.y).abs() }
 
 fn Planner.best_courteous(self, bids: [Bid]) -> List<Work>? {
   claim (result is none) == every bid in bids { @plan_for(bid.site) is none }
@@ -191,7 +251,10 @@ fn Planner.is_courteous(self, works: [Work]) -> Bool {
 
   if stone_for(works) > @town.quarry { return false }
   trial = with_works(@town, works) else return false
-  Ways(Survey(trial)).reach() * 10 >= @ways.reach() * 8
+
+  // Nothing can ever stand above a work's sky, but that's air and not the rest of the hill.
+  open_air = @ways.reach_above(works.flat_map(work => sky(work.spot, work.piece)))
+  Ways(Survey(trial)).reach() * 10 >= (@ways.reach() - open_air) * 8
 }
 
 // There's something to build, and the law has accepted it on a copy of this town.
@@ -216,11 +279,11 @@ pub fn with_works(town: Town, works: [Work]) -> Town? {
   trial
 }
 
-// Builds one piece. A door claims the shortest route that can be walked today.
+// Builds one piece. A door or a work claims the shortest route that can be walked today.
 fn carry_out(edit town: Town, work: Work) {
   claim if succeeds { is_queue(old town, [work], town) }
 
-  side = work.piece.door() else return town.build(work.spot, work.piece)
-  way = Ways(Survey(town), may_build: false).way_from(work.spot.beside(side))
+  start = doorstep(work.spot, work.piece) else return town.build(work.spot, work.piece)
+  way = Ways(Survey(town), may_build: false).way_from(start)
   town.build(work.spot, work.piece, route: way?.spots else [])
 }

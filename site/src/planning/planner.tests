@@ -29,7 +29,7 @@ test "a newcomer settles near the heart of the town, and low down" (seed: u8) {
   heart = at(each(10, 40), 1)
   plan = Planner(town).home(0, heart, edit rng)
   home = build_all(edit town, plan)
-  expect distance(home.spot, heart) <= 6 and home.spot.y <= 2
+  expect home.spot.distance_to(heart) <= 6 and home.spot.y <= 2
 }
 
 test "a window is cheaper where its sky is claimed already" {
@@ -51,7 +51,7 @@ test "a family's next room joins its first" (seed: u8) {
   home_plan = Planner(town).home_near(0, at(15, 6), within: 0)
   home = build_all(edit town, home_plan)
   room_plan = Planner(town).extension(0, edit rng)
-  expect distance(build_all(edit town, room_plan).spot, home.spot) == 1
+  expect build_all(edit town, room_plan).spot.distance_to(home.spot) == 1
 }
 
 test "a terrace goes on a family's own roof, once that's five storeys up" {

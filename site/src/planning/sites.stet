@@ -2,7 +2,7 @@
 import ../rules/grid { Side, Spot }
 import ../rules/layout { wedge, well }
 import ../rules/pieces { Outlook, Room }
-import ./survey { Survey, Work, has_no_room, spot_at, square_count, stone_for }
+import ./survey { Survey, Work, is_street, spot_at, square_count, stone_for }
 import ./ways { Way, Ways, steps_per_block }
 
 // Sky that's claimed already is free, so windows gather around the same light wells.
@@ -102,9 +102,9 @@ pub fn Site.hinders(self, way: Way) -> Bool {
   way.works.any(work => work.spot == @spot or sky.has(work.spot))
 }
 
-// The works end with the site's room, and have no other.
+// The works are some stairs and arches, and then the site's room.
 pub spec fn Site.is_built_by(self, works: [Work]) -> Bool {
-  works.last() == Work { spot: @spot, piece: :room(@room) } and has_no_room(works[..works.size - 1])
+  works.last() == Work { spot: @spot, piece: :room(@room) } and is_street(works[..works.size - 1])
 }
 
 // All that has to be built for the site, ending with its room. It's none if the room would hinder
@@ -120,14 +120,6 @@ pub fn Site.works(self, survey: Survey, ways: Ways, street: Way) -> List<Work>? 
 
   if @hinders(way) { return none }
 
-  var works = List<Work>()
-  for work in way.works + (try survey.footing(@spot)) {
-    if works.any(earlier => earlier.spot == work.spot) { continue }
-
-    // A stair carries a room as well as an arch does, so the street gets one where it needs one.
-    stair = Work { ..work, piece: :stair }
-    works.push(if work.piece == :arch and street.works.has(stair) { stair } else { work })
-  }
-
-  works + [Work { spot: @spot, piece: :room(@room) }]
+  street.adapt(way.works + (try survey.footing(@spot)))
+    + [Work { spot: @spot, piece: :room(@room) }]
 }

@@ -1,7 +1,7 @@
 // A flat copy of the town, with its claims marked, which is quick to search. Nothing has to trust
 // it, since the town checks each piece for itself.
 import ../rules/grid { Side, Spot, columns, rows }
-import ../rules/layout { wedge, well }
+import ../rules/layout { sky, wedge, well }
 import ../rules/pieces { Piece, stone_in }
 import ../rules/slope { Slope }
 import ../rules/town { Town }
@@ -9,13 +9,14 @@ import ../rules/town { Town }
 // One piece to be built.
 pub data Work { spot: Spot, piece: Piece }
 
-pub spec fn has_no_room(works: [Work]) -> Bool {
-  every work in works { work.piece is not :room(_) }
+pub spec fn is_street(works: [Work]) -> Bool {
+  every work in works { work.piece is :arch | :half_arch(_) | :stair }
 }
 
 pub fn stone_for(works: [Work]) -> Int { works.sum(work => stone_in(work.piece)) }
 
-// `is_sky`, `is_well` and `is_path` say whether the square is in a wedge, in a well or on a route.
+// `is_sky` says whether the square is in a wedge or a work's sky, and `is_well` and `is_path`
+// whether it's in a well or on a route. Paving isn't marked, since it fills no square.
 pub data Square {
   piece: Piece? = none,
   is_rock: Bool = false,
@@ -47,7 +48,11 @@ pub fn Survey.new(town: Town) -> Survey {
   var squares =
     List.filled_by(square_count, k => Square { is_rock: town.layout.slope.is_rock(spot_at(k)) })
   for spot, piece in town.layout.pieces {
-    if index_of(spot) is some(k) { squares[k].piece = piece }
+    if piece.fills_square() and index_of(spot) is some(k) { squares[k].piece = piece }
+    for open in sky(spot, piece) {
+      if index_of(open) is some(k) { squares[k].is_sky = true }
+    }
+
     window = piece.window() else continue
     for lit in wedge(spot, window) {
       if index_of(lit) is some(k) { squares[k].is_sky = true }
@@ -65,6 +70,16 @@ pub fn Survey.new(town: Town) -> Survey {
   }
 
   Survey { slope: town.layout.slope, squares }
+}
+
+// The survey as it would be with these stairs and arches.
+pub fn Survey.with_works(self, works: [Work]) -> Survey {
+  var after: Survey = copy self
+  for work in works {
+    if index_of(work.spot) is some(k) { after.squares[k].piece = work.piece }
+  }
+
+  after
 }
 
 // Whatever is off the map counts as air.
@@ -92,7 +107,7 @@ const max_pier = 4
 
 // What it takes to put a floor under a spot: nothing, a half arch or a pier.
 pub fn Survey.footing(self, spot: Spot) -> List<Work>? {
-  claim if result is some(works) { has_no_room(works) }
+  claim if result is some(works) { is_street(works) }
 
   under = spot.below()
   if @at(under).bears_weight() { return [] }

@@ -9,8 +9,10 @@ test "a survey says of each square what the law does" (seed: u16) {
     expect square.is_air() == layout.is_air(spot)
     expect square.bears_weight() == layout.bears_weight(spot)
     expect square.is_abutment() == layout.is_abutment(spot)
-    expect square.is_sky == (town.window_claiming(spot, :arch) is not none)
-    expect (square.is_sky or square.is_well) == (town.window_claiming(spot, :terrace) is not none)
+    is_open = town.sky_claiming(spot, :arch) is not none
+    expect square.is_sky == (is_open or town.window_claiming(spot, :arch) is not none)
+    expect (square.is_sky or square.is_well)
+      == (is_open or town.window_claiming(spot, :terrace) is not none)
     expect square.is_path == (town.route_claiming(spot) is not none)
   }
 }

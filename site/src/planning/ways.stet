@@ -1,6 +1,6 @@
 // The cheapest way from the harbor to each spot, counting the stairs and arches that it would need.
 import ../rules/grid { Side, Spot, harbor, rows }
-import ./survey { Survey, Work, has_no_room, index_of, square_count, stone_for }
+import ./survey { Survey, Work, is_street, index_of, square_count, stone_for }
 
 // People will walk this many steps to save one block of stone.
 pub const steps_per_block = 10
@@ -8,7 +8,7 @@ pub const steps_per_block = 10
 // The last move of a way, with what has to be built for it. `cost` is that of the whole way, in
 // steps.
 type Move { from: Spot, to: Spot, works: List<Work> = [], cost: Int = 0 }
-  claim has_no_room(@works)
+  claim is_street(@works)
 
 pub type Ways { arrivals: List<Move?> }
 
@@ -96,11 +96,34 @@ pub fn Ways.cost_to(self, spot: Spot) -> Int? { @arrivals[try index_of(spot)]?.c
 // How many spots there's a way to.
 pub fn Ways.reach(self) -> Int { @arrivals.count(arrival => arrival is not none) }
 
+// How many of those are straight above one of these squares.
+pub fn Ways.reach_above(self, squares: [Spot]) -> Int {
+  @arrivals.count(arrival => {
+    arrival is some(move) and squares.any(under => under.x == move.to.x and under.y < move.to.y)
+  })
+}
+
 // `spots` runs down to the harbor, and `works` are in the order to build them, which is up from it.
 pub data Way { spots: List<Spot>, works: List<Work> }
 
+// Keeps the first of the works for each square, and suits them to this street.
+pub fn Way.adapt(self, wanted: [Work]) -> List<Work> {
+  claim if is_street(wanted) { is_street(result) }
+
+  var works = List<Work>()
+  for work in wanted {
+    if works.any(earlier => earlier.spot == work.spot) { continue }
+
+    // A stair carries as much as an arch does, so the street gets one where it needs one.
+    stair = Work { ..work, piece: :stair }
+    works.push(if work.piece == :arch and @works.has(stair) { stair } else { work })
+  }
+
+  works
+}
+
 pub fn Ways.way_from(self, start: Spot) -> Way? {
-  claim if result is some(way) { has_no_room(way.works) }
+  claim if result is some(way) { is_street(way.works) }
 
   var way = Way { spots: [start], works: [] }, spot = start
   while spot != harbor {

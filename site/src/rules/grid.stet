@@ -25,4 +25,7 @@ pub fn Spot.above(self) -> Spot { Spot { x: @x, y: @y + 1 } }
 pub fn Spot.below(self) -> Spot { Spot { x: @x, y: @y - 1 } }
 pub fn Spot.beside(self, side: Side) -> Spot { Spot { x: @x + side.step, y: @y } }
 
+// It's counted across plus up or down.
+pub fn Spot.distance_to(self, other: Spot) -> Int { (@x - other.x).abs() + (@y - other.y).abs() }
+
 pub fn Spot.is_in_town(self) -> Bool { quay_columns <= @x < columns and 0 <= @y < rows }

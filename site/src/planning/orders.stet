@@ -1,0 +1,127 @@
+// The places where a public work might go, and all that would have to be built for each.
+import ../rules/grid { Side, Spot }
+import ../rules/layout { Layout }
+import ../rules/meaning
+import ../rules/pieces { Piece }
+import ./survey { Survey, Work, is_street }
+import ./ways { Way, Ways }
+
+pub type PublicWork = piazza | tower
+
+pub const fewest_storeys = 5
+const most_storeys = 12
+
+// The works are some stairs and arches, and then one whole piazza or tower at the site.
+pub spec fn is_work_at(works: [Work], kind: PublicWork, site: Spot) -> Bool {
+  last = works.last() else return false
+  height = last.spot.y - site.y
+  (if kind == :piazza { height == 0 } else { 4 <= height <= 11 })
+    and height < works.size
+    and every k, work in works {
+      level = k - (works.size - 1 - height)
+      if level < 0 {
+        work.piece is :arch | :half_arch(_) | :stair
+      } else {
+        work.spot.x == site.x
+          and work.spot.y == site.y + level
+          and work.piece
+            == if kind == :piazza {
+              Piece.piazza
+            } else if level == 0 {
+              Piece.gateway
+            } else if level < height {
+              Piece.shaft
+            } else {
+              Piece.belfry
+            }
+      }
+    }
+}
+
+// All that has to be built for a work at this site, if it has space there, whatever stone it takes.
+pub fn works_at(
+  kind: PublicWork,
+  site: Spot,
+  layout: Layout,
+  survey: Survey,
+  ways: Ways,
+  street: Way,
+) -> List<Work>? {
+  claim if result is some(works) { is_work_at(works, kind, site) }
+
+  if not site.is_in_town() { return none }
+  approach = try approach_to(kind, site, survey, ways, street)
+
+  // The work's own stairs mustn't be in its sky.
+  var after: Layout = copy layout
+  for work in approach { after.pieces[work.spot] = work.piece }
+  match kind {
+    :piazza => approach + try piazza_at(site, after)
+    :tower => approach + try tower_at(site, after, survey)
+  }
+}
+
+// The stairs and arches for the way to a site, and for a piazza's other two floors.
+fn approach_to(
+  kind: PublicWork,
+  site: Spot,
+  survey: Survey,
+  ways: Ways,
+  street: Way,
+) -> List<Work>? {
+  claim if result is some(works) { is_street(works) }
+
+  var works = (try ways.way_from(site)).works
+  if kind == :piazza {
+    for side in Side.all {
+      works += try survey.with_works(works).footing(site.beside(side))
+    }
+  }
+
+  street.adapt(works)
+}
+
+fn piazza_at(middle: Spot, layout: Layout) -> List<Work>? {
+  if layout.pieces.has(middle) or not layout.has_space_for_piazza(middle) { return none }
+  if layout.has_clear_sky(middle, :piazza) { [Work { spot: middle, piece: :piazza }] } else { none }
+}
+
+fn tower_at(gateway: Spot, layout: Layout, survey: Survey) -> List<Work>? {
+  storeys = try storeys_for(layout, gateway)
+  tower = List.filled_by(storeys, k => Work {
+    spot: Spot { ..gateway, y: gateway.y + k },
+    piece: if k == 0 { :gateway } else if k < storeys - 1 { :shaft } else { :belfry },
+  })
+
+  is_free = tower.all(storey => {
+    square = survey.at(storey.spot)
+    layout.is_air(storey.spot) and not square.is_sky and not square.is_well
+  })
+
+  if is_free { tower } else { none }
+}
+
+// Whether a tower of so many storeys would have its belfry in town, with a clear sky.
+spec fn would_see_the_sea(layout: Layout, gateway: Spot, storeys: Int) -> Bool {
+  any belfry: Spot {
+    belfry.x == gateway.x
+      and belfry.y == gateway.y + storeys - 1
+      and meaning.is_in_town(belfry)
+      and meaning.has_clear_sky(layout, belfry, :belfry)
+  }
+}
+
+fn storeys_for(layout: Layout, gateway: Spot) -> Int? {
+  claim if result is some(storeys) {
+    5 <= storeys <= 12 and would_see_the_sea(layout, gateway, storeys)
+  }
+
+  claim every fewer in 5..(result else 13) { not would_see_the_sea(layout, gateway, fewer) }
+
+  for storeys in fewest_storeys..=most_storeys {
+    belfry = Spot { ..gateway, y: gateway.y + storeys - 1 }
+    if belfry.is_in_town() and layout.has_clear_sky(belfry, :belfry) { return storeys }
+  }
+
+  none
+}

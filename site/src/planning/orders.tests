@@ -1,0 +1,85 @@
+import ../rules/pieces { Outlook, Room }
+import ../rules/slope { Slope }
+import ../rules/town { Town }
+import ./planner { Planner, with_works }
+import ./survey { stone_for }
+
+fn at(x: Int, y: Int) -> Spot { Spot { x, y } }
+
+fn plan(town: Town, kind: PublicWork, wish: Spot, within: Int = 2) -> List<Work>? {
+  Planner(town).work_near(kind, wish, within)
+}
+
+fn storeys_in(works: [Work]) -> Int { works.count(work => work.piece.is_storey()) }
+
+// A house in column 20 of level ground, whose lowest storey is an arch that the street runs
+// through.
+fn with_house(storeys: Int) -> Town {
+  var town = Town(Slope.level())
+  town.build(at(20, 1), :arch)
+  for y in 2..=storeys { town.build(at(20, y), :room(Room { family: 0 })) }
+  town
+}
+
+test "a tower has the fewest storeys, from 5 to 12, that look over the house seaward of it" {
+  house = each(1..=12)
+  works = plan(with_house(house), :tower, at(30, 1), within: 0)
+  expect works.map(it => storeys_in(it)) == if house == 12 { none } else { some(max(house + 1, 5)) }
+  if house == 7 { expect works.map(it => stone_for(it)) == 32 }
+
+  // A house that's inland is no matter.
+  expect plan(with_house(house), :tower, at(10, 1)).map(it => stone_for(it)) == 20
+}
+
+test "a tower looks over the rock and the stairs that are on its own way" {
+  var slope = Slope.level()
+  slope.set_height(10, 8)
+  works = plan(Town(slope), :tower, at(20, 1)) else panic("no plan")
+  expect storeys_in(works) == 8 and stone_for(works) == 32 + 14 * 2
+}
+
+test "a belfry has to be inside the town" {
+  var slope = Slope.level()
+  for x in 7..48 { slope.set_height(x, min(x, 25)) }
+  town = Town(slope)
+  expect plan(town, :tower, at(40, 27), within: 0)?.last()?.spot == at(40, 31)
+  expect plan(town, :tower, at(40, 28), within: 0) is none
+}
+
+test "a piazza at the edge of a ledge gets an arch under its third square" {
+  var slope = Slope.level()
+  for x in 20..22 { slope.set_height(x, 2) }
+  works = plan(Town(slope), :piazza, at(21, 2)) else panic("no plan")
+  expect works.map(work => work.spot) == [at(19, 1), at(22, 1), at(21, 2)]
+}
+
+test "a work takes the nearest site, and then the one that takes the least stone" {
+  town = Town(Slope.level())
+  expect plan(town, :piazza, at(20, 2))?.last()?.spot == at(20, 2)
+  expect plan(town, :piazza, at(4, 1)) == some([Work { spot: at(5, 1), piece: :piazza }])
+
+  // The column that's asked for has a window's wedge in it, higher up.
+  var lit = with_house(2)
+  lit.build(at(20, 3), :room(Room { family: 0, window: Outlook { side: :right } }))
+  works = plan(lit, :tower, at(21, 1)) else panic("no plan")
+  expect works[0] == Work { spot: at(22, 1), piece: :gateway } and stone_for(works) == 20
+}
+
+test "no work may wall off the hill, though the law would allow it" {
+  var slope = Slope.level()
+  for x in 12..48 { slope.set_height(x, 9) }
+  town = Town(slope)
+  expect with_works(town, [Work { spot: at(10, 1), piece: :piazza }]) is not none
+  expect plan(town, :piazza, at(10, 1), within: 0) is none
+  expect plan(town, :piazza, at(10, 1))?.last()?.spot == at(9, 1)
+  expect plan(town, :tower, at(11, 1), within: 0) is none
+  expect plan(town, :tower, at(11, 1))?.first()?.spot == at(10, 1)
+}
+
+test "the air that a tower keeps clear isn't walled off, however far inland the tower is" {
+  house = each(1, 7)
+  for x in 21..48 {
+    works = plan(with_house(house), :tower, at(x, 1), within: 0) else panic("no plan at {x}")
+    expect stone_for(works) == (if house == 7 { 32 } else { 20 })
+  }
+}

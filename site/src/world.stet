@@ -4,7 +4,7 @@ import shading { Vec2, floor, mix, round, vec2 }
 import ./camera { Camera }
 import ./claims { Claim }
 import ./draw/tiles { Tile }
-import ./planning/growth { Growth, has_every_room, only_grows }
+import ./planning/growth { Growth, has_every_building, only_grows }
 import ./rules/grid { Spot, columns }
 import ./rules/slope { Slope, shore_columns }
 import ./rules/town { Objection }
@@ -117,7 +117,7 @@ pub fn World.set_pace(edit self, pace: Pace) {
   claim if pace == :rewind {
     not @growth.awaits_guests
       and (@growth.works.is_empty() or not old @growth.awaits_guests)
-      and has_every_room(@growth.town, old @growth.town)
+      and has_every_building(@growth.town, old @growth.town)
   } else {
     identical(@growth, old @growth) and @pace == pace
   }

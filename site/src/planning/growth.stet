@@ -5,20 +5,23 @@ import ../rules/meaning
 import ../rules/pieces { Room }
 import ../rules/slope { Slope }
 import ../rules/town { Objection, Town, keeps }
-import ./planner { Planner, home_has_one_door, is_home_near, is_possible, with_works }
+import ./orders { PublicWork }
+import ./planner {
+  Planner, home_has_one_door, is_home_near, is_possible, is_work_near, with_works, work_has_no_door,
+}
 import ./queue { front_is_lawful, is_queue, queues_join }
 import ./survey { Work }
 
-// How far from a tap an invited family will settle. The first goes as far as it has to.
+// How far from a tap a home or a public work may be. The first family goes as far as it has to.
 const invitation_reach = 2
 
 // An accepted tap, and the family that it brought.
 data Invitation { wish: Spot, family: Int }
 
-// `works` is the masons' queue: what's left of the project in hand, and then the invited families'
-// projects. `promised` is the town as it will be once they're built, and it `awaits_guests` until
-// each invited family has its room. `past` has the town as it was before each project that's been
-// begun. `rooms_wanted` is for the newest family.
+// `works` is the masons' queue: what's left of the project in hand, and then the projects that
+// taps have asked for. `promised` is the town as it will be once they're built, and it
+// `awaits_guests` until each invited family has its room and each order is finished. `past` has the
+// town as it was before each project that's been begun. `rooms_wanted` is for the newest family.
 pub type Growth {
   pub readonly town: Town,
   pub readonly promised: Town,
@@ -41,8 +44,10 @@ pub type Growth {
   claim every j in 0..@past.size {
     every i in 0..j { keeps(@past[j], @past[i]) }
   }
-  // The project in hand has no room yet, so taking it back costs nobody their home.
-  claim if not @works.is_empty() and @past.last() is some(start) { has_every_room(start, @town) }
+  // The project in hand has finished nothing yet, so taking it back costs no home or finished work.
+  claim if not @works.is_empty() and @past.last() is some(start) {
+    has_every_building(start, @town)
+  }
   // An invitation lasts just as long as its family is here, or on its way and awaited.
   claim every invitation in @invitations { invitation.family < @promised.families }
   claim @awaits_guests or every invitation in @invitations { invitation.family < @town.families }
@@ -54,19 +59,24 @@ pub spec fn only_grows(later: Growth, earlier: Growth) -> Bool {
   keeps(later.town, earlier.town) and keeps(later.promised, earlier.promised)
 }
 
-pub spec fn has_every_room(town: Town, other: Town) -> Bool {
+pub spec fn has_every_building(town: Town, other: Town) -> Bool {
   every spot, piece in other.layout.pieces {
-    if piece is :room(_) { town.layout.pieces.get(spot) == piece }
+    if piece is :room(_) | :piazza | :belfry { town.layout.pieces.get(spot) == piece }
   }
 }
 
-// Nothing that stands takes the daylight or the way home of a family that's been promised them.
+// Nothing that stands takes the daylight, the sky or the route that a family or a work has been
+// promised.
 pub proof fn promised_claims_are_clear(growth: Growth) {
   spec standing = growth.town.layout
   claim every spot, piece in growth.promised.layout.pieces {
     if piece is :room(Room { window: some(window), .. }) {
       meaning.has_daylight(standing, spot, window)
     }
+  }
+
+  claim every spot, piece in growth.promised.layout.pieces {
+    meaning.has_clear_sky(standing, spot, piece)
   }
 
   claim every _, route in growth.promised.routes {
@@ -86,6 +96,13 @@ pub fn Growth.families(self) -> Int { @town.families }
 
 // Newcomers like to be near this.
 fn Growth.heart(self) -> Spot { @invitations.last()?.wish else harbor }
+
+// A piazza that's waiting fills no plot, and it's the sky there that objects.
+fn Growth.is_spoken_for(self, spot: Spot) -> Bool {
+  claim result == any work in @works { work.spot == spot and work.piece != :piazza }
+
+  @works.any(work => work.spot == spot and work.piece.fills_square())
+}
 
 // Promises a family a home at or near this spot, and draws later ones toward it. It's judged as
 // though all that's promised already stood, and is built after that.
@@ -114,9 +131,8 @@ pub fn Growth.invite(edit self, wish: Spot) -> Objection? {
   }
 
   // A tap is refused if its own square is taken or claimed, and otherwise only for want of a home.
-  spec is_queued = any work in old @works { work.spot == wish }
   spec to_a_room = (old @promised).objection(wish, :room(Room { family: newcomer }), [])
-  claim if is_queued {
+  claim if old @is_spoken_for(wish) {
     result == some(:spoken_for)
   } else if to_a_room is not none | some(:unsupported) {
     result == to_a_room
@@ -126,7 +142,7 @@ pub fn Growth.invite(edit self, wish: Spot) -> Objection? {
     result is none
   }
 
-  if @works.any(work => work.spot == wish) { return :spoken_for }
+  if @is_spoken_for(wish) { return :spoken_for }
   family = @promised.families
   objection = @promised.objection(wish, :room(Room { family }), [])
 
@@ -142,6 +158,53 @@ pub fn Growth.invite(edit self, wish: Spot) -> Objection? {
   proof home_has_one_door(works, family, wish, reach)
   @promise(works)
   @invitations.push(Invitation { wish, family })
+  @awaits_guests = true
+  none
+}
+
+// Promises a public work at or near this spot. It's judged and queued as an invitation is.
+pub fn Growth.order(edit self, kind: PublicWork, wish: Spot) -> Objection? {
+  proved require @is_founded()
+
+  // A refused order changes nothing, and no order brings a family or moves the town's heart.
+  claim if result is not none { identical(self, old self) }
+  claim identical(@town, old @town)
+  claim @promised.families == old @promised.families and @heart() == old @heart()
+
+  // An accepted one queues the nearest whole work, which is within two squares.
+  spec nearest = Planner(old @promised).work_near(kind, wish, within: 2)
+  claim if result is none {
+    nearest is some(project)
+      and @works == old @works + project
+      and is_work_near(project, kind, wish, 2)
+      and @awaits_guests
+  }
+
+  // It's refused if its own square is taken or claimed, and otherwise only for want of a site.
+  spec at_its_square = orders.objection_at(old @promised, kind, wish)
+  claim if old @is_spoken_for(wish) {
+    result == some(:spoken_for)
+  } else if at_its_square is not none {
+    result == at_its_square
+  } else if nearest is none {
+    result is some(:no_stone | :cut_off)
+  } else {
+    result is none
+  }
+
+  if @is_spoken_for(wish) { return :spoken_for }
+  if orders.objection_at(@promised, kind, wish) is some(objection) { return objection }
+  planner = Planner(@promised)
+  works = planner.work_near(kind, wish, within: invitation_reach) else {
+    return if planner.lacks_stone_for(kind, wish, within: invitation_reach) {
+      :no_stone
+    } else {
+      :cut_off
+    }
+  }
+
+  proof work_has_no_door(works, kind, wish, invitation_reach)
+  @promise(works)
   @awaits_guests = true
   none
 }
@@ -172,8 +235,8 @@ pub fn Growth.advance(edit self) -> Work? {
   if work.piece.door() is not none { @rooms_wanted = @rng.between(2, 6) }
   if @works.is_empty() {
     @awaits_guests = false
-  } else if work.piece is :room(_) {
-    // A room ends its project, so the next one is now in hand.
+  } else if work.piece.completes_building() {
+    // That ends its project, so the next one is now in hand.
     @past.push(@town)
   }
 
@@ -216,8 +279,8 @@ pub fn Growth.rewind(edit self) {
   // Newcomers go back to gathering by the latest invited family that's left.
   claim @invitations == (old @invitations).filter(it => it.family < @town.families)
 
-  // Withdrawing them takes down no room.
-  claim if not (old @works).is_empty() { has_every_room(@town, old @town) }
+  // Withdrawing them takes down no room, and no finished work.
+  claim if not (old @works).is_empty() { has_every_building(@town, old @town) }
   claim never panics
 
   @town = @past.pop() else return

@@ -265,3 +265,136 @@ test "a tap is refused for want of stone if there's enough for its room but not 
   expect growth.invite(at(30, 13)) == some(:no_stone)
   expect growth.invite(at(8, 20)) == some(:cut_off)
 }
+
+// Settle has been pressed, and then a piazza and a tower have been ordered.
+fn with_orders() -> Growth {
+  var growth = Growth(Hill.headland.slope(), 7)
+  expect growth.invite(at(24, 9)) is none and growth.promised.quarry == 1238
+  expect growth.order(:piazza, at(20, 9)) is none and growth.promised.quarry == 1226
+  expect growth.order(:tower, at(14, 4)) is none and growth.promised.quarry == 1206
+  growth
+}
+
+test "orders are built in their turn, bring no family, and don't move the town's heart" {
+  var growth = with_orders()
+  last = growth.works[growth.works.size - 7..].map(work => work.spot)
+  expect last == [at(24, 9), at(20, 9), at(14, 4), at(14, 5), at(14, 6), at(14, 7), at(14, 8)]
+  grow(edit growth, growth.works.size)
+  expect growth.town.quarry == 1206 and growth.families() == 1 and growth.heart() == at(24, 9)
+}
+
+test "a second tower has six storeys, to look over the first" {
+  var growth = with_orders()
+  expect growth.order(:tower, at(15, 4)) is none and growth.promised.quarry == 1206 - 24
+  expect growth.works.last() == Work { spot: at(15, 9), piece: :belfry }
+}
+
+test "a claim refuses only the orders that would harm it, whether its work waits or stands" {
+  var growth = with_orders()
+  is_built = each(false, true)
+  if is_built { grow(edit growth, growth.works.size) }
+  before: Growth = copy growth
+  for kind in [PublicWork.piazza, :tower] {
+    for spot in [at(20, 9), at(19, 9), at(21, 31)] {
+      expect growth.order(kind, spot) == some(:covers(at(20, 9)))
+    }
+
+    expect growth.order(kind, at(14, 6)) == (if is_built { Objection.taken } else { :spoken_for })
+    expect growth.order(kind, each(at(3, 1), at(48, 30))) == some(:out_of_town)
+  }
+
+  expect growth.order(:tower, at(10, 8)) == some(:covers(at(14, 8)))
+  expect growth.order(:tower, at(23, 10)) == some(:shades(at(24, 9)))
+  expect growth.works == before.works and growth.promised == before.promised
+
+  // These are in a tower's sky, in a wedge and on a route. The wedge leaves no room for floors.
+  expect growth.order(:piazza, at(10, 8)) is none
+  expect growth.order(:piazza, at(23, 10)) == some(:cut_off)
+  expect growth.order(:tower, at(5, 1)) is none
+}
+
+test "an order is refused for want of stone, if there's too little for it or for its stairs" {
+  kind = each(PublicWork.piazza, PublicWork.tower)
+  var poor = with_stone_left(Hill.headland.slope(), if kind == :piazza { 6 } else { 18 })
+  expect poor.order(kind, at(5, 20)) == some(:no_stone)
+
+  var growth = with_stone_left(Hill.headland.slope(), 24)
+  expect growth.order(kind, at(5, 20)) == some(:cut_off)
+  expect growth.order(kind, at(21, 9)) == some(:no_stone)
+  expect growth.order(kind, at(5, 1)) is none
+}
+
+test "the town grows around its works, on both sides, and leaves their skies empty" {
+  set_time_limit(120s)
+  var growth = with_orders()
+  grow(edit growth, 1000)
+  for spot, piece in growth.town.layout.pieces {
+    expect piece == :piazza or not (19 <= spot.x <= 21 and spot.y >= 9)
+    expect not (spot.x < 14 and spot.y == 8) and not (spot.x == 14 and spot.y > 8)
+  }
+
+  homes = growth.town.layout.pieces.filter((_, piece) => piece.door() is not none).keys()
+  expect growth.is_finished and homes.size >= 18 and homes.size == growth.families()
+  expect homes.any(home => home.x < 14) and homes.any(home => home.x > 24)
+}
+
+// Goes by the ticket's words, and reads only the slope and the pieces.
+fn expect_works_are_whole(town: Town) {
+  (slope, pieces) = (town.layout.slope, town.layout.pieces)
+  walked = steps_from_harbor(town)
+  solid = pieces.filter((_, piece) => piece != :piazza).keys()
+  for spot, piece in pieces {
+    if piece is :piazza | :gateway { expect walked.has(spot) }
+    if piece == :piazza {
+      expect [-1, 1].all(k => walked.has(at(spot.x + k, spot.y)))
+      expect not solid.any(other => (other.x - spot.x).abs() <= 1 and other.y >= spot.y)
+    }
+
+    if piece != :gateway { continue }
+    column =
+      List.filled_by(rows - spot.y, k => pieces.get(at(spot.x, spot.y + k))).filter_map(it => it)
+    expect 5 <= column.size <= 12
+    expect column == [Piece.gateway] + List.filled(column.size - 2, Piece.shaft) + [Piece.belfry]
+    top = spot.y + column.size - 1
+    expect not solid.any(other => other.x < spot.x and other.y == top)
+    expect slope.heights[..spot.x].all(height => height <= top)
+  }
+}
+
+// The newest tower has five storeys, or else there's something seaward of each lower belfry.
+fn expect_no_lower_tower_would_do(town: Town) {
+  (slope, pieces) = (town.layout.slope, town.layout.pieces)
+  belfry = pieces.keys().last() else panic("it was just ordered")
+  gateway = town.routes.keys().last() else panic("it has a route")
+  for y in gateway.y + 4..belfry.y {
+    expect slope.heights[..belfry.x].any(height => height > y)
+      or pieces.any((spot, piece) => spot.x < belfry.x and spot.y == y and piece != :piazza)
+  }
+}
+
+test "after any orders, taps and rewinds, each work is whole, in the open and can be walked to" (
+  seed: u16,
+) {
+  set_time_limit(120s)
+  var rng = random.new(seed)
+  slope = if rng.chance(0.5) { jagged(edit rng) } else { Hill.all[rng.below(3)].slope() }
+  var growth = founded(slope, seed)
+  for _ in 0..30 {
+    x = rng.between(4, columns - 1)
+    wish = at(x, slope.height(x) + rng.below(6))
+    if not growth.is_founded() or rng.chance(0.25) {
+      _ = growth.invite(wish)
+    } else {
+      kind = if rng.chance(0.5) { PublicWork.piazza } else { :tower }
+      if growth.order(kind, wish) is none {
+        expect growth.promised.routes.keys().last() is some(site) and site.distance_to(wish) <= 2
+        if kind == :tower { expect_no_lower_tower_would_do(growth.promised) }
+      }
+    }
+
+    grow(edit growth, rng.below(12))
+    for _ in 0..[0, 0, 0, 0, 1, 2][rng.below(6)] { growth.rewind() }
+    expect_works_are_whole(growth.promised)
+    expect_nobody_shut_in(growth.town)
+  }
+}

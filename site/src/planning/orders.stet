@@ -2,14 +2,33 @@
 import ../rules/grid { Side, Spot }
 import ../rules/layout { Layout }
 import ../rules/meaning
-import ../rules/pieces { Piece }
+import ../rules/pieces { Piece, stone_in }
+import ../rules/town { Objection, Town }
 import ./survey { Survey, Work, is_street }
 import ./ways { Way, Ways }
 
 pub type PublicWork = piazza | tower
 
-pub const fewest_storeys = 5
+const fewest_storeys = 5
 const most_storeys = 12
+
+// Why an order is refused at this square, before any site is looked for. A route is no objection,
+// and only a piazza's sky is one to a piazza.
+pub fn objection_at(town: Town, kind: PublicWork, wish: Spot) -> Objection? {
+  spec by_law = town.objection(wish, if kind == :piazza { :piazza } else { :gateway }, [])
+  claim if by_law is some(:out_of_town | :taken | :covers(_) | :shades(_)) {
+    result == by_law
+  } else if town.quarry < (if kind == :piazza { 12 } else { 20 }) {
+    result == some(:no_stone)
+  } else {
+    result is none
+  }
+
+  (base, pieces) = if kind == :piazza { (Piece.piazza, 1) } else { (Piece.gateway, fewest_storeys) }
+  objection = town.objection(wish, base, [])
+  if objection is some(:out_of_town | :taken | :covers(_) | :shades(_)) { return objection }
+  if stone_in(base) * pieces > town.quarry { :no_stone } else { none }
+}
 
 // The works are some stairs and arches, and then one whole piazza or tower at the site.
 pub spec fn is_work_at(works: [Work], kind: PublicWork, site: Spot) -> Bool {

@@ -166,6 +166,11 @@ pub spec fn is_work_near(works: [Work], kind: PublicWork, wish: Spot, within: In
   }
 }
 
+pub proof fn work_has_no_door(works: [Work], kind: PublicWork, wish: Spot, within: Int) {
+  require is_work_near(works, kind, wish, within)
+  claim works.count(has_door) == 0
+}
+
 // Whether there are sites for the work there, but each takes more stone than is left.
 pub fn Planner.lacks_stone_for(self, kind: PublicWork, wish: Spot, within: Int) -> Bool {
   choices = @offers(kind, wish, within)

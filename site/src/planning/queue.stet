@@ -27,7 +27,7 @@ pub spec fn is_queue(town: Town, works: [Work], promised: Town) -> Bool {
 
 pub spec fn has_door(work: Work) -> Bool { work.piece is :room(Room { door: some(_), .. }) }
 
-// Whether what's at that spot holds the piece up, or is a floor of its door's route.
+// Whether what's at that spot holds the piece up, or is a floor of its route.
 spec fn relies_on(promised: Town, work: Work, spot: Spot) -> Bool {
   (x, y) = (work.spot.x, work.spot.y)
   support = if work.piece is :half_arch(side) {
@@ -37,6 +37,7 @@ spec fn relies_on(promised: Town, work: Work, spot: Spot) -> Bool {
   }
 
   (spot.x, spot.y) == support
+    or (work.piece == :piazza and x - 1 <= spot.x <= x + 1 and spot.y == y - 1)
     or (promised.routes.get(work.spot) is some(route)
       and any step in route { (step.x, step.y - 1) == (spot.x, spot.y) })
 }
@@ -71,7 +72,8 @@ proof fn front_is_ready(town: Town, works: [Work], promised: Town, x: Int, y: In
 proof fn front_route_is_ready(town: Town, works: [Work], promised: Town, route: [Spot]) {
   require is_queue(town, works, promised), not works.is_empty()
   require promised.routes.get(works[0].spot) == route
-  claim meaning.leads_to_harbor(town.layout, route) and not route.has(works[0].spot)
+  claim meaning.leads_to_harbor(town.layout, route)
+  claim works[0].piece is not :room(_) or not route.has(works[0].spot)
 
   // Each floor of the route is there already, and so is each stair, since that's a floor too.
   prove every step in route {
@@ -90,10 +92,10 @@ proof fn part_can_grow(town: Town, promised: Town, spot: Spot, piece: Piece, rou
   require keeps(promised, town), promised.layout.pieces.get(spot) == piece
   require not town.layout.pieces.has(spot), stone_in(piece) <= town.quarry
   require meaning.is_supported(town.layout, spot, piece)
-  require if piece is :room(Room { door: some(_), .. }) {
+  require if meaning.needs_route(piece) {
     promised.routes.get(spot) == route
       and meaning.leads_to_harbor(town.layout, route)
-      and not route.has(spot)
+      and (piece is not :room(_) or not route.has(spot))
   }
 
   claim is_lawful(town, spot, piece, route)
@@ -114,6 +116,11 @@ pub proof fn front_is_lawful(town: Town, works: [Work], promised: Town) {
     } else {
       // Any other piece relies on the square below it.
       front_is_ready(town, works, promised, spot.x, spot.y - 1)
+    }
+
+    if piece == :piazza {
+      front_is_ready(town, works, promised, spot.x - 1, spot.y - 1)
+      front_is_ready(town, works, promised, spot.x + 1, spot.y - 1)
     }
   }
 

@@ -15,14 +15,23 @@ pub fn jagged(edit rng: Rng) -> Slope {
   slope
 }
 
-// A town that's partway grown, on one of the hills or on jagged ground.
+// A town that's partway grown, on one of the hills or on jagged ground. Some have public works.
 pub fn young_town(seed: Int) -> Town {
   var rng = random.new(seed)
   slope = if rng.chance(0.5) { jagged(edit rng) } else { Hill.all[rng.below(3)].slope() }
   var growth = Growth(slope, seed)
   x = rng.between(7, columns - 1)
   expect growth.invite(Spot { x, y: slope.height(x) }) is none
-  for _ in 0..rng.below(150) { _ = growth.advance() }
+  for k in 0..rng.below(150) {
+    if seed % 2 == 1 and k % 10 == 0 {
+      column = rng.between(4, columns - 1)
+      wish = Spot { x: column, y: slope.height(column) + rng.below(4) }
+      _ = growth.order(if rng.chance(0.5) { :piazza } else { :tower }, wish)
+    }
+
+    _ = growth.advance()
+  }
+
   growth.town
 }
 
@@ -36,7 +45,8 @@ pub fn steps_from_harbor(town: Town) -> Map<Spot, Int> {
     (x, y) = (spot.x, spot.y)
     if steps.has(spot) or x < 0 or x >= columns or y < heights[x] { continue }
     (here, floor) = (pieces.get(spot), pieces.get(Spot { x, y: y - 1 }))
-    if here is some(:room(_)) or (y > heights[x] and floor is none | some(:terrace)) { continue }
+    has_floor = y == heights[x] or floor is some(:room(_) | :arch | :half_arch(_) | :stair)
+    if here is some(:room(_)) or not has_floor { continue }
     steps[spot] = count
     for next in [x - 1, x + 1] { waiting.push_back((Spot { x: next, y }, count + 1)) }
     if here is some(:stair) { waiting.push_back((Spot { x, y: y + 1 }, count + 1)) }

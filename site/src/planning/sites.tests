@@ -32,7 +32,10 @@ test "a home's cost is its walk, its stone, its height and its new sky, less its
 fn plain_cost(town: Town, spot: Spot, window: Outlook, walk: Int) -> Int {
   ground = [-1, 0, 1].map(k => Int(town.layout.slope.height(spot.x + k))).max() else 0
   storey = max(spot.y - ground, 0)
-  sky = wedge(spot, window).count(lit => town.window_claiming(lit, :arch) is none)
+  sky = wedge(spot, window).count(lit => {
+    town.window_claiming(lit, :arch) is none and town.sky_claiming(lit, :arch) is none
+  })
+
   walls = [-1, 1].count(k => town.layout.bears_weight(at(spot.x + k, spot.y)))
   walk + storey * storey + sky * 14 - walls * 14 - (if window.is_wide { 10 } else { 0 })
 }

@@ -42,6 +42,9 @@ pub fn Piece.fills_square(self) -> Bool { self != :piazza }
 
 pub fn Piece.is_storey(self) -> Bool { self is :gateway | :shaft | :belfry }
 
+// Whether it's the last piece of a room, a piazza or a tower.
+pub fn Piece.completes_building(self) -> Bool { self is :room(_) | :piazza | :belfry }
+
 // A tower's upper storeys have no floor, so nobody gets into those either.
 pub fn Piece.is_passable(self) -> Bool { self is not :room(_) }
 

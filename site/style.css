@@ -26,9 +26,19 @@ h1 { margin: 0 0 0.2rem; font-size: 1.5rem; color: #a23e24; }
 .ledger dt { font-size: 0.72rem; color: #6f5a4b; }
 .ledger dd { margin: 0; font: 600 1.15rem var(--font-heading); font-variant-numeric: lining-nums tabular-nums; }
 
-main > footer { --gap: 0.2rem; bottom: 0.8rem; left: 50%; translate: -50%; width: max-content; padding: 0.3rem; }
+main > footer { --gap: 0.2rem; bottom: 0.8rem; left: 50%; translate: -50%; width: max-content; max-width: 100vw; padding: 0.3rem; justify-content: center; }
+.choices { display: flex; gap: 0.2rem; padding-right: 0.3rem; border-right: 1px solid #dcc9ab; }
+.choices button { padding-inline: 0.6rem; }
 main > footer [aria-pressed="true"] { color: white; background: #b8492c; }
 .toasts { --toasts-inset: auto 1rem 4.2rem auto; }
+
+/* In a narrow window the choices have a row of their own. */
+@media (max-width: 540px) {
+  main > footer:has(.choices) { display: grid; grid-template-columns: repeat(7, auto); }
+  .choices { grid-column: 1 / -1; padding: 0 0 0.2rem; border-right: none; border-bottom: 1px solid #dcc9ab; }
+  .choices button { flex: 1; }
+  main:has(.choices) .toasts { --toasts-inset: auto 1rem 7rem auto; }
+}
 
 @media (max-height: 480px) {
   main > header { top: 0.5rem; left: 0.5rem; width: 19rem; padding: 0.4rem 0.7rem; font-size: 0.75rem; }

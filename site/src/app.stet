@@ -31,6 +31,15 @@ fn caption(world: World) -> Text {
     return "The town is finished. Rewind it, and it will grow another way."
   }
 
+  if world.choice != :family {
+    work = world.choice.label.lower_ascii()
+    if uses_keys {
+      return "Arrows point, + and − zoom, and Enter orders a {work}."
+    }
+
+    return "Tap where the {work} should go."
+  }
+
   if uses_keys {
     return "Arrows point, + and − zoom, and Enter invites a family."
   }

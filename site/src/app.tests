@@ -876,3 +876,145 @@ test "a browser with no GPU is told so" {
   tab = open_tab("/")
   expect tab.is_visible("This page needs a browser with WebGPU.")
 }
+
+fn chosen(tab: BrowserTab) -> List<Text> { tab.texts(css(".choices [aria-pressed=true]")) }
+
+// Settle has been pressed, a piazza and a tower have been ordered, and nothing is built yet.
+fn open_with_orders() -> BrowserTab {
+  tab = open_world()
+  hold_camera(tab)
+  tab.click("Settle")
+  tab.click("Pause")
+  for (label, x, y) in [("Piazza", 20.5, 9.5), ("Bell tower", 14.5, 4.5)] {
+    tab.click(label)
+    expect chosen(tab) == [label]
+    tap(tab, x, y)
+    expect chosen(tab) == ["Family"] and tab.count(css(".toast")) == 0
+  }
+
+  tab
+}
+
+// A frame is short enough here for the masons to lay one piece at most.
+fn pause_at_stone(tab: BrowserTab, in_town: Str) {
+  tab.set_frame_rate(30)
+  while ledger(tab)[2] != in_town { wait(30ms) }
+  tab.press("p")
+  tab.set_frame_rate(5)
+}
+
+test "a piazza and a tower are built after the Rossi family's room, and are drawn" {
+  set_time_limit(300s)
+  tab = open_with_orders()
+  pause_at_stone(tab, "34")
+  expect ledger(tab) == ["1", "1", "34", "1,226"]
+  tab.press("b")
+  pause_at_stone(tab, "54")
+  expect ledger(tab) == ["1", "1", "54", "1,206"]
+
+  point_at(tab, 40, 5)
+  wait(6s)
+  tab.resize(1120, 760)
+  look(tab)
+  (shaft, spire) = (Spot { x: 14, y: 6 }, detail(tab, Spot { x: 14, y: 9 }, 0.5, 0.2))
+  expect detail(tab, shaft, 0.3, 0.5).is_pale() and detail(tab, shaft, 0.3, 0.25).brightness() < 300
+  expect spire.g > spire.r + 60 and spire.g > spire.b
+  expect detail(tab, Spot { x: 20, y: 9 }, 0.5, 0.58).is_pale()
+}
+
+test "a tap in a work's sky is refused in its words, and turns that sky red" {
+  set_time_limit(300s)
+  tab = open_with_orders()
+  if each("waiting", "built") == "built" { pause_at_stone(tab, "54") } else { tab.press("p") }
+  before = ledger(tab)
+  for (key, x, y, words) in [
+    ("1", 20.5, 15.5, "That would cover the piazza."),
+    ("1", 10.5, 8.5, "That would hide the bell tower from the sea."),
+    ("1", 14.5, 12.5, "That would hide the bell tower from the sea."),
+    ("1", 12.5, 3.5, "That would block the Rossi family's way to the harbor."),
+    ("3", 23.5, 10.5, "That would take the Rossi family's daylight."),
+  ] {
+    tab.press(key)
+    choice = chosen(tab)
+    tap(tab, x, y)
+    expect tab.is_visible(words) and chosen(tab) == choice and ledger(tab) == before
+    if x == 20.5 {
+      look(tab)
+      expect color_at(tab, 20.5, 20.5).r > color_at(tab, 20.5, 20.5).b
+    }
+
+    wait(10s)
+  }
+}
+
+test "Rewind takes back a tower that has two storeys, and then the piazza" {
+  set_time_limit(300s)
+  tab = open_with_orders()
+  pause_at_stone(tab, "42")
+  tab.press("r")
+  tab.press("p")
+  expect ledger(tab)[3] == "1,226"
+  point_at(tab, 20.5, 15.5)
+  expect tab.is_visible("This sky belongs to the piazza.")
+  point_at(tab, 10.5, 8.5)
+  expect not tab.has_text(css(".caption"), "belongs")
+
+  tab.press("r")
+  pause_at_stone(tab, "22")
+  point_at(tab, 20.5, 15.5)
+  expect ledger(tab)[3] == "1,238" and not tab.has_text(css(".caption"), "belongs")
+}
+
+test "with only a keyboard, a piazza can be ordered" {
+  set_time_limit(300s)
+  tab = open_world()
+  for key in ["tab", "enter", "2"] { tab.press(key) }
+  press_times(tab, "left", 4)
+  expect chosen(tab) == ["Piazza"]
+  tab.press("enter")
+  expect chosen(tab) == ["Family"] and tab.is_visible("A piazza, with a fountain.")
+}
+
+test "on a phone the whole toolbar is in view, and a finger can order a tower" {
+  set_time_limit(300s)
+  tab = open_blank_tab()
+  tab.add_gpu()
+  tab.add_touch_screen()
+  tab.resize(360, 640)
+  tab.set_frame_rate(5)
+  tab.set_gpu_drawing(false)
+  tab.visit("/?seed=7")
+  wait(1s)
+  hold_camera(tab)
+  tab.tap("Settle")
+  tab.tap("Bell tower")
+
+  // At this size a square is 360 / 56 pixels, and this is the middle of (14, 4).
+  tab.finger_down(css("canvas"), 138, 468)
+  tab.finger_up()
+  expect chosen(tab) == ["Family"] and not tab.has_text(css(".caption"), "tower")
+  expect becomes_true(30s, () => ledger(tab)[2] == "42")
+  tab.finger_down(css("canvas"), 138, 468)
+  tab.finger_up()
+  expect tab.is_visible("A bell tower, with 5 storeys.") and tab.count(css(".toast")) == 0
+
+  labels = [
+    "Family",
+    "Piazza",
+    "Bell tower",
+    "Rewind",
+    "Pause",
+    "Build",
+    "Hurry",
+    "Show all claims",
+    "Show the whole town",
+    "Start over",
+  ]
+  for width in [360, 545, 600] {
+    tab.resize(width, 640)
+    for label in labels {
+      box = tab.bounding_box(label)
+      expect box.x >= 0 and box.x + box.width <= F64(width) and box.y + box.height <= 640
+    }
+  }
+}

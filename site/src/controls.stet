@@ -4,7 +4,7 @@ import widgets/dialog
 import widgets/shortcuts
 import ./hills { Hill }
 import ./stage
-import ./world { Pace }
+import ./world { Choice, Pace }
 
 table Tool   | label: Str            | keys: Str | icon: icons.Drawing {
   rewind     | "Rewind"              | "r"       | icons.rewind
@@ -24,13 +24,35 @@ table pace_of(tool: Tool) -> Pace? {
   else    => none
 }
 
+table key_for(choice: Choice) -> Str {
+  :family => "1"
+  :piazza => "2"
+  :tower  => "3"
+}
+
+type Command = choose(Choice) | apply(Tool)
+
 var listener = shortcuts.Listener()
 
 pub fn press(event: KeyEvent) {
   if not stage.world.growth.is_founded() { return }
-  commands =
-    Tool.all.map(tool => shortcuts.Command { id: tool, label: tool.label, keys: tool.keys })
-  if @listener.press(event, commands) is some(tool) { apply(tool) }
+  choices = Choice.all.map(choice => shortcuts.Command {
+    id: Command.choose(choice),
+    label: choice.label,
+    keys: key_for(choice),
+  })
+
+  tools = Tool.all.map(tool => shortcuts.Command {
+    id: Command.apply(tool),
+    label: tool.label,
+    keys: tool.keys,
+  })
+
+  command = @listener.press(event, choices + tools) else return
+  match command {
+    :choose(choice) => stage.choose(choice)
+    :apply(tool) => apply(tool)
+  }
 }
 
 fn apply(tool: Tool) {
@@ -79,6 +101,19 @@ fn is_on(tool: Tool) -> Bool? {
 pub view Controls() {
   <footer class="row">
     if stage.world.growth.is_founded() {
+      <div class="choices" role="group" aria-label="What a tap asks for">
+        for choice in Choice.all {
+          <button
+            class="ghost"
+            aria-pressed={choice == stage.world.choice}
+            data-tip="Tap for a {choice.label.lower_ascii()}"
+            data-tip-keys={key_for(choice)}
+            on.click={stage.choose(choice)}
+          >
+            {choice.label}
+          </button>
+        }
+      </div>
       for tool in Tool.all {
         <button
           class="ghost icon"

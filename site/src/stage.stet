@@ -11,7 +11,7 @@ import ./draw/scene
 import ./hills { Hill }
 import ./rules/grid { Spot, columns, rows }
 import ./rules/slope { Slope }
-import ./world { Pace, World, middle_of, spot_at }
+import ./world { Choice, Pace, World, middle_of, spot_at }
 
 pub var world = World(Hill.headland.slope(), new_seed())
 pub var has_gpu: Bool? = none
@@ -65,7 +65,8 @@ fn new_seed() -> Int {
 }
 
 pub fn start_on(slope: Slope) { @world.start_on(slope, new_seed()) }
-pub fn settle_midway() { invite(vec2(F32(columns) / 2, 0)) }
+pub fn settle_midway() { _ = ask(vec2(F32(columns) / 2, 0)) }
+pub fn choose(choice: Choice) { @world.choose(choice) }
 pub fn set_pace(pace: Pace) { @world.set_pace(pace) }
 pub fn follow_town() { @world.camera.release() }
 pub fn toggle_claims() { @world.shows_claims = not @world.shows_claims }
@@ -92,16 +93,18 @@ fn move_camera(motion: gestures.Motion) {
   @world.camera.drag(to - vec2(F32(motion.dx), F32(motion.dy)), to, F32(motion.scale))
 }
 
-// A finger can't hover, so its tap on someone's house or claim points at that.
+// A finger can't hover, so its tap on a house, a work or a claim points at that, unless the tap is
+// accepted.
 fn tap(event: PointerEvent) {
   place = place_under(event.x, event.y)
+  is_accepted = ask(place)
   @world.pointer = if not event.touch {
     some(:hovering(vec2(F32(event.x), F32(event.y))))
+  } else if is_accepted {
+    none
   } else {
     claims.on(@world.growth, spot_at(place)).map(_ => :picking(spot_at(place)))
   }
-
-  invite_unless_house(place)
 }
 
 fn press_key(event: KeyEvent) {
@@ -145,18 +148,17 @@ fn zoom_at_cursor(zoom: F32) {
 
 // A cursor that's hidden is only shown, so that nobody is invited to a place that wasn't seen.
 fn tap_at_cursor() {
-  if @world.pointer is some(:steering(spot)) { invite_unless_house(middle_of(spot)) }
+  if @world.pointer is some(:steering(spot)) { _ = ask(middle_of(spot)) }
   steer(0, 0)
 }
 
-fn invite_unless_house(place: Vec2) {
-  if claims.on(@world.growth, spot_at(place)) is not some(:house(_)) { invite(place) }
-}
-
-fn invite(place: Vec2) {
-  if @world.invite(place) is some(objection) {
-    toasts.show(claims.explain(objection, @world.growth.promised))
-  }
+// Says whether the tap was accepted. One on a room or a tower only points at it.
+fn ask(place: Vec2) -> Bool {
+  standing = @world.growth.town.layout.pieces.get(spot_at(place))
+  if standing is some(:room(_) | :gateway | :shaft | :belfry) { return false }
+  objection = @world.ask(place) else return true
+  toasts.show(claims.explain(objection, @world.growth.promised))
+  false
 }
 
 pub view Stage() {

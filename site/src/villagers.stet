@@ -15,6 +15,7 @@ pub data Villager { number: Int, line: List<Vec2>, length: F32, speed: F32, firs
 pub fn of(town: Town, built_at: Map<Spot, F32>) -> List<Villager> {
   var people = List<Villager>()
   for room, _ in town.routes {
+    if town.layout.pieces.get(room) is not some(:room(_)) { continue }
     line = walks.from_door(town, room) else continue
     for k in 0..people_per_family {
       number = people.size

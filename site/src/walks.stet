@@ -54,8 +54,12 @@ pub fn point_along(line: [Vec2], distance: F32) -> Vec2? {
   none
 }
 
-// The walk from a room's door down to the harbor.
-pub fn from_door(town: Town, room: Spot) -> List<Vec2>? {
-  side = try town.layout.pieces.get(room)?.door()
-  [on_floor(room, F32(side.step) * 0.27)] + footsteps(town.layout, try town.routes.get(room))
+// The walk down to the harbor from a room's door, or from a work.
+pub fn from_door(town: Town, holder: Spot) -> List<Vec2>? {
+  along(town, holder, try town.routes.get(holder))
+}
+
+fn along(town: Town, start: Spot, route: [Spot]) -> List<Vec2> {
+  off_center = F32(town.layout.pieces.get(start)?.door()?.step else 0) * 0.27
+  [on_floor(start, off_center)] + footsteps(town.layout, route)
 }

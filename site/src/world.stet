@@ -5,7 +5,9 @@ import ./camera { Camera }
 import ./claims { Claim }
 import ./draw/tiles { Tile }
 import ./planning/growth { Growth, has_every_building, only_grows }
+import ./planning/orders { PublicWork }
 import ./rules/grid { Spot, columns }
+import ./rules/layout { squares_of }
 import ./rules/slope { Slope, shore_columns }
 import ./rules/town { Objection }
 import ./villagers { Villager }
@@ -19,6 +21,13 @@ pub table Pace | speed: F32 {
   pause        | 0
   build        | 1
   hurry        | 6
+}
+
+// What a tap asks for.
+pub table Choice | label: Str   | work: PublicWork? {
+  family         | "Family"     | none
+  piazza         | "Piazza"     | PublicWork.piazza
+  tower          | "Bell tower" | PublicWork.tower
 }
 
 // A claim that the viewer's tap ran into.
@@ -38,6 +47,7 @@ pub type World {
   pieces_shown: Int? = 0,
   pub pointer: Pointer? = none,
   pub readonly pace: Pace = :build,
+  pub readonly choice: Choice = :family,
   pub shows_claims: Bool = false,
   refusal: Refusal? = none,
   built_at: Map<Spot, F32> = Map(),
@@ -49,6 +59,8 @@ pub type World {
   claim every pub method except [start_on, sculpt, set_pace] {
     old @pace == :rewind or only_grows(@growth, old @growth)
   }
+  // A town begins with a family.
+  claim @growth.is_founded() or @choice == :family
   // A rewind never begins by itself.
   claim every pub method except [set_pace] { old @pace == :rewind or @pace != :rewind }
 
@@ -96,6 +108,24 @@ fn World.wish_at(self, place: Vec2) -> Spot {
   Spot { x, y: @growth.town.layout.slope.height(x) }
 }
 
+pub fn World.choose(edit self, choice: Choice) {
+  if @growth.is_founded() { @choice = choice }
+}
+
+// A tap, which asks for whatever is chosen.
+pub fn World.ask(edit self, place: Vec2) -> Objection? {
+  claim if result is none {
+    @choice == :family and @pace is :build | :hurry
+  } else {
+    identical(@growth, old @growth) and @pace == old @pace and @choice == old @choice
+  }
+
+  kind = @choice.work else return @invite(place)
+  objection = @growth.order(kind, spot_at(place))
+  if objection is none { @choice = :family }
+  @respond(objection)
+}
+
 pub fn World.invite(edit self, place: Vec2) -> Objection? {
   claim if result is none {
     @growth.promised.families == old @growth.promised.families + 1 and @pace is :build | :hurry
@@ -103,7 +133,12 @@ pub fn World.invite(edit self, place: Vec2) -> Objection? {
     identical(@growth, old @growth) and @pace == old @pace
   }
 
-  objection = @growth.invite(@wish_at(place)) else {
+  objection = @growth.invite(@wish_at(place))
+  @respond(objection)
+}
+
+fn World.respond(edit self, to_tap: Objection?) -> Objection? {
+  objection = to_tap else {
     if @pace != :hurry { @pace = :build }
     return none
   }
@@ -112,7 +147,7 @@ pub fn World.invite(edit self, place: Vec2) -> Objection? {
   objection
 }
 
-// Rewinding withdraws the invitations at once, however soon it's stopped.
+// Rewinding withdraws the invitations and orders at once, however soon it's stopped.
 pub fn World.set_pace(edit self, pace: Pace) {
   claim if pace == :rewind {
     not @growth.awaits_guests
@@ -138,7 +173,14 @@ pub fn World.pointed_place(self) -> Vec2? {
   }
 }
 
-pub fn World.pointed_claim(self) -> Claim? { claims.on(@growth, spot_at(try @pointed_place())) }
+pub fn World.pointed_claim(self) -> Claim? {
+  spot = spot_at(try @pointed_place())
+  if @choice == :piazza {
+    claims.on(@growth, spot, against: :piazza)
+  } else {
+    claims.on(@growth, spot)
+  }
+}
 
 // The squares that are spoken for and still empty. Before there's a town, it's the one that a tap
 // would ask for.
@@ -146,7 +188,10 @@ pub fn World.plots(self) -> List<Spot> {
   if not @growth.is_founded() and @pointed_place() is some(place) { return [@wish_at(place)] }
 
   awaiting_stone = @growth.town.layout.pieces.keys().filter(spot => @age_of(spot) < 0)
-  awaiting_stone + @growth.works.map(work => work.spot)
+  waiting = awaiting_stone + @growth.works.map(work => work.spot)
+  waiting.flat_map(spot => {
+    squares_of(spot, @growth.promised.layout.pieces.get(spot) else panic("it's promised"))
+  })
 }
 
 // It's negative while the piece's stone is still on its way.
@@ -190,7 +235,7 @@ fn World.take_back_project(edit self) {
 
   // Even a room that hadn't landed may have its villagers and its route's railings in the picture.
   @pieces_shown = none
-  if not @growth.is_founded() { @pace = :build }
+  if not @growth.is_founded() { (@pace, @choice) = (:build, :family) }
 }
 
 // The picture only has to be worked out again when a piece has landed or gone.

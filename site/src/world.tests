@@ -236,7 +236,8 @@ test "whatever the viewer does, the picture and the words are about the town tha
     x = rng.between(4, 24)
     spot = at(x, slope.height(x) + rng.below(4))
     if rng.chance(0.3) {
-      if world.invite(middle_of(spot)) is some(objection) {
+      if seed % 2 == 1 { world.choose(Choice.all[rng.below(3)]) }
+      if world.ask(middle_of(spot)) is some(objection) {
         expect claims.explain(objection, world.growth.promised) != ""
       }
     } else if rng.chance(0.4) {
@@ -246,10 +247,11 @@ test "whatever the viewer does, the picture and the words are about the town tha
     world.step(F32(rng.between(1, 25)) / 100)
     expect_picture_is_current(world)
 
-    // A rewind leaves no stairs or arches that lead to nobody.
+    // A rewind leaves no stairs or arches that lead to nobody, and no stump of a tower.
     town = world.growth.town
     if world.growth.works.is_empty() {
-      expect town.layout.pieces.values().last() is none | some(:room(_) | :terrace)
+      expect town.layout.pieces.values().last() is none
+        | some(:room(_) | :terrace | :piazza | :belfry)
     }
 
     if claims.on(world.growth, spot) is some(held) { expect held.describe(world.growth) != "" }
@@ -273,17 +275,125 @@ test "any claim that would refuse a tap is named and drawn beforehand, to a view
     world.step(F32(rng.between(1, 100)) / 100)
     x = rng.between(4, 20)
     spot = at(x, slope.height(x) + rng.below([3, 3, 30][rng.below(3)]))
+    if seed % 2 == 1 { world.choose(Choice.all[rng.below(3)]) }
     var pointing: World = copy world, asking: World = copy world
-    held = claims.behind(world.invite(middle_of(spot)) else continue) else continue
+    held = claims.behind(world.ask(middle_of(spot)) else continue) else continue
     pointing.pointer = :picking(spot)
     asking.shows_claims = true
-    expect pointing.pointed_claim() == held
+
+    // A work's own squares point at both of its claims.
+    pointed = pointing.pointed_claim() else panic("nothing is named")
+    expect pointed == held
+      or (pointed is :work(_) and pointed.includes(held, world.growth.promised))
 
     // The refusal has turned the claim red, so those are its marks.
     red = marks.of(world).filter(mark => mark.color.g < 0.1).map(mark => (mark.shape, mark.at))
-    if held is :sky(room) and spot.y > room.y + 2 { expect red.has((:well, middle_of(spot))) }
+    if held is :sky(holder) {
+      if world.growth.promised.layout.pieces.get(holder) is not some(:room(_)) {
+        expect red.has((:sky, middle_of(spot)))
+      } else if spot.y > holder.y + 2 {
+        expect red.has((:well, middle_of(spot)))
+      }
+    }
+
     for seen in [pointing, asking].map(viewer => bright_marks(viewer)) {
       expect not red.is_empty() and red.all(mark => seen.has(mark))
     }
   }
+}
+
+fn ask_for(edit world: World, choice: Choice, spot: Spot) -> Objection? {
+  world.choose(choice)
+  world.ask(middle_of(spot))
+}
+
+// Settle has been pressed, and then a piazza and a tower have been ordered.
+pub fn with_orders() -> World {
+  var world = tapped([at(24, 9)])
+  world.set_pace(:pause)
+  expect ask_for(edit world, :piazza, at(20, 9)) is none and world.choice == :family
+  expect ask_for(edit world, :tower, at(14, 4)) is none and world.choice == :family
+  expect world.pace == :build
+  world
+}
+
+pub fn build_until(edit world: World, spot: Spot) {
+  while not world.growth.town.layout.pieces.has(spot) { world.step(0.05) }
+}
+
+fn words_at(take world: World, spot: Spot) -> Text? {
+  world.pointer = :picking(spot)
+  (try world.pointed_claim()).describe(world.growth)
+}
+
+test "a work's claims refuse a tap in its words, and change neither the town nor the choice" {
+  var world = with_orders()
+  if each("waiting", "built") == "built" { build_until(edit world, at(14, 8)) }
+  before = copy world.growth.promised
+  for (choice, spot, words) in [
+    (Choice.family, at(20, 15), "That would cover the piazza."),
+    (Choice.family, at(20, 9), "That would cover the piazza."),
+    (Choice.family, at(10, 8), "That would hide the bell tower from the sea."),
+    (Choice.family, at(14, 12), "That would hide the bell tower from the sea."),
+    (Choice.family, at(12, 3), "That would block the Rossi family's way to the harbor."),
+    (Choice.tower, at(23, 10), "That would take the Rossi family's daylight."),
+    (Choice.piazza, at(21, 30), "That would cover the piazza."),
+  ] {
+    objection = ask_for(edit world, choice, spot) else panic("it was accepted")
+    expect claims.explain(objection, world.growth.promised) == words
+    expect world.choice == choice and world.growth.promised == before
+  }
+}
+
+test "works and their claims are named when they're pointed at" {
+  var world = with_orders()
+  expect ask_for(edit world, :tower, at(29, 13)) is none
+  if each("waiting", "built") == "built" { build_until(edit world, at(29, 17)) }
+  expect words_at(world, at(19, 9)) == "A piazza, with a fountain."
+  expect words_at(world, at(14, 6)) == "A bell tower, with 5 storeys."
+  expect words_at(world, at(20, 15)) == "This sky belongs to the piazza."
+  expect words_at(world, at(10, 8)) == "This sky belongs to the bell tower."
+  expect words_at(world, at(26, 11)) == "This is the bell tower's way to the harbor."
+  expect claims.explain(world.ask(vec2(26.5, 11.5)) else panic("accepted"), world.growth.promised)
+    == "That would block the bell tower's way to the harbor."
+}
+
+test "where an older tower's sky crosses a piazza's, the one that would refuse the tap is named" {
+  var world = tapped([at(24, 9)])
+  expect ask_for(edit world, :tower, at(29, 13)) is none
+  expect ask_for(edit world, :piazza, at(20, 9)) is none
+  expect words_at(world, at(20, 17)) == "This sky belongs to the bell tower."
+  world.choose(:piazza)
+  expect words_at(world, at(20, 17)) == "This sky belongs to the piazza."
+}
+
+test "a rewind withdraws an unfinished tower, and then takes each work down whole, with its claims" {
+  var world = with_orders()
+  is_finished = each(false, true)
+  build_until(edit world, if is_finished { at(14, 8) } else { at(14, 5) })
+  world.set_pace(:rewind)
+  while is_finished and world.growth.town.quarry == 1206 { world.step(0.01) }
+  world.set_pace(:pause)
+  expect world.growth.town.quarry == 1226 and world.growth.works == []
+  expect words_at(world, at(10, 8)) is none and words_at(world, at(20, 15)) is not none
+
+  world.set_pace(:rewind)
+  while world.growth.town.quarry == 1226 { world.step(0.01) }
+  expect world.growth.town.quarry == 1238 and words_at(world, at(20, 15)) is none
+}
+
+test "the choice is Family on a bare hill, however it came to be bare" {
+  var world = World(Hill.headland.slope(), 7)
+  world.choose(:piazza)
+  expect world.choice == :family and world.ask(vec2(24, 0)) is none
+  run(edit world, each(0, 30))
+  world.choose(:tower)
+  if each("rewind", "start over") == "rewind" {
+    world.set_pace(:rewind)
+    run(edit world, 30)
+  } else {
+    world.start_on(Slope.level(), 7)
+  }
+
+  expect world.choice == :family and not world.growth.is_founded()
 }

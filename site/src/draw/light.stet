@@ -5,14 +5,15 @@ import shading { Rgb, Vec2, direction, rgb, smoothstep }
 pub const day_seconds: F32 = 180
 pub const lamplight = rgb(1.9, 1.0, 0.32)
 
-// `sun` is a direction, which points below the horizon at night. `night` and `dusk` run from 0
-// to 1. `pixel` is the size of one in squares, which shaders need to smooth their edges.
+// `sun` is a direction, which points below the horizon at night. `night`, `dusk` and `noon` run
+// from 0 to 1. `pixel` is the size of one in squares, which shaders need to smooth their edges.
 pub data Light {
   time: F32,
   pixel: F32,
   sun: Vec2,
   night: F32,
   dusk: F32,
+  noon: F32,
   direct: Rgb,
   ambient: Rgb,
   zenith: Rgb,
@@ -30,6 +31,7 @@ pub fn Light.new(time: F32, pixel: F32 = 0.05) -> Light {
     sun,
     night,
     dusk: (1 - day) * (1 - night),
+    noon: smoothstep(0.975, 0.992, orbit.y),
     direct: rgb(0.85, 0.42, 0.16).mix(rgb(0.66, 0.59, 0.45), day).mix(rgb(0.05, 0.07, 0.12), night),
     ambient: rgb(0.3, 0.24, 0.36)
       .mix(rgb(0.42, 0.46, 0.56), day)

@@ -1,9 +1,10 @@
-// Shows the claims: a window's as a fan of light with a faint shaft above it, and a door's as a
-// dotted line. Plots that are about to be built on are outlined, and so is the keyboard's cursor.
+// Shows the claims: a window's as a fan of light with a faint shaft above it, a work's sky as
+// a band of violet, and a route as a dotted line. Plots that are about to be built on are outlined,
+// and so is the keyboard's cursor.
 import shading { Quad, Rgb, Rgba, Vec2, black, fract, rgb, saturate, smoothstep, vec2, white }
 import ../claims { Claim }
 import ../rules/grid { Spot }
-import ../rules/layout { well }
+import ../rules/layout { sky, well }
 import ../rules/pieces { Outlook }
 import ../rules/town { Town }
 import ../walks
@@ -13,10 +14,11 @@ import ./light { Light }
 
 const sunbeam = rgb(1, 0.64, 0.18)
 const footpath = rgb(0.35, 1, 0.95)
+const open_sky = rgb(0.5, 0.4, 1)
 const protest = rgb(1, 0.06, 0.04)
 const dot_spacing: F32 = 0.4
 
-pub type Shape = narrow_wedge | wide_wedge | well | dot | plot | cursor
+pub type Shape = narrow_wedge | wide_wedge | well | sky | dot | plot | cursor
 
 // At an `emphasis` of 0 a wedge is only a glimmer, and at 1 it's solid and outlined.
 pub data Mark { shape: Shape, at: Vec2, color: Rgb, emphasis: F32, facing: F32 = 1 }
@@ -25,20 +27,22 @@ pub fn of(world: World) -> List<Mark> {
   (town, pointed) = (world.growth.promised, world.pointed_claim())
   var marks = world.plots().map(spot => square_mark(:plot, spot))
 
-  // A square is lit once, however many wells it's in, or they'd add up to a glare.
-  var wells = Map<Spot, Rgb>()
-  for room, piece in town.layout.pieces {
-    if piece.is_passable() { continue }
-    has_landed = world.growth.town.layout.pieces.has(room) and world.age_of(room) >= 0
-    for held in [Claim.sky(room), Claim.path(room)] {
+  // A square is lit once, however many wells or skies it's in, or they'd add up to a glare.
+  var wells = Map<Spot, Rgb>(), skies = Map<Spot, Rgb>()
+  for holder, piece in town.layout.pieces {
+    if piece is not :room(_) | :piazza | :gateway | :belfry { continue }
+    has_landed = world.growth.town.layout.pieces.has(holder) and world.age_of(holder) >= 0
+    for held in [Claim.sky(holder), Claim.path(holder)] {
       color = if held is :sky(_) { sunbeam } else { footpath }
       is_chosen = world.shows_claims or (pointed is some(chosen) and chosen.includes(held, town))
       if is_chosen {
         marks += marks_for(held, world, color, 1)
         for spot in well_of(held, town) { wells[spot] = color }
+        for spot in sky_of(held, town) { skies[spot] = open_sky }
       } else if has_landed {
-        // A claim also stands out for a few seconds when its room is new.
-        marks += marks_for(held, world, color, smoothstep(4, 1.5, world.age_of(room)))
+        // A claim also stands out for a few seconds when its room is new, as does a new work's
+        // route.
+        marks += marks_for(held, world, color, smoothstep(4, 1.5, world.age_of(holder)))
       }
     }
   }
@@ -46,10 +50,18 @@ pub fn of(world: World) -> List<Mark> {
   if world.protest() is some(held) {
     marks += marks_for(held, world, protest, 1)
     for spot in well_of(held, town) { wells[spot] = protest }
+    for spot in sky_of(held, town) { skies[spot] = protest }
   }
 
   if world.pointer is some(:steering(spot)) { marks.push(square_mark(:cursor, spot)) }
-  wells.map((spot, color) => Mark { ..square_mark(:well, spot), color }) + marks
+  wells.map((spot, color) => Mark { ..square_mark(:well, spot), color })
+    + skies.map((spot, color) => Mark { ..square_mark(:sky, spot), color })
+    + marks
+}
+
+fn sky_of(held: Claim, town: Town) -> List<Spot> {
+  :sky(work) = held else return []
+  sky(work, town.layout.pieces.get(work) else return [])
 }
 
 fn well_of(held: Claim, town: Town) -> List<Spot> {
@@ -65,8 +77,8 @@ fn marks_for(held: Claim, world: World, color: Rgb, emphasis: F32) -> List<Mark>
       window = town.layout.pieces.get(room)?.window() else return []
       [wedge_mark(room, window, color, emphasis)]
     }
-    :path(room) => dots(town, room, color, emphasis, world.clock())
-    :house(_) => []
+    :path(holder) => dots(town, holder, color, emphasis, world.clock())
+    :house(_) | :work(_) => []
   }
 }
 
@@ -87,9 +99,9 @@ fn wedge_mark(room: Spot, window: Outlook, color: Rgb, emphasis: F32) -> Mark {
 }
 
 // The dots are measured from the harbor, so that they coincide where routes share a street.
-fn dots(town: Town, room: Spot, color: Rgb, emphasis: F32, time: F32) -> List<Mark> {
+fn dots(town: Town, holder: Spot, color: Rgb, emphasis: F32, time: F32) -> List<Mark> {
   if emphasis == 0 { return [] }
-  line = (walks.from_door(town, room) else return []).reversed()
+  line = (walks.from_door(town, holder) else return []).reversed()
   var marks = List<Mark>()
   while walks.point_along(line, (F32(marks.size) + fract(-time * 2)) * dot_spacing) is some(at) {
     marks.push(Mark { shape: :dot, at: at + vec2(0, 0.24), color, emphasis })
@@ -101,7 +113,7 @@ fn dots(town: Town, room: Spot, color: Rgb, emphasis: F32, time: F32) -> List<Ma
 pub fn Mark.quad(self) -> Quad {
   match @shape {
     :dot => Quad.square(@at, 0.25)
-    :well => Quad.square(@at, 0.5)
+    :well | :sky => Quad.square(@at, 0.5)
     :plot => Quad.square(@at, 0.6)
     :cursor => Quad.square(@at, 0.9)
     else => Quad.rectangle(@at + vec2(@facing, 1.25), vec2(2, 2.6), 0)
@@ -129,6 +141,7 @@ pub fn Mark.color_at(self, place: Vec2, light: Light) -> Rgba {
       brush.shine(sides, @color, opacity: 0.2 - light.night * 0.14)
       brush.shine(sides.abs() - 0.012, @color, opacity: 0.4 - light.night * 0.2)
     }
+    :sky => brush.shine(-1, @color, opacity: 0.4 - light.night * 0.26)
     :plot => {
       square = brush.box(-0.46, -0.46, 0.46, 0.46)
       brush.shine(square, @color, opacity: 0.22)

@@ -1,7 +1,7 @@
 import ../hills { Hill }
 import ../rules/grid { Side }
 import ../rules/layout { wedge }
-import ../world { spot_at }
+import ../world { spot_at, with_orders }
 
 test "a wedge is drawn in just the squares that the law keeps clear" {
   room = Spot { x: 10, y: 5 }
@@ -56,4 +56,24 @@ test "wells are drawn only when they're asked for, and no square twice however m
 
   world.shows_claims = true
   expect wells_drawn(world) == wells_of(town, _ => true)
+}
+
+fn skies_drawn(world: World) -> Set<Spot> {
+  Set.of(of(world).filter(mark => mark.shape == :sky).map(mark => spot_at(mark.at)))
+}
+
+test "a work's sky is drawn in just its squares, when it or its work is pointed at, or all are" {
+  var world = with_orders()
+  over_piazza = List.filled_by(3 * 23, k => Spot { x: 19 + k % 3, y: 9 + k / 3 })
+  from_belfry =
+    List.filled_by(14, x => Spot { x, y: 8 }) + List.filled_by(23, k => Spot { x: 14, y: 9 + k })
+  expect skies_drawn(world).size == 0
+  for (x, y, is_work) in [(20, 15, false), (19, 9, true), (10, 8, false), (14, 6, true)] {
+    world.pointer = :picking(Spot { x, y })
+    expect skies_drawn(world) == Set.of(if x > 14 { over_piazza } else { from_belfry })
+    expect of(world).any(mark => mark.shape == :dot) == is_work
+  }
+
+  world.shows_claims = true
+  expect skies_drawn(world) == Set.of(over_piazza + from_belfry)
 }

@@ -1,4 +1,5 @@
-// Paints any tile: the arches, stairs and rooftops here, and the rooms in their own module.
+// Paints any tile: the arches, stairs and rooftops here, and the rooms and works in their own
+// modules.
 import shading { Quad, Rgba, Vec2, floor, noise, rgb, saturate, sin, smoothstep, step, vec2 }
 import ./brush { Brush, stripes }
 import ./colors { iron, leaves, stone, terracotta, timber, whitewash }
@@ -6,6 +7,7 @@ import ./light { Light, lamplight }
 import ./patterns { hash }
 import ./rooms { paint_flowers, paint_wall }
 import ./tiles { Tile }
+import ./works
 
 const rising_seconds: F32 = 0.45
 
@@ -36,6 +38,12 @@ pub fn color_at(tile: Tile, place: Vec2, light: Light) -> Rgba? {
       paint_washing(edit brush, tile)
     }
     :terrace => paint_terrace(edit brush, tile)
+    :piazza_end => works.paint_piazza_end(edit brush, tile)
+    :fountain => works.paint_fountain(edit brush)
+    :gateway => works.paint_gateway(edit brush)
+    :shaft => works.paint_shaft(edit brush)
+    :belfry => works.paint_belfry(edit brush)
+    :spire => if progress > 1 { works.paint_spire(edit brush) }
     :roof => if progress > 1 { paint_roof(edit brush, tile) }
     :railing => if progress > 1 { paint_railing(edit brush) }
   }

@@ -1,7 +1,7 @@
 // Turns the town into tiles, each of which is one square's picture.
 import shading { Rgb, Vec2, random, vec2 }
 import ../rules/grid { Side, Spot, columns }
-import ../rules/layout { Layout }
+import ../rules/layout { Layout, sky }
 import ../rules/pieces { Piece, Room }
 import ../rules/town { Town }
 import ../walks
@@ -14,6 +14,12 @@ pub type Look =
   | open_stair
   | vaulted_stair
   | terrace
+  | piazza_end
+  | fountain
+  | gateway
+  | shaft
+  | belfry
+  | spire
   | roof
   | railing
   | alley
@@ -46,22 +52,35 @@ pub fn of(town: Town, built_at: Map<Spot, F32>, now: F32) -> List<Tile> {
   for spot, piece in layout.pieces {
     plain = plain_tile(layout, spot, built_at.get(spot) else 0)
     tiles.push(dress(plain, layout, spot, piece))
+    if piece == :piazza {
+      tiles += Side.all.map(side => {
+        facing = F32(side.step)
+        Tile { ..plain, look: :piazza_end, corner: plain.corner + vec2(facing, 0), facing }
+      })
+    }
 
     // A top that's left bare is tiled, unless people walk on it.
-    if not layout.is_air(spot.above()) { continue }
+    if not is_bare(layout, spot) { continue }
     top = Tile { ..plain, corner: plain.corner + vec2(0, 1) }
     if walked.has(spot.above()) {
       if piece != :stair or is_vaulted(layout, spot) { tiles.push(Tile { ..top, look: :railing }) }
     } else if piece is :room(_) {
       tiles.push(Tile { ..top, look: :roof })
+    } else if piece == :belfry {
+      tiles.push(Tile { ..top, look: :spire })
     }
   }
 
   tiles
 }
 
-// Between two near walls, one sees the shaded back of the alley.
+fn is_bare(layout: Layout, spot: Spot) -> Bool {
+  layout.is_air(spot.above()) and layout.piazza_at(spot.above()) is none
+}
+
+// Between two near walls, one sees the shaded back of the alley, unless that's a work's sky.
 fn alleys(layout: Layout, built_at: Map<Spot, F32>) -> List<Tile> {
+  skies = Set.of(layout.pieces.map((spot, piece) => sky(spot, piece)).flat_map(squares => squares))
   var tiles = List<Tile>()
   for wall, _ in layout.pieces {
     if not layout.is_abutment(wall) { continue }
@@ -70,6 +89,7 @@ fn alleys(layout: Layout, built_at: Map<Spot, F32>) -> List<Tile> {
     if width > 1 and layout.slope.is_rock(beyond[width]) { continue }
     closed_at = max(built_at.get(wall) else 0, built_at.get(beyond[width]) else 0)
     for gap in beyond[..width] {
+      if skies.has(gap) { continue }
       tile = plain_tile(layout, gap, closed_at)
       has_washing =
         width == 1 and layout.is_air(gap) and not layout.can_stand(gap) and tile.luck < 0.3
@@ -113,7 +133,11 @@ fn dress(plain: Tile, layout: Layout, spot: Spot, piece: Piece) -> Tile {
       look: if is_vaulted(layout, spot) { :vaulted_stair } else { :open_stair },
       facing: F32(walks.rises_toward(layout, spot).step),
     }
-    else => Tile { ..plain, look: :terrace }
+    :terrace => Tile { ..plain, look: :terrace }
+    :piazza => Tile { ..plain, look: :fountain }
+    :gateway => Tile { ..plain, look: :gateway }
+    :shaft => Tile { ..plain, look: :shaft }
+    :belfry => Tile { ..plain, look: :belfry }
   }
 }
 
@@ -131,5 +155,5 @@ fn dress_room(plain: Tile, room: Room) -> Tile {
 // A stair needs a vault if it carries something, or if a floor joins it above its foot.
 fn is_vaulted(layout: Layout, stair: Spot) -> Bool {
   foot = walks.rises_toward(layout, stair).opposite()
-  not layout.is_air(stair.above()) or layout.bears_weight(stair.beside(foot))
+  not is_bare(layout, stair) or layout.bears_weight(stair.beside(foot))
 }

@@ -1,6 +1,5 @@
-import shading { vec2 }
 import ./hills { Hill }
-import ./world { World, spot_at }
+import ./world { World, spot_at, with_orders }
 
 test "a villager walks down, rests, walks home and goes in" {
   person = Villager {
@@ -18,6 +17,11 @@ test "a villager walks down, rests, walks home and goes in" {
 test "nobody walks through rock, or through a stranger's room" {
   var world = World(Hill.saddle.slope(), 1)
   _ = world.invite(vec2(30, 0))
+  if each("plain", "with a piazza") != "plain" {
+    world.choose(:piazza)
+    expect world.ask(vec2(20.5, 13.5)) is none
+  }
+
   world.step(100)
   layout = world.growth.town.layout
   people = of(world.growth.town, Map())
@@ -29,4 +33,26 @@ test "nobody walks through rock, or through a stranger's room" {
       expect not layout.slope.is_rock(body) and (owner is none or owner == person.number / 3)
     }
   }
+}
+
+test "villagers walk through a gateway, and stroll to a piazza from both sides to linger there" {
+  set_time_limit(120s)
+  var world = with_orders()
+  while not world.growth.is_finished { world.step(10) }
+  var in_gateway = 0, lingerers = List<Villager>()
+  for person in world.villagers {
+    places = List.filled_by(300, second => person.place_at(world.clock() + F32(second)))
+    squares = places.map(place => place.map(feet => spot_at(feet + vec2(0, 0.01))))
+    if squares.has(Spot { x: 14, y: 4 }) { in_gateway += 1 }
+    for k in 20..300 {
+      if places[k] != places[k - 20] or places[k] != places[k - 10] { continue }
+      if squares[k] is some(spot) and 19 <= spot.x <= 21 and spot.y == 9 {
+        lingerers.push(person)
+        break
+      }
+    }
+  }
+
+  expect in_gateway >= 30 and lingerers.size == 8
+  expect lingerers.any(it => it.line[0].x < 19) and lingerers.any(it => it.line[0].x > 22)
 }

@@ -63,3 +63,10 @@ fn along(town: Town, start: Spot, route: [Spot]) -> List<Vec2> {
   off_center = F32(town.layout.pieces.get(start)?.door()?.step else 0) * 0.27
   [on_floor(start, off_center)] + footsteps(town.layout, route)
 }
+
+// The walk from a room's door to a work. It follows the door's route until that meets the work's.
+pub fn from_door_to(town: Town, room: Spot, work: Spot) -> List<Vec2>? {
+  (down, up) = (try town.routes.get(room), (try town.routes.get(work)).reversed())
+  leaves = try down.find_where(spot => up.has(spot))
+  along(town, room, down[..leaves] + up[try up.find(down[leaves])..])
+}

@@ -198,7 +198,16 @@ test "starting over withdraws every invitation" {
 fn expect_picture_is_current(world: World) {
   town = world.growth.town
   walks_home = town.routes.keys().filter_map(room => walks.from_door(town, room))
-  for person in world.villagers { expect walks_home.has(person.line) }
+  for person in world.villagers {
+    goal = spot_at(person.line.last() else panic("a line has an end"))
+    is_stroller = town.layout.piazza_at(goal) is not none
+    expect walks_home.any(line => if is_stroller {
+      line[0] == person.line[0]
+    } else {
+      line == person.line
+    })
+  }
+
   landed =
     rooms_of(world).filter_map(((spot, _)) => if world.age_of(spot) >= 0 { spot } else { none })
   expect world.tiles.filter(tile => tile.look == :room).map(tile => spot_at(tile.corner)) == landed

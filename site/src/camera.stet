@@ -77,6 +77,10 @@ fn Camera.point_over(self, place: Vec2) -> Vec2 {
   (place - @view().top_left) / @view().size * @window
 }
 
+pub fn Camera.has_risen_to(self, place: Vec2) -> Bool {
+  place.x <= @framed.high.x and place.y <= @framed.high.y
+}
+
 pub fn Camera.glide_toward(edit self, region: Region, seconds: F32) {
   if @is_held { return }
   progress = 1 - exp(-seconds * 0.7)

@@ -4,6 +4,7 @@ import ./draw/masonry
 import ./draw/tiles { Tile }
 import ./hills { Hill }
 import ./planning/samples { jagged }
+import ./rules/slope { Slope }
 import ./world { World }
 
 fn sized(window: Vec2) -> Camera {
@@ -54,8 +55,8 @@ fn Camera.sees(self, place: Vec2) -> Bool {
   top_left.x < place.x < bottom_right.x and bottom_right.y < place.y < top_left.y
 }
 
-// The corners of the box around all that's painted of a roof or a terrace, from its square's
-// corner.
+// The corners of the box around all that's painted of a roof, a terrace or a spire, from its
+// square's corner.
 fn painted_corners(look: tiles.Look) -> List<Vec2> {
   var low = vec2(9, 9), high = vec2(-9, -9)
   gray = shading.rgb(0.5, 0.5, 0.5)
@@ -82,9 +83,11 @@ fn painted_corners(look: tiles.Look) -> List<Vec2> {
 
 const roof_corners = painted_corners(:roof)
 const terrace_corners = painted_corners(:terrace)
+const spire_corners = painted_corners(:spire)
 
 fn Camera.sees_roof(self, corner: Vec2) -> Bool { roof_corners.all(at => @sees(corner + at)) }
 fn Camera.sees_terrace(self, corner: Vec2) -> Bool { terrace_corners.all(at => @sees(corner + at)) }
+fn Camera.sees_spire(self, corner: Vec2) -> Bool { spire_corners.all(at => @sees(corner + at)) }
 
 fn any_window(edit rng: Rng) -> Vec2 {
   vec2(F32(rng.between(300, 3000)), F32(rng.between(300, 2000)))
@@ -124,6 +127,7 @@ test "wherever the view has been, following or zooming right out shows any roof 
     for plot in plots {
       corner = vec2(F32(plot.x), F32(plot.y))
       expect camera.sees_terrace(corner) and camera.sees_roof(corner + vec2(0, 1))
+      expect camera.sees_spire(corner + vec2(0, 1))
     }
   }
 }
@@ -141,6 +145,61 @@ test "a camera that follows keeps ahead of a hurried town's roofs and terraces" 
     for tile in world.tiles {
       if tile.look == :roof { expect world.camera.sees_roof(tile.corner) }
       if tile.look == :terrace { expect world.camera.sees_terrace(tile.corner) }
+    }
+  }
+}
+
+test "a camera that follows has a tall tower's spire in view by the time that it's up" {
+  // A tower in the dip has to look over the ridge, and rises far above the square that was tapped.
+  var slope = Slope.level()
+  for x in 8..columns {
+    slope.set_height(x, if x == 12 { 24 } else if x > 12 { 13 } else { 1 })
+  }
+
+  var world = World(slope, 7)
+  world.camera.resize(each(vec2(1600, 600), vec2(1120, 740), vec2(360, 640)))
+  expect world.invite(vec2(7, 0)) is none
+  world.set_pace(:pause)
+  world.step(20)
+  world.choose(:tower)
+  expect world.ask(vec2(20.5, 13.5)) is none
+  world.set_pace(:hurry)
+  var sightings = 0
+  for _ in 0..100 {
+    world.step(0.05)
+    for tile in world.tiles.filter(tile => tile.look == :spire) {
+      expect tile.corner.y == 25 and world.camera.sees_spire(tile.corner)
+      sightings += 1
+    }
+  }
+
+  expect sightings > 0
+}
+
+test "a camera that follows keeps ahead of hurried towers, wherever in its view they're ordered" (
+  seed: u16,
+) {
+  set_time_limit(120s)
+  var rng = random.new(seed)
+  slope = if rng.chance(0.5) { Hill.all[rng.below(3)].slope() } else { jagged(edit rng) }
+  var world = World(slope, seed)
+  world.camera.resize(any_window(edit rng))
+  expect world.invite(vec2(7, 0)) is none
+  world.set_pace(:pause)
+  world.step(20)
+  for _ in 0..6 {
+    x = rng.between(4, columns - 1)
+    place = vec2(F32(x), F32(slope.height(x) + rng.below(6))) + 0.5
+    if not world.camera.sees(place) { continue }
+    world.choose(:tower)
+    if world.ask(place) is not none { continue }
+    world.set_pace(:hurry)
+    for _ in 0..40 {
+      world.step(0.1)
+      if world.growth.works.is_empty() { world.set_pace(:pause) }
+      for tile in world.tiles {
+        if tile.look == :spire { expect world.camera.sees_spire(tile.corner) }
+      }
     }
   }
 }

@@ -205,10 +205,16 @@ pub fn World.step(edit self, seconds: F32) {
 }
 
 fn World.follow_town(edit self, seconds: F32) {
-  spots = @growth.promised.layout.pieces.keys()
+  pieces = @growth.promised.layout.pieces
+
+  // A tower goes up quickly, and far above its tap, so the camera hurries to be there first.
+  is_late = pieces.any((spot, piece) => {
+    piece == :belfry and not @camera.has_risen_to(middle_of(spot.above()) + 0.5)
+  })
+
   @camera.glide_toward(
-    if @growth.is_founded() { camera.around(spots) } else { camera.whole_hill },
-    seconds,
+    if @growth.is_founded() { camera.around(pieces.keys()) } else { camera.whole_hill },
+    if is_late { seconds * 4 } else { seconds },
   )
 }
 

@@ -4,6 +4,7 @@ import widgets/toasts
 import widgets/tooltips
 import ./controls { Controls }
 import ./hills
+import ./planning/survey { stone_for }
 import ./rules/pieces { stone_in }
 import ./rules/town { Town }
 import ./stage { Stage }
@@ -25,6 +26,10 @@ fn caption(world: World) -> Text {
     return "Drag to draw a slope. Then tap where the first family settles."
   }
 
+  if world.outline() is some(works) {
+    return "A {world.choice.noun} here would take {stone_for(works).with_commas()} blocks."
+  }
+
   if world.pointed_claim() is some(pointed) { return pointed.describe(growth) }
   if world.pace == :rewind { return "The stone is going back to the quarry." }
   if growth.is_finished {
@@ -32,12 +37,11 @@ fn caption(world: World) -> Text {
   }
 
   if world.choice != :family {
-    work = world.choice.label.lower_ascii()
     if uses_keys {
-      return "Arrows point, + and − zoom, and Enter orders a {work}."
+      return "Arrows point, + and − zoom, and Enter orders a {world.choice.noun}."
     }
 
-    return "Tap where the {work} should go."
+    return "Tap where the {world.choice.noun} should go."
   }
 
   if uses_keys {

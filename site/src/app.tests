@@ -39,6 +39,7 @@ fn Color.is_blue(self) -> Bool { @b > @r + 40 }
 fn Color.is_yellow(self) -> Bool { @r > 220 and @g > 170 and @b < 110 }
 fn Color.is_golden(self) -> Bool { @r > 160 and @r > @g > @b + 30 }
 fn Color.is_cyan(self) -> Bool { @g > 215 and @g > @r + 50 }
+fn Color.is_mint(self) -> Bool { @g > 220 and @g > @r + 10 and @g > @b + 10 }
 fn Color.is_red(self) -> Bool { @r > 150 and @r > @g + 60 and @r > @b + 60 }
 fn Color.is_pale(self) -> Bool { @r > 190 and @g > 175 and @b > 150 }
 fn Color.is_lamplit(self) -> Bool { @r > 230 and @g > 170 }
@@ -885,9 +886,13 @@ fn open_with_orders() -> BrowserTab {
   hold_camera(tab)
   tab.click("Settle")
   tab.click("Pause")
-  for (label, x, y) in [("Piazza", 20.5, 9.5), ("Bell tower", 14.5, 4.5)] {
+  for (label, x, y, words) in [
+    ("Piazza", 20.5, 9.5, "A piazza here would take 12 blocks."),
+    ("Bell tower", 14.5, 4.5, "A bell tower here would take 20 blocks."),
+  ] {
     tab.click(label)
-    expect chosen(tab) == [label]
+    point_at(tab, x, y)
+    expect chosen(tab) == [label] and tab.is_visible(words)
     tap(tab, x, y)
     expect chosen(tab) == ["Family"] and tab.count(css(".toast")) == 0
   }
@@ -898,8 +903,13 @@ fn open_with_orders() -> BrowserTab {
 // A frame is short enough here for the masons to lay one piece at most.
 fn pause_at_stone(tab: BrowserTab, in_town: Str) {
   tab.set_frame_rate(30)
-  while ledger(tab)[2] != in_town { wait(30ms) }
+  for _ in 0..600 {
+    if ledger(tab)[2] == in_town { break }
+    wait(30ms)
+  }
+
   tab.press("p")
+  expect ledger(tab)[2] == in_town
   tab.set_frame_rate(5)
 }
 
@@ -970,7 +980,7 @@ test "with only a keyboard, a piazza can be ordered" {
   tab = open_world()
   for key in ["tab", "enter", "2"] { tab.press(key) }
   press_times(tab, "left", 4)
-  expect chosen(tab) == ["Piazza"]
+  expect chosen(tab) == ["Piazza"] and tab.is_visible("A piazza here would take 12 blocks.")
   tab.press("enter")
   expect chosen(tab) == ["Family"] and tab.is_visible("A piazza, with a fountain.")
 }
@@ -1017,4 +1027,29 @@ test "on a phone the whole toolbar is in view, and a finger can order a tower" {
       expect box.x >= 0 and box.x + box.width <= F64(width) and box.y + box.height <= 640
     }
   }
+}
+
+test "a mouse sees what each choice would build and take, until it leaves" {
+  set_time_limit(300s)
+  tab = open_with_orders()
+  tab.press("p")
+  look(tab)
+  expect not color_at(tab, 15.5, 9.5).is_mint()
+  point_at(tab, 15.5, 4.5)
+  tab.press("3")
+  look(tab)
+  expect tab.is_visible("A bell tower here would take 24 blocks.")
+  expect color_at(tab, 15.5, 9.5).is_mint()
+
+  tab.press("1")
+  point_at(tab, 30.5, 13.5)
+  words = copy tab.texts(css(".caption"))[0]
+  blocks = words.strip_prefix("A home here would take ")?.strip_suffix(" blocks.")?.to_int()
+  tab.hover("Pause")
+  look(tab)
+  expect not tab.is_visible(words) and not color_at(tab, 15.5, 9.5).is_mint()
+
+  tap(tab, 30.5, 13.5)
+  pause_at_stone(tab, "{54 + (blocks else panic("there was no total"))}")
+  expect ledger(tab)[..2] == ["2", "2"]
 }

@@ -106,7 +106,7 @@ pub view Controls() {
           <button
             class="ghost"
             aria-pressed={choice == stage.world.choice}
-            data-tip="Tap for a {choice.label.lower_ascii()}"
+            data-tip="Tap for a {choice.noun}"
             data-tip-keys={key_for(choice)}
             on.click={stage.choose(choice)}
           >

@@ -11,7 +11,7 @@ import ./draw/scene
 import ./hills { Hill }
 import ./rules/grid { Spot, columns, rows }
 import ./rules/slope { Slope }
-import ./world { Choice, Pace, World, middle_of, spot_at }
+import ./world { Choice, Pace, Pointer, World, middle_of, spot_at }
 
 pub var world = World(Hill.headland.slope(), new_seed())
 pub var has_gpu: Bool? = none
@@ -66,10 +66,19 @@ fn new_seed() -> Int {
 
 pub fn start_on(slope: Slope) { @world.start_on(slope, new_seed()) }
 pub fn settle_midway() { _ = ask(vec2(F32(columns) / 2, 0)) }
-pub fn choose(choice: Choice) { @world.choose(choice) }
 pub fn set_pace(pace: Pace) { @world.set_pace(pace) }
 pub fn follow_town() { @world.camera.release() }
 pub fn toggle_claims() { @world.shows_claims = not @world.shows_claims }
+
+pub fn choose(choice: Choice) {
+  @world.choose(choice)
+  @world.look_ahead()
+}
+
+fn point(pointer: Pointer?) {
+  @world.pointer = pointer
+  @world.look_ahead()
+}
 
 fn place_under(x: F64, y: F64) -> Vec2 { @world.camera.place_under(vec2(F32(x), F32(y))) }
 
@@ -80,9 +89,14 @@ fn press_pointer(event: PointerEvent) {
 }
 
 fn move_pointer(event: PointerEvent) {
-  if not event.touch { @world.pointer = :hovering(vec2(F32(event.x), F32(event.y))) }
-  motion = @pointers.move(event) else return
-  if not @is_drawing { return move_camera(motion) }
+  if @pointers.move(event) is some(motion) {
+    if @is_drawing { draw_stroke(motion) } else { move_camera(motion) }
+  }
+
+  if not event.touch { point(:hovering(vec2(F32(event.x), F32(event.y)))) }
+}
+
+fn draw_stroke(motion: gestures.Motion) {
   from = place_under(motion.x - motion.dx, motion.y - motion.dy)
   to = place_under(motion.x, motion.y)
   @world.sculpt(from, to)
@@ -98,13 +112,9 @@ fn move_camera(motion: gestures.Motion) {
 fn tap(event: PointerEvent) {
   place = place_under(event.x, event.y)
   is_accepted = ask(place)
-  @world.pointer = if not event.touch {
-    some(:hovering(vec2(F32(event.x), F32(event.y))))
-  } else if is_accepted {
-    none
-  } else {
-    claims.on(@world.growth, spot_at(place)).map(_ => :picking(spot_at(place)))
-  }
+  if not event.touch { return point(:hovering(vec2(F32(event.x), F32(event.y)))) }
+  picks = not is_accepted and claims.on(@world.growth, spot_at(place)) is not none
+  point(if picks { :picking(spot_at(place)) } else { none })
 }
 
 fn press_key(event: KeyEvent) {
@@ -137,7 +147,7 @@ fn steer(across: Int, up: Int, draws: Bool = false) {
   }
 
   @cursor = to
-  @world.pointer = :steering(to)
+  point(:steering(to))
   @world.camera.bring_into_view(middle_of(to))
 }
 

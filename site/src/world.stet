@@ -4,8 +4,9 @@ import shading { Vec2, floor, mix, round, vec2 }
 import ./camera { Camera }
 import ./claims { Claim }
 import ./draw/tiles { Tile }
-import ./planning/growth { Growth, has_every_building, only_grows }
+import ./planning/growth { Growth, follows_plan, has_every_building, only_grows, plan_of_tap }
 import ./planning/orders { PublicWork }
+import ./planning/survey { Work }
 import ./rules/grid { Spot, columns }
 import ./rules/layout { squares_of }
 import ./rules/slope { Slope, shore_columns }
@@ -24,14 +25,17 @@ pub table Pace | speed: F32 {
 }
 
 // What a tap asks for.
-pub table Choice | label: Str   | work: PublicWork? {
-  family         | "Family"     | none
-  piazza         | "Piazza"     | PublicWork.piazza
-  tower          | "Bell tower" | PublicWork.tower
+pub table Choice | label: Str   | noun: Str    | work: PublicWork? {
+  family         | "Family"     | "home"       | none
+  piazza         | "Piazza"     | "piazza"     | PublicWork.piazza
+  tower          | "Bell tower" | "bell tower" | PublicWork.tower
 }
 
 // A claim that the viewer's tap ran into.
 data Refusal { cause: Claim, at: F32 }
+
+// What a tap on one square would build, which takes too long to work out for every frame.
+data Preview { choice: Choice, wish: Spot, works: List<Work>? }
 
 // A mouse hovers over a point of the window. A finger picks a square, and the arrow keys steer to
 // one, which stays the same however the camera moves.
@@ -50,6 +54,7 @@ pub type World {
   pub readonly choice: Choice = :family,
   pub shows_claims: Bool = false,
   refusal: Refusal? = none,
+  preview: Preview? = none,
   built_at: Map<Spot, F32> = Map(),
   effort: F32 = 0,
   seed: Int,
@@ -58,6 +63,11 @@ pub type World {
   // Nothing that's built or promised goes, unless the viewer rewinds or starts over.
   claim every pub method except [start_on, sculpt, set_pace] {
     old @pace == :rewind or only_grows(@growth, old @growth)
+  }
+  // A preview is never out of date.
+  claim if @preview is some(kept) {
+    @growth.is_founded()
+      and kept.works == plan_of_tap(@growth.promised, kept.choice.work, kept.wish)
   }
   // A town begins with a family.
   claim @growth.is_founded() or @choice == :family
@@ -114,6 +124,11 @@ pub fn World.choose(edit self, choice: Choice) {
 
 // A tap, which asks for whatever is chosen.
 pub fn World.ask(edit self, place: Vec2) -> Objection? {
+  // It promises just what pointing there showed.
+  claim if old @outline() is some(shown) and old @aim() == spot_at(place) {
+    follows_plan(shown, result is none, old @growth, @growth)
+  }
+
   claim if result is none {
     @choice == :family and @pace is :build | :hurry
   } else {
@@ -122,7 +137,7 @@ pub fn World.ask(edit self, place: Vec2) -> Objection? {
 
   kind = @choice.work else return @invite(place)
   objection = @growth.order(kind, spot_at(place))
-  if objection is none { @choice = :family }
+  if objection is none { (@choice, @preview) = (:family, none) }
   @respond(objection)
 }
 
@@ -134,6 +149,7 @@ pub fn World.invite(edit self, place: Vec2) -> Objection? {
   }
 
   objection = @growth.invite(@wish_at(place))
+  if objection is none { @preview = none }
   @respond(objection)
 }
 
@@ -182,6 +198,32 @@ pub fn World.pointed_claim(self) -> Claim? {
   }
 }
 
+// The square that a mouse or the keys would tap in a founded town. A finger doesn't aim first.
+fn World.aim(self) -> Spot? {
+  if not @growth.is_founded() or @pointer is some(:picking(_)) { return none }
+  spot_at(try @pointed_place())
+}
+
+// Works out what a tap would build, if the aim, the choice or the promised town has changed.
+pub fn World.look_ahead(edit self) {
+  // Pointing changes nothing else.
+  claim identical(self, World { ..old self, preview: @preview })
+  claim if @aim() is some(wish) {
+    @outline() == plan_of_tap(@growth.promised, @choice.work, wish)
+  }
+
+  wish = @aim() else return
+  if @preview is some(kept) and kept.choice == @choice and kept.wish == wish { return }
+  works = plan_of_tap(@growth.promised, @choice.work, wish)
+  @preview = Preview { choice: @choice, wish, works }
+}
+
+// All that a tap would build, if it would be accepted.
+pub fn World.outline(self) -> List<Work>? {
+  kept = try @preview
+  if kept.choice == @choice and kept.wish == @aim() { kept.works } else { none }
+}
+
 // The squares that are spoken for and still empty. Before there's a town, it's the one that a tap
 // would ask for.
 pub fn World.plots(self) -> List<Spot> {
@@ -202,6 +244,7 @@ pub fn World.step(edit self, seconds: F32) {
   @work(seconds)
   @show_deliveries()
   @follow_town(seconds)
+  @look_ahead()
 }
 
 fn World.follow_town(edit self, seconds: F32) {
@@ -232,12 +275,15 @@ fn World.work(edit self, seconds: F32) {
 }
 
 fn World.build_piece(edit self) {
+  begins_project = @growth.works.is_empty()
   work = @growth.advance() else return
+  if begins_project { @preview = none }
   @built_at[work.spot] = @clock() + delivery_seconds
 }
 
 fn World.take_back_project(edit self) {
   @growth.rewind()
+  @preview = none
 
   // Even a room that hadn't landed may have its villagers and its route's railings in the picture.
   @pieces_shown = none

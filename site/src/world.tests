@@ -406,3 +406,97 @@ test "the choice is Family on a bare hill, however it came to be bare" {
 
   expect world.choice == :family and not world.growth.is_founded()
 }
+
+fn aim_at(edit world: World, choice: Choice, spot: Spot) {
+  world.choose(choice)
+  world.pointer = :steering(spot)
+  world.look_ahead()
+}
+
+// The squares that are outlined boldly, or else faintly.
+fn outlined(world: World, is_bold: Bool) -> List<Spot> {
+  plots = marks.of(world).filter(mark => mark.shape == :plot and (mark.emphasis == 1) == is_bold)
+  plots.map(mark => spot_at(mark.at))
+}
+
+test "pointing outlines what a tap would build, and the building is bolder, then and as it waits" {
+  var world = tapped([at(24, 9)])
+  stairs = outlined(world, false)
+  expect stairs.size == 8 and outlined(world, true) == [at(24, 9)]
+  aim_at(edit world, :piazza, at(20, 9))
+  expect outlined(world, true) == [at(24, 9), at(19, 9), at(20, 9), at(21, 9)]
+  expect world.ask(vec2(20.5, 9.5)) is none
+  waiting = outlined(world, true)
+  expect waiting == [at(24, 9), at(19, 9), at(20, 9), at(21, 9)]
+
+  aim_at(edit world, :tower, at(14, 4))
+  expect outlined(world, true) == waiting + List.filled_by(5, k => at(14, 4 + k))
+  expect outlined(world, false) == stairs
+  aim_at(edit world, :family, at(30, 13))
+  expect outlined(world, true) == waiting + [at(30, 13)]
+  expect outlined(world, false).size > stairs.size
+
+  // A finger gets no outline.
+  world.pointer = :picking(at(30, 13))
+  world.step(0)
+  expect outlined(world, true) == waiting and outlined(world, false) == stairs
+}
+
+test "nothing new is outlined where a tap would be refused, or before there's a town" {
+  var world = with_orders()
+  before = (outlined(world, true), outlined(world, false))
+  for spot in [at(20, 15), at(10, 8), at(14, 12), at(12, 3), at(23, 10), at(8, 25), at(-9, 40)] {
+    aim_at(edit world, if spot == at(23, 10) { :tower } else { :family }, spot)
+    expect (outlined(world, true), outlined(world, false)) == before
+  }
+
+  world.start_on(Slope.level(), 7)
+  aim_at(edit world, :family, at(20, 1))
+  expect world.outline() is none
+}
+
+test "as the town changes under a pointer, a tap always promises just what was last shown" (
+  seed: u16,
+) {
+  set_time_limit(120s)
+  var rng = random.new(seed)
+  slope = Hill.all[rng.below(3)].slope()
+  var world = World(slope, seed), spot = at(0, 0)
+  for _ in 0..40 {
+    if not world.growth.is_founded() { expect world.ask(vec2(20, 0)) is none }
+    if rng.chance(0.4) {
+      x = rng.between(4, 30)
+      spot = at(x, slope.height(x) + rng.below(5))
+    }
+
+    if rng.chance(0.3) { world.choose(Choice.all[rng.below(3)]) }
+    if rng.chance(0.3) { world.set_pace(Pace.all[rng.below(4)]) }
+    world.pointer = :steering(spot)
+    world.step(F32(rng.between(1, 50)) / 100)
+    if not world.growth.is_founded() { continue }
+
+    var after: World = copy world
+    is_accepted = after.ask(middle_of(spot)) is none
+    added = after.growth.works[world.growth.works.size..]
+    expect is_accepted == (world.outline() is not none) and added == (world.outline() else [])
+    if rng.chance(0.2) { world = after }
+  }
+}
+
+test "pointing everywhere with each choice leaves the town to end as it would have" {
+  set_time_limit(120s)
+  var world = World(Hill.headland.slope(), 7), rng = random.new(1), shown = Set<Choice>()
+  expect world.ask(vec2(24, 0)) is none
+  while not world.growth.is_finished {
+    x = rng.between(4, 47)
+    y = world.growth.town.layout.slope.height(x) + rng.below(8)
+    aim_at(edit world, Choice.all[rng.below(3)], at(x, y))
+    if world.outline() is not none { shown.add(world.choice) }
+    world.step(1)
+  }
+
+  town = copy world.growth.town
+  expect town == settled(:headland, 7).growth.town and shown.size == 3
+  expect (town.families, rooms_of(world).size, town.quarry) == (26, 168, 8)
+  expect ask_for(edit world, :piazza, at(5, 20)) == some(:no_stone)
+}

@@ -1,11 +1,11 @@
 // Shows the claims: a window's as a fan of light with a faint shaft above it, a work's sky as
 // a band of violet, and a route as a dotted line. Plots that are about to be built on are outlined,
-// and so is the keyboard's cursor.
+// and so are those that a tap would promise, and the keyboard's cursor.
 import shading { Quad, Rgb, Rgba, Vec2, black, fract, rgb, saturate, smoothstep, vec2, white }
 import ../claims { Claim }
 import ../rules/grid { Spot }
-import ../rules/layout { sky, well }
-import ../rules/pieces { Outlook }
+import ../rules/layout { sky, squares_of, well }
+import ../rules/pieces { Outlook, Piece }
 import ../rules/town { Town }
 import ../walks
 import ../world { World, middle_of }
@@ -15,17 +15,25 @@ import ./light { Light }
 const sunbeam = rgb(1, 0.64, 0.18)
 const footpath = rgb(0.35, 1, 0.95)
 const open_sky = rgb(0.5, 0.4, 1)
+const proposal = rgb(0.55, 1, 0.6)
 const protest = rgb(1, 0.06, 0.04)
 const dot_spacing: F32 = 0.4
 
 pub type Shape = narrow_wedge | wide_wedge | well | sky | dot | plot | cursor
 
-// At an `emphasis` of 0 a wedge is only a glimmer, and at 1 it's solid and outlined.
+// At an `emphasis` of 0 a wedge is only a glimmer, and at 1 it's solid and outlined. At 1 a plot is
+// bold.
 pub data Mark { shape: Shape, at: Vec2, color: Rgb, emphasis: F32, facing: F32 = 1 }
 
 pub fn of(world: World) -> List<Mark> {
   (town, pointed) = (world.growth.promised, world.pointed_claim())
-  var marks = world.plots().map(spot => square_mark(:plot, spot))
+  var marks = world.plots().map(spot => {
+    plot_mark(spot, town.layout.pieces.get(town.layout.piazza_at(spot) else spot), white)
+  })
+
+  for work in world.outline() else [] {
+    marks += squares_of(work.spot, work.piece).map(spot => plot_mark(spot, work.piece, proposal))
+  }
 
   // A square is lit once, however many wells or skies it's in, or they'd add up to a glare.
   var wells = Map<Spot, Rgb>(), skies = Map<Spot, Rgb>()
@@ -86,6 +94,12 @@ fn square_mark(shape: Shape, spot: Spot) -> Mark {
   Mark { shape, at: middle_of(spot), color: white, emphasis: 1 }
 }
 
+// A home, a piazza or a tower stands out from its stairs and arches.
+fn plot_mark(spot: Spot, piece: Piece?, color: Rgb) -> Mark {
+  is_main = piece?.door() is not none or piece is some(:piazza | :gateway | :shaft | :belfry)
+  Mark { shape: :plot, at: middle_of(spot), color, emphasis: if is_main { 1 } else { 0 } }
+}
+
 fn wedge_mark(room: Spot, window: Outlook, color: Rgb, emphasis: F32) -> Mark {
   facing = F32(window.side.step)
   at = vec2(F32(room.x) + 0.5 + facing * 0.5, F32(room.y) + 0.5)
@@ -144,8 +158,12 @@ pub fn Mark.color_at(self, place: Vec2, light: Light) -> Rgba {
     :sky => brush.shine(-1, @color, opacity: 0.4 - light.night * 0.26)
     :plot => {
       square = brush.box(-0.46, -0.46, 0.46, 0.46)
-      brush.shine(square, @color, opacity: 0.22)
-      brush.shine(square.abs() - 0.02, @color, opacity: 0.85)
+      brush.shine(square, @color, opacity: 0.22 + @emphasis * 0.33)
+      brush.shine(
+        (square + @emphasis * 0.04).abs() - 0.02 - @emphasis * 0.06,
+        @color,
+        opacity: 0.85 + @emphasis * 0.15,
+      )
     }
     :cursor => {
       frame = brush.box(-0.6, -0.6, 0.6, 0.6).abs()

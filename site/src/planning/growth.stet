@@ -97,6 +97,39 @@ pub fn Growth.families(self) -> Int { @town.families }
 // Newcomers like to be near this.
 fn Growth.heart(self) -> Spot { @invitations.last()?.wish else harbor }
 
+// All that a tap would add to a founded town's queue, for a public work or else for a family. It's
+// none if the tap would be refused.
+pub fn plan_of_tap(promised: Town, work: PublicWork?, wish: Spot) -> List<Work>? {
+  if work is some(kind) {
+    if orders.objection_at(promised, kind, wish) is not none { return none }
+    return Planner(promised).work_near(kind, wish, within: invitation_reach)
+  }
+
+  if objection_to_home(promised, wish) is not none { return none }
+  Planner(promised).home_near(promised.families, wish, within: invitation_reach)
+}
+
+fn objection_to_home(promised: Town, wish: Spot) -> Objection? {
+  objection = try promised.objection(wish, :room(Room { family: promised.families }), [])
+
+  // The family can build its own support.
+  if objection == :unsupported { none } else { objection }
+}
+
+// The tap was accepted just if there was a plan, and has added that to the queue.
+pub spec fn follows_plan(
+  plan: List<Work>?,
+  is_accepted: Bool,
+  earlier: Growth,
+  later: Growth,
+) -> Bool {
+  if plan is some(works) {
+    is_accepted and later.works == earlier.works + works
+  } else {
+    not is_accepted
+  }
+}
+
 // A piazza that's waiting fills no plot, and it's the sky there that objects.
 fn Growth.is_spoken_for(self, spot: Spot) -> Bool {
   claim result == any work in @works { work.spot == spot and work.piece != :piazza }
@@ -142,13 +175,13 @@ pub fn Growth.invite(edit self, wish: Spot) -> Objection? {
     result is none
   }
 
+  claim if old @is_founded() {
+    follows_plan(plan_of_tap(old @promised, none, wish), result is none, old self, self)
+  }
+
   if @is_spoken_for(wish) { return :spoken_for }
+  if objection_to_home(@promised, wish) is some(objection) { return objection }
   family = @promised.families
-  objection = @promised.objection(wish, :room(Room { family }), [])
-
-  // The family can build its own support.
-  if objection is not none and objection is not some(:unsupported) { return objection }
-
   reach = if @is_founded() { invitation_reach } else { columns }
   planner = Planner(@promised)
   works = planner.home_near(family, wish, within: reach) else {
@@ -192,6 +225,8 @@ pub fn Growth.order(edit self, kind: PublicWork, wish: Spot) -> Objection? {
     result is none
   }
 
+  claim follows_plan(plan_of_tap(old @promised, kind, wish), result is none, old self, self)
+
   if @is_spoken_for(wish) { return :spoken_for }
   if orders.objection_at(@promised, kind, wish) is some(objection) { return objection }
   planner = Planner(@promised)
@@ -214,6 +249,7 @@ pub fn Growth.advance(edit self) -> Work? {
   // The queue is built in order, and the town begins nothing of its own until it's empty.
   claim if old @works.first() is some(next) { result == next and @works == (old @works)[1..] }
   claim if result is some(work) { @town.layout.pieces.get(work.spot) == work.piece }
+  claim if result is none or not old @works.is_empty() { identical(@promised, old @promised) }
   claim @awaits_guests == (old @awaits_guests and not @works.is_empty())
   claim if result is some(work) {
     is_queue(old @town, [work], @town)

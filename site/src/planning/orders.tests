@@ -2,6 +2,7 @@ import ../rules/pieces { Outlook, Room }
 import ../rules/slope { Slope }
 import ../rules/town { Town }
 import ./planner { Planner, with_works }
+import ./samples { steps_from_harbor, young_town }
 import ./survey { stone_for }
 
 fn at(x: Int, y: Int) -> Spot { Spot { x, y } }
@@ -81,5 +82,36 @@ test "the air that a tower keeps clear isn't walled off, however far inland the 
   for x in 21..48 {
     works = plan(with_house(house), :tower, at(x, 1), within: 0) else panic("no plan at {x}")
     expect stone_for(works) == (if house == 7 { 32 } else { 20 })
+  }
+}
+
+// The work alone, with no stairs or arches, if the law would take it. Each height is tried in turn.
+fn plain_plan(town: Town, kind: PublicWork, site: Spot) -> List<Work>? {
+  var tries: List<List<Work>> = [[Work { spot: site, piece: :piazza }]]
+  if kind == :tower {
+    tries = List.filled_by(8, extra => {
+      pieces = [Piece.gateway] + List.filled(3 + extra, Piece.shaft) + [Piece.belfry]
+      List.filled_by(pieces.size, k => Work { spot: at(site.x, site.y + k), piece: pieces[k] })
+    })
+  }
+
+  tries.first_where(works => with_works(town, works) is not none)
+}
+
+test "wherever people can walk today, a work is offered just if the law would take it" (seed: u16) {
+  set_time_limit(120s)
+  town = young_town(seed)
+  survey = Survey(town)
+  ways = Ways(survey)
+  for site, _ in steps_from_harbor(town) {
+    if (site.x + Int(seed)) % 4 != 0 or town.quarry < 48 { continue }
+    for kind in [PublicWork.piazza, :tower] {
+      offered = works_at(kind, site, town.layout, survey, ways, ways.onward())
+      if plain_plan(town, kind, site) is some(plain) {
+        expect offered == plain
+      } else if offered is some(works) {
+        expect works.any(work => work.piece is :arch | :half_arch(_) | :stair)
+      }
+    }
   }
 }

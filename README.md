@@ -15,6 +15,9 @@ Houses pile up a cliff one room at a time, and each has to leave its older neigh
 - **Resizing the window** keeps the town framed. A view that you've moved keeps its middle and its scale, within the limits on zooming. If that leaves it zoomed right out, it shifts as far as it must to show the whole hill.
 - **With a keyboard,** Tab to the picture. The arrows move a cursor that points, and draw the slope while Shift is held. Enter or Space taps, and + and − zoom.
 
+## Open question
+- Nothing can ever stand seaward of a tower and above its belfry's row. Is that "walling off the rest of the hill"? It's taken not to be, since otherwise even level ground would refuse a tower that's far inland. So such a tower keeps the whole town seaward of it low.
+
 ## The rules
 The town is a grid of squares. Each can hold a room, an arch, a half arch, a stair, a roof terrace or a storey of a bell tower.
 
@@ -48,35 +51,40 @@ Rewinding goes back to an earlier town, so a claim only goes when its room or it
 In a founded town, wherever a tap would be accepted, a mouse or the keyboard's cursor outlines all that it would build, and the caption gives the total in place of any other words. The home, piazza or tower is bolder than its stairs and arches, then and while it waits. Pointing changes nothing, and a tap promises just what pointing showed, unless the town has changed since. A finger gets no outline before it taps.
 
 ## Limits
-- The search tries one way to each site, the cheapest, and drops the site if the room or its wedge would be in that way. So now and then a tap is refused with "Nobody can find a good site there" when another way would do.
+- The search tries one way to each site, the cheapest, and drops the site if the room, its wedge, the work or its sky would be in that way. So now and then a tap is refused with "Nobody can find a good site there" when another way would do.
 - A reload loses the town, and a drawn slope.
 
 ## What's proved
 **The law.** These hold for any slope and any order of building. They're claims in site/src/rules, and no other module can write a Town's fields.
 
-- Every window's wedge is free of rock and masonry, and its well holds no room or terrace. So straight up from just outside it, there's only air, arches, half arches and stairs.
-- Every door has a route that starts at its doorstep and can be walked to the harbor. It has a floor all the way, goes through no rock or room, and has a stair on each level that it climbs.
+- Every window's wedge is free of rock and masonry, and its well holds no room, terrace or storey of a tower. So straight up from just outside it, there's only air, paving, arches, half arches and stairs.
+- Every work's sky is free of rock and masonry. A piazza has three floors, is wholly in town and shares no square with another. Nothing rests on a tower but its own next storey, and no half arch springs from it.
+- Every door, piazza and gateway has a route that starts at its doorstep, or at the work, and can be walked to the harbor. It has a floor all the way, goes through no rock or room, and has a stair on each level that it climbs.
 - Every piece is supported, and following its supports leads to rock, so no group of pieces floats.
 - Stone in the town plus stone in the quarry is always 1,260, and the quarry never owes any.
-- Building never changes the slope, an older piece or an older door's route. A refused piece changes nothing.
-- The law refuses a piece just when it would break one of those rules, or its square is filled or out of town. The reason that it gives is true, and the family that objects has the oldest window or door that the piece would harm.
+- Building never changes the slope, an older piece or an older route. A refused piece changes nothing.
+- The law refuses a piece just when it would break one of those rules, or its square is filled or out of town. The reason that it gives is true, and whoever objects has the oldest sky that the piece would harm, or else the oldest window, or else the oldest route.
 - The law never panics, and none of its sums overflows, whatever square or route it's given.
 
-The words "wedge", "well", "walk" and "support" are defined in meaning.stet, which calls none of the law's code, and the law is proved to agree with it.
+The words "wedge", "well", "sky", "walk" and "support" are defined in meaning.stet, which calls none of the law's code, and the law is proved to agree with it.
 
 **The queue.** The promised town, which has all the waiting plots built, is a Town too, so the same holds of it. These are claims in site/src/planning and world.stet:
 
-- Nothing that stands, or is promised, takes the daylight or the way home of a family in the promised town.
-- An accepted tap adds one new family's home, with a door and a window, to the back of the queue. Unless it's the first, that's within two squares of the square asked for.
-- A tap is refused only if its square is spoken for, the law objects to a room there for more than want of support, or the search finds no home near it. A refused tap leaves the town and the queue as they were.
+- Nothing that stands, or is promised, takes the daylight, the sky or the route of a family or a work in the promised town.
+- An accepted invitation adds one new family's home, with a door and a window, to the back of the queue. Unless it's the first, that's within two squares of the square asked for.
+- An accepted order adds some stairs and arches, and then one piazza or one whole tower of 5 to 12 storeys, within two squares. It brings no family, and doesn't change where newcomers gather.
+- An invitation is refused only if its square is spoken for, the law objects to a room there for more than want of support, or the search finds no home near it. An order is refused only if its square is spoken for, filled, out of town or under a claim that it would harm, the quarry has less than the smallest such work takes, or the search finds no site. A refused tap leaves the town, the queue and the choice as they were.
+- Pointing changes nothing but the plan that's kept for the outline. That plan is never out of date, there's one just if a tap on that square would be accepted, and such a tap adds exactly that plan to the queue.
+- The choice is Family on a bare hill, and after any accepted tap.
 - Every promised piece either stands or is in the queue, with its stone in the quarry. The queue is built in order, the law accepts each piece when its turn comes, and the town begins nothing of its own until it's empty.
 - Only rewinding or starting over takes back a piece or a route, whether it's built or promised, and a rewind never begins by itself.
-- A rewind goes back to an earlier town, and whatever still stands keeps its route. Pressing Rewind withdraws every waiting invitation, and takes down no room to do so.
+- A rewind goes back to an earlier town, and whatever still stands keeps its route. Pressing Rewind withdraws every waiting invitation and order, and takes down no room or finished work to do so.
 - The search for a newcomer is given a new family's number, and the place of the latest invitation whose family is still built or promised.
 
-**The search.** It lists sites, and puts a cost on each. A site is *courteous* if a trial shows that the law accepts all its pieces, and that they leave a way to four fifths as many squares as before.
+**The search.** It lists sites, and puts a cost on each. A site is *courteous* if a trial shows that the law accepts all its pieces, and that they leave a way to four fifths as many squares as before, not counting those above a new work's sky.
 
 - Of the courteous sites on the list, an invited family takes the nearest, and of those the cheapest.
+- So does a public work, whose cost is its blocks of stone.
 - A newcomer takes the cheapest, to within a whim of less than 30 steps, counting the distance from the latest invitation and a toll for diverting the main street. A family's next room is the cheapest that's off the main street, to within the same whim.
 - Each of those searches only comes back with nothing if no site that it's choosing among is courteous.
 
@@ -87,15 +95,17 @@ The words "wedge", "well", "walk" and "support" are defined in meaning.stet, whi
 ## What's only tested
 - That meaning.stet says what the rules above do. The law is tried on each kind of square, and on routes over air, through rock and up a stair to the wrong column. What each piece costs in stone is only tested too.
 - The list of sites and their costs, which weigh stone, walking, height, party walls and newly claimed sky. In random towns, each low home that the law would take today is on the list at a plainly worked cost, and the walks match a separate flood fill. The way to a site is the cheapest that the search's own moves give, and other stairs and arches might be cheaper still, or reach a site that it drops.
+- The sites for works, and their stairs and arches. In random towns, wherever people can walk, a work is offered just as the law would take it. The count of a tower's storeys is proved to be the fewest that clear the masonry that it's given, but it's only tested that it's given the town with the tower's own stairs.
 - That the search finds sites at all: the first tap is accepted on random slopes, nobody is shut in on jagged ones, and over seeds 1 to 20 Settle gives each hill a median of at least 24 families and 150 rooms. Whose turn it is to build is tested too.
-- Which square a tap asks for, the words of a refusal, and whether one that finds no home blames the quarry. Random quick taps are compared with the same taps made one home at a time.
+- Which square a tap or a pointer is on, the words of a refusal, and whether one that finds no home blames the quarry. Random quick taps are compared with the same taps made one home at a time.
 - That names differ. All are compared, for as many families as there are blocks of stone.
-- That a rewind takes back whole projects, stairs and all, and that the picture keeps up with random taps, pauses and rewinds.
+- That a rewind takes back whole projects, stairs and towers and all, and that the picture keeps up with random taps, pauses and rewinds.
 - That nothing hides the quarry's stack. It's checked against every square that can be filled, the boats, and the camera's view of random towns in random windows.
 - The viewer's input: that a pinch or a drag of the camera never draws, that a blank canvas takes none, that a finger goes on pointing at what it tapped, that a keyboard does what a mouse does, and that a hill's button asks just when there's a drawing to lose. Any claim that would refuse a tap can be seen beforehand.
-- The camera. Roofs and terraces are looked for in random windows after random moves, and in each frame of some hurried towns. Random views are resized.
-- The masons' pace, and where villagers walk.
-- What's shown. Tests with a GPU look for each kind of piece, the claims, the quarry, flying stone, a villager, boats, a gull and the lamps, and read the page's words. Others check that a wedge or a well is drawn in just the squares that it claims, and that a well is the fainter, and no brighter where several overlap. Most decoration was only looked at, and all of it on a software GPU.
+- The camera. Roofs, terraces and spires are looked for in random windows after random moves, and in each frame of some hurried towns. Random views are resized.
+- The masons' pace, where villagers walk and linger, and when the bell swings.
+- That the page works out the outline whenever the pointer or the town changes, and draws it and its total. Its speed was only measured: in Chromium a new square takes about 3 ms, and seldom more than 8.
+- What's shown. Tests with a GPU look for each kind of piece, a fountain, a tower, the claims, an outline, the quarry, flying stone, a villager, boats, a gull and the lamps, and read the page's words. Others check that a wedge, a well or a work's sky is drawn in just the squares that it claims, and that a well is the fainter, and no brighter where several overlap. Most decoration was only looked at, and all of it on a software GPU.
 
 ## The code
 It's all in site/src. `rules/` is the law, and its meaning.stet must never be merged with the checks in layout.stet. `planning/` proposes pieces and queues them, and the law checks each one. `world.stet` gives them their timing, and `draw/` paints them, starting from `scene.stet`. There are no images, since shaders cut out every shape. `stage.stet`, `controls.stet` and `app.stet` are the page. An address such as `/?seed=7` fixes the families' whims.

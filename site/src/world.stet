@@ -174,7 +174,12 @@ pub fn World.set_pace(edit self, pace: Pace) {
   }
 
   @pace = pace
-  if pace == :rewind and @growth.awaits_guests { @take_back_project() }
+  if pace == :rewind and @growth.awaits_guests {
+    @take_back_project()
+
+    // What the masons had done toward their next piece mustn't take the next project down at once.
+    @effort = 0
+  }
 }
 
 pub fn World.protest(self) -> Claim? {

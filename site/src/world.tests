@@ -500,3 +500,13 @@ test "pointing everywhere with each choice leaves the town to end as it would ha
   expect (town.families, rooms_of(world).size, town.quarry) == (26, 168, 8)
   expect ask_for(edit world, :piazza, at(5, 20)) == some(:no_stone)
 }
+
+test "a pause that comes a few frames after Rewind keeps the piazza, whenever Rewind was pressed" {
+  var world = with_orders()
+  build_until(edit world, at(14, 5))
+  world.step(F32(each(0..4)) * 0.1)
+  world.set_pace(:rewind)
+  for _ in 0..6 { world.step(0.02) }
+  world.set_pace(:pause)
+  expect world.growth.town.quarry == 1226
+}

@@ -112,6 +112,7 @@ pub proof fn front_is_lawful(town: Town, works: [Work], promised: Town) {
   (spot, piece) = (works[0].spot, works[0].piece)
   prove meaning.is_supported(town.layout, spot, piece) by {
     if piece is :half_arch(side) {
+      // A half arch relies on the wall beside it.
       front_is_ready(town, works, promised, meaning.next_column(spot.x, side), spot.y)
     } else {
       // Any other piece relies on the square below it.

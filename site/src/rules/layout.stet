@@ -105,11 +105,7 @@ fn seaward_of(from: Spot) -> List<Spot> {
   }
 
   var squares = List<Spot>()
-  for x in 0..from.x {
-    invariant every spot: Spot { squares.has(spot) == (0 <= spot.x < x and spot.y == from.y) }
-
-    squares.push(Spot { ..from, x })
-  }
+  for x in 0..from.x { squares.push(Spot { ..from, x }) }
 
   squares
 }

@@ -30,7 +30,7 @@ The town is a grid of squares. Each can hold a room, an arch, a half arch, a sta
 Rewinding goes back to an earlier town, so a claim only goes when its room or its work does. Roof tiles, spires, fountains, railings, window boxes, balconies, washing, the backs of alleys and the harbor are decoration, which takes no stone and blocks nothing.
 
 ## Invitations
-- A tap is either refused at once, with its reason, or brings one family. Its first room is at most two squares from the tap, counting across plus up or down, though the first family looks as far as it must. A refused tap changes nothing. A tap on a room whose stone has left the quarry only points at it.
+- With Family chosen, a tap is either refused at once, with its reason, or brings one family. Its first room is at most two squares from the tap, counting across plus up or down, though the first family looks as far as it must. A refused tap changes nothing. A tap on a room whose stone has left the quarry only points at it.
 - Invited families come in the order of their taps, once the project in hand is finished, and before the town begins anything else. Their plots are outlined, and the masons work faster while there's a queue.
 - A tap is judged as though everything promised or begun already stood. So a waiting family has its daylight, its way home, its plots and its stone, though the ledger counts that stone in the quarry until it leaves. Its claims can be pointed at and shown, like anyone's.
 - Pressing Rewind, however briefly, or starting over withdraws every invitation whose first room isn't built, and takes back any stairs that were begun for it. Pausing withdraws none, and a tap that's accepted ends a pause or a rewind.
@@ -43,7 +43,7 @@ Rewinding goes back to an earlier town, so a claim only goes when its room or it
 - **A work's sky** is clear of rock and masonry when it's ordered, and nothing is ever built there, not even a stair. Skies may overlap each other, wedges and wells. A work also claims a route to the harbor, from the piazza's middle or the tower's gateway.
 - **A claim refuses only what would harm it.** A route refuses only a family, and only a piazza's sky refuses a piazza. Where claims overlap, works' skies object first, then windows, then routes, and the oldest of each.
 - **An order** shares the invitations' queue and its rules, so it's refused on stone, on a waiting plot or outside the town. It takes the nearest site within two squares of the tap, and of those the one that takes the fewest blocks, with its stairs and arches. No site may wall off the rest of the hill. It brings no family, and doesn't change where newcomers gather.
-- **Rewind** withdraws an unfinished work, and takes a finished one down whole, with its claims.
+- **Rewind** withdraws an unfinished work, and takes a finished one down whole, with its claims. After withdrawing anything, it waits a moment before it takes the next project.
 - **The choice** goes back to Family after an accepted order, or when the hill is bare again.
 - **Pointing at a work,** built or waiting, shows its sky and its route. A tap on a storey whose stone has left the quarry only points at it. A tap on a piazza is a tap in its sky.
 

@@ -10,13 +10,11 @@ Houses pile up a cliff one room at a time, and each has to leave its older neigh
 - **Point** at a house to see its wedges of sky, its wells and its route, or at a gap to learn whose it is.
 - **Tap** again to invite a family, as often and as fast as you like, and later ones will gather by the latest. If that would harm someone, their claim turns red and you're told who objects.
 - **Order** a piazza or a bell tower by choosing it on the toolbar, or with the keys 2 and 3, and then tapping. Before you tap, pointing outlines what would be built, and the caption gives its stone.
+- **Raise** a tower by tapping it while Bell tower is chosen. Each tap adds a storey.
 - **Drag, pinch or scroll** to look closer. The toolbar pauses, hurries, shows every claim, or **rewinds** the town so that it can grow another way.
 - **The camera** follows the town until you move it. "Show the whole town" glides it back. While it follows, or is zoomed right out, the whole of every roof, terrace and spire is in view, so the further out you zoom, the less you can drag the hill aside.
 - **Resizing the window** keeps the town framed. A view that you've moved keeps its middle and its scale, within the limits on zooming. If that leaves it zoomed right out, it shifts as far as it must to show the whole hill.
 - **With a keyboard,** Tab to the picture. The arrows move a cursor that points, and draw the slope while Shift is held. Enter or Space taps, and + and − zoom.
-
-## Open question
-- Nothing can ever stand seaward of a tower and above its belfry's row. Is that "walling off the rest of the hill"? It's taken not to be, since otherwise even level ground would refuse a tower that's far inland. So such a tower keeps the whole town seaward of it low.
 
 ## The rules
 The town is a grid of squares. Each can hold a room, an arch, a half arch, a stair, a roof terrace or a storey of a bell tower.
@@ -27,7 +25,7 @@ The town is a grid of squares. Each can hold a room, an arch, a half arch, a sta
 - **Support.** A piece stands on rock or on another piece, but never on a terrace, and only a tower's own next storey stands on it. A half arch springs from the rock, room, arch or stair beside it.
 - **Stone.** There are 1,260 blocks, in the town or in the quarry, counting paving and towers. A block counts as the town's from when it leaves the quarry. The quarry is on an islet seaward of the quay, so no slope or town hides its stack, and the camera keeps it in view unless you move that yourself.
 
-Rewinding goes back to an earlier town, so a claim only goes when its room or its work does. Roof tiles, spires, fountains, railings, window boxes, balconies, washing, the backs of alleys and the harbor are decoration, which takes no stone and blocks nothing.
+A claim only goes when its room or its work does, by a rewind to an earlier town, and only a raised tower's sky ever moves. Roof tiles, spires, fountains, railings, window boxes, balconies, washing, the backs of alleys and the harbor are decoration, which takes no stone and blocks nothing.
 
 ## Invitations
 - With Family chosen, a tap is either refused at once, with its reason, or brings one family. Its first room is at most two squares from the tap, counting across plus up or down, though the first family looks as far as it must. A refused tap changes nothing. A tap on a room whose stone has left the quarry only points at it.
@@ -39,13 +37,22 @@ Rewinding goes back to an earlier town, so a claim only goes when its room or it
 
 ## Public works
 - **A piazza** is three level squares in a row, each with a floor, paved at one go for 12 blocks. Paving fills no square, so routes may cross it, and it may lie in a wedge, a well or a tower's sky. Piazzas share no square. Its sky is its squares and all those above them. Villagers stroll there and linger.
-- **A bell tower** is one column on a floor, at 4 blocks a storey, from a gateway up to a belfry. No storey is ever in a wedge or a well, and nothing rests on a tower or springs from it. Its sky is the belfry's row out to the sea, and the column above the belfry. It has the fewest storeys, from 5 to 12, that leave its sky clear, even of its own stairs, with the belfry inside the town. Its bell swings at noon, and is lit at night.
+- **A bell tower** is one column on a floor, at 4 blocks a storey, from a gateway up to a belfry. No storey is ever in a wedge or a well, and nothing rests on a tower or springs from it. Its sky is the belfry's row out to the sea, and the column above the belfry. It's ordered with the fewest storeys, from 5 to 12, that leave its sky clear, even of its own stairs, with the belfry inside the town. Its bell swings at noon, and is lit at night.
 - **A work's sky** is clear of rock and masonry when it's ordered, and nothing is ever built there, not even a stair. Skies may overlap each other, wedges and wells. A work also claims a route to the harbor, from the piazza's middle or the tower's gateway.
 - **A claim refuses only what would harm it.** A route refuses only a family, and only a piazza's sky refuses a piazza. Where claims overlap, works' skies object first, then windows, then routes, and the oldest of each.
-- **An order** shares the invitations' queue and its rules, so it's refused on stone, on a waiting plot or outside the town. It takes the nearest site within two squares of the tap, and of those the one that takes the fewest blocks, with its stairs and arches. No site may wall off the rest of the hill. It brings no family, and doesn't change where newcomers gather.
+- **An order** shares the invitations' queue and its rules, so it's refused on stone, on a waiting plot or outside the town. It takes the nearest site within two squares of the tap, and of those the one that takes the fewest blocks, with its stairs and arches. It brings no family, and doesn't change where newcomers gather.
+- **No site may wall off the rest of the hill.** Nothing can ever stand seaward of a tower and above its belfry's row, but a tower that keeps the town low in that way doesn't wall off the hill.
 - **Rewind** withdraws an unfinished work, and takes a finished one down whole, with its claims. After withdrawing anything, it waits a moment before it takes the next project.
-- **The choice** goes back to Family after an accepted order, or when the hill is bare again.
-- **Pointing at a work,** built or waiting, shows its sky and its route. A tap on a storey whose stone has left the quarry only points at it. A tap on a piazza is a tap in its sky.
+- **The choice** goes back to Family after an accepted order for a new work, or when the hill is bare again.
+- **Pointing at a work,** built or waiting, shows its sky and its route. With Family or Piazza chosen, a tap on a storey whose stone has left the quarry only points at it. A tap on a piazza is a tap in its sky.
+
+## Raising a tower
+- With Bell tower chosen, a tap on any storey of a tower, built or waiting, orders one more for 4 blocks. It's accepted or refused at once, and waits its turn in the queue. The choice stays Bell tower.
+- The belfry moves up a row, with its bell, its spire and its sky, and leaves a plain storey behind. The old row is free from when the raise is promised, and the belfry is drawn there until the new stone lands. The sky keeps its age, so the tower still objects before any younger work.
+- A tower never has more than 12 storeys, or its belfry outside the town. A tap beyond that gets "That tower is as tall as it can be.", whatever else might object.
+- The new storey harms nobody, so another tower's sky, a wedge or a well refuses it, as does a quarry with less than 4 blocks unpromised. The refusal is in the usual words, and pointing at the tower shows any such claim beforehand.
+- Where the tap would be accepted, pointing outlines the square above the belfry, and the caption is "Raising the bell tower would take 4 blocks."
+- To Rewind, each raise is a project of its own. A waiting one is withdrawn, and a finished one comes off, with the belfry and its sky back where they were.
 
 ## Before a tap
 In a founded town, wherever a tap would be accepted, a mouse or the keyboard's cursor outlines all that it would build, and the caption gives the total in place of any other words. The home, piazza or tower is bolder than its stairs and arches, then and while it waits. Pointing changes nothing, and a tap promises just what pointing showed, unless the town has changed since. A finger gets no outline before it taps.

@@ -326,6 +326,14 @@ pub fn with_orders() -> World {
   world
 }
 
+test "a town whose tower is never raised grows as it did before there were raises" {
+  set_time_limit(120s)
+  var world = with_orders()
+  expect story_of(edit world) == 731967147
+  town = world.growth.town
+  expect (town.families, rooms_of(world).size, town.quarry) == (23, 151, 146)
+}
+
 pub fn build_until(edit world: World, spot: Spot) {
   while not world.growth.town.layout.pieces.has(spot) { world.step(0.05) }
 }

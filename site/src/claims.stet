@@ -108,6 +108,7 @@ pub fn explain(objection: Objection, town: Town) -> Text {
     :out_of_town => "That's outside the town."
     :taken => "There's stone there already."
     :spoken_for => "That plot is spoken for."
+    :too_tall => "That tower is as tall as it can be."
     :no_stone => "The quarry hasn't enough stone left."
     :unsupported | :dark | :cramped | :cut_off => "Nobody can find a good site there."
   }

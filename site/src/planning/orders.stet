@@ -1,6 +1,6 @@
 // The places where a public work might go, and all that would have to be built for each.
 import ../rules/grid { Side, Spot }
-import ../rules/layout { Layout }
+import ../rules/layout { Layout, most_storeys }
 import ../rules/meaning
 import ../rules/pieces { Piece, stone_in }
 import ../rules/town { Objection, Town }
@@ -10,7 +10,6 @@ import ./ways { Way, Ways }
 pub type PublicWork = piazza | tower
 
 const fewest_storeys = 5
-const most_storeys = 12
 
 // Why an order is refused at this square, before any site is looked for. A route is no objection,
 // and only a piazza's sky is one to a piazza.

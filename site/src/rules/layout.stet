@@ -5,6 +5,8 @@ import ./meaning
 import ./pieces { Outlook, Piece }
 import ./slope { Slope }
 
+pub const most_storeys = 12
+
 pub data Layout { slope: Slope, pieces: Map<Spot, Piece> = Map() }
 
 pub fn Layout.is_air(self, spot: Spot) -> Bool {
@@ -116,6 +118,24 @@ pub fn Layout.has_clear_sky(self, work: Spot, holder: Piece) -> Bool {
   sky(work, holder).all(spot => @is_air(spot))
 }
 
+// A belfry that's built on a belfry takes its place at the top of the tower.
+pub fn Layout.is_raise(self, spot: Spot, piece: Piece) -> Bool {
+  claim result == meaning.is_raise(self, spot, piece)
+
+  piece == :belfry and @pieces.get(spot.below()) is some(:belfry)
+}
+
+pub fn Layout.is_too_high(self, spot: Spot, piece: Piece) -> Bool {
+  claim result == meaning.is_too_high(self, spot, piece)
+
+  if piece is not :shaft | :belfry { return false }
+  for k in 1..=most_storeys {
+    if @pieces.get(Spot { ..spot, y: spot.y - k })?.is_storey() != true { return false }
+  }
+
+  true
+}
+
 // The middle of the piazza that this square is part of.
 pub fn Layout.piazza_at(self, spot: Spot) -> Spot? {
   [spot.beside(:left), spot, spot.beside(:right)].first_where(
@@ -176,13 +196,19 @@ fn Layout.is_unbroken(self, route: [Spot]) -> Bool {
   true
 }
 
-// The later layout is the earlier one, with one more piece where there was air.
-spec fn adds(earlier: Layout, later: Layout, added: Spot, piece: Piece) -> Bool {
+// The later layout is the earlier one, with one more piece where there was air. If that's a raise,
+// the old belfry is now a plain storey.
+pub spec fn adds(earlier: Layout, later: Layout, added: Spot, piece: Piece) -> Bool {
   meaning.is_air(earlier, added)
     and identical(later.slope, earlier.slope)
     and later.pieces.get(added) == piece
     and every spot: Spot {
-      spot == added or later.pieces.get(spot) == earlier.pieces.get(spot)
+      if earlier.pieces.get(spot) is some(old_piece)
+          and meaning.would_raise(spot, old_piece, added, piece) {
+        later.pieces.get(spot) is some(:shaft)
+      } else {
+        spot == added or later.pieces.get(spot) == earlier.pieces.get(spot)
+      }
     }
 }
 

@@ -107,7 +107,33 @@ pub spec fn has_clear_sky(layout: Layout, work: Spot, holder: Piece) -> Bool {
 
 // The `holder` that's at `work` has a sky, which the piece would harm at that spot.
 pub spec fn would_cover(work: Spot, holder: Piece, spot: Spot, piece: Piece) -> Bool {
-  is_in_sky(spot, work, holder) and (piece != :piazza or holder == :piazza)
+  is_in_sky(spot, work, holder)
+    and (piece != :piazza or holder == :piazza)
+    and not would_raise(work, holder, spot, piece)
+}
+
+// A tower is raised by building a belfry on its belfry, which is then a plain storey.
+pub spec fn would_raise(work: Spot, holder: Piece, spot: Spot, piece: Piece) -> Bool {
+  holder == :belfry and piece == :belfry and spot.x == work.x and spot.y == work.y + 1
+}
+
+pub spec fn is_raise(layout: Layout, spot: Spot, piece: Piece) -> Bool {
+  piece == :belfry and piece_at(layout, spot.x, spot.y - 1) is some(:belfry)
+}
+
+// The piece is there, or else it's a belfry that has moved up and left a plain storey behind.
+pub spec fn still_stands(layout: Layout, spot: Spot, piece: Piece) -> Bool {
+  layout.pieces.get(spot) == piece
+    or (piece == :belfry
+      and layout.pieces.get(spot) is some(:shaft)
+      and piece_at(layout, spot.x, spot.y + 1) is some(:shaft | :belfry))
+}
+
+// It's an upper storey with twelve others under it.
+pub spec fn is_too_high(layout: Layout, spot: Spot, piece: Piece) -> Bool {
+  piece is :shaft | :belfry and every k in 1..=12 {
+    piece_at(layout, spot.x, spot.y - k) is some(:gateway | :shaft | :belfry)
+  }
 }
 
 // A piazza with this middle has all its squares in town, and shares none with another.

@@ -1,7 +1,7 @@
 // The town and its law. Other modules can only change a Town by `build`, so these rules hold
 // whatever they propose.
 import ./grid { Side, Spot }
-import ./layout { Layout, doorstep, route_survives, sky, wedge, well }
+import ./layout { Layout, adds, doorstep, route_survives, sky, wedge, well }
 import ./meaning
 import ./pieces { Piece, Room, stone_in }
 import ./slope { Slope }
@@ -34,6 +34,8 @@ pub type Town {
   }
   // Every work's sky is clear of rock and masonry.
   claim every spot, piece in @layout.pieces { meaning.has_clear_sky(@layout, spot, piece) }
+  // No tower has more than 12 storeys.
+  claim every spot, piece in @layout.pieces { not meaning.is_too_high(@layout, spot, piece) }
   // Every piazza is wholly in town, and shares no square with another.
   claim every spot, piece in @layout.pieces {
     piece != :piazza or meaning.has_space_for_piazza(@layout, spot)
@@ -52,11 +54,13 @@ pub type Town {
   // Claims are permanent: no window is bricked up, and no door is sent another way.
   claim every method { keeps(self, old self) }
 
-// The later town has the earlier one's slope, each of its pieces, and the same route for each.
+// The later town has the earlier one's slope, each of its pieces, and the same route for each. Its
+// towers may have been raised.
 pub spec fn keeps(later: Town, earlier: Town) -> Bool {
   identical(later.layout.slope, earlier.layout.slope)
     and every spot, piece in earlier.layout.pieces {
-      later.layout.pieces.get(spot) == piece and later.routes.get(spot) == earlier.routes.get(spot)
+      meaning.still_stands(later.layout, spot, piece)
+        and later.routes.get(spot) == earlier.routes.get(spot)
     }
 }
 
@@ -66,6 +70,7 @@ pub type Objection =
   | out_of_town
   | taken
   | spoken_for
+  | too_tall
   | covers(Spot)
   | shades(Spot)
   | blocks(Spot)
@@ -80,11 +85,12 @@ pub spec fn is_lawful(town: Town, spot: Spot, piece: Piece, route: [Spot]) -> Bo
   layout = town.layout
   meaning.is_in_town(spot)
     and meaning.is_air(layout, spot)
+    and not meaning.is_too_high(layout, spot, piece)
     and (every work, holder in layout.pieces { not meaning.would_cover(work, holder, spot, piece) })
     and (every room, holder in layout.pieces { not meaning.would_shade(room, holder, spot, piece) })
     and (piece is not :room(_) or every _, claimed in town.routes { not claimed.has(spot) })
     and stone_in(piece) <= town.quarry
-    and meaning.is_supported(layout, spot, piece)
+    and (meaning.is_supported(layout, spot, piece) or meaning.is_raise(layout, spot, piece))
     and not would_be_dark(layout, spot, piece)
     and (piece != :piazza or meaning.has_space_for_piazza(layout, spot))
     and not would_be_cut_off(layout, spot, piece, route)
@@ -116,13 +122,15 @@ pub spec fn is_fair(
     :out_of_town => not meaning.is_in_town(spot)
     :taken => not meaning.is_air(layout, spot)
     :spoken_for => false
+    :too_tall => meaning.is_too_high(layout, spot, piece)
     :covers(work) =>
       layout.pieces.get(work) is some(holder) and meaning.would_cover(work, holder, spot, piece)
     :shades(room) =>
       layout.pieces.get(room) is some(holder) and meaning.would_shade(room, holder, spot, piece)
     :blocks(holder) =>
       piece is :room(_) and town.routes.get(holder) is some(claimed) and claimed.has(spot)
-    :unsupported => not meaning.is_supported(layout, spot, piece)
+    :unsupported =>
+      not meaning.is_supported(layout, spot, piece) and not meaning.is_raise(layout, spot, piece)
     :dark => would_be_dark(layout, spot, piece)
     :cramped => piece == :piazza and not meaning.has_space_for_piazza(layout, spot)
     :cut_off => would_be_cut_off(layout, spot, piece, route)
@@ -144,6 +152,7 @@ pub fn Town.sky_claiming(self, spot: Spot, against: Piece) -> Spot? {
   claim never panics
 
   for work, piece in @layout.pieces {
+    if piece == :belfry and against == :belfry and spot == work.above() { continue }
     if (against.fills_square() or piece == :piazza) and sky(work, piece).has(spot) { return work }
   }
 
@@ -193,11 +202,12 @@ pub fn Town.objection(self, spot: Spot, piece: Piece, route: [Spot]) -> Objectio
 
   if not spot.is_in_town() { return :out_of_town }
   if not @layout.is_air(spot) { return :taken }
+  if @layout.is_too_high(spot, piece) { return :too_tall }
   if @sky_claiming(spot, piece) is some(holder) { return :covers(holder) }
   if @window_claiming(spot, piece) is some(holder) { return :shades(holder) }
   if not piece.is_passable() and @route_claiming(spot) is some(holder) { return :blocks(holder) }
   if stone_in(piece) > @quarry { return :no_stone }
-  if not @layout.supports(spot, piece) { return :unsupported }
+  if not @layout.supports(spot, piece) and not @layout.is_raise(spot, piece) { return :unsupported }
   if piece.window() is some(window) and not @layout.has_daylight(spot, window) { return :dark }
   if not @layout.has_clear_sky(spot, piece) { return :dark }
   if piece == :piazza and not @layout.has_space_for_piazza(spot) { return :cramped }
@@ -213,7 +223,7 @@ pub fn Town.objection(self, spot: Spot, piece: Piece, route: [Spot]) -> Objectio
 // `route` from its doorstep to the harbor.
 pub fn Town.build(edit self, spot: Spot, piece: Piece, route: [Spot] = []) {
   claim succeeds == is_lawful(old self, spot, piece, route)
-  claim if fails { identical(self, old self) } else { @layout.pieces.get(spot) == piece }
+  claim if fails { identical(self, old self) } else { adds(old @layout, @layout, spot, piece) }
   claim if succeeds { @quarry == old @quarry - stone_in(piece) }
   claim if succeeds and meaning.needs_route(piece) { @routes.get(spot) == route }
   claim @families
@@ -221,8 +231,13 @@ pub fn Town.build(edit self, spot: Spot, piece: Piece, route: [Spot] = []) {
   claim every other, _ in @layout.pieces { other == spot or (old @layout).pieces.has(other) }
   claim never panics
 
-  // Pieces and routes are kept in order of age.
-  claim if succeeds {
+  // Pieces and routes are kept in order of age. A raised belfry keeps its place, and it's the
+  // storey under it that's new.
+  claim if succeeds and meaning.is_raise(old @layout, spot, piece) {
+    @layout.pieces.keys()
+      == (old @layout).pieces.keys().map(key => if key == spot.below() { spot } else { key })
+        + [spot.below()]
+  } else if succeeds {
     @layout.pieces.keys() == (old @layout).pieces.keys() + [spot]
   }
 
@@ -231,6 +246,12 @@ pub fn Town.build(edit self, spot: Spot, piece: Piece, route: [Spot] = []) {
   if @objection(spot, piece, route) is some(objection) { fail objection }
   spec earlier = @layout
   @layout.pieces[spot] = piece
+  if @layout.is_raise(spot, piece) {
+    // The new belfry moves into the old one's gap, so the tower's sky is as old as it was.
+    @layout.pieces.swap_remove(spot.below())
+    @layout.pieces[spot.below()] = :shaft
+  }
+
   @quarry -= stone_in(piece)
   prove every _, claimed in @routes { meaning.leads_to_harbor(@layout, claimed) } by {
     route_survives(earlier, @layout, spot, piece, claimed)
@@ -317,6 +338,13 @@ pub proof fn no_work_is_hidden(town: Town, work: Spot, spot: Spot) {
   claim if is_over_piazza or is_over_belfry or is_seaward {
     town.layout.pieces.get(spot) is none | some(:piazza)
   }
+}
+
+// A belfry is its tower's only one, and there's no storey above it.
+pub proof fn a_belfry_is_the_top(town: Town, belfry: Spot, storey: Spot) {
+  require town.layout.pieces.get(belfry) is some(:belfry), storey.x == belfry.x
+  claim if town.layout.pieces.get(storey) is some(:gateway | :shaft) { storey.y < belfry.y }
+  claim if town.layout.pieces.get(storey) is some(:belfry) { storey == belfry }
 }
 
 // A tower carries nothing but its own next storey, and no half arch springs from it.

@@ -278,7 +278,7 @@ fn with_tower(take town: Town, x: Size, storeys: Int = 5) -> Town {
   town
 }
 
-test "a tower takes 4 blocks a storey, and keeps all but paving out of its row and its column" {
+test "a tower takes 4 blocks a storey, and keeps all but paving and a raise out of its row and its column" {
   town = with_tower(Town(Slope.level()), 10)
   expect town.quarry == stone_supply - 20 and town.families == 0
   for piece in [room(), :terrace, :arch, :stair, :gateway, :shaft, :belfry, :piazza] {
@@ -286,7 +286,8 @@ test "a tower takes 4 blocks a storey, and keeps all but paving out of its row a
       spot = at(4 + k % 9, 1 + k / 9)
       is_sky = (spot.x < 10 and spot.y == 5) or (spot.x == 10 and spot.y > 5)
       is_refused = town.objection(spot, piece, []) == some(:covers(at(10, 5)))
-      expect is_refused == (is_sky and piece != :piazza)
+      is_raise = piece == :belfry and spot == at(10, 6)
+      expect is_refused == (is_sky and piece != :piazza and not is_raise)
     }
   }
 }
@@ -346,4 +347,35 @@ test "works' skies object first, then windows and then routes, and the oldest of
   expect town.objection(at(21, 5), room(), []) == (if is_tower_older { tower } else { piazza })
   expect town.objection(at(21, 5), :piazza, []) == piazza
   expect town.objection(at(21, 1), room(), []) == piazza
+}
+
+test "a belfry on a belfry leaves just the tower that's a storey taller, up to 12" {
+  var town = with_tower(Town(Slope.level()), 10)
+  for storeys in 6..=12 {
+    town.build(at(10, storeys), :belfry)
+    expect town == with_tower(Town(Slope.level()), 10, storeys: storeys)
+  }
+
+  expect town.build(at(10, 13), :belfry) fails Objection.too_tall
+  expect with_tower(Town(Slope.level()), 10, storeys: 13) fails Objection.too_tall
+}
+
+test "a raise can't go into another tower's sky, or into a wedge" {
+  var pair = with_tower(with_tower(Town(Slope.level()), 10), 20, storeys: 6)
+  expect pair.build(at(10, 6), :belfry) fails Objection.covers(Spot { x: 20, y: 6 })
+  pair.build(at(20, 7), :belfry)
+  pair.build(at(10, 6), :belfry)
+
+  var town = with_tower(Town(Slope.level()), 10)
+  for y in 1..=6 { town.build(at(11, y), room()) }
+  town.build(at(11, 7), narrow_room(:left))
+  town.build(at(10, 6), :belfry)
+  expect town.build(at(10, 7), :belfry) fails Objection.shades(Spot { x: 11, y: 7 })
+}
+
+test "a raised tower's sky still objects before a younger work's" {
+  var town = with_piazza(with_tower(Town(Slope.level()), 30))
+  town.build(at(30, 6), :belfry)
+  expect town.objection(at(21, 6), room(), []) == some(:covers(at(30, 6)))
+  expect town.objection(at(21, 5), room(), []) == some(:covers(at(20, 1)))
 }

@@ -100,6 +100,11 @@ fn Growth.heart(self) -> Spot { @invitations.last()?.wish else harbor }
 // All that a tap would add to a founded town's queue, for a public work or else for a family. It's
 // none if the tap would be refused.
 pub fn plan_of_tap(promised: Town, work: PublicWork?, wish: Spot) -> List<Work>? {
+  if orders.asks_for_raise(promised, work, wish) {
+    if orders.objection_to_raise(promised, wish) is not none { return none }
+    return [orders.raise_from(promised, wish)]
+  }
+
   if work is some(kind) {
     if orders.objection_at(promised, kind, wish) is not none { return none }
     return Planner(promised).work_near(kind, wish, within: invitation_reach)
@@ -225,7 +230,8 @@ pub fn Growth.order(edit self, kind: PublicWork, wish: Spot) -> Objection? {
     result is none
   }
 
-  claim follows_plan(plan_of_tap(old @promised, kind, wish), result is none, old self, self)
+  claim orders.asks_for_raise(old @promised, kind, wish)
+    or follows_plan(plan_of_tap(old @promised, kind, wish), result is none, old self, self)
 
   if @is_spoken_for(wish) { return :spoken_for }
   if orders.objection_at(@promised, kind, wish) is some(objection) { return objection }
@@ -240,6 +246,20 @@ pub fn Growth.order(edit self, kind: PublicWork, wish: Spot) -> Objection? {
 
   proof work_has_no_door(works, kind, wish, invitation_reach)
   @promise(works)
+  @awaits_guests = true
+  none
+}
+
+// Promises one more storey to the tower that this one is part of, as a project of its own.
+pub fn Growth.raise(edit self, storey: Spot) -> Objection? {
+  proved require orders.asks_for_raise(@promised, :tower, storey)
+  claim if result is not none { identical(self, old self) }
+  claim identical(@town, old @town)
+  claim @promised.families == old @promised.families and @heart() == old @heart()
+  claim follows_plan(plan_of_tap(old @promised, :tower, storey), result is none, old self, self)
+
+  if orders.objection_to_raise(@promised, storey) is some(objection) { return objection }
+  @promise([orders.raise_from(@promised, storey)])
   @awaits_guests = true
   none
 }

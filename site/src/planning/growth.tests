@@ -4,6 +4,8 @@ import ../rules/pieces { Piece }
 import ../rules/slope { shore_columns }
 import ../rules/town { stone_supply }
 import ./samples { jagged, steps_from_harbor }
+import ./survey { Survey }
+import ./ways { Ways }
 
 fn at(x: Int, y: Int) -> Spot { Spot { x, y } }
 
@@ -397,4 +399,122 @@ test "after any orders, taps and rewinds, each work is whole, in the open and ca
     expect_works_are_whole(growth.promised)
     expect_nobody_shut_in(growth.town)
   }
+}
+
+// Settle has been pressed, and a tower has been ordered, whose belfry is promised at (14, 8).
+fn with_tower() -> Growth {
+  var growth = Growth(Hill.headland.slope(), 7)
+  expect growth.invite(at(24, 9)) is none and growth.order(:tower, at(14, 4)) is none
+  expect growth.promised.quarry == 1218
+  growth
+}
+
+fn belfries(town: Town) -> List<Spot> {
+  town.layout.pieces.filter((_, piece) => piece == :belfry).keys()
+}
+
+test "a tap on any storey, built or waiting, promises one more, and each is built in its turn" {
+  var growth = with_tower()
+  grow(edit growth, each(0, 11, 14))
+  for y in [each(4..=8), 9, 6] { expect growth.raise(at(14, y)) is none }
+  expect belfries(growth.promised) == [at(14, 11)] and growth.promised.quarry == 1206
+
+  grow(edit growth, growth.works.size - 3)
+  for y in 8..=10 {
+    expect belfries(growth.town) == [at(14, y)]
+    expect growth.advance() == Work { spot: at(14, y + 1), piece: :belfry }
+  }
+
+  expect growth.town == growth.promised and growth.heart() == at(24, 9)
+}
+
+test "a tower can be raised to 12 storeys, and a tap beyond that changes nothing" {
+  var growth = with_tower()
+  for _ in 0..7 { expect growth.raise(at(14, 6)) is none }
+  expect belfries(growth.promised) == [at(14, 15)] and growth.promised.quarry == 1190
+  before: Growth = copy growth
+  expect growth.raise(at(14, each(4, 15))) == some(:too_tall)
+  expect growth.works == before.works and growth.promised == before.promised
+  expect growth.order(:tower, at(14, 16)) == some(:covers(at(14, 15)))
+}
+
+test "a raised tower's old row is free at once, and its new sky stays empty to the end" {
+  set_time_limit(120s)
+  var growth = with_tower()
+  for _ in 0..3 { expect growth.raise(at(14, 6)) is none }
+  if each("waiting", "built") == "built" { grow(edit growth, growth.works.size) }
+  for spot in [at(10, 11), at(14, 12)] { expect growth.invite(spot) == some(:covers(at(14, 11))) }
+  expect growth.promised.sky_claiming(at(10, 8), :arch) is none
+
+  grow(edit growth, 1000)
+  built = growth.town.layout.pieces.keys()
+  expect growth.is_finished and built.any(spot => spot.x < 14 and spot.y == 8)
+  expect not built.any(spot => (spot.x < 14 and spot.y == 11) or (spot.x == 14 and spot.y > 11))
+}
+
+test "a tower can rise into another's sky only once that one's raise is promised" {
+  var growth = with_tower()
+  expect growth.order(:tower, at(15, 4)) is none
+  expect growth.raise(at(14, 4)) == some(:covers(at(15, 9)))
+  expect growth.raise(at(15, 4)) is none and growth.raise(at(14, 4)) is none
+  grow(edit growth, growth.works.size)
+  expect belfries(growth.town) == [at(14, 9), at(15, 10)]
+}
+
+test "a raise needs 4 blocks that aren't promised" {
+  var growth = with_stone_left(Slope.level(), each(24, 30))
+  expect growth.order(:tower, at(5, 1)) is none
+  while growth.promised.quarry >= 4 { expect growth.raise(at(5, 1)) is none }
+  expect growth.raise(at(5, 1)) == some(:no_stone)
+}
+
+// What a raise should leave, by the ticket's words, or none if it should be refused.
+fn plainly_raised(town: Town, x: Int) -> Map<Spot, Piece>? {
+  var pieces = town.layout.pieces
+  storeys = pieces.keys().filter(spot => spot.x == x and pieces.get(spot)?.is_storey() == true)
+  y = (try storeys.map(spot => spot.y).max()) + 1
+  if storeys.size == 12 or y == 32 or town.quarry < 4 { return none }
+  for spot, piece in town.layout.pieces {
+    if piece == :belfry and spot.x > x and spot.y == y { return none }
+    window = piece.window() else continue
+    (out, up) = ((x - spot.x) * window.side.step, y - spot.y)
+    if (out == 1 and up >= 0) or (window.is_wide and out == 2 and 1 <= up <= 2) { return none }
+  }
+
+  pieces[at(x, y - 1)] = :shaft
+  pieces[at(x, y)] = :belfry
+  pieces
+}
+
+test "among any orders and rewinds, a raise adds one storey if it harms nobody, and walls off nothing" (
+  seed: u16,
+) {
+  set_time_limit(120s)
+  var rng = random.new(seed)
+  slope = if rng.chance(0.5) { jagged(edit rng) } else { Hill.all[rng.below(3)].slope() }
+  var growth = founded(slope, seed)
+  for _ in 0..50 {
+    x = rng.between(4, 24)
+    wish = at(x, slope.height(x) + rng.below(9))
+    before: Growth = copy growth
+    storeys = before.promised.layout.pieces.filter((_, piece) => piece.is_storey()).keys()
+    if not growth.is_founded() or rng.chance(0.3) {
+      _ = growth.invite(wish)
+    } else if storeys.is_empty() or rng.chance(0.2) {
+      _ = growth.order(:tower, wish)
+    } else {
+      storey = storeys[rng.below(storeys.size)]
+      expected = plainly_raised(before.promised, storey.x)
+      expect (growth.raise(storey) is none) == (expected is not none)
+      expect growth.promised.layout.pieces == (expected else before.promised.layout.pieces)
+      expect Ways(Survey(growth.promised)).reach() >= Ways(Survey(before.promised)).reach()
+    }
+
+    grow(edit growth, [0, 0, 3, 20][rng.below(4)])
+    if rng.chance(0.1) { growth.rewind() }
+    expect_works_are_whole(growth.promised)
+  }
+
+  grow(edit growth, growth.works.size)
+  expect growth.town == growth.promised
 }

@@ -143,3 +143,23 @@ fn storeys_for(layout: Layout, gateway: Spot) -> Int? {
 
   none
 }
+
+// ## Raising a tower
+
+// A tap for a tower that's on one asks for it to be raised.
+pub fn asks_for_raise(town: Town, kind: PublicWork?, wish: Spot) -> Bool {
+  kind == some(:tower) and town.layout.pieces.get(wish)?.is_storey() == true
+}
+
+// The new belfry for the tower that this storey is part of.
+pub fn raise_from(town: Town, storey: Spot) -> Work {
+  var spot = storey
+  while town.layout.pieces.get(spot)?.is_storey() == true { spot = spot.above() }
+  Work { spot, piece: :belfry }
+}
+
+pub fn objection_to_raise(town: Town, storey: Spot) -> Objection? {
+  raise = raise_from(town, storey)
+  objection = try town.objection(raise.spot, raise.piece, [])
+  if objection == :out_of_town { :too_tall } else { objection }
+}

@@ -15,7 +15,13 @@ pub fn jagged(edit rng: Rng) -> Slope {
   slope
 }
 
-// A town that's partway grown, on one of the hills or on jagged ground. Some have public works.
+fn raise_any_tower(edit growth: Growth, edit rng: Rng) {
+  storeys = growth.promised.layout.pieces.filter((_, piece) => piece.is_storey()).keys()
+  if not storeys.is_empty() { _ = growth.raise(storeys[rng.below(storeys.size)]) }
+}
+
+// A town that's partway grown, on one of the hills or on jagged ground. Some have public works,
+// and some of their towers have been raised.
 pub fn young_town(seed: Int) -> Town {
   var rng = random.new(seed)
   slope = if rng.chance(0.5) { jagged(edit rng) } else { Hill.all[rng.below(3)].slope() }
@@ -29,6 +35,7 @@ pub fn young_town(seed: Int) -> Town {
       _ = growth.order(if rng.chance(0.5) { :piazza } else { :tower }, wish)
     }
 
+    if seed % 4 == 3 and k % 10 == 5 { raise_any_tower(edit growth, edit rng) }
     _ = growth.advance()
   }
 

@@ -27,7 +27,9 @@ fn caption(world: World) -> Text {
   }
 
   if world.outline() is some(works) {
-    return "A {world.choice.noun} here would take {stone_for(works).with_commas()} blocks."
+    is_raise = world.pointed_place() is some(place) and world.asks_for_raise(place)
+    project = if is_raise { "Raising the bell tower" } else { "A {world.choice.noun} here" }
+    return "{project} would take {stone_for(works).with_commas()} blocks."
   }
 
   if world.pointed_claim() is some(pointed) { return pointed.describe(growth) }

@@ -1053,3 +1053,123 @@ test "a mouse sees what each choice would build and take, until it leaves" {
   pause_at_stone(tab, "{54 + (blocks else panic("there was no total"))}")
   expect ledger(tab)[..2] == ["2", "2"]
 }
+
+const raise_words = "Raising the bell tower would take 4 blocks."
+const too_tall_words = "That tower is as tall as it can be."
+
+// Settle has been pressed, a tower has been ordered, and the town is paused with nothing built.
+fn open_with_tower() -> BrowserTab {
+  tab = open_world()
+  hold_camera(tab)
+  tab.click("Settle")
+  tab.click("Bell tower")
+  tap(tab, 14.5, 4.5)
+  tab.click("Pause")
+  tab
+}
+
+fn raise_tower(tab: BrowserTab, times: Int) {
+  tab.click("Bell tower")
+  for _ in 0..times {
+    point_at(tab, 14.5, 6.5)
+    expect tab.is_visible(raise_words)
+    tap(tab, 14.5, 6.5)
+    expect chosen(tab) == ["Bell tower"] and tab.attribute("Build", "aria-pressed") == "true"
+    tab.press("p")
+  }
+}
+
+// The outline is green over the violet of the tower's own sky.
+fn is_outlined_in_sky(tab: BrowserTab, y: F64) -> Bool {
+  color = color_at(tab, 14.5, y)
+  color.g > 220 and color.g > color.b
+}
+
+fn is_spire(tab: BrowserTab, spot: Spot) -> Bool {
+  color = detail(tab, spot, 0.5, 0.2)
+  color.g > color.r + 60 and color.g > color.b
+}
+
+test "three taps raise a waiting tower by three storeys, and its spire and its sky go up with it" {
+  set_time_limit(300s)
+  tab = open_with_tower()
+  tab.click("Bell tower")
+  point_at(tab, 14.5, 6.5)
+  look(tab)
+  expect is_outlined_in_sky(tab, 9.5) and not is_outlined_in_sky(tab, 10.5)
+  raise_tower(tab, 3)
+  for stone in ["0", "54"] {
+    if stone != "0" { tab.press("b") }
+    pause_at_stone(tab, stone)
+    tab.click("Family")
+    for (x, y) in [(10.5, 11.5), (14.5, 12.5)] {
+      tap(tab, x, y)
+      expect tab.is_visible("That would hide the bell tower from the sea.")
+      wait(10s)
+    }
+
+    point_at(tab, 10.5, 8.5)
+    expect not tab.has_text(css(".caption"), "belongs")
+  }
+
+  expect ledger(tab) == ["1", "1", "54", "1,206"]
+  point_at(tab, 40, 5)
+  tab.resize(1120, 760)
+  look(tab)
+  expect [9, 10, 11, 12].filter(y => is_spire(tab, Spot { x: 14, y })) == [12]
+}
+
+test "an eighth raise is neither outlined nor accepted" {
+  set_time_limit(300s)
+  tab = open_with_tower()
+  raise_tower(tab, 7)
+  look(tab)
+  expect tab.is_visible("A bell tower, with 12 storeys.") and not is_outlined_in_sky(tab, 16.5)
+  tap(tab, 14.5, 6.5)
+  expect tab.is_visible(too_tall_words) and chosen(tab) == ["Bell tower"]
+  expect tab.attribute("Pause", "aria-pressed") == "true"
+  tab.press("b")
+  pause_at_stone(tab, "70")
+  expect ledger(tab) == ["1", "1", "70", "1,190"]
+}
+
+test "only Bell tower raises a built tower, a keyboard can do it, and Rewind withdraws just that" {
+  set_time_limit(300s)
+  tab = open_with_tower()
+  tab.press("b")
+  pause_at_stone(tab, "42")
+  for label in ["Piazza", "Family"] {
+    tab.click(label)
+    tap(tab, 14.5, 6.5)
+    expect tab.is_visible("A bell tower, with 5 storeys.") and tab.count(css(".toast")) == 0
+  }
+
+  var hand = Hand { cursor: Spot { x: 24, y: 9 } }
+  tab.press_in(css("canvas"), "3")
+  hand.go_to(tab, Spot { x: 14, y: 6 })
+  expect tab.is_visible(raise_words)
+  tab.press("enter")
+  tab.press("1")
+  expect tab.is_visible("A bell tower, with 6 storeys.")
+  for key in ["r", "p"] { tab.press(key) }
+  wait(2s)
+  expect tab.is_visible("A bell tower, with 5 storeys.") and ledger(tab)[3] == "1,218"
+}
+
+test "a finger can raise a tower on the summit twice, to the top of the town" {
+  set_time_limit(300s)
+  tab = open_world()
+  point_at(tab, 48, 30)
+  tab.pointer_down()
+  point_at(tab, 40, 30)
+  tab.pointer_up()
+  hold_camera(tab)
+  tab.click("Settle")
+  tab.click("Bell tower")
+  touch(tab, 44.5, 25.5)
+  tab.click("Bell tower")
+  for _ in 0..2 { touch(tab, 44.5, 27.5) }
+  expect chosen(tab) == ["Bell tower"] and tab.count(css(".toast")) == 0
+  touch(tab, 44.5, 31.5)
+  expect tab.is_visible(too_tall_words) and tab.is_visible("A bell tower, with 7 storeys.")
+}

@@ -263,3 +263,25 @@ test "going back to following begins from the view that's there" (seed: u16) {
   camera.glide_toward(whole_hill, 0)
   expect is_near(camera.scale, held.scale) and (camera.center - held.center).length() < 0.001
 }
+
+test "a camera that follows keeps a spire in view as its tower is raised to the top of the town" {
+  window = each(vec2(1440, 900), vec2(360, 640), vec2(3000, 500))
+  var slope = Slope.level()
+  for x in 7..columns { slope.set_height(x, min(x * 2 - 12, 25)) }
+  var world = World(slope, 7)
+  world.camera.resize(window)
+  expect world.invite(vec2(7, 0)) is none
+  world.choose(:tower)
+  expect world.ask(vec2(20.5, 25.5)) is none
+  world.choose(:tower)
+  world.set_pace(:hurry)
+  for top in 29..=31 {
+    while not world.tiles.any(tile => tile.look == :belfry and tile.corner.y == F32(top)) {
+      world.step(0.05)
+      if world.growth.works.is_empty() { world.set_pace(:pause) }
+      expect world.tiles.all(tile => tile.look != :spire or world.camera.sees_spire(tile.corner))
+    }
+
+    expect world.ask(vec2(20.5, 25.5)) == if top < 31 { none } else { some(:too_tall) }
+  }
+}

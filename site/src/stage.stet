@@ -162,10 +162,12 @@ fn tap_at_cursor() {
   steer(0, 0)
 }
 
-// Says whether the tap was accepted. One on a room or a tower only points at it.
+// Says whether the tap was accepted. One on a room or a tower only points at it, unless it asks for
+// a raise.
 fn ask(place: Vec2) -> Bool {
   standing = @world.growth.town.layout.pieces.get(spot_at(place))
-  if standing is some(:room(_) | :gateway | :shaft | :belfry) { return false }
+  is_building = standing is some(:room(_) | :gateway | :shaft | :belfry)
+  if is_building and not @world.asks_for_raise(place) { return false }
   objection = @world.ask(place) else return true
   toasts.show(claims.explain(objection, @world.growth.promised))
   false

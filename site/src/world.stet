@@ -122,6 +122,10 @@ pub fn World.choose(edit self, choice: Choice) {
   if @growth.is_founded() { @choice = choice }
 }
 
+pub fn World.asks_for_raise(self, place: Vec2) -> Bool {
+  orders.asks_for_raise(@growth.promised, @choice.work, spot_at(place))
+}
+
 // A tap, which asks for whatever is chosen.
 pub fn World.ask(edit self, place: Vec2) -> Objection? {
   // It promises just what pointing there showed.
@@ -130,11 +134,13 @@ pub fn World.ask(edit self, place: Vec2) -> Objection? {
   }
 
   claim if result is none {
-    @choice == :family and @pace is :build | :hurry
+    @choice == (if old @asks_for_raise(place) { Choice.tower } else { :family })
+      and @pace is :build | :hurry
   } else {
     identical(@growth, old @growth) and @pace == old @pace and @choice == old @choice
   }
 
+  if @asks_for_raise(place) { return @raise(spot_at(place)) }
   kind = @choice.work else return @invite(place)
   objection = @growth.order(kind, spot_at(place))
   if objection is none { (@choice, @preview) = (:family, none) }
@@ -149,6 +155,14 @@ pub fn World.invite(edit self, place: Vec2) -> Objection? {
   }
 
   objection = @growth.invite(@wish_at(place))
+  if objection is none { @preview = none }
+  @respond(objection)
+}
+
+fn World.raise(edit self, storey: Spot) -> Objection? {
+  proved require orders.asks_for_raise(@growth.promised, :tower, storey)
+
+  objection = @growth.raise(storey)
   if objection is none { @preview = none }
   @respond(objection)
 }
@@ -201,6 +215,13 @@ pub fn World.pointed_claim(self) -> Claim? {
   } else {
     claims.on(@growth, spot)
   }
+}
+
+// The claim that would refuse a raise of the tower that's pointed at.
+pub fn World.claim_against_raise(self) -> Claim? {
+  place = try @pointed_place()
+  if not @asks_for_raise(place) { return none }
+  claims.behind(try orders.objection_to_raise(@growth.promised, spot_at(place)))
 }
 
 // The square that a mouse or the keys would tap in a founded town. A finger doesn't aim first.

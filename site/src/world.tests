@@ -256,11 +256,12 @@ test "whatever the viewer does, the picture and the words are about the town tha
     world.step(F32(rng.between(1, 25)) / 100)
     expect_picture_is_current(world)
 
-    // A rewind leaves no stairs or arches that lead to nobody, and no stump of a tower.
-    town = world.growth.town
-    if world.growth.works.is_empty() {
-      expect town.layout.pieces.values().last() is none
-        | some(:room(_) | :terrace | :piazza | :belfry)
+    // A rewind leaves no stairs or arches that lead to nobody, and no stump of a tower. After a
+    // raise, the newest piece is the storey under the belfry.
+    pieces = world.growth.town.layout.pieces
+    if world.growth.works.is_empty() and pieces.keys().last() is some(newest) {
+      expect pieces.get(newest) is some(:room(_) | :terrace | :piazza | :belfry)
+        or (pieces.get(newest) == some(:shaft) and pieces.get(newest.above()) == some(:belfry))
     }
 
     if claims.on(world.growth, spot) is some(held) { expect held.describe(world.growth) != "" }
@@ -283,17 +284,25 @@ test "any claim that would refuse a tap is named and drawn beforehand, to a view
   for _ in 0..30 {
     world.step(F32(rng.between(1, 100)) / 100)
     x = rng.between(4, 20)
-    spot = at(x, slope.height(x) + rng.below([3, 3, 30][rng.below(3)]))
+    var spot = at(x, slope.height(x) + rng.below([3, 3, 30][rng.below(3)]))
     if seed % 2 == 1 { world.choose(Choice.all[rng.below(3)]) }
     var pointing: World = copy world, asking: World = copy world
     held = claims.behind(world.ask(middle_of(spot)) else continue) else continue
     pointing.pointer = :picking(spot)
     asking.shows_claims = true
 
-    // A work's own squares point at both of its claims.
+    // A work's own squares point at both of its claims. A claim against a raise isn't on the square
+    // that's pointed at, so it's drawn, but the tower is named.
     pointed = pointing.pointed_claim() else panic("nothing is named")
-    expect pointed == held
-      or (pointed is :work(_) and pointed.includes(held, world.growth.promised))
+    is_raise = pointing.asks_for_raise(middle_of(spot))
+    if is_raise {
+      expect pointed == :work(spot)
+    } else {
+      expect pointed == held
+        or (pointed is :work(_) and pointed.includes(held, world.growth.promised))
+    }
+
+    while is_raise and world.growth.promised.layout.pieces.has(spot) { spot = spot.above() }
 
     // The refusal has turned the claim red, so those are its marks.
     red = marks.of(world).filter(mark => mark.color.g < 0.1).map(mark => (mark.shape, mark.at))
@@ -517,4 +526,103 @@ test "a pause that comes a few frames after Rewind keeps the piazza, whenever Re
   for _ in 0..6 { world.step(0.02) }
   world.set_pace(:pause)
   expect world.growth.town.quarry == 1226
+}
+
+// Settle has been pressed, and a tower has been ordered and raised. Nothing is built yet.
+pub fn with_raises(raises: Int) -> World {
+  var world = tapped([at(24, 9)])
+  expect ask_for(edit world, :tower, at(14, 4)) is none
+  world.choose(:tower)
+  for _ in 0..raises {
+    world.set_pace(:pause)
+    expect world.ask(vec2(14.5, 6.5)) is none and world.choice == :tower and world.pace == :build
+  }
+
+  world
+}
+
+test "pointing at any storey outlines the square above the belfry, until the tower has 12" {
+  var world = with_raises(0)
+  if each("waiting", "built") == "built" { build_until(edit world, at(14, 8)) }
+  for top in 8..=15 {
+    for y in 4..=top {
+      aim_at(edit world, :tower, at(14, y))
+      expect world.outline()?.map(work => work.spot)
+        == if top < 15 { some([at(14, top + 1)]) } else { none }
+      expect outlined(world, true).has(at(14, top + 1)) == (top < 15)
+    }
+
+    expect world.ask(vec2(14.5, 4.5)) == if top < 15 { none } else { some(:too_tall) }
+  }
+
+  expect world.choice == :tower and words_at(world, at(14, 6)) == "A bell tower, with 12 storeys."
+}
+
+test "with Family or Piazza chosen, a waiting tower is spoken for, and so is its raise" {
+  var world = with_raises(1)
+  for choice in [Choice.family, :piazza] {
+    for y in 4..=9 {
+      aim_at(edit world, choice, at(14, y))
+      expect world.outline() is none and world.ask(middle_of(at(14, y))) == some(:spoken_for)
+    }
+  }
+}
+
+// Rewinds until the town has lost something, and gives what's then in the quarry.
+fn rewind_once(edit world: World) -> Int {
+  before = copy world.growth.town.quarry
+  world.set_pace(:rewind)
+  while world.growth.town.quarry == before { world.step(0.01) }
+  world.set_pace(:pause)
+  world.growth.town.quarry
+}
+
+test "a rewind takes the raises off one at a time, with the sky, and then the tower whole" {
+  var world = with_raises(3)
+  build_until(edit world, at(14, 11))
+  run(edit world, each(0, 20))
+  while world.growth.town.quarry < 1206 { _ = rewind_once(edit world) }
+  for (stone, top) in [(1210, 10), (1214, 9), (1218, 8)] {
+    expect rewind_once(edit world) == stone and words_at(world, at(10, top + 1)) is none
+    expect ask_for(edit world, :family, at(10, top)) == some(:covers(at(14, top)))
+  }
+
+  expect words_at(world, at(10, 11)) is none and rewind_once(edit world) == 1238
+}
+
+test "the briefest rewind withdraws each waiting raise, and leaves those that are built" {
+  var world = with_raises(3)
+  top = each(7..=10)
+  build_until(edit world, at(14, top))
+  world.set_pace(:rewind)
+  world.set_pace(:pause)
+  run(edit world, 2)
+  expect world.plots() == [] and world.growth.promised == world.growth.town
+  expect world.growth.town.quarry == [1238, 1218, 1214, 1210][top - 7]
+}
+
+test "a window that has come to look over a tower refuses its raise, and is shown beforehand" {
+  set_time_limit(120s)
+  var world = with_orders()
+  while not world.growth.is_finished { world.step(10) }
+  world.step(10)
+  wedge_mark = (marks.Shape.narrow_wedge, vec2(15, 9.5))
+  for choice in Choice.all {
+    aim_at(edit world, choice, at(14, 4))
+    expect world.outline() is none and bright_marks(world).has(wedge_mark) == (choice == :tower)
+  }
+
+  expect world.ask(vec2(14.5, 4.5)) == some(:shades(at(15, 9)))
+  expect world.protest() == some(:sky(at(15, 9))) and world.growth.is_finished
+}
+
+test "a raise wakes a finished town" {
+  set_time_limit(120s)
+  var world = tapped([at(24, 9)])
+  expect ask_for(edit world, :tower, at(47, 21)) is none
+  while not world.growth.is_finished { world.step(10) }
+  stone = copy world.growth.town.quarry
+  expect ask_for(edit world, :tower, at(47, 23)) is none
+  world.step(1.2)
+  expect world.growth.town.quarry == stone - 4
 }

@@ -27,6 +27,7 @@ pub data Mark { shape: Shape, at: Vec2, color: Rgb, emphasis: F32, facing: F32 =
 
 pub fn of(world: World) -> List<Mark> {
   (town, pointed) = (world.growth.promised, world.pointed_claim())
+  against_raise = world.claim_against_raise()
   var marks = world.plots().map(spot => {
     plot_mark(spot, town.layout.pieces.get(town.layout.piazza_at(spot) else spot), white)
   })
@@ -43,7 +44,7 @@ pub fn of(world: World) -> List<Mark> {
     for held in [Claim.sky(holder), Claim.path(holder)] {
       color = if held is :sky(_) { sunbeam } else { footpath }
       is_chosen = world.shows_claims or (pointed is some(chosen) and chosen.includes(held, town))
-      if is_chosen {
+      if is_chosen or held == against_raise {
         marks += marks_for(held, world, color, 1)
         for spot in well_of(held, town) { wells[spot] = color }
         for spot in sky_of(held, town) { skies[spot] = open_sky }

@@ -321,6 +321,6 @@ fn World.show_deliveries(edit self) {
   landed = @growth.town.layout.pieces.count((spot, _) => @age_of(spot) >= 0)
   if landed == @pieces_shown { return }
   @pieces_shown = landed
-  @tiles = tiles.of(@growth.town, @built_at, @clock())
+  @tiles = tiles.of(@growth, @built_at, @clock())
   @villagers = villagers.of(@growth.town, @built_at)
 }

@@ -1,9 +1,9 @@
 // Turns the town into tiles, each of which is one square's picture.
 import shading { Rgb, Vec2, random, vec2 }
+import ../planning/growth { Growth }
 import ../rules/grid { Side, Spot, columns }
 import ../rules/layout { Layout, sky }
 import ../rules/pieces { Piece, Room }
-import ../rules/town { Town }
 import ../walks
 import ./colors
 
@@ -44,9 +44,17 @@ pub data Tile {
 }
 
 // Pieces whose stone is still on its way are left out.
-pub fn of(town: Town, built_at: Map<Spot, F32>, now: F32) -> List<Tile> {
+pub fn of(growth: Growth, built_at: Map<Spot, F32>, now: F32) -> List<Tile> {
+  town = growth.town
   var layout: Layout = copy town.layout
   layout.pieces.retain((spot, _) => (built_at.get(spot) else 0) <= now)
+
+  // A belfry stays where it was until the stone for its raise has landed.
+  for spot, piece in town.layout.pieces {
+    is_top = piece == :shaft and layout.pieces.has(spot) and not layout.pieces.has(spot.above())
+    if is_top and growth.had_belfry_at(spot) { layout.pieces[spot] = :belfry }
+  }
+
   walked = Set.of(town.routes.values().flat_map(route => route))
   var tiles = alleys(layout, built_at)
   for spot, piece in layout.pieces {

@@ -1,8 +1,9 @@
 import shading { Rgba }
 import ../rules/grid { Spot }
-import ../world { build_until, with_orders }
+import ../world { build_until, with_orders, with_raises }
 import ./light { Light, day_seconds }
 import ./masonry
+import ./tiles { Look }
 
 fn finished_tiles() -> List<Tile> {
   var world = with_orders()
@@ -44,4 +45,24 @@ test "the bell swings while the sun is highest and at no other time, and is lit 
 
   midnight = Light(noon + day_seconds / 2)
   expect masonry.color_at(belfry, belfry.corner + 0.5, midnight) is some(bell) and bell.r > 1
+}
+
+test "a tower that's being raised is always drawn with one belfry and its spire, on the top storey" {
+  var world = with_raises(3), tops = List<Int>()
+  if each("build", "hurry") == "hurry" { world.set_pace(:hurry) }
+  for _ in 0..400 {
+    world.step(0.02)
+    if world.growth.works.is_empty() { world.set_pace(:pause) }
+    column = world.tiles.filter(tile => tile.corner.x == 14 and tile.corner.y >= 4)
+    looks = column.sorted_by(tile => tile.corner.y.to_int_clamped()).map(tile => tile.look)
+    if looks.size < 5 {
+      expect not looks.has(:belfry) and tops == []
+      continue
+    }
+
+    expect looks == [Look.gateway] + List.filled(looks.size - 3, Look.shaft) + [:belfry, :spire]
+    if not tops.has(looks.size + 2) { tops.push(looks.size + 2) }
+  }
+
+  expect tops == [8, 9, 10, 11]
 }

@@ -94,6 +94,10 @@ pub fn Growth.is_founded(self) -> Bool { not @past.is_empty() }
 
 pub fn Growth.families(self) -> Int { @town.families }
 
+pub fn Growth.had_belfry_at(self, spot: Spot) -> Bool {
+  @past.any(earlier => earlier.layout.pieces.get(spot) is some(:belfry))
+}
+
 // Newcomers like to be near this.
 fn Growth.heart(self) -> Spot { @invitations.last()?.wish else harbor }
 

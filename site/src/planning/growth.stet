@@ -7,9 +7,10 @@ import ../rules/slope { Slope }
 import ../rules/town { Objection, Town, keeps }
 import ./orders { PublicWork }
 import ./planner {
-  Planner, home_has_one_door, is_home_near, is_possible, is_work_near, with_works, work_has_no_door,
+  Planner, home_has_one_door, is_home_near, is_lawful_belfry, is_possible, is_work_near, with_works,
+  work_has_no_door,
 }
-import ./queue { front_is_lawful, is_queue, queues_join }
+import ./queue { front_is_lawful, is_queue, queue_moves_up, queues_join }
 import ./survey { Work }
 
 // How far from a tap a home or a public work may be. The first family goes as far as it has to.
@@ -312,12 +313,14 @@ fn build_front(edit town: Town, edit works: List<Work>, promised: Town) -> Work 
   claim never panics
 
   proof front_is_lawful(town, works, promised)
+  spec (earlier, waiting) = (town, works)
   work = works.remove(0)
   route = promised.routes.get(work.spot) else []
   town.build(work.spot, work.piece, route: route) catch _ {
     panic("the promised town was built in this very order")
   }
 
+  proof queue_moves_up(earlier, waiting, town, promised)
   work
 }
 
@@ -355,7 +358,7 @@ pub fn Growth.rewind(edit self) {
 
 // Puts a project at the back of the queue.
 fn Growth.promise(edit self, take works: List<Work>) {
-  proved require is_possible(@promised, works)
+  proved require is_lawful_belfry(@promised, works) or is_possible(@promised, works)
   claim @works == old @works + works and is_queue(old @promised, works, @promised)
 
   after = with_works(@promised, works) else panic("the plan was tried on this very town")

@@ -2,7 +2,7 @@
 import random { Rng }
 import ../rules/grid { Spot }
 import ../rules/layout { doorstep, sky }
-import ../rules/town { Town }
+import ../rules/town { Town, is_lawful }
 import ./orders { PublicWork, is_work_at }
 import ./queue { has_door, is_queue, queues_join }
 import ./sites { Site }
@@ -267,14 +267,20 @@ pub spec fn is_possible(town: Town, works: [Work]) -> Bool {
   not works.is_empty() and with_works(town, works) is not none
 }
 
+pub spec fn is_lawful_belfry(town: Town, works: [Work]) -> Bool {
+  works is [only] and only.piece == :belfry and is_lawful(town, only.spot, :belfry, [])
+}
+
 // The town as it would be with the works built, or none if the law objects to one.
 pub fn with_works(town: Town, works: [Work]) -> Town? {
   claim if result is some(after) { is_queue(town, works, after) }
+  claim if is_lawful_belfry(town, works) { result is not none }
 
   var trial: Town = copy town
   for k, work in works {
     // The works so far are a queue that leads from the town to the trial.
     invariant is_queue(town, works[..k], trial)
+    invariant k > 0 or identical(trial, town)
 
     spec before = trial
     carry_out(edit trial, work) catch _ { return none }
@@ -287,6 +293,7 @@ pub fn with_works(town: Town, works: [Work]) -> Town? {
 // Builds one piece. A door or a work claims the shortest route that can be walked today.
 fn carry_out(edit town: Town, work: Work) {
   claim if succeeds { is_queue(old town, [work], town) }
+  claim if work.piece == :belfry { succeeds == is_lawful(old town, work.spot, work.piece, []) }
 
   start = doorstep(work.spot, work.piece) else return town.build(work.spot, work.piece)
   way = Ways(Survey(town), may_build: false).way_from(start)

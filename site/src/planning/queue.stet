@@ -1,28 +1,63 @@
 // Why the law accepts each waiting piece when its turn comes. Nothing here runs.
 import ../rules/grid { Spot }
+import ../rules/layout { adds }
 import ../rules/meaning
 import ../rules/pieces { Piece, Room, stone_in }
 import ../rules/town { Town, is_lawful, keeps }
 import ./survey { Work }
 
-// The works are just what the town lacks of the promised one, and none relies on itself or on one
-// that's behind it.
+// The works are just what the town lacks of the promised one, none relies on itself or on one
+// that's behind it, and each belfry has its sky until it's raised.
 pub spec fn is_queue(town: Town, works: [Work], promised: Town) -> Bool {
   keeps(promised, town)
     and (every work in works {
-      promised.layout.pieces.get(work.spot) == work.piece and not town.layout.pieces.has(work.spot)
+      meaning.still_stands(promised.layout, work.spot, work.piece)
+        and not town.layout.pieces.has(work.spot)
     })
-    and (every spot, piece in promised.layout.pieces {
-      town.layout.pieces.has(spot) or works.has(Work { spot, piece })
+    and (every spot, _ in promised.layout.pieces {
+      town.layout.pieces.has(spot) or any work in works { work.spot == spot }
     })
     and town.quarry == promised.quarry + works.sum(work => stone_in(work.piece))
     and promised.families == town.families + works.count(has_door)
     and (every j in 0..works.size {
       every i in 0..j { works[i].spot != works[j].spot }
     })
-    and every j in 0..works.size {
+    and (every j in 0..works.size {
       every i in 0..=j { not relies_on(promised, works[i], works[j].spot) }
-    }
+    })
+    and spares_belfries(town, works)
+}
+
+// A belfry that's to be raised has a sky that the promised town doesn't. That's clear when the
+// belfry's turn comes, and nothing goes into it before the raise.
+spec fn spares_belfries(town: Town, works: [Work]) -> Bool {
+  (every work in works {
+    work.piece != :belfry or meaning.has_clear_sky(town.layout, work.spot, :belfry)
+  })
+    and (every j in 0..works.size {
+      every i in 0..j {
+        works[j].piece != :belfry or not hides(works[i], works[j].spot)
+      }
+    })
+    and (every spot, piece in town.layout.pieces {
+      piece != :belfry or waits_for_raise(works, spot)
+    })
+    and every work in works { work.piece != :belfry or waits_for_raise(works, work.spot) }
+}
+
+spec fn hides(work: Work, belfry: Spot) -> Bool {
+  work.piece != :piazza and meaning.is_in_sky(work.spot, belfry, :belfry)
+}
+
+spec fn raises(work: Work, belfry: Spot) -> Bool {
+  meaning.would_raise(belfry, :belfry, work.spot, work.piece)
+}
+
+// The first of the works to go into this belfry's sky is its raise.
+spec fn waits_for_raise(works: [Work], belfry: Spot) -> Bool {
+  every j in 0..works.size {
+    not hides(works[j], belfry) or any k in 0..=j { raises(works[k], belfry) }
+  }
 }
 
 pub spec fn has_door(work: Work) -> Bool { work.piece is :room(Room { door: some(_), .. }) }
@@ -44,8 +79,43 @@ spec fn relies_on(promised: Town, work: Work, spot: Spot) -> Bool {
 
 // A piece can't rely on a square that's still empty.
 proof fn relies_on_what_stands(town: Town, work: Work, spot: Spot) {
-  require town.layout.pieces.get(work.spot) == work.piece, meaning.is_air(town.layout, spot)
+  require meaning.still_stands(town.layout, work.spot, work.piece),
+    meaning.is_air(town.layout, spot)
   claim not relies_on(town, work, spot)
+}
+
+// A belfry is either raised by the works ahead, or still there for those behind.
+proof fn raise_comes_first(
+  town: Town,
+  ahead: [Work],
+  middle: Town,
+  behind: [Work],
+  promised: Town,
+  belfry: Spot,
+) {
+  require is_queue(town, ahead, middle), is_queue(middle, behind, promised)
+  require town.layout.pieces.get(belfry) is some(:belfry)
+    or (ahead + behind).has(Work { spot: belfry, piece: :belfry })
+  claim waits_for_raise(ahead + behind, belfry)
+
+  prove waits_for_raise(ahead, belfry)
+
+  if middle.layout.pieces.get(belfry) is some(:shaft) {
+    prove middle.layout.pieces.get(belfry.above()) is some(:shaft | :belfry)
+    prove not town.layout.pieces.has(belfry.above())
+    prove any k in 0..ahead.size { hides(ahead[k], belfry) }
+    prove any k in 0..ahead.size { raises((ahead + behind)[k], belfry) }
+  } else {
+    prove waits_for_raise(behind, belfry)
+  }
+
+  waits_in_turn(ahead, behind, belfry)
+}
+
+proof fn waits_in_turn(ahead: [Work], behind: [Work], belfry: Spot) {
+  require waits_for_raise(ahead, belfry)
+  require waits_for_raise(behind, belfry) or any work in ahead { raises(work, belfry) }
+  claim waits_for_raise(ahead + behind, belfry)
 }
 
 pub proof fn queues_join(town: Town, ahead: [Work], middle: Town, behind: [Work], promised: Town) {
@@ -57,6 +127,22 @@ pub proof fn queues_join(town: Town, ahead: [Work], middle: Town, behind: [Work]
   } by {
     relies_on_what_stands(middle, first, second.spot)
   }
+
+  prove every spot, piece in town.layout.pieces {
+    piece != :belfry or waits_for_raise(ahead + behind, spot)
+  } by {
+    if piece == :belfry {
+      raise_comes_first(town, ahead, middle, behind, promised, spot)
+    }
+  }
+
+  prove every work in ahead + behind {
+    work.piece != :belfry or waits_for_raise(ahead + behind, work.spot)
+  } by {
+    if work.piece == :belfry {
+      raise_comes_first(town, ahead, middle, behind, promised, work.spot)
+    }
+  }
 }
 
 // Whatever the piece at the front relies on is there already.
@@ -66,7 +152,13 @@ proof fn front_is_ready(town: Town, works: [Work], promised: Town, x: Int, y: In
     if spot.x == x and spot.y == y { relies_on(promised, works[0], spot) }
   }
 
-  claim meaning.piece_at(town.layout, x, y) == meaning.piece_at(promised.layout, x, y)
+  claim is_as_promised(town, promised, x, y)
+}
+
+// The square has what it's promised, or else a belfry that's yet to be raised.
+spec fn is_as_promised(town: Town, promised: Town, x: Int, y: Int) -> Bool {
+  (now, later) = (meaning.piece_at(town.layout, x, y), meaning.piece_at(promised.layout, x, y))
+  now == later or (now is some(:belfry) and later is some(:shaft))
 }
 
 proof fn front_route_is_ready(town: Town, works: [Work], promised: Town, route: [Spot]) {
@@ -76,10 +168,7 @@ proof fn front_route_is_ready(town: Town, works: [Work], promised: Town, route: 
   claim works[0].piece is not :room(_) or not route.has(works[0].spot)
 
   // Each floor of the route is there already, and so is each stair, since that's a floor too.
-  prove every step in route {
-    meaning.piece_at(town.layout, step.x, step.y - 1)
-      == meaning.piece_at(promised.layout, step.x, step.y - 1)
-  } by {
+  prove every step in route { is_as_promised(town, promised, step.x, step.y - 1) } by {
     // The route relies on this square.
     front_is_ready(town, works, promised, step.x, step.y - 1)
   }
@@ -87,11 +176,18 @@ proof fn front_route_is_ready(town: Town, works: [Work], promised: Town, route: 
   prove meaning.leads_to_harbor(promised.layout, route)
 }
 
-// A part of a town can take any other piece of it, once its support and its route are there.
+// A part of a town can take any other piece of it, once its support and its route are there,
+// and any belfry that it would hide has been raised.
 proof fn part_can_grow(town: Town, promised: Town, spot: Spot, piece: Piece, route: [Spot]) {
-  require keeps(promised, town), promised.layout.pieces.get(spot) == piece
+  require keeps(promised, town), meaning.still_stands(promised.layout, spot, piece)
   require not town.layout.pieces.has(spot), stone_in(piece) <= town.quarry
   require meaning.is_supported(town.layout, spot, piece)
+    or meaning.is_raise(town.layout, spot, piece)
+  require piece != :belfry or meaning.has_clear_sky(town.layout, spot, piece)
+  require every work, holder in town.layout.pieces {
+    holder != :belfry or not meaning.would_cover(work, holder, spot, piece)
+  }
+
   require if meaning.needs_route(piece) {
     promised.routes.get(spot) == route
       and meaning.leads_to_harbor(town.layout, route)
@@ -110,7 +206,12 @@ pub proof fn front_is_lawful(town: Town, works: [Work], promised: Town) {
   claim is_lawful(town, works[0].spot, works[0].piece, promised.routes.get(works[0].spot) else [])
 
   (spot, piece) = (works[0].spot, works[0].piece)
-  prove meaning.is_supported(town.layout, spot, piece) by {
+  prove every work, holder in town.layout.pieces {
+    holder != :belfry or not meaning.would_cover(work, holder, spot, piece)
+  }
+
+  prove meaning.is_supported(town.layout, spot, piece)
+      or meaning.is_raise(town.layout, spot, piece) by {
     if piece is :half_arch(side) {
       // A half arch relies on the wall beside it.
       front_is_ready(town, works, promised, meaning.next_column(spot.x, side), spot.y)
@@ -127,4 +228,39 @@ pub proof fn front_is_lawful(town: Town, works: [Work], promised: Town) {
 
   if promised.routes.get(spot) is some(route) { front_route_is_ready(town, works, promised, route) }
   part_can_grow(town, promised, spot, piece, promised.routes.get(spot) else [])
+}
+
+proof fn waits_behind_front(works: [Work], belfry: Spot) {
+  require not works.is_empty(), waits_for_raise(works, belfry), not raises(works[0], belfry)
+  claim waits_for_raise(works[1..], belfry)
+}
+
+// Once the piece at the front is built, the rest of the queue still leads to the promised town.
+pub proof fn queue_moves_up(town: Town, works: [Work], later: Town, promised: Town) {
+  require is_queue(town, works, promised), not works.is_empty()
+  require is_queue(town, [works[0]], later),
+    adds(town.layout, later.layout, works[0].spot, works[0].piece)
+  require later.routes.get(works[0].spot) == promised.routes.get(works[0].spot)
+  claim keeps(promised, later) and spares_belfries(later, works[1..])
+
+  prove every spot, piece in later.layout.pieces {
+    meaning.still_stands(promised.layout, spot, piece)
+  } by {
+    cases spot == works[0].spot
+  }
+
+  prove every spot, piece in later.layout.pieces {
+    piece != :belfry or waits_for_raise(works[1..], spot)
+  } by {
+    if piece == :belfry { waits_behind_front(works, spot) }
+  }
+
+  prove every work in works[1..] {
+    work.piece != :belfry or waits_for_raise(works[1..], work.spot)
+  } by {
+    if work.piece == :belfry {
+      prove not hides(works[0], work.spot)
+      waits_behind_front(works, work.spot)
+    }
+  }
 }

@@ -224,3 +224,24 @@ pub proof fn route_survives(
   require piece is not :room(_) or not route.has(added)
   claim meaning.leads_to_harbor(later, route)
 }
+
+// Nothing can be slipped in under a storey, so a new piece leaves each other one as high as it was.
+pub proof fn height_survives(
+  earlier: Layout,
+  later: Layout,
+  added: Spot,
+  piece: Piece,
+  storey: Spot,
+) {
+  require adds(earlier, later, added, piece)
+  require every spot, it in earlier.pieces { meaning.is_supported(earlier, spot, it) }
+  require storey == added or earlier.pieces.get(storey) is some(:shaft | :belfry)
+  require meaning.is_too_high(later, storey, :shaft)
+  claim meaning.is_too_high(earlier, storey, :shaft)
+
+  if added.x == storey.x and storey.y - 12 <= added.y < storey.y {
+    prove meaning.piece_at(later, storey.x, storey.y - (storey.y - added.y - 1))
+      is some(:gateway | :shaft | :belfry)
+    prove earlier.pieces.get(added.above()) is some(:gateway | :shaft | :belfry)
+  }
+}

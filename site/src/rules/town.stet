@@ -1,7 +1,7 @@
 // The town and its law. Other modules can only change a Town by `build`, so these rules hold
 // whatever they propose.
 import ./grid { Side, Spot }
-import ./layout { Layout, adds, doorstep, route_survives, sky, wedge, well }
+import ./layout { Layout, adds, doorstep, height_survives, route_survives, sky, wedge, well }
 import ./meaning
 import ./pieces { Piece, Room, stone_in }
 import ./slope { Slope }
@@ -253,6 +253,12 @@ pub fn Town.build(edit self, spot: Spot, piece: Piece, route: [Spot] = []) {
   }
 
   @quarry -= stone_in(piece)
+  prove every storey, it in @layout.pieces { not meaning.is_too_high(@layout, storey, it) } by {
+    if meaning.is_too_high(@layout, storey, it) {
+      height_survives(earlier, @layout, spot, piece, storey)
+    }
+  }
+
   prove every _, claimed in @routes { meaning.leads_to_harbor(@layout, claimed) } by {
     route_survives(earlier, @layout, spot, piece, claimed)
   }

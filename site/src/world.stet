@@ -4,8 +4,9 @@ import shading { Vec2, floor, mix, round, vec2 }
 import ./camera { Camera }
 import ./claims { Claim }
 import ./draw/tiles { Tile }
-import ./planning/growth { Growth, follows_plan, has_every_building, only_grows, plan_of_tap }
+import ./planning/growth { Growth, follows_plan, only_grows, plan_of_tap }
 import ./planning/orders { PublicWork }
+import ./planning/queue { has_every_building }
 import ./planning/survey { Work }
 import ./rules/grid { Spot, columns }
 import ./rules/layout { squares_of }
@@ -138,6 +139,16 @@ pub fn World.ask(edit self, place: Vec2) -> Objection? {
       and @pace is :build | :hurry
   } else {
     identical(@growth, old @growth) and @pace == old @pace and @choice == old @choice
+  }
+
+  // Any tap that asks for a raise is answered as one, whether or not it was pointed first.
+  claim if old @asks_for_raise(place) {
+    follows_plan(
+      plan_of_tap(old @growth.promised, :tower, spot_at(place)),
+      result is none,
+      old @growth,
+      @growth,
+    )
   }
 
   if @asks_for_raise(place) { return @raise(spot_at(place)) }

@@ -1,16 +1,21 @@
 // The town's story: families come one after another, and build a piece at a time.
 import random { Rng }
 import ../rules/grid { Spot, columns, harbor }
+import ../rules/layout { adds }
 import ../rules/meaning
 import ../rules/pieces { Room }
 import ../rules/slope { Slope }
-import ../rules/town { Objection, Town, keeps }
+import ../rules/town { Objection, Town, keeps, keeps_in_turn }
 import ./orders { PublicWork }
 import ./planner {
   Planner, home_has_one_door, is_home_near, is_lawful_belfry, is_possible, is_work_near, with_works,
-  work_has_no_door,
+  work_has_no_door, work_is_whole,
 }
-import ./queue { front_is_lawful, is_queue, queue_moves_up, queues_join }
+import ./queue {
+  finishes_towers, front_is_lawful, has_every_building, has_no_storey, is_queue, is_under_way,
+  stump_moves_up, towers_stay_whole, only_a_raise_moves_a_belfry, queue_moves_up, raise_adds_one,
+  raises_a_tower, queues_join,
+}
 import ./survey { Work }
 
 // How far from a tap a home or a public work may be. The first family goes as far as it has to.
@@ -49,21 +54,20 @@ pub type Growth {
   claim if not @works.is_empty() and @past.last() is some(start) {
     has_every_building(start, @town)
   }
+  // Every tower has its belfry, unless the masons are at work on it, and no rewind leaves a stump.
+  claim meaning.has_whole_towers(@promised.layout) and is_under_way(@town, @works)
+  claim every earlier in @past { meaning.has_whole_towers(earlier.layout) }
   // An invitation lasts just as long as its family is here, or on its way and awaited.
   claim every invitation in @invitations { invitation.family < @promised.families }
   claim @awaits_guests or every invitation in @invitations { invitation.family < @town.families }
   claim every method except [invite, rewind] { @invitations == old @invitations }
   // Only a rewind takes back what's built or promised.
   claim every method except [rewind] { only_grows(self, old self) }
+  // No belfry moves unless its tower was asked to be raised.
+  claim every pub method except [raise, rewind] { has_every_building(@promised, old @promised) }
 
 pub spec fn only_grows(later: Growth, earlier: Growth) -> Bool {
   keeps(later.town, earlier.town) and keeps(later.promised, earlier.promised)
-}
-
-pub spec fn has_every_building(town: Town, other: Town) -> Bool {
-  every spot, piece in other.layout.pieces {
-    if piece is :room(_) | :piazza | :belfry { town.layout.pieces.get(spot) == piece }
-  }
 }
 
 // Nothing that stands takes the daylight, the sky or the route that a family or a work has been
@@ -250,6 +254,7 @@ pub fn Growth.order(edit self, kind: PublicWork, wish: Spot) -> Objection? {
   }
 
   proof work_has_no_door(works, kind, wish, invitation_reach)
+  proof work_is_whole(@promised, works, kind, wish, invitation_reach)
   @promise(works)
   @awaits_guests = true
   none
@@ -261,10 +266,26 @@ pub fn Growth.raise(edit self, storey: Spot) -> Objection? {
   claim if result is not none { identical(self, old self) }
   claim identical(@town, old @town)
   claim @promised.families == old @promised.families and @heart() == old @heart()
+
+  // An accepted raise puts one storey on that tower's belfry for 4 blocks, and changes no other.
+  spec top = orders.raise_from(old @promised, storey).spot
+  claim if result is none {
+    top.x == storey.x
+      and meaning.is_raise((old @promised).layout, top, :belfry)
+      and @works == old @works + [Work { spot: top, piece: :belfry }]
+      and adds((old @promised).layout, @promised.layout, top, :belfry)
+      and @promised.quarry == old @promised.quarry - 4
+      and @awaits_guests
+  }
+
+  claim orders.answers_raise(result, old @promised, top)
   claim follows_plan(plan_of_tap(old @promised, :tower, storey), result is none, old self, self)
 
   if orders.objection_to_raise(@promised, storey) is some(objection) { return objection }
-  @promise([orders.raise_from(@promised, storey)])
+  spec earlier = @promised
+  raise = orders.raise_from(@promised, storey)
+  @promise([raise])
+  proof raise_adds_one(earlier, raise, @promised)
   @awaits_guests = true
   none
 }
@@ -292,7 +313,12 @@ pub fn Growth.advance(edit self) -> Work? {
     @promise(works)
   }
 
+  spec before = @town
   work = build_front(edit @town, edit @works, @promised)
+  prove every earlier in @past { keeps(@town, earlier) } by {
+    keeps_in_turn(@town, before, earlier)
+  }
+
   if work.piece.door() is not none { @rooms_wanted = @rng.between(2, 6) }
   if @works.is_empty() {
     @awaits_guests = false
@@ -308,6 +334,10 @@ fn build_front(edit town: Town, edit works: List<Work>, promised: Town) -> Work 
   proved require is_queue(town, works, promised) and not works.is_empty()
   claim result == (old works)[0] and works == (old works)[1..]
   claim is_queue(old town, [result], town) and is_queue(town, works, promised)
+  claim if is_under_way(old town, old works) {
+    is_under_way(town, works)
+      and (not result.piece.completes_building() or meaning.has_whole_towers(town.layout))
+  }
 
   // The law accepts each waiting piece in its turn.
   claim never panics
@@ -321,6 +351,7 @@ fn build_front(edit town: Town, edit works: List<Work>, promised: Town) -> Work 
   }
 
   proof queue_moves_up(earlier, waiting, town, promised)
+  proof stump_moves_up(earlier, waiting, town)
   work
 }
 
@@ -359,10 +390,14 @@ pub fn Growth.rewind(edit self) {
 // Puts a project at the back of the queue.
 fn Growth.promise(edit self, take works: List<Work>) {
   proved require is_lawful_belfry(@promised, works) or is_possible(@promised, works)
+  proved require finishes_towers(works)
   claim @works == old @works + works and is_queue(old @promised, works, @promised)
+  claim raises_a_tower(old @promised, works) or has_every_building(@promised, old @promised)
 
   after = with_works(@promised, works) else panic("the plan was tried on this very town")
   proof queues_join(@town, @works, @promised, works, after)
+  proof only_a_raise_moves_a_belfry(@promised, works, after)
+  proof towers_stay_whole(@promised, works, after)
   @promised = after
   if @works.is_empty() { @past.push(@town) }
   @works += works
@@ -373,7 +408,7 @@ fn Growth.promise(edit self, take works: List<Work>) {
 // is empty by now, so all that's promised stands.
 fn Growth.next_project(edit self) -> List<Work>? {
   proved require @works.is_empty()
-  claim if result is some(works) { is_possible(@promised, works) }
+  claim if result is some(works) { is_possible(@promised, works) and has_no_storey(works) }
 
   // A newcomer is a new family, and gathers by the latest invitation.
   claim before Planner.home(family: newcomer, heart: near) {
@@ -393,7 +428,7 @@ fn Growth.next_project(edit self) -> List<Work>? {
 
 // Another room or a terrace, for any family that can have one.
 fn improvement(planner: Planner, families: Int, edit rng: Rng) -> List<Work>? {
-  claim if result is some(works) { is_possible(planner.town, works) }
+  claim if result is some(works) { is_possible(planner.town, works) and has_no_storey(works) }
 
   var turns = List.filled_by(families, family => family)
   rng.shuffle(edit turns)

@@ -3,7 +3,7 @@ import ../rules/grid { Side, Spot }
 import ../rules/layout { Layout, most_storeys }
 import ../rules/meaning
 import ../rules/pieces { Piece, stone_in }
-import ../rules/town { Objection, Town }
+import ../rules/town { Objection, Town, a_raise_sees_the_sea, is_fair, is_lawful }
 import ./survey { Survey, Work, is_street }
 import ./ways { Way, Ways }
 
@@ -153,13 +153,40 @@ pub fn asks_for_raise(town: Town, kind: PublicWork?, wish: Spot) -> Bool {
 
 // The new belfry for the tower that this storey is part of.
 pub fn raise_from(town: Town, storey: Spot) -> Work {
+  claim result.piece == :belfry and result.spot.x == storey.x
+  claim if asks_for_raise(town, :tower, storey) and meaning.has_whole_towers(town.layout) {
+    meaning.is_raise(town.layout, result.spot, :belfry)
+  }
+
   var spot = storey
-  while town.layout.pieces.get(spot)?.is_storey() == true { spot = spot.above() }
+  while town.layout.pieces.get(spot)?.is_storey() == true {
+    invariant spot.x == storey.x
+    invariant spot == storey
+      or meaning.piece_at(town.layout, spot.x, spot.y - 1) is some(:gateway | :shaft | :belfry)
+
+    spot = spot.above()
+  }
+
   Work { spot, piece: :belfry }
 }
 
+// A tower that's as tall as it can be says so. Otherwise its new belfry is only refused by a sky or
+// a window that it would harm, or for want of stone.
+pub spec fn answers_raise(answer: Objection?, town: Town, top: Spot) -> Bool {
+  if top.y >= 32 or meaning.is_too_high(town.layout, top, :belfry) {
+    return answer == some(:too_tall)
+  }
+
+  objection = answer else return is_lawful(town, top, :belfry, [])
+  objection is :covers(_) | :shades(_) | :no_stone and is_fair(objection, town, top, :belfry, [])
+}
+
 pub fn objection_to_raise(town: Town, storey: Spot) -> Objection? {
+  spec top = raise_from(town, storey).spot
+  claim if meaning.is_raise(town.layout, top, :belfry) { answers_raise(result, town, top) }
+
   raise = raise_from(town, storey)
+  proof a_raise_sees_the_sea(town, raise.spot)
   objection = try town.objection(raise.spot, raise.piece, [])
   if objection == :out_of_town { :too_tall } else { objection }
 }

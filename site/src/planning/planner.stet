@@ -4,7 +4,7 @@ import ../rules/grid { Spot }
 import ../rules/layout { doorstep, sky }
 import ../rules/town { Town, is_lawful }
 import ./orders { PublicWork, is_work_at }
-import ./queue { has_door, is_queue, queues_join }
+import ./queue { finishes_towers, has_door, has_no_storey, is_queue, raises_a_tower, queues_join }
 import ./sites { Site }
 import ./survey { Survey, Work, is_street, stone_for }
 import ./ways { Way, Ways }
@@ -171,6 +171,12 @@ pub proof fn work_has_no_door(works: [Work], kind: PublicWork, wish: Spot, withi
   claim works.count(has_door) == 0
 }
 
+// An order's tower is whole, and stands on its own gateway.
+pub proof fn work_is_whole(town: Town, works: [Work], kind: PublicWork, wish: Spot, within: Int) {
+  require is_work_near(works, kind, wish, within), is_possible(town, works)
+  claim finishes_towers(works) and not raises_a_tower(town, works)
+}
+
 // Whether there are sites for the work there, but each takes more stone than is left.
 pub fn Planner.lacks_stone_for(self, kind: PublicWork, wish: Spot, within: Int) -> Bool {
   choices = @offers(kind, wish, within)
@@ -212,7 +218,7 @@ pub fn Planner.extension(self, family: Int, edit rng: Rng) -> List<Work>? {
 
 // A terrace on one of the family's roofs.
 pub fn Planner.terrace(self, family: Int) -> List<Work>? {
-  claim if result is some(works) { is_possible(@town, works) }
+  claim if result is some(works) { is_possible(@town, works) and has_no_storey(works) }
 
   for spot, piece in @town.layout.pieces {
     if piece.family() != family or not @survey.is_free(spot.above()) { continue }

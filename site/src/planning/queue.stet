@@ -84,6 +84,54 @@ proof fn relies_on_what_stands(town: Town, work: Work, spot: Spot) {
   claim not relies_on(town, work, spot)
 }
 
+// A belfry that has gone from its square was raised by one of the works.
+proof fn was_raised(town: Town, works: [Work], promised: Town, belfry: Spot) {
+  require is_queue(town, works, promised), promised.layout.pieces.get(belfry) is some(:shaft)
+  require town.layout.pieces.get(belfry) is some(:belfry)
+    or works.has(Work { spot: belfry, piece: :belfry })
+  claim any work in works { raises(work, belfry) }
+
+  prove promised.layout.pieces.get(belfry.above()) is some(:shaft | :belfry)
+  prove not town.layout.pieces.has(belfry.above())
+  prove any k in 0..works.size { hides(works[k], belfry) }
+}
+
+pub spec fn has_every_building(town: Town, other: Town) -> Bool {
+  every spot, piece in other.layout.pieces {
+    if piece is :room(_) | :piazza | :belfry { town.layout.pieces.get(spot) == piece }
+  }
+}
+
+// Works that raise no tower leave every piece as it was.
+pub proof fn only_a_raise_moves_a_belfry(town: Town, works: [Work], promised: Town) {
+  require is_queue(town, works, promised)
+  claim raises_a_tower(town, works) or has_every_building(promised, town)
+
+  prove every spot, piece in town.layout.pieces {
+    promised.layout.pieces.get(spot) == piece or raises_a_tower(town, works)
+  } by {
+    if promised.layout.pieces.get(spot) != piece { was_raised(town, works, promised, spot) }
+  }
+}
+
+// A queue of one raise adds that storey, and moves no other tower's belfry.
+pub proof fn raise_adds_one(town: Town, raise: Work, promised: Town) {
+  require is_queue(town, [raise], promised), meaning.is_raise(town.layout, raise.spot, raise.piece)
+  claim adds(town.layout, promised.layout, raise.spot, :belfry)
+
+  prove promised.layout.pieces.get(raise.spot) is some(:belfry)
+  prove every spot, piece in town.layout.pieces {
+    promised.layout.pieces.get(spot)
+      == (if piece == :belfry and raises(raise, spot) { Piece.shaft } else { piece })
+  } by {
+    if promised.layout.pieces.get(spot) != piece { was_raised(town, [raise], promised, spot) }
+  }
+}
+
+pub spec fn raises_a_tower(town: Town, works: [Work]) -> Bool {
+  any work in works { meaning.is_raise(town.layout, work.spot, work.piece) }
+}
+
 // A belfry is either raised by the works ahead, or still there for those behind.
 proof fn raise_comes_first(
   town: Town,
@@ -101,10 +149,7 @@ proof fn raise_comes_first(
   prove waits_for_raise(ahead, belfry)
 
   if middle.layout.pieces.get(belfry) is some(:shaft) {
-    prove middle.layout.pieces.get(belfry.above()) is some(:shaft | :belfry)
-    prove not town.layout.pieces.has(belfry.above())
-    prove any k in 0..ahead.size { hides(ahead[k], belfry) }
-    prove any k in 0..ahead.size { raises((ahead + behind)[k], belfry) }
+    was_raised(town, ahead, middle, belfry)
   } else {
     prove waits_for_raise(behind, belfry)
   }
@@ -262,5 +307,65 @@ pub proof fn queue_moves_up(town: Town, works: [Work], later: Town, promised: To
       prove not hides(works[0], work.spot)
       waits_behind_front(works, work.spot)
     }
+  }
+}
+
+// ## Whole towers
+
+// Each gateway or plain storey is followed at once by the storey above it.
+pub spec fn finishes_towers(works: [Work]) -> Bool {
+  every k, work in works {
+    work.piece is not :gateway | :shaft or (k + 1 < works.size and caps(works[k + 1], work.spot))
+  }
+}
+
+spec fn caps(work: Work, storey: Spot) -> Bool {
+  work.piece is :shaft | :belfry and work.spot.x == storey.x and work.spot.y == storey.y + 1
+}
+
+pub spec fn has_no_storey(works: [Work]) -> Bool {
+  every work in works { work.piece is not :gateway | :shaft | :belfry }
+}
+
+// Any stump in the town gets its next storey from the front of the queue, and so on up to a belfry.
+pub spec fn is_under_way(town: Town, works: [Work]) -> Bool {
+  finishes_towers(works) and every spot, piece in town.layout.pieces {
+    not meaning.is_stump(town.layout, spot, piece)
+      or (not works.is_empty() and caps(works[0], spot))
+  }
+}
+
+pub proof fn towers_stay_whole(town: Town, works: [Work], promised: Town) {
+  require is_queue(town, works, promised), finishes_towers(works)
+  require meaning.has_whole_towers(town.layout)
+  claim meaning.has_whole_towers(promised.layout)
+
+  prove every spot, piece in promised.layout.pieces {
+    not meaning.is_stump(promised.layout, spot, piece)
+  } by {
+    if town.layout.pieces.get(spot) is some(earlier) {
+      prove not meaning.is_stump(town.layout, spot, earlier)
+    } else {
+      prove every k, work in works {
+        work.spot != spot or not meaning.is_stump(promised.layout, spot, piece)
+      } by {
+        if work.spot == spot and work.piece is :gateway | :shaft {
+          prove meaning.still_stands(promised.layout, works[k + 1].spot, works[k + 1].piece)
+        }
+      }
+    }
+  }
+}
+
+pub proof fn stump_moves_up(town: Town, works: [Work], later: Town) {
+  require not works.is_empty(), adds(town.layout, later.layout, works[0].spot, works[0].piece)
+  claim if is_under_way(town, works) {
+    is_under_way(later, works[1..])
+      and (works[0].piece is :gateway | :shaft or meaning.has_whole_towers(later.layout))
+  }
+
+  if not is_under_way(town, works) { return }
+  prove every spot, piece in later.layout.pieces {
+    spot == works[0].spot or not meaning.is_stump(later.layout, spot, piece)
   }
 }

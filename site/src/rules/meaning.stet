@@ -129,6 +129,16 @@ pub spec fn still_stands(layout: Layout, spot: Spot, piece: Piece) -> Bool {
       and piece_at(layout, spot.x, spot.y + 1) is some(:shaft | :belfry))
 }
 
+// It's a plain storey or a gateway, with no storey on it yet.
+pub spec fn is_stump(layout: Layout, spot: Spot, piece: Piece) -> Bool {
+  piece is :gateway | :shaft and piece_at(layout, spot.x, spot.y + 1) is not some(:shaft | :belfry)
+}
+
+// So each tower goes on up to a belfry.
+pub spec fn has_whole_towers(layout: Layout) -> Bool {
+  every spot, piece in layout.pieces { not is_stump(layout, spot, piece) }
+}
+
 // It's an upper storey with twelve others under it.
 pub spec fn is_too_high(layout: Layout, spot: Spot, piece: Piece) -> Bool {
   piece is :shaft | :belfry and every k in 1..=12 {

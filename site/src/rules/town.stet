@@ -64,6 +64,11 @@ pub spec fn keeps(later: Town, earlier: Town) -> Bool {
     }
 }
 
+pub proof fn keeps_in_turn(latest: Town, later: Town, earlier: Town) {
+  require keeps(latest, later), keeps(later, earlier)
+  claim keeps(latest, earlier)
+}
+
 // Why something can't be built. `covers`, `shades` and `blocks` name the piece that would be
 // harmed.
 pub type Objection =
@@ -351,6 +356,26 @@ pub proof fn a_belfry_is_the_top(town: Town, belfry: Spot, storey: Spot) {
   require town.layout.pieces.get(belfry) is some(:belfry), storey.x == belfry.x
   claim if town.layout.pieces.get(storey) is some(:gateway | :shaft) { storey.y < belfry.y }
   claim if town.layout.pieces.get(storey) is some(:belfry) { storey == belfry }
+}
+
+// Nothing can stand over a belfry's row, so the row above is clear too.
+pub proof fn a_raise_sees_the_sea(town: Town, spot: Spot) {
+  claim if meaning.is_raise(town.layout, spot, :belfry) {
+    meaning.has_clear_sky(town.layout, spot, :belfry)
+  }
+
+  if not meaning.is_raise(town.layout, spot, :belfry) { return }
+  prove every square: Spot {
+    if meaning.is_in_sky(square, spot, :belfry) { meaning.is_air(town.layout, square) }
+  } by {
+    if square.y == spot.y and 0 <= square.x < spot.x {
+      prove meaning.is_air(town.layout, square.below())
+      if town.layout.pieces.get(square) is some(:half_arch(side)) {
+        prove square.beside(side) == spot
+          or meaning.is_air(town.layout, square.beside(side).below())
+      }
+    }
+  }
 }
 
 // A tower carries nothing but its own next storey, and no half arch springs from it.

@@ -160,7 +160,6 @@ pub fn raise_from(town: Town, storey: Spot) -> Work {
 
   var spot = storey
   while town.layout.pieces.get(spot)?.is_storey() == true {
-    invariant spot.x == storey.x
     invariant spot == storey
       or meaning.piece_at(town.layout, spot.x, spot.y - 1) is some(:gateway | :shaft | :belfry)
 

@@ -153,14 +153,6 @@ proof fn raise_comes_first(
   } else {
     prove waits_for_raise(behind, belfry)
   }
-
-  waits_in_turn(ahead, behind, belfry)
-}
-
-proof fn waits_in_turn(ahead: [Work], behind: [Work], belfry: Spot) {
-  require waits_for_raise(ahead, belfry)
-  require waits_for_raise(behind, belfry) or any work in ahead { raises(work, belfry) }
-  claim waits_for_raise(ahead + behind, belfry)
 }
 
 pub proof fn queues_join(town: Town, ahead: [Work], middle: Town, behind: [Work], promised: Town) {
@@ -345,14 +337,6 @@ pub proof fn towers_stay_whole(town: Town, works: [Work], promised: Town) {
   } by {
     if town.layout.pieces.get(spot) is some(earlier) {
       prove not meaning.is_stump(town.layout, spot, earlier)
-    } else {
-      prove every k, work in works {
-        work.spot != spot or not meaning.is_stump(promised.layout, spot, piece)
-      } by {
-        if work.spot == spot and work.piece is :gateway | :shaft {
-          prove meaning.still_stands(promised.layout, works[k + 1].spot, works[k + 1].piece)
-        }
-      }
     }
   }
 }

@@ -240,8 +240,8 @@ pub proof fn height_survives(
   claim meaning.is_too_high(earlier, storey, :shaft)
 
   if added.x == storey.x and storey.y - 12 <= added.y < storey.y {
+    // The square over the new piece would hold a storey, which was standing on air.
     prove meaning.piece_at(later, storey.x, storey.y - (storey.y - added.y - 1))
       is some(:gateway | :shaft | :belfry)
-    prove earlier.pieces.get(added.above()) is some(:gateway | :shaft | :belfry)
   }
 }

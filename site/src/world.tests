@@ -626,3 +626,21 @@ test "a raise wakes a finished town" {
   world.step(1.2)
   expect world.growth.town.quarry == stone - 4
 }
+
+test "as many towers as fit are raised as far as they go, all at once, and built and rewound" {
+  set_time_limit(120s)
+  var slope = Slope.level()
+  for x in 7..columns { slope.set_height(x, x / 2 - 2) }
+  var world = World(slope, 7), raises = 0
+  expect world.invite(vec2(47, 0)) is none
+  for x in 4..columns { _ = ask_for(edit world, :tower, at(x, slope.height(x))) }
+  for gateway in world.growth.promised.routes.keys()[1..].reversed() {
+    while ask_for(edit world, :tower, gateway) is none { raises += 1 }
+  }
+
+  promised = copy world.growth.promised
+  expect raises >= 100
+  while world.growth.awaits_guests { world.step(0.1) }
+  expect world.growth.town == promised
+  for k in 1..=raises { expect rewind_once(edit world) == promised.quarry + 4 * k }
+}

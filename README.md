@@ -65,11 +65,11 @@ In a founded town, wherever a tap would be accepted, a mouse or the keyboard's c
 **The law.** These hold for any slope and any order of building. They're claims in site/src/rules, and no other module can write a Town's fields.
 
 - Every window's wedge is free of rock and masonry, and its well holds no room, terrace or storey of a tower. So straight up from just outside it, there's only air, paving, arches, half arches and stairs.
-- Every work's sky is free of rock and masonry. A piazza has three floors, is wholly in town and shares no square with another. Nothing rests on a tower but its own next storey, and no half arch springs from it.
+- Every work's sky is free of rock and masonry. A piazza has three floors, is wholly in town and shares no square with another. Nothing rests on a tower but its own next storey, and no half arch springs from it. No tower has more than 12 storeys, or a second belfry, or a storey above its belfry.
 - Every door, piazza and gateway has a route that starts at its doorstep, or at the work, and can be walked to the harbor. It has a floor all the way, goes through no rock or room, and has a stair on each level that it climbs.
 - Every piece is supported, and following its supports leads to rock, so no group of pieces floats.
 - Stone in the town plus stone in the quarry is always 1,260, and the quarry never owes any.
-- Building never changes the slope, an older piece or an older route. A refused piece changes nothing.
+- Building never changes the slope, an older piece or an older route, except that a raise makes a plain storey of the belfry under it. A raised sky keeps its age. A refused piece changes nothing.
 - The law refuses a piece just when it would break one of those rules, or its square is filled or out of town. The reason that it gives is true, and whoever objects has the oldest sky that the piece would harm, or else the oldest window, or else the oldest route.
 - The law never panics, and none of its sums overflows, whatever square or route it's given.
 
@@ -77,15 +77,18 @@ The words "wedge", "well", "sky", "walk" and "support" are defined in meaning.st
 
 **The queue.** The promised town, which has all the waiting plots built, is a Town too, so the same holds of it. These are claims in site/src/planning and world.stet:
 
-- Nothing that stands, or is promised, takes the daylight, the sky or the route of a family or a work in the promised town.
+- Nothing that stands, or is promised, takes the daylight, the sky or the route of a family or a work in the promised town. A belfry that's waiting to be raised has its old sky clear until then.
+- Every tower goes up to a belfry, unless its next storey is at the front of the queue. So no rewind leaves a stump.
 - An accepted invitation adds one new family's home, with a door and a window, to the back of the queue. Unless it's the first, that's within two squares of the square asked for.
-- An accepted order adds some stairs and arches, and then one piazza or one whole tower of 5 to 12 storeys, within two squares. It brings no family, and doesn't change where newcomers gather.
-- An invitation is refused only if its square is spoken for, the law objects to a room there for more than want of support, or the search finds no home near it. An order is refused only if its square is spoken for, filled, out of town or under a claim that it would harm, the quarry has less than the smallest such work takes, or the search finds no site. A refused tap leaves the town, the queue and the choice as they were.
+- An accepted order for a new work adds some stairs and arches, and then one piazza or one whole tower of 5 to 12 storeys, within two squares. It brings no family, and doesn't change where newcomers gather.
+- An accepted raise adds one storey to the tower in the column that was tapped, for 4 blocks, and changes no other piece but that tower's old belfry. It brings no family. Only a raise or a rewind moves a promised belfry.
+- A raise is refused as too tall just when the tower has 12 storeys or its belfry is in the top row. Otherwise it's refused only for a sky or a window that it would harm, or for want of stone.
+- An invitation is refused only if its square is spoken for, the law objects to a room there for more than want of support, or the search finds no home near it. An order for a new work is refused only if its square is spoken for, filled, out of town or under a claim that it would harm, the quarry has less than the smallest such work takes, or the search finds no site. A refused tap leaves the town, the queue and the choice as they were.
 - Pointing changes nothing but the plan that's kept for the outline. That plan is never out of date, there's one just if a tap on that square would be accepted, and such a tap adds exactly that plan to the queue.
-- The choice is Family on a bare hill, and after any accepted tap.
-- Every promised piece either stands or is in the queue, with its stone in the quarry. The queue is built in order, the law accepts each piece when its turn comes, and the town begins nothing of its own until it's empty.
+- The choice is Family on a bare hill, and after any accepted tap but a raise, when it stays Bell tower.
+- Every promised piece either stands or is in the queue, with its stone in the quarry, though a storey may be there as the belfry that it is before a raise. The queue is built in order, the law accepts each piece when its turn comes, and the town begins nothing of its own until it's empty.
 - Only rewinding or starting over takes back a piece or a route, whether it's built or promised, and a rewind never begins by itself.
-- A rewind goes back to an earlier town, and whatever still stands keeps its route. Pressing Rewind withdraws every waiting invitation and order, and takes down no room or finished work to do so.
+- A rewind goes back to an earlier town, and whatever still stands keeps its route. Pressing Rewind withdraws every waiting invitation, order and raise, and takes down no room, finished work or finished raise to do so.
 - The search for a newcomer is given a new family's number, and the place of the latest invitation whose family is still built or promised.
 
 **The search.** It lists sites, and puts a cost on each. A site is *courteous* if a trial shows that the law accepts all its pieces, and that they leave a way to four fifths as many squares as before, not counting those above a new work's sky.
@@ -106,13 +109,14 @@ The words "wedge", "well", "sky", "walk" and "support" are defined in meaning.st
 - That the search finds sites at all: the first tap is accepted on random slopes, nobody is shut in on jagged ones, and over seeds 1 to 20 Settle gives each hill a median of at least 24 families and 150 rooms. Whose turn it is to build is tested too.
 - Which square a tap or a pointer is on, the words of a refusal, and whether one that finds no home blames the quarry. Random quick taps are compared with the same taps made one home at a time.
 - That names differ. All are compared, for as many families as there are blocks of stone.
-- That a rewind takes back whole projects, stairs and towers and all, and that the picture keeps up with random taps, pauses and rewinds.
+- That a rewind takes back whole projects, stairs and all, and each raise by itself, and that the picture keeps up with random taps, pauses and rewinds.
+- That a raise walls off nothing, and that a town with no raises grows as it used to. Random raises are compared with a plain model, and four recorded towns piece by piece.
 - That nothing hides the quarry's stack. It's checked against every square that can be filled, the boats, and the camera's view of random towns in random windows.
-- The viewer's input: that a pinch or a drag of the camera never draws, that a blank canvas takes none, that a finger goes on pointing at what it tapped, that a keyboard does what a mouse does, and that a hill's button asks just when there's a drawing to lose. Any claim that would refuse a tap can be seen beforehand.
+- The viewer's input: that a pinch or a drag of the camera never draws, that a blank canvas takes none, that a finger goes on pointing at what it tapped, that a keyboard does what a mouse does, and that a hill's button asks just when there's a drawing to lose. Any claim that would refuse a tap can be seen beforehand, and is named too unless the tap is a raise.
 - The camera. Roofs, terraces and spires are looked for in random windows after random moves, and in each frame of some hurried towns. Random views are resized.
 - The masons' pace, where villagers walk and linger, and when the bell swings.
 - That the page works out the outline whenever the pointer or the town changes, and draws it and its total. Its speed was only measured: in Chromium a new square takes about 3 ms, and seldom more than 8.
-- What's shown. Tests with a GPU look for each kind of piece, a fountain, a tower, the claims, an outline, the quarry, flying stone, a villager, boats, a gull and the lamps, and read the page's words. Others check that a wedge, a well or a work's sky is drawn in just the squares that it claims, and that a well is the fainter, and no brighter where several overlap. Most decoration was only looked at, and all of it on a software GPU.
+- What's shown. Tests with a GPU look for each kind of piece, a fountain, a tower, a raised spire, the claims, an outline, the quarry, flying stone, a villager, boats, a gull and the lamps, and read the page's words. Others check that a tower keeps its belfry and spire while it's raised, that a wedge, a well or a work's sky is drawn in just the squares that it claims, and that a well is the fainter, and no brighter where several overlap. Most decoration was only looked at, and all of it on a software GPU.
 
 ## The code
 It's all in site/src. `rules/` is the law, and its meaning.stet must never be merged with the checks in layout.stet. `planning/` proposes pieces and queues them, and the law checks each one. `world.stet` gives them their timing, and `draw/` paints them, starting from `scene.stet`. There are no images, since shaders cut out every shape. `stage.stet`, `controls.stet` and `app.stet` are the page. An address such as `/?seed=7` fixes the families' whims.

@@ -62,48 +62,61 @@ In a founded town, wherever a tap would be accepted, a mouse or the keyboard's c
 - A reload loses the town, and a drawn slope.
 
 ## What's proved
-**The law.** These hold for any slope and any order of building. They're claims in site/src/rules, and no other module can write a Town's fields.
+**The law** is the check that every piece has to pass. These hold for any slope and any order of building. They're claims in site/src/rules, and no other code can change a town except through the law.
 
-- Every window's wedge is free of rock and masonry, and its well holds no room, terrace or storey of a tower. So straight up from just outside it, there's only air, paving, arches, half arches and stairs.
-- Every work's sky is free of rock and masonry. A piazza has three floors, is wholly in town and shares no square with another. Nothing rests on a tower but its own next storey, and no half arch springs from it. No tower has more than 12 storeys, or a second belfry, or a storey above its belfry.
-- Every door, piazza and gateway has a route that starts at its doorstep, or at the work, and can be walked to the harbor. It has a floor all the way, goes through no rock or room, and has a stair on each level that it climbs.
+- Every window's wedge is free of rock and masonry, and its well holds no room, terrace or storey of a tower.
+- Every work's sky is free of rock and masonry.
+- A piazza has a floor under all three squares, is wholly in town, and shares no square with another.
+- A tower has at most 12 storeys, and no storey above a belfry. Nothing rests on it but its own next storey, and no half arch springs from it.
+- Every door, piazza and tower has a route that can be walked to the harbor. It has a floor all the way, goes through no rock or room, and changes level only by stairs.
 - Every piece is supported, and following its supports leads to rock, so no group of pieces floats.
 - Stone in the town plus stone in the quarry is always 1,260, and the quarry never owes any.
-- Building never changes the slope, an older piece or an older route, except that a raise makes a plain storey of the belfry under it. A raised sky keeps its age. A refused piece changes nothing.
-- The law refuses a piece just when it would break one of those rules, or its square is filled or out of town. The reason that it gives is true, and whoever objects has the oldest sky that the piece would harm, or else the oldest window, or else the oldest route.
-- The law never panics, and none of its sums overflows, whatever square or route it's given.
+- Building never changes the slope, an older piece or an older route, except that a raise turns the old belfry into a plain storey. The tower's sky keeps its age.
+- The law refuses a piece just when it would break one of those rules, or its square is filled or out of town. A refused piece changes nothing.
+- The reason for that refusal is true. Works' skies object first, then windows, then routes, and the oldest of each.
+- The law never panics, whatever square or route it's given.
 
-The words "wedge", "well", "sky", "walk" and "support" are defined in meaning.stet, which calls none of the law's code, and the law is proved to agree with it.
+For these proofs, "wedge", "well", "sky", "walk" and "support" are defined in meaning.stet, which calls none of the law's code.
 
-**The queue.** The promised town, which has all the waiting plots built, is a Town too, so the same holds of it. These are claims in site/src/planning and world.stet:
+**Taps and the queue.** The *promised town* is the town as it will be once the queue is built, and all of the above holds of it too. These are claims in site/src/planning and world.stet:
 
-- Nothing that stands, or is promised, takes the daylight, the sky or the route of a family or a work in the promised town. A belfry that's waiting to be raised has its old sky clear until then.
-- Every tower goes up to a belfry, unless its next storey is at the front of the queue. So no rewind leaves a stump.
-- An accepted invitation adds one new family's home, with a door and a window, to the back of the queue. Unless it's the first, that's within two squares of the square asked for.
-- An accepted order for a new work adds some stairs and arches, and then one piazza or one whole tower of 5 to 12 storeys, within two squares. It brings no family, and doesn't change where newcomers gather.
-- An accepted raise adds one storey to the tower in the column that was tapped, for 4 blocks, and changes no other piece but that tower's old belfry. It brings no family. Only a raise or a rewind moves a promised belfry.
+- Nothing that's built or promised takes the daylight, the sky or the route of a waiting family or work. A tower's old sky stays clear until its raise is built.
+- An accepted invitation adds one new family's home, with a door and a window, to the back of the queue. Unless it's the first, that's within two squares of the tap.
+- An accepted order adds one piazza, or one whole tower of 5 to 12 storeys, within two squares, along with any stairs and arches. It brings no family, and doesn't change where newcomers gather.
+- An accepted raise adds one storey to the tapped tower, for 4 blocks, and moves its belfry up. It changes no other piece, and brings no family. Only a raise or a rewind moves a belfry.
+- A refused tap leaves the town, the queue and the choice as they were.
+- An invitation or an order is refused only if its square is filled, spoken for or out of town, it would harm a claim there, the stone is short, or the search finds no site.
 - A raise is refused as too tall just when the tower has 12 storeys or its belfry is in the top row. Otherwise it's refused only for a sky or a window that it would harm, or for want of stone.
-- An invitation is refused only if its square is spoken for, the law objects to a room there for more than want of support, or the search finds no home near it. An order for a new work is refused only if its square is spoken for, filled, out of town or under a claim that it would harm, the quarry has less than the smallest such work takes, or the search finds no site. A refused tap leaves the town, the queue and the choice as they were.
-- Pointing changes nothing but the plan that's kept for the outline. That plan is never out of date, there's one just if a tap on that square would be accepted, and such a tap adds exactly that plan to the queue.
-- The choice is Family on a bare hill, and after any accepted tap but a raise, when it stays Bell tower.
-- Every promised piece either stands or is in the queue, with its stone in the quarry, though a storey may be there as the belfry that it is before a raise. The queue is built in order, the law accepts each piece when its turn comes, and the town begins nothing of its own until it's empty.
-- Only rewinding or starting over takes back a piece or a route, whether it's built or promised, and a rewind never begins by itself.
-- A rewind goes back to an earlier town, and whatever still stands keeps its route. Pressing Rewind withdraws every waiting invitation, order and raise, and takes down no room, finished work or finished raise to do so.
-- The search for a newcomer is given a new family's number, and the place of the latest invitation whose family is still built or promised.
+- Pointing doesn't change the town. The plan behind the outline is never out of date: there's one just if a tap there would be accepted, and that tap promises exactly that plan.
+- The choice is Family on a bare hill, and after an accepted invitation or order. After a raise it stays Bell tower.
+- Every promised piece either stands, or waits in the queue with its stone kept for it in the quarry.
+- The queue is built in order, the law accepts each piece when its turn comes, and the town begins nothing of its own until the queue is empty.
+- Every tower goes up to a belfry, unless its next storey is at the front of the queue. So no rewind leaves a stump.
+- Only rewinding or starting over takes back a piece or a route, built or promised, and a rewind never begins by itself.
+- A rewind goes back to an earlier town, and whatever still stands keeps its route.
+- Pressing Rewind withdraws every waiting invitation, order and raise. The press itself takes down no room, finished work or finished raise, but the rewind goes on to those unless it's stopped at once.
 
-**The search.** It lists sites, and puts a cost on each. A site is *courteous* if a trial shows that the law accepts all its pieces, and that they leave a way to four fifths as many squares as before, not counting those above a new work's sky.
+**The search** lists sites, puts a cost on each, and tries them on a copy of the town. A site is *courteous* if it passes that trial. It's proved that the law accepts all of such a site's pieces, and that among the courteous sites on the list:
 
-- Of the courteous sites on the list, an invited family takes the nearest, and of those the cheapest.
-- So does a public work, whose cost is its blocks of stone.
-- A newcomer takes the cheapest, to within a whim of less than 30 steps, counting the distance from the latest invitation and a toll for diverting the main street. A family's next room is the cheapest that's off the main street, to within the same whim.
-- Each of those searches only comes back with nothing if no site that it's choosing among is courteous.
+- An invited family takes the nearest, and of those the cheapest. So does a public work, whose cost is its stone.
+- For a newcomer, the search picks the cheapest, give or take a whim worth less than 30 steps of walking. That cost counts the distance from the latest invitation that hasn't been withdrawn or rewound, and a toll for diverting the main street, which is the town's way on inland.
+- For a family's next room, it picks the cheapest that's off the main street, with the same whim.
+- It comes back with nothing only if there's no such site to choose.
 
-**The page.** No control begins again on a bare hill unless the viewer has said yes, or the slope was found to be one of the three hills. Telling them from a drawing is only tested.
+**The page.** Start over and the hills' buttons act only if the viewer says yes, or the slope is found to be one of the three hills. Telling those from a drawing is only tested.
 
-**Where the proofs stop.** The claims on the queue and the search are about calls that return. The search's own sums and indexes are checked as it runs, so a slip there would panic, and build nothing unlawful. The search's claims take the list of sites, their costs and the trial as the code gives them. Nothing is proved about what's drawn, and nothing else about the page's handlers.
+**Where the proofs stop.** These are only tested:
+
+- **That no site walls off the hill.** The trial does less than that rule says. It passes a site that cuts off up to a fifth of the squares that could be reached, not counting those above a new work's sky, and a fifth can be a whole summit. See REVIEWS.md.
+- **That anything gets built.** The proofs say what may be built, and in what order. They don't say that the search lists every site at its right cost, that the town takes up what the search picks for a newcomer or a next room, or that the masons keep working.
+- **What a tap means:** which square it's on, and whether it counts as a raise.
+- **What each piece costs,** apart from a raise.
+- **All that's drawn or written on the page,** including the outline and the ledger, and the rest of what the controls do.
+
+Outside the law, nothing is proved about a call that panics. A slip in the search's sums could stop it in that way, but would build nothing unlawful.
 
 ## What's only tested
-- That meaning.stet says what the rules above do. The law is tried on each kind of square, and on routes over air, through rock and up a stair to the wrong column. What each piece costs in stone is only tested too.
+- That meaning.stet says what the rules above do. The law is tried on each kind of square, and on routes over air, through rock and up a stair to the wrong column.
 - The list of sites and their costs, which weigh stone, walking, height, party walls and newly claimed sky. In random towns, each low home that the law would take today is on the list at a plainly worked cost, and the walks match a separate flood fill. The way to a site is the cheapest that the search's own moves give, and other stairs and arches might be cheaper still, or reach a site that it drops.
 - The sites for works, and their stairs and arches. In random towns, wherever people can walk, a work is offered just as the law would take it. The count of a tower's storeys is proved to be the fewest that clear the masonry that it's given, but it's only tested that it's given the town with the tower's own stairs.
 - That the search finds sites at all: the first tap is accepted on random slopes, nobody is shut in on jagged ones, and over seeds 1 to 20 Settle gives each hill a median of at least 24 families and 150 rooms. Whose turn it is to build is tested too.

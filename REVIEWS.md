@@ -1,5 +1,29 @@
 # Reviews
 
+## 2027-01-08, a second look (issue 26)
+Two bugs, each seen on the page in Chromium with a software GPU. Neither breaks SPEC.md's rules on daylight, routes, support or stone. The code hasn't changed since the review below, so its three bugs are still open. A square is (column, row), the address was `/?seed=7`, and the window was 1120 by 760.
+
+### Bugs, worst first
+1. **A family's home can wall off the hill too, even at the first tap.** This is the rule of bug 2 below, broken with no piazza or tower, so mending only those would leave it. Drag through pixels (270, 640), (870, 640), (890, 160) and (1090, 160), which draws a plain with a sheer cliff behind it. Scroll out, to hold the camera. Tap the cliff's edge at (37, 25), which is pixel (890, 150), and then tap (45, 25).
+   - *Right:* the first home leaves a way past it, and the second tap is accepted, as it is when the cliff is one column nearer the sea. README.md says "No site may wall off the rest of the hill." That's under Public works, but its list of gaps says it of every site.
+   - *Seen:* after the first tap, no ground from column 38 to 47 offers a home. The second gets "Nobody can find a good site there.", both then and in the finished town. The Rossis are the only family on the clifftop, columns 42 to 47 stay bare, and 184 blocks are unused.
+   - The town's own building does it as well. On the Cliffs, press Settle, and at once invite a family at (40, 23). A home at (45, 24) is still offered then. Once the town has finished, that tap is refused in the same words, columns 42 to 47 are bare, and 215 blocks are unused.
+2. **A rewind leaves a plot outlined that nobody is waiting for.** On a touch screen, on the Headland, tap above column 44, and let the Rossi room be built at (44, 21). Tap that room to point at it. Press Rewind, and let it run until the hill is bare.
+   - *Right:* a bare hill. An outline marks a plot that's promised or aimed at, and README.md says "A finger gets no outline before it taps."
+   - *Seen:* (44, 21) is still outlined in white a quarter of a minute later, with 0 families and all 1,260 blocks in the quarry. It's only the picture that's wrong.
+
+### For the owner to decide
+- **Should a double click on a dialog's button reach the town?** The dialog has gone by the second click, which counts as a tap. A double click on "Take it down" founds a new town at once, so the slope can't be redrawn, which the dialog had just offered. In a paused town, one on Cancel invited a family and ended the pause.
+- **Should a late Pause change the hill?** When a rewind bares the hill, Saddle takes Pause's place on the toolbar. On the Cliffs, let a town grow for 10 s, press Rewind, and click where Pause was a second later. The Cliffs become the Saddle.
+- **Is a phone under 324 pixels wide supported?** The toolbar overflows there. At 320 it only loses its edges, but at 280 half of Start over is off the screen.
+
+### What else was tried, and held
+- Twelve smooth or sheer slopes, among them humps, a gorge, a mesa and one that only descends, with a first tap in every column. Each first home was within two squares of its tap. A second tap on open ground was never refused a family for want of a site, apart from right beside the first home.
+- 1,000 towns on the three hills, each with a few invitations or orders and then grown to its end. None panicked. The worst, on the Saddle with five works, was walled off past column 40, and left 680 blocks unused.
+- "Show all claims" on zigzag slopes with very long routes. A frame's script took up to 26 ms, against about 4 on the Headland.
+- A page left running for 24 hours of its own clock, and then settled. It grew and drew the same town.
+- Windows from 1 by 1 to 5120 by 1440 at double density, ten sizes of phone and tablet, a dark color scheme, and the shortcuts after the focused button has gone.
+
 ## 2027-01-08, after raising towers (issue 23)
 Three bugs, each seen on the page in Chromium with a software GPU. None breaks SPEC.md's rules on daylight, routes, support or stone. A square is (column, row), and the address was `/?seed=7`.
 

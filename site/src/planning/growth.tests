@@ -518,3 +518,50 @@ test "among any orders and rewinds, a raise adds one storey if it harms nobody, 
   grow(edit growth, growth.works.size)
   expect growth.town == growth.promised
 }
+
+fn settled_on(hill: Hill) -> Growth {
+  var growth = Growth(hill.slope(), 7)
+  expect growth.invite(at(24, hill.slope().height(24))) is none
+  growth
+}
+
+test "a work at the foot of the last rise goes where it leaves a way to the summit" {
+  set_time_limit(120s)
+  (hill, kind, wish, above) = each(
+    (Hill.cliffs, PublicWork.piazza, at(37, 20), at(41, 23)),
+    (Hill.headland, PublicWork.piazza, at(40, 19), at(45, 21)),
+    (Hill.headland, PublicWork.tower, at(40, 19), at(45, 21)),
+    (Hill.saddle, PublicWork.piazza, at(40, 16), at(45, 21)),
+    (Hill.saddle, PublicWork.tower, at(40, 16), at(45, 21)),
+  )
+
+  var growth = settled_on(hill)
+  expect growth.order(kind, wish) is none
+  expect growth.promised.routes.keys().last() is some(site) and site.distance_to(wish) <= 2
+  expect growth.invite(above) is none
+  grow(edit growth, 1000)
+  expect growth.town.layout.pieces.any((spot, piece) => spot.x >= 44 and piece is :room(_))
+}
+
+fn plain_and_cliff() -> Slope {
+  var slope = Slope.level()
+  for x in 37..columns { slope.set_height(x, 25) }
+  slope
+}
+
+test "a first home on the edge of a cliff leaves a way past it for a second" {
+  var growth = Growth(plain_and_cliff(), 7)
+  for x in [37, 45] { expect growth.invite(at(x, 25)) is none }
+  grow(edit growth, growth.works.size)
+  expect growth.families() == 2
+}
+
+test "a town that never walled off its hill ends as it always has" {
+  set_time_limit(120s)
+  (hill, x, ending) = each((Hill.cliffs, 24, (26, 152, 152)), (Hill.headland, 47, (27, 158, 127)))
+  var growth = Growth(hill.slope(), 7)
+  expect growth.invite(at(x, hill.slope().height(x))) is none
+  grow(edit growth, 1000)
+  rooms = growth.town.layout.pieces.count((_, piece) => piece is :room(_))
+  expect (growth.families(), rooms, Int(growth.town.quarry)) == ending
+}

@@ -8,8 +8,8 @@ import ../rules/slope { Slope }
 import ../rules/town { Objection, Town, keeps, keeps_in_turn }
 import ./orders { PublicWork }
 import ./planner {
-  Planner, home_has_one_door, is_home_near, is_lawful_belfry, is_possible, is_work_near, with_works,
-  work_has_no_door, work_is_whole,
+  Planner, home_has_one_door, is_home_near, is_lawful_belfry, is_possible, is_work_near,
+  keeps_way_to_summit, with_works, work_has_no_door, work_is_whole,
 }
 import ./queue {
   finishes_towers, front_is_lawful, has_every_building, has_no_storey, is_queue, is_under_way,
@@ -65,6 +65,8 @@ pub type Growth {
   claim every method except [rewind] { only_grows(self, old self) }
   // No belfry moves unless its tower was asked to be raised.
   claim every pub method except [raise, rewind] { has_every_building(@promised, old @promised) }
+  // No home, room, terrace or work cuts off the way to column 44.
+  claim every pub method except [raise, rewind] { keeps_way_to_summit(@promised, old @promised) }
 
 pub spec fn only_grows(later: Growth, earlier: Growth) -> Bool {
   keeps(later.town, earlier.town) and keeps(later.promised, earlier.promised)

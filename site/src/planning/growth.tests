@@ -3,7 +3,7 @@ import ../rules/grid { columns, rows }
 import ../rules/pieces { Piece }
 import ../rules/slope { shore_columns }
 import ../rules/town { stone_supply }
-import ./samples { jagged, steps_from_harbor }
+import ./samples { can_bring_people_to, jagged, steps_from_harbor }
 import ./survey { Survey }
 import ./ways { Ways }
 
@@ -564,4 +564,61 @@ test "a town that never walled off its hill ends as it always has" {
   grow(edit growth, 1000)
   rooms = growth.town.layout.pieces.count((_, piece) => piece is :room(_))
   expect (growth.families(), rooms, Int(growth.town.quarry)) == ending
+}
+
+// Each of the town's own projects is promised whole, before its first piece is built.
+fn grow_with_way_open(edit growth: Growth, pieces: Int) {
+  for _ in 0..pieces {
+    begins_project = growth.works.is_empty()
+    if growth.advance() is none { return }
+    if begins_project { expect can_bring_people_to(growth.promised, 44) }
+  }
+}
+
+test "a town that gathers by the top of the Cliffs leaves a way to column 44 after each project" {
+  set_time_limit(120s)
+  var growth = settled_on(:cliffs)
+  expect growth.invite(at(40, 23)) is none and can_bring_people_to(growth.promised, 44)
+  grow_with_way_open(edit growth, 1000)
+  expect growth.is_finished
+}
+
+// A plain or a gentle rise, with a sheer step somewhere near the inland end.
+fn stepped(edit rng: Rng) -> Slope {
+  (edge, run, top) = (rng.between(34, 45), rng.between(3, 40), rng.between(8, 26))
+  var slope = Slope.level()
+  for x in 0..columns {
+    slope.set_height(x, if x < edge { 1 + x / run } else { top })
+  }
+
+  slope
+}
+
+test "after any home, work or raise, and whatever the town adds, there's a way to column 44" (
+  seed: u16,
+) {
+  set_time_limit(120s)
+  var rng = random.new(seed)
+  slope = match rng.below(3) {
+    0 => jagged(edit rng)
+    1 => stepped(edit rng)
+    else => Hill.all[rng.below(3)].slope()
+  }
+
+  var growth = Growth(slope, seed)
+  for _ in 0..16 {
+    x = rng.between(if rng.chance(0.7) { 34 } else { 7 }, columns - 1)
+    wish = at(x, slope.height(x) + rng.below(3))
+    storeys = growth.promised.layout.pieces.filter((_, piece) => piece.is_storey()).keys()
+    if not growth.is_founded() or rng.chance(0.4) {
+      _ = growth.invite(wish)
+    } else if storeys.is_empty() or rng.chance(0.6) {
+      _ = growth.order(if rng.chance(0.5) { :piazza } else { :tower }, wish)
+    } else {
+      _ = growth.raise(storeys[rng.below(storeys.size)])
+    }
+
+    expect can_bring_people_to(growth.promised, 44)
+    grow_with_way_open(edit growth, [0, 0, growth.works.size + 12][rng.below(3)])
+  }
 }

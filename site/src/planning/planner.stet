@@ -23,6 +23,7 @@ const min_terrace_storey = 4
 
 // What's known of the town as it stands. `street` is the way by which the town will go on inland.
 pub type Planner { pub readonly town: read Town, survey: Survey, ways: Ways, street: Way }
+  claim identical(@ways, Ways(Survey(@town)))
 
 pub fn Planner.new(town: Town) -> Planner {
   claim identical(result.town, town)
@@ -258,7 +259,7 @@ pub fn Planner.plan_for(self, site: Site) -> List<Work>? {
 // Tries the works on a copy of the town. The law only protects those who are here already, so this
 // also refuses to wall off the rest of the hill from those who are still to come.
 fn Planner.is_courteous(self, works: [Work]) -> Bool {
-  claim if result { with_works(@town, works) is not none }
+  claim if result { with_works(@town, works) is some(after) and keeps_way_to_summit(after, @town) }
 
   if stone_for(works) > @town.quarry { return false }
   trial = with_works(@town, works) else return false
@@ -268,9 +269,17 @@ fn Planner.is_courteous(self, works: [Work]) -> Bool {
   Ways(Survey(trial)).reach() * 10 >= (@ways.reach() - open_air) * 8
 }
 
-// There's something to build, and the law has accepted it on a copy of this town.
+// If stairs and arches could bring people to column 44 in the earlier town, they still can.
+pub spec fn keeps_way_to_summit(later: Town, earlier: Town) -> Bool {
+  Ways(Survey(later)).gets_to(44) or not Ways(Survey(earlier)).gets_to(44)
+}
+
+// There's something to build, the law has accepted it on a copy of this town, and it cuts nobody
+// off from the summit.
 pub spec fn is_possible(town: Town, works: [Work]) -> Bool {
-  not works.is_empty() and with_works(town, works) is not none
+  not works.is_empty()
+    and with_works(town, works) is some(after)
+    and keeps_way_to_summit(after, town)
 }
 
 pub spec fn is_lawful_belfry(town: Town, works: [Work]) -> Bool {

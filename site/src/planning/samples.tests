@@ -2,9 +2,12 @@
 import random { Rng }
 import ../hills { Hill }
 import ../rules/grid { Spot, columns, harbor }
+import ../rules/layout { Layout }
 import ../rules/slope { Slope }
 import ../rules/town { Town }
 import ./growth { Growth }
+import ./survey { Survey }
+import ./ways { Ways }
 
 pub fn jagged(edit rng: Rng) -> Slope {
   var slope = Slope.level()
@@ -44,8 +47,10 @@ pub fn young_town(seed: Int) -> Town {
 
 // The fewest steps from the harbor to each spot that can be walked to. It shares no code with the
 // law or the search, and ignores the claimed routes.
-pub fn steps_from_harbor(town: Town) -> Map<Spot, Int> {
-  (heights, pieces) = (town.layout.slope.heights, town.layout.pieces)
+pub fn steps_from_harbor(town: Town) -> Map<Spot, Int> { steps_in(town.layout) }
+
+fn steps_in(layout: Layout) -> Map<Spot, Int> {
+  (heights, pieces) = (layout.slope.heights, layout.pieces)
   var steps = Map<Spot, Int>(), waiting = Deque<(Spot, Int)>()
   waiting.push_back((harbor, 0))
   while waiting.pop_front() is some((spot, count)) {
@@ -61,4 +66,18 @@ pub fn steps_from_harbor(town: Town) -> Map<Spot, Int> {
   }
 
   steps
+}
+
+// Doesn't take the search's word for it: this lays the stairs and arches that it proposes, by the
+// law's rules apart from stone, and then walks them.
+pub fn can_bring_people_to(town: Town, column: Int) -> Bool {
+  var layout: Layout = copy town.layout
+  street = Ways(Survey(town)).onward()
+  for work in street.adapt(street.works) {
+    is_allowed = town.objection(work.spot, work.piece, []) is none | some(:no_stone | :unsupported)
+    if not is_allowed or not layout.supports(work.spot, work.piece) { return false }
+    layout.pieces[work.spot] = work.piece
+  }
+
+  steps_in(layout).any((spot, _) => spot.x >= column)
 }

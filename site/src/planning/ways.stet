@@ -96,7 +96,12 @@ pub fn Ways.cost_to(self, spot: Spot) -> Int? { @arrivals[try index_of(spot)]?.c
 // How many spots there's a way to.
 pub fn Ways.reach(self) -> Int { @arrivals.count(arrival => arrival is not none) }
 
-// How many of those are straight above one of these squares.
+// Whether any of them is in this column or beyond.
+pub fn Ways.gets_to(self, column: Int) -> Bool {
+  @arrivals.any(arrival => arrival is some(move) and move.to.x >= column)
+}
+
+// How many of them are straight above one of these squares.
 pub fn Ways.reach_above(self, squares: [Spot]) -> Int {
   @arrivals.count(arrival => {
     arrival is some(move) and squares.any(under => under.x == move.to.x and under.y < move.to.y)

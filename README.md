@@ -23,6 +23,7 @@ The town is a grid of squares. Each can hold a room, an arch, a half arch, a sta
 - **Light wells.** A window also claims its well, which is the column next to it from above the wedge to the top of the town, whether it's wide or not. No room, terrace or storey of a tower is ever built there, and no window is made whose well holds one. Arches, half arches and stairs may be, and light reaches a window through any street that bridges its well. Only a well's empty squares can be pointed at as sky.
 - **A way home.** A door claims one route to the harbor, which runs over floors and only changes level by stairs. Arches, half arches, stairs, terraces and a tower's gateway can be walked through, so they may be built on a route. A room may not.
 - **Support.** A piece stands on rock or on another piece, but never on a terrace, and only a tower's own next storey stands on it. A half arch springs from the rock, room, arch or stair beside it.
+- **The summit.** If stairs and arches could bring people to column 44 or beyond, they still can after any project, however much stone that would take. A site that would end this is passed over for the next best, and if there's none, a tap gets "Nobody can find a good site there." So is a site that would cut off more than a fifth of the squares that could be reached. Nothing can ever stand seaward of a tower and above its belfry's row, but a tower may keep the town low in that way.
 - **Stone.** There are 1,260 blocks, in the town or in the quarry, counting paving and towers. A block counts as the town's from when it leaves the quarry. The quarry is on an islet seaward of the quay, so no slope or town hides its stack, and the camera keeps it in view unless you move that yourself.
 
 A claim only goes when its room or its work does, by a rewind to an earlier town, and only a raised tower's sky ever moves. Roof tiles, spires, fountains, railings, window boxes, balconies, washing, the backs of alleys and the harbor are decoration, which takes no stone and blocks nothing.
@@ -41,7 +42,6 @@ A claim only goes when its room or its work does, by a rewind to an earlier town
 - **A work's sky** is clear of rock and masonry when it's ordered, and nothing is ever built there, not even a stair. Skies may overlap each other, wedges and wells. A work also claims a route to the harbor, from the piazza's middle or the tower's gateway.
 - **A claim refuses only what would harm it.** A route refuses only a family, and only a piazza's sky refuses a piazza. Where claims overlap, works' skies object first, then windows, then routes, and the oldest of each.
 - **An order** shares the invitations' queue and its rules, so it's refused on stone, on a waiting plot or outside the town. It takes the nearest site within two squares of the tap, and of those the one that takes the fewest blocks, with its stairs and arches. It brings no family, and doesn't change where newcomers gather.
-- **No site may wall off the rest of the hill.** Nothing can ever stand seaward of a tower and above its belfry's row, but a tower that keeps the town low in that way doesn't wall off the hill.
 - **Rewind** withdraws an unfinished work, and takes a finished one down whole, with its claims. After withdrawing anything, it waits a moment before it takes the next project.
 - **The choice** goes back to Family after an accepted order for a new work, or when the hill is bare again.
 - **Pointing at a work,** built or waiting, shows its sky and its route. With Family or Piazza chosen, a tap on a storey whose stone has left the quarry only points at it. A tap on a piazza is a tap in its sky.

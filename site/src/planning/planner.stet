@@ -21,6 +21,9 @@ const whim = 30
 // Nothing can be built on a terrace, so a low one would leave a hole in the town.
 const min_terrace_storey = 4
 
+// No project may cut off the way to this column.
+const summit_column = 44
+
 // What's known of the town as it stands. `street` is the way by which the town will go on inland.
 pub type Planner { pub readonly town: read Town, survey: Survey, ways: Ways, street: Way }
   claim identical(@ways, Ways(Survey(@town)))
@@ -259,14 +262,19 @@ pub fn Planner.plan_for(self, site: Site) -> List<Work>? {
 // Tries the works on a copy of the town. The law only protects those who are here already, so this
 // also refuses to wall off the rest of the hill from those who are still to come.
 fn Planner.is_courteous(self, works: [Work]) -> Bool {
-  claim if result { with_works(@town, works) is some(after) and keeps_way_to_summit(after, @town) }
+  claim if result {
+    with_works(@town, works) is some(after) and keeps_way_to_summit(after, @town)
+  }
 
   if stone_for(works) > @town.quarry { return false }
   trial = with_works(@town, works) else return false
+  ways_after = Ways(Survey(trial))
+  if @ways.gets_to(summit_column) and not ways_after.gets_to(summit_column) { return false }
 
-  // Nothing can ever stand above a work's sky, but that's air and not the rest of the hill.
+  // Nor may a site cut off more than a fifth of the squares that there's a way to. Nothing can ever
+  // stand above a work's sky, but that's air and not the rest of the hill.
   open_air = @ways.reach_above(works.flat_map(work => sky(work.spot, work.piece)))
-  Ways(Survey(trial)).reach() * 10 >= (@ways.reach() - open_air) * 8
+  ways_after.reach() * 10 >= (@ways.reach() - open_air) * 8
 }
 
 // If stairs and arches could bring people to column 44 in the earlier town, they still can.

@@ -65,8 +65,8 @@ pub type Growth {
   claim every method except [rewind] { only_grows(self, old self) }
   // No belfry moves unless its tower was asked to be raised.
   claim every pub method except [raise, rewind] { has_every_building(@promised, old @promised) }
-  // No home, room, terrace or work cuts off the way to column 44.
-  claim every pub method except [raise, rewind] { keeps_way_to_summit(@promised, old @promised) }
+  // No project cuts off the way to column 44.
+  claim every pub method except [rewind] { keeps_way_to_summit(@promised, old @promised) }
 
 pub spec fn only_grows(later: Growth, earlier: Growth) -> Bool {
   keeps(later.town, earlier.town) and keeps(later.promised, earlier.promised)

@@ -59,6 +59,7 @@ In a founded town, wherever a tap would be accepted, a mouse or the keyboard's c
 
 ## Limits
 - The search tries one way to each site, the cheapest, and drops the site if the room, its wedge, the work or its sky would be in that way. So now and then a tap is refused with "Nobody can find a good site there" when another way would do.
+- The way to column 44 is the one that this search finds. Very rarely a raise would make it lose that way, and is refused in the same words.
 - A reload loses the town, and a drawn slope.
 
 ## What's proved

@@ -8,8 +8,8 @@ import ../rules/slope { Slope }
 import ../rules/town { Objection, Town, keeps, keeps_in_turn }
 import ./orders { PublicWork }
 import ./planner {
-  Planner, home_has_one_door, is_home_near, is_lawful_belfry, is_possible, is_work_near,
-  keeps_way_to_summit, with_works, work_has_no_door, work_is_whole,
+  Planner, home_has_one_door, is_home_near, is_possible, is_work_near, keeps_way_to_summit,
+  raise_loses_summit, with_works, work_has_no_door, work_is_whole,
 }
 import ./queue {
   finishes_towers, front_is_lawful, has_every_building, has_no_storey, is_queue, is_under_way,
@@ -112,7 +112,7 @@ fn Growth.heart(self) -> Spot { @invitations.last()?.wish else harbor }
 // none if the tap would be refused.
 pub fn plan_of_tap(promised: Town, work: PublicWork?, wish: Spot) -> List<Work>? {
   if orders.asks_for_raise(promised, work, wish) {
-    if orders.objection_to_raise(promised, wish) is not none { return none }
+    if objection_to_raise(promised, wish) is not none { return none }
     return [orders.raise_from(promised, wish)]
   }
 
@@ -130,6 +130,11 @@ fn objection_to_home(promised: Town, wish: Spot) -> Objection? {
 
   // The family can build its own support.
   if objection == :unsupported { none } else { objection }
+}
+
+fn objection_to_raise(promised: Town, storey: Spot) -> Objection? {
+  if orders.objection_to_raise(promised, storey) is some(objection) { return objection }
+  if raise_loses_summit(promised, orders.raise_from(promised, storey)) { :cut_off } else { none }
 }
 
 // The tap was accepted just if there was a plan, and has added that to the queue.
@@ -280,10 +285,17 @@ pub fn Growth.raise(edit self, storey: Spot) -> Objection? {
       and @awaits_guests
   }
 
-  claim orders.answers_raise(result, old @promised, top)
+  // The law answers it, unless it's lawful but would cut off the way to column 44.
+  claim if result == some(:cut_off) {
+    orders.answers_raise(none, old @promised, top)
+      and not is_possible(old @promised, [Work { spot: top, piece: :belfry }])
+  } else {
+    orders.answers_raise(result, old @promised, top)
+  }
+
   claim follows_plan(plan_of_tap(old @promised, :tower, storey), result is none, old self, self)
 
-  if orders.objection_to_raise(@promised, storey) is some(objection) { return objection }
+  if objection_to_raise(@promised, storey) is some(objection) { return objection }
   spec earlier = @promised
   raise = orders.raise_from(@promised, storey)
   @promise([raise])
@@ -391,7 +403,7 @@ pub fn Growth.rewind(edit self) {
 
 // Puts a project at the back of the queue.
 fn Growth.promise(edit self, take works: List<Work>) {
-  proved require is_lawful_belfry(@promised, works) or is_possible(@promised, works)
+  proved require is_possible(@promised, works)
   proved require finishes_towers(works)
   claim @works == old @works + works and is_queue(old @promised, works, @promised)
   claim raises_a_tower(old @promised, works) or has_every_building(@promised, old @promised)

@@ -269,12 +269,25 @@ fn Planner.is_courteous(self, works: [Work]) -> Bool {
   if stone_for(works) > @town.quarry { return false }
   trial = with_works(@town, works) else return false
   ways_after = Ways(Survey(trial))
-  if @ways.gets_to(summit_column) and not ways_after.gets_to(summit_column) { return false }
+  if loses_summit(@ways, ways_after) { return false }
 
   // Nor may a site cut off more than a fifth of the squares that there's a way to. Nothing can ever
   // stand above a work's sky, but that's air and not the rest of the hill.
   open_air = @ways.reach_above(works.flat_map(work => sky(work.spot, work.piece)))
   ways_after.reach() * 10 >= (@ways.reach() - open_air) * 8
+}
+
+fn loses_summit(before: Ways, after: Ways) -> Bool {
+  before.gets_to(summit_column) and not after.gets_to(summit_column)
+}
+
+// A raise only frees squares, but that can change which way to each one the search keeps.
+pub fn raise_loses_summit(town: Town, raise: Work) -> Bool {
+  claim result
+    == (with_works(town, [raise]) is some(after) and not keeps_way_to_summit(after, town))
+
+  raised = with_works(town, [raise]) else return false
+  loses_summit(Ways(Survey(town)), Ways(Survey(raised)))
 }
 
 // If stairs and arches could bring people to column 44 in the earlier town, they still can.
@@ -290,7 +303,7 @@ pub spec fn is_possible(town: Town, works: [Work]) -> Bool {
     and keeps_way_to_summit(after, town)
 }
 
-pub spec fn is_lawful_belfry(town: Town, works: [Work]) -> Bool {
+spec fn is_lawful_belfry(town: Town, works: [Work]) -> Bool {
   works is [only] and only.piece == :belfry and is_lawful(town, only.spot, :belfry, [])
 }
 

@@ -1173,3 +1173,55 @@ test "a finger can raise a tower on the summit twice, to the top of the town" {
   touch(tab, 44.5, 31.5)
   expect tab.is_visible(too_tall_words) and tab.is_visible("A bell tower, with 7 storeys.")
 }
+
+// A tap at a pixel of the window.
+fn tap_pixel(tab: BrowserTab, hand: Str, x: F64, y: F64) {
+  if hand == "finger" {
+    tab.finger_down(css("canvas"), x, y)
+    tab.finger_up()
+  } else {
+    tab.point_at(css("canvas"), x, y)
+    tab.pointer_down()
+    tab.pointer_up()
+  }
+}
+
+// A tower waits at (26, 11), and the camera has followed it and come to rest. Bell tower is chosen,
+// and pixel (966, 276) is on (26, 13).
+fn open_following_tower() -> BrowserTab {
+  tab = open_world()
+  tab.resize(1120, 760)
+  tab.click("Settle")
+  tab.click("Pause")
+  wait(20s)
+  tab.click("Bell tower")
+  tap_pixel(tab, "mouse", 1014, 305)
+  tab.click("Pause")
+  wait(20s)
+  tab.click("Bell tower")
+  tab
+}
+
+test "nine taps at one point all go to the tower, while the camera follows its spire" {
+  set_time_limit(300s)
+  (tab, hand) = (open_following_tower(), each("mouse", "finger"))
+  for k in 0..9 {
+    stray = if hand == "finger" { F64(k % 3 * 3 - 3) } else { 0 }
+    if hand == "mouse" and k > 0 {
+      expect tab.is_visible(if k < 7 { raise_words } else { "A bell tower, with 12 storeys." })
+    }
+
+    tap_pixel(tab, hand, 966 + stray, 276 - stray)
+    expect chosen(tab) == ["Bell tower"] and tab.count(css(".toast")) == (if k < 7 { 0 } else { 1 })
+    expect tab.is_visible(too_tall_words) == (k >= 7)
+
+    // The pause keeps the town from bringing families of its own.
+    tab.press("p")
+    wait(500ms)
+  }
+
+  expect tab.is_visible("A bell tower, with 12 storeys.")
+  tab.press("b")
+  pause_at_stone(tab, "88")
+  expect ledger(tab) == ["1", "1", "88", "1,172"]
+}

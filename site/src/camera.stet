@@ -73,7 +73,7 @@ pub fn Camera.place_under(self, point: Vec2) -> Vec2 {
   @view().top_left + point / @window * @view().size
 }
 
-fn Camera.point_over(self, place: Vec2) -> Vec2 {
+pub fn Camera.point_over(self, place: Vec2) -> Vec2 {
   (place - @view().top_left) / @view().size * @window
 }
 

@@ -110,9 +110,10 @@ fn move_camera(motion: gestures.Motion) {
 // A finger can't hover, so its tap on a house, a work or a claim points at that, unless the tap is
 // accepted.
 fn tap(event: PointerEvent) {
-  place = place_under(event.x, event.y)
-  is_accepted = ask(place)
-  if not event.touch { return point(:hovering(vec2(F32(event.x), F32(event.y)))) }
+  at = vec2(F32(event.x), F32(event.y))
+  place = @world.place_meant(at)
+  is_accepted = ask(place, from: at)
+  if not event.touch { return point(:hovering(at)) }
   picks = not is_accepted and claims.on(@world.growth, spot_at(place)) is not none
   point(if picks { :picking(spot_at(place)) } else { none })
 }
@@ -163,12 +164,13 @@ fn tap_at_cursor() {
 }
 
 // Says whether the tap was accepted. One on a room or a tower only points at it, unless it asks for
-// a raise.
-fn ask(place: Vec2) -> Bool {
+// a raise. A mouse's or a finger's comes `from` a point of the window.
+fn ask(place: Vec2, from: Vec2? = none) -> Bool {
   standing = @world.growth.town.layout.pieces.get(spot_at(place))
   is_building = standing is some(:room(_) | :gateway | :shaft | :belfry)
   if is_building and not @world.asks_for_raise(place) { return false }
-  objection = @world.ask(place) else return true
+  answer = if from is some(at) { @world.tap(at) } else { @world.ask(place) }
+  objection = answer else return true
   toasts.show(claims.explain(objection, @world.growth.promised))
   false
 }

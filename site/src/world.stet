@@ -127,7 +127,21 @@ pub fn World.asks_for_raise(self, place: Vec2) -> Bool {
   orders.asks_for_raise(@growth.promised, @choice.work, spot_at(place))
 }
 
-// A tap, which asks for whatever is chosen.
+// The place that's meant by a point of the window, whether it's tapped or only pointed at.
+pub fn World.place_meant(self, point: Vec2) -> Vec2 { @camera.place_under(point) }
+
+// A tap of a mouse or a finger.
+pub fn World.tap(edit self, point: Vec2) -> Objection? {
+  // It promises just what pointing there showed.
+  claim if old @outline() is some(shown)
+      and identical(old @pointer, some(Pointer.hovering(point))) {
+    follows_plan(shown, result is none, old @growth, @growth)
+  }
+
+  @ask(@place_meant(point))
+}
+
+// A tap on a place, which asks for whatever is chosen.
 pub fn World.ask(edit self, place: Vec2) -> Objection? {
   // It promises just what pointing there showed.
   claim if old @outline() is some(shown) and old @aim() == spot_at(place) {
@@ -214,7 +228,7 @@ pub fn World.protest(self) -> Claim? {
 
 pub fn World.pointed_place(self) -> Vec2? {
   match try @pointer {
-    :hovering(point) => @camera.place_under(point)
+    :hovering(point) => @place_meant(point)
     :picking(spot) | :steering(spot) => middle_of(spot)
   }
 }

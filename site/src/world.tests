@@ -644,3 +644,61 @@ test "as many towers as fit are raised as far as they go, all at once, and built
   expect world.growth.town == promised
   for k in 1..=raises { expect rewind_once(edit world) == promised.quarry + 4 * k }
 }
+
+// Points and then taps, and expects both to be about this place, as a keyboard's would be.
+fn expect_tap_goes_to(edit world: World, point: Vec2, place: Vec2) {
+  world.pointer = :hovering(point)
+  world.look_ahead()
+  var twin: World = copy world
+  (shown, queued) = (world.outline() else [], world.growth.works.size)
+  expect world.tap(point) == twin.ask(place)
+  expect world.growth.promised == twin.growth.promised and world.choice == twin.choice
+  expect world.growth.works[queued..] == shown
+}
+
+test "taps that follow a raise go to its tower, until the viewer waits, aims away or changes things" (
+  seed: u16,
+) {
+  set_time_limit(120s)
+  var rng = random.new(seed)
+  slope = Hill.all[rng.below(3)].slope()
+  var world = World(slope, seed), raised = List<(Vec2, Vec2)>()
+  world.camera.resize(vec2(F32(rng.between(800, 2000)), F32(rng.between(600, 1200))))
+  expect world.invite(vec2(F32(rng.between(7, 24)), 0)) is none
+  for x in [rng.between(8, 18), rng.between(26, 40)] {
+    _ = ask_for(edit world, :tower, at(x, slope.height(x)))
+  }
+
+  world.step(F32(rng.below(3)))
+  world.choose(:tower)
+  for storey, piece in copy world.growth.promised.layout.pieces {
+    place = vec2(F32(storey.x) + 0.02 + F32(rng.float()) * 0.96, F32(storey.y) + 0.5)
+    point = world.camera.point_over(place)
+    if piece == :gateway and world.tap(point) is none { raised.push((point, place)) }
+  }
+
+  // With two towers, the taps go to each in turn.
+  for _ in 0..rng.between(1, 10) {
+    if rng.chance(0.3) { world.set_pace([Pace.pause, :hurry][rng.below(2)]) }
+    if rng.chance(0.2) { world.choose(:tower) }
+    for _ in 0..rng.between(1, 20) { world.step(0.1) }
+    for (point, tower) in raised {
+      stray = vec2(F32(rng.between(-3, 3)), F32(rng.between(-3, 3)))
+      expect_tap_goes_to(edit world, point + stray, tower)
+    }
+  }
+
+  var point = raised.first()?.0 else return
+  world.step(0.1)
+  match rng.below(6) {
+    0 => for _ in 0..23 { world.step(0.1) }
+    1 => point += vec2(0, -15)
+    2 => world.choose(:family)
+    3 => for choice in [Choice.piazza, :tower] { world.choose(choice) }
+    4 => world.camera.drag(point, point + vec2(60, 0), 1)
+    else => world.camera.zoom_at(vec2(0, 0), 1.4)
+  }
+
+  under = world.camera.place_under(point)
+  expect_tap_goes_to(edit world, point, under)
+}

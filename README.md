@@ -48,6 +48,7 @@ A claim only goes when its room or its work does, by a rewind to an earlier town
 
 ## Raising a tower
 - With Bell tower chosen, a tap on any storey of a tower, built or waiting, orders one more for 4 blocks. It's accepted or refused at once, and waits its turn in the queue. The choice stays Bell tower.
+- After an accepted raise, another tap at the same point of the window within two seconds goes to that tower, wherever the following camera has taken it. So does each tap after that, even once they're refused, and pointing there shows what the tap would do. The point may stray by up to 9 pixels. Changing the choice or moving the camera yourself ends this.
 - The belfry moves up a row, with its bell, its spire and its sky, and leaves a plain storey behind. The old row is free from when the raise is promised, and the belfry is drawn there until the new stone lands. The sky keeps its age, so the tower still objects before any younger work.
 - A tower never has more than 12 storeys, or its belfry outside the town. A tap beyond that gets "That tower is as tall as it can be.", whatever else might object.
 - The new storey harms nobody, so another tower's sky, a wedge or a well refuses it, as does a quarry with less than 4 blocks unpromised. The refusal is in the usual words, and pointing at the tower shows any such claim beforehand.

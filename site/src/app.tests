@@ -1174,10 +1174,11 @@ test "a finger can raise a tower on the summit twice, to the top of the town" {
   expect tab.is_visible(too_tall_words) and tab.is_visible("A bell tower, with 7 storeys.")
 }
 
-// A tap at a pixel of the window.
+// A tap at a pixel of the window. A finger rolls a little before it lifts.
 fn tap_pixel(tab: BrowserTab, hand: Str, x: F64, y: F64) {
   if hand == "finger" {
-    tab.finger_down(css("canvas"), x, y)
+    tab.finger_down(css("canvas"), x - 2, y - 2)
+    tab.finger_move(css("canvas"), x, y)
     tab.finger_up()
   } else {
     tab.point_at(css("canvas"), x, y)
@@ -1212,7 +1213,7 @@ test "nine taps at one point all go to the tower, while the camera follows its s
     }
 
     tap_pixel(tab, hand, 966 + stray, 276 - stray)
-    expect chosen(tab) == ["Bell tower"] and tab.count(css(".toast")) == (if k < 7 { 0 } else { 1 })
+    expect chosen(tab) == ["Bell tower"] and tab.count(css(".toast")) == max(k - 6, 0)
     expect tab.is_visible(too_tall_words) == (k >= 7)
 
     // The pause keeps the town from bringing families of its own.

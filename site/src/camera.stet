@@ -25,13 +25,14 @@ const fewest_squares: F32 = 6
 
 // `window` is in the page's pixels, and `scale` is how many of them one square takes. The camera
 // follows the town until it `is_held` by the viewer. Till then it shows the `framed` region, which
-// glides after the town whatever the window's size.
+// glides after the town whatever the window's size. `moves` counts those that the viewer has made.
 pub type Camera {
   window: Vec2 = vec2(1, 1),
   center: Vec2 = Vec2.zero(),
   scale: F32 = 1,
   framed: Region = whole_hill,
   is_held: Bool = false,
+  pub readonly moves: Int = 0,
 }
 
 pub fn Camera.new() -> Camera { Camera {} }
@@ -99,6 +100,7 @@ pub fn Camera.drag(edit self, from: Vec2, to: Vec2, zoom: F32) {
   @center += grabbed - @place_under(to)
   @keep_to_hill()
   @is_held = true
+  @moves += 1
 }
 
 // Zoomed right out, the view has all of the hill. It may leave out more as it's zoomed in, so that
@@ -127,4 +129,5 @@ pub fn Camera.release(edit self) {
   half = @window / @scale / 2
   @framed = Region { low: @center - half, high: @center + half }
   @is_held = false
+  @moves += 1
 }

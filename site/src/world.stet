@@ -18,6 +18,10 @@ const seconds_per_piece: F32 = 1.2
 pub const delivery_seconds: F32 = 1.4
 const protest_seconds: F32 = 4
 
+// A tap repeats a raise if it comes this soon after, and within this many pixels.
+const repeat_seconds = 2.0
+const repeat_pixels: F32 = 9
+
 pub table Pace | speed: F32 {
   rewind       | 7
   pause        | 0
@@ -38,6 +42,9 @@ data Refusal { cause: Claim, at: F32 }
 // What a tap on one square would build, which takes too long to work out for every frame.
 data Preview { choice: Choice, wish: Spot, works: List<Work>? }
 
+// A tap that raised the tower in this column, or that repeated one which did.
+data TowerTap { point: Vec2, column: Int, at: F64, camera_moves: Int }
+
 // A mouse hovers over a point of the window. A finger picks a square, and the arrow keys steer to
 // one, which stays the same however the camera moves.
 pub type Pointer = hovering(Vec2) | picking(Spot) | steering(Spot)
@@ -56,6 +63,7 @@ pub type World {
   pub shows_claims: Bool = false,
   refusal: Refusal? = none,
   preview: Preview? = none,
+  tower_taps: List<TowerTap> = [],
   built_at: Map<Spot, F32> = Map(),
   effort: F32 = 0,
   seed: Int,
@@ -120,7 +128,7 @@ fn World.wish_at(self, place: Vec2) -> Spot {
 }
 
 pub fn World.choose(edit self, choice: Choice) {
-  if @growth.is_founded() { @choice = choice }
+  if @growth.is_founded() and choice != @choice { (@choice, @tower_taps) = (choice, []) }
 }
 
 pub fn World.asks_for_raise(self, place: Vec2) -> Bool {
@@ -128,7 +136,19 @@ pub fn World.asks_for_raise(self, place: Vec2) -> Bool {
 }
 
 // The place that's meant by a point of the window, whether it's tapped or only pointed at.
-pub fn World.place_meant(self, point: Vec2) -> Vec2 { @camera.place_under(point) }
+pub fn World.place_meant(self, point: Vec2) -> Vec2 {
+  if @tower_tapped_at(point) is some(gateway) { return middle_of(gateway) }
+  @camera.place_under(point)
+}
+
+// The camera follows a spire up, which slides its tower from under a viewer who's tapping again.
+fn World.tower_tapped_at(self, point: Vec2) -> Spot? {
+  in_this_view = @tower_taps.filter(tap => tap.camera_moves == @camera.moves)
+  nearest = try in_this_view.min_by(tap => (tap.point - point).length())
+  if (nearest.point - point).length() > repeat_pixels { return none }
+  pieces = @growth.promised.layout.pieces
+  pieces.keys().first_where(spot => spot.x == nearest.column and pieces.get(spot) == some(:gateway))
+}
 
 // A tap of a mouse or a finger.
 pub fn World.tap(edit self, point: Vec2) -> Objection? {
@@ -138,7 +158,15 @@ pub fn World.tap(edit self, point: Vec2) -> Objection? {
     follows_plan(shown, result is none, old @growth, @growth)
   }
 
-  @ask(@place_meant(point))
+  place = @place_meant(point)
+  (is_repeat, is_raise) = (@tower_tapped_at(point) is not none, @asks_for_raise(place))
+  objection = @ask(place)
+  if is_repeat or (is_raise and objection is none) {
+    column = spot_at(place).x
+    @tower_taps.push(TowerTap { point, column, at: @time, camera_moves: @camera.moves })
+  }
+
+  objection
 }
 
 // A tap on a place, which asks for whatever is chosen.
@@ -291,6 +319,9 @@ pub fn World.plots(self) -> List<Spot> {
 pub fn World.age_of(self, spot: Spot) -> F32 { @clock() - (@built_at.get(spot) else 0) }
 
 pub fn World.step(edit self, seconds: F32) {
+  // A tap is dated by the frame before it, so it's kept for one frame more.
+  now = @time
+  @tower_taps.retain(tap => now - tap.at <= repeat_seconds)
   @time += seconds
   @work(seconds)
   @show_deliveries()

@@ -702,3 +702,37 @@ test "taps that follow a raise go to its tower, until the viewer waits, aims awa
   under = world.camera.place_under(point)
   expect_tap_goes_to(edit world, point, under)
 }
+
+test "a tower that's raised seven times from one point of the window ends with its spire in view" {
+  var world = tapped([at(24, 9)])
+  window = vec2(1120, 760)
+  world.camera.resize(window)
+  expect ask_for(edit world, :tower, at(26, 11)) is none
+  world.set_pace(:pause)
+  world.step(20)
+  world.choose(:tower)
+  expect spot_at(world.place_meant(vec2(966, 276))) == at(26, 13)
+  stone = copy world.growth.promised.quarry
+  for k in 0..9 {
+    expect world.tap(vec2(966, 276)) == if k < 7 { none } else { some(:too_tall) }
+    world.step(0.5)
+  }
+
+  expect world.growth.promised.quarry == stone - 28 and world.growth.promised.families == 1
+  run(edit world, 20)
+  tip = world.camera.point_over(vec2(26.5, 24))
+  expect world.tiles.any(tile => tile.look == :spire and tile.corner == vec2(26, 23))
+  expect 0 < tip.x < window.x and 0 < tip.y < window.y
+}
+
+test "a repeated tap still finds its tower once Rewind has withdrawn the storey that it was on" {
+  var world = with_raises(0)
+  world.camera.resize(vec2(1120, 760))
+  build_until(edit world, at(14, 8))
+  expect world.ask(vec2(14.5, 6.5)) is none
+  point = world.camera.point_over(vec2(14.5, 9.5))
+  expect world.tap(point) is none
+  world.set_pace(:rewind)
+  expect world.tap(point) is none
+    and world.growth.works == [Work { spot: at(14, 9), piece: :belfry }]
+}

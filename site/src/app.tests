@@ -1226,3 +1226,65 @@ test "nine taps at one point all go to the tower, while the camera follows its s
   pause_at_stone(tab, "88")
   expect ledger(tab) == ["1", "1", "88", "1,172"]
 }
+
+// The Rossi room and a tower of five storeys stand, and a raise has just been ordered.
+fn open_with_waiting_raise() -> BrowserTab {
+  tab = open_with_tower()
+  tab.press("b")
+  pause_at_stone(tab, "42")
+  tab.click("Bell tower")
+  tap(tab, 14.5, 6.5)
+  tab
+}
+
+fn hold(tab: BrowserTab, key: Str) {
+  tab.key_down(key)
+  for _ in 0..10 {
+    wait(200ms)
+    tab.key_repeat(key)
+  }
+
+  tab.key_up(key)
+}
+
+test "a press of Rewind that withdraws a raise stops there, and a second goes on to the bare hill" {
+  set_time_limit(300s)
+  tab = open_with_waiting_raise()
+  tab.click("Rewind")
+  wait(10s)
+  expect ledger(tab) == ["1", "1", "42", "1,218"]
+    and tab.attribute("Pause", "aria-pressed") == "true"
+  point_at(tab, 14.5, 6.5)
+  tab.press("1")
+  expect tab.is_visible("A bell tower, with 5 storeys.")
+
+  tab.set_frame_rate(30)
+  tab.click("Rewind")
+  expect becomes_true(1s, () => ledger(tab)[3] == "1,238")
+  wait(1s)
+  expect ledger(tab) == ["0", "0", "0", "1,260"]
+}
+
+test "holding a key down on Rewind is one press" {
+  set_time_limit(300s)
+  (tab, key) = (open_with_waiting_raise(), each("r", "enter", "space"))
+  if key != "r" { tab.focus("Rewind") }
+  hold(tab, key)
+  wait(10s)
+  expect ledger(tab) == ["1", "1", "42", "1,218"]
+    and tab.attribute("Pause", "aria-pressed") == "true"
+  hold(tab, key)
+  wait(2s)
+  expect ledger(tab) == ["0", "0", "0", "1,260"]
+}
+
+test "once the first family is withdrawn, the next tap founds a town that grows by itself" {
+  set_time_limit(300s)
+  tab = open_world()
+  tab.click("Settle")
+  wait(1s)
+  tab.click("Rewind")
+  expect ledger(tab) == ["0", "0", "0", "1,260"]
+  tap(tab, 22.5, 20)
+  expect becomes_true(60s, () => ledger(tab)[0] == "2")
+}

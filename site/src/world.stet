@@ -240,6 +240,14 @@ pub fn World.set_pace(edit self, pace: Pace) {
     identical(@growth, old @growth) and @pace == pace
   }
 
+  // A press that withdraws anything stops there. Only a rewind takes anything down, and none begins
+  // by itself, so all that it leaves stands however long the viewer waits.
+  claim if pace == :rewind and old @growth.awaits_guests {
+    @pace == (if @growth.is_founded() { Pace.pause } else { :build })
+  } else {
+    identical(@growth, old @growth) and @pace == pace
+  }
+
   @pace = pace
   if pace == :rewind and @growth.awaits_guests {
     @take_back_project()

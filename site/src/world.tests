@@ -736,3 +736,37 @@ test "a repeated tap still finds its tower once Rewind has withdrawn the storey 
   expect world.tap(point) is none
     and world.growth.works == [Work { spot: at(14, 9), piece: :belfry }]
 }
+
+fn buildings_of(world: World) -> List<Spot> {
+  world.growth.town.layout.pieces.filter((_, piece) => piece.completes_building()).keys()
+}
+
+test "whenever Rewind withdraws a tap, every room, work and raise stands until it's pressed again" (
+  seed: u16,
+) {
+  set_time_limit(120s)
+  var rng = random.new(seed)
+  slope = Hill.all[rng.below(3)].slope()
+  var world = World(slope, seed), x = rng.between(7, 30)
+  for _ in 0..12 {
+    if rng.chance(0.6) { x = rng.between(7, 30) }
+    choice = Choice.all[rng.below(3)]
+    if ask_for(edit world, choice, at(x, slope.height(x))) is not none { continue }
+    if rng.chance(0.3) { world.set_pace([Pace.pause, :hurry][rng.below(2)]) }
+    world.step(F32(rng.between(0, 300)) / 100)
+    if rng.chance(0.6) { continue }
+
+    (standing, withdraws) = (buildings_of(world), copy world.growth.awaits_guests)
+    world.set_pace(:rewind)
+    if withdraws {
+      run(edit world, 3)
+      expect buildings_of(world) == standing and world.growth.works == []
+      expect world.pace == if standing.is_empty() { Pace.build } else { :pause }
+      if standing.is_empty() or rng.chance(0.7) { continue }
+      world.set_pace(:rewind)
+    }
+
+    world.step(60)
+    expect not world.growth.is_founded() and world.pace == :build
+  }
+}

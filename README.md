@@ -32,7 +32,8 @@ A claim only goes when its room or its work does, by a rewind to an earlier town
 - With Family chosen, a tap is either refused at once, with its reason, or brings one family. Its first room is at most two squares from the tap, counting across plus up or down, though the first family looks as far as it must. A refused tap changes nothing. A tap on a room whose stone has left the quarry only points at it.
 - Invited families come in the order of their taps, once the project in hand is finished, and before the town begins anything else. Their plots are outlined, and the masons work faster while there's a queue.
 - A tap is judged as though everything promised or begun already stood. So a waiting family has its daylight, its way home, its plots and its stone, though the ledger counts that stone in the quarry until it leaves. Its claims can be pointed at and shown, like anyone's.
-- Pressing Rewind, however briefly, or starting over withdraws every invitation whose first room isn't built, and takes back any stairs that were begun for it. Pausing withdraws none, and a tap that's accepted ends a pause or a rewind.
+- Pressing Rewind or starting over withdraws every invitation whose first room isn't built, and takes back any stairs that were begun for it. Pausing withdraws none, and a tap that's accepted ends a pause or a rewind.
+- A press of Rewind that withdraws any invitation, order or raise stops there, with the town paused, or with a bare hill that's ready for a first tap. A press with nothing to withdraw rewinds the town. Holding a key down is one press.
 - Newcomers gather by the latest tap whose family hasn't been withdrawn or rewound.
 - No two families share a name, and no name changes. The first 40 have one surname each, and later ones have two, as the Rossi-Amato family does.
 
@@ -42,7 +43,7 @@ A claim only goes when its room or its work does, by a rewind to an earlier town
 - **A work's sky** is clear of rock and masonry when it's ordered, and nothing is ever built there, not even a stair. Skies may overlap each other, wedges and wells. A work also claims a route to the harbor, from the piazza's middle or the tower's gateway.
 - **A claim refuses only what would harm it.** A route refuses only a family, and only a piazza's sky refuses a piazza. Where claims overlap, works' skies object first, then windows, then routes, and the oldest of each.
 - **An order** shares the invitations' queue and its rules, so it's refused on stone, on a waiting plot or outside the town. It takes the nearest site within two squares of the tap, and of those the one that takes the fewest blocks, with its stairs and arches. It brings no family, and doesn't change where newcomers gather.
-- **Rewind** withdraws an unfinished work, and takes a finished one down whole, with its claims. After withdrawing anything, it waits a moment before it takes the next project.
+- **Rewind** withdraws an unfinished work, and takes a finished one down whole, with its claims.
 - **The choice** goes back to Family after an accepted order for a new work, or when the hill is bare again.
 - **Pointing at a work,** built or waiting, shows its sky and its route. With Family or Piazza chosen, a tap on a storey whose stone has left the quarry only points at it. A tap on a piazza is a tap in its sky.
 

@@ -1268,6 +1268,9 @@ test "a press of Rewind that withdraws a raise stops there, and a second goes on
 test "holding a key down on Rewind is one press" {
   set_time_limit(300s)
   (tab, key) = (open_with_waiting_raise(), each("r", "enter", "space"))
+
+  // Space only presses a button as it's let go, so the raise has to be kept waiting.
+  tab.press("p")
   if key != "r" { tab.focus("Rewind") }
   hold(tab, key)
   wait(10s)

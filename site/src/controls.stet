@@ -51,9 +51,12 @@ pub fn press(event: KeyEvent) {
   command = @listener.press(event, choices + tools) else return
   match command {
     :choose(choice) => stage.choose(choice)
-    :apply(tool) => apply(tool)
+    :apply(tool) => if not is_held_down(tool, event) { apply(tool) }
   }
 }
+
+// A second press of Rewind takes the town down, so a key's repeats mustn't count as one.
+fn is_held_down(tool: Tool, event: KeyEvent) -> Bool { tool == :rewind and event.repeat }
 
 fn apply(tool: Tool) {
   match tool {
@@ -122,6 +125,9 @@ pub view Controls() {
           data-tip={tool.label}
           data-tip-keys={tool.keys}
           on.click={apply(tool)}
+          on.keydown={
+            if event.key == "Enter" and is_held_down(tool, event) { event.prevent_default() }
+          }
         >
           <Icon name={tool.icon}/>
         </button>

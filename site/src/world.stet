@@ -230,30 +230,23 @@ fn World.respond(edit self, to_tap: Objection?) -> Objection? {
   objection
 }
 
-// Rewinding withdraws the invitations and orders at once, however soon it's stopped.
+// A press of Rewind that withdraws anything stops there. Only a running rewind takes anything down,
+// and none begins by itself, so all that the press leaves stands however long the viewer waits.
 pub fn World.set_pace(edit self, pace: Pace) {
-  claim if pace == :rewind {
-    not @growth.awaits_guests
-      and (@growth.works.is_empty() or not old @growth.awaits_guests)
-      and has_every_building(@growth.town, old @growth.town)
-  } else {
-    identical(@growth, old @growth) and @pace == pace
-  }
-
-  // A press that withdraws anything stops there. Only a rewind takes anything down, and none begins
-  // by itself, so all that it leaves stands however long the viewer waits.
   claim if pace == :rewind and old @growth.awaits_guests {
-    @pace == (if @growth.is_founded() { Pace.pause } else { :build })
+    not @growth.awaits_guests
+      and @growth.works.is_empty()
+      and has_every_building(@growth.town, old @growth.town)
+      and @pace == (if @growth.is_founded() { Pace.pause } else { :build })
   } else {
     identical(@growth, old @growth) and @pace == pace
   }
 
-  @pace = pace
   if pace == :rewind and @growth.awaits_guests {
+    (@pace, @effort) = (:pause, 0)
     @take_back_project()
-
-    // What the masons had done toward their next piece mustn't take the next project down at once.
-    @effort = 0
+  } else {
+    @pace = pace
   }
 }
 

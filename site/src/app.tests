@@ -1291,3 +1291,45 @@ test "once the first family is withdrawn, the next tap founds a town that grows 
   tap(tab, 22.5, 20)
   expect becomes_true(60s, () => ledger(tab)[0] == "2")
 }
+
+// The square under a pixel is the town's if pointing there names a home.
+fn homes_behind_panel(tab: BrowserTab) -> Int {
+  panel = tab.bounding_box(css("header"))
+  var found = 0
+  for k in 0..16 * 8 {
+    tab.point_at(
+      css("canvas"),
+      panel.x + panel.width * (1 - F64(k % 16) / 32),
+      panel.y + panel.height * (1 - F64(k / 16) / 16),
+    )
+    if tab.has_text(css(".caption"), "Home of") { found += 1 }
+  }
+
+  found
+}
+
+test "the title panel hides no house on a sheer cliff at the shore, unless the view is moved" {
+  set_time_limit(600s)
+  tab = open_world()
+  tab.resize(1024, 768)
+  wait(1s)
+  tab.point_at(css("canvas"), 200, 100)
+  tab.pointer_down()
+  tab.point_at(css("canvas"), 1000, 100)
+  tab.pointer_up()
+  tap_pixel(tab, "mouse", 290, 100)
+  tab.hover("Hurry")
+  tab.click("Hurry")
+  finished = "The town is finished. Rewind it, and it will grow another way."
+  expect becomes_true(90s, () => tab.is_visible(finished))
+  wait(10s)
+  expect homes_behind_panel(tab) == 0 and ledger(tab)[0] != "0"
+
+  tab.scroll_by(css("canvas"), 0, -150)
+  tab.point_at(css("canvas"), 500, 600)
+  tab.pointer_down()
+  tab.point_at(css("canvas"), 450, 450)
+  tab.pointer_up()
+  wait(5s)
+  expect homes_behind_panel(tab) > 0
+}

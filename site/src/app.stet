@@ -1,4 +1,5 @@
 // The page: the canvas, with its words and controls laid over it.
+import browser
 import widgets/dialog
 import widgets/toasts
 import widgets/tooltips
@@ -56,7 +57,7 @@ fn caption(world: World) -> Text {
 view Page() {
   <main class="light" on.keydown={controls.press(event)}>
     <Stage/>
-    <header>
+    <header on.mount={stage.set_panel(element)}>
       <h1>"Hill Town Courtesy"</h1>
       if stage.has_gpu == false {
         <p role="alert">"This page needs a browser with WebGPU."</p>

@@ -26,8 +26,10 @@ const fewest_squares: F32 = 6
 // `window` is in the page's pixels, and `scale` is how many of them one square takes. The camera
 // follows the town until it `is_held` by the viewer. Till then it shows the `framed` region, which
 // glides after the town whatever the window's size. `moves` counts those that the viewer has made.
+// The title panel covers the window from its top left corner to the point `panel`.
 pub type Camera {
   window: Vec2 = vec2(1, 1),
+  pub panel: Vec2 = Vec2.zero(),
   center: Vec2 = Vec2.zero(),
   scale: F32 = 1,
   framed: Region = whole_hill,

@@ -5,7 +5,7 @@ import ./draw/tiles { Tile }
 import ./hills { Hill }
 import ./planning/samples { jagged }
 import ./rules/slope { Slope }
-import ./world { World }
+import ./world { Choice, World }
 
 fn sized(window: Vec2) -> Camera {
   var camera = Camera()
@@ -284,4 +284,67 @@ test "a camera that follows keeps a spire in view as its tower is raised to the 
 
     expect world.ask(vec2(20.5, 25.5)) == if top < 31 { none } else { some(:too_tall) }
   }
+}
+
+// Whether anything that's painted of the town is above and to the left of this point of the window.
+fn paints_behind(world: World, corner: Vec2) -> Bool {
+  limit = world.camera.place_under(corner)
+  for tile in world.tiles {
+    if tile.corner.x - 0.5 > limit.x or tile.corner.y + 1.5 < limit.y { continue }
+    for k in 0..1600 {
+      place = tile.corner + vec2(F32(k % 40), F32(k / 40)) / 20 - 0.5
+      if place.x > limit.x or place.y < limit.y { continue }
+      color = masonry.color_at(Tile { ..tile, built_at: 0 }, place, Light(9, pixel: 0.001))
+      if color is some(paint) and paint.a > 0 { return true }
+    }
+  }
+
+  false
+}
+
+// A paused town, with some works, on a cliff that's near the shore.
+fn cliff_town(edit rng: Rng) -> World {
+  (edge, top) = (rng.between(7, 14), rng.between(6, 30))
+  var slope = Slope.level()
+  for x in edge..columns { slope.set_height(x, top) }
+  var world = World(slope, rng.below(1000))
+  for choice in [Choice.family, :tower, :piazza] {
+    world.choose(choice)
+    _ = world.ask(vec2(F32(edge + rng.below(6)), F32(slope.height(edge))) + 0.5)
+  }
+
+  pieces = world.growth.works.size + rng.below(40)
+  while world.growth.town.layout.pieces.size < pieces or not world.growth.works.is_empty() {
+    world.step(0.3)
+  }
+
+  world.set_pace(:pause)
+  world
+}
+
+test "at rest, a following camera has the town clear of the panel, and only moves if it has to" (
+  seed: u16,
+) {
+  set_time_limit(120s)
+  var rng = random.new(seed)
+  window = vec2(F32(rng.between(324, 1600)), F32(rng.between(320, 1000)))
+  panel = if window.y <= 480 { vec2(312, 105) } else { vec2(min(384, window.x - 16), 190) }
+  var world = cliff_town(edit rng)
+  world.camera.resize(window)
+  var without_panel: World = copy world
+  world.camera.panel = panel
+  world.step(30)
+  without_panel.step(30)
+
+  expect not paints_behind(world, panel)
+  expect [vec2(-6.9, 0), vec2(-6.9, 7)].all(by_quarry => world.camera.sees(by_quarry))
+  expect world.tiles.all(tile => [0, 1].all(k => world.camera.sees(tile.corner + F32(k) * 0.9)))
+  if not paints_behind(without_panel, panel + without_panel.camera.scale * 0.7) {
+    expect world.camera.view() == without_panel.camera.view()
+  }
+
+  // Taking hold of the view doesn't change its scale, or slide it along the hill.
+  (scale, center) = (copy world.camera.scale, copy world.camera.center)
+  world.camera.drag(window / 2, window / 2, 1)
+  expect is_near(world.camera.scale, scale) and is_near(world.camera.center.x, center.x)
 }

@@ -16,6 +16,7 @@ import ./world { Choice, Pace, Pointer, World, middle_of, spot_at }
 pub var world = World(Hill.headland.slope(), new_seed())
 pub var has_gpu: Bool? = none
 var screen: HTMLCanvasElement? = none
+var panel: HTMLElement? = none
 var pointers = gestures.Pointers.new()
 
 // A blank canvas takes no input, since there's nothing to aim at.
@@ -53,6 +54,10 @@ task play {
     last_frame = now
     graphics.resize_to_display(canvas)
     @world.camera.resize(vec2(F32(max(canvas.client_width, 1)), F32(max(canvas.client_height, 1))))
+    if @panel?.get_bounding_client_rect() is some(box) {
+      @world.camera.panel = vec2(F32(box.right), F32(box.bottom))
+    }
+
     @world.step(seconds)
     scene.draw(@world, canvas)
     @has_picture = true
@@ -65,6 +70,7 @@ fn new_seed() -> Int {
 }
 
 pub fn start_on(slope: Slope) { @world.start_on(slope, new_seed()) }
+pub fn set_panel(element: HTMLElement) { @panel = element }
 pub fn settle_midway() { _ = ask(vec2(F32(columns) / 2, 0)) }
 pub fn set_pace(pace: Pace) { @world.set_pace(pace) }
 pub fn follow_town() { @world.camera.release() }

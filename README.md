@@ -13,6 +13,7 @@ Houses pile up a cliff one room at a time, and each has to leave its older neigh
 - **Raise** a tower by tapping it while Bell tower is chosen. Each tap adds a storey.
 - **Drag, pinch or scroll** to look closer. The toolbar pauses, hurries, shows every claim, or **rewinds** the town so that it can grow another way.
 - **The camera** follows the town until you move it. "Show the whole town" glides it back. While it follows, or is zoomed right out, the whole of every roof, terrace and spire is in view, so the further out you zoom, the less you can drag the hill aside.
+- **The title panel** covers no part of the town once the following camera has come to rest. If it would, the camera stands further back. In a view that you've moved yourself, it may cover anything.
 - **Resizing the window** keeps the town framed. A view that you've moved keeps its middle and its scale, within the limits on zooming. If that leaves it zoomed right out, it shifts as far as it must to show the whole hill.
 - **With a keyboard,** Tab to the picture. The arrows move a cursor that points, and draw the slope while Shift is held. Enter or Space taps, and + and − zoom.
 

@@ -1325,10 +1325,9 @@ test "the title panel hides no house on a sheer cliff at the shore, unless the v
   wait(10s)
   expect homes_behind_panel(tab) == 0 and ledger(tab)[0] != "0"
 
-  tab.scroll_by(css("canvas"), 0, -150)
   tab.point_at(css("canvas"), 500, 600)
   tab.pointer_down()
-  tab.point_at(css("canvas"), 450, 450)
+  tab.point_at(css("canvas"), 350, 550)
   tab.pointer_up()
   wait(5s)
   expect homes_behind_panel(tab) > 0

@@ -17,8 +17,23 @@ pub fn around(spots: [Spot]) -> Region {
     share = min(max(share, max(needed.x, needed.y)), 1)
   }
 
-  Region { low: whole_hill.low * vec2(1, share), high: whole_hill.high * share }
+  share_of_hill(share)
 }
+
+// A share that's over 1 has all of the hill, and more of the sea and the sky.
+fn share_of_hill(share: F32) -> Region {
+  more_sea = (whole_hill.high.x - whole_hill.low.x) * max(share - 1, 0)
+  Region {
+    low: whole_hill.low * vec2(1, share) - vec2(more_sea, 0),
+    high: whole_hill.high * vec2(min(share, 1), share),
+  }
+}
+
+// Where the camera has to stand back from the panel, it leaves this many pixels to spare.
+const panel_margin: F32 = 8
+
+// A window that needs more than this is nearly all panel.
+const largest_share: F32 = 10
 
 // Zoomed right in, this many squares fit across the window's shorter side.
 const fewest_squares: F32 = 6
@@ -47,15 +62,15 @@ pub fn Camera.resize(edit self, window: Vec2) {
     return
   }
 
-  @zoom_to(@scale)
+  @zoom_to(@scale, least: @smallest_scale())
   if @scale == @smallest_scale() { @keep_to_hill() }
 }
 
 fn Camera.smallest_scale(self) -> F32 { @framing(whole_hill).1 }
 
 // Comes as near to that scale as the limits allow.
-fn Camera.zoom_to(edit self, scale: F32) {
-  @scale = max(min(scale, min(@window.x, @window.y) / fewest_squares), @smallest_scale())
+fn Camera.zoom_to(edit self, scale: F32, least: F32) {
+  @scale = max(min(scale, min(@window.x, @window.y) / fewest_squares), least)
 }
 
 // A window that's taller than the region shows more sky than sea.
@@ -80,6 +95,26 @@ pub fn Camera.point_over(self, place: Vec2) -> Vec2 {
   (place - @view().top_left) / @view().size * @window
 }
 
+// The region that's around the town, or a larger one if the panel would cover any of these upper
+// left corners of its pieces.
+pub fn Camera.clear_of_panel(self, town: Region, corners: [Vec2]) -> Region {
+  if not @panel_covers(corners, town, margin: 0) { return town }
+  var share = town.high.y / whole_hill.high.y
+  while share < largest_share {
+    share *= 1.02
+    region = share_of_hill(share)
+    if not @panel_covers(corners, region, margin: panel_margin) { return region }
+  }
+
+  town
+}
+
+fn Camera.panel_covers(self, corners: [Vec2], region: Region, margin: F32) -> Bool {
+  (center, scale) = @framing(region)
+  edge = Camera { ..self, center, scale }.place_under(@panel + margin)
+  corners.any(corner => corner.x < edge.x and corner.y > edge.y)
+}
+
 pub fn Camera.has_risen_to(self, place: Vec2) -> Bool {
   place.x <= @framed.high.x and place.y <= @framed.high.y
 }
@@ -98,7 +133,9 @@ pub fn Camera.glide_toward(edit self, region: Region, seconds: F32) {
 // Moves what was under `from` to `to`, and enlarges it. The hill can't be lost from sight.
 pub fn Camera.drag(edit self, from: Vec2, to: Vec2, zoom: F32) {
   grabbed = @place_under(from)
-  @zoom_to(@scale * zoom)
+
+  // To clear the panel, the camera may have gone further out than the viewer can.
+  @zoom_to(@scale * zoom, least: min(@scale, @smallest_scale()))
   @center += grabbed - @place_under(to)
   @keep_to_hill()
   @is_held = true
@@ -108,7 +145,7 @@ pub fn Camera.drag(edit self, from: Vec2, to: Vec2, zoom: F32) {
 // Zoomed right out, the view has all of the hill. It may leave out more as it's zoomed in, so that
 // zooming out slides it back without a jump. Its middle is always over the hill.
 fn Camera.keep_to_hill(edit self) {
-  may_leave_out = (whole_hill.high - whole_hill.low) * (@scale / @smallest_scale() - 1)
+  may_leave_out = (whole_hill.high - whole_hill.low) * max(@scale / @smallest_scale() - 1, 0)
   reach = @window / @scale / 2 + may_leave_out
   @center = @center.max(whole_hill.high - reach).min(whole_hill.low + reach)
   @center = @center.max(Vec2.zero()).min(whole_hill.high)

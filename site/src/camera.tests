@@ -328,7 +328,7 @@ test "at rest, a following camera has the town clear of the panel, and only move
   set_time_limit(120s)
   var rng = random.new(seed)
   window = vec2(F32(rng.between(324, 1600)), F32(rng.between(320, 1000)))
-  panel = if window.y <= 480 { vec2(312, 105) } else { vec2(min(384, window.x - 16), 190) }
+  panel = if window.y <= 480 { vec2(312, 116) } else { vec2(min(384, window.x - 16), 166) }
   var world = cliff_town(edit rng)
   world.camera.resize(window)
   var without_panel: World = copy world
@@ -343,8 +343,8 @@ test "at rest, a following camera has the town clear of the panel, and only move
     expect world.camera.view() == without_panel.camera.view()
   }
 
-  // Taking hold of the view doesn't change its scale, or slide it along the hill.
+  // Taking hold of the view keeps its scale, and only slides it to put its middle over the hill.
   (scale, center) = (copy world.camera.scale, copy world.camera.center)
   world.camera.drag(window / 2, window / 2, 1)
-  expect is_near(world.camera.scale, scale) and is_near(world.camera.center.x, center.x)
+  expect is_near(world.camera.scale, scale) and is_near(world.camera.center.x, max(center.x, 0))
 }

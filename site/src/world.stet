@@ -338,8 +338,9 @@ fn World.follow_town(edit self, seconds: F32) {
     piece == :belfry and not @camera.has_risen_to(middle_of(spot.above()) + 0.5)
   })
 
+  town = if @growth.is_founded() { camera.around(pieces.keys()) } else { camera.whole_hill }
   @camera.glide_toward(
-    if @growth.is_founded() { camera.around(pieces.keys()) } else { camera.whole_hill },
+    @camera.clear_of_panel(town, pieces.map((spot, piece) => tiles.upper_left(spot, piece))),
     if is_late { seconds * 4 } else { seconds },
   )
 }

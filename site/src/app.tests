@@ -1332,3 +1332,24 @@ test "the title panel hides no house on a sheer cliff at the shore, unless the v
   wait(5s)
   expect homes_behind_panel(tab) > 0
 }
+
+test "a finger that pointed at a house leaves no outline on the bare hill, but a mouse has one" {
+  set_time_limit(300s)
+  tab = open_world()
+  hold_camera(tab)
+  look(tab)
+  (bare_44, bare_30) = (color_at(tab, 44.5, 21.5).b, color_at(tab, 30.5, 13.5).b)
+  touch(tab, 44.5, 28)
+  expect becomes_true(30s, () => ledger(tab)[0] == "1")
+  tab.tap("Pause")
+  touch(tab, 44.5, 21.5)
+  expect tab.is_visible("Home of the Rossi family, with 1 room.")
+
+  tab.tap("Rewind")
+  wait(3s)
+  look(tab)
+  expect ledger(tab)[3] == "1,260" and color_at(tab, 44.5, 21.5).b < bare_44 + 10
+  point_at(tab, 30.5, 25)
+  look(tab)
+  expect color_at(tab, 30.5, 13.5).b > bare_30 + 25
+}

@@ -307,6 +307,11 @@ pub fn World.outline(self) -> List<Work>? {
 // The squares that are spoken for and still empty. Before there's a town, it's the one that a tap
 // would ask for.
 pub fn World.plots(self) -> List<Spot> {
+  // On a bare hill, a mouse or the keyboard's cursor outlines one square, and nothing else does.
+  claim if not @growth.is_founded() {
+    result.size == (if @pointer is some(:hovering(_) | :steering(_)) { 1 } else { 0 })
+  }
+
   if not @growth.is_founded() and @pointed_place() is some(place) { return [@wish_at(place)] }
 
   awaiting_stone = @growth.town.layout.pieces.keys().filter(spot => @age_of(spot) < 0)

@@ -58,7 +58,7 @@ A claim only goes when its room or its work does, by a rewind to an earlier town
 - To Rewind, each raise is a project of its own. A waiting one is withdrawn, and a finished one comes off, with the belfry and its sky back where they were.
 
 ## Before a tap
-In a founded town, wherever a tap would be accepted, a mouse or the keyboard's cursor outlines all that it would build, and the caption gives the total in place of any other words. The home, piazza or tower is bolder than its stairs and arches, then and while it waits. Pointing changes nothing, and a tap promises just what pointing showed, unless the town has changed since. A finger gets no outline before it taps.
+In a founded town, wherever a tap would be accepted, a mouse or the keyboard's cursor outlines all that it would build, and the caption gives the total in place of any other words. The home, piazza or tower is bolder than its stairs and arches, then and while it waits. Pointing changes nothing, and a tap promises just what pointing showed, unless the town has changed since. A finger gets no outline before it taps. On a bare hill, a mouse or the keyboard's cursor outlines where the first family would settle, and a finger leaves no outline.
 
 ## Limits
 - The search tries one way to each site, the cheapest, and drops the site if the room, its wedge, the work or its sky would be in that way. So now and then a tap is refused with "Nobody can find a good site there" when another way would do.

@@ -278,10 +278,15 @@ pub fn World.claim_against_raise(self) -> Claim? {
   claims.behind(try orders.objection_to_raise(@growth.promised, spot_at(place)))
 }
 
-// The square that a mouse or the keys would tap in a founded town. A finger doesn't aim first.
+// The place that a mouse or the keys would tap. A finger doesn't aim first.
+fn World.aimed_place(self) -> Vec2? {
+  if @pointer is some(:picking(_)) { none } else { @pointed_place() }
+}
+
+// That place's square, in a founded town.
 fn World.aim(self) -> Spot? {
-  if not @growth.is_founded() or @pointer is some(:picking(_)) { return none }
-  spot_at(try @pointed_place())
+  if not @growth.is_founded() { return none }
+  spot_at(try @aimed_place())
 }
 
 // Works out what a tap would build, if the aim, the choice or the promised town has changed.
@@ -312,7 +317,7 @@ pub fn World.plots(self) -> List<Spot> {
     result.size == (if @pointer is some(:hovering(_) | :steering(_)) { 1 } else { 0 })
   }
 
-  if not @growth.is_founded() and @pointed_place() is some(place) { return [@wish_at(place)] }
+  if not @growth.is_founded() and @aimed_place() is some(place) { return [@wish_at(place)] }
 
   awaiting_stone = @growth.town.layout.pieces.keys().filter(spot => @age_of(spot) < 0)
   waiting = awaiting_stone + @growth.works.map(work => work.spot)

@@ -82,7 +82,8 @@ pub fn of(growth: Growth, built_at: Map<Spot, F32>, now: F32) -> List<Tile> {
   tiles
 }
 
-// Nothing that's painted for a piece is above this or to its left: no roof, spire, railing or balcony.
+// Nothing that's painted for a piece is above this or to its left: no roof, spire, railing or
+// balcony.
 pub fn upper_left(spot: Spot, piece: Piece) -> Vec2 {
   overhang = match piece {
     :room(Room { window: some(Outlook { side: :left, is_wide: true }), .. }) => vec2(-0.45, 1.35)

@@ -407,6 +407,7 @@ fn Growth.promise(edit self, take works: List<Work>) {
   proved require finishes_towers(works)
   claim @works == old @works + works and is_queue(old @promised, works, @promised)
   claim raises_a_tower(old @promised, works) or has_every_building(@promised, old @promised)
+  claim keeps_way_to_summit(@promised, old @promised)
 
   after = with_works(@promised, works) else panic("the plan was tried on this very town")
   proof queues_join(@town, @works, @promised, works, after)

@@ -64,6 +64,9 @@ In a founded town, wherever a tap would be accepted, a mouse or the keyboard's c
 - The search tries one way to each site, the cheapest, and drops the site if the room, its wedge, the work or its sky would be in that way. So now and then a tap is refused with "Nobody can find a good site there" when another way would do.
 - The way to column 44 is the one that this search finds. Very rarely a raise would make it lose that way, and is refused in the same words.
 - A reload loses the town, and a drawn slope.
+- Refusals can briefly cover the town in a small window.
+- A click goes to whatever is under it by then, even the second of a double click.
+- Phones under 324 pixels wide aren't supported.
 
 ## What's proved
 **The law** is the check that every piece has to pass. These hold for any slope and any order of building. They're claims in site/src/rules, and no other code can change a town except through the law.
@@ -90,15 +93,17 @@ For these proofs, "wedge", "well", "sky", "walk" and "support" are defined in me
 - An accepted raise adds one storey to the tapped tower, for 4 blocks, and moves its belfry up. It changes no other piece, and brings no family. Only a raise or a rewind moves a belfry.
 - A refused tap leaves the town, the queue and the choice as they were.
 - An invitation or an order is refused only if its square is filled, spoken for or out of town, it would harm a claim there, the stone is short, or the search finds no site.
-- A raise is refused as too tall just when the tower has 12 storeys or its belfry is in the top row. Otherwise it's refused only for a sky or a window that it would harm, or for want of stone.
-- Pointing doesn't change the town. The plan behind the outline is never out of date: there's one just if a tap there would be accepted, and that tap promises exactly that plan.
+- A raise is refused as too tall just when the tower has 12 storeys or its belfry is in the top row. Otherwise it's refused only for a sky or a window that it would harm, for want of stone, or for losing the way to column 44.
+- If the search finds a way to column 44 or beyond, it still finds one after any project is promised, whether that's a home, a room, a terrace, a work or a raise.
+- Pointing doesn't change the town. The plan behind the outline is never out of date: there's one just if a tap there would be accepted, and that tap promises exactly that plan, even when it repeats a raise.
+- A bare hill has one plot to outline while a mouse or the keyboard's cursor points, and otherwise none.
 - The choice is Family on a bare hill, and after an accepted invitation or order. After a raise it stays Bell tower.
 - Every promised piece either stands, or waits in the queue with its stone kept for it in the quarry.
 - The queue is built in order, the law accepts each piece when its turn comes, and the town begins nothing of its own until the queue is empty.
 - Every tower goes up to a belfry, unless its next storey is at the front of the queue. So no rewind leaves a stump.
 - Only rewinding or starting over takes back a piece or a route, built or promised, and a rewind never begins by itself.
 - A rewind goes back to an earlier town, and whatever still stands keeps its route.
-- Pressing Rewind withdraws every waiting invitation, order and raise. The press itself takes down no room, finished work or finished raise, but the rewind goes on to those unless it's stopped at once.
+- Pressing Rewind withdraws every waiting invitation, order and raise. A press that withdraws any takes down no room, finished work or finished raise, and leaves the town paused, or the bare hill ready to build on. So nothing more comes down until Rewind is pressed again, or the viewer starts over.
 
 **The search** lists sites, puts a cost on each, and tries them on a copy of the town. A site is *courteous* if it passes that trial. It's proved that the law accepts all of such a site's pieces, and that among the courteous sites on the list:
 
@@ -111,9 +116,9 @@ For these proofs, "wedge", "well", "sky", "walk" and "support" are defined in me
 
 **Where the proofs stop.** These are only tested:
 
-- **That no site walls off the hill.** The trial does less than that rule says. It passes a site that cuts off up to a fifth of the squares that could be reached, not counting those above a new work's sky, and a fifth can be a whole summit. See REVIEWS.md.
+- **That the search's way to column 44 is real.** After each project in random towns, its stairs and arches are laid by the law's rules, and walked by a separate flood fill. The rule about a fifth of the squares is only tested too.
 - **That anything gets built.** The proofs say what may be built, and in what order. They don't say that the search lists every site at its right cost, that the town takes up what the search picks for a newcomer or a next room, or that the masons keep working.
-- **What a tap means:** which square it's on, and whether it counts as a raise.
+- **What a tap means:** which square it's on, whether it counts as a raise, and whether it repeats one.
 - **What each piece costs,** apart from a raise.
 - **All that's drawn or written on the page,** including the outline and the ledger, and the rest of what the controls do.
 
@@ -127,10 +132,10 @@ Outside the law, nothing is proved about a call that panics. A slip in the searc
 - Which square a tap or a pointer is on, the words of a refusal, and whether one that finds no home blames the quarry. Random quick taps are compared with the same taps made one home at a time.
 - That names differ. All are compared, for as many families as there are blocks of stone.
 - That a rewind takes back whole projects, stairs and all, and each raise by itself, and that the picture keeps up with random taps, pauses and rewinds.
-- That a raise walls off nothing, and that a town with no raises grows as it used to. Random raises are compared with a plain model, and four recorded towns piece by piece.
+- That a town which never walled off its hill, and has no raises, grows as it used to. Four recorded towns are compared piece by piece, and two by their totals. Random raises are compared with a plain model.
 - That nothing hides the quarry's stack. It's checked against every square that can be filled, the boats, and the camera's view of random towns in random windows.
-- The viewer's input: that a pinch or a drag of the camera never draws, that a blank canvas takes none, that a finger goes on pointing at what it tapped, that a keyboard does what a mouse does, and that a hill's button asks just when there's a drawing to lose. Any claim that would refuse a tap can be seen beforehand, and is named too unless the tap is a raise.
-- The camera. Roofs, terraces and spires are looked for in random windows after random moves, and in each frame of some hurried towns. Random views are resized.
+- The viewer's input: that a pinch or a drag of the camera never draws, that a blank canvas takes none, that a finger goes on pointing at what it tapped, that a keyboard does what a mouse does, that a held key presses Rewind once, that random runs of taps after a raise go to its tower, and that a hill's button asks just when there's a drawing to lose. Any claim that would refuse a tap can be seen beforehand, and is named too unless the tap is a raise.
+- The camera. Roofs, terraces and spires are looked for in random windows after random moves, and in each frame of some hurried towns. Random views are resized. In random windows, nothing that's painted of a town on a cliff is behind the title panel, and a town that's clear of it is framed as if there were none.
 - The masons' pace, where villagers walk and linger, and when the bell swings.
 - That the page works out the outline whenever the pointer or the town changes, and draws it and its total. Its speed was only measured: in Chromium a new square takes about 3 ms, and seldom more than 8.
 - What's shown. Tests with a GPU look for each kind of piece, a fountain, a tower, a raised spire, the claims, an outline, the quarry, flying stone, a villager, boats, a gull and the lamps, and read the page's words. Others check that a tower keeps its belfry and spire while it's raised, that a wedge, a well or a work's sky is drawn in just the squares that it claims, and that a well is the fainter, and no brighter where several overlap. Most decoration was only looked at, and all of it on a software GPU.

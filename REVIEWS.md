@@ -1,5 +1,7 @@
 # Reviews
 
+The five bugs below have been fixed. Rewind now stops at what it withdraws, and the owner's other questions stay as the limits that README.md lists.
+
 ## 2027-01-08, a second look (issue 26)
 Two bugs, each seen on the page in Chromium with a software GPU. Neither breaks SPEC.md's rules on daylight, routes, support or stone. The code hasn't changed since the review below, so its three bugs are still open. A square is (column, row), the address was `/?seed=7`, and the window was 1120 by 760.
 

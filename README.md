@@ -132,7 +132,7 @@ Outside the law, nothing is proved about a call that panics. A slip in the searc
 - Which square a tap or a pointer is on, the words of a refusal, and whether one that finds no home blames the quarry. Random quick taps are compared with the same taps made one home at a time.
 - That names differ. All are compared, for as many families as there are blocks of stone.
 - That a rewind takes back whole projects, stairs and all, and each raise by itself, and that the picture keeps up with random taps, pauses and rewinds.
-- That a town which never walled off its hill, and has no raises, grows as it used to. Four recorded towns are compared piece by piece, and two by their totals. Random raises are compared with a plain model.
+- That a town which never walled off its hill, and has no raises, grows as it used to. Four recorded towns are compared piece by piece, and two by their totals. Random raises are compared with a plain model, and take no square that a way could have used.
 - That nothing hides the quarry's stack. It's checked against every square that can be filled, the boats, and the camera's view of random towns in random windows.
 - The viewer's input: that a pinch or a drag of the camera never draws, that a blank canvas takes none, that a finger goes on pointing at what it tapped, that a keyboard does what a mouse does, that a held key presses Rewind once, that random runs of taps after a raise go to its tower, and that a hill's button asks just when there's a drawing to lose. Any claim that would refuse a tap can be seen beforehand, and is named too unless the tap is a raise.
 - The camera. Roofs, terraces and spires are looked for in random windows after random moves, and in each frame of some hurried towns. Random views are resized. In random windows, nothing that's painted of a town on a cliff is behind the title panel, and a town that's clear of it is framed as if there were none.

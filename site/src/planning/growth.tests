@@ -4,7 +4,7 @@ import ../rules/pieces { Piece }
 import ../rules/slope { shore_columns }
 import ../rules/town { stone_supply }
 import ./samples { can_bring_people_to, jagged, steps_from_harbor }
-import ./survey { Survey }
+import ./survey { Survey, spot_at, square_count }
 import ./ways { Ways }
 
 fn at(x: Int, y: Int) -> Spot { Spot { x, y } }
@@ -481,9 +481,22 @@ fn plainly_raised(town: Town, x: Int) -> Map<Spot, Piece>? {
     if (out == 1 and up >= 0) or (window.is_wide and out == 2 and 1 <= up <= 2) { return none }
   }
 
+  raised = with_works(town, [Work { spot: at(x, y), piece: :belfry }]) else panic("it's lawful")
+  if not can_bring_people_to(raised, 44) { return none }
   pieces[at(x, y - 1)] = :shaft
   pieces[at(x, y)] = :belfry
   pieces
+}
+
+// Any square that can no longer be built on is one that no way had a use for, as a floor or a pier.
+fn expect_no_way_is_lost(earlier: Town, later: Town) {
+  (before, after) = (Survey(earlier), Survey(later))
+  ways = Ways(before)
+  for spot in List.filled_by(square_count, spot_at) {
+    if before.at(spot).is_passable() { expect after.at(spot).is_passable() }
+    if not before.is_free(spot) or after.is_free(spot) { continue }
+    for y in spot.y + 1..rows { expect ways.cost_to(at(spot.x, y)) is none }
+  }
 }
 
 test "among any orders and rewinds, a raise adds one storey if it harms nobody, and walls off nothing" (
@@ -507,7 +520,7 @@ test "among any orders and rewinds, a raise adds one storey if it harms nobody, 
       expected = plainly_raised(before.promised, storey.x)
       expect (growth.raise(storey) is none) == (expected is not none)
       expect growth.promised.layout.pieces == (expected else before.promised.layout.pieces)
-      expect Ways(Survey(growth.promised)).reach() >= Ways(Survey(before.promised)).reach()
+      if expected is not none { expect_no_way_is_lost(before.promised, growth.promised) }
     }
 
     grow(edit growth, [0, 0, 3, 20][rng.below(4)])

@@ -3,8 +3,8 @@ import ./draw/light { Light }
 import ./draw/masonry
 import ./draw/tiles { Tile }
 import ./hills { Hill }
-import ./planning/samples { jagged }
-import ./rules/slope { Slope }
+import ./rules/grid { at }
+import ./tests/helpers/slopes { any_slope, cliff, jagged, slope_of }
 import ./world { Choice, World }
 
 fn sized(window: Vec2) -> Camera {
@@ -32,8 +32,8 @@ test "what's grabbed stays under the pointer, and the camera stays put until it'
 }
 
 test "a small town is seen from close by, and a large one from afar" {
-  expect around([Spot { x: 10, y: 2 }]).high == whole_hill.high / 2
-  expect around([Spot { x: 10, y: 2 }, Spot { x: 47, y: 5 }]) == whole_hill
+  expect around([at(10, 2)]).high == whole_hill.high / 2
+  expect around([at(10, 2), at(47, 5)]) == whole_hill
 }
 
 test "any square that's brought into view is in the window, at any zoom" (
@@ -85,9 +85,9 @@ const roof_corners = painted_corners(:roof)
 const terrace_corners = painted_corners(:terrace)
 const spire_corners = painted_corners(:spire)
 
-fn Camera.sees_roof(self, corner: Vec2) -> Bool { roof_corners.all(at => @sees(corner + at)) }
-fn Camera.sees_terrace(self, corner: Vec2) -> Bool { terrace_corners.all(at => @sees(corner + at)) }
-fn Camera.sees_spire(self, corner: Vec2) -> Bool { spire_corners.all(at => @sees(corner + at)) }
+fn Camera.sees_roof(self, corner: Vec2) -> Bool { roof_corners.all(it => @sees(corner + it)) }
+fn Camera.sees_terrace(self, corner: Vec2) -> Bool { terrace_corners.all(it => @sees(corner + it)) }
+fn Camera.sees_spire(self, corner: Vec2) -> Bool { spire_corners.all(it => @sees(corner + it)) }
 
 fn any_window(edit rng: Rng) -> Vec2 {
   vec2(F32(rng.between(300, 3000)), F32(rng.between(300, 2000)))
@@ -151,11 +151,7 @@ test "a camera that follows keeps ahead of a hurried town's roofs and terraces" 
 
 test "a camera that follows has a tall tower's spire in view by the time that it's up" {
   // A tower in the dip has to look over the ridge, and rises far above the square that was tapped.
-  var slope = Slope.level()
-  for x in 8..columns {
-    slope.set_height(x, if x == 12 { 24 } else if x > 12 { 13 } else { 1 })
-  }
-
+  slope = slope_of(x => if x == 12 { 24 } else if x > 12 { 13 } else { 1 })
   var world = World(slope, 7)
   world.camera.resize(each(vec2(1600, 600), vec2(1120, 740), vec2(360, 640)))
   expect world.invite(vec2(7, 0)) is none
@@ -181,7 +177,7 @@ test "a camera that follows keeps ahead of hurried towers, wherever in its view 
 ) {
   set_time_limit(120s)
   var rng = random.new(seed)
-  slope = if rng.chance(0.5) { Hill.all[rng.below(3)].slope() } else { jagged(edit rng) }
+  slope = any_slope(edit rng)
   var world = World(slope, seed)
   world.camera.resize(any_window(edit rng))
   expect world.invite(vec2(7, 0)) is none
@@ -266,9 +262,7 @@ test "going back to following begins from the view that's there" (seed: u16) {
 
 test "a camera that follows keeps a spire in view as its tower is raised to the top of the town" {
   window = each(vec2(1440, 900), vec2(360, 640), vec2(3000, 500))
-  var slope = Slope.level()
-  for x in 7..columns { slope.set_height(x, min(x * 2 - 12, 25)) }
-  var world = World(slope, 7)
+  var world = World(slope_of(x => x * 2 - 12), 7)
   world.camera.resize(window)
   expect world.invite(vec2(7, 0)) is none
   world.choose(:tower)
@@ -305,8 +299,7 @@ fn paints_behind(world: World, corner: Vec2) -> Bool {
 // A paused town, with some works, on a cliff that's near the shore.
 fn cliff_town(edit rng: Rng) -> World {
   (edge, top) = (rng.between(7, 14), rng.between(6, 30))
-  var slope = Slope.level()
-  for x in edge..columns { slope.set_height(x, top) }
+  slope = cliff(edge, top: top)
   var world = World(slope, rng.below(1000))
   for choice in [Choice.family, :tower, :piazza] {
     world.choose(choice)

@@ -1,4 +1,5 @@
 import ./hills { Hill }
+import ./rules/grid { at }
 import ./world { World, spot_at, with_orders }
 
 test "a villager walks down, rests, walks home and goes in" {
@@ -43,7 +44,7 @@ test "villagers walk through a gateway, and stroll to a piazza from both sides t
   for person in world.villagers {
     places = List.filled_by(300, second => person.place_at(world.clock() + F32(second)))
     squares = places.map(place => place.map(feet => spot_at(feet + vec2(0, 0.01))))
-    if squares.has(Spot { x: 14, y: 4 }) { in_gateway += 1 }
+    if squares.has(at(14, 4)) { in_gateway += 1 }
     for k in 20..300 {
       if places[k] != places[k - 20] or places[k] != places[k - 10] { continue }
       if squares[k] is some(spot) and 19 <= spot.x <= 21 and spot.y == 9 {

@@ -1,6 +1,5 @@
+import ./rules/grid { at }
 import ./rules/slope { Slope }
-
-fn at(x: Int, y: Int) -> Spot { Spot { x, y } }
 
 test "feet zigzag down a stair tower" {
   var town = Town(Slope.level())

@@ -1,8 +1,10 @@
 import random
 import ./draw/marks
 import ./hills { Hill }
+import ./rules/grid { at }
 import ./rules/layout { wedge }
 import ./rules/pieces { stone_in }
+import ./tests/helpers/slopes { any_hill, slope_of }
 import ./walks
 
 fn heights(world: World, from: Int, to: Int) -> List<Int> {
@@ -95,8 +97,6 @@ test "over seeds 1 to 20, Settle gives each hill a median of 24 families and 150
   expect median(towns.map(town => town.routes.size)) >= 24
   expect median(towns.map(town => town.layout.pieces.count((_, it) => it is :room(_)))) >= 150
 }
-
-fn at(x: Int, y: Int) -> Spot { Spot { x, y } }
 
 fn run(edit world: World, seconds: Int) {
   for _ in 0..seconds * 10 { world.step(0.1) }
@@ -239,7 +239,7 @@ test "whatever the viewer does, the picture and the words are about the town tha
 ) {
   set_time_limit(120s)
   var rng = random.new(seed)
-  slope = Hill.all[rng.below(3)].slope()
+  slope = any_hill(edit rng)
   var world = World(slope, seed)
   for _ in 0..80 {
     x = rng.between(4, 24)
@@ -279,7 +279,7 @@ test "any claim that would refuse a tap is named and drawn beforehand, to a view
 ) {
   set_time_limit(120s)
   var rng = random.new(seed)
-  slope = Hill.all[rng.below(3)].slope()
+  slope = any_hill(edit rng)
   var world = World(slope, seed)
   for _ in 0..30 {
     world.step(F32(rng.between(1, 100)) / 100)
@@ -477,7 +477,7 @@ test "as the town changes under a pointer, a tap always promises just what was l
 ) {
   set_time_limit(120s)
   var rng = random.new(seed)
-  slope = Hill.all[rng.below(3)].slope()
+  slope = any_hill(edit rng)
   var world = World(slope, seed), spot = at(0, 0)
   for _ in 0..40 {
     if not world.growth.is_founded() { expect world.ask(vec2(20, 0)) is none }
@@ -629,8 +629,7 @@ test "a raise wakes a finished town" {
 
 test "as many towers as fit are raised as far as they go, all at once, and built and rewound" {
   set_time_limit(120s)
-  var slope = Slope.level()
-  for x in 7..columns { slope.set_height(x, x / 2 - 2) }
+  slope = slope_of(x => x / 2 - 2)
   var world = World(slope, 7), raises = 0
   expect world.invite(vec2(47, 0)) is none
   for x in 4..columns { _ = ask_for(edit world, :tower, at(x, slope.height(x))) }
@@ -661,7 +660,7 @@ test "taps that follow a raise go to its tower, until the viewer waits, aims awa
 ) {
   set_time_limit(120s)
   var rng = random.new(seed)
-  slope = Hill.all[rng.below(3)].slope()
+  slope = any_hill(edit rng)
   var world = World(slope, seed), raised = List<(Vec2, Vec2)>()
   world.camera.resize(vec2(F32(rng.between(800, 2000)), F32(rng.between(600, 1200))))
   expect world.invite(vec2(F32(rng.between(7, 24)), 0)) is none
@@ -746,7 +745,7 @@ test "whenever Rewind withdraws a tap, every room, work and raise stands until i
 ) {
   set_time_limit(120s)
   var rng = random.new(seed)
-  slope = Hill.all[rng.below(3)].slope()
+  slope = any_hill(edit rng)
   var world = World(slope, seed), x = rng.between(7, 30)
   for _ in 0..12 {
     if rng.chance(0.6) { x = rng.between(7, 30) }

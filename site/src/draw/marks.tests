@@ -1,10 +1,10 @@
 import ../hills { Hill }
-import ../rules/grid { Side }
+import ../rules/grid { Side, at }
 import ../rules/layout { wedge }
 import ../world { spot_at, with_orders }
 
 test "a wedge is drawn in just the squares that the law keeps clear" {
-  room = Spot { x: 10, y: 5 }
+  room = at(10, 5)
   window = Outlook { side: each(Side.left, Side.right), is_wide: each(false, true) }
   mark = wedge_mark(room, window, sunbeam, 1)
   var lit = Set<Spot>()
@@ -18,8 +18,8 @@ test "a wedge is drawn in just the squares that the law keeps clear" {
 
 test "a well is fainter than any part of a wedge, by day and by night" (second: u8) {
   light = Light(F32(second), pixel: 0.01)
-  shaft = Mark { ..square_mark(:well, Spot { x: 11, y: 8 }), color: sunbeam }
-  fan = wedge_mark(Spot { x: 10, y: 5 }, Outlook { side: :right }, sunbeam, 1)
+  shaft = Mark { ..square_mark(:well, at(11, 8)), color: sunbeam }
+  fan = wedge_mark(at(10, 5), Outlook { side: :right }, sunbeam, 1)
   expect 0.05 < shaft.color_at(shaft.at, light).a < fan.color_at(vec2(11.3, 7.85), light).a
 }
 

@@ -1,8 +1,8 @@
 import ../camera { Camera }
 import ../hills { Hill }
 import ../rules/grid { Spot, columns, rows }
-import ../rules/slope { Slope }
 import ../rules/town { stone_supply }
+import ../tests/helpers/slopes { cliff, slope_of }
 import ../world { spot_at }
 import ./harbor
 import ./masonry
@@ -18,9 +18,7 @@ fn stack_places(stone_left: F32) -> List<Vec2> {
 
 test "a town on low ground behind a single peak leaves the stack in view" {
   set_time_limit(120s)
-  var slope = Slope.level()
-  for x in 0..columns { slope.set_height(x, 15 - (x - 21).abs()) }
-  var world = World(slope, 7)
+  var world = World(slope_of(x => 15 - (x - 21).abs()), 7)
   _ = world.invite(vec2(24, 0))
   while not world.growth.is_finished { world.step(1) }
   world.step(5)
@@ -41,8 +39,7 @@ const full_stack = stack_places(F32(stone_supply))
 
 test "the stack is clear of the sea, and of each square that rock or a building could ever fill" {
   expect full_stack.size > 100
-  var highest = Slope.level()
-  for x in 0..columns { highest.set_height(x, 99) }
+  highest = cliff(0)
   for place in full_stack {
     expect covers(quad(), place) and place.y > sea.level
     expect place.x < -0.5 or not highest.is_rock(spot_at(place))

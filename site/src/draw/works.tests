@@ -1,5 +1,5 @@
 import shading { Rgba }
-import ../rules/grid { Spot }
+import ../rules/grid { at }
 import ../world { build_until, with_orders, with_raises }
 import ./light { Light, day_seconds }
 import ./masonry
@@ -7,7 +7,7 @@ import ./tiles { Look }
 
 fn finished_tiles() -> List<Tile> {
   var world = with_orders()
-  build_until(edit world, Spot { x: 14, y: 8 })
+  build_until(edit world, at(14, 8))
   world.set_pace(:pause)
   world.step(2)
   world.tiles

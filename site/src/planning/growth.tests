@@ -1,13 +1,12 @@
 import ../hills { Hill }
-import ../rules/grid { columns, rows }
+import ../rules/grid { at, rows }
 import ../rules/pieces { Piece }
 import ../rules/slope { shore_columns }
 import ../rules/town { stone_supply }
-import ./samples { can_bring_people_to, jagged, steps_from_harbor }
+import ../tests/helpers/slopes { any_hill, any_slope, cliff, jagged, slope_of }
+import ../tests/helpers/towns { can_bring_people_to, steps_from_harbor }
 import ./survey { Survey, spot_at, square_count }
 import ./ways { Ways }
-
-fn at(x: Int, y: Int) -> Spot { Spot { x, y } }
 
 fn founded(slope: Slope, seed: Int = 1) -> Growth {
   var growth = Growth(slope, seed)
@@ -85,20 +84,13 @@ test "newcomers don't gather by a tap that a rewind has withdrawn" {
 }
 
 test "a family can settle on top of the tallest sheer cliff" {
-  var slope = Slope.level()
-  for x in each(4, 12)..columns { slope.set_height(x, 99) }
-  var growth = founded(slope)
+  var growth = founded(cliff(each(4, 12)))
   grow(edit growth, 100)
   expect growth.families() > 1
 }
 
 test "a first family that's sent down a chasm settles on its rim" {
-  var slope = Slope.level()
-  for x in 7..columns {
-    slope.set_height(x, if x == 20 { 1 } else { 12 })
-  }
-
-  var growth = founded(slope)
+  var growth = founded(slope_of(x => if x == 20 { 1 } else { 12 }))
   grow(edit growth, growth.works.size)
   expect growth.town.routes.keys().map(home => home.y) == [12]
 }
@@ -108,9 +100,7 @@ test "a first family looks as far as it must, though dozens of nearer sites woul
     1, 1, 1, 1, 1, 1, 1, 4, 9, 14, 8, 3, 1, 5, 7, 9, 7, 8, 6, 3, 1, 5, 2, 6, 1, 1, 1, 1, 4, 9, 16,
     10, 6, 12, 19, 18, 22, 25, 25, 25, 24, 25, 25, 22, 23, 17, 12, 9,
   ]
-  var slope = Slope.level()
-  for x, height in heights { slope.set_height(x, height) }
-  var growth = Growth(slope, 1)
+  var growth = Growth(slope_of(x => heights[x]), 1)
   expect growth.invite(at(8, 9)) is none
   grow(edit growth, growth.works.size)
   expect growth.families() == 1
@@ -118,12 +108,9 @@ test "a first family looks as far as it must, though dozens of nearer sites woul
 
 test "the first tap is accepted at any column of any slope" (seed: u16) {
   set_time_limit(120s)
-  var rng = random.new(seed), slope = Slope.level()
+  var rng = random.new(seed)
   steepest = [2, 6, 25][rng.below(3)]
-  for x in 0..columns {
-    slope.set_height(x, slope.height(x - 1) + rng.between(-steepest, steepest + 1))
-  }
-
+  slope = jagged(edit rng, least: -steepest, most: steepest + 1)
   for x in shore_columns..columns {
     var growth = Growth(slope, 1)
     expect growth.invite(at(x, slope.height(x))) is none
@@ -169,7 +156,7 @@ fn Viewer.wait_for_all(edit self) {
 test "quick taps get the same answers and the same homes as taps that wait their turn" (seed: u16) {
   set_time_limit(120s)
   var rng = random.new(seed)
-  slope = if rng.chance(0.5) { jagged(edit rng) } else { Hill.all[rng.below(3)].slope() }
+  slope = any_slope(edit rng)
   var hasty = Viewer { growth: Growth(slope, seed) }
   var patient: Viewer = copy hasty
   for _ in 0..24 {
@@ -203,7 +190,7 @@ test "after any taps and rewinds, newcomers gather by the latest tap whose famil
 ) {
   set_time_limit(120s)
   var rng = random.new(seed)
-  slope = Hill.all[rng.below(3)].slope()
+  slope = any_hill(edit rng)
   var growth = Growth(slope, seed), taps = List<(Spot, Spot)>()
   for _ in 0..30 {
     x = rng.between(4, columns - 1)
@@ -247,9 +234,8 @@ fn with_stone_left(slope: Slope, stone: Int) -> Growth {
 
 test "however many taps come at once, each that's accepted has its stone and gets its family" {
   set_time_limit(120s)
-  var rng = random.new(1), highest = Slope.level()
-  for x in 0..columns { highest.set_height(x, 99) }
-  slopes = [Slope.level(), highest, jagged(edit rng)] + Hill.all.map(hill => hill.slope())
+  var rng = random.new(1)
+  slopes = [Slope.level(), cliff(0), jagged(edit rng)] + Hill.all.map(hill => hill.slope())
   stone = each(240, stone_supply)
   var viewer = Viewer { growth: with_stone_left(slopes[each(0..6)], stone) }
 
@@ -379,7 +365,7 @@ test "after any orders, taps and rewinds, each work is whole, in the open and ca
 ) {
   set_time_limit(120s)
   var rng = random.new(seed)
-  slope = if rng.chance(0.5) { jagged(edit rng) } else { Hill.all[rng.below(3)].slope() }
+  slope = any_slope(edit rng)
   var growth = founded(slope, seed)
   for _ in 0..30 {
     x = rng.between(4, columns - 1)
@@ -504,7 +490,7 @@ test "among any orders and rewinds, a raise adds one storey if it harms nobody, 
 ) {
   set_time_limit(120s)
   var rng = random.new(seed)
-  slope = if rng.chance(0.5) { jagged(edit rng) } else { Hill.all[rng.below(3)].slope() }
+  slope = any_slope(edit rng)
   var growth = founded(slope, seed)
   for _ in 0..50 {
     x = rng.between(4, 24)
@@ -556,14 +542,8 @@ test "a work at the foot of the last rise goes where it leaves a way to the summ
   expect growth.town.layout.pieces.any((spot, piece) => spot.x >= 44 and piece is :room(_))
 }
 
-fn plain_and_cliff() -> Slope {
-  var slope = Slope.level()
-  for x in 37..columns { slope.set_height(x, 25) }
-  slope
-}
-
 test "a first home on the edge of a cliff leaves a way past it for a second" {
-  var growth = Growth(plain_and_cliff(), 7)
+  var growth = Growth(cliff(37), 7)
   for x in [37, 45] { expect growth.invite(at(x, 25)) is none }
   grow(edit growth, growth.works.size)
   expect growth.families() == 2
@@ -599,12 +579,7 @@ test "a town that gathers by the top of the Cliffs leaves a way to column 44 aft
 // A plain or a gentle rise, with a sheer step somewhere near the inland end.
 fn stepped(edit rng: Rng) -> Slope {
   (edge, run, top) = (rng.between(34, 45), rng.between(3, 40), rng.between(8, 26))
-  var slope = Slope.level()
-  for x in 0..columns {
-    slope.set_height(x, if x < edge { 1 + x / run } else { top })
-  }
-
-  slope
+  slope_of(x => if x < edge { 1 + x / run } else { top })
 }
 
 test "after any home, work or raise, and whatever the town adds, there's a way to column 44" (
@@ -615,7 +590,7 @@ test "after any home, work or raise, and whatever the town adds, there's a way t
   slope = match rng.below(3) {
     0 => jagged(edit rng)
     1 => stepped(edit rng)
-    else => Hill.all[rng.below(3)].slope()
+    else => any_hill(edit rng)
   }
 
   var growth = Growth(slope, seed)

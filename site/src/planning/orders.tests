@@ -1,11 +1,10 @@
+import ../rules/grid { at }
 import ../rules/pieces { Outlook, Room }
 import ../rules/slope { Slope }
-import ../rules/town { Town }
+import ../tests/helpers/slopes { cliff, ridge, slope_of }
+import ../tests/helpers/towns { steps_from_harbor, young_town }
 import ./planner { Planner, with_works }
-import ./samples { steps_from_harbor, young_town }
 import ./survey { stone_for }
-
-fn at(x: Int, y: Int) -> Spot { Spot { x, y } }
 
 fn plan(town: Town, kind: PublicWork, wish: Spot, within: Int = 2) -> List<Work>? {
   Planner(town).work_near(kind, wish, within)
@@ -33,23 +32,18 @@ test "a tower has the fewest storeys, from 5 to 12, that look over the house sea
 }
 
 test "a tower looks over the rock and the stairs that are on its own way" {
-  var slope = Slope.level()
-  slope.set_height(10, 8)
-  works = plan(Town(slope), :tower, at(20, 1)) else panic("no plan")
+  works = plan(Town(ridge(10, 8)), :tower, at(20, 1)) else panic("no plan")
   expect storeys_in(works) == 8 and stone_for(works) == 32 + 14 * 2
 }
 
 test "a belfry has to be inside the town" {
-  var slope = Slope.level()
-  for x in 7..48 { slope.set_height(x, min(x, 25)) }
-  town = Town(slope)
+  town = Town(slope_of(x => x))
   expect plan(town, :tower, at(40, 27), within: 0)?.last()?.spot == at(40, 31)
   expect plan(town, :tower, at(40, 28), within: 0) is none
 }
 
 test "a piazza at the edge of a ledge gets an arch under its third square" {
-  var slope = Slope.level()
-  for x in 20..22 { slope.set_height(x, 2) }
+  slope = slope_of(x => if x is 20 | 21 { 2 } else { 1 })
   works = plan(Town(slope), :piazza, at(21, 2)) else panic("no plan")
   expect works.map(work => work.spot) == [at(19, 1), at(22, 1), at(21, 2)]
 }
@@ -67,9 +61,7 @@ test "a work takes the nearest site, and then the one that takes the least stone
 }
 
 test "no work may wall off the hill, though the law would allow it" {
-  var slope = Slope.level()
-  for x in 12..48 { slope.set_height(x, 9) }
-  town = Town(slope)
+  town = Town(cliff(12, top: 9))
   expect with_works(town, [Work { spot: at(10, 1), piece: :piazza }]) is not none
   expect plan(town, :piazza, at(10, 1), within: 0) is none
   expect plan(town, :piazza, at(10, 1))?.last()?.spot == at(9, 1)

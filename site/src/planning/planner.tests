@@ -1,13 +1,11 @@
+import ../rules/grid { at }
 import ../rules/pieces { Outlook, Room }
 import ../rules/slope { Slope }
-
-fn at(x: Int, y: Int) -> Spot { Spot { x, y } }
+import ../tests/helpers/slopes { slope_of }
 
 // The ground rises by one square in every two, from column 10.
 fn hillside() -> Town {
-  var slope = Slope.level()
-  for x in 10..48 { slope.set_height(x, 2 + (x - 10) / 2) }
-  Town(slope)
+  Town(slope_of(x => if x < 10 { 1 } else { 2 + (x - 10) / 2 }))
 }
 
 fn build_all(edit town: Town, plan: List<Work>?) -> Work {

@@ -1,8 +1,7 @@
+import ../rules/grid { at }
 import ../rules/slope { Slope }
 import ../rules/town { Town }
-import ./samples { steps_from_harbor, young_town }
-
-fn at(x: Int, y: Int) -> Spot { Spot { x, y } }
+import ../tests/helpers/towns { steps_from_harbor, young_town }
 
 fn homes_in(town: Town) -> Map<(Spot, Room), Int> {
   survey = Survey(town)

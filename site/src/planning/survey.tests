@@ -1,4 +1,4 @@
-import ./samples { young_town }
+import ../tests/helpers/towns { young_town }
 
 test "a survey says of each square what the law does" (seed: u16) {
   set_time_limit(120s)

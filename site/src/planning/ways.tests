@@ -1,18 +1,15 @@
+import ../rules/grid { at }
 import ../rules/pieces { Outlook, Room }
 import ../rules/slope { Slope }
 import ../rules/town { Town }
-import ./samples { steps_from_harbor, young_town }
+import ../tests/helpers/slopes { ridge }
+import ../tests/helpers/towns { steps_from_harbor, young_town }
 import ./survey { spot_at }
 
-fn at(x: Int, y: Int) -> Spot { Spot { x, y } }
 fn stair(x: Int, y: Int) -> Work { Work { spot: at(x, y), piece: :stair } }
 
 // Level ground, but for a wall of rock two squares high in column 10.
-fn walled() -> Town {
-  var slope = Slope.level()
-  slope.set_height(10, 3)
-  Town(slope)
-}
+fn walled() -> Town { Town(ridge(10, 3)) }
 
 test "level ground costs a step a square, and no stone" {
   ways = Ways(Survey(walled()))

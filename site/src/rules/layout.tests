@@ -1,6 +1,5 @@
+import ./grid { at }
 import ./pieces { Room }
-
-fn at(x: Int, y: Int) -> Spot { Spot { x, y } }
 
 const storeroom = Piece.room(Room { family: 0 })
 

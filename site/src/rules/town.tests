@@ -1,7 +1,6 @@
-import ./grid { Side }
-import ./pieces { Outlook, Room }
-
-fn at(x: Int, y: Int) -> Spot { Spot { x, y } }
+import ../tests/helpers/slopes { ridge }
+import ./grid { at }
+import ./pieces { Outlook }
 
 fn room(window: Side? = none, door: Side? = none) -> Piece {
   :room(Room { family: 0, window: window.map(side => Outlook { side, is_wide: true }), door })
@@ -93,9 +92,7 @@ test "a half arch springs from a wall, and not from another half arch" {
 }
 
 test "a new window can't face a wall or the cliff" {
-  var slope = Slope.level()
-  slope.set_height(12, 3)
-  var town = Town(slope)
+  var town = Town(ridge(12, 3))
   expect town.build(at(10, 1), room(window: :right)) fails Objection.dark
   town.build(at(9, 1), :stair)
   expect town.build(at(10, 1), room(window: :left)) fails Objection.dark
@@ -115,9 +112,7 @@ test "a route can't pass through its own room" {
 }
 
 test "a route climbs by a stair, and not by an arch" {
-  var slope = Slope.level()
-  slope.set_height(8, 2)
-  var town = Town(slope)
+  var town = Town(ridge(8, 2))
   piece = each(Piece.stair, Piece.arch)
   town.build(at(7, 1), piece)
   objection = town.objection(at(8, 2), room(door: :left), [at(7, 2)] + walk_from(7))
@@ -144,10 +139,8 @@ test "a stair leads only to the square above it" {
 }
 
 test "a route can't tunnel through rock, or through a neighbor's room" {
-  var slope = Slope.level()
   is_rock = each(true, false)
-  if is_rock { slope.set_height(8, 2) }
-  var town = Town(slope)
+  var town = Town(if is_rock { ridge(8, 2) } else { Slope.level() })
   if not is_rock { town.build(at(8, 1), room()) }
   expect town.build(at(12, 1), room(door: :left), route: walk_from(11)) fails Objection.cut_off
 }
@@ -293,9 +286,7 @@ test "a tower takes 4 blocks a storey, and keeps all but paving and a raise out 
 }
 
 test "a belfry can't be behind rock or masonry, or under it" {
-  var slope = Slope.level()
-  slope.set_height(8, 6)
-  var layout = Layout { slope }
+  var layout = Layout { slope: ridge(8, 6) }
   expect not layout.has_clear_sky(at(10, 5), :belfry) and layout.has_clear_sky(at(10, 6), :belfry)
   layout.pieces[each(at(4, 6), at(9, 6), at(10, 7), at(10, 31))] = :stair
   expect not layout.has_clear_sky(at(10, 6), :belfry)

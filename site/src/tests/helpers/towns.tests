@@ -1,22 +1,12 @@
 // Towns to try the search on, and a plain way to walk them.
 import random { Rng }
-import ../hills { Hill }
-import ../rules/grid { Spot, columns, harbor }
-import ../rules/layout { Layout }
-import ../rules/slope { Slope }
-import ../rules/town { Town }
-import ./growth { Growth }
-import ./survey { Survey }
-import ./ways { Ways }
-
-pub fn jagged(edit rng: Rng) -> Slope {
-  var slope = Slope.level()
-  for x in 0..columns {
-    slope.set_height(x, slope.height(x - 1) + rng.between(-5, 6))
-  }
-
-  slope
-}
+import ../../planning/growth { Growth }
+import ../../planning/survey { Survey }
+import ../../planning/ways { Ways }
+import ../../rules/grid { Spot, columns, harbor }
+import ../../rules/layout { Layout }
+import ../../rules/town { Town }
+import ./slopes { any_slope }
 
 fn raise_any_tower(edit growth: Growth, edit rng: Rng) {
   storeys = growth.promised.layout.pieces.filter((_, piece) => piece.is_storey()).keys()
@@ -27,7 +17,7 @@ fn raise_any_tower(edit growth: Growth, edit rng: Rng) {
 // and some of their towers have been raised.
 pub fn young_town(seed: Int) -> Town {
   var rng = random.new(seed)
-  slope = if rng.chance(0.5) { jagged(edit rng) } else { Hill.all[rng.below(3)].slope() }
+  slope = any_slope(edit rng)
   var growth = Growth(slope, seed)
   x = rng.between(7, columns - 1)
   expect growth.invite(Spot { x, y: slope.height(x) }) is none

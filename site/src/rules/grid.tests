@@ -1,0 +1,1 @@
+pub fn at(x: Int, y: Int) -> Spot { Spot { x, y } }

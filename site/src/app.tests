@@ -1,9 +1,9 @@
 import random { Rng }
 import test_tabs { BrowserTab, becomes_true, css, open_blank_tab, open_tab, wait }
 import ./hills { Hill }
-import ./planning/growth { Growth }
 import ./rules/grid { Spot }
 import ./rules/pieces { Piece }
+import ./tests/helpers/towns { founded, grow_to_end }
 
 with test_tabs
 
@@ -712,9 +712,8 @@ fn feature(tab: BrowserTab, spot: Spot, piece: Piece) -> (Text, Bool) {
 
 test "a finished town is drawn with each kind of piece where the law has it" {
   set_time_limit(600s)
-  var twin = Growth(Hill.headland.slope(), 7)
-  _ = twin.invite(Spot { x: 22, y: 9 })
-  while not twin.is_finished { _ = twin.advance() }
+  var twin = founded(Hill.headland.slope(), seed: 7, column: 22)
+  grow_to_end(edit twin)
 
   tab = open_world()
   tap(tab, 22.5, 20)

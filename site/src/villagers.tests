@@ -1,6 +1,7 @@
 import ./hills { Hill }
 import ./rules/grid { at }
-import ./world { World, spot_at, with_orders }
+import ./tests/helpers/worlds { run_to_end, world_with_orders }
+import ./world { World, spot_at }
 
 test "a villager walks down, rests, walks home and goes in" {
   person = Villager {
@@ -38,8 +39,8 @@ test "nobody walks through rock, or through a stranger's room" {
 
 test "villagers walk through a gateway, and stroll to a piazza from both sides to linger there" {
   set_time_limit(120s)
-  var world = with_orders()
-  while not world.growth.is_finished { world.step(10) }
+  var world = world_with_orders()
+  run_to_end(edit world)
   var in_gateway = 0, lingerers = List<Villager>()
   for person in world.villagers {
     places = List.filled_by(300, second => person.place_at(world.clock() + F32(second)))

@@ -5,6 +5,11 @@ import ./rules/grid { at }
 import ./rules/layout { wedge }
 import ./rules/pieces { stone_in }
 import ./tests/helpers/slopes { any_hill, slope_of }
+import ./tests/helpers/towns { room_count }
+import ./tests/helpers/worlds {
+  aim_at, ask_for, bright_marks, build_rooms, build_until, finished_world, outlined, rewind_once,
+  rooms_of, run, run_to_end, tapped, three_taps, words_at, world_with_orders, world_with_raises,
+}
 import ./walks
 
 fn heights(world: World, from: Int, to: Int) -> List<Int> {
@@ -61,17 +66,9 @@ test "one tap always grows the same town at the same pace, for the same slope an
   expect story_of(edit world) == digest
 }
 
-// The town as it ends up, once Settle has been pressed.
-fn settled(hill: Hill, seed: Int) -> World {
-  var world = World(hill.slope(), seed)
-  expect world.invite(vec2(24, 0)) is none
-  while not world.growth.is_finished { world.step(10) }
-  world
-}
-
 test "on the Cliffs, there are only arches and stairs between any window's wedge and the sky" {
   set_time_limit(120s)
-  pieces = settled(:cliffs, 7).growth.town.layout.pieces
+  pieces = finished_world(Hill.cliffs.slope()).growth.town.layout.pieces
   var lids = List<Spot>()
   for room, piece in pieces {
     window = piece.window() else continue
@@ -93,36 +90,14 @@ fn median(counts: [Int]) -> F64 {
 test "over seeds 1 to 20, Settle gives each hill a median of 24 families and 150 rooms, or more" {
   set_time_limit(300s)
   hill = Hill.all[each(0..3)]
-  towns = List.filled_by(20, k => settled(hill, k + 1).growth.town)
+  towns = List.filled_by(20, k => finished_world(hill.slope(), seed: k + 1).growth.town)
   expect median(towns.map(town => town.routes.size)) >= 24
-  expect median(towns.map(town => town.layout.pieces.count((_, it) => it is :room(_)))) >= 150
-}
-
-fn run(edit world: World, seconds: Int) {
-  for _ in 0..seconds * 10 { world.step(0.1) }
-}
-
-const three_taps = [Spot { x: 30, y: 13 }, Spot { x: 40, y: 19 }, Spot { x: 14, y: 5 }]
-
-fn tapped(taps: [Spot], seconds_apart: Int = 0) -> World {
-  var world = World(Hill.headland.slope(), 7)
-  for tap in taps {
-    run(edit world, seconds_apart)
-    expect world.invite(middle_of(tap)) is none
-  }
-
-  world
-}
-
-// Each room's place and family, in the order that they were built.
-fn rooms_of(world: World) -> List<(Spot, Int)> {
-  pieces = world.growth.town.layout.pieces
-  pieces.keys().filter_map(spot => (spot, try pieces.get(spot)?.family()))
+  expect median(towns.map(town => room_count(town))) >= 150
 }
 
 test "three quick taps bring three families, in order, before anyone adds a room" {
   var world = tapped(three_taps, seconds_apart: each(1, 0))
-  while rooms_of(world).size < 3 { world.step(0.1) }
+  build_rooms(edit world, 3)
   expect rooms_of(world) == [(at(30, 13), 0), (at(40, 19), 1), (at(14, 5), 2)]
   expect world.growth.town.quarry == 1187
 }
@@ -135,7 +110,7 @@ test "a waiting family's plots and claims are kept for it" {
   expect world.protest() == some(:sky(at(30, 13)))
   expect world.invite(vec2(29.5, 31.5)) == some(:shades(at(30, 13)))
   for plot in world.plots() { expect world.invite(middle_of(plot)) == some(:spoken_for) }
-  while rooms_of(world).is_empty() { world.step(0.1) }
+  build_rooms(edit world, 1)
   expect rooms_of(world) == [(at(30, 13), 0)]
 }
 
@@ -150,7 +125,7 @@ test "a street that bridges a well is pointed at and tapped as any other street 
       expect claims.on(world.growth, bridge) is none | some(:path(_))
     }
 
-    while rooms_of(world).size < 2 { world.step(0.1) }
+    build_rooms(edit world, 2)
   }
 }
 
@@ -161,14 +136,14 @@ test "all that's waiting is outlined, and a pause withdraws none of it" {
   run(edit world, 60)
   expect world.plots() == plots
   world.set_pace(:build)
-  while rooms_of(world).size < 3 { world.step(0.1) }
+  build_rooms(edit world, 3)
   expect world.growth.town.layout.pieces.keys() == plots and plots.last() == at(14, 5)
 }
 
 test "the briefest rewind withdraws each invitation whose room isn't built, with its stairs" {
   var world = tapped(three_taps)
   built = each(0, 1, 2, 3)
-  while rooms_of(world).size < built { world.step(0.1) }
+  build_rooms(edit world, built)
   standing = copy world.growth.town
   if built < 3 { world.step(0.3) }
   world.set_pace(:rewind)
@@ -270,10 +245,6 @@ test "whatever the viewer does, the picture and the words are about the town tha
   }
 }
 
-fn bright_marks(world: World) -> List<(marks.Shape, Vec2)> {
-  marks.of(world).filter(mark => mark.emphasis == 1).map(mark => (mark.shape, mark.at))
-}
-
 test "any claim that would refuse a tap is named and drawn beforehand, to a viewer who looks" (
   seed: u16,
 ) {
@@ -320,40 +291,16 @@ test "any claim that would refuse a tap is named and drawn beforehand, to a view
   }
 }
 
-fn ask_for(edit world: World, choice: Choice, spot: Spot) -> Objection? {
-  world.choose(choice)
-  world.ask(middle_of(spot))
-}
-
-// Settle has been pressed, and then a piazza and a tower have been ordered.
-pub fn with_orders() -> World {
-  var world = tapped([at(24, 9)])
-  world.set_pace(:pause)
-  expect ask_for(edit world, :piazza, at(20, 9)) is none and world.choice == :family
-  expect ask_for(edit world, :tower, at(14, 4)) is none and world.choice == :family
-  expect world.pace == :build
-  world
-}
-
 test "a town whose tower is never raised grows as it did before there were raises" {
   set_time_limit(120s)
-  var world = with_orders()
+  var world = world_with_orders()
   expect story_of(edit world) == 731967147
   town = world.growth.town
   expect (town.families, rooms_of(world).size, town.quarry) == (23, 151, 146)
 }
 
-pub fn build_until(edit world: World, spot: Spot) {
-  while not world.growth.town.layout.pieces.has(spot) { world.step(0.05) }
-}
-
-fn words_at(take world: World, spot: Spot) -> Text? {
-  world.pointer = :picking(spot)
-  (try world.pointed_claim()).describe(world.growth)
-}
-
 test "a work's claims refuse a tap in its words, and change neither the town nor the choice" {
-  var world = with_orders()
+  var world = world_with_orders()
   if each("waiting", "built") == "built" { build_until(edit world, at(14, 8)) }
   before = copy world.growth.promised
   for (choice, spot, words) in [
@@ -372,7 +319,7 @@ test "a work's claims refuse a tap in its words, and change neither the town nor
 }
 
 test "works and their claims are named when they're pointed at" {
-  var world = with_orders()
+  var world = world_with_orders()
   expect ask_for(edit world, :tower, at(29, 13)) is none
   if each("waiting", "built") == "built" { build_until(edit world, at(29, 17)) }
   expect words_at(world, at(19, 9)) == "A piazza, with a fountain."
@@ -394,7 +341,7 @@ test "where an older tower's sky crosses a piazza's, the one that would refuse t
 }
 
 test "a rewind withdraws an unfinished tower, and then takes each work down whole, with its claims" {
-  var world = with_orders()
+  var world = world_with_orders()
   is_finished = each(false, true)
   build_until(edit world, if is_finished { at(14, 8) } else { at(14, 5) })
   world.set_pace(:rewind)
@@ -424,18 +371,6 @@ test "the choice is Family on a bare hill, however it came to be bare" {
   expect world.choice == :family and not world.growth.is_founded()
 }
 
-fn aim_at(edit world: World, choice: Choice, spot: Spot) {
-  world.choose(choice)
-  world.pointer = :steering(spot)
-  world.look_ahead()
-}
-
-// The squares that are outlined boldly, or else faintly.
-fn outlined(world: World, is_bold: Bool) -> List<Spot> {
-  plots = marks.of(world).filter(mark => mark.shape == :plot and (mark.emphasis == 1) == is_bold)
-  plots.map(mark => spot_at(mark.at))
-}
-
 test "pointing outlines what a tap would build, and the building is bolder, then and as it waits" {
   var world = tapped([at(24, 9)])
   stairs = outlined(world, false)
@@ -460,7 +395,7 @@ test "pointing outlines what a tap would build, and the building is bolder, then
 }
 
 test "nothing new is outlined where a tap would be refused, or before there's a town" {
-  var world = with_orders()
+  var world = world_with_orders()
   before = (outlined(world, true), outlined(world, false))
   for spot in [at(20, 15), at(10, 8), at(14, 12), at(12, 3), at(23, 10), at(8, 25), at(-9, 40)] {
     aim_at(edit world, if spot == at(23, 10) { :tower } else { :family }, spot)
@@ -513,13 +448,13 @@ test "pointing everywhere with each choice leaves the town to end as it would ha
   }
 
   town = copy world.growth.town
-  expect town == settled(:headland, 7).growth.town and shown.size == 3
+  expect town == finished_world(Hill.headland.slope()).growth.town and shown.size == 3
   expect (town.families, rooms_of(world).size, town.quarry) == (26, 168, 8)
   expect ask_for(edit world, :piazza, at(5, 20)) == some(:no_stone)
 }
 
 test "a pause that comes a few frames after Rewind keeps the piazza, whenever Rewind was pressed" {
-  var world = with_orders()
+  var world = world_with_orders()
   build_until(edit world, at(14, 5))
   world.step(F32(each(0..4)) * 0.1)
   world.set_pace(:rewind)
@@ -528,21 +463,8 @@ test "a pause that comes a few frames after Rewind keeps the piazza, whenever Re
   expect world.growth.town.quarry == 1226
 }
 
-// Settle has been pressed, and a tower has been ordered and raised. Nothing is built yet.
-pub fn with_raises(raises: Int) -> World {
-  var world = tapped([at(24, 9)])
-  expect ask_for(edit world, :tower, at(14, 4)) is none
-  world.choose(:tower)
-  for _ in 0..raises {
-    world.set_pace(:pause)
-    expect world.ask(vec2(14.5, 6.5)) is none and world.choice == :tower and world.pace == :build
-  }
-
-  world
-}
-
 test "pointing at any storey outlines the square above the belfry, until the tower has 12" {
-  var world = with_raises(0)
+  var world = world_with_raises(0)
   if each("waiting", "built") == "built" { build_until(edit world, at(14, 8)) }
   for top in 8..=15 {
     for y in 4..=top {
@@ -559,7 +481,7 @@ test "pointing at any storey outlines the square above the belfry, until the tow
 }
 
 test "with Family or Piazza chosen, a waiting tower is spoken for, and so is its raise" {
-  var world = with_raises(1)
+  var world = world_with_raises(1)
   for choice in [Choice.family, :piazza] {
     for y in 4..=9 {
       aim_at(edit world, choice, at(14, y))
@@ -568,17 +490,8 @@ test "with Family or Piazza chosen, a waiting tower is spoken for, and so is its
   }
 }
 
-// Rewinds until the town has lost something, and gives what's then in the quarry.
-fn rewind_once(edit world: World) -> Int {
-  before = copy world.growth.town.quarry
-  world.set_pace(:rewind)
-  while world.growth.town.quarry == before { world.step(0.01) }
-  world.set_pace(:pause)
-  world.growth.town.quarry
-}
-
 test "a rewind takes the raises off one at a time, with the sky, and then the tower whole" {
-  var world = with_raises(3)
+  var world = world_with_raises(3)
   build_until(edit world, at(14, 11))
   run(edit world, each(0, 20))
   while world.growth.town.quarry < 1206 { _ = rewind_once(edit world) }
@@ -591,7 +504,7 @@ test "a rewind takes the raises off one at a time, with the sky, and then the to
 }
 
 test "the briefest rewind withdraws each waiting raise, and leaves those that are built" {
-  var world = with_raises(3)
+  var world = world_with_raises(3)
   top = each(7..=10)
   build_until(edit world, at(14, top))
   world.set_pace(:rewind)
@@ -603,8 +516,8 @@ test "the briefest rewind withdraws each waiting raise, and leaves those that ar
 
 test "a window that has come to look over a tower refuses its raise, and is shown beforehand" {
   set_time_limit(120s)
-  var world = with_orders()
-  while not world.growth.is_finished { world.step(10) }
+  var world = world_with_orders()
+  run_to_end(edit world)
   world.step(10)
   wedge_mark = (marks.Shape.narrow_wedge, vec2(15, 9.5))
   for choice in Choice.all {
@@ -620,7 +533,7 @@ test "a raise wakes a finished town" {
   set_time_limit(120s)
   var world = tapped([at(24, 9)])
   expect ask_for(edit world, :tower, at(47, 21)) is none
-  while not world.growth.is_finished { world.step(10) }
+  run_to_end(edit world)
   stone = copy world.growth.town.quarry
   expect ask_for(edit world, :tower, at(47, 23)) is none
   world.step(1.2)
@@ -725,7 +638,7 @@ test "a tower that's raised seven times from one point of the window ends with i
 }
 
 test "a repeated tap still finds its tower once Rewind has withdrawn the storey that it was on" {
-  var world = with_raises(0)
+  var world = world_with_raises(0)
   world.camera.resize(vec2(1120, 760))
   build_until(edit world, at(14, 8))
   expect world.ask(vec2(14.5, 6.5)) is none

@@ -1,7 +1,8 @@
 import ../hills { Hill }
 import ../rules/grid { Side, at }
 import ../rules/layout { wedge }
-import ../world { spot_at, with_orders }
+import ../tests/helpers/worlds { world_with_orders }
+import ../world { spot_at }
 
 test "a wedge is drawn in just the squares that the law keeps clear" {
   room = at(10, 5)
@@ -63,7 +64,7 @@ fn skies_drawn(world: World) -> Set<Spot> {
 }
 
 test "a work's sky is drawn in just its squares, when it or its work is pointed at, or all are" {
-  var world = with_orders()
+  var world = world_with_orders()
   over_piazza = List.filled_by(3 * 23, k => Spot { x: 19 + k % 3, y: 9 + k / 3 })
   from_belfry =
     List.filled_by(14, x => Spot { x, y: 8 }) + List.filled_by(23, k => Spot { x: 14, y: 9 + k })

@@ -3,6 +3,7 @@ import ../hills { Hill }
 import ../rules/grid { Spot, columns, rows }
 import ../rules/town { stone_supply }
 import ../tests/helpers/slopes { cliff, slope_of }
+import ../tests/helpers/worlds { finished_world }
 import ../world { spot_at }
 import ./harbor
 import ./masonry
@@ -18,9 +19,7 @@ fn stack_places(stone_left: F32) -> List<Vec2> {
 
 test "a town on low ground behind a single peak leaves the stack in view" {
   set_time_limit(120s)
-  var world = World(slope_of(x => 15 - (x - 21).abs()), 7)
-  _ = world.invite(vec2(24, 0))
-  while not world.growth.is_finished { world.step(1) }
+  var world = finished_world(slope_of(x => 15 - (x - 21).abs()))
   world.step(5)
 
   light = Light(world.clock() + 5, pixel: 0.001)
@@ -82,10 +81,8 @@ test "the camera keeps the whole stack in any window, as it follows any town" (
 test "there's room above a roof in the top row, with the stack in view too" {
   set_time_limit(120s)
   window = each(vec2(1400, 900), vec2(1120, 740), vec2(1600, 600))
-  var world = World(Hill.cliffs.slope(), 7)
+  var world = finished_world(Hill.cliffs.slope())
   world.camera.resize(window)
-  _ = world.invite(vec2(24, 0))
-  while not world.growth.is_finished { world.step(1) }
   world.step(20)
 
   // The peak of a roof is less than a third of a square above its room.

@@ -1,12 +1,12 @@
 import shading { Rgba }
 import ../rules/grid { at }
-import ../world { build_until, with_orders, with_raises }
+import ../tests/helpers/worlds { build_until, world_with_orders, world_with_raises }
 import ./light { Light, day_seconds }
 import ./masonry
 import ./tiles { Look }
 
 fn finished_tiles() -> List<Tile> {
-  var world = with_orders()
+  var world = world_with_orders()
   build_until(edit world, at(14, 8))
   world.set_pace(:pause)
   world.step(2)
@@ -48,7 +48,7 @@ test "the bell swings while the sun is highest and at no other time, and is lit 
 }
 
 test "a tower that's being raised is always drawn with one belfry and its spire, on the top storey" {
-  var world = with_raises(3), tops = List<Int>()
+  var world = world_with_raises(3), tops = List<Int>()
   if each("build", "hurry") == "hurry" { world.set_pace(:hurry) }
   for _ in 0..400 {
     world.step(0.02)

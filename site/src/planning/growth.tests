@@ -3,27 +3,16 @@ import ../rules/grid { at, rows }
 import ../rules/pieces { Piece }
 import ../rules/slope { shore_columns }
 import ../rules/town { stone_supply }
+import ../tests/helpers/models {
+  can_bring_people_to, expect_nobody_shut_in, expect_works_are_whole,
+}
 import ../tests/helpers/slopes { any_hill, any_slope, cliff, jagged, slope_of }
-import ../tests/helpers/towns { can_bring_people_to, steps_from_harbor }
+import ../tests/helpers/towns {
+  build_queue, founded, grow, grow_to_end, growth_with_orders, growth_with_tower, room_count,
+  settled_on, storeys_of,
+}
 import ./survey { Survey, spot_at, square_count }
 import ./ways { Ways }
-
-fn founded(slope: Slope, seed: Int = 1) -> Growth {
-  var growth = Growth(slope, seed)
-  expect growth.invite(at(20, slope.height(20))) is none
-  growth
-}
-
-fn grow(edit growth: Growth, pieces: Int) {
-  for _ in 0..pieces { _ = growth.advance() }
-}
-
-fn expect_nobody_shut_in(town: Town) {
-  reached = steps_from_harbor(town)
-  for spot, piece in town.layout.pieces {
-    if piece.door() is some(side) { expect reached.has(spot.beside(side)) }
-  }
-}
 
 test "nothing is built until a family is invited" {
   var growth = Growth(Hill.headland.slope(), 1)
@@ -33,9 +22,9 @@ test "nothing is built until a family is invited" {
 test "each hill grows a dense town with every kind of piece, and then rests" {
   set_time_limit(120s)
   var growth = founded(each(Hill.headland, Hill.cliffs, Hill.saddle).slope())
-  grow(edit growth, 1000)
+  grow_to_end(edit growth)
   pieces = growth.town.layout.pieces.values()
-  expect growth.is_finished and growth.families() >= 25
+  expect growth.families() >= 25
 
   // Rooms take at least three fifths of the supply, at six blocks each.
   expect pieces.count(piece => piece is :room(_)) * 6 >= stone_supply * 3 / 5
@@ -57,7 +46,7 @@ test "on jagged ground, with taps anywhere, nobody is shut in" {
 
 test "an invitation into a wedge or onto a route is refused, and names who'd be harmed" {
   var growth = founded(Hill.headland.slope())
-  grow(edit growth, growth.works.size)
+  build_queue(edit growth)
   home = growth.town.routes.keys()[0]
   window = growth.town.layout.pieces.get(home)?.window() else panic("a home has a window")
   expect growth.invite(home.beside(window.side).above()) == some(:shades(home))
@@ -76,7 +65,7 @@ test "rewinding all the way puts every stone back in the quarry" {
 test "newcomers don't gather by a tap that a rewind has withdrawn" {
   var growth = Growth(Slope.level(), 1)
   expect growth.invite(at(10, 1)) is none
-  grow(edit growth, growth.works.size)
+  build_queue(edit growth)
   expect growth.invite(at(45, 1)) is none
   growth.rewind()
   while growth.families() < 3 { _ = growth.advance() }
@@ -91,7 +80,7 @@ test "a family can settle on top of the tallest sheer cliff" {
 
 test "a first family that's sent down a chasm settles on its rim" {
   var growth = founded(slope_of(x => if x == 20 { 1 } else { 12 }))
-  grow(edit growth, growth.works.size)
+  build_queue(edit growth)
   expect growth.town.routes.keys().map(home => home.y) == [12]
 }
 
@@ -102,7 +91,7 @@ test "a first family looks as far as it must, though dozens of nearer sites woul
   ]
   var growth = Growth(slope_of(x => heights[x]), 1)
   expect growth.invite(at(8, 9)) is none
-  grow(edit growth, growth.works.size)
+  build_queue(edit growth)
   expect growth.families() == 1
 }
 
@@ -111,10 +100,7 @@ test "the first tap is accepted at any column of any slope" (seed: u16) {
   var rng = random.new(seed)
   steepest = [2, 6, 25][rng.below(3)]
   slope = jagged(edit rng, least: -steepest, most: steepest + 1)
-  for x in shore_columns..columns {
-    var growth = Growth(slope, 1)
-    expect growth.invite(at(x, slope.height(x))) is none
-  }
+  for x in shore_columns..columns { expect founded(slope, column: x).is_founded() }
 }
 
 // Someone who taps and watches, and keeps their own account of what they're owed. `taps` are those
@@ -254,33 +240,24 @@ test "a tap is refused for want of stone if there's enough for its room but not 
   expect growth.invite(at(8, 20)) == some(:cut_off)
 }
 
-// Settle has been pressed, and then a piazza and a tower have been ordered.
-fn with_orders() -> Growth {
-  var growth = Growth(Hill.headland.slope(), 7)
-  expect growth.invite(at(24, 9)) is none and growth.promised.quarry == 1238
-  expect growth.order(:piazza, at(20, 9)) is none and growth.promised.quarry == 1226
-  expect growth.order(:tower, at(14, 4)) is none and growth.promised.quarry == 1206
-  growth
-}
-
 test "orders are built in their turn, bring no family, and don't move the town's heart" {
-  var growth = with_orders()
+  var growth = growth_with_orders()
   last = growth.works[growth.works.size - 7..].map(work => work.spot)
   expect last == [at(24, 9), at(20, 9), at(14, 4), at(14, 5), at(14, 6), at(14, 7), at(14, 8)]
-  grow(edit growth, growth.works.size)
+  build_queue(edit growth)
   expect growth.town.quarry == 1206 and growth.families() == 1 and growth.heart() == at(24, 9)
 }
 
 test "a second tower has six storeys, to look over the first" {
-  var growth = with_orders()
+  var growth = growth_with_orders()
   expect growth.order(:tower, at(15, 4)) is none and growth.promised.quarry == 1206 - 24
   expect growth.works.last() == Work { spot: at(15, 9), piece: :belfry }
 }
 
 test "a claim refuses only the orders that would harm it, whether its work waits or stands" {
-  var growth = with_orders()
+  var growth = growth_with_orders()
   is_built = each(false, true)
-  if is_built { grow(edit growth, growth.works.size) }
+  if is_built { build_queue(edit growth) }
   before: Growth = copy growth
   for kind in [PublicWork.piazza, :tower] {
     for spot in [at(20, 9), at(19, 9), at(21, 31)] {
@@ -314,39 +291,16 @@ test "an order is refused for want of stone, if there's too little for it or for
 
 test "the town grows around its works, on both sides, and leaves their skies empty" {
   set_time_limit(120s)
-  var growth = with_orders()
-  grow(edit growth, 1000)
+  var growth = growth_with_orders()
+  grow_to_end(edit growth)
   for spot, piece in growth.town.layout.pieces {
     expect piece == :piazza or not (19 <= spot.x <= 21 and spot.y >= 9)
     expect not (spot.x < 14 and spot.y == 8) and not (spot.x == 14 and spot.y > 8)
   }
 
   homes = growth.town.layout.pieces.filter((_, piece) => piece.door() is not none).keys()
-  expect growth.is_finished and homes.size >= 18 and homes.size == growth.families()
+  expect homes.size >= 18 and homes.size == growth.families()
   expect homes.any(home => home.x < 14) and homes.any(home => home.x > 24)
-}
-
-// Goes by the ticket's words, and reads only the slope and the pieces.
-fn expect_works_are_whole(town: Town) {
-  (slope, pieces) = (town.layout.slope, town.layout.pieces)
-  walked = steps_from_harbor(town)
-  solid = pieces.filter((_, piece) => piece != :piazza).keys()
-  for spot, piece in pieces {
-    if piece is :piazza | :gateway { expect walked.has(spot) }
-    if piece == :piazza {
-      expect [-1, 1].all(k => walked.has(at(spot.x + k, spot.y)))
-      expect not solid.any(other => (other.x - spot.x).abs() <= 1 and other.y >= spot.y)
-    }
-
-    if piece != :gateway { continue }
-    column =
-      List.filled_by(rows - spot.y, k => pieces.get(at(spot.x, spot.y + k))).filter_map(it => it)
-    expect 5 <= column.size <= 12
-    expect column == [Piece.gateway] + List.filled(column.size - 2, Piece.shaft) + [Piece.belfry]
-    top = spot.y + column.size - 1
-    expect not solid.any(other => other.x < spot.x and other.y == top)
-    expect slope.heights[..spot.x].all(height => height <= top)
-  }
 }
 
 // The newest tower has five storeys, or else there's something seaward of each lower belfry.
@@ -366,7 +320,7 @@ test "after any orders, taps and rewinds, each work is whole, in the open and ca
   set_time_limit(120s)
   var rng = random.new(seed)
   slope = any_slope(edit rng)
-  var growth = founded(slope, seed)
+  var growth = founded(slope, seed: seed)
   for _ in 0..30 {
     x = rng.between(4, columns - 1)
     wish = at(x, slope.height(x) + rng.below(6))
@@ -387,20 +341,12 @@ test "after any orders, taps and rewinds, each work is whole, in the open and ca
   }
 }
 
-// Settle has been pressed, and a tower has been ordered, whose belfry is promised at (14, 8).
-fn with_tower() -> Growth {
-  var growth = Growth(Hill.headland.slope(), 7)
-  expect growth.invite(at(24, 9)) is none and growth.order(:tower, at(14, 4)) is none
-  expect growth.promised.quarry == 1218
-  growth
-}
-
 fn belfries(town: Town) -> List<Spot> {
   town.layout.pieces.filter((_, piece) => piece == :belfry).keys()
 }
 
 test "a tap on any storey, built or waiting, promises one more, and each is built in its turn" {
-  var growth = with_tower()
+  var growth = growth_with_tower()
   grow(edit growth, each(0, 11, 14))
   for y in [each(4..=8), 9, 6] { expect growth.raise(at(14, y)) is none }
   expect belfries(growth.promised) == [at(14, 11)] and growth.promised.quarry == 1206
@@ -415,7 +361,7 @@ test "a tap on any storey, built or waiting, promises one more, and each is buil
 }
 
 test "a tower can be raised to 12 storeys, and a tap beyond that changes nothing" {
-  var growth = with_tower()
+  var growth = growth_with_tower()
   for _ in 0..7 { expect growth.raise(at(14, 6)) is none }
   expect belfries(growth.promised) == [at(14, 15)] and growth.promised.quarry == 1190
   before: Growth = copy growth
@@ -426,24 +372,24 @@ test "a tower can be raised to 12 storeys, and a tap beyond that changes nothing
 
 test "a raised tower's old row is free at once, and its new sky stays empty to the end" {
   set_time_limit(120s)
-  var growth = with_tower()
+  var growth = growth_with_tower()
   for _ in 0..3 { expect growth.raise(at(14, 6)) is none }
-  if each("waiting", "built") == "built" { grow(edit growth, growth.works.size) }
+  if each("waiting", "built") == "built" { build_queue(edit growth) }
   for spot in [at(10, 11), at(14, 12)] { expect growth.invite(spot) == some(:covers(at(14, 11))) }
   expect growth.promised.sky_claiming(at(10, 8), :arch) is none
 
-  grow(edit growth, 1000)
+  grow_to_end(edit growth)
   built = growth.town.layout.pieces.keys()
-  expect growth.is_finished and built.any(spot => spot.x < 14 and spot.y == 8)
+  expect built.any(spot => spot.x < 14 and spot.y == 8)
   expect not built.any(spot => (spot.x < 14 and spot.y == 11) or (spot.x == 14 and spot.y > 11))
 }
 
 test "a tower can rise into another's sky only once that one's raise is promised" {
-  var growth = with_tower()
+  var growth = growth_with_tower()
   expect growth.order(:tower, at(15, 4)) is none
   expect growth.raise(at(14, 4)) == some(:covers(at(15, 9)))
   expect growth.raise(at(15, 4)) is none and growth.raise(at(14, 4)) is none
-  grow(edit growth, growth.works.size)
+  build_queue(edit growth)
   expect belfries(growth.town) == [at(14, 9), at(15, 10)]
 }
 
@@ -491,12 +437,12 @@ test "among any orders and rewinds, a raise adds one storey if it harms nobody, 
   set_time_limit(120s)
   var rng = random.new(seed)
   slope = any_slope(edit rng)
-  var growth = founded(slope, seed)
+  var growth = founded(slope, seed: seed)
   for _ in 0..50 {
     x = rng.between(4, 24)
     wish = at(x, slope.height(x) + rng.below(9))
     before: Growth = copy growth
-    storeys = before.promised.layout.pieces.filter((_, piece) => piece.is_storey()).keys()
+    storeys = storeys_of(before.promised)
     if not growth.is_founded() or rng.chance(0.3) {
       _ = growth.invite(wish)
     } else if storeys.is_empty() or rng.chance(0.2) {
@@ -514,14 +460,8 @@ test "among any orders and rewinds, a raise adds one storey if it harms nobody, 
     expect_works_are_whole(growth.promised)
   }
 
-  grow(edit growth, growth.works.size)
+  build_queue(edit growth)
   expect growth.town == growth.promised
-}
-
-fn settled_on(hill: Hill) -> Growth {
-  var growth = Growth(hill.slope(), 7)
-  expect growth.invite(at(24, hill.slope().height(24))) is none
-  growth
 }
 
 test "a work at the foot of the last rise goes where it leaves a way to the summit" {
@@ -538,25 +478,23 @@ test "a work at the foot of the last rise goes where it leaves a way to the summ
   expect growth.order(kind, wish) is none
   expect growth.promised.routes.keys().last() is some(site) and site.distance_to(wish) <= 2
   expect growth.invite(above) is none
-  grow(edit growth, 1000)
+  grow_to_end(edit growth)
   expect growth.town.layout.pieces.any((spot, piece) => spot.x >= 44 and piece is :room(_))
 }
 
 test "a first home on the edge of a cliff leaves a way past it for a second" {
   var growth = Growth(cliff(37), 7)
   for x in [37, 45] { expect growth.invite(at(x, 25)) is none }
-  grow(edit growth, growth.works.size)
+  build_queue(edit growth)
   expect growth.families() == 2
 }
 
 test "a town that never walled off its hill ends as it always has" {
   set_time_limit(120s)
   (hill, x, ending) = each((Hill.cliffs, 24, (26, 152, 152)), (Hill.headland, 47, (27, 158, 127)))
-  var growth = Growth(hill.slope(), 7)
-  expect growth.invite(at(x, hill.slope().height(x))) is none
-  grow(edit growth, 1000)
-  rooms = growth.town.layout.pieces.count((_, piece) => piece is :room(_))
-  expect (growth.families(), rooms, Int(growth.town.quarry)) == ending
+  var growth = founded(hill.slope(), seed: 7, column: x)
+  grow_to_end(edit growth)
+  expect (growth.families(), room_count(growth.town), Int(growth.town.quarry)) == ending
 }
 
 // Each of the town's own projects is promised whole, before its first piece is built.
@@ -597,7 +535,7 @@ test "after any home, work or raise, and whatever the town adds, there's a way t
   for _ in 0..16 {
     x = rng.between(if rng.chance(0.7) { 34 } else { 7 }, columns - 1)
     wish = at(x, slope.height(x) + rng.below(3))
-    storeys = growth.promised.layout.pieces.filter((_, piece) => piece.is_storey()).keys()
+    storeys = storeys_of(growth.promised)
     if not growth.is_founded() or rng.chance(0.4) {
       _ = growth.invite(wish)
     } else if storeys.is_empty() or rng.chance(0.6) {

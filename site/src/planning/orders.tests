@@ -1,8 +1,9 @@
 import ../rules/grid { at }
 import ../rules/pieces { Outlook, Room }
 import ../rules/slope { Slope }
+import ../tests/helpers/models { steps_from_harbor }
 import ../tests/helpers/slopes { cliff, ridge, slope_of }
-import ../tests/helpers/towns { steps_from_harbor, young_town }
+import ../tests/helpers/towns { young_town }
 import ./planner { Planner, with_works }
 import ./survey { stone_for }
 

@@ -1,7 +1,8 @@
 import ../rules/grid { at }
 import ../rules/slope { Slope }
 import ../rules/town { Town }
-import ../tests/helpers/towns { steps_from_harbor, young_town }
+import ../tests/helpers/models { steps_from_harbor }
+import ../tests/helpers/towns { young_town }
 
 fn homes_in(town: Town) -> Map<(Spot, Room), Int> {
   survey = Survey(town)

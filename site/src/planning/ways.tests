@@ -2,8 +2,9 @@ import ../rules/grid { at }
 import ../rules/pieces { Outlook, Room }
 import ../rules/slope { Slope }
 import ../rules/town { Town }
+import ../tests/helpers/models { steps_from_harbor }
 import ../tests/helpers/slopes { ridge }
-import ../tests/helpers/towns { steps_from_harbor, young_town }
+import ../tests/helpers/towns { young_town }
 import ./survey { spot_at }
 
 fn stair(x: Int, y: Int) -> Work { Work { spot: at(x, y), piece: :stair } }

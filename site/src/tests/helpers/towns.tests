@@ -1,15 +1,57 @@
-// Towns to try the search on, and a plain way to walk them.
+// Towns to try things on, with no timing and no page.
 import random { Rng }
+import ../../hills { Hill }
 import ../../planning/growth { Growth }
-import ../../planning/survey { Survey }
-import ../../planning/ways { Ways }
-import ../../rules/grid { Spot, columns, harbor }
-import ../../rules/layout { Layout }
+import ../../rules/grid { Spot, at, columns }
+import ../../rules/slope { Slope }
 import ../../rules/town { Town }
 import ./slopes { any_slope }
 
+// The first family has been invited to the ground in that column, and nothing is built yet.
+pub fn founded(slope: Slope, seed: Int = 1, column: Int = 20) -> Growth {
+  var growth = Growth(slope, seed)
+  expect growth.invite(at(column, slope.height(column))) is none
+  growth
+}
+
+// Settle has been pressed, at the address /?seed=7.
+pub fn settled_on(hill: Hill) -> Growth { founded(hill.slope(), seed: 7, column: 24) }
+
+// On the Headland, a piazza and a tower have been ordered too.
+pub fn growth_with_orders() -> Growth {
+  var growth = settled_on(:headland)
+  expect growth.promised.quarry == 1238
+  expect growth.order(:piazza, at(20, 9)) is none and growth.promised.quarry == 1226
+  expect growth.order(:tower, at(14, 4)) is none and growth.promised.quarry == 1206
+  growth
+}
+
+// Here it's only the tower, whose belfry is promised at (14, 8).
+pub fn growth_with_tower() -> Growth {
+  var growth = settled_on(:headland)
+  expect growth.order(:tower, at(14, 4)) is none and growth.promised.quarry == 1218
+  growth
+}
+
+pub fn grow(edit growth: Growth, pieces: Int) {
+  for _ in 0..pieces { _ = growth.advance() }
+}
+
+pub fn build_queue(edit growth: Growth) { grow(edit growth, growth.works.size) }
+
+pub fn grow_to_end(edit growth: Growth) {
+  grow(edit growth, 1000)
+  expect growth.is_finished
+}
+
+pub fn storeys_of(town: Town) -> List<Spot> {
+  town.layout.pieces.filter((_, piece) => piece.is_storey()).keys()
+}
+
+pub fn room_count(town: Town) -> Int { town.layout.pieces.count((_, piece) => piece is :room(_)) }
+
 fn raise_any_tower(edit growth: Growth, edit rng: Rng) {
-  storeys = growth.promised.layout.pieces.filter((_, piece) => piece.is_storey()).keys()
+  storeys = storeys_of(growth.promised)
   if not storeys.is_empty() { _ = growth.raise(storeys[rng.below(storeys.size)]) }
 }
 
@@ -18,13 +60,11 @@ fn raise_any_tower(edit growth: Growth, edit rng: Rng) {
 pub fn young_town(seed: Int) -> Town {
   var rng = random.new(seed)
   slope = any_slope(edit rng)
-  var growth = Growth(slope, seed)
-  x = rng.between(7, columns - 1)
-  expect growth.invite(Spot { x, y: slope.height(x) }) is none
+  var growth = founded(slope, seed: seed, column: rng.between(7, columns - 1))
   for k in 0..rng.below(150) {
     if seed % 2 == 1 and k % 10 == 0 {
       column = rng.between(4, columns - 1)
-      wish = Spot { x: column, y: slope.height(column) + rng.below(4) }
+      wish = at(column, slope.height(column) + rng.below(4))
       _ = growth.order(if rng.chance(0.5) { :piazza } else { :tower }, wish)
     }
 
@@ -33,41 +73,4 @@ pub fn young_town(seed: Int) -> Town {
   }
 
   growth.town
-}
-
-// The fewest steps from the harbor to each spot that can be walked to. It shares no code with the
-// law or the search, and ignores the claimed routes.
-pub fn steps_from_harbor(town: Town) -> Map<Spot, Int> { steps_in(town.layout) }
-
-fn steps_in(layout: Layout) -> Map<Spot, Int> {
-  (heights, pieces) = (layout.slope.heights, layout.pieces)
-  var steps = Map<Spot, Int>(), waiting = Deque<(Spot, Int)>()
-  waiting.push_back((harbor, 0))
-  while waiting.pop_front() is some((spot, count)) {
-    (x, y) = (spot.x, spot.y)
-    if steps.has(spot) or x < 0 or x >= columns or y < heights[x] { continue }
-    (here, floor) = (pieces.get(spot), pieces.get(Spot { x, y: y - 1 }))
-    has_floor = y == heights[x] or floor is some(:room(_) | :arch | :half_arch(_) | :stair)
-    if here is some(:room(_)) or not has_floor { continue }
-    steps[spot] = count
-    for next in [x - 1, x + 1] { waiting.push_back((Spot { x: next, y }, count + 1)) }
-    if here is some(:stair) { waiting.push_back((Spot { x, y: y + 1 }, count + 1)) }
-    if floor is some(:stair) { waiting.push_back((Spot { x, y: y - 1 }, count + 1)) }
-  }
-
-  steps
-}
-
-// Doesn't take the search's word for it: this lays the stairs and arches that it proposes, by the
-// law's rules apart from stone, and then walks them.
-pub fn can_bring_people_to(town: Town, column: Int) -> Bool {
-  var layout: Layout = copy town.layout
-  street = Ways(Survey(town)).onward()
-  for work in street.adapt(street.works) {
-    is_allowed = town.objection(work.spot, work.piece, []) is none | some(:no_stone | :unsupported)
-    if not is_allowed or not layout.supports(work.spot, work.piece) { return false }
-    layout.pieces[work.spot] = work.piece
-  }
-
-  steps_in(layout).any((spot, _) => spot.x >= column)
 }

@@ -1,54 +1,20 @@
 import random { Rng }
 import test_tabs { BrowserTab, becomes_true, css, open_blank_tab, open_tab, wait }
 import ./hills { Hill }
-import ./rules/grid { Spot }
+import ./rules/grid { Spot, at }
 import ./rules/pieces { Piece }
+import ./tests/helpers/pixels {
+  Color, any_along, color_at, detail, look, shows_route, shows_route_in_red,
+}
+import ./tests/helpers/tabs {
+  bare_hill_words, bare_ledger, build_one_room, chosen, cursor_start, drag_finger, drag_mouse,
+  finished_words, hold_camera, is_on, ledger, open_with_orders, open_with_tower, open_world,
+  pause_at_stone, point_at, press_times, raise_words, refusals, start_over, steer, stroke, tap,
+  tap_pixel, tap_three_plots, too_tall_words, touch, visit_world, wait_for_families,
+}
 import ./tests/helpers/towns { founded, grow_to_end }
 
 with test_tabs
-
-// At this size a square is 10 pixels, and the harbor's end of the waterline is at (70, 330).
-fn open_world() -> BrowserTab {
-  tab = open_blank_tab()
-  tab.add_gpu()
-  tab.resize(560, 380)
-  tab.set_frame_rate(5)
-  tab.set_gpu_drawing(false)
-  tab.visit("/?seed=7")
-  wait(1s)
-  tab
-}
-
-// Zooming all the way out takes hold of the camera, so that it doesn't follow the town.
-fn hold_camera(tab: BrowserTab) { tab.scroll_by(css("canvas"), 0, 100) }
-
-fn point_at(tab: BrowserTab, x: F64, y: F64) {
-  tab.point_at(css("canvas"), 70 + x * 10, 330 - y * 10)
-}
-
-// Drawing in software is slow, so it's only done just before a test looks.
-fn look(tab: BrowserTab) {
-  tab.set_gpu_drawing(true)
-  wait(400ms)
-  tab.set_gpu_drawing(false)
-}
-
-data Color { r: Int, g: Int, b: Int }
-
-fn Color.is_blue(self) -> Bool { @b > @r + 40 }
-fn Color.is_yellow(self) -> Bool { @r > 220 and @g > 170 and @b < 110 }
-fn Color.is_golden(self) -> Bool { @r > 160 and @r > @g > @b + 30 }
-fn Color.is_cyan(self) -> Bool { @g > 215 and @g > @r + 50 }
-fn Color.is_mint(self) -> Bool { @g > 220 and @g > @r + 10 and @g > @b + 10 }
-fn Color.is_red(self) -> Bool { @r > 150 and @r > @g + 60 and @r > @b + 60 }
-fn Color.is_pale(self) -> Bool { @r > 190 and @g > 175 and @b > 150 }
-fn Color.is_lamplit(self) -> Bool { @r > 230 and @g > 170 }
-fn Color.brightness(self) -> Int { @r + @g + @b }
-
-fn color_at(tab: BrowserTab, x: F64, y: F64, scale: F64 = 10) -> Color {
-  seen = tab.color_at(css("canvas"), (7 + x) * scale, (33 - y) * scale)
-  Color { r: seen.r, g: seen.g, b: seen.b }
-}
 
 test "a stroke raises the hill into the sky, above the sea" {
   set_time_limit(300s)
@@ -57,18 +23,9 @@ test "a stroke raises the hill into the sky, above the sea" {
   expect color_at(tab, 22.5, 22.5).is_blue() and color_at(tab, -5, -4).is_blue()
   expect not color_at(tab, 40, 8).is_blue()
 
-  point_at(tab, 20, 24)
-  tab.pointer_down()
-  point_at(tab, 25, 24)
-  tab.pointer_up()
+  stroke(tab, (20, 24), (25, 24))
   look(tab)
   expect not color_at(tab, 22.5, 22.5).is_blue()
-}
-
-fn tap(tab: BrowserTab, x: F64, y: F64) {
-  point_at(tab, x, y)
-  tab.pointer_down()
-  tab.pointer_up()
 }
 
 const hill_question = "Replace the slope that you drew?"
@@ -76,10 +33,7 @@ const hill_question = "Replace the slope that you drew?"
 test "a hill's button asks before it replaces a drawn slope, and otherwise doesn't" {
   set_time_limit(300s)
   tab = open_world()
-  point_at(tab, 20, 24)
-  tab.pointer_down()
-  point_at(tab, 25, 24)
-  tab.pointer_up()
+  stroke(tab, (20, 24), (25, 24))
   tab.click("Saddle")
   expect tab.is_visible(hill_question)
   tab.click("Cancel")
@@ -99,20 +53,11 @@ test "a hill's button asks before it replaces a drawn slope, and otherwise doesn
 
 // Changes the slope, by a mouse, a finger or the keys.
 fn draw_somehow(tab: BrowserTab, edit rng: Rng) {
-  (canvas, x) = (css("canvas"), F64(rng.between(300, 400)))
+  x = F64(rng.between(300, 400))
   match rng.below(3) {
-    0 => {
-      tab.point_at(canvas, x, 40)
-      tab.pointer_down()
-      tab.point_at(canvas, x + 30, 40)
-      tab.pointer_up()
-    }
-    1 => {
-      tab.finger_down(canvas, x, 40)
-      tab.finger_move(canvas, x + 30, 40)
-      tab.finger_up()
-    }
-    else => for _ in 0..2 { tab.press_in(canvas, "shift+up") }
+    0 => drag_mouse(tab, (x, 40), (x + 30, 40))
+    1 => drag_finger(tab, (x, 40), (x + 30, 40))
+    else => for _ in 0..2 { tab.press_in(css("canvas"), "shift+up") }
   }
 }
 
@@ -199,14 +144,12 @@ fn fidget(tab: BrowserTab, edit rng: Rng, take fingers: List<Int>) {
 // What it takes to build a home at the inland end, with stairs up and down each slope on the way.
 fn stone_to_cross_the_hill(tab: BrowserTab) -> Text {
   tab.click("Settle")
-  tab.click("Start over")
-  tab.click("Take it down")
+  start_over(tab)
   wait(15s)
   tap(tab, 47.5, 28)
-  expect becomes_true(60s, () => ledger(tab)[0] == "1")
+  wait_for_families(tab, 1, within: 60s)
   stone = copy ledger(tab)[2]
-  tab.click("Start over")
-  tab.click("Take it down")
+  start_over(tab)
   stone
 }
 
@@ -229,9 +172,7 @@ test "only a gesture that's one finger on a bare hill, from start to end, change
   }
 
   expect stone_to_cross_the_hill(tab) == untouched
-  tab.finger_down(css("canvas"), 300, 40)
-  tab.finger_move(css("canvas"), 330, 40)
-  tab.finger_up()
+  drag_finger(tab, (300, 40), (330, 40))
   expect stone_to_cross_the_hill(tab) != untouched
 }
 
@@ -243,15 +184,6 @@ test "the first family's room stands on the ground under the tap" {
   wait(7s)
   look(tab)
   expect color_at(tab, 22.5, 9.15).is_yellow() and not color_at(tab, 22.5, 8.5).is_yellow()
-}
-
-// Looks at each pixel of a short run to the right of a place.
-fn any_along(tab: BrowserTab, x: F64, y: F64, pixels: Int, matches: fn(Color) -> Bool) -> Bool {
-  for k in 0..pixels {
-    if matches(color_at(tab, x + F64(k) / 10, y)) { return true }
-  }
-
-  false
 }
 
 test "the plot is marked out before its room is built" {
@@ -277,7 +209,7 @@ test "old claims show while their house is pointed at, or when all are asked for
   expect not shows_first_claims(tab)
   tap(tab, 22.5, 9.5)
   look(tab)
-  expect shows_first_claims(tab) and tab.count(css(".toast")) == 0
+  expect shows_first_claims(tab) and refusals(tab) == 0
   point_at(tab, 5, 12)
   tab.click("Show all claims")
   look(tab)
@@ -285,7 +217,7 @@ test "old claims show while their house is pointed at, or when all are asked for
 }
 
 fn shows_first_claims(tab: BrowserTab) -> Bool {
-  color_at(tab, 21.7, 11.2).is_golden() and any_along(tab, 5, 1.24, 5, color => color.is_cyan())
+  color_at(tab, 21.7, 11.2).is_golden() and shows_route(tab)
 }
 
 test "a new room shows its claims, and a tap on either turns it red and is refused" {
@@ -296,7 +228,7 @@ test "a new room shows its claims, and a tap on either turns it red and is refus
   wait(5800ms)
   look(tab)
   expect color_at(tab, 21.7, 11.2).is_golden() and not color_at(tab, 20.5, 11.2).is_golden()
-  expect any_along(tab, 5, 1.24, 5, color => color.is_cyan())
+  expect shows_route(tab)
 
   tap(tab, 21.5, 11.5)
   look(tab)
@@ -306,23 +238,16 @@ test "a new room shows its claims, and a tap on either turns it red and is refus
   tap(tab, 5.5, 1.5)
   look(tab)
   expect tab.is_visible("That would block the Rossi family's way to the harbor.")
-  expect any_along(tab, 5, 1.24, 5, color => color.is_red())
+  expect shows_route_in_red(tab)
 }
-
-fn ledger(tab: BrowserTab) -> List<Text> { tab.texts(css(".ledger dd")) }
 
 test "the words say what's built, and whose claim is under the pointer" {
   set_time_limit(300s)
   tab = open_world()
-  expect tab.is_visible("Drag to draw a slope. Then tap where the first family settles.")
-  expect ledger(tab) == ["0", "0", "0", "1,260"]
+  expect tab.is_visible(bare_hill_words)
+  expect ledger(tab) == bare_ledger
 
-  // This is on level ground, so the first piece is the room itself.
-  tab.click("Cliffs")
-  hold_camera(tab)
-  tap(tab, 9.5, 1.5)
-  wait(1400ms)
-  tab.click("Pause")
+  build_one_room(tab)
   wait(5s)
   expect ledger(tab) == ["1", "1", "6", "1,254"]
   point_at(tab, 9.5, 1.5)
@@ -336,18 +261,9 @@ test "the words say what's built, and whose claim is under the pointer" {
 // One room stands at (9, 1), and the town is paused.
 fn open_hamlet() -> BrowserTab {
   tab = open_world()
-  tab.click("Cliffs")
-  hold_camera(tab)
-  tap(tab, 9.5, 1.5)
-  wait(1400ms)
-  tab.click("Pause")
+  build_one_room(tab)
   wait(5s)
   tab
-}
-
-fn touch(tab: BrowserTab, x: F64, y: F64) {
-  tab.finger_down(css("canvas"), 70 + x * 10, 330 - y * 10)
-  tab.finger_up()
 }
 
 test "a house that a finger has tapped is still the one pointed at when the camera glides" {
@@ -392,25 +308,15 @@ test "a finger that has invited a family isn't left pointing at its house" {
   tab = open_hamlet()
   touch(tab, 9.5, 1.5)
   touch(tab, 18.5, 8.5)
-  expect becomes_true(30s, () => ledger(tab)[0] == "2")
+  wait_for_families(tab, 2)
   expect tab.is_visible("Point at a house to see its claims. Tap to invite a family.")
-}
-
-fn tap_three_plots(tab: BrowserTab, pause: Duration) {
-  hold_camera(tab)
-  tap(tab, 30.5, 13.5)
-  wait(pause)
-  tap(tab, 40.5, 19.5)
-  wait(pause)
-  tap(tab, 14.5, 5.5)
-  expect tab.count(css(".toast")) == 0
 }
 
 test "three quick taps bring the Rossis, the Amatos and the Bassos" {
   set_time_limit(300s)
   tab = open_world()
   tap_three_plots(tab, each(1s, 0s))
-  expect becomes_true(30s, () => ledger(tab)[0] == "3")
+  wait_for_families(tab, 3)
   expect ledger(tab) == ["3", "3", "73", "1,187"]
   for (x, y, name) in [(30.5, 13.5, "Rossi"), (40.5, 19.5, "Amato"), (14.5, 5.5, "Basso")] {
     point_at(tab, x, y)
@@ -426,12 +332,12 @@ test "a family that's still waiting objects by name, and its claim turns red" {
   tab.click("Pause")
   look(tab)
   expect not color_at(tab, 29.7, 15.2).is_red()
-  expect not any_along(tab, 5, 1.24, 5, color => color.is_red())
+  expect not shows_route_in_red(tab)
 
   tap(tab, 12.5, 3.5)
   look(tab)
   expect tab.is_visible("That would block the Rossi family's way to the harbor.")
-  expect any_along(tab, 5, 1.24, 5, color => color.is_red())
+  expect shows_route_in_red(tab)
 
   tap(tab, 29.5, 15.5)
   look(tab)
@@ -441,9 +347,9 @@ test "a family that's still waiting objects by name, and its claim turns red" {
   // In so small a window, the two notices cover the plot until they fade.
   wait(6s)
   tap(tab, 30.5, 13.5)
-  expect tab.is_visible("That plot is spoken for.") and ledger(tab) == ["0", "0", "0", "1,260"]
+  expect tab.is_visible("That plot is spoken for.") and ledger(tab) == bare_ledger
   tab.click("Build")
-  expect becomes_true(30s, () => ledger(tab)[0] == "1")
+  wait_for_families(tab, 1)
   point_at(tab, 30.5, 13.5)
   expect tab.is_visible("Home of the Rossi family, with 1 room.")
 }
@@ -461,7 +367,7 @@ test "a waiting family's claims can be pointed at, and are among all that are sh
   tab.click("Show all claims")
   look(tab)
   expect color_at(tab, 29.7, 15.2).is_golden()
-  expect any_along(tab, 5, 1.24, 5, color => color.is_cyan())
+  expect shows_route(tab)
 }
 
 test "the whole of a well is its family's sky, whether their room is waiting or built" {
@@ -469,7 +375,7 @@ test "the whole of a well is its family's sky, whether their room is waiting or 
   tab = open_world()
   hold_camera(tab)
   tab.click("Settle")
-  if each("waiting", "built") == "built" { expect becomes_true(30s, () => ledger(tab)[0] == "1") }
+  if each("waiting", "built") == "built" { wait_for_families(tab, 1) }
   tab.click("Pause")
   before = ledger(tab)
 
@@ -480,7 +386,7 @@ test "the whole of a well is its family's sky, whether their room is waiting or 
     tap(tab, 23.5, y)
     expect tab.is_visible("That would take the Rossi family's daylight.")
     wait(10s)
-    expect ledger(tab) == before and tab.count(css(".toast")) == 0
+    expect ledger(tab) == before and refusals(tab) == 0
   }
 }
 
@@ -489,7 +395,7 @@ test "a well is drawn when it or its house is pointed at, when all are, and in r
   tab = open_world()
   hold_camera(tab)
   tab.click("Settle")
-  expect becomes_true(30s, () => ledger(tab)[0] == "1")
+  wait_for_families(tab, 1)
   tab.click("Pause")
   point_at(tab, 30, 25)
   expect well_tint(tab).abs() < 8
@@ -528,8 +434,8 @@ test "the waiting plots are outlined until a rewind withdraws them, and then nob
   tab.click("Rewind")
   wait(10s)
   for k, tint in plot_tints(tab) { expect tint < bare[k] + 10 }
-  expect ledger(tab) == ["0", "0", "0", "1,260"]
-  expect tab.is_visible("Drag to draw a slope. Then tap where the first family settles.")
+  expect ledger(tab) == bare_ledger
+  expect tab.is_visible(bare_hill_words)
 }
 
 test "a town can be hurried, and then rewound or taken down" {
@@ -538,18 +444,17 @@ test "a town can be hurried, and then rewound or taken down" {
   for is_rewound in [true, false] {
     tab.click("Settle")
     tab.press("h")
-    expect tab.attribute("Hurry", "aria-pressed") == "true"
+    expect is_on(tab, "Hurry")
     wait(8s)
     expect (ledger(tab)[1].to_int() else 0) > 20
     if is_rewound {
       tab.click("Rewind")
       wait(10s)
     } else {
-      tab.click("Start over")
-      tab.click("Take it down")
+      start_over(tab)
     }
 
-    expect ledger(tab) == ["0", "0", "0", "1,260"]
+    expect ledger(tab) == bare_ledger
   }
 }
 
@@ -569,10 +474,7 @@ test "on any ground the whole stack can be seen, and it shrinks as the town grow
   ground = each("lowest", "highest", "Headland", "Cliffs", "Saddle")
   if ground is "lowest" | "highest" {
     height = if ground == "lowest" { 0.0 } else { 30.0 }
-    point_at(tab, 48, height)
-    tab.pointer_down()
-    point_at(tab, 5, height)
-    tab.pointer_up()
+    stroke(tab, (48, height), (5, height))
   } else {
     tab.click(ground)
   }
@@ -593,11 +495,7 @@ test "on any ground the whole stack can be seen, and it shrinks as the town grow
 test "stone flies in from the quarry, and then someone in red walks down to the quay" {
   set_time_limit(300s)
   tab = open_world()
-  tab.click("Cliffs")
-  hold_camera(tab)
-  tap(tab, 9.5, 1.5)
-  wait(1400ms)
-  tab.click("Pause")
+  build_one_room(tab)
   wait(200ms)
   look(tab)
   expect any_along_arc(tab, color => color.is_pale())
@@ -664,7 +562,7 @@ test "a click on the blank page, before there's a hill to see, founds no town" {
   tab.reload()
   tap(tab, 22.5, 20)
   wait(10s)
-  expect tab.is_visible("Drag to draw a slope. Then tap where the first family settles.")
+  expect tab.is_visible(bare_hill_words)
 }
 
 test "no tap, stroke or scroll counts while there's no picture to aim it at" {
@@ -673,24 +571,16 @@ test "no tap, stroke or scroll counts while there's no picture to aim it at" {
   tab.lose_gpu(missing_for: 4s)
   if each("starting", "lost") == "starting" { tab.reload() }
   wait(1s)
-  point_at(tab, 10, 24)
-  tab.pointer_down()
-  point_at(tab, 20, 24)
-  tab.pointer_up()
+  stroke(tab, (10, 24), (20, 24))
   tab.scroll_by(css("canvas"), 0, -300)
   tap(tab, 22.5, 20)
   wait(8s)
 
   // The hill is still bare and as it was, and the camera hasn't moved.
-  expect ledger(tab) == ["0", "0", "0", "1,260"]
+  expect ledger(tab) == bare_ledger
   tap_three_plots(tab, 0s)
-  expect becomes_true(30s, () => ledger(tab)[0] == "3")
+  wait_for_families(tab, 3)
   expect ledger(tab) == ["3", "3", "73", "1,187"]
-}
-
-// The color at a place within a square, in a window of twice the usual size.
-fn detail(tab: BrowserTab, spot: Spot, x: F64, y: F64) -> Color {
-  color_at(tab, F64(spot.x) + x, F64(spot.y) + y, scale: 20)
 }
 
 // Names the feature that gives a piece away, and says whether the picture has it.
@@ -721,7 +611,7 @@ test "a finished town is drawn with each kind of piece where the law has it" {
   wait(55s)
   tab.resize(1120, 760)
   look(tab)
-  expect tab.is_visible("The town is finished. Rewind it, and it will grow another way.")
+  expect tab.is_visible(finished_words)
   expect ledger(tab)[0] == "{twin.families()}" and ledger(tab)[3] == "{twin.town.quarry}"
 
   var sightings = Map<Text, List<Bool>>()
@@ -735,10 +625,6 @@ test "a finished town is drawn with each kind of piece where the law has it" {
   expect sightings.size == 7 and hidden.keys() == []
 }
 
-fn press_times(tab: BrowserTab, key: Str, times: Int) {
-  for _ in 0..times { tab.press(key) }
-}
-
 test "with only a keyboard, a family can be settled at a chosen place, and pointed at" {
   set_time_limit(300s)
   tab = open_world()
@@ -747,7 +633,7 @@ test "with only a keyboard, a family can be settled at a chosen place, and point
   tab.press("tab")
   press_times(tab, "left", 2)
   tab.press("enter")
-  expect becomes_true(10s, () => ledger(tab)[0] == "1")
+  wait_for_families(tab, 1, within: 10s)
   tab.press("p")
 
   expect tab.is_visible("Home of the Rossi family, with 1 room.")
@@ -792,7 +678,7 @@ test "narrowing the window keeps a close view, until the whole town is asked for
   tab.resize(1100, 740)
   tab.press("tab")
   tab.press("enter")
-  expect becomes_true(30s, () => ledger(tab)[0] == "1")
+  wait_for_families(tab, 1)
   tab.press("p")
   wait(20s)
   following = words_around_middle(tab, 1100)
@@ -815,8 +701,7 @@ type Hand { cursor: Spot? }
 
 fn Hand.go_to(edit self, tab: BrowserTab, spot: Spot, held: Str = "") {
   from = @cursor else return point_at(tab, F64(spot.x) + 0.5, F64(spot.y) + 0.2)
-  press_times(tab, held + (if spot.y < from.y { "down" } else { "up" }), (spot.y - from.y).abs())
-  press_times(tab, held + (if spot.x < from.x { "left" } else { "right" }), (spot.x - from.x).abs())
+  steer(tab, from, spot, held: held)
   @cursor = spot
 }
 
@@ -848,7 +733,7 @@ fn visit_by(take hand: Hand, seed: Int) -> List<Text> {
     hand.tap(tab)
   }
 
-  expect becomes_true(30s, () => ledger(tab)[0] == "2")
+  wait_for_families(tab, 2)
   tab.press("p")
   for k in 0..16 {
     home = homes[k / 8]
@@ -869,47 +754,12 @@ test "a keyboard draws, invites and finds out just what a mouse does" {
   seed = each(0..3)
   by_mouse = visit_by(Hand { cursor: none }, seed)
   expect by_mouse.count(words => words.contains("family")) >= 6
-  expect visit_by(Hand { cursor: Spot { x: 24, y: 9 } }, seed) == by_mouse
+  expect visit_by(Hand { cursor: cursor_start }, seed) == by_mouse
 }
 
 test "a browser with no GPU is told so" {
   tab = open_tab("/")
   expect tab.is_visible("This page needs a browser with WebGPU.")
-}
-
-fn chosen(tab: BrowserTab) -> List<Text> { tab.texts(css(".choices [aria-pressed=true]")) }
-
-// Settle has been pressed, a piazza and a tower have been ordered, and nothing is built yet.
-fn open_with_orders() -> BrowserTab {
-  tab = open_world()
-  hold_camera(tab)
-  tab.click("Settle")
-  tab.click("Pause")
-  for (label, x, y, words) in [
-    ("Piazza", 20.5, 9.5, "A piazza here would take 12 blocks."),
-    ("Bell tower", 14.5, 4.5, "A bell tower here would take 20 blocks."),
-  ] {
-    tab.click(label)
-    point_at(tab, x, y)
-    expect chosen(tab) == [label] and tab.is_visible(words)
-    tap(tab, x, y)
-    expect chosen(tab) == ["Family"] and tab.count(css(".toast")) == 0
-  }
-
-  tab
-}
-
-// A frame is short enough here for the masons to lay one piece at most.
-fn pause_at_stone(tab: BrowserTab, in_town: Str) {
-  tab.set_frame_rate(30)
-  for _ in 0..600 {
-    if ledger(tab)[2] == in_town { break }
-    wait(30ms)
-  }
-
-  tab.press("p")
-  expect ledger(tab)[2] == in_town
-  tab.set_frame_rate(5)
 }
 
 test "a piazza and a tower are built after the Rossi family's room, and are drawn" {
@@ -925,10 +775,10 @@ test "a piazza and a tower are built after the Rossi family's room, and are draw
   wait(6s)
   tab.resize(1120, 760)
   look(tab)
-  (shaft, spire) = (Spot { x: 14, y: 6 }, detail(tab, Spot { x: 14, y: 9 }, 0.5, 0.2))
+  (shaft, spire) = (at(14, 6), detail(tab, at(14, 9), 0.5, 0.2))
   expect detail(tab, shaft, 0.3, 0.5).is_pale() and detail(tab, shaft, 0.3, 0.25).brightness() < 300
   expect spire.g > spire.r + 60 and spire.g > spire.b
-  expect detail(tab, Spot { x: 20, y: 9 }, 0.5, 0.58).is_pale()
+  expect detail(tab, at(20, 9), 0.5, 0.58).is_pale()
 }
 
 test "a tap in a work's sky is refused in its words, and turns that sky red" {
@@ -987,13 +837,8 @@ test "with only a keyboard, a piazza can be ordered" {
 test "on a phone the whole toolbar is in view, and a finger can order a tower" {
   set_time_limit(300s)
   tab = open_blank_tab()
-  tab.add_gpu()
   tab.add_touch_screen()
-  tab.resize(360, 640)
-  tab.set_frame_rate(5)
-  tab.set_gpu_drawing(false)
-  tab.visit("/?seed=7")
-  wait(1s)
+  visit_world(tab, 360, 640)
   hold_camera(tab)
   tab.tap("Settle")
   tab.tap("Bell tower")
@@ -1005,7 +850,7 @@ test "on a phone the whole toolbar is in view, and a finger can order a tower" {
   expect becomes_true(30s, () => ledger(tab)[2] == "42")
   tab.finger_down(css("canvas"), 138, 468)
   tab.finger_up()
-  expect tab.is_visible("A bell tower, with 5 storeys.") and tab.count(css(".toast")) == 0
+  expect tab.is_visible("A bell tower, with 5 storeys.") and refusals(tab) == 0
 
   labels = [
     "Family",
@@ -1053,27 +898,13 @@ test "a mouse sees what each choice would build and take, until it leaves" {
   expect ledger(tab)[..2] == ["2", "2"]
 }
 
-const raise_words = "Raising the bell tower would take 4 blocks."
-const too_tall_words = "That tower is as tall as it can be."
-
-// Settle has been pressed, a tower has been ordered, and the town is paused with nothing built.
-fn open_with_tower() -> BrowserTab {
-  tab = open_world()
-  hold_camera(tab)
-  tab.click("Settle")
-  tab.click("Bell tower")
-  tap(tab, 14.5, 4.5)
-  tab.click("Pause")
-  tab
-}
-
 fn raise_tower(tab: BrowserTab, times: Int) {
   tab.click("Bell tower")
   for _ in 0..times {
     point_at(tab, 14.5, 6.5)
     expect tab.is_visible(raise_words)
     tap(tab, 14.5, 6.5)
-    expect chosen(tab) == ["Bell tower"] and tab.attribute("Build", "aria-pressed") == "true"
+    expect chosen(tab) == ["Bell tower"] and is_on(tab, "Build")
     tab.press("p")
   }
 }
@@ -1126,7 +957,7 @@ test "an eighth raise is neither outlined nor accepted" {
   expect tab.is_visible("A bell tower, with 12 storeys.") and not is_outlined_in_sky(tab, 16.5)
   tap(tab, 14.5, 6.5)
   expect tab.is_visible(too_tall_words) and chosen(tab) == ["Bell tower"]
-  expect tab.attribute("Pause", "aria-pressed") == "true"
+  expect is_on(tab, "Pause")
   tab.press("b")
   pause_at_stone(tab, "70")
   expect ledger(tab) == ["1", "1", "70", "1,190"]
@@ -1140,12 +971,11 @@ test "only Bell tower raises a built tower, a keyboard can do it, and Rewind wit
   for label in ["Piazza", "Family"] {
     tab.click(label)
     tap(tab, 14.5, 6.5)
-    expect tab.is_visible("A bell tower, with 5 storeys.") and tab.count(css(".toast")) == 0
+    expect tab.is_visible("A bell tower, with 5 storeys.") and refusals(tab) == 0
   }
 
-  var hand = Hand { cursor: Spot { x: 24, y: 9 } }
   tab.press_in(css("canvas"), "3")
-  hand.go_to(tab, Spot { x: 14, y: 6 })
+  steer(tab, cursor_start, at(14, 6))
   expect tab.is_visible(raise_words)
   tab.press("enter")
   tab.press("1")
@@ -1158,32 +988,16 @@ test "only Bell tower raises a built tower, a keyboard can do it, and Rewind wit
 test "a finger can raise a tower on the summit twice, to the top of the town" {
   set_time_limit(300s)
   tab = open_world()
-  point_at(tab, 48, 30)
-  tab.pointer_down()
-  point_at(tab, 40, 30)
-  tab.pointer_up()
+  stroke(tab, (48, 30), (40, 30))
   hold_camera(tab)
   tab.click("Settle")
   tab.click("Bell tower")
   touch(tab, 44.5, 25.5)
   tab.click("Bell tower")
   for _ in 0..2 { touch(tab, 44.5, 27.5) }
-  expect chosen(tab) == ["Bell tower"] and tab.count(css(".toast")) == 0
+  expect chosen(tab) == ["Bell tower"] and refusals(tab) == 0
   touch(tab, 44.5, 31.5)
   expect tab.is_visible(too_tall_words) and tab.is_visible("A bell tower, with 7 storeys.")
-}
-
-// A tap at a pixel of the window. A finger rolls a little before it lifts.
-fn tap_pixel(tab: BrowserTab, hand: Str, x: F64, y: F64) {
-  if hand == "finger" {
-    tab.finger_down(css("canvas"), x - 2, y - 2)
-    tab.finger_move(css("canvas"), x, y)
-    tab.finger_up()
-  } else {
-    tab.point_at(css("canvas"), x, y)
-    tab.pointer_down()
-    tab.pointer_up()
-  }
 }
 
 // A tower waits at (26, 11), and the camera has followed it and come to rest. Bell tower is chosen,
@@ -1212,7 +1026,7 @@ test "nine taps at one point all go to the tower, while the camera follows its s
     }
 
     tap_pixel(tab, hand, 966 + stray, 276 - stray)
-    expect chosen(tab) == ["Bell tower"] and tab.count(css(".toast")) == max(k - 6, 0)
+    expect chosen(tab) == ["Bell tower"] and refusals(tab) == max(k - 6, 0)
     expect tab.is_visible(too_tall_words) == (k >= 7)
 
     // The pause keeps the town from bringing families of its own.
@@ -1251,8 +1065,7 @@ test "a press of Rewind that withdraws a raise stops there, and a second goes on
   tab = open_with_waiting_raise()
   tab.click("Rewind")
   wait(10s)
-  expect ledger(tab) == ["1", "1", "42", "1,218"]
-    and tab.attribute("Pause", "aria-pressed") == "true"
+  expect ledger(tab) == ["1", "1", "42", "1,218"] and is_on(tab, "Pause")
   point_at(tab, 14.5, 6.5)
   tab.press("1")
   expect tab.is_visible("A bell tower, with 5 storeys.")
@@ -1261,7 +1074,7 @@ test "a press of Rewind that withdraws a raise stops there, and a second goes on
   tab.click("Rewind")
   expect becomes_true(1s, () => ledger(tab)[3] == "1,238")
   wait(1s)
-  expect ledger(tab) == ["0", "0", "0", "1,260"]
+  expect ledger(tab) == bare_ledger
 }
 
 test "holding a key down on Rewind is one press" {
@@ -1273,11 +1086,10 @@ test "holding a key down on Rewind is one press" {
   if key != "r" { tab.focus("Rewind") }
   hold(tab, key)
   wait(10s)
-  expect ledger(tab) == ["1", "1", "42", "1,218"]
-    and tab.attribute("Pause", "aria-pressed") == "true"
+  expect ledger(tab) == ["1", "1", "42", "1,218"] and is_on(tab, "Pause")
   hold(tab, key)
   wait(2s)
-  expect ledger(tab) == ["0", "0", "0", "1,260"]
+  expect ledger(tab) == bare_ledger
 }
 
 test "once the first family is withdrawn, the next tap founds a town that grows by itself" {
@@ -1286,9 +1098,9 @@ test "once the first family is withdrawn, the next tap founds a town that grows 
   tab.click("Settle")
   wait(1s)
   tab.click("Rewind")
-  expect ledger(tab) == ["0", "0", "0", "1,260"]
+  expect ledger(tab) == bare_ledger
   tap(tab, 22.5, 20)
-  expect becomes_true(60s, () => ledger(tab)[0] == "2")
+  wait_for_families(tab, 2, within: 60s)
 }
 
 // The square under a pixel is the town's if pointing there names a home.
@@ -1312,22 +1124,15 @@ test "the title panel hides no house on a sheer cliff at the shore, unless the v
   tab = open_world()
   tab.resize(1024, 768)
   wait(1s)
-  tab.point_at(css("canvas"), 200, 100)
-  tab.pointer_down()
-  tab.point_at(css("canvas"), 1000, 100)
-  tab.pointer_up()
+  drag_mouse(tab, (200, 100), (1000, 100))
   tap_pixel(tab, "mouse", 290, 100)
   tab.hover("Hurry")
   tab.click("Hurry")
-  finished = "The town is finished. Rewind it, and it will grow another way."
-  expect becomes_true(90s, () => tab.is_visible(finished))
+  expect becomes_true(90s, () => tab.is_visible(finished_words))
   wait(10s)
   expect homes_behind_panel(tab) == 0 and ledger(tab)[0] != "0"
 
-  tab.point_at(css("canvas"), 500, 600)
-  tab.pointer_down()
-  tab.point_at(css("canvas"), 350, 550)
-  tab.pointer_up()
+  drag_mouse(tab, (500, 600), (350, 550))
   wait(5s)
   expect homes_behind_panel(tab) > 0
 }
@@ -1339,7 +1144,7 @@ test "a finger that pointed at a house leaves no outline on the bare hill, but a
   look(tab)
   (bare_44, bare_30) = (color_at(tab, 44.5, 21.5).b, color_at(tab, 30.5, 13.5).b)
   touch(tab, 44.5, 28)
-  expect becomes_true(30s, () => ledger(tab)[0] == "1")
+  wait_for_families(tab, 1)
   tab.tap("Pause")
   touch(tab, 44.5, 21.5)
   expect tab.is_visible("Home of the Rossi family, with 1 room.")

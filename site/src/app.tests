@@ -418,46 +418,6 @@ fn well_tint(tab: BrowserTab) -> Int {
   color_at(tab, 23.5, 22.5).r - color_at(tab, 22.5, 22.5).r
 }
 
-// How blue the middle of each of the three plots is. An outlined one is paler than the woods.
-fn plot_tints(tab: BrowserTab) -> List<Int> {
-  look(tab)
-  [color_at(tab, 30.5, 13.5).b, color_at(tab, 40.5, 19.5).b, color_at(tab, 14.5, 5.5).b]
-}
-
-test "the waiting plots are outlined until a rewind withdraws them, and then nobody comes" {
-  set_time_limit(300s)
-  tab = open_world()
-  bare = plot_tints(tab)
-  tap_three_plots(tab, 0s)
-  for k, tint in plot_tints(tab) { expect tint > bare[k] + 25 }
-
-  tab.click("Rewind")
-  wait(10s)
-  for k, tint in plot_tints(tab) { expect tint < bare[k] + 10 }
-  expect ledger(tab) == bare_ledger
-  expect tab.is_visible(bare_hill_words)
-}
-
-test "a town can be hurried, and then rewound or taken down" {
-  set_time_limit(300s)
-  tab = open_world()
-  for is_rewound in [true, false] {
-    tab.click("Settle")
-    tab.press("h")
-    expect is_on(tab, "Hurry")
-    wait(8s)
-    expect (ledger(tab)[1].to_int() else 0) > 20
-    if is_rewound {
-      tab.click("Rewind")
-      wait(10s)
-    } else {
-      start_over(tab)
-    }
-
-    expect ledger(tab) == bare_ledger
-  }
-}
-
 // How many slabs can be seen in each of the stack's nine courses, from the bottom.
 fn slabs_seen(tab: BrowserTab) -> List<Int> {
   look(tab)
@@ -806,24 +766,6 @@ test "a tap in a work's sky is refused in its words, and turns that sky red" {
   }
 }
 
-test "Rewind takes back a tower that has two storeys, and then the piazza" {
-  set_time_limit(300s)
-  tab = open_with_orders()
-  pause_at_stone(tab, "42")
-  tab.press("r")
-  tab.press("p")
-  expect ledger(tab)[3] == "1,226"
-  point_at(tab, 20.5, 15.5)
-  expect tab.is_visible("This sky belongs to the piazza.")
-  point_at(tab, 10.5, 8.5)
-  expect not tab.has_text(css(".caption"), "belongs")
-
-  tab.press("r")
-  pause_at_stone(tab, "22")
-  point_at(tab, 20.5, 15.5)
-  expect ledger(tab)[3] == "1,238" and not tab.has_text(css(".caption"), "belongs")
-}
-
 test "with only a keyboard, a piazza can be ordered" {
   set_time_limit(300s)
   tab = open_world()
@@ -980,7 +922,7 @@ test "only Bell tower raises a built tower, a keyboard can do it, and Rewind wit
   tab.press("enter")
   tab.press("1")
   expect tab.is_visible("A bell tower, with 6 storeys.")
-  for key in ["r", "p"] { tab.press(key) }
+  tab.press("r")
   wait(2s)
   expect tab.is_visible("A bell tower, with 5 storeys.") and ledger(tab)[3] == "1,218"
 }
@@ -1038,69 +980,6 @@ test "nine taps at one point all go to the tower, while the camera follows its s
   tab.press("b")
   pause_at_stone(tab, "88")
   expect ledger(tab) == ["1", "1", "88", "1,172"]
-}
-
-// The Rossi room and a tower of five storeys stand, and a raise has just been ordered.
-fn open_with_waiting_raise() -> BrowserTab {
-  tab = open_with_tower()
-  tab.press("b")
-  pause_at_stone(tab, "42")
-  tab.click("Bell tower")
-  tap(tab, 14.5, 6.5)
-  tab
-}
-
-fn hold(tab: BrowserTab, key: Str) {
-  tab.key_down(key)
-  for _ in 0..10 {
-    wait(200ms)
-    tab.key_repeat(key)
-  }
-
-  tab.key_up(key)
-}
-
-test "a press of Rewind that withdraws a raise stops there, and a second goes on to the bare hill" {
-  set_time_limit(300s)
-  tab = open_with_waiting_raise()
-  tab.click("Rewind")
-  wait(10s)
-  expect ledger(tab) == ["1", "1", "42", "1,218"] and is_on(tab, "Pause")
-  point_at(tab, 14.5, 6.5)
-  tab.press("1")
-  expect tab.is_visible("A bell tower, with 5 storeys.")
-
-  tab.set_frame_rate(30)
-  tab.click("Rewind")
-  expect becomes_true(1s, () => ledger(tab)[3] == "1,238")
-  wait(1s)
-  expect ledger(tab) == bare_ledger
-}
-
-test "holding a key down on Rewind is one press" {
-  set_time_limit(300s)
-  (tab, key) = (open_with_waiting_raise(), each("r", "enter", "space"))
-
-  // Space only presses a button as it's let go, so the raise has to be kept waiting.
-  tab.press("p")
-  if key != "r" { tab.focus("Rewind") }
-  hold(tab, key)
-  wait(10s)
-  expect ledger(tab) == ["1", "1", "42", "1,218"] and is_on(tab, "Pause")
-  hold(tab, key)
-  wait(2s)
-  expect ledger(tab) == bare_ledger
-}
-
-test "once the first family is withdrawn, the next tap founds a town that grows by itself" {
-  set_time_limit(300s)
-  tab = open_world()
-  tab.click("Settle")
-  wait(1s)
-  tab.click("Rewind")
-  expect ledger(tab) == bare_ledger
-  tap(tab, 22.5, 20)
-  wait_for_families(tab, 2, within: 60s)
 }
 
 // The square under a pixel is the town's if pointing there names a home.

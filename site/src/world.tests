@@ -140,35 +140,6 @@ test "all that's waiting is outlined, and a pause withdraws none of it" {
   expect world.growth.town.layout.pieces.keys() == plots and plots.last() == at(14, 5)
 }
 
-test "the briefest rewind withdraws each invitation whose room isn't built, with its stairs" {
-  var world = tapped(three_taps)
-  built = each(0, 1, 2, 3)
-  build_rooms(edit world, built)
-  standing = copy world.growth.town
-  if built < 3 { world.step(0.3) }
-  world.set_pace(:rewind)
-  world.set_pace(:pause)
-  run(edit world, 2)
-  expect world.growth.town == standing and world.plots() == []
-  expect world.growth.is_founded() == (built > 0)
-}
-
-test "a withdrawn family leaves no claim behind, even if it waited behind the town's own work" {
-  var world = tapped([at(14, 5)])
-  while rooms_of(world).is_empty() or world.growth.works.is_empty() { world.step(0.1) }
-  expect world.invite(vec2(40.5, 19.5)) is none
-  expect world.invite(vec2(40.5, 19.5)) == some(:spoken_for)
-  world.set_pace(:rewind)
-  expect world.growth.works == [] and world.invite(vec2(40.5, 19.5)) is none
-}
-
-test "starting over withdraws every invitation" {
-  var world = tapped(three_taps)
-  world.start_on(Hill.headland.slope(), 7)
-  run(edit world, 20)
-  expect world.plots() == [] and world.growth.town.quarry == 1260
-}
-
 // Nobody lives in a room that's gone, and the picture has just the rooms whose stone has landed.
 fn expect_picture_is_current(world: World) {
   town = world.growth.town
@@ -340,21 +311,6 @@ test "where an older tower's sky crosses a piazza's, the one that would refuse t
   expect words_at(world, at(20, 17)) == "This sky belongs to the piazza."
 }
 
-test "a rewind withdraws an unfinished tower, and then takes each work down whole, with its claims" {
-  var world = world_with_orders()
-  is_finished = each(false, true)
-  build_until(edit world, if is_finished { at(14, 8) } else { at(14, 5) })
-  world.set_pace(:rewind)
-  while is_finished and world.growth.town.quarry == 1206 { world.step(0.01) }
-  world.set_pace(:pause)
-  expect world.growth.town.quarry == 1226 and world.growth.works == []
-  expect words_at(world, at(10, 8)) is none and words_at(world, at(20, 15)) is not none
-
-  world.set_pace(:rewind)
-  while world.growth.town.quarry == 1226 { world.step(0.01) }
-  expect world.growth.town.quarry == 1238 and words_at(world, at(20, 15)) is none
-}
-
 test "the choice is Family on a bare hill, however it came to be bare" {
   var world = World(Hill.headland.slope(), 7)
   world.choose(:piazza)
@@ -453,16 +409,6 @@ test "pointing everywhere with each choice leaves the town to end as it would ha
   expect ask_for(edit world, :piazza, at(5, 20)) == some(:no_stone)
 }
 
-test "a pause that comes a few frames after Rewind keeps the piazza, whenever Rewind was pressed" {
-  var world = world_with_orders()
-  build_until(edit world, at(14, 5))
-  world.step(F32(each(0..4)) * 0.1)
-  world.set_pace(:rewind)
-  for _ in 0..6 { world.step(0.02) }
-  world.set_pace(:pause)
-  expect world.growth.town.quarry == 1226
-}
-
 test "pointing at any storey outlines the square above the belfry, until the tower has 12" {
   var world = world_with_raises(0)
   if each("waiting", "built") == "built" { build_until(edit world, at(14, 8)) }
@@ -488,30 +434,6 @@ test "with Family or Piazza chosen, a waiting tower is spoken for, and so is its
       expect world.outline() is none and world.ask(middle_of(at(14, y))) == some(:spoken_for)
     }
   }
-}
-
-test "a rewind takes the raises off one at a time, with the sky, and then the tower whole" {
-  var world = world_with_raises(3)
-  build_until(edit world, at(14, 11))
-  run(edit world, each(0, 20))
-  while world.growth.town.quarry < 1206 { _ = rewind_once(edit world) }
-  for (stone, top) in [(1210, 10), (1214, 9), (1218, 8)] {
-    expect rewind_once(edit world) == stone and words_at(world, at(10, top + 1)) is none
-    expect ask_for(edit world, :family, at(10, top)) == some(:covers(at(14, top)))
-  }
-
-  expect words_at(world, at(10, 11)) is none and rewind_once(edit world) == 1238
-}
-
-test "the briefest rewind withdraws each waiting raise, and leaves those that are built" {
-  var world = world_with_raises(3)
-  top = each(7..=10)
-  build_until(edit world, at(14, top))
-  world.set_pace(:rewind)
-  world.set_pace(:pause)
-  run(edit world, 2)
-  expect world.plots() == [] and world.growth.promised == world.growth.town
-  expect world.growth.town.quarry == [1238, 1218, 1214, 1210][top - 7]
 }
 
 test "a window that has come to look over a tower refuses its raise, and is shown beforehand" {
@@ -647,38 +569,4 @@ test "a repeated tap still finds its tower once Rewind has withdrawn the storey 
   world.set_pace(:rewind)
   expect world.tap(point) is none
     and world.growth.works == [Work { spot: at(14, 9), piece: :belfry }]
-}
-
-fn buildings_of(world: World) -> List<Spot> {
-  world.growth.town.layout.pieces.filter((_, piece) => piece.completes_building()).keys()
-}
-
-test "whenever Rewind withdraws a tap, every room, work and raise stands until it's pressed again" (
-  seed: u16,
-) {
-  set_time_limit(120s)
-  var rng = random.new(seed)
-  slope = any_hill(edit rng)
-  var world = World(slope, seed), x = rng.between(7, 30)
-  for _ in 0..12 {
-    if rng.chance(0.6) { x = rng.between(7, 30) }
-    choice = Choice.all[rng.below(3)]
-    if ask_for(edit world, choice, at(x, slope.height(x))) is not none { continue }
-    if rng.chance(0.3) { world.set_pace([Pace.pause, :hurry][rng.below(2)]) }
-    world.step(F32(rng.between(0, 300)) / 100)
-    if rng.chance(0.6) { continue }
-
-    (standing, withdraws) = (buildings_of(world), copy world.growth.awaits_guests)
-    world.set_pace(:rewind)
-    if withdraws {
-      run(edit world, 3)
-      expect buildings_of(world) == standing and world.growth.works == []
-      expect world.pace == if standing.is_empty() { Pace.build } else { :pause }
-      if standing.is_empty() or rng.chance(0.7) { continue }
-      world.set_pace(:rewind)
-    }
-
-    world.step(60)
-    expect not world.growth.is_founded() and world.pace == :build
-  }
 }

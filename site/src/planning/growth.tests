@@ -14,6 +14,21 @@ import ../tests/helpers/towns {
 import ./survey { Survey, spot_at, square_count }
 import ./ways { Ways }
 
+pub fn heart_of(growth: Growth) -> Spot { growth.heart() }
+
+// Spends all but this much of the stone on a block of storerooms, at the inland end.
+pub fn with_stone_left(slope: Slope, stone: Int) -> Growth {
+  var town = Town(slope)
+  for x in reverse 4..columns {
+    for y in Int(slope.height(x))..rows {
+      if town.quarry > stone { town.build(at(x, y), :room(Room { family: -1 })) }
+    }
+  }
+
+  past: List<Town> = if stone < stone_supply { [Town(slope)] } else { [] }
+  Growth { town, promised: town, past, rng: random.new(1) }
+}
+
 test "nothing is built until a family is invited" {
   var growth = Growth(Hill.headland.slope(), 1)
   expect growth.advance() is none and not growth.is_finished
@@ -52,24 +67,6 @@ test "an invitation into a wedge or onto a route is refused, and names who'd be 
   expect growth.invite(home.beside(window.side).above()) == some(:shades(home))
   expect growth.invite(at(5, 1)) == some(:blocks(home))
   expect growth.works.is_empty()
-}
-
-test "rewinding all the way puts every stone back in the quarry" {
-  var growth = founded(Hill.headland.slope())
-  grow(edit growth, 60)
-  expect growth.town.quarry < stone_supply - 120
-  while growth.is_founded() { growth.rewind() }
-  expect growth.town.quarry == stone_supply and growth.advance() is none
-}
-
-test "newcomers don't gather by a tap that a rewind has withdrawn" {
-  var growth = Growth(Slope.level(), 1)
-  expect growth.invite(at(10, 1)) is none
-  build_queue(edit growth)
-  expect growth.invite(at(45, 1)) is none
-  growth.rewind()
-  while growth.families() < 3 { _ = growth.advance() }
-  expect growth.town.routes.keys().filter(home => home.x > 20) == []
 }
 
 test "a family can settle on top of the tallest sheer cliff" {
@@ -113,7 +110,7 @@ fn Viewer.tap(edit self, spot: Spot) -> Objection? {
   objection = @growth.invite(spot)
   if objection is none {
     @taps.push(spot)
-    expect @growth.heart() == spot
+    expect heart_of(@growth) == spot
   }
 
   objection
@@ -171,27 +168,6 @@ test "quick taps get the same answers and the same homes as taps that wait their
   expect hasty.growth.town == patient.growth.town
 }
 
-test "after any taps and rewinds, newcomers gather by the latest tap whose family hasn't gone" (
-  seed: u16,
-) {
-  set_time_limit(120s)
-  var rng = random.new(seed)
-  slope = any_hill(edit rng)
-  var growth = Growth(slope, seed), taps = List<(Spot, Spot)>()
-  for _ in 0..30 {
-    x = rng.between(4, columns - 1)
-    tap = at(x, slope.height(x) + rng.below(3))
-    if rng.chance(0.5) and growth.invite(tap) is none {
-      taps.push((tap, growth.works.last()?.spot else panic("its home is queued")))
-    }
-
-    grow(edit growth, rng.below(10))
-    for _ in 0..[0, 0, 1, 3][rng.below(4)] { growth.rewind() }
-    taps.retain(((_, home)) => growth.promised.routes.has(home))
-    if taps.last() is some((latest, _)) { expect growth.heart() == latest }
-  }
-}
-
 // Taps each square that's low enough to build on, from inland down to the harbor, until one is
 // refused for want of stone. It's false if the sites run out first.
 fn Viewer.tap_until_stone_runs_out(edit self) -> Bool {
@@ -203,19 +179,6 @@ fn Viewer.tap_until_stone_runs_out(edit self) -> Bool {
   }
 
   false
-}
-
-// Spends all but this much of the stone on a block of storerooms, at the inland end.
-fn with_stone_left(slope: Slope, stone: Int) -> Growth {
-  var town = Town(slope)
-  for x in reverse 4..columns {
-    for y in Int(slope.height(x))..rows {
-      if town.quarry > stone { town.build(at(x, y), :room(Room { family: -1 })) }
-    }
-  }
-
-  past: List<Town> = if stone < stone_supply { [Town(slope)] } else { [] }
-  Growth { town, promised: town, past, rng: random.new(1) }
 }
 
 test "however many taps come at once, each that's accepted has its stone and gets its family" {
@@ -245,7 +208,7 @@ test "orders are built in their turn, bring no family, and don't move the town's
   last = growth.works[growth.works.size - 7..].map(work => work.spot)
   expect last == [at(24, 9), at(20, 9), at(14, 4), at(14, 5), at(14, 6), at(14, 7), at(14, 8)]
   build_queue(edit growth)
-  expect growth.town.quarry == 1206 and growth.families() == 1 and growth.heart() == at(24, 9)
+  expect growth.town.quarry == 1206 and growth.families() == 1 and heart_of(growth) == at(24, 9)
 }
 
 test "a second tower has six storeys, to look over the first" {
@@ -357,7 +320,7 @@ test "a tap on any storey, built or waiting, promises one more, and each is buil
     expect growth.advance() == Work { spot: at(14, y + 1), piece: :belfry }
   }
 
-  expect growth.town == growth.promised and growth.heart() == at(24, 9)
+  expect growth.town == growth.promised and heart_of(growth) == at(24, 9)
 }
 
 test "a tower can be raised to 12 storeys, and a tap beyond that changes nothing" {

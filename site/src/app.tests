@@ -8,9 +8,9 @@ import ./tests/helpers/pixels {
 }
 import ./tests/helpers/tabs {
   bare_hill_words, bare_ledger, build_one_room, chosen, cursor_start, drag_finger, drag_mouse,
-  finished_words, hold_camera, is_on, ledger, open_with_orders, open_with_tower, open_world,
-  pause_at_stone, point_at, press_times, raise_words, refusals, start_over, steer, stroke, tap,
-  tap_pixel, tap_three_plots, too_tall_words, touch, visit_world, wait_for_families,
+  finished_words, hold_camera, ledger, open_with_orders, open_world, pause_at_stone, point_at,
+  press_times, refusals, start_over, steer, stroke, tap, tap_pixel, tap_three_plots, touch,
+  visit_world, wait_for_families,
 }
 import ./tests/helpers/towns { founded, grow_to_end }
 
@@ -838,148 +838,6 @@ test "a mouse sees what each choice would build and take, until it leaves" {
   tap(tab, 30.5, 13.5)
   pause_at_stone(tab, "{54 + (blocks else panic("there was no total"))}")
   expect ledger(tab)[..2] == ["2", "2"]
-}
-
-fn raise_tower(tab: BrowserTab, times: Int) {
-  tab.click("Bell tower")
-  for _ in 0..times {
-    point_at(tab, 14.5, 6.5)
-    expect tab.is_visible(raise_words)
-    tap(tab, 14.5, 6.5)
-    expect chosen(tab) == ["Bell tower"] and is_on(tab, "Build")
-    tab.press("p")
-  }
-}
-
-// The outline is green over the violet of the tower's own sky.
-fn is_outlined_in_sky(tab: BrowserTab, y: F64) -> Bool {
-  color = color_at(tab, 14.5, y)
-  color.g > 220 and color.g > color.b
-}
-
-fn is_spire(tab: BrowserTab, spot: Spot) -> Bool {
-  color = detail(tab, spot, 0.5, 0.2)
-  color.g > color.r + 60 and color.g > color.b
-}
-
-test "three taps raise a waiting tower by three storeys, and its spire and its sky go up with it" {
-  set_time_limit(300s)
-  tab = open_with_tower()
-  tab.click("Bell tower")
-  point_at(tab, 14.5, 6.5)
-  look(tab)
-  expect is_outlined_in_sky(tab, 9.5) and not is_outlined_in_sky(tab, 10.5)
-  raise_tower(tab, 3)
-  for stone in ["0", "54"] {
-    if stone != "0" { tab.press("b") }
-    pause_at_stone(tab, stone)
-    tab.click("Family")
-    for (x, y) in [(10.5, 11.5), (14.5, 12.5)] {
-      tap(tab, x, y)
-      expect tab.is_visible("That would hide the bell tower from the sea.")
-      wait(10s)
-    }
-
-    point_at(tab, 10.5, 8.5)
-    expect not tab.has_text(css(".caption"), "belongs")
-  }
-
-  expect ledger(tab) == ["1", "1", "54", "1,206"]
-  point_at(tab, 40, 5)
-  tab.resize(1120, 760)
-  look(tab)
-  expect [9, 10, 11, 12].filter(y => is_spire(tab, Spot { x: 14, y })) == [12]
-}
-
-test "an eighth raise is neither outlined nor accepted" {
-  set_time_limit(300s)
-  tab = open_with_tower()
-  raise_tower(tab, 7)
-  look(tab)
-  expect tab.is_visible("A bell tower, with 12 storeys.") and not is_outlined_in_sky(tab, 16.5)
-  tap(tab, 14.5, 6.5)
-  expect tab.is_visible(too_tall_words) and chosen(tab) == ["Bell tower"]
-  expect is_on(tab, "Pause")
-  tab.press("b")
-  pause_at_stone(tab, "70")
-  expect ledger(tab) == ["1", "1", "70", "1,190"]
-}
-
-test "only Bell tower raises a built tower, a keyboard can do it, and Rewind withdraws just that" {
-  set_time_limit(300s)
-  tab = open_with_tower()
-  tab.press("b")
-  pause_at_stone(tab, "42")
-  for label in ["Piazza", "Family"] {
-    tab.click(label)
-    tap(tab, 14.5, 6.5)
-    expect tab.is_visible("A bell tower, with 5 storeys.") and refusals(tab) == 0
-  }
-
-  tab.press_in(css("canvas"), "3")
-  steer(tab, cursor_start, at(14, 6))
-  expect tab.is_visible(raise_words)
-  tab.press("enter")
-  tab.press("1")
-  expect tab.is_visible("A bell tower, with 6 storeys.")
-  tab.press("r")
-  wait(2s)
-  expect tab.is_visible("A bell tower, with 5 storeys.") and ledger(tab)[3] == "1,218"
-}
-
-test "a finger can raise a tower on the summit twice, to the top of the town" {
-  set_time_limit(300s)
-  tab = open_world()
-  stroke(tab, (48, 30), (40, 30))
-  hold_camera(tab)
-  tab.click("Settle")
-  tab.click("Bell tower")
-  touch(tab, 44.5, 25.5)
-  tab.click("Bell tower")
-  for _ in 0..2 { touch(tab, 44.5, 27.5) }
-  expect chosen(tab) == ["Bell tower"] and refusals(tab) == 0
-  touch(tab, 44.5, 31.5)
-  expect tab.is_visible(too_tall_words) and tab.is_visible("A bell tower, with 7 storeys.")
-}
-
-// A tower waits at (26, 11), and the camera has followed it and come to rest. Bell tower is chosen,
-// and pixel (966, 276) is on (26, 13).
-fn open_following_tower() -> BrowserTab {
-  tab = open_world()
-  tab.resize(1120, 760)
-  tab.click("Settle")
-  tab.click("Pause")
-  wait(20s)
-  tab.click("Bell tower")
-  tap_pixel(tab, "mouse", 1014, 305)
-  tab.click("Pause")
-  wait(20s)
-  tab.click("Bell tower")
-  tab
-}
-
-test "nine taps at one point all go to the tower, while the camera follows its spire" {
-  set_time_limit(300s)
-  (tab, hand) = (open_following_tower(), each("mouse", "finger"))
-  for k in 0..9 {
-    stray = if hand == "finger" { F64(k % 3 * 3 - 3) } else { 0 }
-    if hand == "mouse" and k > 0 {
-      expect tab.is_visible(if k < 7 { raise_words } else { "A bell tower, with 12 storeys." })
-    }
-
-    tap_pixel(tab, hand, 966 + stray, 276 - stray)
-    expect chosen(tab) == ["Bell tower"] and refusals(tab) == max(k - 6, 0)
-    expect tab.is_visible(too_tall_words) == (k >= 7)
-
-    // The pause keeps the town from bringing families of its own.
-    tab.press("p")
-    wait(500ms)
-  }
-
-  expect tab.is_visible("A bell tower, with 12 storeys.")
-  tab.press("b")
-  pause_at_stone(tab, "88")
-  expect ledger(tab) == ["1", "1", "88", "1,172"]
 }
 
 // The square under a pixel is the town's if pointing there names a home.

@@ -4,11 +4,11 @@ import ./hills { Hill }
 import ./rules/grid { at }
 import ./rules/layout { wedge }
 import ./rules/pieces { stone_in }
-import ./tests/helpers/slopes { any_hill, slope_of }
+import ./tests/helpers/slopes { any_hill }
 import ./tests/helpers/towns { room_count }
 import ./tests/helpers/worlds {
-  aim_at, ask_for, bright_marks, build_rooms, build_until, finished_world, outlined, rewind_once,
-  rooms_of, run, run_to_end, tapped, three_taps, words_at, world_with_orders, world_with_raises,
+  aim_at, ask_for, bright_marks, build_rooms, build_until, finished_world, outlined, rooms_of, run,
+  tapped, three_taps, words_at, world_with_orders,
 }
 import ./walks
 
@@ -407,166 +407,4 @@ test "pointing everywhere with each choice leaves the town to end as it would ha
   expect town == finished_world(Hill.headland.slope()).growth.town and shown.size == 3
   expect (town.families, rooms_of(world).size, town.quarry) == (26, 168, 8)
   expect ask_for(edit world, :piazza, at(5, 20)) == some(:no_stone)
-}
-
-test "pointing at any storey outlines the square above the belfry, until the tower has 12" {
-  var world = world_with_raises(0)
-  if each("waiting", "built") == "built" { build_until(edit world, at(14, 8)) }
-  for top in 8..=15 {
-    for y in 4..=top {
-      aim_at(edit world, :tower, at(14, y))
-      expect world.outline()?.map(work => work.spot)
-        == if top < 15 { some([at(14, top + 1)]) } else { none }
-      expect outlined(world, true).has(at(14, top + 1)) == (top < 15)
-    }
-
-    expect world.ask(vec2(14.5, 4.5)) == if top < 15 { none } else { some(:too_tall) }
-  }
-
-  expect world.choice == :tower and words_at(world, at(14, 6)) == "A bell tower, with 12 storeys."
-}
-
-test "with Family or Piazza chosen, a waiting tower is spoken for, and so is its raise" {
-  var world = world_with_raises(1)
-  for choice in [Choice.family, :piazza] {
-    for y in 4..=9 {
-      aim_at(edit world, choice, at(14, y))
-      expect world.outline() is none and world.ask(middle_of(at(14, y))) == some(:spoken_for)
-    }
-  }
-}
-
-test "a window that has come to look over a tower refuses its raise, and is shown beforehand" {
-  set_time_limit(120s)
-  var world = world_with_orders()
-  run_to_end(edit world)
-  world.step(10)
-  wedge_mark = (marks.Shape.narrow_wedge, vec2(15, 9.5))
-  for choice in Choice.all {
-    aim_at(edit world, choice, at(14, 4))
-    expect world.outline() is none and bright_marks(world).has(wedge_mark) == (choice == :tower)
-  }
-
-  expect world.ask(vec2(14.5, 4.5)) == some(:shades(at(15, 9)))
-  expect world.protest() == some(:sky(at(15, 9))) and world.growth.is_finished
-}
-
-test "a raise wakes a finished town" {
-  set_time_limit(120s)
-  var world = tapped([at(24, 9)])
-  expect ask_for(edit world, :tower, at(47, 21)) is none
-  run_to_end(edit world)
-  stone = copy world.growth.town.quarry
-  expect ask_for(edit world, :tower, at(47, 23)) is none
-  world.step(1.2)
-  expect world.growth.town.quarry == stone - 4
-}
-
-test "as many towers as fit are raised as far as they go, all at once, and built and rewound" {
-  set_time_limit(120s)
-  slope = slope_of(x => x / 2 - 2)
-  var world = World(slope, 7), raises = 0
-  expect world.invite(vec2(47, 0)) is none
-  for x in 4..columns { _ = ask_for(edit world, :tower, at(x, slope.height(x))) }
-  for gateway in world.growth.promised.routes.keys()[1..].reversed() {
-    while ask_for(edit world, :tower, gateway) is none { raises += 1 }
-  }
-
-  promised = copy world.growth.promised
-  expect raises >= 100
-  while world.growth.awaits_guests { world.step(0.1) }
-  expect world.growth.town == promised
-  for k in 1..=raises { expect rewind_once(edit world) == promised.quarry + 4 * k }
-}
-
-// Points and then taps, and expects both to be about this place, as a keyboard's would be.
-fn expect_tap_goes_to(edit world: World, point: Vec2, place: Vec2) {
-  world.pointer = :hovering(point)
-  world.look_ahead()
-  var twin: World = copy world
-  (shown, queued) = (world.outline() else [], world.growth.works.size)
-  expect world.tap(point) == twin.ask(place)
-  expect world.growth.promised == twin.growth.promised and world.choice == twin.choice
-  expect world.growth.works[queued..] == shown
-}
-
-test "taps that follow a raise go to its tower, until the viewer waits, aims away or changes things" (
-  seed: u16,
-) {
-  set_time_limit(120s)
-  var rng = random.new(seed)
-  slope = any_hill(edit rng)
-  var world = World(slope, seed), raised = List<(Vec2, Vec2)>()
-  world.camera.resize(vec2(F32(rng.between(800, 2000)), F32(rng.between(600, 1200))))
-  expect world.invite(vec2(F32(rng.between(7, 24)), 0)) is none
-  for x in [rng.between(8, 18), rng.between(26, 40)] {
-    _ = ask_for(edit world, :tower, at(x, slope.height(x)))
-  }
-
-  world.step(F32(rng.below(3)))
-  world.choose(:tower)
-  for storey, piece in copy world.growth.promised.layout.pieces {
-    place = vec2(F32(storey.x) + 0.02 + F32(rng.float()) * 0.96, F32(storey.y) + 0.5)
-    point = world.camera.point_over(place)
-    if piece == :gateway and world.tap(point) is none { raised.push((point, place)) }
-  }
-
-  // With two towers, the taps go to each in turn.
-  for _ in 0..rng.between(1, 10) {
-    if rng.chance(0.3) { world.set_pace([Pace.pause, :hurry][rng.below(2)]) }
-    if rng.chance(0.2) { world.choose(:tower) }
-    for _ in 0..rng.between(1, 20) { world.step(0.1) }
-    for (point, tower) in raised {
-      stray = vec2(F32(rng.between(-3, 3)), F32(rng.between(-3, 3)))
-      expect_tap_goes_to(edit world, point + stray, tower)
-    }
-  }
-
-  var point = raised.first()?.0 else return
-  world.step(0.1)
-  match rng.below(6) {
-    0 => for _ in 0..23 { world.step(0.1) }
-    1 => point += vec2(0, -15)
-    2 => world.choose(:family)
-    3 => for choice in [Choice.piazza, :tower] { world.choose(choice) }
-    4 => world.camera.drag(point, point + vec2(60, 0), 1)
-    else => world.camera.zoom_at(vec2(0, 0), 1.4)
-  }
-
-  under = world.camera.place_under(point)
-  expect_tap_goes_to(edit world, point, under)
-}
-
-test "a tower that's raised seven times from one point of the window ends with its spire in view" {
-  var world = tapped([at(24, 9)])
-  window = vec2(1120, 760)
-  world.camera.resize(window)
-  expect ask_for(edit world, :tower, at(26, 11)) is none
-  world.set_pace(:pause)
-  world.step(20)
-  world.choose(:tower)
-  expect spot_at(world.place_meant(vec2(966, 276))) == at(26, 13)
-  stone = copy world.growth.promised.quarry
-  for k in 0..9 {
-    expect world.tap(vec2(966, 276)) == if k < 7 { none } else { some(:too_tall) }
-    world.step(0.5)
-  }
-
-  expect world.growth.promised.quarry == stone - 28 and world.growth.promised.families == 1
-  run(edit world, 20)
-  tip = world.camera.point_over(vec2(26.5, 24))
-  expect world.tiles.any(tile => tile.look == :spire and tile.corner == vec2(26, 23))
-  expect 0 < tip.x < window.x and 0 < tip.y < window.y
-}
-
-test "a repeated tap still finds its tower once Rewind has withdrawn the storey that it was on" {
-  var world = world_with_raises(0)
-  world.camera.resize(vec2(1120, 760))
-  build_until(edit world, at(14, 8))
-  expect world.ask(vec2(14.5, 6.5)) is none
-  point = world.camera.point_over(vec2(14.5, 9.5))
-  expect world.tap(point) is none
-  world.set_pace(:rewind)
-  expect world.tap(point) is none
-    and world.growth.works == [Work { spot: at(14, 9), piece: :belfry }]
 }

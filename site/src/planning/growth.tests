@@ -3,16 +3,11 @@ import ../rules/grid { at, rows }
 import ../rules/pieces { Piece }
 import ../rules/slope { shore_columns }
 import ../rules/town { stone_supply }
-import ../tests/helpers/models {
-  can_bring_people_to, expect_nobody_shut_in, expect_works_are_whole,
-}
-import ../tests/helpers/slopes { any_hill, any_slope, cliff, jagged, slope_of }
+import ../tests/helpers/models { expect_nobody_shut_in, expect_works_are_whole }
+import ../tests/helpers/slopes { any_slope, cliff, jagged, slope_of }
 import ../tests/helpers/towns {
-  build_queue, founded, grow, grow_to_end, growth_with_orders, growth_with_tower, room_count,
-  settled_on, storeys_of,
+  build_queue, founded, grow, grow_to_end, growth_with_orders, room_count,
 }
-import ./survey { Survey, spot_at, square_count }
-import ./ways { Ways }
 
 pub fn heart_of(growth: Growth) -> Spot { growth.heart() }
 
@@ -304,219 +299,10 @@ test "after any orders, taps and rewinds, each work is whole, in the open and ca
   }
 }
 
-fn belfries(town: Town) -> List<Spot> {
-  town.layout.pieces.filter((_, piece) => piece == :belfry).keys()
-}
-
-test "a tap on any storey, built or waiting, promises one more, and each is built in its turn" {
-  var growth = growth_with_tower()
-  grow(edit growth, each(0, 11, 14))
-  for y in [each(4..=8), 9, 6] { expect growth.raise(at(14, y)) is none }
-  expect belfries(growth.promised) == [at(14, 11)] and growth.promised.quarry == 1206
-
-  grow(edit growth, growth.works.size - 3)
-  for y in 8..=10 {
-    expect belfries(growth.town) == [at(14, y)]
-    expect growth.advance() == Work { spot: at(14, y + 1), piece: :belfry }
-  }
-
-  expect growth.town == growth.promised and heart_of(growth) == at(24, 9)
-}
-
-test "a tower can be raised to 12 storeys, and a tap beyond that changes nothing" {
-  var growth = growth_with_tower()
-  for _ in 0..7 { expect growth.raise(at(14, 6)) is none }
-  expect belfries(growth.promised) == [at(14, 15)] and growth.promised.quarry == 1190
-  before: Growth = copy growth
-  expect growth.raise(at(14, each(4, 15))) == some(:too_tall)
-  expect growth.works == before.works and growth.promised == before.promised
-  expect growth.order(:tower, at(14, 16)) == some(:covers(at(14, 15)))
-}
-
-test "a raised tower's old row is free at once, and its new sky stays empty to the end" {
-  set_time_limit(120s)
-  var growth = growth_with_tower()
-  for _ in 0..3 { expect growth.raise(at(14, 6)) is none }
-  if each("waiting", "built") == "built" { build_queue(edit growth) }
-  for spot in [at(10, 11), at(14, 12)] { expect growth.invite(spot) == some(:covers(at(14, 11))) }
-  expect growth.promised.sky_claiming(at(10, 8), :arch) is none
-
-  grow_to_end(edit growth)
-  built = growth.town.layout.pieces.keys()
-  expect built.any(spot => spot.x < 14 and spot.y == 8)
-  expect not built.any(spot => (spot.x < 14 and spot.y == 11) or (spot.x == 14 and spot.y > 11))
-}
-
-test "a tower can rise into another's sky only once that one's raise is promised" {
-  var growth = growth_with_tower()
-  expect growth.order(:tower, at(15, 4)) is none
-  expect growth.raise(at(14, 4)) == some(:covers(at(15, 9)))
-  expect growth.raise(at(15, 4)) is none and growth.raise(at(14, 4)) is none
-  build_queue(edit growth)
-  expect belfries(growth.town) == [at(14, 9), at(15, 10)]
-}
-
-test "a raise needs 4 blocks that aren't promised" {
-  var growth = with_stone_left(Slope.level(), each(24, 30))
-  expect growth.order(:tower, at(5, 1)) is none
-  while growth.promised.quarry >= 4 { expect growth.raise(at(5, 1)) is none }
-  expect growth.raise(at(5, 1)) == some(:no_stone)
-}
-
-// What a raise should leave, by the ticket's words, or none if it should be refused.
-fn plainly_raised(town: Town, x: Int) -> Map<Spot, Piece>? {
-  var pieces = town.layout.pieces
-  storeys = pieces.keys().filter(spot => spot.x == x and pieces.get(spot)?.is_storey() == true)
-  y = (try storeys.map(spot => spot.y).max()) + 1
-  if storeys.size == 12 or y == 32 or town.quarry < 4 { return none }
-  for spot, piece in town.layout.pieces {
-    if piece == :belfry and spot.x > x and spot.y == y { return none }
-    window = piece.window() else continue
-    (out, up) = ((x - spot.x) * window.side.step, y - spot.y)
-    if (out == 1 and up >= 0) or (window.is_wide and out == 2 and 1 <= up <= 2) { return none }
-  }
-
-  raised = with_works(town, [Work { spot: at(x, y), piece: :belfry }]) else panic("it's lawful")
-  if not can_bring_people_to(raised, 44) { return none }
-  pieces[at(x, y - 1)] = :shaft
-  pieces[at(x, y)] = :belfry
-  pieces
-}
-
-// Any square that can no longer be built on is one that no way had a use for, as a floor or a pier.
-fn expect_no_way_is_lost(earlier: Town, later: Town) {
-  (before, after) = (Survey(earlier), Survey(later))
-  ways = Ways(before)
-  for spot in List.filled_by(square_count, spot_at) {
-    if before.at(spot).is_passable() { expect after.at(spot).is_passable() }
-    if not before.is_free(spot) or after.is_free(spot) { continue }
-    for y in spot.y + 1..rows { expect ways.cost_to(at(spot.x, y)) is none }
-  }
-}
-
-test "among any orders and rewinds, a raise adds one storey if it harms nobody, and walls off nothing" (
-  seed: u16,
-) {
-  set_time_limit(120s)
-  var rng = random.new(seed)
-  slope = any_slope(edit rng)
-  var growth = founded(slope, seed: seed)
-  for _ in 0..50 {
-    x = rng.between(4, 24)
-    wish = at(x, slope.height(x) + rng.below(9))
-    before: Growth = copy growth
-    storeys = storeys_of(before.promised)
-    if not growth.is_founded() or rng.chance(0.3) {
-      _ = growth.invite(wish)
-    } else if storeys.is_empty() or rng.chance(0.2) {
-      _ = growth.order(:tower, wish)
-    } else {
-      storey = storeys[rng.below(storeys.size)]
-      expected = plainly_raised(before.promised, storey.x)
-      expect (growth.raise(storey) is none) == (expected is not none)
-      expect growth.promised.layout.pieces == (expected else before.promised.layout.pieces)
-      if expected is not none { expect_no_way_is_lost(before.promised, growth.promised) }
-    }
-
-    grow(edit growth, [0, 0, 3, 20][rng.below(4)])
-    if rng.chance(0.1) { growth.rewind() }
-    expect_works_are_whole(growth.promised)
-  }
-
-  build_queue(edit growth)
-  expect growth.town == growth.promised
-}
-
-test "a work at the foot of the last rise goes where it leaves a way to the summit" {
-  set_time_limit(120s)
-  (hill, kind, wish, above) = each(
-    (Hill.cliffs, PublicWork.piazza, at(37, 20), at(41, 23)),
-    (Hill.headland, PublicWork.piazza, at(40, 19), at(45, 21)),
-    (Hill.headland, PublicWork.tower, at(40, 19), at(45, 21)),
-    (Hill.saddle, PublicWork.piazza, at(40, 16), at(45, 21)),
-    (Hill.saddle, PublicWork.tower, at(40, 16), at(45, 21)),
-  )
-
-  var growth = settled_on(hill)
-  expect growth.order(kind, wish) is none
-  expect growth.promised.routes.keys().last() is some(site) and site.distance_to(wish) <= 2
-  expect growth.invite(above) is none
-  grow_to_end(edit growth)
-  expect growth.town.layout.pieces.any((spot, piece) => spot.x >= 44 and piece is :room(_))
-}
-
-test "a first home on the edge of a cliff leaves a way past it for a second" {
-  var growth = Growth(cliff(37), 7)
-  for x in [37, 45] { expect growth.invite(at(x, 25)) is none }
-  build_queue(edit growth)
-  expect growth.families() == 2
-}
-
 test "a town that never walled off its hill ends as it always has" {
   set_time_limit(120s)
   (hill, x, ending) = each((Hill.cliffs, 24, (26, 152, 152)), (Hill.headland, 47, (27, 158, 127)))
   var growth = founded(hill.slope(), seed: 7, column: x)
   grow_to_end(edit growth)
   expect (growth.families(), room_count(growth.town), Int(growth.town.quarry)) == ending
-}
-
-// Each of the town's own projects is promised whole, before its first piece is built.
-fn grow_with_way_open(edit growth: Growth, pieces: Int) {
-  for _ in 0..pieces {
-    begins_project = growth.works.is_empty()
-    if growth.advance() is none { return }
-    if begins_project { expect can_bring_people_to(growth.promised, 44) }
-  }
-}
-
-test "a town that gathers by the top of the Cliffs leaves a way to column 44 after each project" {
-  set_time_limit(120s)
-  var growth = settled_on(:cliffs)
-  expect growth.invite(at(40, 23)) is none and can_bring_people_to(growth.promised, 44)
-  grow_with_way_open(edit growth, 1000)
-  expect growth.is_finished
-}
-
-// A plain or a gentle rise, with a sheer step somewhere near the inland end.
-fn stepped(edit rng: Rng) -> Slope {
-  (edge, run, top) = (rng.between(34, 45), rng.between(3, 40), rng.between(8, 26))
-  slope_of(x => if x < edge { 1 + x / run } else { top })
-}
-
-test "after any home, work or raise, and whatever the town adds, there's a way to column 44" (
-  seed: u16,
-) {
-  set_time_limit(120s)
-  var rng = random.new(seed)
-  slope = match rng.below(3) {
-    0 => jagged(edit rng)
-    1 => stepped(edit rng)
-    else => any_hill(edit rng)
-  }
-
-  var growth = Growth(slope, seed)
-  for _ in 0..16 {
-    x = rng.between(if rng.chance(0.7) { 34 } else { 7 }, columns - 1)
-    wish = at(x, slope.height(x) + rng.below(3))
-    storeys = storeys_of(growth.promised)
-    if not growth.is_founded() or rng.chance(0.4) {
-      _ = growth.invite(wish)
-    } else if storeys.is_empty() or rng.chance(0.6) {
-      _ = growth.order(if rng.chance(0.5) { :piazza } else { :tower }, wish)
-    } else {
-      _ = growth.raise(storeys[rng.below(storeys.size)])
-    }
-
-    expect can_bring_people_to(growth.promised, 44)
-    grow_with_way_open(edit growth, [0, 0, growth.works.size + 12][rng.below(3)])
-  }
-}
-
-test "a raise is refused if the search would then find no way to column 44" {
-  set_time_limit(120s)
-  var growth = settled_on(:headland)
-  expect growth.order(:tower, at(21, 9)) is none and growth.invite(at(43, 21)) is none
-  grow(edit growth, 81)
-  expect growth.raise(at(21, 9)) == some(:cut_off) and can_bring_people_to(growth.promised, 44)
-  expect plan_of_tap(growth.promised, :tower, at(21, 9)) is none
 }

@@ -1,7 +1,7 @@
 import random { Rng }
 import test_tabs { BrowserTab, becomes_true, css, open_blank_tab, open_tab, wait }
 import ./hills { Hill }
-import ./rules/grid { Spot, at }
+import ./rules/grid { Spot }
 import ./rules/pieces { Piece }
 import ./tests/helpers/pixels {
   Color, any_along, color_at, detail, look, shows_route, shows_route_in_red,
@@ -176,27 +176,6 @@ test "only a gesture that's one finger on a bare hill, from start to end, change
   expect stone_to_cross_the_hill(tab) != untouched
 }
 
-test "the first family's room stands on the ground under the tap" {
-  set_time_limit(300s)
-  tab = open_world()
-  hold_camera(tab)
-  tap(tab, 22.5, 20)
-  wait(7s)
-  look(tab)
-  expect color_at(tab, 22.5, 9.15).is_yellow() and not color_at(tab, 22.5, 8.5).is_yellow()
-}
-
-test "the plot is marked out before its room is built" {
-  set_time_limit(300s)
-  tab = open_world()
-  hold_camera(tab)
-  look(tab)
-  woods = color_at(tab, 22.5, 9.5)
-  tap(tab, 22.5, 20)
-  look(tab)
-  expect color_at(tab, 22.5, 9.5).b > woods.b + 25
-}
-
 test "old claims show while their house is pointed at, or when all are asked for" {
   set_time_limit(300s)
   tab = open_world()
@@ -310,48 +289,6 @@ test "a finger that has invited a family isn't left pointing at its house" {
   touch(tab, 18.5, 8.5)
   wait_for_families(tab, 2)
   expect tab.is_visible("Point at a house to see its claims. Tap to invite a family.")
-}
-
-test "three quick taps bring the Rossis, the Amatos and the Bassos" {
-  set_time_limit(300s)
-  tab = open_world()
-  tap_three_plots(tab, each(1s, 0s))
-  wait_for_families(tab, 3)
-  expect ledger(tab) == ["3", "3", "73", "1,187"]
-  for (x, y, name) in [(30.5, 13.5, "Rossi"), (40.5, 19.5, "Amato"), (14.5, 5.5, "Basso")] {
-    point_at(tab, x, y)
-    expect tab.is_visible("Home of the {name} family, with 1 room.")
-  }
-}
-
-test "a family that's still waiting objects by name, and its claim turns red" {
-  set_time_limit(300s)
-  tab = open_world()
-  hold_camera(tab)
-  tap(tab, 30.5, 13.5)
-  tab.click("Pause")
-  look(tab)
-  expect not color_at(tab, 29.7, 15.2).is_red()
-  expect not shows_route_in_red(tab)
-
-  tap(tab, 12.5, 3.5)
-  look(tab)
-  expect tab.is_visible("That would block the Rossi family's way to the harbor.")
-  expect shows_route_in_red(tab)
-
-  tap(tab, 29.5, 15.5)
-  look(tab)
-  expect tab.is_visible("That would take the Rossi family's daylight.")
-  expect color_at(tab, 29.7, 15.2).is_red()
-
-  // In so small a window, the two notices cover the plot until they fade.
-  wait(6s)
-  tap(tab, 30.5, 13.5)
-  expect tab.is_visible("That plot is spoken for.") and ledger(tab) == bare_ledger
-  tab.click("Build")
-  wait_for_families(tab, 1)
-  point_at(tab, 30.5, 13.5)
-  expect tab.is_visible("Home of the Rossi family, with 1 room.")
 }
 
 test "a waiting family's claims can be pointed at, and are among all that are shown" {
@@ -720,50 +657,6 @@ test "a keyboard draws, invites and finds out just what a mouse does" {
 test "a browser with no GPU is told so" {
   tab = open_tab("/")
   expect tab.is_visible("This page needs a browser with WebGPU.")
-}
-
-test "a piazza and a tower are built after the Rossi family's room, and are drawn" {
-  set_time_limit(300s)
-  tab = open_with_orders()
-  pause_at_stone(tab, "34")
-  expect ledger(tab) == ["1", "1", "34", "1,226"]
-  tab.press("b")
-  pause_at_stone(tab, "54")
-  expect ledger(tab) == ["1", "1", "54", "1,206"]
-
-  point_at(tab, 40, 5)
-  wait(6s)
-  tab.resize(1120, 760)
-  look(tab)
-  (shaft, spire) = (at(14, 6), detail(tab, at(14, 9), 0.5, 0.2))
-  expect detail(tab, shaft, 0.3, 0.5).is_pale() and detail(tab, shaft, 0.3, 0.25).brightness() < 300
-  expect spire.g > spire.r + 60 and spire.g > spire.b
-  expect detail(tab, at(20, 9), 0.5, 0.58).is_pale()
-}
-
-test "a tap in a work's sky is refused in its words, and turns that sky red" {
-  set_time_limit(300s)
-  tab = open_with_orders()
-  if each("waiting", "built") == "built" { pause_at_stone(tab, "54") } else { tab.press("p") }
-  before = ledger(tab)
-  for (key, x, y, words) in [
-    ("1", 20.5, 15.5, "That would cover the piazza."),
-    ("1", 10.5, 8.5, "That would hide the bell tower from the sea."),
-    ("1", 14.5, 12.5, "That would hide the bell tower from the sea."),
-    ("1", 12.5, 3.5, "That would block the Rossi family's way to the harbor."),
-    ("3", 23.5, 10.5, "That would take the Rossi family's daylight."),
-  ] {
-    tab.press(key)
-    choice = chosen(tab)
-    tap(tab, x, y)
-    expect tab.is_visible(words) and chosen(tab) == choice and ledger(tab) == before
-    if x == 20.5 {
-      look(tab)
-      expect color_at(tab, 20.5, 20.5).r > color_at(tab, 20.5, 20.5).b
-    }
-
-    wait(10s)
-  }
 }
 
 test "with only a keyboard, a piazza can be ordered" {

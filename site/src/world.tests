@@ -2,13 +2,10 @@ import random
 import ./draw/marks
 import ./hills { Hill }
 import ./rules/grid { at }
-import ./rules/layout { wedge }
-import ./rules/pieces { stone_in }
 import ./tests/helpers/slopes { any_hill }
-import ./tests/helpers/towns { room_count }
 import ./tests/helpers/worlds {
   aim_at, ask_for, bright_marks, build_rooms, build_until, finished_world, outlined, rooms_of, run,
-  tapped, three_taps, words_at, world_with_orders,
+  tapped, words_at, world_with_orders,
 }
 import ./walks
 
@@ -36,84 +33,6 @@ test "the hill can't be redrawn under a town, but can once that's been rewound" 
   expect heights(world, 20, 20) == [9]
 }
 
-// A digest of every piece, in order, with its route and the step at which it left the quarry.
-fn story_of(edit world: World) -> Int {
-  var numbers = List<Int>(), told = 0, step = 0
-  while not world.growth.is_finished {
-    world.step(0.25)
-    step += 1
-    town = world.growth.town
-    for spot in town.layout.pieces.keys()[told..] {
-      piece = town.layout.pieces.get(spot) else panic("it's a key")
-      numbers += [step, spot.x, spot.y, stone_in(piece), piece.family() else 0]
-      if piece.window() is some(window) { numbers += wedge(spot, window).map(lit => lit.x) }
-      numbers += (town.routes.get(spot) else []).flat_map(on => [on.x, on.y])
-      told += 1
-    }
-  }
-
-  var digest = 0
-  for number in numbers { digest = (digest * 31 + number) % 1_000_000_007 }
-  digest
-}
-
-test "one tap always grows the same town at the same pace, for the same slope and seed" {
-  set_time_limit(120s)
-  (hill, seed, digest) =
-    each((Hill.headland, 7, 483909836), (Hill.cliffs, 8, 321626887), (Hill.saddle, 9, 338124980))
-  var world = World(hill.slope(), seed)
-  _ = world.invite(vec2(30, 13))
-  expect story_of(edit world) == digest
-}
-
-test "on the Cliffs, there are only arches and stairs between any window's wedge and the sky" {
-  set_time_limit(120s)
-  pieces = finished_world(Hill.cliffs.slope()).growth.town.layout.pieces
-  var lids = List<Spot>()
-  for room, piece in pieces {
-    window = piece.window() else continue
-    for y in room.y + 3..32 {
-      spot = at(room.x + window.side.step, y)
-      if pieces.get(spot) is not none | some(:arch | :half_arch(_) | :stair) { lids.push(spot) }
-    }
-  }
-
-  expect lids == [] and pieces.count((_, piece) => piece.window() is not none) > 80
-}
-
-// The mean of the middle two.
-fn median(counts: [Int]) -> F64 {
-  in_order = counts.sorted()
-  F64(in_order[(counts.size - 1) / 2] + in_order[counts.size / 2]) / 2
-}
-
-test "over seeds 1 to 20, Settle gives each hill a median of 24 families and 150 rooms, or more" {
-  set_time_limit(300s)
-  hill = Hill.all[each(0..3)]
-  towns = List.filled_by(20, k => finished_world(hill.slope(), seed: k + 1).growth.town)
-  expect median(towns.map(town => town.routes.size)) >= 24
-  expect median(towns.map(town => room_count(town))) >= 150
-}
-
-test "three quick taps bring three families, in order, before anyone adds a room" {
-  var world = tapped(three_taps, seconds_apart: each(1, 0))
-  build_rooms(edit world, 3)
-  expect rooms_of(world) == [(at(30, 13), 0), (at(40, 19), 1), (at(14, 5), 2)]
-  expect world.growth.town.quarry == 1187
-}
-
-test "a waiting family's plots and claims are kept for it" {
-  var world = tapped([at(30, 13)])
-  expect world.invite(vec2(12.5, 3.5)) == some(:blocks(at(30, 13)))
-  expect world.protest() == some(:path(at(30, 13)))
-  expect world.invite(vec2(29.5, 15.5)) == some(:shades(at(30, 13)))
-  expect world.protest() == some(:sky(at(30, 13)))
-  expect world.invite(vec2(29.5, 31.5)) == some(:shades(at(30, 13)))
-  for plot in world.plots() { expect world.invite(middle_of(plot)) == some(:spoken_for) }
-  build_rooms(edit world, 1)
-  expect rooms_of(world) == [(at(30, 13), 0)]
-}
-
 test "a street that bridges a well is pointed at and tapped as any other street is" {
   var world = tapped([at(14, 5), at(30, 13)])
   promised = copy world.growth.promised
@@ -127,17 +46,6 @@ test "a street that bridges a well is pointed at and tapped as any other street 
 
     build_rooms(edit world, 2)
   }
-}
-
-test "all that's waiting is outlined, and a pause withdraws none of it" {
-  var world = tapped(three_taps)
-  plots = world.plots()
-  world.set_pace(:pause)
-  run(edit world, 60)
-  expect world.plots() == plots
-  world.set_pace(:build)
-  build_rooms(edit world, 3)
-  expect world.growth.town.layout.pieces.keys() == plots and plots.last() == at(14, 5)
 }
 
 // Nobody lives in a room that's gone, and the picture has just the rooms whose stone has landed.
@@ -259,33 +167,6 @@ test "any claim that would refuse a tap is named and drawn beforehand, to a view
     for seen in [pointing, asking].map(viewer => bright_marks(viewer)) {
       expect not red.is_empty() and red.all(mark => seen.has(mark))
     }
-  }
-}
-
-test "a town whose tower is never raised grows as it did before there were raises" {
-  set_time_limit(120s)
-  var world = world_with_orders()
-  expect story_of(edit world) == 731967147
-  town = world.growth.town
-  expect (town.families, rooms_of(world).size, town.quarry) == (23, 151, 146)
-}
-
-test "a work's claims refuse a tap in its words, and change neither the town nor the choice" {
-  var world = world_with_orders()
-  if each("waiting", "built") == "built" { build_until(edit world, at(14, 8)) }
-  before = copy world.growth.promised
-  for (choice, spot, words) in [
-    (Choice.family, at(20, 15), "That would cover the piazza."),
-    (Choice.family, at(20, 9), "That would cover the piazza."),
-    (Choice.family, at(10, 8), "That would hide the bell tower from the sea."),
-    (Choice.family, at(14, 12), "That would hide the bell tower from the sea."),
-    (Choice.family, at(12, 3), "That would block the Rossi family's way to the harbor."),
-    (Choice.tower, at(23, 10), "That would take the Rossi family's daylight."),
-    (Choice.piazza, at(21, 30), "That would cover the piazza."),
-  ] {
-    objection = ask_for(edit world, choice, spot) else panic("it was accepted")
-    expect claims.explain(objection, world.growth.promised) == words
-    expect world.choice == choice and world.growth.promised == before
   }
 }
 

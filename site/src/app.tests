@@ -3,14 +3,11 @@ import test_tabs { BrowserTab, becomes_true, css, open_blank_tab, open_tab, wait
 import ./hills { Hill }
 import ./rules/grid { Spot }
 import ./rules/pieces { Piece }
-import ./tests/helpers/pixels {
-  Color, any_along, color_at, detail, look, shows_route, shows_route_in_red,
-}
+import ./tests/helpers/pixels { Color, any_along, color_at, detail, look }
 import ./tests/helpers/tabs {
-  bare_hill_words, bare_ledger, build_one_room, chosen, cursor_start, drag_finger, drag_mouse,
-  finished_words, hold_camera, ledger, open_with_orders, open_world, pause_at_stone, point_at,
-  press_times, refusals, start_over, steer, stroke, tap, tap_pixel, tap_three_plots, touch,
-  visit_world, wait_for_families,
+  bare_hill_words, bare_ledger, build_one_room, chosen, drag_finger, drag_mouse, finished_words,
+  hold_camera, ledger, open_world, point_at, press_times, refusals, start_over, stroke, tap,
+  tap_pixel, tap_three_plots, visit_world, wait_for_families,
 }
 import ./tests/helpers/towns { founded, grow_to_end }
 
@@ -174,185 +171,6 @@ test "only a gesture that's one finger on a bare hill, from start to end, change
   expect stone_to_cross_the_hill(tab) == untouched
   drag_finger(tab, (300, 40), (330, 40))
   expect stone_to_cross_the_hill(tab) != untouched
-}
-
-test "old claims show while their house is pointed at, or when all are asked for" {
-  set_time_limit(300s)
-  tab = open_world()
-  hold_camera(tab)
-  tap(tab, 22.5, 20)
-  wait(5s)
-  tab.click("Pause")
-  wait(7s)
-  look(tab)
-  expect not shows_first_claims(tab)
-  tap(tab, 22.5, 9.5)
-  look(tab)
-  expect shows_first_claims(tab) and refusals(tab) == 0
-  point_at(tab, 5, 12)
-  tab.click("Show all claims")
-  look(tab)
-  expect shows_first_claims(tab)
-}
-
-fn shows_first_claims(tab: BrowserTab) -> Bool {
-  color_at(tab, 21.7, 11.2).is_golden() and shows_route(tab)
-}
-
-test "a new room shows its claims, and a tap on either turns it red and is refused" {
-  set_time_limit(300s)
-  tab = open_world()
-  hold_camera(tab)
-  tap(tab, 22.5, 20)
-  wait(5800ms)
-  look(tab)
-  expect color_at(tab, 21.7, 11.2).is_golden() and not color_at(tab, 20.5, 11.2).is_golden()
-  expect shows_route(tab)
-
-  tap(tab, 21.5, 11.5)
-  look(tab)
-  expect tab.is_visible("That would take the Rossi family's daylight.")
-  expect color_at(tab, 21.7, 11.2).is_red()
-
-  tap(tab, 5.5, 1.5)
-  look(tab)
-  expect tab.is_visible("That would block the Rossi family's way to the harbor.")
-  expect shows_route_in_red(tab)
-}
-
-test "the words say what's built, and whose claim is under the pointer" {
-  set_time_limit(300s)
-  tab = open_world()
-  expect tab.is_visible(bare_hill_words)
-  expect ledger(tab) == bare_ledger
-
-  build_one_room(tab)
-  wait(5s)
-  expect ledger(tab) == ["1", "1", "6", "1,254"]
-  point_at(tab, 9.5, 1.5)
-  expect tab.is_visible("Home of the Rossi family, with 1 room.")
-  point_at(tab, 8.5, 3.5)
-  expect tab.is_visible("This sky belongs to the Rossi family's window.")
-  point_at(tab, 5.5, 1.5)
-  expect tab.is_visible("This is the Rossi family's way to the harbor.")
-}
-
-// One room stands at (9, 1), and the town is paused.
-fn open_hamlet() -> BrowserTab {
-  tab = open_world()
-  build_one_room(tab)
-  wait(5s)
-  tab
-}
-
-test "a house that a finger has tapped is still the one pointed at when the camera glides" {
-  set_time_limit(300s)
-  tab = open_hamlet()
-  touch(tab, 9.5, 1.5)
-  expect tab.is_visible("Home of the Rossi family, with 1 room.")
-  tab.tap("Show the whole town")
-  wait(5s)
-  expect tab.is_visible("Home of the Rossi family, with 1 room.")
-}
-
-test "however the view is moved, a finger points at what it last tapped" {
-  set_time_limit(300s)
-  (tab, canvas) = (open_hamlet(), css("canvas"))
-  (x, y, words) = each(
-    (9.5, 1.5, "Home of the Rossi family, with 1 room."),
-    (8.5, 3.5, "This sky belongs to the Rossi family's window."),
-  )
-
-  touch(tab, x, y)
-  for move in ["pinch", "drag", "follow", "resize"] {
-    match move {
-      "follow" => tab.tap("Show the whole town")
-      "resize" => tab.resize(380, 560)
-      else => {
-        tab.finger_down(canvas, 300, 150)
-        if move == "pinch" { tab.finger_down(canvas, 360, 150, finger: 2) }
-        tab.finger_move(canvas, 240, 170)
-        if move == "pinch" { tab.finger_up(finger: 2) }
-        tab.finger_up()
-      }
-    }
-
-    wait(2s)
-    expect tab.texts(css(".caption")) == [words]
-  }
-}
-
-test "a finger that has invited a family isn't left pointing at its house" {
-  set_time_limit(300s)
-  tab = open_hamlet()
-  touch(tab, 9.5, 1.5)
-  touch(tab, 18.5, 8.5)
-  wait_for_families(tab, 2)
-  expect tab.is_visible("Point at a house to see its claims. Tap to invite a family.")
-}
-
-test "a waiting family's claims can be pointed at, and are among all that are shown" {
-  set_time_limit(300s)
-  tab = open_world()
-  hold_camera(tab)
-  tap(tab, 30.5, 13.5)
-  tab.click("Pause")
-  point_at(tab, 29.5, 15.5)
-  expect tab.is_visible("This sky belongs to the Rossi family's window.")
-  point_at(tab, 5.5, 1.5)
-  expect tab.is_visible("This is the Rossi family's way to the harbor.")
-  tab.click("Show all claims")
-  look(tab)
-  expect color_at(tab, 29.7, 15.2).is_golden()
-  expect shows_route(tab)
-}
-
-test "the whole of a well is its family's sky, whether their room is waiting or built" {
-  set_time_limit(300s)
-  tab = open_world()
-  hold_camera(tab)
-  tab.click("Settle")
-  if each("waiting", "built") == "built" { wait_for_families(tab, 1) }
-  tab.click("Pause")
-  before = ledger(tab)
-
-  // The room is at (24, 9), and its window faces the sea.
-  for y in [12.5, 20.5] {
-    point_at(tab, 23.5, y)
-    expect tab.is_visible("This sky belongs to the Rossi family's window.")
-    tap(tab, 23.5, y)
-    expect tab.is_visible("That would take the Rossi family's daylight.")
-    wait(10s)
-    expect ledger(tab) == before and refusals(tab) == 0
-  }
-}
-
-test "a well is drawn when it or its house is pointed at, when all are, and in red when it objects" {
-  set_time_limit(300s)
-  tab = open_world()
-  hold_camera(tab)
-  tab.click("Settle")
-  wait_for_families(tab, 1)
-  tab.click("Pause")
-  point_at(tab, 30, 25)
-  expect well_tint(tab).abs() < 8
-  for (x, y) in [(23.5, 14.5), (24.5, 9.5)] {
-    point_at(tab, x, y)
-    expect well_tint(tab) > 25
-  }
-
-  point_at(tab, 30, 25)
-  tab.press("c")
-  expect well_tint(tab) > 25
-  gold = color_at(tab, 23.5, 22.5)
-  tap(tab, 23.5, 14.5)
-  expect well_tint(tab) > 25 and color_at(tab, 23.5, 22.5).g < gold.g - 10
-}
-
-// How much redder the sky is in the well than just beside it.
-fn well_tint(tab: BrowserTab) -> Int {
-  look(tab)
-  color_at(tab, 23.5, 22.5).r - color_at(tab, 22.5, 22.5).r
 }
 
 // How many slabs can be seen in each of the stack's nine courses, from the bottom.
@@ -522,41 +340,6 @@ test "a finished town is drawn with each kind of piece where the law has it" {
   expect sightings.size == 7 and hidden.keys() == []
 }
 
-test "with only a keyboard, a family can be settled at a chosen place, and pointed at" {
-  set_time_limit(300s)
-  tab = open_world()
-
-  // The cursor begins on the ground halfway up, at (24, 9).
-  tab.press("tab")
-  press_times(tab, "left", 2)
-  tab.press("enter")
-  wait_for_families(tab, 1, within: 10s)
-  tab.press("p")
-
-  expect tab.is_visible("Home of the Rossi family, with 1 room.")
-  tab.press("left")
-  tab.press("enter")
-  expect tab.is_visible("That would take the Rossi family's daylight.")
-}
-
-test "the keyboard's cursor is drawn and explained while the canvas has the focus, and + zooms in" {
-  set_time_limit(300s)
-  tab = open_world()
-  hint = "Arrows move, Shift and arrows draw, and Enter settles the first family."
-  tab.press("tab")
-  press_times(tab, "up", 3)
-  look(tab)
-  expect tab.is_visible(hint) and color_at(tab, 23.9, 12.5).is_pale()
-
-  // Twice as near, its frame is twice as far from its middle.
-  press_times(tab, "+", 2)
-  look(tab)
-  expect color_at(tab, 23.3, 12.5).is_pale() and not color_at(tab, 23.9, 12.5).is_pale()
-  tab.press("tab")
-  look(tab)
-  expect not tab.is_visible(hint) and not color_at(tab, 23.3, 12.5).is_pale()
-}
-
 // What's pointed at, here and there around the middle of a window that's 740 pixels high.
 fn words_around_middle(tab: BrowserTab, width: F64) -> List<Text> {
   wait(1s)
@@ -593,80 +376,9 @@ test "narrowing the window keeps a close view, until the whole town is asked for
   expect words_around_middle(tab, 1100) == following
 }
 
-// A viewer with a mouse, or else with a keyboard whose `cursor` is on this square.
-type Hand { cursor: Spot? }
-
-fn Hand.go_to(edit self, tab: BrowserTab, spot: Spot, held: Str = "") {
-  from = @cursor else return point_at(tab, F64(spot.x) + 0.5, F64(spot.y) + 0.2)
-  steer(tab, from, spot, held: held)
-  @cursor = spot
-}
-
-fn Hand.draw_to(edit self, tab: BrowserTab, spot: Spot) {
-  if @cursor is not none { return @go_to(tab, spot, held: "shift+") }
-  tab.pointer_down()
-  @go_to(tab, spot)
-  tab.pointer_up()
-}
-
-fn Hand.tap(self, tab: BrowserTab) {
-  if @cursor is not none { return tab.press("space") }
-  tab.pointer_down()
-  tab.pointer_up()
-}
-
-// Draws a ledge, invites two families, points here and there, and tells all that the page said.
-fn visit_by(take hand: Hand, seed: Int) -> List<Text> {
-  tab = open_world()
-  var rng = random.new(seed), said = List<Text>()
-  hold_camera(tab)
-  if hand.cursor is not none { tab.press("tab") }
-  ledge = rng.between(4, 8)
-  hand.go_to(tab, Spot { x: 12, y: ledge })
-  hand.draw_to(tab, Spot { x: 20, y: ledge })
-  homes = [Spot { x: rng.between(13, 15), y: ledge }, Spot { x: 20, y: ledge + 1 }]
-  for home in homes {
-    hand.go_to(tab, home)
-    hand.tap(tab)
-  }
-
-  wait_for_families(tab, 2)
-  tab.press("p")
-  for k in 0..16 {
-    home = homes[k / 8]
-    hand.go_to(tab, Spot { x: home.x + rng.between(-1, 1), y: home.y + rng.below(2) })
-
-    // Over a square that's nobody's, the caption is a hint, and each hand has its own.
-    words = copy tab.texts(css(".caption"))[0]
-    said.push(if words.starts_with("Home") or words.starts_with("This") { words } else { "" })
-  }
-
-  said += ledger(tab)
-  tab.close()
-  said
-}
-
-test "a keyboard draws, invites and finds out just what a mouse does" {
-  set_time_limit(300s)
-  seed = each(0..3)
-  by_mouse = visit_by(Hand { cursor: none }, seed)
-  expect by_mouse.count(words => words.contains("family")) >= 6
-  expect visit_by(Hand { cursor: cursor_start }, seed) == by_mouse
-}
-
 test "a browser with no GPU is told so" {
   tab = open_tab("/")
   expect tab.is_visible("This page needs a browser with WebGPU.")
-}
-
-test "with only a keyboard, a piazza can be ordered" {
-  set_time_limit(300s)
-  tab = open_world()
-  for key in ["tab", "enter", "2"] { tab.press(key) }
-  press_times(tab, "left", 4)
-  expect chosen(tab) == ["Piazza"] and tab.is_visible("A piazza here would take 12 blocks.")
-  tab.press("enter")
-  expect chosen(tab) == ["Family"] and tab.is_visible("A piazza, with a fountain.")
 }
 
 test "on a phone the whole toolbar is in view, and a finger can order a tower" {
@@ -708,31 +420,6 @@ test "on a phone the whole toolbar is in view, and a finger can order a tower" {
   }
 }
 
-test "a mouse sees what each choice would build and take, until it leaves" {
-  set_time_limit(300s)
-  tab = open_with_orders()
-  tab.press("p")
-  look(tab)
-  expect not color_at(tab, 15.5, 9.5).is_mint()
-  point_at(tab, 15.5, 4.5)
-  tab.press("3")
-  look(tab)
-  expect tab.is_visible("A bell tower here would take 24 blocks.")
-  expect color_at(tab, 15.5, 9.5).is_mint()
-
-  tab.press("1")
-  point_at(tab, 30.5, 13.5)
-  words = copy tab.texts(css(".caption"))[0]
-  blocks = words.strip_prefix("A home here would take ")?.strip_suffix(" blocks.")?.to_int()
-  tab.hover("Pause")
-  look(tab)
-  expect not tab.is_visible(words) and not color_at(tab, 15.5, 9.5).is_mint()
-
-  tap(tab, 30.5, 13.5)
-  pause_at_stone(tab, "{54 + (blocks else panic("there was no total"))}")
-  expect ledger(tab)[..2] == ["2", "2"]
-}
-
 // The square under a pixel is the town's if pointing there names a home.
 fn homes_behind_panel(tab: BrowserTab) -> Int {
   panel = tab.bounding_box(css("header"))
@@ -765,25 +452,4 @@ test "the title panel hides no house on a sheer cliff at the shore, unless the v
   drag_mouse(tab, (500, 600), (350, 550))
   wait(5s)
   expect homes_behind_panel(tab) > 0
-}
-
-test "a finger that pointed at a house leaves no outline on the bare hill, but a mouse has one" {
-  set_time_limit(300s)
-  tab = open_world()
-  hold_camera(tab)
-  look(tab)
-  (bare_44, bare_30) = (color_at(tab, 44.5, 21.5).b, color_at(tab, 30.5, 13.5).b)
-  touch(tab, 44.5, 28)
-  wait_for_families(tab, 1)
-  tab.tap("Pause")
-  touch(tab, 44.5, 21.5)
-  expect tab.is_visible("Home of the Rossi family, with 1 room.")
-
-  tab.tap("Rewind")
-  wait(3s)
-  look(tab)
-  expect ledger(tab)[3] == "1,260" and color_at(tab, 44.5, 21.5).b < bare_44 + 10
-  point_at(tab, 30.5, 25)
-  look(tab)
-  expect color_at(tab, 30.5, 13.5).b > bare_30 + 25
 }

@@ -1,3 +1,4 @@
+// The helpers that need a Growth's private fields. Its tests are in tests/, by subject.
 import ../rules/grid { at, rows }
 import ../rules/town { stone_supply }
 

@@ -1,10 +1,14 @@
 import random { Rng }
+import test_tabs { BrowserTab, becomes_true, css, wait }
 import ./draw/light { Light }
 import ./draw/masonry
 import ./draw/tiles { Tile }
 import ./hills { Hill }
 import ./rules/grid { at }
 import ./tests/helpers/slopes { any_slope, cliff, jagged, slope_of }
+import ./tests/helpers/tabs {
+  drag_mouse, finished_words, ledger, open_world, press_times, tap_pixel, wait_for_families,
+}
 import ./world { Choice, World }
 
 fn sized(window: Vec2) -> Camera {
@@ -13,46 +17,30 @@ fn sized(window: Vec2) -> Camera {
   camera
 }
 
-test "a window of any shape shows the whole hill at first" {
-  window = each(vec2(1440, 900), vec2(390, 800), vec2(3000, 500))
-  (top_left, bottom_right) =
-    (sized(window).place_under(Vec2.zero()), sized(window).place_under(window))
-  expect top_left.x < 0 and top_left.y > 32.9 and bottom_right.x > 48 and bottom_right.y < 0
-}
-
-test "what's grabbed stays under the pointer, and the camera stays put until it's released" {
-  var camera = sized(vec2(560, 380))
-  camera.drag(vec2(270, 230), vec2(300, 200), 2)
-  camera.glide_toward(whole_hill, 60)
-  expect (camera.place_under(vec2(320, 200)) - vec2(21, 10)).length() < 0.01
-
-  camera.release()
-  camera.glide_toward(whole_hill, 60)
-  expect (camera.place_under(vec2(270, 230)) - vec2(20, 10)).length() < 0.01
-}
-
-test "a small town is seen from close by, and a large one from afar" {
-  expect around([at(10, 2)]).high == whole_hill.high / 2
-  expect around([at(10, 2), at(47, 5)]) == whole_hill
-}
-
-test "any square that's brought into view is in the window, at any zoom" (
-  squares: List<(u8, u8, u8)>,
-) {
-  window = each(vec2(1440, 900), vec2(390, 800), vec2(3000, 500))
-  var camera = sized(window)
-  for (x, y, zoom) in squares {
-    place = vec2(F32(Int(x) % columns), F32(Int(y) % rows)) + 0.5
-    camera.zoom_at(place, 0.2 + F32(zoom) / 50)
-    camera.bring_into_view(place)
-    (top_left, bottom_right) = (camera.place_under(Vec2.zero()), camera.place_under(window))
-    expect top_left.x <= place.x <= bottom_right.x and bottom_right.y <= place.y <= top_left.y
-  }
-}
-
 fn Camera.sees(self, place: Vec2) -> Bool {
   (top_left, bottom_right) = (@place_under(Vec2.zero()), @place_under(@window))
   top_left.x < place.x < bottom_right.x and bottom_right.y < place.y < top_left.y
+}
+
+fn is_near(a: F32, b: F32) -> Bool { (a - b).abs() < 0.001 * max(b, 1) }
+
+fn any_window(edit rng: Rng) -> Vec2 {
+  vec2(F32(rng.between(300, 3000)), F32(rng.between(300, 2000)))
+}
+
+fn any_point(window: Vec2, edit rng: Rng) -> Vec2 {
+  window * vec2(F32(rng.float()), F32(rng.float()))
+}
+
+// Half of them are at the very edge of the town.
+fn any_plot(edit rng: Rng) -> Spot {
+  Spot { x: rng.between(-10, 62).clamp(4, columns - 1), y: rng.between(-6, 50).clamp(1, rows - 1) }
+}
+
+fn Camera.drag_at_random(edit self, zoom: F32, edit rng: Rng) {
+  from = any_point(@window, edit rng)
+  to = any_point(@window, edit rng)
+  @drag(from, to, zoom)
 }
 
 // The corners of the box around all that's painted of a roof, a terrace or a spire, from its
@@ -89,23 +77,141 @@ fn Camera.sees_roof(self, corner: Vec2) -> Bool { roof_corners.all(it => @sees(c
 fn Camera.sees_terrace(self, corner: Vec2) -> Bool { terrace_corners.all(it => @sees(corner + it)) }
 fn Camera.sees_spire(self, corner: Vec2) -> Bool { spire_corners.all(it => @sees(corner + it)) }
 
-fn any_window(edit rng: Rng) -> Vec2 {
-  vec2(F32(rng.between(300, 3000)), F32(rng.between(300, 2000)))
+// ## Moving the view
+
+test "a window of any shape shows the whole hill at first" {
+  window = each(vec2(1440, 900), vec2(390, 800), vec2(3000, 500))
+  (top_left, bottom_right) =
+    (sized(window).place_under(Vec2.zero()), sized(window).place_under(window))
+  expect top_left.x < 0 and top_left.y > 32.9 and bottom_right.x > 48 and bottom_right.y < 0
 }
 
-fn any_point(window: Vec2, edit rng: Rng) -> Vec2 {
-  window * vec2(F32(rng.float()), F32(rng.float()))
+test "what's grabbed stays under the pointer, and the camera stays put until it's released" {
+  var camera = sized(vec2(560, 380))
+  camera.drag(vec2(270, 230), vec2(300, 200), 2)
+  camera.glide_toward(whole_hill, 60)
+  expect (camera.place_under(vec2(320, 200)) - vec2(21, 10)).length() < 0.01
+
+  camera.release()
+  camera.glide_toward(whole_hill, 60)
+  expect (camera.place_under(vec2(270, 230)) - vec2(20, 10)).length() < 0.01
 }
 
-// Half of them are at the very edge of the town.
-fn any_plot(edit rng: Rng) -> Spot {
-  Spot { x: rng.between(-10, 62).clamp(4, columns - 1), y: rng.between(-6, 50).clamp(1, rows - 1) }
+test "any square that's brought into view is in the window, at any zoom" (
+  squares: List<(u8, u8, u8)>,
+) {
+  window = each(vec2(1440, 900), vec2(390, 800), vec2(3000, 500))
+  var camera = sized(window)
+  for (x, y, zoom) in squares {
+    place = vec2(F32(Int(x) % columns), F32(Int(y) % rows)) + 0.5
+    camera.zoom_at(place, 0.2 + F32(zoom) / 50)
+    camera.bring_into_view(place)
+    (top_left, bottom_right) = (camera.place_under(Vec2.zero()), camera.place_under(window))
+    expect top_left.x <= place.x <= bottom_right.x and bottom_right.y <= place.y <= top_left.y
+  }
 }
 
-fn Camera.drag_at_random(edit self, zoom: F32, edit rng: Rng) {
-  from = any_point(@window, edit rng)
-  to = any_point(@window, edit rng)
-  @drag(from, to, zoom)
+test "going back to following begins from the view that's there" (seed: u16) {
+  var rng = random.new(seed)
+  var camera = sized(any_window(edit rng))
+  camera.drag_at_random(1 + F32(rng.float()) * 5, edit rng)
+  held: Camera = copy camera
+  camera.release()
+  camera.glide_toward(whole_hill, 0)
+  expect is_near(camera.scale, held.scale) and (camera.center - held.center).length() < 0.001
+}
+
+// ## Resizing the window
+
+// A window's edge is nudged as often as it's given a whole new shape.
+fn next_window(window: Vec2, edit rng: Rng) -> Vec2 {
+  if rng.chance(0.5) { return any_window(edit rng) }
+  window + vec2(F32(rng.between(-20, 20)), F32(rng.between(-20, 20)))
+}
+
+test "in any new window, a view that's been moved keeps its middle, and its scale if it may" (
+  seed: u16,
+) {
+  var rng = random.new(seed)
+  var camera = sized(any_window(edit rng))
+  for _ in 0..12 {
+    camera.drag_at_random(0.3 + F32(rng.float()) * 3, edit rng)
+    (middle, scale) = (camera.place_under(camera.window / 2), copy camera.scale)
+    window = next_window(camera.window, edit rng)
+    camera.resize(window)
+    camera.glide_toward(whole_hill, 1)
+
+    (smallest, largest) = (sized(window).scale, min(window.x, window.y) / 6)
+    expect is_near(camera.scale, min(max(scale, smallest), largest))
+
+    // One that's now zoomed right out may have to move, to show the roofs.
+    corners = [vec2(4, 2), vec2(47, 32)]
+    if scale > smallest {
+      expect (camera.place_under(window / 2) - middle).length() < 0.001
+    } else {
+      expect corners.all(corner => camera.sees_roof(corner))
+    }
+  }
+}
+
+test "a view that's following is just what it would be if the window had always been that size" (
+  seed: u16,
+) {
+  var rng = random.new(seed)
+  last = any_window(edit rng)
+  var resized = sized(any_window(edit rng)), steady = sized(last)
+  for _ in 0..rng.between(1, 8) {
+    (town, seconds) = (around([any_plot(edit rng)]), F32(rng.float()) * 4)
+    resized.resize(any_window(edit rng))
+    resized.glide_toward(town, seconds)
+    steady.glide_toward(town, seconds)
+  }
+
+  resized.resize(last)
+  expect is_near(resized.scale, steady.scale) and (resized.center - steady.center).length() < 0.001
+}
+
+// What's pointed at, here and there around the middle of a window that's 740 pixels high.
+fn words_around_middle(tab: BrowserTab, width: F64) -> List<Text> {
+  wait(1s)
+  var words = List<Text>()
+  for k in 0..60 {
+    tab.point_at(css("canvas"), width / 2 + F64(k) * 5 + 100, 370 + F64(k % 6) * 50 - 250)
+    words += tab.texts(css(".caption"))
+  }
+
+  words
+}
+
+test "narrowing the window keeps a close view, until the whole town is asked for" with test_tabs {
+  set_time_limit(300s)
+  tab = open_world()
+  tab.resize(1100, 740)
+  tab.press("tab")
+  tab.press("enter")
+  wait_for_families(tab, 1)
+  tab.press("p")
+  wait(20s)
+  following = words_around_middle(tab, 1100)
+
+  tab.resize(1120, 740)
+  wait(20s)
+  press_times(tab, "+", 3)
+  close = words_around_middle(tab, 1120)
+  expect close.has("Home of the Rossi family, with 1 room.") and close != following
+  tab.resize(1100, 740)
+  expect words_around_middle(tab, 1100) == close
+
+  tab.click("Show the whole town")
+  wait(20s)
+  expect words_around_middle(tab, 1100) == following
+}
+
+// ## Following the town
+
+test "a small town is seen from close by, and a large one from afar" {
+  expect around([at(10, 2)]).high == whole_hill.high / 2
+  expect around([at(10, 2), at(47, 5)]) == whole_hill
 }
 
 test "wherever the view has been, following or zooming right out shows any roof or terrace whole" (
@@ -200,66 +306,6 @@ test "a camera that follows keeps ahead of hurried towers, wherever in its view 
   }
 }
 
-fn is_near(a: F32, b: F32) -> Bool { (a - b).abs() < 0.001 * max(b, 1) }
-
-// A window's edge is nudged as often as it's given a whole new shape.
-fn next_window(window: Vec2, edit rng: Rng) -> Vec2 {
-  if rng.chance(0.5) { return any_window(edit rng) }
-  window + vec2(F32(rng.between(-20, 20)), F32(rng.between(-20, 20)))
-}
-
-test "in any new window, a view that's been moved keeps its middle, and its scale if it may" (
-  seed: u16,
-) {
-  var rng = random.new(seed)
-  var camera = sized(any_window(edit rng))
-  for _ in 0..12 {
-    camera.drag_at_random(0.3 + F32(rng.float()) * 3, edit rng)
-    (middle, scale) = (camera.place_under(camera.window / 2), copy camera.scale)
-    window = next_window(camera.window, edit rng)
-    camera.resize(window)
-    camera.glide_toward(whole_hill, 1)
-
-    (smallest, largest) = (sized(window).scale, min(window.x, window.y) / 6)
-    expect is_near(camera.scale, min(max(scale, smallest), largest))
-
-    // One that's now zoomed right out may have to move, to show the roofs.
-    corners = [vec2(4, 2), vec2(47, 32)]
-    if scale > smallest {
-      expect (camera.place_under(window / 2) - middle).length() < 0.001
-    } else {
-      expect corners.all(corner => camera.sees_roof(corner))
-    }
-  }
-}
-
-test "a view that's following is just what it would be if the window had always been that size" (
-  seed: u16,
-) {
-  var rng = random.new(seed)
-  last = any_window(edit rng)
-  var resized = sized(any_window(edit rng)), steady = sized(last)
-  for _ in 0..rng.between(1, 8) {
-    (town, seconds) = (around([any_plot(edit rng)]), F32(rng.float()) * 4)
-    resized.resize(any_window(edit rng))
-    resized.glide_toward(town, seconds)
-    steady.glide_toward(town, seconds)
-  }
-
-  resized.resize(last)
-  expect is_near(resized.scale, steady.scale) and (resized.center - steady.center).length() < 0.001
-}
-
-test "going back to following begins from the view that's there" (seed: u16) {
-  var rng = random.new(seed)
-  var camera = sized(any_window(edit rng))
-  camera.drag_at_random(1 + F32(rng.float()) * 5, edit rng)
-  held: Camera = copy camera
-  camera.release()
-  camera.glide_toward(whole_hill, 0)
-  expect is_near(camera.scale, held.scale) and (camera.center - held.center).length() < 0.001
-}
-
 test "a camera that follows keeps a spire in view as its tower is raised to the top of the town" {
   window = each(vec2(1440, 900), vec2(360, 640), vec2(3000, 500))
   var world = World(slope_of(x => x * 2 - 12), 7)
@@ -279,6 +325,8 @@ test "a camera that follows keeps a spire in view as its tower is raised to the 
     expect world.ask(vec2(20.5, 25.5)) == if top < 31 { none } else { some(:too_tall) }
   }
 }
+
+// ## The title panel
 
 // Whether anything that's painted of the town is above and to the left of this point of the window.
 fn paints_behind(world: World, corner: Vec2) -> Bool {
@@ -340,4 +388,39 @@ test "at rest, a following camera has the town clear of the panel, and only move
   (scale, center) = (copy world.camera.scale, copy world.camera.center)
   world.camera.drag(window / 2, window / 2, 1)
   expect is_near(world.camera.scale, scale) and is_near(world.camera.center.x, max(center.x, 0))
+}
+
+// The square under a pixel is the town's if pointing there names a home.
+fn homes_behind_panel(tab: BrowserTab) -> Int {
+  panel = tab.bounding_box(css("header"))
+  var found = 0
+  for k in 0..16 * 8 {
+    tab.point_at(
+      css("canvas"),
+      panel.x + panel.width * (1 - F64(k % 16) / 32),
+      panel.y + panel.height * (1 - F64(k / 16) / 16),
+    )
+    if tab.has_text(css(".caption"), "Home of") { found += 1 }
+  }
+
+  found
+}
+
+test "the title panel hides no house on a sheer cliff at the shore, unless the view is moved"
+    with test_tabs {
+  set_time_limit(600s)
+  tab = open_world()
+  tab.resize(1024, 768)
+  wait(1s)
+  drag_mouse(tab, (200, 100), (1000, 100))
+  tap_pixel(tab, "mouse", 290, 100)
+  tab.hover("Hurry")
+  tab.click("Hurry")
+  expect becomes_true(90s, () => tab.is_visible(finished_words))
+  wait(10s)
+  expect homes_behind_panel(tab) == 0 and ledger(tab)[0] != "0"
+
+  drag_mouse(tab, (500, 600), (350, 550))
+  wait(5s)
+  expect homes_behind_panel(tab) > 0
 }

@@ -1,8 +1,11 @@
+import test_tabs { BrowserTab, becomes_true, wait }
 import ../camera { Camera }
 import ../hills { Hill }
 import ../rules/grid { Spot, columns, rows }
 import ../rules/town { stone_supply }
+import ../tests/helpers/pixels { look }
 import ../tests/helpers/slopes { cliff, slope_of }
+import ../tests/helpers/tabs { hold_camera, ledger, open_world, stroke }
 import ../tests/helpers/worlds { finished_world }
 import ../world { spot_at }
 import ./harbor
@@ -91,4 +94,40 @@ test "there's room above a roof in the top row, with the stack in view too" {
   expect world.tiles.any(tile => tile.look == :roof and tile.corner.y == 32)
   expect top_left.y > 32.8
   expect full_stack.all(place => top_left.x < place.x and bottom_right.y < place.y)
+}
+
+// ## On the page
+
+// How many slabs can be seen in each of the stack's nine courses, from the bottom.
+fn slabs_seen(tab: BrowserTab) -> List<Int> {
+  look(tab)
+  List.filled_by(9, course => {
+    in_course = 14 - course
+    middles = List.filled_by(in_course, k => -4.3 + (F64(k) + 0.5 - F64(in_course) / 2) * 0.33)
+    middles.count(x => pixels.color_at(tab, x, 2.95 + F64(course) * 0.3).is_pale())
+  })
+}
+
+test "on any ground the whole stack can be seen, and it shrinks as the town grows" with test_tabs {
+  set_time_limit(600s)
+  tab = open_world()
+  ground = each("lowest", "highest", "Headland", "Cliffs", "Saddle")
+  if ground is "lowest" | "highest" {
+    height = if ground == "lowest" { 0.0 } else { 30.0 }
+    stroke(tab, (48, height), (5, height))
+  } else {
+    tab.click(ground)
+  }
+
+  hold_camera(tab)
+  expect slabs_seen(tab) == [14, 13, 12, 11, 10, 9, 8, 7, 6]
+  tab.click("Settle")
+  tab.click("Hurry")
+  expect becomes_true(60s, () => ledger(tab)[3].to_int() is some(left) and left <= 600)
+  tab.click("Pause")
+  wait(2s)
+
+  // A slab stands for 14 blocks, and the lowest three courses have 39.
+  left = ledger(tab)[3].to_int() else panic("it was a number")
+  expect slabs_seen(tab) == [14, 13, 12, left.ceil_div(14) - 39, 0, 0, 0, 0, 0]
 }

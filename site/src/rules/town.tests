@@ -32,14 +32,14 @@ test "nothing goes in a wide wedge of sky, which is five squares" {
 
 fn narrow_room(side: Side) -> Piece { :room(Room { family: 0, window: Outlook { side } }) }
 
-test "a well is one column from above the wedge to the top, and only a room or a terrace is kept out" {
+test "a well is one column from above the wedge to the top, and keeps out a room, a terrace or a storey" {
   (side, is_wide) = (each(Side.left, Side.right), each(false, true))
   var town = Town(Slope.level())
   town.build(at(10, 1), :room(Room { family: 0, window: Outlook { side, is_wide } }))
-  for piece in [room(), :terrace, :arch, :half_arch(:left), :stair] {
+  for piece in [room(), :terrace, :gateway, :shaft, :belfry, :arch, :half_arch(:left), :stair] {
     for k in 0..7 * 28 {
       spot = at(7 + k % 7, 4 + k / 7)
-      is_kept_out = spot.x == 10 + side.step and piece is :room(_) | :terrace
+      is_kept_out = spot.x == 10 + side.step and piece is not :arch | :half_arch(_) | :stair
       expect (town.objection(spot, piece, []) == some(:shades(at(10, 1)))) == is_kept_out
     }
   }

@@ -5,7 +5,7 @@ import widgets/toasts
 import widgets/tooltips
 import ./controls { Controls }
 import ./hills
-import ./planning/survey { stone_for }
+import ./planning/plans { stone_for }
 import ./rules/pieces { stone_in }
 import ./rules/town { Town }
 import ./stage { Stage }
@@ -27,10 +27,10 @@ fn caption(world: World) -> Text {
     return "Drag to draw a slope. Then tap where the first family settles."
   }
 
-  if world.outline() is some(works) {
+  if world.outline() is some(plan) {
     is_raise = world.pointed_place() is some(place) and world.asks_for_raise(place)
     project = if is_raise { "Raising the bell tower" } else { "A {world.choice.noun} here" }
-    return "{project} would take {stone_for(works).with_commas()} blocks."
+    return "{project} would take {stone_for(plan).with_commas()} blocks."
   }
 
   if world.pointed_claim() is some(pointed) { return pointed.describe(growth) }

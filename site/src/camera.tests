@@ -298,7 +298,7 @@ test "a camera that follows keeps ahead of hurried towers, wherever in its view 
     world.set_pace(:hurry)
     for _ in 0..40 {
       world.step(0.1)
-      if world.growth.works.is_empty() { world.set_pace(:pause) }
+      if world.growth.queue.is_empty() { world.set_pace(:pause) }
       for tile in world.tiles {
         if tile.look == :spire { expect world.camera.sees_spire(tile.corner) }
       }
@@ -318,7 +318,7 @@ test "a camera that follows keeps a spire in view as its tower is raised to the 
   for top in 29..=31 {
     while not world.tiles.any(tile => tile.look == :belfry and tile.corner.y == F32(top)) {
       world.step(0.05)
-      if world.growth.works.is_empty() { world.set_pace(:pause) }
+      if world.growth.queue.is_empty() { world.set_pace(:pause) }
       expect world.tiles.all(tile => tile.look != :spire or world.camera.sees_spire(tile.corner))
     }
 
@@ -354,8 +354,8 @@ fn cliff_town(edit rng: Rng) -> World {
     _ = world.ask(vec2(F32(edge + rng.below(6)), F32(slope.height(edge))) + 0.5)
   }
 
-  pieces = world.growth.works.size + rng.below(40)
-  while world.growth.town.layout.pieces.size < pieces or not world.growth.works.is_empty() {
+  pieces = world.growth.queue.size + rng.below(40)
+  while world.growth.town.layout.pieces.size < pieces or not world.growth.queue.is_empty() {
     world.step(0.3)
   }
 

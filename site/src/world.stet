@@ -7,7 +7,7 @@ import ./draw/tiles { Tile }
 import ./planning/growth { Growth, follows_plan, only_grows, plan_of_tap }
 import ./planning/orders { PublicWork }
 import ./planning/queue { has_every_building }
-import ./planning/survey { Work }
+import ./planning/plans { Placement }
 import ./rules/grid { Spot, columns }
 import ./rules/layout { squares_of }
 import ./rules/slope { Slope, shore_columns }
@@ -40,7 +40,7 @@ pub table Choice | label: Str   | noun: Str    | work: PublicWork? {
 data Refusal { cause: Claim, at: F32 }
 
 // What a tap on one square would build, which takes too long to work out for every frame.
-data Preview { choice: Choice, wish: Spot, works: List<Work>? }
+data Preview { choice: Choice, wish: Spot, plan: List<Placement>? }
 
 // A tap that raised the tower in this column, or that repeated one which did.
 data TowerTap { point: Vec2, column: Int, at: F64, camera_moves: Int }
@@ -75,8 +75,7 @@ pub type World {
   }
   // A preview is never out of date.
   claim if @preview is some(kept) {
-    @growth.is_founded()
-      and kept.works == plan_of_tap(@growth.promised, kept.choice.work, kept.wish)
+    @growth.is_founded() and kept.plan == plan_of_tap(@growth.promised, kept.choice.work, kept.wish)
   }
   // A town begins with a family.
   claim @growth.is_founded() or @choice == :family
@@ -87,7 +86,7 @@ pub fn World.new(slope: Slope, seed: Int) -> World { World { growth: Growth(slop
 
 // Begins again with no town. The time of day carries on.
 pub fn World.start_on(edit self, slope: Slope, seed: Int) {
-  claim @growth.works.is_empty() and @growth.promised.layout.pieces.is_empty()
+  claim @growth.queue.is_empty() and @growth.promised.layout.pieces.is_empty()
 
   self = World { growth: Growth(slope, seed), seed, camera: @camera, time: @time }
   @camera.release()
@@ -106,7 +105,7 @@ pub fn World.sculpt(edit self, from: Vec2, to: Vec2) {
   claim if old @growth.is_founded() {
     identical(@growth, old @growth)
   } else {
-    (old @growth).town.layout.pieces.is_empty() and (old @growth).works.is_empty()
+    (old @growth).town.layout.pieces.is_empty() and (old @growth).queue.is_empty()
   }
 
   if @growth.is_founded() { return }
@@ -235,7 +234,7 @@ fn World.respond(edit self, to_tap: Objection?) -> Objection? {
 pub fn World.set_pace(edit self, pace: Pace) {
   claim if pace == :rewind and old @growth.awaits_guests {
     not @growth.awaits_guests
-      and @growth.works.is_empty()
+      and @growth.queue.is_empty()
       and has_every_building(@growth.town, old @growth.town)
       and @pace == (if @growth.is_founded() { Pace.pause } else { :build })
   } else {
@@ -299,14 +298,14 @@ pub fn World.look_ahead(edit self) {
 
   wish = @aim() else return
   if @preview is some(kept) and kept.choice == @choice and kept.wish == wish { return }
-  works = plan_of_tap(@growth.promised, @choice.work, wish)
-  @preview = Preview { choice: @choice, wish, works }
+  plan = plan_of_tap(@growth.promised, @choice.work, wish)
+  @preview = Preview { choice: @choice, wish, plan }
 }
 
 // All that a tap would build, if it would be accepted.
-pub fn World.outline(self) -> List<Work>? {
+pub fn World.outline(self) -> List<Placement>? {
   kept = try @preview
-  if kept.choice == @choice and kept.wish == @aim() { kept.works } else { none }
+  if kept.choice == @choice and kept.wish == @aim() { kept.plan } else { none }
 }
 
 // The squares that are spoken for and still empty. Before there's a town, it's the one that a tap
@@ -320,7 +319,7 @@ pub fn World.plots(self) -> List<Spot> {
   if not @growth.is_founded() and @aimed_place() is some(place) { return [@wish_at(place)] }
 
   awaiting_stone = @growth.town.layout.pieces.keys().filter(spot => @age_of(spot) < 0)
-  waiting = awaiting_stone + @growth.works.map(work => work.spot)
+  waiting = awaiting_stone + @growth.queue.map(placement => placement.spot)
   waiting.flat_map(spot => {
     squares_of(spot, @growth.promised.layout.pieces.get(spot) else panic("it's promised"))
   })
@@ -334,7 +333,7 @@ pub fn World.step(edit self, seconds: F32) {
   now = @time
   @tower_taps.retain(tap => now - tap.at <= repeat_seconds)
   @time += seconds
-  @work(seconds)
+  @run_masons(seconds)
   @show_deliveries()
   @follow_town(seconds)
   @look_ahead()
@@ -355,11 +354,11 @@ fn World.follow_town(edit self, seconds: F32) {
   )
 }
 
-fn World.work(edit self, seconds: F32) {
+fn World.run_masons(edit self, seconds: F32) {
   claim old @pace == :rewind or only_grows(@growth, old @growth)
 
   // A long flight of stairs goes up quickly, so that nobody waits long for the room at its top.
-  @effort += seconds * @pace.speed / seconds_per_piece * F32(@growth.works.size.clamp(1, 6))
+  @effort += seconds * @pace.speed / seconds_per_piece * F32(@growth.queue.size.clamp(1, 6))
   while @effort >= 1 {
     invariant old @pace == :rewind or (@pace != :rewind and only_grows(@growth, old @growth))
 
@@ -369,10 +368,10 @@ fn World.work(edit self, seconds: F32) {
 }
 
 fn World.build_piece(edit self) {
-  begins_project = @growth.works.is_empty()
-  work = @growth.advance() else return
+  begins_project = @growth.queue.is_empty()
+  placement = @growth.advance() else return
   if begins_project { @preview = none }
-  @built_at[work.spot] = @clock() + delivery_seconds
+  @built_at[placement.spot] = @clock() + delivery_seconds
 }
 
 fn World.take_back_project(edit self) {

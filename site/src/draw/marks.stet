@@ -32,8 +32,9 @@ pub fn of(world: World) -> List<Mark> {
     plot_mark(spot, town.layout.pieces.get(town.layout.piazza_at(spot) else spot), white)
   })
 
-  for work in world.outline() else [] {
-    marks += squares_of(work.spot, work.piece).map(spot => plot_mark(spot, work.piece, proposal))
+  for placement in world.outline() else [] {
+    marks += squares_of(placement.spot, placement.piece)
+      .map(spot => plot_mark(spot, placement.piece, proposal))
   }
 
   // A square is lit once, however many wells or skies it's in, or they'd add up to a glare.

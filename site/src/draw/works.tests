@@ -52,7 +52,7 @@ test "a tower that's being raised is always drawn with one belfry and its spire,
   if each("build", "hurry") == "hurry" { world.set_pace(:hurry) }
   for _ in 0..400 {
     world.step(0.02)
-    if world.growth.works.is_empty() { world.set_pace(:pause) }
+    if world.growth.queue.is_empty() { world.set_pace(:pause) }
     column = world.tiles.filter(tile => tile.corner.x == 14 and tile.corner.y >= 4)
     looks = column.sorted_by(tile => tile.corner.y.to_int_clamped()).map(tile => tile.look)
     if looks.size < 5 {

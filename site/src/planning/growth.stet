@@ -16,7 +16,7 @@ import ./queue {
   stump_moves_up, towers_stay_whole, only_a_raise_moves_a_belfry, queue_moves_up, raise_adds_one,
   raises_a_tower, queues_join,
 }
-import ./survey { Work }
+import ./plans { Placement }
 
 // How far from a tap a home or a public work may be. The first family goes as far as it has to.
 const invitation_reach = 2
@@ -24,14 +24,14 @@ const invitation_reach = 2
 // An accepted tap, and the family that it brought.
 data Invitation { wish: Spot, family: Int }
 
-// `works` is the masons' queue: what's left of the project in hand, and then the projects that
-// taps have asked for. `promised` is the town as it will be once they're built, and it
+// `queue` is what the masons have to build: the rest of the project in hand, and then the projects
+// that taps have asked for. `promised` is the town as it will be once they're built, and it
 // `awaits_guests` until each invited family has its room and each order is finished. `past` has the
 // town as it was before each project that's been begun. `rooms_wanted` is for the newest family.
 pub type Growth {
   pub readonly town: Town,
   pub readonly promised: Town,
-  pub readonly works: List<Work> = [],
+  pub readonly queue: List<Placement> = [],
   pub readonly is_finished: Bool = false,
   pub readonly awaits_guests: Bool = false,
   pub readonly past: List<Town> = [],
@@ -40,10 +40,10 @@ pub type Growth {
   rng: Rng,
 }
   // The town is always a part of the promised one, and the queue is the rest of it.
-  claim is_queue(@town, @works, @promised)
+  claim is_queue(@town, @queue, @promised)
   // The masons don't rest while anyone waits.
-  claim @works.is_empty() or (not @past.is_empty() and not @is_finished)
-  claim not @awaits_guests or not @works.is_empty()
+  claim @queue.is_empty() or (not @past.is_empty() and not @is_finished)
+  claim not @awaits_guests or not @queue.is_empty()
   // The past is this town's own, so going back only takes pieces away, down to the bare hill.
   claim (@past.first() else @town).layout.pieces.is_empty()
   claim every earlier in @past { keeps(@town, earlier) }
@@ -51,11 +51,11 @@ pub type Growth {
     every i in 0..j { keeps(@past[j], @past[i]) }
   }
   // The project in hand has finished nothing yet, so taking it back costs no home or finished work.
-  claim if not @works.is_empty() and @past.last() is some(start) {
+  claim if not @queue.is_empty() and @past.last() is some(start) {
     has_every_building(start, @town)
   }
   // Every tower has its belfry, unless the masons are at work on it, and no rewind leaves a stump.
-  claim meaning.has_whole_towers(@promised.layout) and is_under_way(@town, @works)
+  claim meaning.has_whole_towers(@promised.layout) and is_under_way(@town, @queue)
   claim every earlier in @past { meaning.has_whole_towers(earlier.layout) }
   // An invitation lasts just as long as its family is here, or on its way and awaited.
   claim every invitation in @invitations { invitation.family < @promised.families }
@@ -110,7 +110,7 @@ fn Growth.heart(self) -> Spot { @invitations.last()?.wish else harbor }
 
 // All that a tap would add to a founded town's queue, for a public work or else for a family. It's
 // none if the tap would be refused.
-pub fn plan_of_tap(promised: Town, work: PublicWork?, wish: Spot) -> List<Work>? {
+pub fn plan_of_tap(promised: Town, work: PublicWork?, wish: Spot) -> List<Placement>? {
   if orders.asks_for_raise(promised, work, wish) {
     if objection_to_raise(promised, wish) is not none { return none }
     return [orders.raise_from(promised, wish)]
@@ -139,13 +139,13 @@ fn objection_to_raise(promised: Town, storey: Spot) -> Objection? {
 
 // The tap was accepted just if there was a plan, and has added that to the queue.
 pub spec fn follows_plan(
-  plan: List<Work>?,
+  plan: List<Placement>?,
   is_accepted: Bool,
   earlier: Growth,
   later: Growth,
 ) -> Bool {
-  if plan is some(works) {
-    is_accepted and later.works == earlier.works + works
+  if plan is some(added) {
+    is_accepted and later.queue == earlier.queue + added
   } else {
     not is_accepted
   }
@@ -153,9 +153,9 @@ pub spec fn follows_plan(
 
 // A piazza that's waiting fills no plot, and it's the sky there that objects.
 fn Growth.is_spoken_for(self, spot: Spot) -> Bool {
-  claim result == any work in @works { work.spot == spot and work.piece != :piazza }
+  claim result == any placement in @queue { placement.spot == spot and placement.piece != :piazza }
 
-  @works.any(work => work.spot == spot and work.piece.fills_square())
+  @queue.any(placement => placement.spot == spot and placement.piece.fills_square())
 }
 
 // Promises a family a home at or near this spot, and draws later ones toward it. It's judged as
@@ -163,7 +163,7 @@ fn Growth.is_spoken_for(self, spot: Spot) -> Bool {
 pub fn Growth.invite(edit self, wish: Spot) -> Objection? {
   // A refused tap changes nothing, and an accepted one takes nothing from those ahead of it.
   claim if result is not none { identical(self, old self) }
-  claim @works.size >= old @works.size and @works[..old @works.size] == old @works
+  claim @queue.size >= old @queue.size and @queue[..old @queue.size] == old @queue
   claim identical(@town, old @town)
 
   // An accepted tap queues the nearest home for one new family. Unless that's the first, it's
@@ -173,7 +173,7 @@ pub fn Growth.invite(edit self, wish: Spot) -> Objection? {
   spec nearest = Planner(old @promised).home_near(newcomer, wish, within: within)
   claim if result is none {
     nearest is some(home)
-      and @works == old @works + home
+      and @queue == old @queue + home
       and is_home_near(home, newcomer, wish, within)
   }
 
@@ -205,12 +205,12 @@ pub fn Growth.invite(edit self, wish: Spot) -> Objection? {
   family = @promised.families
   reach = if @is_founded() { invitation_reach } else { columns }
   planner = Planner(@promised)
-  works = planner.home_near(family, wish, within: reach) else {
+  plan = planner.home_near(family, wish, within: reach) else {
     return if planner.lacks_stone_near(family, wish, within: reach) { :no_stone } else { :cut_off }
   }
 
-  proof home_has_one_door(works, family, wish, reach)
-  @promise(works)
+  proof home_has_one_door(plan, family, wish, reach)
+  @promise(plan)
   @invitations.push(Invitation { wish, family })
   @awaits_guests = true
   none
@@ -229,7 +229,7 @@ pub fn Growth.order(edit self, kind: PublicWork, wish: Spot) -> Objection? {
   spec nearest = Planner(old @promised).work_near(kind, wish, within: 2)
   claim if result is none {
     nearest is some(project)
-      and @works == old @works + project
+      and @queue == old @queue + project
       and is_work_near(project, kind, wish, 2)
       and @awaits_guests
   }
@@ -252,7 +252,7 @@ pub fn Growth.order(edit self, kind: PublicWork, wish: Spot) -> Objection? {
   if @is_spoken_for(wish) { return :spoken_for }
   if orders.objection_at(@promised, kind, wish) is some(objection) { return objection }
   planner = Planner(@promised)
-  works = planner.work_near(kind, wish, within: invitation_reach) else {
+  plan = planner.work_near(kind, wish, within: invitation_reach) else {
     return if planner.lacks_stone_for(kind, wish, within: invitation_reach) {
       :no_stone
     } else {
@@ -260,9 +260,9 @@ pub fn Growth.order(edit self, kind: PublicWork, wish: Spot) -> Objection? {
     }
   }
 
-  proof work_has_no_door(works, kind, wish, invitation_reach)
-  proof work_is_whole(@promised, works, kind, wish, invitation_reach)
-  @promise(works)
+  proof work_has_no_door(plan, kind, wish, invitation_reach)
+  proof work_is_whole(@promised, plan, kind, wish, invitation_reach)
+  @promise(plan)
   @awaits_guests = true
   none
 }
@@ -279,7 +279,7 @@ pub fn Growth.raise(edit self, storey: Spot) -> Objection? {
   claim if result is none {
     top.x == storey.x
       and meaning.is_raise((old @promised).layout, top, :belfry)
-      and @works == old @works + [Work { spot: top, piece: :belfry }]
+      and @queue == old @queue + [Placement { spot: top, piece: :belfry }]
       and adds((old @promised).layout, @promised.layout, top, :belfry)
       and @promised.quarry == old @promised.quarry - 4
       and @awaits_guests
@@ -288,7 +288,7 @@ pub fn Growth.raise(edit self, storey: Spot) -> Objection? {
   // The law answers it, unless it's lawful but would cut off the way to column 44.
   claim if result == some(:cut_off) {
     orders.answers_raise(none, old @promised, top)
-      and not is_possible(old @promised, [Work { spot: top, piece: :belfry }])
+      and not is_possible(old @promised, [Placement { spot: top, piece: :belfry }])
   } else {
     orders.answers_raise(result, old @promised, top)
   }
@@ -305,68 +305,68 @@ pub fn Growth.raise(edit self, storey: Spot) -> Objection? {
 }
 
 // Builds the next piece, and returns it.
-pub fn Growth.advance(edit self) -> Work? {
+pub fn Growth.advance(edit self) -> Placement? {
   // The queue is built in order, and the town begins nothing of its own until it's empty.
-  claim if old @works.first() is some(next) { result == next and @works == (old @works)[1..] }
-  claim if result is some(work) { @town.layout.pieces.get(work.spot) == work.piece }
-  claim if result is none or not old @works.is_empty() { identical(@promised, old @promised) }
-  claim @awaits_guests == (old @awaits_guests and not @works.is_empty())
-  claim if result is some(work) {
-    is_queue(old @town, [work], @town)
+  claim if old @queue.first() is some(next) { result == next and @queue == (old @queue)[1..] }
+  claim if result is some(placement) { @town.layout.pieces.get(placement.spot) == placement.piece }
+  claim if result is none or not old @queue.is_empty() { identical(@promised, old @promised) }
+  claim @awaits_guests == (old @awaits_guests and not @queue.is_empty())
+  claim if result is some(placement) {
+    is_queue(old @town, [placement], @town)
   } else {
     identical(@town, old @town)
   }
 
   if not @is_founded() or @is_finished { return none }
-  if @works.is_empty() {
-    works = @next_project() else {
+  if @queue.is_empty() {
+    plan = @next_project() else {
       @is_finished = true
       return none
     }
 
-    @promise(works)
+    @promise(plan)
   }
 
   spec before = @town
-  work = build_front(edit @town, edit @works, @promised)
+  placement = build_front(edit @town, edit @queue, @promised)
   prove every earlier in @past { keeps(@town, earlier) } by {
     keeps_in_turn(@town, before, earlier)
   }
 
-  if work.piece.door() is not none { @rooms_wanted = @rng.between(2, 6) }
-  if @works.is_empty() {
+  if placement.piece.door() is not none { @rooms_wanted = @rng.between(2, 6) }
+  if @queue.is_empty() {
     @awaits_guests = false
-  } else if work.piece.completes_building() {
+  } else if placement.piece.completes_building() {
     // That ends its project, so the next one is now in hand.
     @past.push(@town)
   }
 
-  work
+  placement
 }
 
-fn build_front(edit town: Town, edit works: List<Work>, promised: Town) -> Work {
-  proved require is_queue(town, works, promised) and not works.is_empty()
-  claim result == (old works)[0] and works == (old works)[1..]
-  claim is_queue(old town, [result], town) and is_queue(town, works, promised)
-  claim if is_under_way(old town, old works) {
-    is_under_way(town, works)
+fn build_front(edit town: Town, edit queue: List<Placement>, promised: Town) -> Placement {
+  proved require is_queue(town, queue, promised) and not queue.is_empty()
+  claim result == (old queue)[0] and queue == (old queue)[1..]
+  claim is_queue(old town, [result], town) and is_queue(town, queue, promised)
+  claim if is_under_way(old town, old queue) {
+    is_under_way(town, queue)
       and (not result.piece.completes_building() or meaning.has_whole_towers(town.layout))
   }
 
   // The law accepts each waiting piece in its turn.
   claim never panics
 
-  proof front_is_lawful(town, works, promised)
-  spec (earlier, waiting) = (town, works)
-  work = works.remove(0)
-  route = promised.routes.get(work.spot) else []
-  town.build(work.spot, work.piece, route: route) catch _ {
+  proof front_is_lawful(town, queue, promised)
+  spec (earlier, waiting) = (town, queue)
+  placement = queue.remove(0)
+  route = promised.routes.get(placement.spot) else []
+  town.build(placement.spot, placement.piece, route: route) catch _ {
     panic("the promised town was built in this very order")
   }
 
   proof queue_moves_up(earlier, waiting, town, promised)
   proof stump_moves_up(earlier, waiting, town)
-  work
+  placement
 }
 
 // Takes back the latest project, and its stone goes back to the quarry. Whatever was waiting behind
@@ -382,48 +382,48 @@ pub fn Growth.rewind(edit self) {
   }
 
   // Every invitation is withdrawn, and whatever still stands has the claims that it had.
-  claim @works.is_empty() and not @awaits_guests and keeps(old @town, @town)
+  claim @queue.is_empty() and not @awaits_guests and keeps(old @town, @town)
 
   // Newcomers go back to gathering by the latest invited family that's left.
   claim @invitations == (old @invitations).filter(it => it.family < @town.families)
 
   // Withdrawing them takes down no room, and no finished work.
-  claim if not (old @works).is_empty() { has_every_building(@town, old @town) }
+  claim if not (old @queue).is_empty() { has_every_building(@town, old @town) }
   claim never panics
 
   @town = @past.pop() else return
   families = @town.families
   @invitations.retain(invitation => invitation.family < families)
   @promised = @town
-  @works = []
+  @queue = []
   @awaits_guests = false
   @rooms_wanted = 0
   @is_finished = false
 }
 
 // Puts a project at the back of the queue.
-fn Growth.promise(edit self, take works: List<Work>) {
-  proved require is_possible(@promised, works)
-  proved require finishes_towers(works)
-  claim @works == old @works + works and is_queue(old @promised, works, @promised)
-  claim raises_a_tower(old @promised, works) or has_every_building(@promised, old @promised)
+fn Growth.promise(edit self, take plan: List<Placement>) {
+  proved require is_possible(@promised, plan)
+  proved require finishes_towers(plan)
+  claim @queue == old @queue + plan and is_queue(old @promised, plan, @promised)
+  claim raises_a_tower(old @promised, plan) or has_every_building(@promised, old @promised)
   claim keeps_way_to_summit(@promised, old @promised)
 
-  after = with_works(@promised, works) else panic("the plan was tried on this very town")
-  proof queues_join(@town, @works, @promised, works, after)
-  proof only_a_raise_moves_a_belfry(@promised, works, after)
-  proof towers_stay_whole(@promised, works, after)
+  after = with_works(@promised, plan) else panic("the plan was tried on this very town")
+  proof queues_join(@town, @queue, @promised, plan, after)
+  proof only_a_raise_moves_a_belfry(@promised, plan, after)
+  proof towers_stay_whole(@promised, plan, after)
   @promised = after
-  if @works.is_empty() { @past.push(@town) }
-  @works += works
+  if @queue.is_empty() { @past.push(@town) }
+  @queue += plan
   @is_finished = false
 }
 
 // The newest family finishes its house first. After that it's mostly a newcomer's turn. The queue
 // is empty by now, so all that's promised stands.
-fn Growth.next_project(edit self) -> List<Work>? {
-  proved require @works.is_empty()
-  claim if result is some(works) { is_possible(@promised, works) and has_no_storey(works) }
+fn Growth.next_project(edit self) -> List<Placement>? {
+  proved require @queue.is_empty()
+  claim if result is some(plan) { is_possible(@promised, plan) and has_no_storey(plan) }
 
   // A newcomer is a new family, and gathers by the latest invitation.
   claim before Planner.home(family: newcomer, heart: near) {
@@ -433,29 +433,29 @@ fn Growth.next_project(edit self) -> List<Work>? {
   (planner, families) = (Planner(@promised), @families())
   if @rooms_wanted > 0 {
     @rooms_wanted -= 1
-    if planner.extension(families - 1, edit @rng) is some(works) { return works }
+    if planner.extension(families - 1, edit @rng) is some(plan) { return plan }
   }
 
-  if @rng.chance(0.7) and improvement(planner, families, edit @rng) is some(works) { return works }
-  if planner.home(families, @heart(), edit @rng) is some(works) { return works }
+  if @rng.chance(0.7) and improvement(planner, families, edit @rng) is some(plan) { return plan }
+  if planner.home(families, @heart(), edit @rng) is some(plan) { return plan }
   improvement(planner, families, edit @rng)
 }
 
 // Another room or a terrace, for any family that can have one.
-fn improvement(planner: Planner, families: Int, edit rng: Rng) -> List<Work>? {
-  claim if result is some(works) { is_possible(planner.town, works) and has_no_storey(works) }
+fn improvement(planner: Planner, families: Int, edit rng: Rng) -> List<Placement>? {
+  claim if result is some(plan) { is_possible(planner.town, plan) and has_no_storey(plan) }
 
   var turns = List.filled_by(families, family => family)
   rng.shuffle(edit turns)
   if rng.chance(0.85) {
     for family in turns {
-      if planner.extension(family, edit rng) is some(works) { return works }
+      if planner.extension(family, edit rng) is some(plan) { return plan }
     }
   }
 
   for family in turns {
-    if planner.terrace(family) is some(works) { return works }
-    if planner.extension(family, edit rng) is some(works) { return works }
+    if planner.terrace(family) is some(plan) { return plan }
+    if planner.extension(family, edit rng) is some(plan) { return plan }
   }
 
   none

@@ -4,7 +4,8 @@ import ../rules/layout { Layout, most_storeys }
 import ../rules/meaning
 import ../rules/pieces { Piece, stone_in }
 import ../rules/town { Objection, Town, a_raise_sees_the_sea, is_fair, is_lawful }
-import ./survey { Survey, Work, is_street }
+import ./plans { Placement, is_street }
+import ./survey { Survey }
 import ./ways { Way, Ways }
 
 pub type PublicWork = piazza | tower
@@ -29,20 +30,20 @@ pub fn objection_at(town: Town, kind: PublicWork, wish: Spot) -> Objection? {
   if stone_in(base) * pieces > town.quarry { :no_stone } else { none }
 }
 
-// The works are some stairs and arches, and then one whole piazza or tower at the site.
-pub spec fn is_work_at(works: [Work], kind: PublicWork, site: Spot) -> Bool {
-  last = works.last() else return false
+// The plan is some stairs and arches, and then one whole piazza or tower at the site.
+pub spec fn is_work_at(plan: [Placement], kind: PublicWork, site: Spot) -> Bool {
+  last = plan.last() else return false
   height = last.spot.y - site.y
   (if kind == :piazza { height == 0 } else { 4 <= height <= 11 })
-    and height < works.size
-    and every k, work in works {
-      level = k - (works.size - 1 - height)
+    and height < plan.size
+    and every k, placement in plan {
+      level = k - (plan.size - 1 - height)
       if level < 0 {
-        work.piece is :arch | :half_arch(_) | :stair
+        placement.piece is :arch | :half_arch(_) | :stair
       } else {
-        work.spot.x == site.x
-          and work.spot.y == site.y + level
-          and work.piece
+        placement.spot.x == site.x
+          and placement.spot.y == site.y + level
+          and placement.piece
             == if kind == :piazza {
               Piece.piazza
             } else if level == 0 {
@@ -64,15 +65,15 @@ pub fn works_at(
   survey: Survey,
   ways: Ways,
   street: Way,
-) -> List<Work>? {
-  claim if result is some(works) { is_work_at(works, kind, site) }
+) -> List<Placement>? {
+  claim if result is some(plan) { is_work_at(plan, kind, site) }
 
   if not site.is_in_town() { return none }
   approach = try approach_to(kind, site, survey, ways, street)
 
   // The work's own stairs mustn't be in its sky.
   var after: Layout = copy layout
-  for work in approach { after.pieces[work.spot] = work.piece }
+  for placement in approach { after.pieces[placement.spot] = placement.piece }
   match kind {
     :piazza => approach + try piazza_at(site, after)
     :tower => approach + try tower_at(site, after, survey)
@@ -86,27 +87,31 @@ fn approach_to(
   survey: Survey,
   ways: Ways,
   street: Way,
-) -> List<Work>? {
-  claim if result is some(works) { is_street(works) }
+) -> List<Placement>? {
+  claim if result is some(plan) { is_street(plan) }
 
-  var works = (try ways.way_from(site)).works
+  var plan = (try ways.way_from(site)).plan
   if kind == :piazza {
     for side in Side.all {
-      works += try survey.with_works(works).footing(site.beside(side))
+      plan += try survey.with_works(plan).footing(site.beside(side))
     }
   }
 
-  street.adapt(works)
+  street.adapt(plan)
 }
 
-fn piazza_at(middle: Spot, layout: Layout) -> List<Work>? {
+fn piazza_at(middle: Spot, layout: Layout) -> List<Placement>? {
   if layout.pieces.has(middle) or not layout.has_space_for_piazza(middle) { return none }
-  if layout.has_clear_sky(middle, :piazza) { [Work { spot: middle, piece: :piazza }] } else { none }
+  if layout.has_clear_sky(middle, :piazza) {
+    [Placement { spot: middle, piece: :piazza }]
+  } else {
+    none
+  }
 }
 
-fn tower_at(gateway: Spot, layout: Layout, survey: Survey) -> List<Work>? {
+fn tower_at(gateway: Spot, layout: Layout, survey: Survey) -> List<Placement>? {
   storeys = try storeys_for(layout, gateway)
-  tower = List.filled_by(storeys, k => Work {
+  tower = List.filled_by(storeys, k => Placement {
     spot: Spot { ..gateway, y: gateway.y + k },
     piece: if k == 0 { :gateway } else if k < storeys - 1 { :shaft } else { :belfry },
   })
@@ -152,7 +157,7 @@ pub fn asks_for_raise(town: Town, kind: PublicWork?, wish: Spot) -> Bool {
 }
 
 // The new belfry for the tower that this storey is part of.
-pub fn raise_from(town: Town, storey: Spot) -> Work {
+pub fn raise_from(town: Town, storey: Spot) -> Placement {
   claim result.piece == :belfry and result.spot.x == storey.x
   claim if asks_for_raise(town, :tower, storey) and meaning.has_whole_towers(town.layout) {
     meaning.is_raise(town.layout, result.spot, :belfry)
@@ -166,7 +171,7 @@ pub fn raise_from(town: Town, storey: Spot) -> Work {
     spot = spot.above()
   }
 
-  Work { spot, piece: :belfry }
+  Placement { spot, piece: :belfry }
 }
 
 // A tower that's as tall as it can be says so. Otherwise its new belfry is only refused by a sky or

@@ -8,10 +8,10 @@ fn hillside() -> Town {
   Town(slope_of(x => if x < 10 { 1 } else { 2 + (x - 10) / 2 }))
 }
 
-fn build_all(edit town: Town, plan: List<Work>?) -> Work {
-  works = plan else panic("there's no plan")
-  for work in works { carry_out(edit town, work) }
-  works.last() else panic("the plan is empty")
+fn build_all(edit town: Town, found: List<Placement>?) -> Placement {
+  plan = found else panic("there's no plan")
+  for placement in plan { carry_out(edit town, placement) }
+  plan.last() else panic("the plan is empty")
 }
 
 test "a family settles where it's asked to, with a stair for each step of the hill" {
@@ -59,7 +59,7 @@ test "a terrace goes on a family's own roof, once that's five storeys up" {
     town.build(at(20, y), :room(Room { family: 0 }))
   }
 
-  expect Planner(town).terrace(0) == some([Work { spot: at(20, 6), piece: :terrace }])
+  expect Planner(town).terrace(0) == some([Placement { spot: at(20, 6), piece: :terrace }])
   expect Planner(town).terrace(1) is none
 }
 

@@ -2,7 +2,8 @@
 import ../rules/grid { Side, Spot }
 import ../rules/layout { wedge, well }
 import ../rules/pieces { Outlook, Room }
-import ./survey { Survey, Work, is_street, spot_at, square_count, stone_for }
+import ./plans { Placement, is_street, stone_for }
+import ./survey { Survey, spot_at, square_count }
 import ./ways { Way, Ways, steps_per_block }
 
 // Sky that's claimed already is free, so windows gather around the same light wells.
@@ -99,27 +100,27 @@ fn sky_cost(survey: Survey, room: Spot, window: Outlook) -> Int? {
 pub fn Site.hinders(self, way: Way) -> Bool {
   if way.spots.has(@spot) { return true }
   sky = @room.window.map(window => wedge(@spot, window)) else []
-  way.works.any(work => work.spot == @spot or sky.has(work.spot))
+  way.plan.any(placement => placement.spot == @spot or sky.has(placement.spot))
 }
 
-// The works are some stairs and arches, and then the site's room.
-pub spec fn Site.is_built_by(self, works: [Work]) -> Bool {
-  works.last() == Work { spot: @spot, piece: :room(@room) } and is_street(works[..works.size - 1])
+// The plan is some stairs and arches, and then the site's room.
+pub spec fn Site.is_built_by(self, plan: [Placement]) -> Bool {
+  plan.last() == Placement { spot: @spot, piece: :room(@room) } and is_street(plan[..plan.size - 1])
 }
 
 // All that has to be built for the site, ending with its room. It's none if the room would hinder
 // its own way home.
-pub fn Site.works(self, survey: Survey, ways: Ways, street: Way) -> List<Work>? {
-  claim if result is some(works) { @is_built_by(works) }
+pub fn Site.plan(self, survey: Survey, ways: Ways, street: Way) -> List<Placement>? {
+  claim if result is some(plan) { @is_built_by(plan) }
 
   way = if @room.door is some(side) {
     try ways.way_from(@spot.beside(side))
   } else {
-    Way { spots: [], works: [] }
+    Way { spots: [], plan: [] }
   }
 
   if @hinders(way) { return none }
 
-  street.adapt(way.works + (try survey.footing(@spot)))
-    + [Work { spot: @spot, piece: :room(@room) }]
+  street.adapt(way.plan + (try survey.footing(@spot)))
+    + [Placement { spot: @spot, piece: :room(@room) }]
 }

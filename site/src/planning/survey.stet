@@ -2,18 +2,10 @@
 // it, since the town checks each piece for itself.
 import ../rules/grid { Side, Spot, columns, rows }
 import ../rules/layout { sky, wedge, well }
-import ../rules/pieces { Piece, stone_in }
+import ../rules/pieces { Piece }
 import ../rules/slope { Slope }
 import ../rules/town { Town }
-
-// One piece to be built.
-pub data Work { spot: Spot, piece: Piece }
-
-pub spec fn is_street(works: [Work]) -> Bool {
-  every work in works { work.piece is :arch | :half_arch(_) | :stair }
-}
-
-pub fn stone_for(works: [Work]) -> Int { works.sum(work => stone_in(work.piece)) }
+import ./plans { Placement, is_street }
 
 // `is_sky` says whether the square is in a wedge or a work's sky, and `is_well` and `is_path`
 // whether it's in a well or on a route. Paving isn't marked, since it fills no square.
@@ -73,10 +65,10 @@ pub fn Survey.new(town: Town) -> Survey {
 }
 
 // The survey as it would be with these stairs and arches.
-pub fn Survey.with_works(self, works: [Work]) -> Survey {
+pub fn Survey.with_works(self, plan: [Placement]) -> Survey {
   var after: Survey = copy self
-  for work in works {
-    if index_of(work.spot) is some(k) { after.squares[k].piece = work.piece }
+  for placement in plan {
+    if index_of(placement.spot) is some(k) { after.squares[k].piece = placement.piece }
   }
 
   after
@@ -106,15 +98,15 @@ pub fn Survey.is_free(self, spot: Spot) -> Bool {
 const max_pier = 4
 
 // What it takes to put a floor under a spot: nothing, a half arch or a pier.
-pub fn Survey.footing(self, spot: Spot) -> List<Work>? {
-  claim if result is some(works) { is_street(works) }
+pub fn Survey.footing(self, spot: Spot) -> List<Placement>? {
+  claim if result is some(plan) { is_street(plan) }
 
   under = spot.below()
   if @at(under).bears_weight() { return [] }
   if @is_free(under) and not @at(under.below()).bears_weight() {
     for side in Side.all {
       if @at(under.beside(side)).is_abutment() {
-        return [Work { spot: under, piece: :half_arch(side) }]
+        return [Placement { spot: under, piece: :half_arch(side) }]
       }
     }
   }
@@ -123,17 +115,22 @@ pub fn Survey.footing(self, spot: Spot) -> List<Work>? {
 }
 
 // Fills the gap under a spot with at most `most` of one piece, from the bottom up.
-pub fn Survey.stack_under(self, spot: Spot, piece: Piece, most: Int = max_pier) -> List<Work>? {
-  claim if result is some(works) {
-    every work in works { work.piece == piece }
+pub fn Survey.stack_under(
+  self,
+  spot: Spot,
+  piece: Piece,
+  most: Int = max_pier,
+) -> List<Placement>? {
+  claim if result is some(plan) {
+    every placement in plan { placement.piece == piece }
   }
 
-  var works = List<Work>(), under = spot.below()
+  var plan = List<Placement>(), under = spot.below()
   while not @at(under).bears_weight() {
-    if works.size == most or not @is_free(under) { return none }
-    works.push(Work { spot: under, piece })
+    if plan.size == most or not @is_free(under) { return none }
+    plan.push(Placement { spot: under, piece })
     under = under.below()
   }
 
-  works.reversed()
+  plan.reversed()
 }

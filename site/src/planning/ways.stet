@@ -1,14 +1,15 @@
 // The cheapest way from the harbor to each spot, counting the stairs and arches that it would need.
 import ../rules/grid { Side, Spot, harbor, rows }
-import ./survey { Survey, Work, is_street, index_of, square_count, stone_for }
+import ./plans { Placement, is_street, stone_for }
+import ./survey { Survey, index_of, square_count }
 
 // People will walk this many steps to save one block of stone.
 pub const steps_per_block = 10
 
 // The last move of a way, with what has to be built for it. `cost` is that of the whole way, in
 // steps.
-type Move { from: Spot, to: Spot, works: List<Work> = [], cost: Int = 0 }
-  claim is_street(@works)
+type Move { from: Spot, to: Spot, plan: List<Placement> = [], cost: Int = 0 }
+  claim is_street(@plan)
 
 pub type Ways { arrivals: List<Move?> }
 
@@ -22,8 +23,8 @@ pub fn Ways.new(survey: Survey, may_build: Bool = true) -> Ways {
     if arrivals[here] is not none { continue }
     for move in moves_after(survey, arrival) {
       there = index_of(move.to) else continue
-      if arrivals[there] is none and (may_build or move.works.is_empty()) {
-        cost = arrival.cost + 1 + stone_for(move.works) * steps_per_block
+      if arrivals[there] is none and (may_build or move.plan.is_empty()) {
+        cost = arrival.cost + 1 + stone_for(move.plan) * steps_per_block
         frontier.push(Move { ..move, cost }, is_cheaper)
       }
     }
@@ -42,13 +43,13 @@ fn moves_after(survey: Survey, arrival: Move) -> List<Move> {
   for side in Side.all {
     to = from.beside(side)
     if not survey.at(to).is_passable() { continue }
-    if survey.footing(to) is some(works) { moves.push(Move { from, to, works }) }
+    if survey.footing(to) is some(plan) { moves.push(Move { from, to, plan }) }
     if not survey.is_free(to.below()) { continue }
     if arrival.ends_on_new_abutment() {
       moves.push(Move {
         from,
         to,
-        works: [Work { spot: to.below(), piece: :half_arch(side.opposite()) }],
+        plan: [Placement { spot: to.below(), piece: :half_arch(side.opposite()) }],
       })
     }
 
@@ -63,7 +64,7 @@ fn moves_after(survey: Survey, arrival: Move) -> List<Move> {
 
 // The survey doesn't know of the pieces that the way itself would add.
 fn Move.ends_on_new_abutment(self) -> Bool {
-  @works.any(work => work.spot == @to.below() and work.piece is :arch | :stair)
+  @plan.any(placement => placement.spot == @to.below() and placement.piece is :arch | :stair)
 }
 
 fn ascent(survey: Survey, from: Spot) -> Move? {
@@ -71,7 +72,7 @@ fn ascent(survey: Survey, from: Spot) -> Move? {
   if not survey.at(to).is_passable() { return none }
   if survey.at(from).piece is some(:stair) { return Move { from, to } }
   if not survey.is_free(from) { return none }
-  Move { from, to, works: [Work { spot: from, piece: :stair }] }
+  Move { from, to, plan: [Placement { spot: from, piece: :stair }] }
 }
 
 // Crosses a gap on a half arch, which springs from a new pier on the far side.
@@ -79,13 +80,13 @@ fn crossing(survey: Survey, from: Spot, side: Side) -> Move? {
   (gap, to) = (from.beside(side).below(), from.beside(side).beside(side))
   pier = try survey.stack_under(to, :arch)
   if pier.is_empty() or not survey.at(to).is_passable() { return none }
-  Move { from, to, works: pier + [Work { spot: gap, piece: :half_arch(side) }] }
+  Move { from, to, plan: pier + [Placement { spot: gap, piece: :half_arch(side) }] }
 }
 
 // Steps over an edge onto new stairs, and goes down them to whatever is below.
 fn descent(survey: Survey, from: Spot, side: Side) -> Move? {
-  works = try survey.stack_under(from.beside(side), :stair, most: rows)
-  Move { from, to: (try works.first()).spot, works }
+  plan = try survey.stack_under(from.beside(side), :stair, most: rows)
+  Move { from, to: (try plan.first()).spot, plan }
 }
 
 fn Ways.arrival(self, spot: Spot) -> Move? { @arrivals[try index_of(spot)] }
@@ -108,34 +109,34 @@ pub fn Ways.reach_above(self, squares: [Spot]) -> Int {
   })
 }
 
-// `spots` runs down to the harbor, and `works` are in the order to build them, which is up from it.
-pub data Way { spots: List<Spot>, works: List<Work> }
+// `spots` runs down to the harbor, and `plan` is built upward from it.
+pub data Way { spots: List<Spot>, plan: List<Placement> }
 
-// Keeps the first of the works for each square, and suits them to this street.
-pub fn Way.adapt(self, wanted: [Work]) -> List<Work> {
+// Keeps the first of the pieces for each square, and suits them to this street.
+pub fn Way.adapt(self, wanted: [Placement]) -> List<Placement> {
   claim if is_street(wanted) { is_street(result) }
 
-  var works = List<Work>()
-  for work in wanted {
-    if works.any(earlier => earlier.spot == work.spot) { continue }
+  var plan = List<Placement>()
+  for placement in wanted {
+    if plan.any(earlier => earlier.spot == placement.spot) { continue }
 
     // A stair carries as much as an arch does, so the street gets one where it needs one.
-    stair = Work { ..work, piece: :stair }
-    works.push(if work.piece == :arch and @works.has(stair) { stair } else { work })
+    stair = Placement { ..placement, piece: :stair }
+    plan.push(if placement.piece == :arch and @plan.has(stair) { stair } else { placement })
   }
 
-  works
+  plan
 }
 
 pub fn Ways.way_from(self, start: Spot) -> Way? {
-  claim if result is some(way) { is_street(way.works) }
+  claim if result is some(way) { is_street(way.plan) }
 
-  var way = Way { spots: [start], works: [] }, spot = start
+  var way = Way { spots: [start], plan: [] }, spot = start
   while spot != harbor {
     move = try @arrival(spot)
     spot = move.from
     way.spots.push(spot)
-    way.works = move.works + way.works
+    way.plan = move.plan + way.plan
   }
 
   way

@@ -7,7 +7,7 @@ import ../tests/helpers/slopes { ridge }
 import ../tests/helpers/towns { young_town }
 import ./survey { spot_at }
 
-fn stair(x: Int, y: Int) -> Work { Work { spot: at(x, y), piece: :stair } }
+fn stair(x: Int, y: Int) -> Placement { Placement { spot: at(x, y), piece: :stair } }
 
 // Level ground, but for a wall of rock two squares high in column 10.
 fn walled() -> Town { Town(ridge(10, 3)) }
@@ -15,20 +15,20 @@ fn walled() -> Town { Town(ridge(10, 3)) }
 test "level ground costs a step a square, and no stone" {
   ways = Ways(Survey(walled()))
   expect ways.cost_to(at(9, 1)) == 9
-  expect ways.way_from(at(2, 1)) == Way { spots: [at(2, 1), at(1, 1), harbor], works: [] }
+  expect ways.way_from(at(2, 1)) == Way { spots: [at(2, 1), at(1, 1), harbor], plan: [] }
 }
 
 test "a way crosses a ridge by stairs on both sides, each built from the bottom" {
   ways = Ways(Survey(walled()))
   way = ways.way_from(at(12, 1)) else panic("no way")
-  expect way.works == [stair(9, 1), stair(9, 2), stair(11, 1), stair(11, 2)]
+  expect way.plan == [stair(9, 1), stair(9, 2), stair(11, 1), stair(11, 2)]
 }
 
 test "without building, a way stops at the ridge until its stairs are there" {
   var town = walled()
   expect Ways(Survey(town), may_build: false).reach() == 10
-  for work in [stair(9, 1), stair(9, 2), stair(11, 1), stair(11, 2)] {
-    town.build(work.spot, work.piece)
+  for placement in [stair(9, 1), stair(9, 2), stair(11, 1), stair(11, 2)] {
+    town.build(placement.spot, placement.piece)
   }
 
   way = Ways(Survey(town), may_build: false).way_from(at(12, 1)) else panic("no way")
@@ -42,8 +42,8 @@ test "a way bridges a wedge of sky, and builds nothing in it" {
     :room(Room { family: 0, window: Outlook { side: :left, is_wide: each(false, true) } }),
   )
   way = Ways(Survey(town)).way_from(at(14, 1)) else panic("no way")
-  for work in way.works { town.build(work.spot, work.piece) }
-  expect way.works.first_where(work => work.spot.x == 9)?.piece is some(:half_arch(_))
+  for placement in way.plan { town.build(placement.spot, placement.piece) }
+  expect way.plan.first_where(placement => placement.spot.x == 9)?.piece is some(:half_arch(_))
   expect Ways(Survey(town), may_build: false).cost_to(at(14, 1)) is not none
 }
 
@@ -76,10 +76,10 @@ test "each way costs what it takes, and no other last move would make it cheaper
   ways = Ways(survey)
   for arrival in ways.arrivals.filter_map(it => it) {
     way = ways.way_from(arrival.to) else panic("it was reached")
-    expect arrival.cost == way.spots.size - 1 + stone_for(way.works) * 10
+    expect arrival.cost == way.spots.size - 1 + stone_for(way.plan) * 10
     for move in moves_after(survey, arrival).filter(move => index_of(move.to) is not none) {
       expect ways.cost_to(move.to) is some(cost)
-        and cost <= arrival.cost + 1 + stone_for(move.works) * 10
+        and cost <= arrival.cost + 1 + stone_for(move.plan) * 10
     }
   }
 }

@@ -58,7 +58,7 @@ test "an invitation into a wedge or onto a route is refused, and names who'd be 
   window = growth.town.layout.pieces.get(home)?.window() else panic("a home has a window")
   expect growth.invite(home.beside(window.side).above()) == some(:shades(home))
   expect growth.invite(at(5, 1)) == some(:blocks(home))
-  expect growth.works.is_empty()
+  expect growth.queue.is_empty()
 }
 
 test "a tap is refused for want of stone if there's enough for its room but not for its stairs" {
@@ -117,18 +117,18 @@ fn Viewer.tap(edit self, spot: Spot) -> Objection? {
 }
 
 fn Viewer.watch_a_piece(edit self) {
-  work = @growth.advance() else {
+  placement = @growth.advance() else {
     expect not @is_owed()
     return
   }
 
-  ends_project = work.piece is :room(_) | :terrace
+  ends_project = placement.piece is :room(_) | :terrace
   if @is_busy or @taps.is_empty() {
     @is_busy = not ends_project
   } else if ends_project {
     (tap, family) = (@taps.remove(0), @growth.families() - 1)
-    expect work.piece.door() is not none and work.piece.family() == family
-    expect family == 0 or (work.spot.x - tap.x).abs() + (work.spot.y - tap.y).abs() <= 2
+    expect placement.piece.door() is not none and placement.piece.family() == family
+    expect family == 0 or (placement.spot.x - tap.x).abs() + (placement.spot.y - tap.y).abs() <= 2
   }
 }
 

@@ -74,7 +74,7 @@ test "as the town changes under a pointer, a tap always promises just what was l
 
     var after: World = copy world
     is_accepted = after.ask(middle_of(spot)) is none
-    added = after.growth.works[world.growth.works.size..]
+    added = after.growth.queue[world.growth.queue.size..]
     expect is_accepted == (world.outline() is not none) and added == (world.outline() else [])
     if rng.chance(0.2) { world = after }
   }

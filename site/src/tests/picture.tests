@@ -82,14 +82,14 @@ test "whatever the viewer does, the picture and the words are about the town tha
     // A rewind leaves no stairs or arches that lead to nobody, and no stump of a tower. After a
     // raise, the newest piece is the storey under the belfry.
     pieces = world.growth.town.layout.pieces
-    if world.growth.works.is_empty() and pieces.keys().last() is some(newest) {
+    if world.growth.queue.is_empty() and pieces.keys().last() is some(newest) {
       expect pieces.get(newest) is some(:room(_) | :terrace | :piazza | :belfry)
         or (pieces.get(newest) == some(:shaft) and pieces.get(newest.above()) == some(:belfry))
     }
 
     if claims.on(world.growth, spot) is some(held) { expect held.describe(world.growth) != "" }
     outlined = marks.of(world).filter(mark => mark.shape == :plot).map(mark => spot_at(mark.at))
-    expect world.growth.works.all(work => outlined.has(work.spot))
+    expect world.growth.queue.all(placement => outlined.has(placement.spot))
   }
 }
 

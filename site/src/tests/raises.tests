@@ -5,7 +5,8 @@ import test_tabs { BrowserTab, css, wait }
 import ../draw/marks
 import ../planning/growth { Growth, heart_of, with_stone_left }
 import ../planning/planner { with_works }
-import ../planning/survey { Survey, Work, square_count }
+import ../planning/plans { Placement }
+import ../planning/survey { Survey, square_count }
 import ../planning/ways { Ways }
 import ../rules/grid { Spot, at, columns, rows }
 import ../rules/pieces { Piece }
@@ -37,10 +38,10 @@ test "a tap on any storey, built or waiting, promises one more, and each is buil
   for y in [each(4..=8), 9, 6] { expect growth.raise(at(14, y)) is none }
   expect belfries(growth.promised) == [at(14, 11)] and growth.promised.quarry == 1206
 
-  grow(edit growth, growth.works.size - 3)
+  grow(edit growth, growth.queue.size - 3)
   for y in 8..=10 {
     expect belfries(growth.town) == [at(14, y)]
-    expect growth.advance() == Work { spot: at(14, y + 1), piece: :belfry }
+    expect growth.advance() == Placement { spot: at(14, y + 1), piece: :belfry }
   }
 
   expect growth.town == growth.promised and heart_of(growth) == at(24, 9)
@@ -52,7 +53,7 @@ test "a tower can be raised to 12 storeys, and a tap beyond that changes nothing
   expect belfries(growth.promised) == [at(14, 15)] and growth.promised.quarry == 1190
   before: Growth = copy growth
   expect growth.raise(at(14, each(4, 15))) == some(:too_tall)
-  expect growth.works == before.works and growth.promised == before.promised
+  expect growth.queue == before.queue and growth.promised == before.promised
   expect growth.order(:tower, at(14, 16)) == some(:covers(at(14, 15)))
 }
 
@@ -129,7 +130,8 @@ fn plainly_raised(town: Town, x: Int) -> Map<Spot, Piece>? {
     if (out == 1 and up >= 0) or (window.is_wide and out == 2 and 1 <= up <= 2) { return none }
   }
 
-  raised = with_works(town, [Work { spot: at(x, y), piece: :belfry }]) else panic("it's lawful")
+  raised =
+    with_works(town, [Placement { spot: at(x, y), piece: :belfry }]) else panic("it's lawful")
   if not can_bring_people_to(raised, 44) { return none }
   pieces[at(x, y - 1)] = :shaft
   pieces[at(x, y)] = :belfry
@@ -188,7 +190,7 @@ test "pointing at any storey outlines the square above the belfry, until the tow
   for top in 8..=15 {
     for y in 4..=top {
       aim_at(edit world, :tower, at(14, y))
-      expect world.outline()?.map(work => work.spot)
+      expect world.outline()?.map(placement => placement.spot)
         == if top < 15 { some([at(14, top + 1)]) } else { none }
       expect outlined(world, true).has(at(14, top + 1)) == (top < 15)
     }

@@ -2,7 +2,7 @@
 import random
 import shading { Vec2, vec2 }
 import test_tabs { BrowserTab, wait }
-import ../planning/survey { Work }
+import ../planning/plans { Placement }
 import ../rules/grid { at }
 import ../world { Choice, Pace, World, spot_at }
 import ./helpers/slopes { any_hill }
@@ -42,7 +42,7 @@ test "a repeated tap still finds its tower once Rewind has withdrawn the storey 
   expect world.tap(point) is none
   world.set_pace(:rewind)
   expect world.tap(point) is none
-    and world.growth.works == [Work { spot: at(14, 9), piece: :belfry }]
+    and world.growth.queue == [Placement { spot: at(14, 9), piece: :belfry }]
 }
 
 // Points and then taps, and expects both to be about this place, as a keyboard's would be.
@@ -50,10 +50,10 @@ fn expect_tap_goes_to(edit world: World, point: Vec2, place: Vec2) {
   world.pointer = :hovering(point)
   world.look_ahead()
   var twin: World = copy world
-  (shown, queued) = (world.outline() else [], world.growth.works.size)
+  (shown, queued) = (world.outline() else [], world.growth.queue.size)
   expect world.tap(point) == twin.ask(place)
   expect world.growth.promised == twin.growth.promised and world.choice == twin.choice
-  expect world.growth.works[queued..] == shown
+  expect world.growth.queue[queued..] == shown
 }
 
 test "taps that follow a raise go to its tower, until the viewer waits, aims away or changes things" (

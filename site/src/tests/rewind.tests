@@ -48,11 +48,11 @@ test "a press with nothing to withdraw begins a rewind, which takes nothing down
 
 test "a withdrawn family leaves no claim behind, even if it waited behind the town's own work" {
   var world = tapped([at(14, 5)])
-  while rooms_of(world).is_empty() or world.growth.works.is_empty() { world.step(0.1) }
+  while rooms_of(world).is_empty() or world.growth.queue.is_empty() { world.step(0.1) }
   expect world.invite(vec2(40.5, 19.5)) is none
   expect world.invite(vec2(40.5, 19.5)) == some(:spoken_for)
   world.set_pace(:rewind)
-  expect world.growth.works == [] and world.invite(vec2(40.5, 19.5)) is none
+  expect world.growth.queue == [] and world.invite(vec2(40.5, 19.5)) is none
 }
 
 test "a press that withdraws a tower keeps the piazza, however near the masons are to a storey" {
@@ -97,7 +97,7 @@ test "whenever Rewind withdraws a tap, every room, work and raise stands until i
     world.set_pace(:rewind)
     if withdraws {
       run(edit world, 3)
-      expect buildings_of(world) == standing and world.growth.works == []
+      expect buildings_of(world) == standing and world.growth.queue == []
       expect world.pace == if standing.is_empty() { Pace.build } else { :pause }
       if standing.is_empty() or rng.chance(0.7) { continue }
       world.set_pace(:rewind)
@@ -113,7 +113,7 @@ test "whenever Rewind withdraws a tap, every room, work and raise stands until i
 test "Rewind takes each work back whole, with its claims, whether or not it's finished" {
   var world = world_with_orders()
   build_until(edit world, each(at(14, 5), at(14, 8)))
-  expect rewind_once(edit world) == 1226 and world.growth.works == []
+  expect rewind_once(edit world) == 1226 and world.growth.queue == []
   expect words_at(world, at(10, 8)) is none and words_at(world, at(20, 15)) is not none
   expect rewind_once(edit world) == 1238 and words_at(world, at(20, 15)) is none
 }
@@ -169,7 +169,7 @@ test "after any taps and rewinds, newcomers gather by the latest tap whose famil
     x = rng.between(4, columns - 1)
     tap = at(x, slope.height(x) + rng.below(3))
     if rng.chance(0.5) and growth.invite(tap) is none {
-      taps.push((tap, growth.works.last()?.spot else panic("its home is queued")))
+      taps.push((tap, growth.queue.last()?.spot else panic("its home is queued")))
     }
 
     grow(edit growth, rng.below(10))

@@ -46,7 +46,7 @@ test "a raise is refused if the search would then find no way to column 44" {
 // Each of the town's own projects is promised whole, before its first piece is built.
 fn grow_with_way_open(edit growth: Growth, pieces: Int) {
   for _ in 0..pieces {
-    begins_project = growth.works.is_empty()
+    begins_project = growth.queue.is_empty()
     if growth.advance() is none { return }
     if begins_project { expect can_bring_people_to(growth.promised, 44) }
   }
@@ -91,6 +91,6 @@ test "after any home, work or raise, and whatever the town adds, there's a way t
     }
 
     expect can_bring_people_to(growth.promised, 44)
-    grow_with_way_open(edit growth, [0, 0, growth.works.size + 12][rng.below(3)])
+    grow_with_way_open(edit growth, [0, 0, growth.queue.size + 12][rng.below(3)])
   }
 }

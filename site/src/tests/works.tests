@@ -5,7 +5,7 @@ import ../claims
 import ../hills { Hill }
 import ../planning/growth { Growth, heart_of, with_stone_left }
 import ../planning/orders { PublicWork }
-import ../planning/survey { Work }
+import ../planning/plans { Placement }
 import ../rules/grid { at, columns }
 import ../rules/town { Objection, Town }
 import ../world { Choice }
@@ -20,7 +20,7 @@ import ./helpers/worlds { ask_for, build_until, world_with_orders }
 
 test "orders are built in their turn, bring no family, and don't move the town's heart" {
   var growth = growth_with_orders()
-  last = growth.works[growth.works.size - 7..].map(work => work.spot)
+  last = growth.queue[growth.queue.size - 7..].map(placement => placement.spot)
   expect last == [at(24, 9), at(20, 9), at(14, 4), at(14, 5), at(14, 6), at(14, 7), at(14, 8)]
   build_queue(edit growth)
   expect growth.town.quarry == 1206 and growth.families() == 1 and heart_of(growth) == at(24, 9)
@@ -29,7 +29,7 @@ test "orders are built in their turn, bring no family, and don't move the town's
 test "a second tower has six storeys, to look over the first" {
   var growth = growth_with_orders()
   expect growth.order(:tower, at(15, 4)) is none and growth.promised.quarry == 1206 - 24
-  expect growth.works.last() == Work { spot: at(15, 9), piece: :belfry }
+  expect growth.queue.last() == Placement { spot: at(15, 9), piece: :belfry }
 }
 
 test "the town grows around its works, on both sides, and leaves their skies empty" {
@@ -102,7 +102,7 @@ test "a claim refuses only the orders that would harm it, whether its work waits
 
   expect growth.order(:tower, at(10, 8)) == some(:covers(at(14, 8)))
   expect growth.order(:tower, at(23, 10)) == some(:shades(at(24, 9)))
-  expect growth.works == before.works and growth.promised == before.promised
+  expect growth.queue == before.queue and growth.promised == before.promised
 
   // These are in a tower's sky, in a wedge and on a route. The wedge leaves no room for floors.
   expect growth.order(:piazza, at(10, 8)) is none

@@ -35,10 +35,11 @@ fn steps_in(layout: Layout) -> Map<Spot, Int> {
 pub fn can_bring_people_to(town: Town, column: Int) -> Bool {
   var layout: Layout = copy town.layout
   street = Ways(Survey(town)).onward()
-  for work in street.adapt(street.works) {
-    is_allowed = town.objection(work.spot, work.piece, []) is none | some(:no_stone | :unsupported)
-    if not is_allowed or not layout.supports(work.spot, work.piece) { return false }
-    layout.pieces[work.spot] = work.piece
+  for placement in street.adapt(street.plan) {
+    is_allowed =
+      town.objection(placement.spot, placement.piece, []) is none | some(:no_stone | :unsupported)
+    if not is_allowed or not layout.supports(placement.spot, placement.piece) { return false }
+    layout.pieces[placement.spot] = placement.piece
   }
 
   steps_in(layout).any((spot, _) => spot.x >= column)

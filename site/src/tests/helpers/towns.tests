@@ -37,7 +37,7 @@ pub fn grow(edit growth: Growth, pieces: Int) {
   for _ in 0..pieces { _ = growth.advance() }
 }
 
-pub fn build_queue(edit growth: Growth) { grow(edit growth, growth.works.size) }
+pub fn build_queue(edit growth: Growth) { grow(edit growth, growth.queue.size) }
 
 pub fn grow_to_end(edit growth: Growth) {
   grow(edit growth, 1000)

@@ -110,6 +110,7 @@ pub fn explain(objection: Objection, town: Town) -> Text {
     :spoken_for => "That plot is spoken for."
     :too_tall => "That tower is as tall as it can be."
     :no_stone => "The quarry hasn't enough stone left."
-    :unsupported | :dark | :cramped | :cut_off => "Nobody can find a good site there."
+    :no_site | :loses_summit | :unsupported | :dark | :cramped | :broken_route =>
+      "Nobody can find a good site there."
   }
 }

@@ -12,7 +12,7 @@ test "a town of 45 families has 45 names, and the last five are double" {
     }
   }
 
-  while growth.awaits_guests { _ = growth.advance() }
+  while growth.has_open_requests { _ = growth.advance() }
   said = growth.town.routes.keys().map(home => explain(:shades(home), growth.town))
   expect said.size == 45 and Set.of(said).size == 45
   expect said[0] == "That would take the Rossi family's daylight."

@@ -24,7 +24,7 @@ pub fn of(town: Town, built_at: Map<Spot, F32>) -> List<Villager> {
   var people = List<Villager>()
   homes = town.routes.keys().filter(spot => town.layout.pieces.get(spot) is some(:room(_)))
   for room in homes {
-    line = walks.from_door(town, room) else continue
+    line = walks.to_harbor(town, room) else continue
     for k in 0..people_per_family {
       number = people.size
       people.push(Villager {

@@ -55,7 +55,7 @@ pub fn point_along(line: [Vec2], distance: F32) -> Vec2? {
 }
 
 // The walk down to the harbor from a room's door, or from a work.
-pub fn from_door(town: Town, holder: Spot) -> List<Vec2>? {
+pub fn to_harbor(town: Town, holder: Spot) -> List<Vec2>? {
   along(town, holder, try town.routes.get(holder))
 }
 

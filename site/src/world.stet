@@ -232,8 +232,8 @@ fn World.respond(edit self, to_tap: Objection?) -> Objection? {
 // A press of Rewind that withdraws anything stops there. Only a running rewind takes anything down,
 // and none begins by itself, so all that the press leaves stands however long the viewer waits.
 pub fn World.set_pace(edit self, pace: Pace) {
-  claim if pace == :rewind and old @growth.awaits_guests {
-    not @growth.awaits_guests
+  claim if pace == :rewind and old @growth.has_open_requests {
+    not @growth.has_open_requests
       and @growth.queue.is_empty()
       and has_every_building(@growth.town, old @growth.town)
       and @pace == (if @growth.is_founded() { Pace.pause } else { :build })
@@ -241,7 +241,7 @@ pub fn World.set_pace(edit self, pace: Pace) {
     identical(@growth, old @growth) and @pace == pace
   }
 
-  if pace == :rewind and @growth.awaits_guests {
+  if pace == :rewind and @growth.has_open_requests {
     (@pace, @effort) = (:pause, 0)
     @take_back_project()
   } else {

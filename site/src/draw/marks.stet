@@ -117,7 +117,7 @@ fn wedge_mark(room: Spot, window: Outlook, color: Rgb, emphasis: F32) -> Mark {
 // The dots are measured from the harbor, so that they coincide where routes share a street.
 fn dots(town: Town, holder: Spot, color: Rgb, emphasis: F32, time: F32) -> List<Mark> {
   if emphasis == 0 { return [] }
-  line = (walks.from_door(town, holder) else return []).reversed()
+  line = (walks.to_harbor(town, holder) else return []).reversed()
   var marks = List<Mark>()
   while walks.point_along(line, (F32(marks.size) + fract(-time * 2)) * dot_spacing) is some(at) {
     marks.push(Mark { shape: :dot, at: at + vec2(0, 0.24), color, emphasis })

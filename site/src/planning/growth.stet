@@ -9,7 +9,7 @@ import ../rules/town { Objection, Town, keeps, keeps_in_turn }
 import ./orders { PublicWork }
 import ./planner {
   Planner, home_has_one_door, is_home_near, is_possible, is_work_near, keeps_way_to_summit,
-  raise_loses_summit, with_works, work_has_no_door, work_is_whole,
+  raise_loses_summit, town_after, work_has_no_door, work_is_whole,
 }
 import ./queue {
   finishes_towers, front_is_lawful, has_every_building, has_no_storey, is_queue, is_under_way,
@@ -19,21 +19,22 @@ import ./queue {
 import ./plans { Placement }
 
 // How far from a tap a home or a public work may be. The first family goes as far as it has to.
-const invitation_reach = 2
+const tap_reach = 2
 
 // An accepted tap, and the family that it brought.
 data Invitation { wish: Spot, family: Int }
 
 // `queue` is what the masons have to build: the rest of the project in hand, and then the projects
-// that taps have asked for. `promised` is the town as it will be once they're built, and it
-// `awaits_guests` until each invited family has its room and each order is finished. `past` has the
-// town as it was before each project that's been begun. `rooms_wanted` is for the newest family.
+// that taps have asked for. `promised` is the town as it will be once they're built. It
+// `has_open_requests` until each invited family has its room, and each order and raise is finished.
+// `past` has the town as it was before each project that's been begun. `rooms_wanted` is for the
+// newest family.
 pub type Growth {
   pub readonly town: Town,
   pub readonly promised: Town,
   pub readonly queue: List<Placement> = [],
   pub readonly is_finished: Bool = false,
-  pub readonly awaits_guests: Bool = false,
+  pub readonly has_open_requests: Bool = false,
   pub readonly past: List<Town> = [],
   invitations: List<Invitation> = [],
   rooms_wanted: Int = 0,
@@ -43,7 +44,7 @@ pub type Growth {
   claim is_queue(@town, @queue, @promised)
   // The masons don't rest while anyone waits.
   claim @queue.is_empty() or (not @past.is_empty() and not @is_finished)
-  claim not @awaits_guests or not @queue.is_empty()
+  claim not @has_open_requests or not @queue.is_empty()
   // The past is this town's own, so going back only takes pieces away, down to the bare hill.
   claim (@past.first() else @town).layout.pieces.is_empty()
   claim every earlier in @past { keeps(@town, earlier) }
@@ -59,7 +60,8 @@ pub type Growth {
   claim every earlier in @past { meaning.has_whole_towers(earlier.layout) }
   // An invitation lasts just as long as its family is here, or on its way and awaited.
   claim every invitation in @invitations { invitation.family < @promised.families }
-  claim @awaits_guests or every invitation in @invitations { invitation.family < @town.families }
+  claim @has_open_requests
+    or every invitation in @invitations { invitation.family < @town.families }
   claim every method except [invite, rewind] { @invitations == old @invitations }
   // Only a rewind takes back what's built or promised.
   claim every method except [rewind] { only_grows(self, old self) }
@@ -118,11 +120,11 @@ pub fn plan_of_tap(promised: Town, work: PublicWork?, wish: Spot) -> List<Placem
 
   if work is some(kind) {
     if orders.objection_at(promised, kind, wish) is not none { return none }
-    return Planner(promised).work_near(kind, wish, within: invitation_reach)
+    return Planner(promised).work_near(kind, wish, within: tap_reach)
   }
 
   if objection_to_home(promised, wish) is not none { return none }
-  Planner(promised).home_near(promised.families, wish, within: invitation_reach)
+  Planner(promised).home_near(promised.families, wish, within: tap_reach)
 }
 
 fn objection_to_home(promised: Town, wish: Spot) -> Objection? {
@@ -134,7 +136,11 @@ fn objection_to_home(promised: Town, wish: Spot) -> Objection? {
 
 fn objection_to_raise(promised: Town, storey: Spot) -> Objection? {
   if orders.objection_to_raise(promised, storey) is some(objection) { return objection }
-  if raise_loses_summit(promised, orders.raise_from(promised, storey)) { :cut_off } else { none }
+  if raise_loses_summit(promised, orders.raise_from(promised, storey)) {
+    :loses_summit
+  } else {
+    none
+  }
 }
 
 // The tap was accepted just if there was a plan, and has added that to the queue.
@@ -179,7 +185,7 @@ pub fn Growth.invite(edit self, wish: Spot) -> Objection? {
 
   claim if result is none {
     @promised.families == newcomer + 1
-      and @awaits_guests
+      and @has_open_requests
       and @heart() == wish
       and @invitations == old @invitations + [Invitation { wish, family: newcomer }]
   }
@@ -191,7 +197,7 @@ pub fn Growth.invite(edit self, wish: Spot) -> Objection? {
   } else if to_a_room is not none | some(:unsupported) {
     result == to_a_room
   } else if nearest is none {
-    result is some(:no_stone | :cut_off)
+    result is some(:no_stone | :no_site)
   } else {
     result is none
   }
@@ -203,16 +209,16 @@ pub fn Growth.invite(edit self, wish: Spot) -> Objection? {
   if @is_spoken_for(wish) { return :spoken_for }
   if objection_to_home(@promised, wish) is some(objection) { return objection }
   family = @promised.families
-  reach = if @is_founded() { invitation_reach } else { columns }
+  reach = if @is_founded() { tap_reach } else { columns }
   planner = Planner(@promised)
   plan = planner.home_near(family, wish, within: reach) else {
-    return if planner.lacks_stone_near(family, wish, within: reach) { :no_stone } else { :cut_off }
+    return if planner.lacks_stone_near(family, wish, within: reach) { :no_stone } else { :no_site }
   }
 
   proof home_has_one_door(plan, family, wish, reach)
   @promise(plan)
   @invitations.push(Invitation { wish, family })
-  @awaits_guests = true
+  @has_open_requests = true
   none
 }
 
@@ -231,7 +237,7 @@ pub fn Growth.order(edit self, kind: PublicWork, wish: Spot) -> Objection? {
     nearest is some(project)
       and @queue == old @queue + project
       and is_work_near(project, kind, wish, 2)
-      and @awaits_guests
+      and @has_open_requests
   }
 
   // It's refused if its own square is taken or claimed, and otherwise only for want of a site.
@@ -241,7 +247,7 @@ pub fn Growth.order(edit self, kind: PublicWork, wish: Spot) -> Objection? {
   } else if at_its_square is not none {
     result == at_its_square
   } else if nearest is none {
-    result is some(:no_stone | :cut_off)
+    result is some(:no_stone | :no_site)
   } else {
     result is none
   }
@@ -252,18 +258,14 @@ pub fn Growth.order(edit self, kind: PublicWork, wish: Spot) -> Objection? {
   if @is_spoken_for(wish) { return :spoken_for }
   if orders.objection_at(@promised, kind, wish) is some(objection) { return objection }
   planner = Planner(@promised)
-  plan = planner.work_near(kind, wish, within: invitation_reach) else {
-    return if planner.lacks_stone_for(kind, wish, within: invitation_reach) {
-      :no_stone
-    } else {
-      :cut_off
-    }
+  plan = planner.work_near(kind, wish, within: tap_reach) else {
+    return if planner.lacks_stone_for(kind, wish, within: tap_reach) { :no_stone } else { :no_site }
   }
 
-  proof work_has_no_door(plan, kind, wish, invitation_reach)
-  proof work_is_whole(@promised, plan, kind, wish, invitation_reach)
+  proof work_has_no_door(plan, kind, wish, tap_reach)
+  proof work_is_whole(@promised, plan, kind, wish, tap_reach)
   @promise(plan)
-  @awaits_guests = true
+  @has_open_requests = true
   none
 }
 
@@ -282,11 +284,11 @@ pub fn Growth.raise(edit self, storey: Spot) -> Objection? {
       and @queue == old @queue + [Placement { spot: top, piece: :belfry }]
       and adds((old @promised).layout, @promised.layout, top, :belfry)
       and @promised.quarry == old @promised.quarry - 4
-      and @awaits_guests
+      and @has_open_requests
   }
 
   // The law answers it, unless it's lawful but would cut off the way to column 44.
-  claim if result == some(:cut_off) {
+  claim if result == some(:loses_summit) {
     orders.answers_raise(none, old @promised, top)
       and not is_possible(old @promised, [Placement { spot: top, piece: :belfry }])
   } else {
@@ -300,7 +302,7 @@ pub fn Growth.raise(edit self, storey: Spot) -> Objection? {
   raise = orders.raise_from(@promised, storey)
   @promise([raise])
   proof raise_adds_one(earlier, raise, @promised)
-  @awaits_guests = true
+  @has_open_requests = true
   none
 }
 
@@ -310,7 +312,7 @@ pub fn Growth.advance(edit self) -> Placement? {
   claim if old @queue.first() is some(next) { result == next and @queue == (old @queue)[1..] }
   claim if result is some(placement) { @town.layout.pieces.get(placement.spot) == placement.piece }
   claim if result is none or not old @queue.is_empty() { identical(@promised, old @promised) }
-  claim @awaits_guests == (old @awaits_guests and not @queue.is_empty())
+  claim @has_open_requests == (old @has_open_requests and not @queue.is_empty())
   claim if result is some(placement) {
     is_queue(old @town, [placement], @town)
   } else {
@@ -335,7 +337,7 @@ pub fn Growth.advance(edit self) -> Placement? {
 
   if placement.piece.door() is not none { @rooms_wanted = @rng.between(2, 6) }
   if @queue.is_empty() {
-    @awaits_guests = false
+    @has_open_requests = false
   } else if placement.piece.completes_building() {
     // That ends its project, so the next one is now in hand.
     @past.push(@town)
@@ -382,7 +384,7 @@ pub fn Growth.rewind(edit self) {
   }
 
   // Every invitation is withdrawn, and whatever still stands has the claims that it had.
-  claim @queue.is_empty() and not @awaits_guests and keeps(old @town, @town)
+  claim @queue.is_empty() and not @has_open_requests and keeps(old @town, @town)
 
   // Newcomers go back to gathering by the latest invited family that's left.
   claim @invitations == (old @invitations).filter(it => it.family < @town.families)
@@ -396,7 +398,7 @@ pub fn Growth.rewind(edit self) {
   @invitations.retain(invitation => invitation.family < families)
   @promised = @town
   @queue = []
-  @awaits_guests = false
+  @has_open_requests = false
   @rooms_wanted = 0
   @is_finished = false
 }
@@ -409,7 +411,7 @@ fn Growth.promise(edit self, take plan: List<Placement>) {
   claim raises_a_tower(old @promised, plan) or has_every_building(@promised, old @promised)
   claim keeps_way_to_summit(@promised, old @promised)
 
-  after = with_works(@promised, plan) else panic("the plan was tried on this very town")
+  after = town_after(@promised, plan) else panic("the plan was tried on this very town")
   proof queues_join(@town, @queue, @promised, plan, after)
   proof only_a_raise_moves_a_belfry(@promised, plan, after)
   proof towers_stay_whole(@promised, plan, after)

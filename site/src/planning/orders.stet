@@ -58,7 +58,7 @@ pub spec fn is_work_at(plan: [Placement], kind: PublicWork, site: Spot) -> Bool 
 }
 
 // All that has to be built for a work at this site, if it has space there, whatever stone it takes.
-pub fn works_at(
+pub fn plan_at(
   kind: PublicWork,
   site: Spot,
   layout: Layout,
@@ -75,8 +75,8 @@ pub fn works_at(
   var after: Layout = copy layout
   for placement in approach { after.pieces[placement.spot] = placement.piece }
   match kind {
-    :piazza => approach + try piazza_at(site, after)
-    :tower => approach + try tower_at(site, after, survey)
+    :piazza => approach + try piazza_plan(site, after)
+    :tower => approach + try tower_plan(site, after, survey)
   }
 }
 
@@ -93,14 +93,14 @@ fn approach_to(
   var plan = (try ways.way_from(site)).plan
   if kind == :piazza {
     for side in Side.all {
-      plan += try survey.with_works(plan).footing(site.beside(side))
+      plan += try survey.with_street(plan).footing(site.beside(side))
     }
   }
 
   street.adapt(plan)
 }
 
-fn piazza_at(middle: Spot, layout: Layout) -> List<Placement>? {
+fn piazza_plan(middle: Spot, layout: Layout) -> List<Placement>? {
   if layout.pieces.has(middle) or not layout.has_space_for_piazza(middle) { return none }
   if layout.has_clear_sky(middle, :piazza) {
     [Placement { spot: middle, piece: :piazza }]
@@ -109,7 +109,7 @@ fn piazza_at(middle: Spot, layout: Layout) -> List<Placement>? {
   }
 }
 
-fn tower_at(gateway: Spot, layout: Layout, survey: Survey) -> List<Placement>? {
+fn tower_plan(gateway: Spot, layout: Layout, survey: Survey) -> List<Placement>? {
   storeys = try storeys_for(layout, gateway)
   tower = List.filled_by(storeys, k => Placement {
     spot: Spot { ..gateway, y: gateway.y + k },

@@ -4,7 +4,7 @@ import ../rules/slope { Slope }
 import ../tests/helpers/models { steps_from_harbor }
 import ../tests/helpers/slopes { cliff, ridge, slope_of }
 import ../tests/helpers/towns { young_town }
-import ./planner { Planner, with_works }
+import ./planner { Planner, town_after }
 import ./plans { stone_for }
 
 fn nearest(town: Town, kind: PublicWork, wish: Spot, within: Int = 2) -> List<Placement>? {
@@ -63,7 +63,7 @@ test "a work takes the nearest site, and then the one that takes the least stone
 
 test "no work may wall off the hill, though the law would allow it" {
   town = Town(cliff(12, top: 9))
-  expect with_works(town, [Placement { spot: at(10, 1), piece: :piazza }]) is not none
+  expect town_after(town, [Placement { spot: at(10, 1), piece: :piazza }]) is not none
   expect nearest(town, :piazza, at(10, 1), within: 0) is none
   expect nearest(town, :piazza, at(10, 1))?.last()?.spot == at(9, 1)
   expect nearest(town, :tower, at(11, 1), within: 0) is none
@@ -88,7 +88,7 @@ fn plain_plan(town: Town, kind: PublicWork, site: Spot) -> List<Placement>? {
     })
   }
 
-  tries.first_where(plan => with_works(town, plan) is not none)
+  tries.first_where(plan => town_after(town, plan) is not none)
 }
 
 test "wherever people can walk today, a work is offered just if the law would take it" (seed: u16) {
@@ -99,7 +99,7 @@ test "wherever people can walk today, a work is offered just if the law would ta
   for site, _ in steps_from_harbor(town) {
     if (site.x + Int(seed)) % 4 != 0 or town.quarry < 48 { continue }
     for kind in [PublicWork.piazza, :tower] {
-      offered = works_at(kind, site, town.layout, survey, ways, ways.onward())
+      offered = plan_at(kind, site, town.layout, survey, ways, ways.onward())
       if plain_plan(town, kind, site) is some(plain) {
         expect offered == plain
       } else if offered is some(plan) {

@@ -204,7 +204,7 @@ fn Planner.offers(self, kind: PublicWork, wish: Spot, within: Int) -> List<Offer
     for x in wish.x - within..=wish.x + within {
       site = Spot { x, y }
       if site.distance_to(wish) > within { continue }
-      plan = orders.works_at(kind, site, @town.layout, @survey, @ways, @street) else continue
+      plan = orders.plan_at(kind, site, @town.layout, @survey, @ways, @street) else continue
       found.push(Offer { site, plan })
     }
   }
@@ -270,11 +270,11 @@ pub fn Planner.plan_for(self, site: Site) -> List<Placement>? {
 // also refuses to wall off the rest of the hill from those who are still to come.
 fn Planner.is_courteous(self, plan: [Placement]) -> Bool {
   claim if result {
-    with_works(@town, plan) is some(after) and keeps_way_to_summit(after, @town)
+    town_after(@town, plan) is some(after) and keeps_way_to_summit(after, @town)
   }
 
   if stone_for(plan) > @town.quarry { return false }
-  trial = with_works(@town, plan) else return false
+  trial = town_after(@town, plan) else return false
   ways_after = Ways(Survey(trial))
   if loses_summit(@ways, ways_after) { return false }
 
@@ -291,9 +291,9 @@ fn loses_summit(before: Ways, after: Ways) -> Bool {
 // A raise only frees squares, but that can change which way to each one the search keeps.
 pub fn raise_loses_summit(town: Town, raise: Placement) -> Bool {
   claim result
-    == (with_works(town, [raise]) is some(after) and not keeps_way_to_summit(after, town))
+    == (town_after(town, [raise]) is some(after) and not keeps_way_to_summit(after, town))
 
-  raised = with_works(town, [raise]) else return false
+  raised = town_after(town, [raise]) else return false
   loses_summit(Ways(Survey(town)), Ways(Survey(raised)))
 }
 
@@ -305,7 +305,7 @@ pub spec fn keeps_way_to_summit(later: Town, earlier: Town) -> Bool {
 // There's something to build, the law has accepted it on a copy of this town, and it cuts nobody
 // off from the summit.
 pub spec fn is_possible(town: Town, plan: [Placement]) -> Bool {
-  not plan.is_empty() and with_works(town, plan) is some(after) and keeps_way_to_summit(after, town)
+  not plan.is_empty() and town_after(town, plan) is some(after) and keeps_way_to_summit(after, town)
 }
 
 spec fn is_lawful_belfry(town: Town, plan: [Placement]) -> Bool {
@@ -313,7 +313,7 @@ spec fn is_lawful_belfry(town: Town, plan: [Placement]) -> Bool {
 }
 
 // The town as it would be with the plan built, or none if the law objects to a piece.
-pub fn with_works(town: Town, plan: [Placement]) -> Town? {
+pub fn town_after(town: Town, plan: [Placement]) -> Town? {
   claim if result is some(after) { is_queue(town, plan, after) }
   claim if is_lawful_belfry(town, plan) { result is not none }
 

@@ -3,7 +3,7 @@ import ../rules/grid { Side, Spot }
 import ../rules/layout { wedge, well }
 import ../rules/pieces { Outlook, Room }
 import ./plans { Placement, is_street, stone_for }
-import ./survey { Survey, spot_at, square_count }
+import ./survey { Survey, spot_of_index, square_count }
 import ./ways { Way, Ways, steps_per_block }
 
 // Sky that's claimed already is free, so windows gather around the same light wells.
@@ -69,7 +69,7 @@ pub fn for_extension(survey: Survey, family: Int) -> List<Site> {
 }
 
 fn open_spots(survey: Survey) -> List<Spot> {
-  List.filled_by(square_count, spot_at).filter(
+  List.filled_by(square_count, spot_of_index).filter(
     spot => survey.is_free(spot) and not survey.at(spot).is_path and not survey.at(spot).is_well
   )
 }

@@ -29,7 +29,7 @@ pub fn index_of(spot: Spot) -> Int? {
   if 0 <= spot.x < columns and 0 <= spot.y < rows { spot.y * columns + spot.x } else { none }
 }
 
-pub fn spot_at(index: Int) -> Spot { Spot { x: index % columns, y: index / columns } }
+pub fn spot_of_index(index: Int) -> Spot { Spot { x: index % columns, y: index / columns } }
 
 // By custom the town keeps close to its hill, and lower still by the harbor.
 fn max_storeys(column: Int) -> Int { min(2 + column / 2, 10) }
@@ -37,8 +37,10 @@ fn max_storeys(column: Int) -> Int { min(2 + column / 2, 10) }
 pub type Survey { slope: Slope, squares: List<Square> }
 
 pub fn Survey.new(town: Town) -> Survey {
-  var squares =
-    List.filled_by(square_count, k => Square { is_rock: town.layout.slope.is_rock(spot_at(k)) })
+  var squares = List.filled_by(square_count, k => Square {
+    is_rock: town.layout.slope.is_rock(spot_of_index(k)),
+  })
+
   for spot, piece in town.layout.pieces {
     if piece.fills_square() and index_of(spot) is some(k) { squares[k].piece = piece }
     for open in sky(spot, piece) {
@@ -65,7 +67,7 @@ pub fn Survey.new(town: Town) -> Survey {
 }
 
 // The survey as it would be with these stairs and arches.
-pub fn Survey.with_works(self, plan: [Placement]) -> Survey {
+pub fn Survey.with_street(self, plan: [Placement]) -> Survey {
   var after: Survey = copy self
   for placement in plan {
     if index_of(placement.spot) is some(k) { after.squares[k].piece = placement.piece }

@@ -4,7 +4,7 @@ test "a survey says of each square what the law does" (seed: u16) {
   set_time_limit(120s)
   town = young_town(seed)
   (survey, layout) = (Survey(town), town.layout)
-  for spot in List.filled_by(square_count, spot_at) {
+  for spot in List.filled_by(square_count, spot_of_index) {
     square = survey.at(spot)
     expect square.is_air() == layout.is_air(spot)
     expect square.bears_weight() == layout.bears_weight(spot)

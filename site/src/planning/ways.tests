@@ -5,7 +5,7 @@ import ../rules/town { Town }
 import ../tests/helpers/models { steps_from_harbor }
 import ../tests/helpers/slopes { ridge }
 import ../tests/helpers/towns { young_town }
-import ./survey { spot_at }
+import ./survey { spot_of_index }
 
 fn stair(x: Int, y: Int) -> Placement { Placement { spot: at(x, y), piece: :stair } }
 
@@ -67,7 +67,9 @@ test "without building, the search finds every spot that a flood does, by as few
   set_time_limit(120s)
   town = young_town(seed)
   (ways, steps) = (Ways(Survey(town), may_build: false), steps_from_harbor(town))
-  for spot in List.filled_by(square_count, spot_at) { expect ways.cost_to(spot) == steps.get(spot) }
+  for spot in List.filled_by(square_count, spot_of_index) {
+    expect ways.cost_to(spot) == steps.get(spot)
+  }
 }
 
 test "each way costs what it takes, and no other last move would make it cheaper" (seed: u16) {

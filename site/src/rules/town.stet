@@ -70,11 +70,10 @@ pub proof fn keeps_in_turn(latest: Town, later: Town, earlier: Town) {
 }
 
 // Why something can't be built. `covers`, `shades` and `blocks` name the piece that would be
-// harmed.
+// harmed. The last three only answer a tap, and the law never gives them.
 pub type Objection =
   | out_of_town
   | taken
-  | spoken_for
   | too_tall
   | covers(Spot)
   | shades(Spot)
@@ -82,8 +81,11 @@ pub type Objection =
   | unsupported
   | dark
   | cramped
-  | cut_off
+  | broken_route
   | no_stone
+  | spoken_for
+  | no_site
+  | loses_summit
 
 // All that the law asks of a new piece.
 pub spec fn is_lawful(town: Town, spot: Spot, piece: Piece, route: [Spot]) -> Bool {
@@ -98,7 +100,7 @@ pub spec fn is_lawful(town: Town, spot: Spot, piece: Piece, route: [Spot]) -> Bo
     and (meaning.is_supported(layout, spot, piece) or meaning.is_raise(layout, spot, piece))
     and not would_be_dark(layout, spot, piece)
     and (piece != :piazza or meaning.has_space_for_piazza(layout, spot))
-    and not would_be_cut_off(layout, spot, piece, route)
+    and not has_broken_route(layout, spot, piece, route)
 }
 
 spec fn would_be_dark(layout: Layout, spot: Spot, piece: Piece) -> Bool {
@@ -107,7 +109,7 @@ spec fn would_be_dark(layout: Layout, spot: Spot, piece: Piece) -> Bool {
       and not meaning.has_daylight(layout, spot, window))
 }
 
-spec fn would_be_cut_off(layout: Layout, spot: Spot, piece: Piece, route: [Spot]) -> Bool {
+spec fn has_broken_route(layout: Layout, spot: Spot, piece: Piece, route: [Spot]) -> Bool {
   if not meaning.needs_route(piece) { return false }
   not meaning.starts_at_doorstep(route, spot, piece)
     or (piece is :room(_) and route.has(spot))
@@ -126,7 +128,6 @@ pub spec fn is_fair(
   match objection {
     :out_of_town => not meaning.is_in_town(spot)
     :taken => not meaning.is_air(layout, spot)
-    :spoken_for => false
     :too_tall => meaning.is_too_high(layout, spot, piece)
     :covers(work) =>
       layout.pieces.get(work) is some(holder) and meaning.would_cover(work, holder, spot, piece)
@@ -138,8 +139,9 @@ pub spec fn is_fair(
       not meaning.is_supported(layout, spot, piece) and not meaning.is_raise(layout, spot, piece)
     :dark => would_be_dark(layout, spot, piece)
     :cramped => piece == :piazza and not meaning.has_space_for_piazza(layout, spot)
-    :cut_off => would_be_cut_off(layout, spot, piece, route)
+    :broken_route => has_broken_route(layout, spot, piece, route)
     :no_stone => stone_in(piece) > town.quarry
+    :spoken_for | :no_site | :loses_summit => false
   }
 }
 
@@ -217,8 +219,11 @@ pub fn Town.objection(self, spot: Spot, piece: Piece, route: [Spot]) -> Objectio
   if not @layout.has_clear_sky(spot, piece) { return :dark }
   if piece == :piazza and not @layout.has_space_for_piazza(spot) { return :cramped }
   if doorstep(spot, piece) is some(start) {
-    if route.first() != start or (not piece.is_passable() and route.has(spot)) { return :cut_off }
-    if not @layout.leads_to_harbor(route) { return :cut_off }
+    if route.first() != start or (not piece.is_passable() and route.has(spot)) {
+      return :broken_route
+    }
+
+    if not @layout.leads_to_harbor(route) { return :broken_route }
   }
 
   none

@@ -103,12 +103,12 @@ test "a route has to run unbroken from the doorstep to the harbor" {
   gapped = walk_from(7).filter(spot => spot.x != 3)
   short = walk_from(7).filter(spot => spot.x != 0)
   route = each(List<Spot>(), walk_from(6), gapped, short)
-  expect town.build(at(8, 1), room(door: :left), route: route) fails Objection.cut_off
+  expect town.build(at(8, 1), room(door: :left), route: route) fails Objection.broken_route
 }
 
 test "a route can't pass through its own room" {
   var town = Town(Slope.level())
-  expect town.build(at(8, 1), room(door: :right), route: walk_from(9)) fails Objection.cut_off
+  expect town.build(at(8, 1), room(door: :right), route: walk_from(9)) fails Objection.broken_route
 }
 
 test "a route climbs by a stair, and not by an arch" {
@@ -116,7 +116,7 @@ test "a route climbs by a stair, and not by an arch" {
   piece = each(Piece.stair, Piece.arch)
   town.build(at(7, 1), piece)
   objection = town.objection(at(8, 2), room(door: :left), [at(7, 2)] + walk_from(7))
-  expect objection == if piece == :stair { none } else { some(:cut_off) }
+  expect objection == if piece == :stair { none } else { some(:broken_route) }
 }
 
 test "a route can't cross thin air" {
@@ -125,7 +125,7 @@ test "a route can't cross thin air" {
   town.build(at(9, 1), :arch)
   route = [at(8, 2), at(7, 2), at(6, 2)] + walk_from(6)
   town.build(at(8, 1), :arch)
-  expect town.objection(at(9, 2), room(door: :left), route) == some(:cut_off)
+  expect town.objection(at(9, 2), room(door: :left), route) == some(:broken_route)
   town.build(at(7, 1), :arch)
   expect town.objection(at(9, 2), room(door: :left), route) is none
 }
@@ -134,7 +134,8 @@ test "a stair leads only to the square above it" {
   var town = Town(Slope.level())
   for x in [7, 8] { town.build(at(x, 1), :arch) }
   town.build(at(6, 1), :stair)
-  expect town.objection(at(8, 2), room(door: :left), [at(7, 2)] + walk_from(6)) == some(:cut_off)
+  expect town.objection(at(8, 2), room(door: :left), [at(7, 2)] + walk_from(6))
+    == some(:broken_route)
   expect town.objection(at(8, 2), room(door: :left), [at(7, 2), at(6, 2)] + walk_from(6)) is none
 }
 
@@ -142,7 +143,7 @@ test "a route can't tunnel through rock, or through a neighbor's room" {
   is_rock = each(true, false)
   var town = Town(if is_rock { ridge(8, 2) } else { Slope.level() })
   if not is_rock { town.build(at(8, 1), room()) }
-  expect town.build(at(12, 1), room(door: :left), route: walk_from(11)) fails Objection.cut_off
+  expect town.build(at(12, 1), room(door: :left), route: walk_from(11)) fails Objection.broken_route
 }
 
 test "the door that objects is the oldest whose route is there" {
@@ -201,7 +202,8 @@ test "a plot or a route at the very ends of the numbers is refused" {
   ends = [Int.min_value(), 1, Int.max_value()]
   (town, far) = (hamlet(), at(ends[each(0..3)], ends[each(0..3)]))
   expect town.objection(far, room(window: :left), []) == some(:out_of_town)
-  expect town.objection(at(20, 1), room(door: :left), [at(19, 1), far, at(0, 1)]) == some(:cut_off)
+  expect town.objection(at(20, 1), room(door: :left), [at(19, 1), far, at(0, 1)])
+    == some(:broken_route)
 }
 
 // A piazza on level ground, from column 19 to column 21.
@@ -254,7 +256,7 @@ test "a window may face a piazza, with its wedge over the paving, whichever came
 
 test "a piazza claims a route from its middle, and other routes may cross it" {
   var town = Town(Slope.level())
-  expect town.objection(at(20, 1), :piazza, each([], walk_from(19))) == some(:cut_off)
+  expect town.objection(at(20, 1), :piazza, each([], walk_from(19))) == some(:broken_route)
   town = with_piazza(town)
   town.build(at(30, 1), room(door: :left), route: walk_from(29))
   town.build(at(25, 1), :piazza, route: walk_from(25))
@@ -303,7 +305,7 @@ test "a gateway may stand on a route, and claims its own, but nothing springs fr
   town = with_tower(Town(Slope.level()), 10)
   town.build(at(20, 1), room(door: :left), route: walk_from(19))
   expect town.objection(at(9, 1), room(), []) == some(:blocks(at(10, 1)))
-  expect town.objection(at(15, 1), :gateway, walk_from(14)) == some(:cut_off)
+  expect town.objection(at(15, 1), :gateway, walk_from(14)) == some(:broken_route)
 }
 
 test "a window can't face a tower, or have one in its well, whichever came first" {

@@ -65,7 +65,7 @@ test "a tap is refused for want of stone if there's enough for its room but not 
   var growth = with_stone_left(Hill.headland.slope(), 24)
   expect growth.invite(at(14, 5)) is none and growth.promised.quarry >= 6
   expect growth.invite(at(30, 13)) == some(:no_stone)
-  expect growth.invite(at(8, 20)) == some(:cut_off)
+  expect growth.invite(at(8, 20)) == some(:no_site)
 }
 
 test "a waiting family's plots and claims are kept for it" {

@@ -20,7 +20,7 @@ import ./helpers/worlds { rooms_of, run }
 // Nobody lives in a room that's gone, and the picture has just the rooms whose stone has landed.
 fn expect_picture_is_current(world: World) {
   town = world.growth.town
-  walks_home = town.routes.keys().filter_map(room => walks.from_door(town, room))
+  walks_home = town.routes.keys().filter_map(room => walks.to_harbor(town, room))
   for person in world.villagers {
     goal = spot_at(person.line.last() else panic("a line has an end"))
     is_stroller = town.layout.piazza_at(goal) is not none

@@ -4,9 +4,9 @@ import shading { vec2 }
 import test_tabs { BrowserTab, css, wait }
 import ../draw/marks
 import ../planning/growth { Growth, heart_of, with_stone_left }
-import ../planning/planner { with_works }
+import ../planning/planner { town_after }
 import ../planning/plans { Placement }
-import ../planning/survey { Survey, square_count }
+import ../planning/survey { Survey, spot_of_index, square_count }
 import ../planning/ways { Ways }
 import ../rules/grid { Spot, at, columns, rows }
 import ../rules/pieces { Piece }
@@ -110,7 +110,7 @@ test "as many towers as fit are raised as far as they go, all at once, and built
 
   promised = copy world.growth.promised
   expect raises >= 100
-  while world.growth.awaits_guests { world.step(0.1) }
+  while world.growth.has_open_requests { world.step(0.1) }
   expect world.growth.town == promised
   for k in 1..=raises { expect rewind_once(edit world) == promised.quarry + 4 * k }
 }
@@ -131,7 +131,7 @@ fn plainly_raised(town: Town, x: Int) -> Map<Spot, Piece>? {
   }
 
   raised =
-    with_works(town, [Placement { spot: at(x, y), piece: :belfry }]) else panic("it's lawful")
+    town_after(town, [Placement { spot: at(x, y), piece: :belfry }]) else panic("it's lawful")
   if not can_bring_people_to(raised, 44) { return none }
   pieces[at(x, y - 1)] = :shaft
   pieces[at(x, y)] = :belfry
@@ -142,7 +142,7 @@ fn plainly_raised(town: Town, x: Int) -> Map<Spot, Piece>? {
 fn expect_no_way_is_lost(earlier: Town, later: Town) {
   (before, after) = (Survey(earlier), Survey(later))
   ways = Ways(before)
-  for spot in List.filled_by(square_count, survey.spot_at) {
+  for spot in List.filled_by(square_count, spot_of_index) {
     if before.at(spot).is_passable() { expect after.at(spot).is_passable() }
     if not before.is_free(spot) or after.is_free(spot) { continue }
     for y in spot.y + 1..rows { expect ways.cost_to(at(spot.x, y)) is none }

@@ -93,7 +93,7 @@ test "whenever Rewind withdraws a tap, every room, work and raise stands until i
     world.step(F32(rng.between(0, 300)) / 100)
     if rng.chance(0.6) { continue }
 
-    (standing, withdraws) = (buildings_of(world), copy world.growth.awaits_guests)
+    (standing, withdraws) = (buildings_of(world), copy world.growth.has_open_requests)
     world.set_pace(:rewind)
     if withdraws {
       run(edit world, 3)

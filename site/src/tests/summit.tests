@@ -39,7 +39,7 @@ test "a raise is refused if the search would then find no way to column 44" {
   var growth = settled_on(:headland)
   expect growth.order(:tower, at(21, 9)) is none and growth.invite(at(43, 21)) is none
   grow(edit growth, 81)
-  expect growth.raise(at(21, 9)) == some(:cut_off) and can_bring_people_to(growth.promised, 44)
+  expect growth.raise(at(21, 9)) == some(:loses_summit) and can_bring_people_to(growth.promised, 44)
   expect plan_of_tap(growth.promised, :tower, at(21, 9)) is none
 }
 

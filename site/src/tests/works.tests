@@ -106,7 +106,7 @@ test "a claim refuses only the orders that would harm it, whether its work waits
 
   // These are in a tower's sky, in a wedge and on a route. The wedge leaves no room for floors.
   expect growth.order(:piazza, at(10, 8)) is none
-  expect growth.order(:piazza, at(23, 10)) == some(:cut_off)
+  expect growth.order(:piazza, at(23, 10)) == some(:no_site)
   expect growth.order(:tower, at(5, 1)) is none
 }
 
@@ -116,7 +116,7 @@ test "an order is refused for want of stone, if there's too little for it or for
   expect poor.order(kind, at(5, 20)) == some(:no_stone)
 
   var growth = with_stone_left(Hill.headland.slope(), 24)
-  expect growth.order(kind, at(5, 20)) == some(:cut_off)
+  expect growth.order(kind, at(5, 20)) == some(:no_site)
   expect growth.order(kind, at(21, 9)) == some(:no_stone)
   expect growth.order(kind, at(5, 1)) is none
 }

@@ -6,8 +6,9 @@ import ./claims { Claim }
 import ./draw/tiles { Tile }
 import ./planning/growth { Growth, follows_plan, only_grows, plan_of_tap }
 import ./planning/orders { PublicWork }
-import ./planning/queue { has_every_building }
 import ./planning/plans { Placement }
+import ./planning/queue { has_every_building }
+import ./planning/raises
 import ./rules/grid { Spot, columns }
 import ./rules/layout { squares_of }
 import ./rules/slope { Slope, shore_columns }
@@ -131,7 +132,7 @@ pub fn World.choose(edit self, choice: Choice) {
 }
 
 pub fn World.asks_for_raise(self, place: Vec2) -> Bool {
-  orders.asks_for_raise(@growth.promised, @choice.work, spot_at(place))
+  raises.asks_for_raise(@growth.promised, @choice.work, spot_at(place))
 }
 
 // The place that's meant by a point of the window, whether it's tapped or only pointed at.
@@ -212,7 +213,7 @@ pub fn World.invite(edit self, place: Vec2) -> Objection? {
 }
 
 fn World.raise(edit self, storey: Spot) -> Objection? {
-  proved require orders.asks_for_raise(@growth.promised, :tower, storey)
+  proved require raises.asks_for_raise(@growth.promised, :tower, storey)
 
   objection = @growth.raise(storey)
   if objection is none { @preview = none }
@@ -274,7 +275,7 @@ pub fn World.pointed_claim(self) -> Claim? {
 pub fn World.claim_against_raise(self) -> Claim? {
   place = try @pointed_place()
   if not @asks_for_raise(place) { return none }
-  claims.behind(try orders.objection_to_raise(@growth.promised, spot_at(place)))
+  claims.behind(try raises.objection_by_law(@growth.promised, spot_at(place)))
 }
 
 // The place that a mouse or the keys would tap. A finger doesn't aim first.

@@ -6,17 +6,18 @@ import ../rules/meaning
 import ../rules/pieces { Room }
 import ../rules/slope { Slope }
 import ../rules/town { Objection, Town, keeps, keeps_in_turn }
+import ./courtesy { is_possible, keeps_way_to_summit }
 import ./orders { PublicWork }
-import ./planner {
-  Planner, home_has_one_door, is_home_near, is_possible, is_work_near, keeps_way_to_summit,
-  raise_loses_summit, town_after, work_has_no_door, work_is_whole,
-}
+import ./planner { Planner }
+import ./plans { Placement }
 import ./queue {
   finishes_towers, front_is_lawful, has_every_building, has_no_storey, is_queue, is_under_way,
   stump_moves_up, towers_stay_whole, only_a_raise_moves_a_belfry, queue_moves_up, raise_adds_one,
   raises_a_tower, queues_join,
 }
-import ./plans { Placement }
+import ./raises
+import ./shapes { home_has_one_door, is_home_near, is_work_near, work_has_no_door, work_is_whole }
+import ./trial { town_after }
 
 // How far from a tap a home or a public work may be. The first family goes as far as it has to.
 const tap_reach = 2
@@ -113,9 +114,9 @@ fn Growth.heart(self) -> Spot { @invitations.last()?.wish else harbor }
 // All that a tap would add to a founded town's queue, for a public work or else for a family. It's
 // none if the tap would be refused.
 pub fn plan_of_tap(promised: Town, work: PublicWork?, wish: Spot) -> List<Placement>? {
-  if orders.asks_for_raise(promised, work, wish) {
-    if objection_to_raise(promised, wish) is not none { return none }
-    return [orders.raise_from(promised, wish)]
+  if raises.asks_for_raise(promised, work, wish) {
+    if raises.objection_to_tap(promised, wish) is not none { return none }
+    return [raises.raise_from(promised, wish)]
   }
 
   if work is some(kind) {
@@ -132,15 +133,6 @@ fn objection_to_home(promised: Town, wish: Spot) -> Objection? {
 
   // The family can build its own support.
   if objection == :unsupported { none } else { objection }
-}
-
-fn objection_to_raise(promised: Town, storey: Spot) -> Objection? {
-  if orders.objection_to_raise(promised, storey) is some(objection) { return objection }
-  if raise_loses_summit(promised, orders.raise_from(promised, storey)) {
-    :loses_summit
-  } else {
-    none
-  }
 }
 
 // The tap was accepted just if there was a plan, and has added that to the queue.
@@ -211,9 +203,8 @@ pub fn Growth.invite(edit self, wish: Spot) -> Objection? {
   family = @promised.families
   reach = if @is_founded() { tap_reach } else { columns }
   planner = Planner(@promised)
-  plan = planner.home_near(family, wish, within: reach) else {
-    return if planner.lacks_stone_near(family, wish, within: reach) { :no_stone } else { :no_site }
-  }
+  plan = planner.home_near(family, wish, within: reach)
+    else return planner.why_no_home(family, wish, within: reach)
 
   proof home_has_one_door(plan, family, wish, reach)
   @promise(plan)
@@ -252,15 +243,14 @@ pub fn Growth.order(edit self, kind: PublicWork, wish: Spot) -> Objection? {
     result is none
   }
 
-  claim orders.asks_for_raise(old @promised, kind, wish)
+  claim raises.asks_for_raise(old @promised, kind, wish)
     or follows_plan(plan_of_tap(old @promised, kind, wish), result is none, old self, self)
 
   if @is_spoken_for(wish) { return :spoken_for }
   if orders.objection_at(@promised, kind, wish) is some(objection) { return objection }
   planner = Planner(@promised)
-  plan = planner.work_near(kind, wish, within: tap_reach) else {
-    return if planner.lacks_stone_for(kind, wish, within: tap_reach) { :no_stone } else { :no_site }
-  }
+  plan = planner.work_near(kind, wish, within: tap_reach)
+    else return planner.why_no_work(kind, wish, within: tap_reach)
 
   proof work_has_no_door(plan, kind, wish, tap_reach)
   proof work_is_whole(@promised, plan, kind, wish, tap_reach)
@@ -271,13 +261,13 @@ pub fn Growth.order(edit self, kind: PublicWork, wish: Spot) -> Objection? {
 
 // Promises one more storey to the tower that this one is part of, as a project of its own.
 pub fn Growth.raise(edit self, storey: Spot) -> Objection? {
-  proved require orders.asks_for_raise(@promised, :tower, storey)
+  proved require raises.asks_for_raise(@promised, :tower, storey)
   claim if result is not none { identical(self, old self) }
   claim identical(@town, old @town)
   claim @promised.families == old @promised.families and @heart() == old @heart()
 
   // An accepted raise puts one storey on that tower's belfry for 4 blocks, and changes no other.
-  spec top = orders.raise_from(old @promised, storey).spot
+  spec top = raises.raise_from(old @promised, storey).spot
   claim if result is none {
     top.x == storey.x
       and meaning.is_raise((old @promised).layout, top, :belfry)
@@ -289,17 +279,17 @@ pub fn Growth.raise(edit self, storey: Spot) -> Objection? {
 
   // The law answers it, unless it's lawful but would cut off the way to column 44.
   claim if result == some(:loses_summit) {
-    orders.answers_raise(none, old @promised, top)
+    raises.answers_raise(none, old @promised, top)
       and not is_possible(old @promised, [Placement { spot: top, piece: :belfry }])
   } else {
-    orders.answers_raise(result, old @promised, top)
+    raises.answers_raise(result, old @promised, top)
   }
 
   claim follows_plan(plan_of_tap(old @promised, :tower, storey), result is none, old self, self)
 
-  if objection_to_raise(@promised, storey) is some(objection) { return objection }
+  if raises.objection_to_tap(@promised, storey) is some(objection) { return objection }
   spec earlier = @promised
-  raise = orders.raise_from(@promised, storey)
+  raise = raises.raise_from(@promised, storey)
   @promise([raise])
   proof raise_adds_one(earlier, raise, @promised)
   @has_open_requests = true

@@ -5,6 +5,7 @@ import ../rules/meaning
 import ../rules/pieces { Piece, stone_in }
 import ../rules/town { Objection, Town, a_raise_sees_the_sea, is_fair, is_lawful }
 import ./plans { Placement, is_street }
+import ./shapes { is_work_at }
 import ./survey { Survey }
 import ./ways { Way, Ways }
 
@@ -28,33 +29,6 @@ pub fn objection_at(town: Town, kind: PublicWork, wish: Spot) -> Objection? {
   objection = town.objection(wish, base, [])
   if objection is some(:out_of_town | :taken | :covers(_) | :shades(_)) { return objection }
   if stone_in(base) * pieces > town.quarry { :no_stone } else { none }
-}
-
-// The plan is some stairs and arches, and then one whole piazza or tower at the site.
-pub spec fn is_work_at(plan: [Placement], kind: PublicWork, site: Spot) -> Bool {
-  last = plan.last() else return false
-  height = last.spot.y - site.y
-  (if kind == :piazza { height == 0 } else { 4 <= height <= 11 })
-    and height < plan.size
-    and every k, placement in plan {
-      level = k - (plan.size - 1 - height)
-      if level < 0 {
-        placement.piece is :arch | :half_arch(_) | :stair
-      } else {
-        placement.spot.x == site.x
-          and placement.spot.y == site.y + level
-          and placement.piece
-            == if kind == :piazza {
-              Piece.piazza
-            } else if level == 0 {
-              Piece.gateway
-            } else if level < height {
-              Piece.shaft
-            } else {
-              Piece.belfry
-            }
-      }
-    }
 }
 
 // All that has to be built for a work at this site, if it has space there, whatever stone it takes.
@@ -147,50 +121,4 @@ fn storeys_for(layout: Layout, gateway: Spot) -> Int? {
   }
 
   none
-}
-
-// ## Raising a tower
-
-// A tap for a tower that's on one asks for it to be raised.
-pub fn asks_for_raise(town: Town, kind: PublicWork?, wish: Spot) -> Bool {
-  kind == some(:tower) and town.layout.pieces.get(wish)?.is_storey() == true
-}
-
-// The new belfry for the tower that this storey is part of.
-pub fn raise_from(town: Town, storey: Spot) -> Placement {
-  claim result.piece == :belfry and result.spot.x == storey.x
-  claim if asks_for_raise(town, :tower, storey) and meaning.has_whole_towers(town.layout) {
-    meaning.is_raise(town.layout, result.spot, :belfry)
-  }
-
-  var spot = storey
-  while town.layout.pieces.get(spot)?.is_storey() == true {
-    invariant spot == storey
-      or meaning.piece_at(town.layout, spot.x, spot.y - 1) is some(:gateway | :shaft | :belfry)
-
-    spot = spot.above()
-  }
-
-  Placement { spot, piece: :belfry }
-}
-
-// A tower that's as tall as it can be says so. Otherwise its new belfry is only refused by a sky or
-// a window that it would harm, or for want of stone.
-pub spec fn answers_raise(answer: Objection?, town: Town, top: Spot) -> Bool {
-  if top.y >= 32 or meaning.is_too_high(town.layout, top, :belfry) {
-    return answer == some(:too_tall)
-  }
-
-  objection = answer else return is_lawful(town, top, :belfry, [])
-  objection is :covers(_) | :shades(_) | :no_stone and is_fair(objection, town, top, :belfry, [])
-}
-
-pub fn objection_to_raise(town: Town, storey: Spot) -> Objection? {
-  spec top = raise_from(town, storey).spot
-  claim if meaning.is_raise(town.layout, top, :belfry) { answers_raise(result, town, top) }
-
-  raise = raise_from(town, storey)
-  proof a_raise_sees_the_sea(town, raise.spot)
-  objection = try town.objection(raise.spot, raise.piece, [])
-  if objection == :out_of_town { :too_tall } else { objection }
 }

@@ -4,8 +4,9 @@ import ../rules/slope { Slope }
 import ../tests/helpers/models { steps_from_harbor }
 import ../tests/helpers/slopes { cliff, ridge, slope_of }
 import ../tests/helpers/towns { young_town }
-import ./planner { Planner, town_after }
+import ./planner { Planner }
 import ./plans { stone_for }
+import ./trial { town_after }
 
 fn nearest(town: Town, kind: PublicWork, wish: Spot, within: Int = 2) -> List<Placement>? {
   Planner(town).work_near(kind, wish, within)

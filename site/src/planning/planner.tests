@@ -10,7 +10,7 @@ fn hillside() -> Town {
 
 fn build_all(edit town: Town, found: List<Placement>?) -> Placement {
   plan = found else panic("there's no plan")
-  for placement in plan { carry_out(edit town, placement) }
+  town = town_after(town, plan) else panic("the law refused it")
   plan.last() else panic("the plan is empty")
 }
 

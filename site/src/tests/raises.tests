@@ -4,9 +4,9 @@ import shading { vec2 }
 import test_tabs { BrowserTab, css, wait }
 import ../draw/marks
 import ../planning/growth { Growth, heart_of, with_stone_left }
-import ../planning/planner { town_after }
 import ../planning/plans { Placement }
 import ../planning/survey { Survey, spot_of_index, square_count }
+import ../planning/trial { town_after }
 import ../planning/ways { Ways }
 import ../rules/grid { Spot, at, columns, rows }
 import ../rules/pieces { Piece }

@@ -9,9 +9,10 @@ import widgets/toasts
 import ./claims
 import ./draw/scene
 import ./hills { Hill }
+import ./places { middle_of, spot_at }
 import ./rules/grid { Spot, columns, rows }
 import ./rules/slope { Slope }
-import ./world { Choice, Pace, Pointer, World, middle_of, spot_at }
+import ./world { Choice, Pace, Pointer, World }
 
 pub var world = World(Hill.headland.slope(), new_seed())
 pub var has_gpu: Bool? = none

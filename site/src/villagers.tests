@@ -1,7 +1,8 @@
 import ./hills { Hill }
+import ./places { spot_at }
 import ./rules/grid { at }
 import ./tests/helpers/worlds { run_to_end, world_with_orders }
-import ./world { World, spot_at }
+import ./world { World }
 
 test "a villager walks down, rests, walks home and goes in" {
   person = Villager {

@@ -4,11 +4,13 @@ import shading { Vec2, floor, mix, round, vec2 }
 import ./camera { Camera }
 import ./claims { Claim }
 import ./draw/tiles { Tile }
+import ./places { middle_of, spot_at }
 import ./planning/growth { Growth, follows_plan, only_grows, plan_of_tap }
 import ./planning/orders { PublicWork }
 import ./planning/plans { Placement }
 import ./planning/queue { has_every_building }
 import ./planning/raises
+import ./repeats { Repeats }
 import ./rules/grid { Spot, columns }
 import ./rules/layout { squares_of }
 import ./rules/slope { Slope, shore_columns }
@@ -18,10 +20,6 @@ import ./villagers { Villager }
 const seconds_per_piece: F32 = 1.2
 pub const delivery_seconds: F32 = 1.4
 const protest_seconds: F32 = 4
-
-// A tap repeats a raise if it comes this soon after, and within this many pixels.
-const repeat_seconds = 2.0
-const repeat_pixels: F32 = 9
 
 pub table Pace | speed: F32 {
   rewind       | 7
@@ -43,9 +41,6 @@ data Refusal { cause: Claim, at: F32 }
 // What a tap on one square would build, which takes too long to work out for every frame.
 data Preview { choice: Choice, wish: Spot, plan: List<Placement>? }
 
-// A tap that raised the tower in this column, or that repeated one which did.
-data TowerTap { point: Vec2, column: Int, at: F64, camera_moves: Int }
-
 // A mouse hovers over a point of the window. A finger picks a square, and the arrow keys steer to
 // one, which stays the same however the camera moves.
 pub type Pointer = hovering(Vec2) | picking(Spot) | steering(Spot)
@@ -64,7 +59,7 @@ pub type World {
   pub shows_claims: Bool = false,
   refusal: Refusal? = none,
   preview: Preview? = none,
-  tower_taps: List<TowerTap> = [],
+  repeats: Repeats = Repeats(),
   built_at: Map<Spot, F32> = Map(),
   effort: F32 = 0,
   seed: Int,
@@ -95,12 +90,6 @@ pub fn World.start_on(edit self, slope: Slope, seed: Int) {
 
 pub fn World.clock(self) -> F32 { F32(@time) }
 
-pub fn spot_at(place: Vec2) -> Spot {
-  Spot { x: floor(place.x).to_int_clamped(-999, 999), y: floor(place.y).to_int_clamped(-999, 999) }
-}
-
-pub fn middle_of(spot: Spot) -> Vec2 { vec2(F32(spot.x), F32(spot.y)) + 0.5 }
-
 // Makes the ground follow a stroke. The hill can't be changed once people live on it.
 pub fn World.sculpt(edit self, from: Vec2, to: Vec2) {
   claim if old @growth.is_founded() {
@@ -128,7 +117,7 @@ fn World.wish_at(self, place: Vec2) -> Spot {
 }
 
 pub fn World.choose(edit self, choice: Choice) {
-  if @growth.is_founded() and choice != @choice { (@choice, @tower_taps) = (choice, []) }
+  if @growth.is_founded() and choice != @choice { (@choice, @repeats) = (choice, Repeats()) }
 }
 
 pub fn World.asks_for_raise(self, place: Vec2) -> Bool {
@@ -137,17 +126,11 @@ pub fn World.asks_for_raise(self, place: Vec2) -> Bool {
 
 // The place that's meant by a point of the window, whether it's tapped or only pointed at.
 pub fn World.place_meant(self, point: Vec2) -> Vec2 {
-  if @tower_tapped_at(point) is some(gateway) { return middle_of(gateway) }
-  @camera.place_under(point)
-}
+  if @repeats.tower_for(point, @camera, @growth.promised) is some(gateway) {
+    return middle_of(gateway)
+  }
 
-// The camera follows a spire up, which slides its tower from under a viewer who's tapping again.
-fn World.tower_tapped_at(self, point: Vec2) -> Spot? {
-  in_this_view = @tower_taps.filter(tap => tap.camera_moves == @camera.moves)
-  nearest = try in_this_view.min_by(tap => (tap.point - point).length())
-  if (nearest.point - point).length() > repeat_pixels { return none }
-  pieces = @growth.promised.layout.pieces
-  pieces.keys().first_where(spot => spot.x == nearest.column and pieces.get(spot) == some(:gateway))
+  @camera.place_under(point)
 }
 
 // A tap of a mouse or a finger.
@@ -159,11 +142,11 @@ pub fn World.tap(edit self, point: Vec2) -> Objection? {
   }
 
   place = @place_meant(point)
-  (is_repeat, is_raise) = (@tower_tapped_at(point) is not none, @asks_for_raise(place))
+  (is_repeat, is_raise) =
+    (@repeats.tower_for(point, @camera, @growth.promised) is not none, @asks_for_raise(place))
   objection = @ask(place)
   if is_repeat or (is_raise and objection is none) {
-    column = spot_at(place).x
-    @tower_taps.push(TowerTap { point, column, at: @time, camera_moves: @camera.moves })
+    @repeats.remember(point, spot_at(place), @camera, @time)
   }
 
   objection
@@ -330,9 +313,7 @@ pub fn World.plots(self) -> List<Spot> {
 pub fn World.age_of(self, spot: Spot) -> F32 { @clock() - (@built_at.get(spot) else 0) }
 
 pub fn World.step(edit self, seconds: F32) {
-  // A tap is dated by the frame before it, so it's kept for one frame more.
-  now = @time
-  @tower_taps.retain(tap => now - tap.at <= repeat_seconds)
+  @repeats.forget_old(@time)
   @time += seconds
   @run_masons(seconds)
   @show_deliveries()

@@ -3,12 +3,13 @@
 // and so are those that a tap would promise, and the keyboard's cursor.
 import shading { Quad, Rgb, Rgba, Vec2, black, fract, rgb, saturate, smoothstep, vec2, white }
 import ../claims { Claim }
+import ../places { middle_of }
 import ../rules/grid { Spot }
 import ../rules/layout { sky, squares_of, well }
 import ../rules/pieces { Outlook, Piece }
 import ../rules/town { Town }
 import ../walks
-import ../world { World, middle_of }
+import ../world { World }
 import ./brush { Brush }
 import ./light { Light }
 

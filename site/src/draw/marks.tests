@@ -1,8 +1,8 @@
 import ../hills { Hill }
+import ../places { spot_at }
 import ../rules/grid { Side, at }
 import ../rules/layout { wedge }
 import ../tests/helpers/worlds { world_with_orders }
-import ../world { spot_at }
 
 test "a wedge is drawn in just the squares that the law keeps clear" {
   room = at(10, 5)

@@ -1,13 +1,13 @@
 import test_tabs { BrowserTab, becomes_true, wait }
 import ../camera { Camera }
 import ../hills { Hill }
+import ../places { spot_at }
 import ../rules/grid { Spot, columns, rows }
 import ../rules/town { stone_supply }
 import ../tests/helpers/pixels { look }
 import ../tests/helpers/slopes { cliff, slope_of }
 import ../tests/helpers/tabs { hold_camera, ledger, open_world, stroke }
 import ../tests/helpers/worlds { finished_world }
-import ../world { spot_at }
 import ./harbor
 import ./masonry
 import ./sea

@@ -3,11 +3,11 @@ import random
 import shading { vec2 }
 import test_tabs { wait }
 import ../hills { Hill }
+import ../places { middle_of }
 import ../planning/growth { Growth, heart_of, with_stone_left }
 import ../rules/grid { Spot, at, columns }
 import ../rules/slope { Slope, shore_columns }
 import ../rules/town { Objection, stone_supply }
-import ../world { middle_of }
 import ./helpers/pixels { color_at, look, shows_route_in_red }
 import ./helpers/slopes { any_slope, cliff, jagged, slope_of }
 import ./helpers/tabs {

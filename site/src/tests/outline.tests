@@ -3,9 +3,10 @@ import random
 import shading { vec2 }
 import test_tabs { css, wait }
 import ../hills { Hill }
+import ../places { middle_of }
 import ../rules/grid { at }
 import ../rules/slope { Slope }
-import ../world { Choice, Pace, World, middle_of }
+import ../world { Choice, Pace, World }
 import ./helpers/pixels { color_at, look }
 import ./helpers/slopes { any_hill }
 import ./helpers/tabs {

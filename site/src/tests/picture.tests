@@ -4,11 +4,12 @@ import test_tabs { BrowserTab, wait }
 import ../claims
 import ../draw/marks
 import ../hills { Hill }
+import ../places { middle_of, spot_at }
 import ../rules/grid { Spot, at }
 import ../rules/pieces { Piece }
 import ../rules/slope { Slope }
 import ../walks
-import ../world { Choice, Pace, World, middle_of, spot_at }
+import ../world { Choice, Pace, World }
 import ./helpers/pixels { Color, any_along, color_at, detail, look }
 import ./helpers/slopes { any_hill }
 import ./helpers/tabs { build_one_room, finished_words, hold_camera, ledger, open_world, tap }

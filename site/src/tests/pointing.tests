@@ -4,9 +4,10 @@ import shading { vec2 }
 import test_tabs { BrowserTab, css, wait }
 import ../claims
 import ../draw/marks
+import ../places { middle_of }
 import ../rules/grid { at }
 import ../rules/town { Objection }
-import ../world { Choice, World, middle_of }
+import ../world { Choice, World }
 import ./helpers/pixels { color_at, look, shows_route, shows_route_in_red }
 import ./helpers/slopes { any_hill }
 import ./helpers/tabs {

@@ -3,6 +3,7 @@ import random
 import shading { vec2 }
 import test_tabs { BrowserTab, css, wait }
 import ../draw/marks
+import ../places { middle_of }
 import ../planning/growth { Growth, heart_of, with_stone_left }
 import ../planning/plans { Placement }
 import ../planning/survey { Survey, spot_of_index, square_count }
@@ -12,7 +13,7 @@ import ../rules/grid { Spot, at, columns, rows }
 import ../rules/pieces { Piece }
 import ../rules/slope { Slope }
 import ../rules/town { Town }
-import ../world { Choice, World, middle_of }
+import ../world { Choice, World }
 import ./helpers/models { can_bring_people_to, expect_works_are_whole }
 import ./helpers/pixels { color_at, detail, look }
 import ./helpers/slopes { any_slope, slope_of }

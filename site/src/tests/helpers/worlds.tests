@@ -2,10 +2,11 @@
 import shading { Vec2, vec2 }
 import ../../draw/marks
 import ../../hills { Hill }
+import ../../places { middle_of, spot_at }
 import ../../rules/grid { Spot, at }
 import ../../rules/slope { Slope }
 import ../../rules/town { Objection }
-import ../../world { Choice, World, middle_of, spot_at }
+import ../../world { Choice, World }
 
 pub const three_taps = [at(30, 13), at(40, 19), at(14, 5)]
 

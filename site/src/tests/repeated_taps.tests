@@ -2,9 +2,10 @@
 import random
 import shading { Vec2, vec2 }
 import test_tabs { BrowserTab, wait }
+import ../places { spot_at }
 import ../planning/plans { Placement }
 import ../rules/grid { at }
-import ../world { Choice, Pace, World, spot_at }
+import ../world { Choice, Pace, World }
 import ./helpers/slopes { any_hill }
 import ./helpers/tabs {
   chosen, ledger, open_world, pause_at_stone, raise_words, refusals, tap_pixel, too_tall_words,

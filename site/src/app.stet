@@ -28,7 +28,7 @@ fn caption(world: World) -> Text {
   }
 
   if world.outline() is some(plan) {
-    is_raise = world.pointed_place() is some(place) and world.asks_for_raise(place)
+    is_raise = world.pointed_request() is some(:raise(_))
     project = if is_raise { "Raising the bell tower" } else { "A {world.choice.noun} here" }
     return "{project} would take {stone_for(plan).with_commas()} blocks."
   }

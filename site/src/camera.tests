@@ -4,11 +4,13 @@ import ./draw/light { Light }
 import ./draw/masonry
 import ./draw/tiles { Tile }
 import ./hills { Hill }
+import ./places { middle_of }
 import ./rules/grid { at }
 import ./tests/helpers/slopes { any_slope, cliff, jagged, slope_of }
 import ./tests/helpers/tabs {
   drag_mouse, finished_words, ledger, open_world, press_times, tap_pixel, wait_for_families,
 }
+import ./tests/helpers/worlds { ask_for }
 import ./world { Choice, World }
 
 fn sized(window: Vec2) -> Camera {
@@ -244,7 +246,7 @@ test "a camera that follows keeps ahead of a hurried town's roofs and terraces" 
   var rng = random.new(seed)
   var world = World(if seed < 6 { Hill.all[seed % 3].slope() } else { jagged(edit rng) }, seed)
   world.camera.resize(any_window(edit rng))
-  expect world.invite(vec2(F32(rng.between(7, 24)), 0)) is none
+  expect world.tap(:square(at(rng.between(7, 24), 0))) == :accepted
   world.set_pace(:hurry)
   for _ in 0..600 {
     world.step(0.1)
@@ -260,11 +262,11 @@ test "a camera that follows has a tall tower's spire in view by the time that it
   slope = slope_of(x => if x == 12 { 24 } else if x > 12 { 13 } else { 1 })
   var world = World(slope, 7)
   world.camera.resize(each(vec2(1600, 600), vec2(1120, 740), vec2(360, 640)))
-  expect world.invite(vec2(7, 0)) is none
+  expect world.tap(:square(at(7, 0))) == :accepted
   world.set_pace(:pause)
   world.step(20)
   world.choose(:tower)
-  expect world.ask(vec2(20.5, 13.5)) is none
+  expect world.tap(:square(at(20, 13))) == :accepted
   world.set_pace(:hurry)
   var sightings = 0
   for _ in 0..100 {
@@ -286,15 +288,14 @@ test "a camera that follows keeps ahead of hurried towers, wherever in its view 
   slope = any_slope(edit rng)
   var world = World(slope, seed)
   world.camera.resize(any_window(edit rng))
-  expect world.invite(vec2(7, 0)) is none
+  expect world.tap(:square(at(7, 0))) == :accepted
   world.set_pace(:pause)
   world.step(20)
   for _ in 0..6 {
     x = rng.between(4, columns - 1)
-    place = vec2(F32(x), F32(slope.height(x) + rng.below(6))) + 0.5
-    if not world.camera.sees(place) { continue }
-    world.choose(:tower)
-    if world.ask(place) is not none { continue }
+    spot = at(x, slope.height(x) + rng.below(6))
+    if not world.camera.sees(middle_of(spot)) { continue }
+    if ask_for(edit world, :tower, spot) != :accepted { continue }
     world.set_pace(:hurry)
     for _ in 0..40 {
       world.step(0.1)
@@ -310,9 +311,9 @@ test "a camera that follows keeps a spire in view as its tower is raised to the 
   window = each(vec2(1440, 900), vec2(360, 640), vec2(3000, 500))
   var world = World(slope_of(x => x * 2 - 12), 7)
   world.camera.resize(window)
-  expect world.invite(vec2(7, 0)) is none
+  expect world.tap(:square(at(7, 0))) == :accepted
   world.choose(:tower)
-  expect world.ask(vec2(20.5, 25.5)) is none
+  expect world.tap(:square(at(20, 25))) == :accepted
   world.choose(:tower)
   world.set_pace(:hurry)
   for top in 29..=31 {
@@ -322,7 +323,7 @@ test "a camera that follows keeps a spire in view as its tower is raised to the 
       expect world.tiles.all(tile => tile.look != :spire or world.camera.sees_spire(tile.corner))
     }
 
-    expect world.ask(vec2(20.5, 25.5)) == if top < 31 { none } else { some(:too_tall) }
+    expect world.tap(:square(at(20, 25))) == if top < 31 { :accepted } else { :refused(:too_tall) }
   }
 }
 
@@ -350,8 +351,7 @@ fn cliff_town(edit rng: Rng) -> World {
   slope = cliff(edge, top: top)
   var world = World(slope, rng.below(1000))
   for choice in [Choice.family, :tower, :piazza] {
-    world.choose(choice)
-    _ = world.ask(vec2(F32(edge + rng.below(6)), F32(slope.height(edge))) + 0.5)
+    _ = ask_for(edit world, choice, at(edge + rng.below(6), slope.height(edge)))
   }
 
   pieces = world.growth.queue.size + rng.below(40)

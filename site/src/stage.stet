@@ -12,7 +12,7 @@ import ./hills { Hill }
 import ./places { middle_of, spot_at }
 import ./rules/grid { Spot, columns, rows }
 import ./rules/slope { Slope }
-import ./world { Choice, Pace, Pointer, World }
+import ./world { Answer, Choice, Pace, Pointer, Target, World }
 
 pub var world = World(Hill.headland.slope(), new_seed())
 pub var has_gpu: Bool? = none
@@ -72,7 +72,7 @@ fn new_seed() -> Int {
 
 pub fn start_on(slope: Slope) { @world.start_on(slope, new_seed()) }
 pub fn set_panel(element: HTMLElement) { @panel = element }
-pub fn settle_midway() { _ = ask(vec2(F32(columns) / 2, 0)) }
+pub fn settle_midway() { _ = tap(:square(Spot { x: columns / 2, y: 0 })) }
 pub fn set_pace(pace: Pace) { @world.set_pace(pace) }
 pub fn follow_town() { @world.camera.release() }
 pub fn toggle_claims() { @world.shows_claims = not @world.shows_claims }
@@ -85,6 +85,15 @@ pub fn choose(choice: Choice) {
 fn point(pointer: Pointer?) {
   @world.pointer = pointer
   @world.look_ahead()
+}
+
+fn tap(target: Target) -> Answer {
+  answer = @world.tap(target)
+  if answer is :refused(objection) {
+    toasts.show(claims.explain(objection, @world.growth.promised))
+  }
+
+  answer
 }
 
 fn place_under(x: F64, y: F64) -> Vec2 { @world.camera.place_under(vec2(F32(x), F32(y))) }
@@ -114,15 +123,12 @@ fn move_camera(motion: gestures.Motion) {
   @world.camera.drag(to - vec2(F32(motion.dx), F32(motion.dy)), to, F32(motion.scale))
 }
 
-// A finger can't hover, so its tap on a house, a work or a claim points at that, unless the tap is
-// accepted.
-fn tap(event: PointerEvent) {
+fn lift_pointer(event: PointerEvent) {
+  if not @pointers.lift(event) { return }
   at = vec2(F32(event.x), F32(event.y))
-  place = @world.place_meant(at)
-  is_accepted = ask(place, from: at)
+  answer = tap(:point(at))
   if not event.touch { return point(:hovering(at)) }
-  picks = not is_accepted and claims.on(@world.growth, spot_at(place)) is not none
-  point(if picks { :picking(spot_at(place)) } else { none })
+  point(if answer == :accepted { none } else { @world.picked_by_finger(at) })
 }
 
 fn press_key(event: KeyEvent) {
@@ -166,20 +172,8 @@ fn zoom_at_cursor(zoom: F32) {
 
 // A cursor that's hidden is only shown, so that nobody is invited to a place that wasn't seen.
 fn tap_at_cursor() {
-  if @world.pointer is some(:steering(spot)) { _ = ask(middle_of(spot)) }
+  if @world.pointer is some(:steering(spot)) { _ = tap(:square(spot)) }
   steer(0, 0)
-}
-
-// Says whether the tap was accepted. One on a room or a tower only points at it, unless it asks for
-// a raise. A mouse's or a finger's comes `from` a point of the window.
-fn ask(place: Vec2, from: Vec2? = none) -> Bool {
-  standing = @world.growth.town.layout.pieces.get(spot_at(place))
-  is_building = standing is some(:room(_) | :gateway | :shaft | :belfry)
-  if is_building and not @world.asks_for_raise(place) { return false }
-  answer = if from is some(at) { @world.tap(at) } else { @world.ask(place) }
-  objection = answer else return true
-  toasts.show(claims.explain(objection, @world.growth.promised))
-  false
 }
 
 pub view Stage() {
@@ -190,7 +184,7 @@ pub view Stage() {
     on.mount={@screen = element}
     on.pointerdown={press_pointer(event)}
     on.pointermove={move_pointer(event)}
-    on.pointerup={if @pointers.lift(event) { tap(event) }}
+    on.pointerup={lift_pointer(event)}
     on.pointerleave={if not event.touch { @world.pointer = none }}
     on.wheel.prevent={if @has_picture { move_camera(gestures.wheel(event, always_zooms: true)) }}
     on.pointercancel={@pointers.cancel(event)}

@@ -19,10 +19,10 @@ test "a villager walks down, rests, walks home and goes in" {
 
 test "nobody walks through rock, or through a stranger's room" {
   var world = World(Hill.saddle.slope(), 1)
-  _ = world.invite(vec2(30, 0))
+  _ = world.tap(:square(at(30, 0)))
   if each("plain", "with a piazza") != "plain" {
     world.choose(:piazza)
-    expect world.ask(vec2(20.5, 13.5)) is none
+    expect world.tap(:square(at(20, 13))) == :accepted
   }
 
   world.step(100)

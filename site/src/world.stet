@@ -5,11 +5,11 @@ import ./camera { Camera }
 import ./claims { Claim }
 import ./draw/tiles { Tile }
 import ./places { middle_of, spot_at }
-import ./planning/growth { Growth, follows_plan, only_grows, plan_of_tap }
-import ./planning/orders { PublicWork }
+import ./planning/growth { Growth, follows_plan, only_grows }
 import ./planning/plans { Placement }
 import ./planning/queue { has_every_building }
 import ./planning/raises
+import ./planning/requests { Request }
 import ./repeats { Repeats }
 import ./rules/grid { Spot, columns }
 import ./rules/layout { squares_of }
@@ -17,9 +17,10 @@ import ./rules/slope { Slope, shore_columns }
 import ./rules/town { Objection }
 import ./villagers { Villager }
 
+part world/pointing, world/taps
+
 const seconds_per_piece: F32 = 1.2
 pub const delivery_seconds: F32 = 1.4
-const protest_seconds: F32 = 4
 
 pub table Pace | speed: F32 {
   rewind       | 7
@@ -27,23 +28,6 @@ pub table Pace | speed: F32 {
   build        | 1
   hurry        | 6
 }
-
-// What a tap asks for.
-pub table Choice | label: Str   | noun: Str    | work: PublicWork? {
-  family         | "Family"     | "home"       | none
-  piazza         | "Piazza"     | "piazza"     | PublicWork.piazza
-  tower          | "Bell tower" | "bell tower" | PublicWork.tower
-}
-
-// A claim that the viewer's tap ran into.
-data Refusal { cause: Claim, at: F32 }
-
-// What a tap on one square would build, which takes too long to work out for every frame.
-data Preview { choice: Choice, wish: Spot, plan: List<Placement>? }
-
-// A mouse hovers over a point of the window. A finger picks a square, and the arrow keys steer to
-// one, which stays the same however the camera moves.
-pub type Pointer = hovering(Vec2) | picking(Spot) | steering(Spot)
 
 // `tiles` is the town's picture, and `effort` is how near the masons are to their next piece.
 // `pieces_shown` is none if the picture is out of date.
@@ -57,7 +41,7 @@ pub type World {
   pub readonly pace: Pace = :build,
   pub readonly choice: Choice = :family,
   pub shows_claims: Bool = false,
-  refusal: Refusal? = none,
+  latest_protest: Protest? = none,
   preview: Preview? = none,
   repeats: Repeats = Repeats(),
   built_at: Map<Spot, F32> = Map(),
@@ -71,7 +55,7 @@ pub type World {
   }
   // A preview is never out of date.
   claim if @preview is some(kept) {
-    @growth.is_founded() and kept.plan == plan_of_tap(@growth.promised, kept.choice.work, kept.wish)
+    @growth.is_founded() and kept.plan == kept.request.plan(@growth.promised)
   }
   // A town begins with a family.
   claim @growth.is_founded() or @choice == :family
@@ -109,110 +93,6 @@ pub fn World.sculpt(edit self, from: Vec2, to: Vec2) {
   @growth = Growth(slope, @seed)
 }
 
-// Where a tap asks a family to settle. The first goes to the ground above or below the place.
-fn World.wish_at(self, place: Vec2) -> Spot {
-  if @growth.is_founded() { return spot_at(place) }
-  x = spot_at(place).x.clamp(shore_columns, columns - 1)
-  Spot { x, y: @growth.town.layout.slope.height(x) }
-}
-
-pub fn World.choose(edit self, choice: Choice) {
-  if @growth.is_founded() and choice != @choice { (@choice, @repeats) = (choice, Repeats()) }
-}
-
-pub fn World.asks_for_raise(self, place: Vec2) -> Bool {
-  raises.asks_for_raise(@growth.promised, @choice.work, spot_at(place))
-}
-
-// The place that's meant by a point of the window, whether it's tapped or only pointed at.
-pub fn World.place_meant(self, point: Vec2) -> Vec2 {
-  if @repeats.tower_for(point, @camera, @growth.promised) is some(gateway) {
-    return middle_of(gateway)
-  }
-
-  @camera.place_under(point)
-}
-
-// A tap of a mouse or a finger.
-pub fn World.tap(edit self, point: Vec2) -> Objection? {
-  // It promises just what pointing there showed.
-  claim if old @outline() is some(shown)
-      and identical(old @pointer, some(Pointer.hovering(point))) {
-    follows_plan(shown, result is none, old @growth, @growth)
-  }
-
-  place = @place_meant(point)
-  (is_repeat, is_raise) =
-    (@repeats.tower_for(point, @camera, @growth.promised) is not none, @asks_for_raise(place))
-  objection = @ask(place)
-  if is_repeat or (is_raise and objection is none) {
-    @repeats.remember(point, spot_at(place), @camera, @time)
-  }
-
-  objection
-}
-
-// A tap on a place, which asks for whatever is chosen.
-pub fn World.ask(edit self, place: Vec2) -> Objection? {
-  // It promises just what pointing there showed.
-  claim if old @outline() is some(shown) and old @aim() == spot_at(place) {
-    follows_plan(shown, result is none, old @growth, @growth)
-  }
-
-  claim if result is none {
-    @choice == (if old @asks_for_raise(place) { Choice.tower } else { :family })
-      and @pace is :build | :hurry
-  } else {
-    identical(@growth, old @growth) and @pace == old @pace and @choice == old @choice
-  }
-
-  // Any tap that asks for a raise is answered as one, whether or not it was pointed first.
-  claim if old @asks_for_raise(place) {
-    follows_plan(
-      plan_of_tap(old @growth.promised, :tower, spot_at(place)),
-      result is none,
-      old @growth,
-      @growth,
-    )
-  }
-
-  if @asks_for_raise(place) { return @raise(spot_at(place)) }
-  kind = @choice.work else return @invite(place)
-  objection = @growth.order(kind, spot_at(place))
-  if objection is none { (@choice, @preview) = (:family, none) }
-  @respond(objection)
-}
-
-pub fn World.invite(edit self, place: Vec2) -> Objection? {
-  claim if result is none {
-    @growth.promised.families == old @growth.promised.families + 1 and @pace is :build | :hurry
-  } else {
-    identical(@growth, old @growth) and @pace == old @pace
-  }
-
-  objection = @growth.invite(@wish_at(place))
-  if objection is none { @preview = none }
-  @respond(objection)
-}
-
-fn World.raise(edit self, storey: Spot) -> Objection? {
-  proved require raises.asks_for_raise(@growth.promised, :tower, storey)
-
-  objection = @growth.raise(storey)
-  if objection is none { @preview = none }
-  @respond(objection)
-}
-
-fn World.respond(edit self, to_tap: Objection?) -> Objection? {
-  objection = to_tap else {
-    if @pace != :hurry { @pace = :build }
-    return none
-  }
-
-  @refusal = claims.behind(objection).map(cause => Refusal { cause, at: @clock() })
-  objection
-}
-
 // A press of Rewind that withdraws anything stops there. Only a running rewind takes anything down,
 // and none begins by itself, so all that the press leaves stands however long the viewer waits.
 pub fn World.set_pace(edit self, pace: Pace) {
@@ -231,82 +111,6 @@ pub fn World.set_pace(edit self, pace: Pace) {
   } else {
     @pace = pace
   }
-}
-
-pub fn World.protest(self) -> Claim? {
-  refusal = try @refusal
-  if @clock() < refusal.at + protest_seconds { refusal.cause } else { none }
-}
-
-pub fn World.pointed_place(self) -> Vec2? {
-  match try @pointer {
-    :hovering(point) => @place_meant(point)
-    :picking(spot) | :steering(spot) => middle_of(spot)
-  }
-}
-
-pub fn World.pointed_claim(self) -> Claim? {
-  spot = spot_at(try @pointed_place())
-  if @choice == :piazza {
-    claims.on(@growth, spot, against: :piazza)
-  } else {
-    claims.on(@growth, spot)
-  }
-}
-
-// The claim that would refuse a raise of the tower that's pointed at.
-pub fn World.claim_against_raise(self) -> Claim? {
-  place = try @pointed_place()
-  if not @asks_for_raise(place) { return none }
-  claims.behind(try raises.objection_by_law(@growth.promised, spot_at(place)))
-}
-
-// The place that a mouse or the keys would tap. A finger doesn't aim first.
-fn World.aimed_place(self) -> Vec2? {
-  if @pointer is some(:picking(_)) { none } else { @pointed_place() }
-}
-
-// That place's square, in a founded town.
-fn World.aim(self) -> Spot? {
-  if not @growth.is_founded() { return none }
-  spot_at(try @aimed_place())
-}
-
-// Works out what a tap would build, if the aim, the choice or the promised town has changed.
-pub fn World.look_ahead(edit self) {
-  // Pointing changes nothing else.
-  claim identical(self, World { ..old self, preview: @preview })
-  claim if @aim() is some(wish) {
-    @outline() == plan_of_tap(@growth.promised, @choice.work, wish)
-  }
-
-  wish = @aim() else return
-  if @preview is some(kept) and kept.choice == @choice and kept.wish == wish { return }
-  plan = plan_of_tap(@growth.promised, @choice.work, wish)
-  @preview = Preview { choice: @choice, wish, plan }
-}
-
-// All that a tap would build, if it would be accepted.
-pub fn World.outline(self) -> List<Placement>? {
-  kept = try @preview
-  if kept.choice == @choice and kept.wish == @aim() { kept.plan } else { none }
-}
-
-// The squares that are spoken for and still empty. Before there's a town, it's the one that a tap
-// would ask for.
-pub fn World.plots(self) -> List<Spot> {
-  // On a bare hill, a mouse or the keyboard's cursor outlines one square, and nothing else does.
-  claim if not @growth.is_founded() {
-    result.size == (if @pointer is some(:hovering(_) | :steering(_)) { 1 } else { 0 })
-  }
-
-  if not @growth.is_founded() and @aimed_place() is some(place) { return [@wish_at(place)] }
-
-  awaiting_stone = @growth.town.layout.pieces.keys().filter(spot => @age_of(spot) < 0)
-  waiting = awaiting_stone + @growth.queue.map(placement => placement.spot)
-  waiting.flat_map(spot => {
-    squares_of(spot, @growth.promised.layout.pieces.get(spot) else panic("it's promised"))
-  })
 }
 
 // It's negative while the piece's stone is still on its way.

@@ -46,7 +46,7 @@ fn wells_of(town: Town, is_wanted: fn(Int) -> Bool) -> List<(Int, Int)> {
 test "wells are drawn only when they're asked for, and no square twice however many share it" {
   set_time_limit(120s)
   var world = World(Hill.all[each(0..3)].slope(), 7)
-  expect world.invite(vec2(24, 0)) is none
+  expect world.tap(:square(at(24, 0))) == :accepted
   world.step(150)
   town = copy world.growth.promised
   expect wells_drawn(world) == [] and town.routes.size >= 10

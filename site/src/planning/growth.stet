@@ -16,11 +16,9 @@ import ./queue {
   raises_a_tower, queues_join,
 }
 import ./raises
+import ./requests { Request, objection_to_home, tap_reach }
 import ./shapes { home_has_one_door, is_home_near, is_work_near, work_has_no_door, work_is_whole }
 import ./trial { town_after }
-
-// How far from a tap a home or a public work may be. The first family goes as far as it has to.
-const tap_reach = 2
 
 // An accepted tap, and the family that it brought.
 data Invitation { wish: Spot, family: Int }
@@ -111,30 +109,6 @@ pub fn Growth.had_belfry_at(self, spot: Spot) -> Bool {
 // Newcomers like to be near this.
 fn Growth.heart(self) -> Spot { @invitations.last()?.wish else harbor }
 
-// All that a tap would add to a founded town's queue, for a public work or else for a family. It's
-// none if the tap would be refused.
-pub fn plan_of_tap(promised: Town, work: PublicWork?, wish: Spot) -> List<Placement>? {
-  if raises.asks_for_raise(promised, work, wish) {
-    if raises.objection_to_tap(promised, wish) is not none { return none }
-    return [raises.raise_from(promised, wish)]
-  }
-
-  if work is some(kind) {
-    if orders.objection_at(promised, kind, wish) is not none { return none }
-    return Planner(promised).work_near(kind, wish, within: tap_reach)
-  }
-
-  if objection_to_home(promised, wish) is not none { return none }
-  Planner(promised).home_near(promised.families, wish, within: tap_reach)
-}
-
-fn objection_to_home(promised: Town, wish: Spot) -> Objection? {
-  objection = try promised.objection(wish, :room(Room { family: promised.families }), [])
-
-  // The family can build its own support.
-  if objection == :unsupported { none } else { objection }
-}
-
 // The tap was accepted just if there was a plan, and has added that to the queue.
 pub spec fn follows_plan(
   plan: List<Placement>?,
@@ -195,7 +169,7 @@ pub fn Growth.invite(edit self, wish: Spot) -> Objection? {
   }
 
   claim if old @is_founded() {
-    follows_plan(plan_of_tap(old @promised, none, wish), result is none, old self, self)
+    follows_plan(Request.home(wish).plan(old @promised), result is none, old self, self)
   }
 
   if @is_spoken_for(wish) { return :spoken_for }
@@ -243,8 +217,7 @@ pub fn Growth.order(edit self, kind: PublicWork, wish: Spot) -> Objection? {
     result is none
   }
 
-  claim raises.asks_for_raise(old @promised, kind, wish)
-    or follows_plan(plan_of_tap(old @promised, kind, wish), result is none, old self, self)
+  claim follows_plan(Request.work(kind, wish).plan(old @promised), result is none, old self, self)
 
   if @is_spoken_for(wish) { return :spoken_for }
   if orders.objection_at(@promised, kind, wish) is some(objection) { return objection }
@@ -261,7 +234,7 @@ pub fn Growth.order(edit self, kind: PublicWork, wish: Spot) -> Objection? {
 
 // Promises one more storey to the tower that this one is part of, as a project of its own.
 pub fn Growth.raise(edit self, storey: Spot) -> Objection? {
-  proved require raises.asks_for_raise(@promised, :tower, storey)
+  proved require raises.is_storey(@promised, storey)
   claim if result is not none { identical(self, old self) }
   claim identical(@town, old @town)
   claim @promised.families == old @promised.families and @heart() == old @heart()
@@ -285,7 +258,7 @@ pub fn Growth.raise(edit self, storey: Spot) -> Objection? {
     raises.answers_raise(result, old @promised, top)
   }
 
-  claim follows_plan(plan_of_tap(old @promised, :tower, storey), result is none, old self, self)
+  claim follows_plan(Request.raise(storey).plan(old @promised), result is none, old self, self)
 
   if raises.objection_to_tap(@promised, storey) is some(objection) { return objection }
   spec earlier = @promised

@@ -8,20 +8,19 @@ import ./plans { Placement }
 import ./survey { Survey }
 import ./ways { Ways }
 
-// A tap for a tower that's on one asks for it to be raised.
-pub fn asks_for_raise(town: Town, kind: PublicWork?, wish: Spot) -> Bool {
-  kind == some(:tower) and town.layout.pieces.get(wish)?.is_storey() == true
+pub fn is_storey(town: Town, spot: Spot) -> Bool {
+  town.layout.pieces.get(spot)?.is_storey() == true
 }
 
 // The new belfry for the tower that this storey is part of.
 pub fn raise_from(town: Town, storey: Spot) -> Placement {
   claim result.piece == :belfry and result.spot.x == storey.x
-  claim if asks_for_raise(town, :tower, storey) and meaning.has_whole_towers(town.layout) {
+  claim if is_storey(town, storey) and meaning.has_whole_towers(town.layout) {
     meaning.is_raise(town.layout, result.spot, :belfry)
   }
 
   var spot = storey
-  while town.layout.pieces.get(spot)?.is_storey() == true {
+  while is_storey(town, spot) {
     invariant spot == storey
       or meaning.piece_at(town.layout, spot.x, spot.y - 1) is some(:gateway | :shaft | :belfry)
 

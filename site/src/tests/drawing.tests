@@ -3,6 +3,7 @@ import random { Rng }
 import shading { vec2 }
 import test_tabs { BrowserTab, css, wait }
 import ../hills { Hill }
+import ../rules/grid { at }
 import ../rules/slope { Slope }
 import ../world { World }
 import ./helpers/pixels { color_at, look }
@@ -23,7 +24,7 @@ test "a quick stroke shapes every column that it crosses, apart from the shore" 
 
 test "the hill can't be redrawn under a town, but can once that's been rewound" {
   var world = World(Slope.level(), 1)
-  _ = world.invite(vec2(20, 9))
+  _ = world.tap(:square(at(20, 9)))
   for _ in 0..20 { world.step(1) }
   world.sculpt(vec2(20, 9), vec2(20, 9))
   expect heights(world, 20, 20) == [1] and not world.tiles.is_empty()

@@ -1,6 +1,5 @@
 // A town that's left to grow by itself.
 import random
-import shading { vec2 }
 import test_tabs { becomes_true }
 import ../hills { Hill }
 import ../planning/growth { Growth }
@@ -102,7 +101,7 @@ test "one tap always grows the same town at the same pace, for the same slope an
   (hill, seed, digest) =
     each((Hill.headland, 7, 483909836), (Hill.cliffs, 8, 321626887), (Hill.saddle, 9, 338124980))
   var world = World(hill.slope(), seed)
-  _ = world.invite(vec2(30, 13))
+  _ = world.tap(:square(at(30, 13)))
   expect story_of(edit world) == digest
 }
 

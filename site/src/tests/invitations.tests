@@ -1,9 +1,7 @@
 // Inviting families.
 import random
-import shading { vec2 }
 import test_tabs { wait }
 import ../hills { Hill }
-import ../places { middle_of }
 import ../planning/growth { Growth, heart_of, with_stone_left }
 import ../rules/grid { Spot, at, columns }
 import ../rules/slope { Slope, shore_columns }
@@ -70,12 +68,12 @@ test "a tap is refused for want of stone if there's enough for its room but not 
 
 test "a waiting family's plots and claims are kept for it" {
   var world = tapped([at(30, 13)])
-  expect world.invite(vec2(12.5, 3.5)) == some(:blocks(at(30, 13)))
+  expect world.tap(:square(at(12, 3))) == :refused(:blocks(at(30, 13)))
   expect world.protest() == some(:path(at(30, 13)))
-  expect world.invite(vec2(29.5, 15.5)) == some(:shades(at(30, 13)))
+  expect world.tap(:square(at(29, 15))) == :refused(:shades(at(30, 13)))
   expect world.protest() == some(:sky(at(30, 13)))
-  expect world.invite(vec2(29.5, 31.5)) == some(:shades(at(30, 13)))
-  for plot in world.plots() { expect world.invite(middle_of(plot)) == some(:spoken_for) }
+  expect world.tap(:square(at(29, 31))) == :refused(:shades(at(30, 13)))
+  for plot in world.plots() { expect world.tap(:square(plot)) == :refused(:spoken_for) }
   build_rooms(edit world, 1)
   expect rooms_of(world) == [(at(30, 13), 0)]
 }

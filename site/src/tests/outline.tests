@@ -1,9 +1,7 @@
 // The outline of what a tap would build.
 import random
-import shading { vec2 }
 import test_tabs { css, wait }
 import ../hills { Hill }
-import ../places { middle_of }
 import ../rules/grid { at }
 import ../rules/slope { Slope }
 import ../world { Choice, Pace, World }
@@ -23,7 +21,7 @@ test "pointing outlines what a tap would build, and the building is bolder, then
   expect stairs.size == 8 and outlined(world, true) == [at(24, 9)]
   aim_at(edit world, :piazza, at(20, 9))
   expect outlined(world, true) == [at(24, 9), at(19, 9), at(20, 9), at(21, 9)]
-  expect world.ask(vec2(20.5, 9.5)) is none
+  expect world.tap(:square(at(20, 9))) == :accepted
   waiting = outlined(world, true)
   expect waiting == [at(24, 9), at(19, 9), at(20, 9), at(21, 9)]
 
@@ -61,7 +59,7 @@ test "as the town changes under a pointer, a tap always promises just what was l
   slope = any_hill(edit rng)
   var world = World(slope, seed), spot = at(0, 0)
   for _ in 0..40 {
-    if not world.growth.is_founded() { expect world.ask(vec2(20, 0)) is none }
+    if not world.growth.is_founded() { expect world.tap(:square(at(20, 0))) == :accepted }
     if rng.chance(0.4) {
       x = rng.between(4, 30)
       spot = at(x, slope.height(x) + rng.below(5))
@@ -74,7 +72,7 @@ test "as the town changes under a pointer, a tap always promises just what was l
     if not world.growth.is_founded() { continue }
 
     var after: World = copy world
-    is_accepted = after.ask(middle_of(spot)) is none
+    is_accepted = after.tap(:square(spot)) == :accepted
     added = after.growth.queue[world.growth.queue.size..]
     expect is_accepted == (world.outline() is not none) and added == (world.outline() else [])
     if rng.chance(0.2) { world = after }
@@ -84,7 +82,7 @@ test "as the town changes under a pointer, a tap always promises just what was l
 test "pointing everywhere with each choice leaves the town to end as it would have" {
   set_time_limit(120s)
   var world = World(Hill.headland.slope(), 7), rng = random.new(1), shown = Set<Choice>()
-  expect world.ask(vec2(24, 0)) is none
+  expect world.tap(:square(at(24, 0))) == :accepted
   while not world.growth.is_finished {
     x = rng.between(4, 47)
     y = world.growth.town.layout.slope.height(x) + rng.below(8)
@@ -96,7 +94,7 @@ test "pointing everywhere with each choice leaves the town to end as it would ha
   town = copy world.growth.town
   expect town == finished_world(Hill.headland.slope()).growth.town and shown.size == 3
   expect (town.families, rooms_of(world).size, town.quarry) == (26, 168, 8)
-  expect ask_for(edit world, :piazza, at(5, 20)) == some(:no_stone)
+  expect ask_for(edit world, :piazza, at(5, 20)) == :refused(:no_stone)
 }
 
 // ## On the page

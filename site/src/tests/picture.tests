@@ -4,7 +4,7 @@ import test_tabs { BrowserTab, wait }
 import ../claims
 import ../draw/marks
 import ../hills { Hill }
-import ../places { middle_of, spot_at }
+import ../places { spot_at }
 import ../rules/grid { Spot, at }
 import ../rules/pieces { Piece }
 import ../rules/slope { Slope }
@@ -41,7 +41,7 @@ test "a room that's taken back while its stone is in the air leaves no villagers
   var world = World(Slope.level(), 1)
   for family, x in [20, 30] {
     world.set_pace(:hurry)
-    expect world.invite(middle_of(at(x, 1))) is none
+    expect world.tap(:square(at(x, 1))) == :accepted
     while world.growth.families() == family { world.step(0.01) }
     world.set_pace(:pause)
     world.step(0.6)
@@ -70,7 +70,7 @@ test "whatever the viewer does, the picture and the words are about the town tha
     spot = at(x, slope.height(x) + rng.below(4))
     if rng.chance(0.3) {
       if seed % 2 == 1 { world.choose(Choice.all[rng.below(3)]) }
-      if world.ask(middle_of(spot)) is some(objection) {
+      if world.tap(:square(spot)) is :refused(objection) {
         expect claims.explain(objection, world.growth.promised) != ""
       }
     } else if rng.chance(0.4) {

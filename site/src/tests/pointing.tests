@@ -1,6 +1,5 @@
 // Pointing at houses, works and claims.
 import random
-import shading { vec2 }
 import test_tabs { BrowserTab, css, wait }
 import ../claims
 import ../draw/marks
@@ -15,26 +14,26 @@ import ./helpers/tabs {
   tap, touch, wait_for_families,
 }
 import ./helpers/worlds {
-  ask_for, bright_marks, build_rooms, build_until, tapped, words_at, world_with_orders,
+  ask_for, bright_marks, build_rooms, build_until, refusal_at, tapped, words_at, world_with_orders,
 }
 
 test "works and their claims are named when they're pointed at" {
   var world = world_with_orders()
-  expect ask_for(edit world, :tower, at(29, 13)) is none
+  expect ask_for(edit world, :tower, at(29, 13)) == :accepted
   if each("waiting", "built") == "built" { build_until(edit world, at(29, 17)) }
   expect words_at(world, at(19, 9)) == "A piazza, with a fountain."
   expect words_at(world, at(14, 6)) == "A bell tower, with 5 storeys."
   expect words_at(world, at(20, 15)) == "This sky belongs to the piazza."
   expect words_at(world, at(10, 8)) == "This sky belongs to the bell tower."
   expect words_at(world, at(26, 11)) == "This is the bell tower's way to the harbor."
-  expect claims.explain(world.ask(vec2(26.5, 11.5)) else panic("accepted"), world.growth.promised)
+  expect refusal_at(edit world, :family, at(26, 11))
     == "That would block the bell tower's way to the harbor."
 }
 
 test "where an older tower's sky crosses a piazza's, the one that would refuse the tap is named" {
   var world = tapped([at(24, 9)])
-  expect ask_for(edit world, :tower, at(29, 13)) is none
-  expect ask_for(edit world, :piazza, at(20, 9)) is none
+  expect ask_for(edit world, :tower, at(29, 13)) == :accepted
+  expect ask_for(edit world, :piazza, at(20, 9)) == :accepted
   expect words_at(world, at(20, 17)) == "This sky belongs to the bell tower."
   world.choose(:piazza)
   expect words_at(world, at(20, 17)) == "This sky belongs to the piazza."
@@ -45,9 +44,9 @@ test "a street that bridges a well is pointed at and tapped as any other street 
   promised = copy world.growth.promised
   bridges = world.plots().filter(plot => promised.window_claiming(plot, :terrace) is not none)
   expect not bridges.is_empty()
-  for answer in [Objection.spoken_for, :taken] {
+  for objection in [Objection.spoken_for, :taken] {
     for bridge in bridges {
-      expect world.invite(middle_of(bridge)) == answer
+      expect world.tap(:square(bridge)) == :refused(objection)
       expect claims.on(world.growth, bridge) is none | some(:path(_))
     }
 
@@ -68,14 +67,15 @@ test "any claim that would refuse a tap is named and drawn beforehand, to a view
     var spot = at(x, slope.height(x) + rng.below([3, 3, 30][rng.below(3)]))
     if seed % 2 == 1 { world.choose(Choice.all[rng.below(3)]) }
     var pointing: World = copy world, asking: World = copy world
-    held = claims.behind(world.ask(middle_of(spot)) else continue) else continue
+    :refused(objection) = world.tap(:square(spot)) else continue
+    held = claims.behind(objection) else continue
     pointing.pointer = :picking(spot)
     asking.shows_claims = true
 
     // A work's own squares point at both of its claims. A claim against a raise isn't on the square
     // that's pointed at, so it's drawn, but the tower is named.
     pointed = pointing.pointed_claim() else panic("nothing is named")
-    is_raise = pointing.asks_for_raise(middle_of(spot))
+    is_raise = pointing.pointed_request() is some(:raise(_))
     if is_raise {
       expect pointed == :work(spot)
     } else {

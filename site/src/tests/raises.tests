@@ -3,7 +3,6 @@ import random
 import shading { vec2 }
 import test_tabs { BrowserTab, css, wait }
 import ../draw/marks
-import ../places { middle_of }
 import ../planning/growth { Growth, heart_of, with_stone_left }
 import ../planning/plans { Placement }
 import ../planning/survey { Survey, spot_of_index, square_count }
@@ -91,10 +90,10 @@ test "a raise needs 4 blocks that aren't promised" {
 test "a raise wakes a finished town" {
   set_time_limit(120s)
   var world = tapped([at(24, 9)])
-  expect ask_for(edit world, :tower, at(47, 21)) is none
+  expect ask_for(edit world, :tower, at(47, 21)) == :accepted
   run_to_end(edit world)
   stone = copy world.growth.town.quarry
-  expect ask_for(edit world, :tower, at(47, 23)) is none
+  expect ask_for(edit world, :tower, at(47, 23)) == :accepted
   world.step(1.2)
   expect world.growth.town.quarry == stone - 4
 }
@@ -103,10 +102,10 @@ test "as many towers as fit are raised as far as they go, all at once, and built
   set_time_limit(120s)
   slope = slope_of(x => x / 2 - 2)
   var world = World(slope, 7), raises = 0
-  expect world.invite(vec2(47, 0)) is none
+  expect world.tap(:square(at(47, 0))) == :accepted
   for x in 4..columns { _ = ask_for(edit world, :tower, at(x, slope.height(x))) }
   for gateway in world.growth.promised.routes.keys()[1..].reversed() {
-    while ask_for(edit world, :tower, gateway) is none { raises += 1 }
+    while ask_for(edit world, :tower, gateway) == :accepted { raises += 1 }
   }
 
   promised = copy world.growth.promised
@@ -196,7 +195,7 @@ test "pointing at any storey outlines the square above the belfry, until the tow
       expect outlined(world, true).has(at(14, top + 1)) == (top < 15)
     }
 
-    expect world.ask(vec2(14.5, 4.5)) == if top < 15 { none } else { some(:too_tall) }
+    expect world.tap(:square(at(14, 4))) == if top < 15 { :accepted } else { :refused(:too_tall) }
   }
 
   expect world.choice == :tower and words_at(world, at(14, 6)) == "A bell tower, with 12 storeys."
@@ -207,7 +206,7 @@ test "with Family or Piazza chosen, a waiting tower is spoken for, and so is its
   for choice in [Choice.family, :piazza] {
     for y in 4..=9 {
       aim_at(edit world, choice, at(14, y))
-      expect world.outline() is none and world.ask(middle_of(at(14, y))) == some(:spoken_for)
+      expect world.outline() is none and world.tap(:square(at(14, y))) == :refused(:spoken_for)
     }
   }
 }
@@ -223,7 +222,7 @@ test "a window that has come to look over a tower refuses its raise, and is show
     expect world.outline() is none and bright_marks(world).has(wedge_mark) == (choice == :tower)
   }
 
-  expect world.ask(vec2(14.5, 4.5)) == some(:shades(at(15, 9)))
+  expect world.tap(:square(at(14, 4))) == :refused(:shades(at(15, 9)))
   expect world.protest() == some(:sky(at(15, 9))) and world.growth.is_finished
 }
 

@@ -16,14 +16,14 @@ test "a tower that's raised seven times from one point of the window ends with i
   var world = tapped([at(24, 9)])
   window = vec2(1120, 760)
   world.camera.resize(window)
-  expect ask_for(edit world, :tower, at(26, 11)) is none
+  expect ask_for(edit world, :tower, at(26, 11)) == :accepted
   world.set_pace(:pause)
   world.step(20)
   world.choose(:tower)
-  expect spot_at(world.place_meant(vec2(966, 276))) == at(26, 13)
+  expect world.spot_meant(:point(vec2(966, 276))) == at(26, 13)
   stone = copy world.growth.promised.quarry
   for k in 0..9 {
-    expect world.tap(vec2(966, 276)) == if k < 7 { none } else { some(:too_tall) }
+    expect world.tap(:point(vec2(966, 276))) == if k < 7 { :accepted } else { :refused(:too_tall) }
     world.step(0.5)
   }
 
@@ -38,11 +38,11 @@ test "a repeated tap still finds its tower once Rewind has withdrawn the storey 
   var world = world_with_raises(0)
   world.camera.resize(vec2(1120, 760))
   build_until(edit world, at(14, 8))
-  expect world.ask(vec2(14.5, 6.5)) is none
+  expect world.tap(:square(at(14, 6))) == :accepted
   point = world.camera.point_over(vec2(14.5, 9.5))
-  expect world.tap(point) is none
+  expect world.tap(:point(point)) == :accepted
   world.set_pace(:rewind)
-  expect world.tap(point) is none
+  expect world.tap(:point(point)) == :accepted
     and world.growth.queue == [Placement { spot: at(14, 9), piece: :belfry }]
 }
 
@@ -52,7 +52,7 @@ fn expect_tap_goes_to(edit world: World, point: Vec2, place: Vec2) {
   world.look_ahead()
   var twin: World = copy world
   (shown, queued) = (world.outline() else [], world.growth.queue.size)
-  expect world.tap(point) == twin.ask(place)
+  expect world.tap(:point(point)) == twin.tap(:square(spot_at(place)))
   expect world.growth.promised == twin.growth.promised and world.choice == twin.choice
   expect world.growth.queue[queued..] == shown
 }
@@ -65,7 +65,7 @@ test "taps that follow a raise go to its tower, until the viewer waits, aims awa
   slope = any_hill(edit rng)
   var world = World(slope, seed), raised = List<(Vec2, Vec2)>()
   world.camera.resize(vec2(F32(rng.between(800, 2000)), F32(rng.between(600, 1200))))
-  expect world.invite(vec2(F32(rng.between(7, 24)), 0)) is none
+  expect world.tap(:square(at(rng.between(7, 24), 0))) == :accepted
   for x in [rng.between(8, 18), rng.between(26, 40)] {
     _ = ask_for(edit world, :tower, at(x, slope.height(x)))
   }
@@ -75,7 +75,7 @@ test "taps that follow a raise go to its tower, until the viewer waits, aims awa
   for storey, piece in copy world.growth.promised.layout.pieces {
     place = vec2(F32(storey.x) + 0.02 + F32(rng.float()) * 0.96, F32(storey.y) + 0.5)
     point = world.camera.point_over(place)
-    if piece == :gateway and world.tap(point) is none { raised.push((point, place)) }
+    if piece == :gateway and world.tap(:point(point)) == :accepted { raised.push((point, place)) }
   }
 
   // With two towers, the taps go to each in turn.

@@ -1,6 +1,5 @@
 // Rewinding and starting over.
 import random
-import shading { vec2 }
 import test_tabs { BrowserTab, becomes_true, css, wait }
 import ../hills { Hill }
 import ../planning/growth { Growth, heart_of }
@@ -49,10 +48,10 @@ test "a press with nothing to withdraw begins a rewind, which takes nothing down
 test "a withdrawn family leaves no claim behind, even if it waited behind the town's own work" {
   var world = tapped([at(14, 5)])
   while rooms_of(world).is_empty() or world.growth.queue.is_empty() { world.step(0.1) }
-  expect world.invite(vec2(40.5, 19.5)) is none
-  expect world.invite(vec2(40.5, 19.5)) == some(:spoken_for)
+  expect world.tap(:square(at(40, 19))) == :accepted
+  expect world.tap(:square(at(40, 19))) == :refused(:spoken_for)
   world.set_pace(:rewind)
-  expect world.growth.queue == [] and world.invite(vec2(40.5, 19.5)) is none
+  expect world.growth.queue == [] and world.tap(:square(at(40, 19))) == :accepted
 }
 
 test "a press that withdraws a tower keeps the piazza, however near the masons are to a storey" {
@@ -88,7 +87,7 @@ test "whenever Rewind withdraws a tap, every room, work and raise stands until i
   for _ in 0..12 {
     if rng.chance(0.6) { x = rng.between(7, 30) }
     choice = Choice.all[rng.below(3)]
-    if ask_for(edit world, choice, at(x, slope.height(x))) is not none { continue }
+    if ask_for(edit world, choice, at(x, slope.height(x))) != :accepted { continue }
     if rng.chance(0.3) { world.set_pace([Pace.pause, :hurry][rng.below(2)]) }
     world.step(F32(rng.between(0, 300)) / 100)
     if rng.chance(0.6) { continue }
@@ -125,7 +124,7 @@ test "a rewind takes the raises off one at a time, with the sky, and then the to
   while world.growth.town.quarry < 1206 { _ = rewind_once(edit world) }
   for (stone, top) in [(1210, 10), (1214, 9), (1218, 8)] {
     expect rewind_once(edit world) == stone and words_at(world, at(10, top + 1)) is none
-    expect ask_for(edit world, :family, at(10, top)) == some(:covers(at(14, top)))
+    expect ask_for(edit world, :family, at(10, top)) == :refused(:covers(at(14, top)))
   }
 
   expect words_at(world, at(10, 11)) is none and rewind_once(edit world) == 1238

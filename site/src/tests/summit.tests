@@ -1,8 +1,9 @@
 // No project cuts off the way to column 44.
 import random { Rng }
 import ../hills { Hill }
-import ../planning/growth { Growth, plan_of_tap }
+import ../planning/growth { Growth }
 import ../planning/orders { PublicWork }
+import ../planning/requests { Request }
 import ../rules/grid { at, columns }
 import ../rules/slope { Slope }
 import ./helpers/models { can_bring_people_to }
@@ -40,7 +41,7 @@ test "a raise is refused if the search would then find no way to column 44" {
   expect growth.order(:tower, at(21, 9)) is none and growth.invite(at(43, 21)) is none
   grow(edit growth, 81)
   expect growth.raise(at(21, 9)) == some(:loses_summit) and can_bring_people_to(growth.promised, 44)
-  expect plan_of_tap(growth.promised, :tower, at(21, 9)) is none
+  expect Request.raise(at(21, 9)).plan(growth.promised) is none
 }
 
 // Each of the town's own projects is promised whole, before its first piece is built.

@@ -1,20 +1,19 @@
 // What a tap asks for, and how it's answered, whatever is chosen.
-import shading { vec2 }
 import test_tabs { BrowserTab, css, wait }
 import ../hills { Hill }
 import ../rules/grid { at }
 import ../rules/slope { Slope }
-import ../world { World }
+import ../world { Choice, World }
 import ./helpers/tabs {
   bare_ledger, cursor_start, hold_camera, is_on, ledger, open_with_tower, open_world,
   pause_at_stone, refusals, steer, tap, touch,
 }
-import ./helpers/worlds { run }
+import ./helpers/worlds { ask_for, build_until, run, world_with_orders }
 
 test "the choice is Family on a bare hill, however it came to be bare" {
   var world = World(Hill.headland.slope(), 7)
   world.choose(:piazza)
-  expect world.choice == :family and world.ask(vec2(24, 0)) is none
+  expect world.choice == :family and world.tap(:square(at(24, 0))) == :accepted
   run(edit world, each(0, 30))
   world.choose(:tower)
   if each("rewind", "start over") == "rewind" {
@@ -25,6 +24,20 @@ test "the choice is Family on a bare hill, however it came to be bare" {
   }
 
   expect world.choice == :family and not world.growth.is_founded()
+}
+
+test "a tap on a room or a storey that stands only points, unless it's for a raise" {
+  var world = world_with_orders()
+  build_until(edit world, at(14, 8))
+  choice = Choice.all[each(0..3)]
+  expect ask_for(edit world, choice, at(24, 9)) == :pointed
+  expect ask_for(edit world, choice, at(14, each(4, 6, 8)))
+    == if choice == :tower { :accepted } else { :pointed }
+
+  // A stair isn't a building, and a tap on a piazza is a tap in its sky.
+  stair = world.growth.town.layout.pieces.keys()[0]
+  expect ask_for(edit world, choice, stair) == :refused(:taken)
+  expect ask_for(edit world, choice, at(20, 9)) == :refused(:covers(at(20, 9)))
 }
 
 // ## On the page

@@ -1,7 +1,6 @@
 // Ordering piazzas and bell towers.
 import random
 import test_tabs { wait }
-import ../claims
 import ../hills { Hill }
 import ../planning/growth { Growth, heart_of, with_stone_left }
 import ../planning/orders { PublicWork }
@@ -14,7 +13,7 @@ import ./helpers/pixels { color_at, detail, look }
 import ./helpers/slopes { any_slope }
 import ./helpers/tabs { chosen, ledger, open_with_orders, pause_at_stone, point_at, tap }
 import ./helpers/towns { build_queue, founded, grow, grow_to_end, growth_with_orders }
-import ./helpers/worlds { ask_for, build_until, world_with_orders }
+import ./helpers/worlds { build_until, refusal_at, world_with_orders }
 
 // ## What's built
 
@@ -134,8 +133,7 @@ test "a work's claims refuse a tap in its words, and change neither the town nor
     (Choice.tower, at(23, 10), "That would take the Rossi family's daylight."),
     (Choice.piazza, at(21, 30), "That would cover the piazza."),
   ] {
-    objection = ask_for(edit world, choice, spot) else panic("it was accepted")
-    expect claims.explain(objection, world.growth.promised) == words
+    expect refusal_at(edit world, choice, spot) == words
     expect world.choice == choice and world.growth.promised == before
   }
 }

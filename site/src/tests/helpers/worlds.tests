@@ -1,12 +1,12 @@
 // Worlds to try things on, which have their timing and their picture but no page.
-import shading { Vec2, vec2 }
+import shading { Vec2 }
+import ../../claims
 import ../../draw/marks
 import ../../hills { Hill }
-import ../../places { middle_of, spot_at }
+import ../../places { spot_at }
 import ../../rules/grid { Spot, at }
 import ../../rules/slope { Slope }
-import ../../rules/town { Objection }
-import ../../world { Choice, World }
+import ../../world { Answer, Choice, World }
 
 pub const three_taps = [at(30, 13), at(40, 19), at(14, 5)]
 
@@ -15,7 +15,7 @@ pub fn tapped(taps: [Spot], seconds_apart: Int = 0) -> World {
   var world = World(Hill.headland.slope(), 7)
   for tap in taps {
     run(edit world, seconds_apart)
-    expect world.invite(middle_of(tap)) is none
+    expect world.tap(:square(tap)) == :accepted
   }
 
   world
@@ -25,8 +25,8 @@ pub fn tapped(taps: [Spot], seconds_apart: Int = 0) -> World {
 pub fn world_with_orders() -> World {
   var world = tapped([at(24, 9)])
   world.set_pace(:pause)
-  expect ask_for(edit world, :piazza, at(20, 9)) is none and world.choice == :family
-  expect ask_for(edit world, :tower, at(14, 4)) is none and world.choice == :family
+  expect ask_for(edit world, :piazza, at(20, 9)) == :accepted and world.choice == :family
+  expect ask_for(edit world, :tower, at(14, 4)) == :accepted and world.choice == :family
   expect world.pace == :build
   world
 }
@@ -34,11 +34,13 @@ pub fn world_with_orders() -> World {
 // Settle has been pressed, and a tower has been ordered and raised. Nothing is built yet.
 pub fn world_with_raises(raises: Int) -> World {
   var world = tapped([at(24, 9)])
-  expect ask_for(edit world, :tower, at(14, 4)) is none
+  expect ask_for(edit world, :tower, at(14, 4)) == :accepted
   world.choose(:tower)
   for _ in 0..raises {
     world.set_pace(:pause)
-    expect world.ask(vec2(14.5, 6.5)) is none and world.choice == :tower and world.pace == :build
+    expect world.tap(:square(at(14, 6))) == :accepted
+      and world.choice == :tower
+      and world.pace == :build
   }
 
   world
@@ -47,7 +49,7 @@ pub fn world_with_raises(raises: Int) -> World {
 // The town as it ends up, once Settle has been pressed.
 pub fn finished_world(slope: Slope, seed: Int = 7) -> World {
   var world = World(slope, seed)
-  expect world.invite(vec2(24, 0)) is none
+  expect world.tap(:square(at(24, 0))) == :accepted
   run_to_end(edit world)
   world
 }
@@ -81,9 +83,15 @@ pub fn rewind_once(edit world: World) -> Int {
 
 // ## Tapping and pointing
 
-pub fn ask_for(edit world: World, choice: Choice, spot: Spot) -> Objection? {
+pub fn ask_for(edit world: World, choice: Choice, spot: Spot) -> Answer {
   world.choose(choice)
-  world.ask(middle_of(spot))
+  world.tap(:square(spot))
+}
+
+// The words in which the tap is refused.
+pub fn refusal_at(edit world: World, choice: Choice, spot: Spot) -> Text? {
+  :refused(objection) = ask_for(edit world, choice, spot) else return none
+  claims.explain(objection, world.growth.promised)
 }
 
 pub fn aim_at(edit world: World, choice: Choice, spot: Spot) {

@@ -5,7 +5,7 @@ import ./camera { Camera }
 import ./claims { Claim }
 import ./draw/tiles { Tile }
 import ./places { middle_of, spot_at }
-import ./planning/growth { Growth, follows_plan, only_grows }
+import ./planning/growth { Growth, follows_plan, has_only_looked, only_grows }
 import ./planning/plans { Placement }
 import ./planning/queue { has_every_building }
 import ./planning/raises
@@ -42,7 +42,6 @@ pub type World {
   pub readonly choice: Choice = :family,
   pub shows_claims: Bool = false,
   latest_protest: Protest? = none,
-  preview: Preview? = none,
   repeats: Repeats = Repeats(),
   built_at: Map<Spot, F32> = Map(),
   effort: F32 = 0,
@@ -52,10 +51,6 @@ pub type World {
   // Nothing that's built or promised goes, unless the viewer rewinds or starts over.
   claim every pub method except [start_on, sculpt, set_pace] {
     old @pace == :rewind or only_grows(@growth, old @growth)
-  }
-  // A preview is never out of date.
-  claim if @preview is some(kept) {
-    @growth.is_founded() and kept.plan == kept.request.plan(@growth.promised)
   }
   // A town begins with a family.
   claim @growth.is_founded() or @choice == :family
@@ -154,15 +149,12 @@ fn World.run_masons(edit self, seconds: F32) {
 }
 
 fn World.build_piece(edit self) {
-  begins_project = @growth.queue.is_empty()
   placement = @growth.advance() else return
-  if begins_project { @preview = none }
   @built_at[placement.spot] = @clock() + delivery_seconds
 }
 
 fn World.take_back_project(edit self) {
   @growth.rewind()
-  @preview = none
 
   // Even a room that hadn't landed may have its villagers and its route's railings in the picture.
   @pieces_shown = none

@@ -23,6 +23,9 @@ import ./trial { town_after }
 // An accepted tap, and the family that it brought.
 data Invitation { wish: Spot, family: Int }
 
+// What a request would build, which takes too long to work out for every frame.
+data Preview { request: Request, plan: List<Placement>? }
+
 // `queue` is what the masons have to build: the rest of the project in hand, and then the projects
 // that taps have asked for. `promised` is the town as it will be once they're built. It
 // `has_open_requests` until each invited family has its room, and each order and raise is finished.
@@ -37,6 +40,7 @@ pub type Growth {
   pub readonly past: List<Town> = [],
   invitations: List<Invitation> = [],
   rooms_wanted: Int = 0,
+  preview: Preview? = none,
   rng: Rng,
 }
   // The town is always a part of the promised one, and the queue is the rest of it.
@@ -68,6 +72,8 @@ pub type Growth {
   claim every pub method except [raise, rewind] { has_every_building(@promised, old @promised) }
   // No project cuts off the way to column 44.
   claim every pub method except [rewind] { keeps_way_to_summit(@promised, old @promised) }
+  // A preview is never out of date, so whatever changes the promised town has to drop it.
+  claim if @preview is some(kept) { @is_founded() and kept.plan == kept.request.plan(@promised) }
 
 pub spec fn only_grows(later: Growth, earlier: Growth) -> Bool {
   keeps(later.town, earlier.town) and keeps(later.promised, earlier.promised)
@@ -108,6 +114,8 @@ pub fn Growth.had_belfry_at(self, spot: Spot) -> Bool {
 
 // Newcomers like to be near this.
 fn Growth.heart(self) -> Spot { @invitations.last()?.wish else harbor }
+
+// ## Answering a tap
 
 // The tap was accepted just if there was a plan, and has added that to the queue.
 pub spec fn follows_plan(
@@ -269,6 +277,29 @@ pub fn Growth.raise(edit self, storey: Spot) -> Objection? {
   none
 }
 
+// ## Before a tap
+
+// Works out what a request would build, unless that's known already.
+pub fn Growth.look_ahead(edit self, request: Request) {
+  proved require @is_founded()
+  claim has_only_looked(self, old self) and @plan_seen_for(request) == request.plan(@promised)
+
+  if @preview?.request == request { return }
+  @preview = Preview { request, plan: request.plan(@promised) }
+}
+
+pub spec fn has_only_looked(later: Growth, earlier: Growth) -> Bool {
+  identical(later, Growth { ..earlier, preview: later.preview })
+}
+
+// It's none if the request would be refused, or isn't the one that was last looked at.
+pub fn Growth.plan_seen_for(self, request: Request) -> List<Placement>? {
+  kept = try @preview
+  if kept.request == request { kept.plan } else { none }
+}
+
+// ## Building and rewinding
+
 // Builds the next piece, and returns it.
 pub fn Growth.advance(edit self) -> Placement? {
   // The queue is built in order, and the town begins nothing of its own until it's empty.
@@ -359,7 +390,7 @@ pub fn Growth.rewind(edit self) {
   @town = @past.pop() else return
   families = @town.families
   @invitations.retain(invitation => invitation.family < families)
-  @promised = @town
+  (@promised, @preview) = (@town, none)
   @queue = []
   @has_open_requests = false
   @rooms_wanted = 0
@@ -378,7 +409,7 @@ fn Growth.promise(edit self, take plan: List<Placement>) {
   proof queues_join(@town, @queue, @promised, plan, after)
   proof only_a_raise_moves_a_belfry(@promised, plan, after)
   proof towers_stay_whole(@promised, plan, after)
-  @promised = after
+  (@promised, @preview) = (after, none)
   if @queue.is_empty() { @past.push(@town) }
   @queue += plan
   @is_finished = false

@@ -5,9 +5,6 @@ part of world
 // one, which stays the same however the camera moves.
 pub type Pointer = hovering(Vec2) | picking(Spot) | steering(Spot)
 
-// What a request would build, which takes too long to work out for every frame.
-data Preview { request: Request, plan: List<Placement>? }
-
 // A finger can't hover, so it points at the house, the work or the claim that it has tapped.
 pub fn World.picked_by_finger(self, point: Vec2) -> Pointer? {
   spot = @spot_meant(:point(point))
@@ -53,26 +50,22 @@ fn World.aimed_request(self) -> Request? {
   @request_at(try @aimed_spot())
 }
 
-// Works out what a tap would build, if its request or the promised town has changed.
+// Brings the outline up to date.
 pub fn World.look_ahead(edit self) {
   // Pointing changes nothing else.
-  claim identical(self, World { ..old self, preview: @preview })
+  claim identical(self, World { ..old self, growth: @growth })
+  claim has_only_looked(@growth, old @growth)
   claim if @aimed_request() is some(aimed) {
     @outline() == aimed.plan(@growth.promised)
   } else {
     @outline() is none
   }
 
-  request = @aimed_request() else return
-  if @preview?.request == request { return }
-  @preview = Preview { request, plan: request.plan(@growth.promised) }
+  if @aimed_request() is some(request) { @growth.look_ahead(request) }
 }
 
 // All that a tap would build, if it would be accepted.
-pub fn World.outline(self) -> List<Placement>? {
-  kept = try @preview
-  if kept.request == @aimed_request() { kept.plan } else { none }
-}
+pub fn World.outline(self) -> List<Placement>? { @growth.plan_seen_for(try @aimed_request()) }
 
 // The squares that are spoken for and still empty. Before there's a town, it's the one that a tap
 // would ask for.

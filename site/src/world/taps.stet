@@ -64,7 +64,6 @@ pub fn World.tap(edit self, target: Target) -> Answer {
     return :refused(reason)
   }
 
-  @preview = none
   if not has_raised { @choice = :family }
   if @pace != :hurry { @pace = :build }
   :accepted

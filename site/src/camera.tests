@@ -250,7 +250,7 @@ test "a camera that follows keeps ahead of a hurried town's roofs and terraces" 
   world.set_pace(:hurry)
   for _ in 0..600 {
     world.step(0.1)
-    for tile in world.tiles {
+    for tile in world.picture.tiles {
       if tile.look == :roof { expect world.camera.sees_roof(tile.corner) }
       if tile.look == :terrace { expect world.camera.sees_terrace(tile.corner) }
     }
@@ -271,7 +271,7 @@ test "a camera that follows has a tall tower's spire in view by the time that it
   var sightings = 0
   for _ in 0..100 {
     world.step(0.05)
-    for tile in world.tiles.filter(tile => tile.look == :spire) {
+    for tile in world.picture.tiles.filter(tile => tile.look == :spire) {
       expect tile.corner.y == 25 and world.camera.sees_spire(tile.corner)
       sightings += 1
     }
@@ -300,7 +300,7 @@ test "a camera that follows keeps ahead of hurried towers, wherever in its view 
     for _ in 0..40 {
       world.step(0.1)
       if world.growth.queue.is_empty() { world.set_pace(:pause) }
-      for tile in world.tiles {
+      for tile in world.picture.tiles {
         if tile.look == :spire { expect world.camera.sees_spire(tile.corner) }
       }
     }
@@ -317,10 +317,12 @@ test "a camera that follows keeps a spire in view as its tower is raised to the 
   world.choose(:tower)
   world.set_pace(:hurry)
   for top in 29..=31 {
-    while not world.tiles.any(tile => tile.look == :belfry and tile.corner.y == F32(top)) {
+    while not world.picture.tiles.any(tile => tile.look == :belfry and tile.corner.y == F32(top)) {
       world.step(0.05)
       if world.growth.queue.is_empty() { world.set_pace(:pause) }
-      expect world.tiles.all(tile => tile.look != :spire or world.camera.sees_spire(tile.corner))
+      expect world.picture.tiles.all(
+        tile => tile.look != :spire or world.camera.sees_spire(tile.corner)
+      )
     }
 
     expect world.tap(:square(at(20, 25))) == if top < 31 { :accepted } else { :refused(:too_tall) }
@@ -332,7 +334,7 @@ test "a camera that follows keeps a spire in view as its tower is raised to the 
 // Whether anything that's painted of the town is above and to the left of this point of the window.
 fn paints_behind(world: World, corner: Vec2) -> Bool {
   limit = world.camera.place_under(corner)
-  for tile in world.tiles {
+  for tile in world.picture.tiles {
     if tile.corner.x - 0.5 > limit.x or tile.corner.y + 1.5 < limit.y { continue }
     for k in 0..1600 {
       place = tile.corner + vec2(F32(k % 40), F32(k / 40)) / 20 - 0.5
@@ -379,7 +381,9 @@ test "at rest, a following camera has the town clear of the panel, and only move
 
   expect not paints_behind(world, panel)
   expect [vec2(-6.9, 0), vec2(-6.9, 7)].all(by_quarry => world.camera.sees(by_quarry))
-  expect world.tiles.all(tile => [0, 1].all(k => world.camera.sees(tile.corner + F32(k) * 0.9)))
+  expect world.picture.tiles.all(
+    tile => [0, 1].all(k => world.camera.sees(tile.corner + F32(k) * 0.9))
+  )
   if not paints_behind(without_panel, panel + without_panel.camera.scale * 0.7) {
     expect world.camera.view() == without_panel.camera.view()
   }

@@ -43,7 +43,7 @@ test "villagers walk through a gateway, and stroll to a piazza from both sides t
   var world = world_with_orders()
   run_to_end(edit world)
   var in_gateway = 0, lingerers = List<Villager>()
-  for person in world.villagers {
+  for person in world.picture.villagers {
     places = List.filled_by(300, second => person.place_at(world.clock() + F32(second)))
     squares = places.map(place => place.map(feet => spot_at(feet + vec2(0, 0.01))))
     if squares.has(at(14, 4)) { in_gateway += 1 }

@@ -3,7 +3,8 @@
 import shading { Vec2, floor, mix, round, vec2 }
 import ./camera { Camera }
 import ./claims { Claim }
-import ./draw/tiles { Tile }
+import ./draw/tiles
+import ./picture { Picture }
 import ./places { middle_of, spot_at }
 import ./planning/growth { Growth, follows_plan, has_only_looked, only_grows }
 import ./planning/plans { Placement }
@@ -15,12 +16,10 @@ import ./rules/grid { Spot, columns }
 import ./rules/layout { squares_of }
 import ./rules/slope { Slope, shore_columns }
 import ./rules/town { Objection }
-import ./villagers { Villager }
 
 part world/pointing, world/taps
 
 const seconds_per_piece: F32 = 1.2
-pub const delivery_seconds: F32 = 1.4
 
 pub table Pace | speed: F32 {
   rewind       | 7
@@ -29,24 +28,25 @@ pub table Pace | speed: F32 {
   hurry        | 6
 }
 
-// `tiles` is the town's picture, and `effort` is how near the masons are to their next piece.
-// `pieces_shown` is none if the picture is out of date.
 pub type World {
   pub readonly growth: Growth,
+  pub readonly picture: Picture = Picture(),
   pub camera: Camera = Camera(),
-  pub readonly tiles: List<Tile> = [],
-  pub readonly villagers: List<Villager> = [],
-  pieces_shown: Int? = 0,
-  pub pointer: Pointer? = none,
-  pub readonly pace: Pace = :build,
-  pub readonly choice: Choice = :family,
-  pub shows_claims: Bool = false,
-  latest_protest: Protest? = none,
-  repeats: Repeats = Repeats(),
-  built_at: Map<Spot, F32> = Map(),
-  effort: F32 = 0,
   seed: Int,
+
+  // The timing, which is in this file. `effort` is how near the masons are to their next piece.
   time: F64 = 0,
+  pub readonly pace: Pace = :build,
+  effort: F32 = 0,
+
+  // For world/taps.stet.
+  pub readonly choice: Choice = :family,
+  repeats: Repeats = Repeats(),
+  latest_protest: Protest? = none,
+
+  // For world/pointing.stet and the marks that it leads to.
+  pub pointer: Pointer? = none,
+  pub shows_claims: Bool = false,
 }
   // Nothing that's built or promised goes, unless the viewer rewinds or starts over.
   claim every pub method except [start_on, sculpt, set_pace] {
@@ -109,13 +109,13 @@ pub fn World.set_pace(edit self, pace: Pace) {
 }
 
 // It's negative while the piece's stone is still on its way.
-pub fn World.age_of(self, spot: Spot) -> F32 { @clock() - (@built_at.get(spot) else 0) }
+pub fn World.age_of(self, spot: Spot) -> F32 { @picture.age_of(spot, @clock()) }
 
 pub fn World.step(edit self, seconds: F32) {
   @repeats.forget_old(@time)
   @time += seconds
   @run_masons(seconds)
-  @show_deliveries()
+  @picture.catch_up(@growth, @clock())
   @follow_town(seconds)
   @look_ahead()
 }
@@ -150,22 +150,11 @@ fn World.run_masons(edit self, seconds: F32) {
 
 fn World.build_piece(edit self) {
   placement = @growth.advance() else return
-  @built_at[placement.spot] = @clock() + delivery_seconds
+  @picture.send_stone(placement.spot, @clock())
 }
 
 fn World.take_back_project(edit self) {
   @growth.rewind()
-
-  // Even a room that hadn't landed may have its villagers and its route's railings in the picture.
-  @pieces_shown = none
+  @picture.note_rewind()
   if not @growth.is_founded() { (@pace, @choice) = (:build, :family) }
-}
-
-// The picture only has to be worked out again when a piece has landed or gone.
-fn World.show_deliveries(edit self) {
-  landed = @growth.town.layout.pieces.count((spot, _) => @age_of(spot) >= 0)
-  if landed == @pieces_shown { return }
-  @pieces_shown = landed
-  @tiles = tiles.of(@growth, @built_at, @clock())
-  @villagers = villagers.of(@growth.town, @built_at)
 }

@@ -1,8 +1,9 @@
 // The quarry, on an islet at the harbor's mouth, and the stone on its way from there to the masons.
 import math { pi }
 import shading { Quad, Rgba, Vec2, floor, fract, noise, rgb, sign, sin, smoothstep, vec2 }
+import ../picture { delivery_seconds }
 import ../rules/pieces { stone_in }
-import ../world { World, delivery_seconds }
+import ../world { World }
 import ./brush { Brush, stripes }
 import ./colors { iron, stone, timber, whitewash }
 import ./hill

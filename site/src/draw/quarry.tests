@@ -27,7 +27,9 @@ test "a town on low ground behind a single peak leaves the stack in view" {
 
   light = Light(world.clock() + 5, pixel: 0.001)
   hidden = stack_places(600).count(place => {
-    world.tiles.any(tile => masonry.color_at(tile, place, light) is some(color) and color.a > 0)
+    world.picture.tiles.any(
+      tile => masonry.color_at(tile, place, light) is some(color) and color.a > 0
+    )
   })
 
   expect hidden == 0
@@ -91,7 +93,7 @@ test "there's room above a roof in the top row, with the stack in view too" {
   // The peak of a roof is less than a third of a square above its room.
   (top_left, bottom_right) =
     (world.camera.place_under(Vec2.zero()), world.camera.place_under(window))
-  expect world.tiles.any(tile => tile.look == :roof and tile.corner.y == 32)
+  expect world.picture.tiles.any(tile => tile.look == :roof and tile.corner.y == 32)
   expect top_left.y > 32.8
   expect full_stack.all(place => top_left.x < place.x and bottom_right.y < place.y)
 }

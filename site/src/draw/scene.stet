@@ -67,7 +67,7 @@ fn draw_deliveries(edit pass: RenderPass, world: World, light: Light) {
 
 fn draw_town(edit pass: RenderPass, world: World, light: Light) {
   pass.draw_quads(
-    gpu.Buffer.of(world.tiles),
+    gpu.Buffer.of(world.picture.tiles),
     :premultiplied,
     tile => masonry.quad(tile),
     (pixel, tile) => masonry.color_at(tile, pixel.position_2d(), light),
@@ -94,7 +94,7 @@ fn draw_claims(edit pass: RenderPass, world: World, light: Light) {
 
 fn draw_villagers(edit pass: RenderPass, world: World, light: Light) {
   pass.draw_quads(
-    gpu.Buffer.of(figures.of(world.villagers, light.time)),
+    gpu.Buffer.of(figures.of(world.picture.villagers, light.time)),
     :premultiplied,
     figure => figure.quad(),
     (pixel, figure) => figure.color_at(pixel.position_2d(), light),

@@ -10,7 +10,7 @@ fn finished_tiles() -> List<Tile> {
   build_until(edit world, at(14, 8))
   world.set_pace(:pause)
   world.step(2)
-  world.tiles
+  world.picture.tiles
 }
 
 test "a piazza has its fountain in the middle, and a tower runs from its gateway up to a spire" {
@@ -53,7 +53,7 @@ test "a tower that's being raised is always drawn with one belfry and its spire,
   for _ in 0..400 {
     world.step(0.02)
     if world.growth.queue.is_empty() { world.set_pace(:pause) }
-    column = world.tiles.filter(tile => tile.corner.x == 14 and tile.corner.y >= 4)
+    column = world.picture.tiles.filter(tile => tile.corner.x == 14 and tile.corner.y >= 4)
     looks = column.sorted_by(tile => tile.corner.y.to_int_clamped()).map(tile => tile.look)
     if looks.size < 5 {
       expect not looks.has(:belfry) and tops == []

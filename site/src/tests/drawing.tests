@@ -27,11 +27,13 @@ test "the hill can't be redrawn under a town, but can once that's been rewound" 
   _ = world.tap(:square(at(20, 9)))
   for _ in 0..20 { world.step(1) }
   world.sculpt(vec2(20, 9), vec2(20, 9))
-  expect heights(world, 20, 20) == [1] and not world.tiles.is_empty()
+  expect heights(world, 20, 20) == [1] and not world.picture.tiles.is_empty()
 
   world.set_pace(:rewind)
   for _ in 0..20 { world.step(1) }
-  expect world.tiles.is_empty() and world.villagers.is_empty() and world.pace == :build
+  expect world.picture.tiles.is_empty()
+    and world.picture.villagers.is_empty()
+    and world.pace == :build
   world.sculpt(vec2(20, 9), vec2(20, 9))
   expect heights(world, 20, 20) == [9]
 }

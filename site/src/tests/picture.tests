@@ -22,7 +22,7 @@ import ./helpers/worlds { rooms_of, run }
 fn expect_picture_is_current(world: World) {
   town = world.growth.town
   walks_home = town.routes.keys().filter_map(room => walks.to_harbor(town, room))
-  for person in world.villagers {
+  for person in world.picture.villagers {
     goal = spot_at(person.line.last() else panic("a line has an end"))
     is_stroller = town.layout.piazza_at(goal) is not none
     expect walks_home.any(line => if is_stroller {
@@ -34,7 +34,8 @@ fn expect_picture_is_current(world: World) {
 
   landed =
     rooms_of(world).filter_map(((spot, _)) => if world.age_of(spot) >= 0 { spot } else { none })
-  expect world.tiles.filter(tile => tile.look == :room).map(tile => spot_at(tile.corner)) == landed
+  expect world.picture.tiles.filter(tile => tile.look == :room).map(tile => spot_at(tile.corner))
+    == landed
 }
 
 test "a room that's taken back while its stone is in the air leaves no villagers behind" {
@@ -54,7 +55,7 @@ test "a room that's taken back while its stone is in the air leaves no villagers
   while world.growth.families() == 2 { world.step(0.01) }
   world.set_pace(:pause)
   run(edit world, 5)
-  expect world.villagers.size == 3
+  expect world.picture.villagers.size == 3
   expect_picture_is_current(world)
 }
 

@@ -30,7 +30,7 @@ test "a tower that's raised seven times from one point of the window ends with i
   expect world.growth.promised.quarry == stone - 28 and world.growth.promised.families == 1
   run(edit world, 20)
   tip = world.camera.point_over(vec2(26.5, 24))
-  expect world.tiles.any(tile => tile.look == :spire and tile.corner == vec2(26, 23))
+  expect world.picture.tiles.any(tile => tile.look == :spire and tile.corner == vec2(26, 23))
   expect 0 < tip.x < window.x and 0 < tip.y < window.y
 }
 

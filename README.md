@@ -77,6 +77,7 @@ A tap is accepted or refused at once, as though everything promised already stoo
 - The way to column 44 is the one that this search finds. Very rarely a raise would make it lose that way, and is refused though it walls nothing off.
 - A reload loses the town, and a drawn slope.
 - Refusals can briefly cover the town in a small window.
+- The camera doesn't allow for the top of a fountain's spray, so the title panel can cover about a quarter of a square of it.
 - A click goes to whatever is under it by then, even the second of a double click.
 - Phones under 324 pixels wide aren't supported.
 

@@ -1,39 +1,19 @@
 // Which part of the world the window shows. The world is measured in squares, with y running up.
 import shading { Camera2d, Vec2, exp, vec2 }
+import ./draw/masonry { rooftop }
+import ./draw/rooms { balcony_overhang, trim_overhang }
+import ./draw/works { paving_overhang, spire_top }
+import ./places { middle_of }
 import ./rules/grid { Spot, columns, rows }
+import ./rules/pieces { Outlook, Piece, Room }
+
+part camera/following
 
 // A part of the world, by its lower left and upper right corners.
 pub data Region { low: Vec2, high: Vec2 }
 
 // There's a square to spare at the top, since a roof is drawn above its room.
 pub const whole_hill = Region { low: vec2(-7, -5), high: vec2(F32(columns) + 1, F32(rows) + 1) }
-
-// As much of the hill as it takes to show the quarry, the harbor and these spots, with room to
-// spare.
-pub fn around(spots: [Spot]) -> Region {
-  var share: F32 = 0.5
-  for spot in spots {
-    needed = vec2(F32(spot.x + 6), F32(spot.y + 4)) / whole_hill.high
-    share = min(max(share, max(needed.x, needed.y)), 1)
-  }
-
-  share_of_hill(share)
-}
-
-// A share that's over 1 has all of the hill, and more of the sea and the sky.
-fn share_of_hill(share: F32) -> Region {
-  more_sea = (whole_hill.high.x - whole_hill.low.x) * max(share - 1, 0)
-  Region {
-    low: whole_hill.low * vec2(1, share) - vec2(more_sea, 0),
-    high: whole_hill.high * vec2(min(share, 1), share),
-  }
-}
-
-// Where the camera has to stand back from the panel, it leaves this many pixels to spare.
-const panel_margin: F32 = 8
-
-// A window that needs more than this is nearly all panel.
-const largest_share: F32 = 10
 
 // Zoomed right in, this many squares fit across the window's shorter side.
 const fewest_squares: F32 = 6
@@ -93,41 +73,6 @@ pub fn Camera.place_under(self, point: Vec2) -> Vec2 {
 
 pub fn Camera.point_over(self, place: Vec2) -> Vec2 {
   (place - @view().top_left) / @view().size * @window
-}
-
-// The region that's around the town, or a larger one if the panel would cover any of these upper
-// left corners of its pieces.
-pub fn Camera.clear_of_panel(self, town: Region, corners: [Vec2]) -> Region {
-  if not @panel_covers(corners, town, margin: 0) { return town }
-  var share = town.high.y / whole_hill.high.y
-  while share < largest_share {
-    share *= 1.02
-    region = share_of_hill(share)
-    if not @panel_covers(corners, region, margin: panel_margin) { return region }
-  }
-
-  town
-}
-
-fn Camera.panel_covers(self, corners: [Vec2], region: Region, margin: F32) -> Bool {
-  (center, scale) = @framing(region)
-  edge = Camera { ..self, center, scale }.place_under(@panel + margin)
-  corners.any(corner => corner.x < edge.x and corner.y > edge.y)
-}
-
-pub fn Camera.has_risen_to(self, place: Vec2) -> Bool {
-  place.x <= @framed.high.x and place.y <= @framed.high.y
-}
-
-pub fn Camera.glide_toward(edit self, region: Region, seconds: F32) {
-  if @is_held { return }
-  progress = 1 - exp(-seconds * 0.7)
-  @framed = Region {
-    low: @framed.low.mix(region.low, progress),
-    high: @framed.high.mix(region.high, progress),
-  }
-
-  (@center, @scale) = @framing(@framed)
 }
 
 // Moves what was under `from` to `to`, and enlarges it. The hill can't be lost from sight.

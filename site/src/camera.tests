@@ -1,10 +1,8 @@
 import random { Rng }
 import test_tabs { BrowserTab, becomes_true, css, wait }
 import ./draw/light { Light }
-import ./draw/masonry
-import ./draw/tiles { Tile }
+import ./draw/tiles { Glazing, Look, Tile }
 import ./hills { Hill }
-import ./places { middle_of }
 import ./rules/grid { at }
 import ./tests/helpers/slopes { any_slope, cliff, jagged, slope_of }
 import ./tests/helpers/tabs {
@@ -45,30 +43,36 @@ fn Camera.drag_at_random(edit self, zoom: F32, edit rng: Rng) {
   @drag(from, to, zoom)
 }
 
-// The corners of the box around all that's painted of a roof, a terrace or a spire, from its
-// square's corner.
-fn painted_corners(look: tiles.Look) -> List<Vec2> {
+// The corners of the box around all that's painted of a tile, from its square's corner. They're
+// as near as the samples are, which is 0.04 of a square.
+fn painted_box(look: Look, facing: F32 = 1, glazing: Glazing = :blind) -> (Vec2, Vec2) {
   var low = vec2(9, 9), high = vec2(-9, -9)
   gray = shading.rgb(0.5, 0.5, 0.5)
   for k in 0..3 * 2500 {
-    luck = 0.1 + F32(k / 2500) * 0.3
     tile = Tile {
       look,
       corner: Vec2.zero(),
       built_at: 0,
-      luck,
+      luck: 0.1 + F32(k / 2500) * 0.3,
       plaster: gray,
       woodwork: gray,
-      has_eaves: false,
+      has_eaves: true,
+      facing,
+      glazing,
     }
 
     place = vec2(F32(k % 50), F32(k / 50 % 50)) / 25 - 0.5
     if masonry.color_at(tile, place, Light(9, pixel: 0.001)) is some(color) and color.a > 0 {
-      (low, high) = (low.min(place - 0.04), high.max(place + 0.04))
+      (low, high) = (low.min(place), high.max(place))
     }
   }
 
-  [low, high]
+  (low, high)
+}
+
+fn painted_corners(look: Look) -> List<Vec2> {
+  (low, high) = painted_box(look)
+  [low - 0.04, high + 0.04]
 }
 
 const roof_corners = painted_corners(:roof)
@@ -330,6 +334,40 @@ test "a camera that follows keeps a spire in view as its tower is raised to the 
 }
 
 // ## The title panel
+
+test "nothing that's painted for a piece is above or to the left of where the camera expects" {
+  storeroom = Piece.room(Room { family: 0 })
+  with_balcony = Piece.room(Room { family: 0, window: Outlook { side: :left, is_wide: true } })
+  (own_square, above) = (vec2(0, 0), vec2(0, 1))
+  for (piece, look, offset) in [
+    (storeroom, Look.room, own_square),
+    (with_balcony, Look.room, own_square),
+    (storeroom, Look.roof, above),
+    (Piece.arch, Look.arch, own_square),
+    (Piece.arch, Look.railing, above),
+    (Piece.half_arch(:left), Look.half_arch, own_square),
+    (Piece.stair, Look.open_stair, own_square),
+    (Piece.stair, Look.vaulted_stair, own_square),
+    (Piece.terrace, Look.terrace, own_square),
+    (Piece.piazza, Look.piazza_end, vec2(-1, 0)),
+    (Piece.gateway, Look.gateway, own_square),
+    (Piece.shaft, Look.shaft, own_square),
+    (Piece.belfry, Look.belfry, own_square),
+    (Piece.belfry, Look.spire, above),
+  ] {
+    limit = upper_left(at(0, 0), piece)
+    glazing: Glazing = if piece == with_balcony { :balcony } else { :shuttered }
+    for facing in [1, -1] {
+      (low, high) = painted_box(look, facing: F32(facing), glazing: glazing)
+      expect low.x < high.x and offset.x + low.x >= limit.x and offset.y + high.y <= limit.y
+    }
+  }
+
+  // A fountain's spray is the one exception, as README.md says under Limits.
+  (basin, spray) = painted_box(:fountain)
+  corner = upper_left(at(0, 0), :piazza)
+  expect basin.x >= corner.x and corner.y < spray.y < corner.y + 0.3
+}
 
 // Whether anything that's painted of the town is above and to the left of this point of the window.
 fn paints_behind(world: World, corner: Vec2) -> Bool {

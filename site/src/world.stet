@@ -116,23 +116,8 @@ pub fn World.step(edit self, seconds: F32) {
   @time += seconds
   @run_masons(seconds)
   @picture.catch_up(@growth, @clock())
-  @follow_town(seconds)
+  @camera.follow(@growth.promised.layout.pieces, seconds)
   @look_ahead()
-}
-
-fn World.follow_town(edit self, seconds: F32) {
-  pieces = @growth.promised.layout.pieces
-
-  // A tower goes up quickly, and far above its tap, so the camera hurries to be there first.
-  is_late = pieces.any((spot, piece) => {
-    piece == :belfry and not @camera.has_risen_to(middle_of(spot.above()) + 0.5)
-  })
-
-  town = if @growth.is_founded() { camera.around(pieces.keys()) } else { camera.whole_hill }
-  @camera.glide_toward(
-    @camera.clear_of_panel(town, pieces.map((spot, piece) => tiles.upper_left(spot, piece))),
-    if is_late { seconds * 4 } else { seconds },
-  )
 }
 
 fn World.run_masons(edit self, seconds: F32) {

@@ -103,6 +103,9 @@ fn paint_flight(edit brush: Brush, tile: Tile) {
   brush.paint(max(max(rail, -tread), brush.box(0.08, 0, 0.92, at.x + 0.4)), iron)
 }
 
+// No roof, railing or stair rail is higher than this above the foot of its piece.
+pub const rooftop: F32 = 1.35
+
 // It's low enough to stay under any wedge of sky that crosses its square.
 fn paint_roof(edit brush: Brush, tile: Tile) {
   at = brush.at

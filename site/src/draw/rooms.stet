@@ -81,11 +81,17 @@ fn paint_door(edit brush: Brush, tile: Tile) {
   brush.glow(x, 0.6, 0.6, lamplight * (brush.light.night * 0.2))
 }
 
+// No sill, eave or cornice of any piece stands further out from its square than this.
+pub const trim_overhang: F32 = 0.15
+
 // This stands out from the side wall, where the wedge of sky begins.
 fn paint_sill(edit brush: Brush, tile: Tile) {
   brush.paint(brush.box(1, 0.3, 1.12, 0.37), terracotta)
   if tile.luck > 0.4 { paint_flowers(edit brush, brush.disc(1.07, 0.42, 0.05)) }
 }
+
+// A balcony stands no further out from its room than this.
+pub const balcony_overhang: F32 = 0.45
 
 fn paint_balcony(edit brush: Brush) {
   paint_flowers(edit brush, brush.disc(1.28, 0.24, 0.09))

@@ -82,20 +82,6 @@ pub fn of(growth: Growth, built_at: Map<Spot, F32>, now: F32) -> List<Tile> {
   tiles
 }
 
-// Nothing that's painted for a piece is above this or to its left: no roof, spire, railing or
-// balcony.
-pub fn upper_left(spot: Spot, piece: Piece) -> Vec2 {
-  overhang = match piece {
-    :room(Room { window: some(Outlook { side: :left, is_wide: true }), .. }) => vec2(-0.45, 1.35)
-    :piazza => vec2(-1.05, 1)
-    :terrace => vec2(-0.15, 1)
-    :belfry => vec2(-0.15, 1.95)
-    else => vec2(-0.15, 1.35)
-  }
-
-  vec2(F32(spot.x), F32(spot.y)) + overhang
-}
-
 fn is_bare(layout: Layout, spot: Spot) -> Bool {
   layout.is_air(spot.above()) and layout.piazza_at(spot.above()) is none
 }

@@ -16,6 +16,9 @@ fn marble(brush: Brush, along: F32, spacing: F32) -> Rgb {
 
 // ## The piazza
 
+// Nothing of a piazza is further than this from its middle square.
+pub const paving_overhang: F32 = 1.05
+
 fn paint_paving(edit brush: Brush) {
   slab = brush.box(0, -0.2, 1, 0.05) - brush.light.pixel * 0.6
   brush.paint(slab, marble(brush, brush.at.x, 0.3333))
@@ -94,6 +97,9 @@ pub fn paint_belfry(edit brush: Brush) {
   brush.shine(body, light.on(bronze, 1.2).mix(lamplight, light.night))
   brush.glow(0.5, 0.5, 0.98, lamplight * (light.night * 0.5))
 }
+
+// A spire is no higher than this above the foot of its belfry.
+pub const spire_top: F32 = 1.95
 
 // It stays within its square, since the camera leaves only one to spare above the town.
 pub fn paint_spire(edit brush: Brush) {

@@ -85,6 +85,20 @@ fn World.repeated_tower(self, target: Target) -> Spot? {
 // What a tap on this square asks for. One on a room or a storey whose stone has left the quarry
 // asks for nothing, unless that's a raise.
 fn World.request_at(self, spot: Spot) -> Request? {
+  spec is_raise = @choice == :tower
+    and @growth.promised.layout.pieces.get(spot) is some(:gateway | :shaft | :belfry)
+  spec is_on_building =
+    @growth.town.layout.pieces.get(spot) is some(:room(_) | :gateway | :shaft | :belfry)
+  claim (result == some(:raise(spot))) == is_raise
+  claim (result is none) == (is_on_building and not is_raise)
+  claim match result {
+    some(:home(wish)) => @choice == :family and (wish == spot or not @growth.is_founded())
+    some(:work(:piazza, wish)) => @choice == :piazza and wish == spot
+    some(:work(:tower, wish)) => @choice == :tower and wish == spot
+    some(:raise(storey)) => storey == spot
+    none => true
+  }
+
   if not @growth.is_founded() { return :home(@first_plot(spot)) }
   if @choice == :tower and raises.is_storey(@growth.promised, spot) { return :raise(spot) }
   standing = @growth.town.layout.pieces.get(spot)

@@ -20,7 +20,7 @@ pub fn Hill.slope(self) -> Slope {
   slope
 }
 
-// Any slope that isn't one of these is the viewer's own work.
+// Any slope that isn't one of these is the viewer's own drawing.
 pub fn is_drawn(slope: Slope) -> Bool { Hill.all.all(hill => hill.slope() != slope) }
 
 fn Hill.rise(self, x: F32) -> F32 {

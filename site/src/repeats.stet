@@ -21,6 +21,9 @@ pub fn Repeats.remember(edit self, point: Vec2, storey: Spot, camera: Camera, no
   @taps.push(TowerTap { point, column: storey.x, at: now, camera_moves: camera.moves })
 }
 
+// The viewer has made another choice.
+pub fn Repeats.forget_all(edit self) { @taps = [] }
+
 // A tap is dated by the frame before it, so it's kept for one frame more.
 pub fn Repeats.forget_old(edit self, last_frame: F64) {
   @taps.retain(tap => last_frame - tap.at <= repeat_seconds)

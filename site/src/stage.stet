@@ -9,7 +9,7 @@ import widgets/toasts
 import ./claims
 import ./draw/scene
 import ./hills { Hill }
-import ./places { middle_of, spot_at }
+import ./places { middle_of }
 import ./rules/grid { Spot, columns, rows }
 import ./rules/slope { Slope }
 import ./world { Answer, Choice, Pace, Pointer, Target, World }

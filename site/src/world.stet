@@ -1,11 +1,10 @@
 // Everything that changes with time or at a touch. It holds nothing of the GPU's, so it outlives
 // one.
-import shading { Vec2, floor, mix, round, vec2 }
+import shading { Vec2, mix, round }
 import ./camera { Camera }
 import ./claims { Claim }
-import ./draw/tiles
 import ./picture { Picture }
-import ./places { middle_of, spot_at }
+import ./places { spot_at }
 import ./planning/growth { Growth, follows_plan, has_only_looked, only_grows }
 import ./planning/plans { Placement }
 import ./planning/queue { has_every_building }

@@ -1,6 +1,6 @@
 // The quarry, on an islet at the harbor's mouth, and the stone on its way from there to the masons.
 import math { pi }
-import shading { Quad, Rgba, Vec2, floor, fract, noise, rgb, sign, sin, smoothstep, vec2 }
+import shading { Quad, Rgba, Vec2, floor, fract, noise, rgb, sin, smoothstep, vec2 }
 import ../picture { delivery_seconds }
 import ../rules/pieces { stone_in }
 import ../world { World }

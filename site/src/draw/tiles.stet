@@ -3,7 +3,7 @@ import shading { Rgb, Vec2, random, vec2 }
 import ../planning/growth { Growth }
 import ../rules/grid { Side, Spot, columns }
 import ../rules/layout { Layout, sky }
-import ../rules/pieces { Outlook, Piece, Room }
+import ../rules/pieces { Piece, Room }
 import ../walks
 import ./colors
 

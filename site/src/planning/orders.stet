@@ -3,7 +3,7 @@ import ../rules/grid { Side, Spot }
 import ../rules/layout { Layout, most_storeys }
 import ../rules/meaning
 import ../rules/pieces { Piece, stone_in }
-import ../rules/town { Objection, Town, a_raise_sees_the_sea, is_fair, is_lawful }
+import ../rules/town { Objection, Town }
 import ./plans { Placement, is_street }
 import ./shapes { is_work_at }
 import ./survey { Survey }

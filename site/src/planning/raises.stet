@@ -3,7 +3,6 @@ import ../rules/grid { Spot }
 import ../rules/meaning
 import ../rules/town { Objection, Town, a_raise_sees_the_sea, is_fair, is_lawful }
 import ./courtesy
-import ./orders { PublicWork }
 import ./plans { Placement }
 import ./survey { Survey }
 import ./ways { Ways }

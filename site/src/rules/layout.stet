@@ -1,6 +1,6 @@
 // What stands where, and the law's checks for support, daylight, skies and a way home. Each is
 // proved to say what meaning.stet does.
-import ./grid { Side, Spot, columns, harbor, quay_columns, rows }
+import ./grid { Spot, columns, harbor, quay_columns, rows }
 import ./meaning
 import ./pieces { Outlook, Piece }
 import ./slope { Slope }

@@ -1,4 +1,4 @@
-import ./grid { at }
+import ./grid { Side, at }
 import ./pieces { Room }
 
 const storeroom = Piece.room(Room { family: 0 })

@@ -45,7 +45,7 @@ test "a press with nothing to withdraw begins a rewind, which takes nothing down
   expect world.growth.town == standing and world.plots() == [] and world.growth.is_founded()
 }
 
-test "a withdrawn family leaves no claim behind, even if it waited behind the town's own work" {
+test "a withdrawn family leaves no claim behind, even if it waited behind the town's own project" {
   var world = tapped([at(14, 5)])
   while rooms_of(world).is_empty() or world.growth.queue.is_empty() { world.step(0.1) }
   expect world.tap(:square(at(40, 19))) == :accepted
@@ -259,16 +259,6 @@ test "a press of Rewind that withdraws a raise stops there, and a second goes on
   expect ledger(tab) == bare_ledger
 }
 
-fn hold(tab: BrowserTab, key: Str) {
-  tab.key_down(key)
-  for _ in 0..10 {
-    wait(200ms)
-    tab.key_repeat(key)
-  }
-
-  tab.key_up(key)
-}
-
 test "a tap that's accepted ends a rewind" with test_tabs {
   set_time_limit(300s)
   tab = open_world()
@@ -280,6 +270,16 @@ test "a tap that's accepted ends a rewind" with test_tabs {
   wait(400ms)
   tap(tab, 45.5, 21.5)
   expect refusals(tab) == 0 and is_on(tab, "Build") and not is_on(tab, "Rewind")
+}
+
+fn hold(tab: BrowserTab, key: Str) {
+  tab.key_down(key)
+  for _ in 0..10 {
+    wait(200ms)
+    tab.key_repeat(key)
+  }
+
+  tab.key_up(key)
 }
 
 test "holding a key down on Rewind is one press" with test_tabs {

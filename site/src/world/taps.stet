@@ -20,7 +20,9 @@ pub type Answer = accepted | refused(Objection) | pointed
 data Protest { cause: Claim, at: F32 }
 
 pub fn World.choose(edit self, choice: Choice) {
-  if @growth.is_founded() and choice != @choice { (@choice, @repeats) = (choice, Repeats()) }
+  if not @growth.is_founded() or choice == @choice { return }
+  @choice = choice
+  @repeats.forget_all()
 }
 
 pub fn World.tap(edit self, target: Target) -> Answer {

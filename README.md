@@ -24,7 +24,7 @@ Three rules always hold:
 2. Every room rests on rock or on supported masonry.
 3. Stone in the town plus stone in the quarry never changes. There are 1,260 blocks, and a block is the town's from when it leaves the quarry.
 
-The town is a grid of squares. Each can hold one *piece*: a room, an arch, a half arch, a stair, a roof terrace or a storey of a bell tower. A *work* is a piazza or a bell tower. A *project* is one room, terrace, work or raise, with the stairs and arches that it needs. Roofs, spires, fountains, railings, window boxes, balconies, washing, the backs of alleys and the harbor are decoration, which takes no stone and blocks nothing.
+The town is a grid of squares. Each can hold one *piece*: a room, an arch, a half arch, a stair, a roof terrace or a storey of a bell tower. A *work* is a piazza or a bell tower. A *project* is one room, terrace, work or raise, with the stairs and arches that it needs, and a *search* finds it a site that harms nobody. Roofs, spires, fountains, railings, window boxes, balconies, washing, the backs of alleys and the harbor are decoration, which takes no stone and blocks nothing.
 
 ### Claims
 - **A wedge.** A window claims the sky that opens upward beside it, to two storeys above its room. That's three squares, or five for a wide window, which has a balcony unless it's over a door. Nothing is built there. A storeroom has no window, and claims nothing.
@@ -38,7 +38,7 @@ The town is a grid of squares. Each can hold one *piece*: a room, an arch, a hal
 - **Support.** A piece stands on rock or on another piece, and a half arch springs from the rock, room, arch or stair beside it. Nothing stands on a terrace, and a tower carries only its own next storey.
 - **A piazza** is three level squares in a row, each with a floor, paved at one go for 12 blocks. Paving fills no square, so it may lie on a route, or in a wedge, a well or a tower's sky. Piazzas share no square. Villagers stroll there and linger.
 - **A bell tower** is one column on a floor, from a gateway up to a belfry, at 4 blocks a storey. It's ordered with the fewest storeys, from 5 to 12, that leave its sky clear, even of its own stairs, with the belfry inside the town. Its bell swings at noon, and is lit at night.
-- **A raise** adds one storey to a tower. The belfry moves up a row with its bell, its spire and its sky, which keeps its age. The old row is free once the raise is promised, though the belfry is drawn there until the new stone lands.
+- **A raise** adds one storey to a tower. The belfry moves up a row with its bell, its spire and its sky, and leaves a plain storey behind. The sky keeps its age. The old row is free once the raise is promised, though the belfry is drawn there until the new stone lands.
 - **The summit.** If stairs and arches could bring people to column 44 or beyond, they still can after any project, however much stone that would take. A site that would end this is passed over for the next best. So is one that would cut off more than a fifth of the squares that could be reached. The air that a tower keeps empty, seaward of it and above its belfry's row, doesn't count as cut off.
 - **Newcomers** gather by the latest invitation whose family hasn't been withdrawn or rewound. No two families share a name, and no name changes. The first 40 have one surname each, and later ones have two, as the Rossi-Amato family does.
 
@@ -97,7 +97,8 @@ A tap is accepted or refused at once, as though everything promised already stoo
 **Taps and the queue.** All of that also holds of the *promised town*, which is the town as it will be once the queue is built.
 
 - Every promised piece stands, or waits with its stone kept for it, and nothing takes its daylight, its sky or its route. A tower's old sky stays clear until its raise is built.
-- The queue is built in order, the law accepts each piece in its turn, and the town begins nothing of its own until the queue is empty.
+- The queue is built in order, the law accepts each piece in its turn, and the town begins nothing of its own until the queue is empty. Every tower has its belfry, unless its next storey is at the front of the queue.
+- A tap on a square asks for what's chosen. It's a raise just when Bell tower is chosen and the square has a storey, and otherwise it only points just when a room or a storey stands there.
 - An accepted invitation queues one new family's home, with a door and a window, within two squares unless it's the first. An accepted order queues one piazza, or one whole tower of 5 to 12 storeys, within two squares. An accepted raise adds one storey to that tower for 4 blocks, and changes no piece but its belfry.
 - No order or raise brings a family, or changes where newcomers gather. Only a raise or a rewind moves a belfry.
 - An invitation or an order is refused only if its square is filled, spoken for or out of town, it would harm a claim there, the stone is short, or the search finds no site. A raise is refused only for the reasons given above, and as too tall just when it is.
@@ -128,7 +129,7 @@ Outside the law, nothing is proved about a call that panics. A slip in the searc
 - **That the search lists every site at its right cost,** which weighs stone, walking, height, party walls and newly claimed sky. In random towns it's compared with the law, with plainly worked costs and with a separate flood fill. A tower's storeys are proved to be the fewest that clear the masonry they're given, but it's only tested that this includes the tower's own stairs.
 - **That the search's way to column 44 is real.** In random towns it's laid by the law's rules and walked after each project, and a raise takes no square that a way could use. The rule about a fifth is only tested too.
 - **That anything gets built:** that a first tap is accepted on random slopes, that the town takes up what the search picks, whose turn it is, and the masons' pace. Over seeds 1 to 20, Settle gives each hill a median of at least 24 families and 150 rooms. Four recorded towns are compared piece by piece, and others by their totals.
-- **What a tap means:** which square it's on, and whether it repeats a raise, asks for one or only points. Random quick taps are compared with patient ones, and random raises with a plain model.
+- **What a tap means:** which square it's on, and whether it repeats a raise. Random quick taps are compared with patient ones, and random raises with a plain model.
 - **That a rewind takes back whole projects,** and each raise by itself.
 - **The viewer's input:** that moving the camera never draws, a blank canvas takes no input, a finger goes on pointing at what it tapped, a keyboard does what a mouse does, a held key presses Rewind once, and a drawing is told from the three hills.
 - **The page's words:** the captions, the ledger, each refusal and whether it blames the quarry, and that names differ. Any claim that would refuse a tap can be seen beforehand.
@@ -138,6 +139,23 @@ Outside the law, nothing is proved about a call that panics. A slip in the searc
 The outline's speed was only measured. In Chromium a new square takes about 3 ms, and seldom more than 8.
 
 ## The code
-It's all in site/src. `rules/` is the law, and its meaning.stet must never be merged with the checks in layout.stet. `planning/` proposes pieces and queues them, and the law checks each one. `world.stet` gives them their timing, and `draw/` paints them, starting from `scene.stet`. There are no images, since shaders cut out every shape. `stage.stet`, `controls.stet` and `app.stet` are the page.
+It's all in site/src. In the code a `Placement` is one piece and its square, and a *plan* is a list of them.
+
+| Where | What it does |
+|-|-|
+| `rules/` | The law. town.stet is the only code that adds a piece to a town. |
+| `planning/growth.stet` | Keeps the town, the promised town, the queue and the past, and answers each of requests.stet's requests. |
+| `planning/planner.stet` | Prices and chooses sites. sites.stet and orders.stet list them, from survey.stet's map and ways.stet's paths. raises.stet plans a raise. |
+| `planning/courtesy.stet` | Judges whether a plan walls off the hill, once trial.stet has built it on a copy of the town. |
+| `world.stet` | The timing: the masons' pace, and Rewind. Its parts are world/taps.stet and world/pointing.stet. |
+| `repeats.stet`, `claims.stet` | Remember repeated taps, and say whose claim is on a square. |
+| `camera.stet` | The view. camera/following.stet is how it follows the town. |
+| `picture.stet`, `draw/` | What has landed, with its villagers, and how it's painted, starting from draw/scene.stet. There are no images, since shaders cut out every shape. |
+| `app.stet`, `stage.stet`, `controls.stet` | The page, its canvas and its toolbar. |
+| `tests/` | A file for each subject, such as rewind.tests, with their helpers in tests/helpers. A test of just one module is beside that module. |
+
+To follow a tap, start at `World.tap`. The stage gives it a point or a square, which it turns into a `Request`. `Growth` then promises that or objects, and the stage shows any refusal.
+
+Some things look like copies on purpose, and must never be merged with the code that they check. Those are rules/meaning.stet, planning/shapes.stet, planning/queue.stet, the other spec functions, the numbers that are spelled out in claims, and the tests' plain models.
 
 The page uses Stet's look, icons, dialog, toasts, tooltips, shortcuts and gestures. It leaves extra/zoomable, which enlarges markup, because here the shaders have to redraw at each scale, and a drag sometimes draws.
